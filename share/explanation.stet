@@ -1,0 +1,38 @@
+// Says whom a recipe's places are waiting for. The page shows these words, and the server refuses a
+// claim with the same ones.
+import ./kitchen { Kitchen }
+import ./places { Needs }
+
+pub fn explain_places(needs: Needs, cooks: [Kitchen]) -> Text {
+  held = needs.shortfall(cooks)
+  free = needs.places_left(cooks) - held
+  open = "{free} {places_are(free)} open to anyone."
+  wanted = missing_cooks(needs, cooks)
+    else return if free == 0 { "Every place is taken." } else { open }
+
+  last = if held == 1 { "The last" } else { "The last {held}" }
+  waiting = "{last} {places_are(held)} waiting for {wanted}."
+  if free == 0 { waiting } else { "{open} {waiting}" }
+}
+
+// Gives a phrase such as "a gas cook who is a beginner", or none if nobody is missing.
+pub fn missing_cooks(needs: Needs, cooks: [Kitchen]) -> Text? {
+  by_stove = needs.missing_stoves(cooks).map(stove => Text(stove.cook))
+  match (by_stove.size, needs.lacks_beginner(cooks)) {
+    (0, false) => none
+    (0, true) => "a beginner"
+    (1, true) => "{listed(by_stove)} who is a beginner"
+    (_, true) => "{listed(by_stove)}, one of them a beginner"
+    (_, false) => listed(by_stove)
+  }
+}
+
+fn places_are(count: Int) -> Str {
+  if count == 1 { "place is" } else { "places are" }
+}
+
+fn listed(phrases: [Text]) -> Text {
+  if phrases.size <= 2 { return phrases.join(" and ") }
+  last = phrases.size - 1
+  "{phrases[..last].join(", ")} and {phrases[last]}"
+}
