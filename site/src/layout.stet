@@ -28,7 +28,7 @@ pub view Lobby(children: view()) in Layout { <main class="flow narrow">children(
 // Goes around the screens that need an account.
 pub view Shell(children: view()) in Layout {
   live name = await Server.account.my_name()
-  live is_staff = await Server.account.is_staff()
+  live is_editor = await Server.account.is_editor()
 
   task live { await Server.follow_changes() }
 
@@ -37,7 +37,7 @@ pub view Shell(children: view()) in Layout {
       <a class="brand" href="/"><Icon name={icons.cooking_pot}/>"Test Kitchens Wanted"</a>
       <nav>
         <NavLink section="kitchen" icon={icons.chef_hat}>"My kitchen"</NavLink>
-        if @is_staff {
+        if @is_editor {
           <NavLink section="people" icon={icons.users}>"People"</NavLink>
         }
       </nav>
