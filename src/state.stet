@@ -1,9 +1,11 @@
 // What the server saves, and the rules that it follows. Rows are held in memory, and each change is
 // synced to a log on disk before the reply is sent.
 import server/members
+import server/private_rows { Private }
 import server/saved_state
 import server/store
 import ../share/kitchen { Kitchen }
+import ./recipe { Lines, Recipe }
 import ./roles { Role }
 
 // A form shows the message that follows each `where`.
@@ -14,6 +16,10 @@ pub type State {
   // By user id. Show these to others, and not email addresses.
   pub names: store.Table<Text, UserName> = store.Table(),
   pub kitchens: store.Table<Text, Kitchen> = store.Table(),  // by user id
+  pub recipes: store.Table<Text, Recipe> = store.Table(),    // by id
+
+  // The unpublished part of each recipe, whose id is both its key and its owner.
+  pub methods: store.Table<Text, Private<Lines>> = store.Table(),
 }
 
 pub State is store.Tables
@@ -39,16 +45,22 @@ pub State is saved_state.Stored {
   // This runs after every change, whichever mutation, job or sign-up made it. If a rule is broken,
   // nothing is saved.
   fn rules(before: State, after: State, edit tx: saved_state.Tx) {
-    State { names, kitchens } = after
+    State { names, kitchens, recipes, methods } = after
+    is_editor = roles.is_editor(tx.role)
 
     only_own_name = names.all_changes(before.names, (member_id, _, _) => member_id == tx.user_id)
-    tx.guard_rule(
-      "only an editor can set someone else's name",
-      only_own_name or roles.is_editor(tx.role),
-    )
+    tx.guard_rule("only an editor can set someone else's name", only_own_name or is_editor)
 
     own_kitchen = kitchens.all_changes(before.kitchens, (id, _, _) => id == tx.user_id)
     kept_kitchens = tx.keeps_rule("nobody describes someone else's kitchen", own_kitchen)
     proved require kept_kitchens
+
+    same_recipes = methods.all_changes(before.methods, (_, _, _) => false)
+      and recipes.all_changes(before.recipes, (_, was, now) => {
+        was?.brief == now?.brief and was?.status == now?.status
+      })
+
+    kept_recipes = tx.keeps_rule("only an editor changes a recipe", is_editor or same_recipes)
+    proved require kept_recipes
   }
 }

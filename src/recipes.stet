@@ -1,0 +1,109 @@
+// What editors do to recipes.
+import calls { Edit, Seen }
+import time
+import server/backend { Now, Tx, User }
+import server/private_rows { Private }
+import ../share/places { Needs }
+import ./access
+import ./recipe { Brief, Lines, Recipe, Status, has_passed }
+import ./state { State }
+
+// Everything that an editor writes about a recipe.
+pub data Manuscript { brief: Brief, method: Lines }
+
+// A recipe as someone saw it when they chose to act on it.
+pub data Listing { id: Text, brief: Brief, status: Status }
+
+pub fn Listing.new(id: Str, saved: Recipe) -> Listing {
+  Listing { id, brief: saved.brief, status: saved.status }
+}
+
+export query manuscript(user: User, db: State, id: Text) -> Manuscript {
+  manuscript_of(db, user, id)
+}
+
+export mutation add(
+  user: User,
+  edit db: State,
+  edit tx: Tx,
+  written: Manuscript,
+  is_draft: Bool,
+) -> Text {
+  access.check_editor(user)
+  check_needs(written.brief.needs)
+  check_due(written.brief.due, tx.now)
+
+  id = tx.new_id()
+  status: Status = if is_draft { :draft } else { :open }
+  db.recipes.insert(id, Recipe { brief: written.brief, status })
+  db.methods.insert(id, Private(id, written.method))
+  id
+}
+
+export mutation revise(
+  user: User,
+  edit db: State,
+  now: Now,
+  id: Text,
+  change: Edit<Manuscript>,
+) -> Manuscript {
+  saved = access.recipe_to_edit(db, user, id)
+  written = change.over(manuscript_of(db, user, id))
+  check_needs(written.brief.needs)
+  if written.brief.due != saved.brief.due { check_due(written.brief.due, now) }
+
+  db.recipes.put(id, Recipe { ..saved, brief: written.brief })
+  db.methods.put(id, Private(id, written.method))
+  written
+}
+
+// Posts a draft, or reopens a closed recipe.
+export mutation post(user: User, edit db: State, now: Now, seen: Seen<Listing>) {
+  saved = decided_on(db, user, seen)
+  if has_passed(saved.brief.due, now) {
+    fail calls.invalid("Its due date has passed. Give it a later one first.")
+  }
+
+  db.recipes.put(seen.value.id, Recipe { ..saved, status: :open })
+}
+
+export mutation close(user: User, edit db: State, seen: Seen<Listing>) {
+  saved = decided_on(db, user, seen)
+  if saved.status is :draft {
+    fail calls.invalid("A draft can't be closed, since it isn't posted.")
+  }
+
+  db.recipes.put(seen.value.id, Recipe { ..saved, status: :closed })
+}
+
+export mutation delete(user: User, edit db: State, seen: Seen<Listing>) {
+  _ = decided_on(db, user, seen)
+  db.recipes.remove(seen.value.id)
+  db.methods.remove(seen.value.id)
+}
+
+fn manuscript_of(db: State, user: User, id: Str) -> Manuscript {
+  saved = access.recipe_to_edit(db, user, id)
+  method = access.method(db, user, id) else panic("every recipe is saved with its method")
+  Manuscript { brief: saved.brief, method }
+}
+
+fn decided_on(db: State, user: User, seen: Seen<Listing>) -> Recipe {
+  saved = access.recipe_to_edit(db, user, seen.value.id)
+  seen.check_unchanged(Listing(seen.value.id, saved))
+  saved
+}
+
+fn check_needs(needs: Needs) {
+  if needs.can_be_met([]) { return }
+  fail calls.invalid(
+    "Those stove types need at least {needs.shortfall([])} places.",
+    field: "brief.needs.places",
+  )
+}
+
+fn check_due(due: time.Date, now: Moment) {
+  if has_passed(due, now) {
+    fail calls.invalid("That date has already passed.", field: "brief.due")
+  }
+}
