@@ -27,6 +27,14 @@ pub fn missing_cooks(needs: Needs, cooks: [Kitchen]) -> Text? {
   }
 }
 
+// Tells an editor why a recipe can't have these needs, or gives none if it can.
+pub fn explain_too_few(needs: Needs, cooks: [Kitchen]) -> Text? {
+  if needs.can_be_met(cooks) { return none }
+  least = cooks.size + needs.shortfall(cooks)
+  if cooks.is_empty() { return "Those stove types need at least {least} places." }
+  "This needs at least {least} places, counting the {cooks.size} already taken."
+}
+
 fn places_are(count: Int) -> Str {
   if count == 1 { "place is" } else { "places are" }
 }

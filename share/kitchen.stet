@@ -1,5 +1,4 @@
 // What a tester says about themselves, which is all that decides the places that they may take.
-import json { Json }
 
 // `cook` is how a sentence refers to someone who has that stove.
 pub table Stove | label: Str  | cook: Str               | hint: Str {
@@ -17,7 +16,5 @@ pub table Experience | label: Str  | hint: Str {
 }
 
 pub data Kitchen { stove: Stove, experience: Experience }
-
-pub Kitchen is Json
 
 pub fn Kitchen.is_beginner(self) -> Bool { @experience == :beginner }

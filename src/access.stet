@@ -4,7 +4,7 @@ import calls
 import server/backend { User }
 import server/private_rows
 import ../share/kitchen { Kitchen }
-import ./recipe { Lines, Recipe }
+import ./recipe { Brief, Claim, Lines, Recipe, has_passed }
 import ./roles { is_editor }
 import ./state { State }
 
@@ -12,7 +12,7 @@ pub fn check_editor(user: User) {
   if not is_editor(user.role) { fail calls.forbidden("That's only for editors.") }
 }
 
-pub fn own_kitchen(db: State, user: User) -> Kitchen? { db.kitchens.get(user.id) }
+pub fn own_kitchen(db: State, user: User) -> Kitchen? { db.profiles.get(user.id)?.kitchen }
 
 // ## Recipes
 
@@ -35,4 +35,54 @@ pub fn method(db: State, user: User, id: Str) -> Lines? {
   if not is_editor(user.role) { return none }
   stored = try db.methods.get(id)
   copy try stored.read(private_rows.read_as(id))
+}
+
+// ## Claims
+
+// How a user stands with a recipe. They may take a place if they're `needed` or `welcome`.
+pub type Standing =
+  | needed
+  | welcome
+  | held_for_others
+  | full
+  | claimed
+  | closed
+  | past_due
+  | no_kitchen
+  | editor
+
+pub fn standing(db: State, user: User, saved: Recipe, now: Moment) -> Standing {
+  // The rules would all hold if every claim were refused, so this says exactly who may make one.
+  claim (result is :needed | :welcome)
+    == (not is_editor(user.role)
+      and not saved.claims.has(user.id)
+      and saved.status == :open
+      and not has_passed(saved.brief.due, now)
+      and db.profiles.row(user.id) is some(profile)
+      and saved.brief.needs.admits(saved.cooks(), profile.kitchen))
+
+  (needs, cooks) = (saved.brief.needs, saved.cooks())
+  if saved.claims.has(user.id) { return :claimed }
+  if saved.status != :open { return :closed }
+  if has_passed(saved.brief.due, now) { return :past_due }
+  if needs.places_left(cooks) == 0 { return :full }
+  if is_editor(user.role) { return :editor }
+
+  kitchen = own_kitchen(db, user) else return :no_kitchen
+  if not needs.admits(cooks, kitchen) { return :held_for_others }
+  if needs.is_helped_by(cooks, kitchen) { :needed } else { :welcome }
+}
+
+pub fn own_recipe_ids(db: State, user: User) -> List<Text> {
+  db.recipes.all_with_key(it => it.tester, user.id).keys()
+}
+
+// A claim is only for its tester and the editors to see.
+pub fn claim_on(db: State, user: User, recipe_id: Str, tester_id: Str) -> (Brief, Claim) {
+  saved = visible_recipe(db, user, recipe_id)
+  if (tester_id == user.id or is_editor(user.role)) and saved.claims.get(tester_id) is some(held) {
+    return (saved.brief, held)
+  }
+
+  fail calls.not_found("That place has been given back or released.")
 }

@@ -3,14 +3,13 @@ import calls { Edit }
 import server/backend { User }
 import ../share/kitchen { Kitchen }
 import ./access
-import ./state { State }
+import ./state { Profile, State }
 
 export query mine(user: User, db: State) -> Kitchen? { access.own_kitchen(db, user) }
 
-// allow(mass-assignment): A tester chooses all that a Kitchen holds.
 export mutation describe(user: User, edit db: State, change: Edit<Kitchen?>) -> Kitchen? {
   described = change.over(access.own_kitchen(db, user))
     else fail calls.invalid("Choose your stove and your experience.")
-  db.kitchens.put(user.id, described)
+  db.profiles.put(user.id, Profile { kitchen: described })
   described
 }

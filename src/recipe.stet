@@ -1,6 +1,9 @@
 // A recipe as it's saved. A form shows the message that follows each `where`.
 import time
+import ../share/kitchen { Kitchen }
 import ../share/places { Needs }
+
+must only panic explicitly
 
 pub type Usd = Decimal(2)
 pub type Fee = Usd where 1 <= it <= 10_000, "Offer a fee from $1 to $10,000."
@@ -28,7 +31,34 @@ pub data Brief {
 
 pub type Status = draft | open | closed
 
-pub data Recipe { brief: Brief, status: Status } where brief.needs.can_be_met([])
+// The kitchen and the fee are copies, so that later edits to either leave a claim as it was.
+pub data Claim { kitchen: Kitchen, fee: Fee, claimed_at: Moment }
+
+// `claims` is by tester id. It's part of the row so that the `where` can state the app's main rule,
+// and no code can make or save a recipe that breaks it.
+pub data Recipe { brief: Brief, status: Status, claims: Map<Text, Claim> = Map() }
+  where brief.needs.can_be_met(kitchens_of(claims))
+
+fn kitchens_of(claims: Map<Text, Claim>) -> List<Kitchen> {
+  claims.values().map(held => held.kitchen)
+}
+
+pub fn Recipe.cooks(self) -> List<Kitchen> { kitchens_of(@claims) }
+
+pub fn Recipe.with_claim(self, tester_id: Str, made: Claim) -> Recipe {
+  proved require not @claims.has(tester_id) and @brief.needs.admits(@cooks(), made.kitchen)
+
+  var claims = copy @claims
+  claims[tester_id] = made
+  Recipe { ..self, claims }
+}
+
+// This needs no test, since the place that's freed could go to another kitchen of the same kind.
+pub fn Recipe.without_claim(self, tester_id: Str) -> Recipe {
+  var claims = copy @claims
+  _ = claims.swap_remove(tester_id)
+  Recipe { ..self, claims }
+}
 
 // Testers live anywhere, so a day lasts until it has ended in the last time zone.
 pub fn has_passed(day: time.Date, now: Moment) -> Bool { day < time.date(now - 12h) }

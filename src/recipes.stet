@@ -3,6 +3,8 @@ import calls { Edit, Seen }
 import time
 import server/backend { Now, Tx, User }
 import server/private_rows { Private }
+import ../share/explanation { explain_too_few }
+import ../share/kitchen { Kitchen }
 import ../share/places { Needs }
 import ./access
 import ./recipe { Brief, Lines, Recipe, Status, has_passed }
@@ -30,7 +32,7 @@ export mutation add(
   is_draft: Bool,
 ) -> Text {
   access.check_editor(user)
-  check_needs(written.brief.needs)
+  check_needs(written.brief.needs, [])
   check_due(written.brief.due, tx.now)
 
   id = tx.new_id()
@@ -49,7 +51,7 @@ export mutation revise(
 ) -> Manuscript {
   saved = access.recipe_to_edit(db, user, id)
   written = change.over(manuscript_of(db, user, id))
-  check_needs(written.brief.needs)
+  check_needs(written.brief.needs, saved.cooks())
   if written.brief.due != saved.brief.due { check_due(written.brief.due, now) }
 
   db.recipes.put(id, Recipe { ..saved, brief: written.brief })
@@ -77,7 +79,12 @@ export mutation close(user: User, edit db: State, seen: Seen<Listing>) {
 }
 
 export mutation delete(user: User, edit db: State, seen: Seen<Listing>) {
-  _ = decided_on(db, user, seen)
+  if decided_on(db, user, seen).claims.size > 0 {
+    fail calls.invalid(
+      "Testers have claimed this recipe, so it can't be deleted. Close it instead."
+    )
+  }
+
   db.recipes.remove(seen.value.id)
   db.methods.remove(seen.value.id)
 }
@@ -94,12 +101,10 @@ fn decided_on(db: State, user: User, seen: Seen<Listing>) -> Recipe {
   saved
 }
 
-fn check_needs(needs: Needs) {
-  if needs.can_be_met([]) { return }
-  fail calls.invalid(
-    "Those stove types need at least {needs.shortfall([])} places.",
-    field: "brief.needs.places",
-  )
+fn check_needs(needs: Needs, cooks: [Kitchen]) {
+  if explain_too_few(needs, cooks) is some(reason) {
+    fail calls.invalid(reason, field: "brief.needs.places")
+  }
 }
 
 fn check_due(due: time.Date, now: Moment) {

@@ -7,16 +7,27 @@ import server/store
 import ../share/kitchen { Kitchen }
 import ./recipe { Lines, Recipe }
 import ./roles { Role }
+import ./rules
 
 // A form shows the message that follows each `where`.
 pub type UserName = Text
   where not it.is_blank() and it.char_count() <= 100, "Enter a name of up to 100 characters."
 
+pub data Profile { kitchen: Kitchen }
+
+pub data RecipeIndexes { tester: store.Index<Text> }
+
+pub RecipeIndexes is store.Indexes<Text, Recipe> {
+  fn add_keys(edit self, _id: Text, saved: Recipe) {
+    for tester_id, _ in saved.claims { @tester.add(tester_id) }
+  }
+}
+
 pub type State {
   // By user id. Show these to others, and not email addresses.
   pub names: store.Table<Text, UserName> = store.Table(),
-  pub kitchens: store.Table<Text, Kitchen> = store.Table(),  // by user id
-  pub recipes: store.Table<Text, Recipe> = store.Table(),    // by id
+  pub profiles: store.Table<Text, Profile> = store.Table(),  // by user id
+  pub recipes: store.Table<Text, Recipe, store.InMemory, RecipeIndexes> = store.Table(),  // by id
 
   // The unpublished part of each recipe, whose id is both its key and its owner.
   pub methods: store.Table<Text, Private<Lines>> = store.Table(),
@@ -45,22 +56,34 @@ pub State is saved_state.Stored {
   // This runs after every change, whichever mutation, job or sign-up made it. If a rule is broken,
   // nothing is saved.
   fn rules(before: State, after: State, edit tx: saved_state.Tx) {
-    State { names, kitchens, recipes, methods } = after
+    State { names, profiles, recipes: _, methods: _ } = after
     is_editor = roles.is_editor(tx.role)
 
     only_own_name = names.all_changes(before.names, (member_id, _, _) => member_id == tx.user_id)
     tx.guard_rule("only an editor can set someone else's name", only_own_name or is_editor)
 
-    own_kitchen = kitchens.all_changes(before.kitchens, (id, _, _) => id == tx.user_id)
+    own_kitchen = profiles.all_changes(before.profiles, (id, _, _) => id == tx.user_id)
     kept_kitchens = tx.keeps_rule("nobody describes someone else's kitchen", own_kitchen)
     proved require kept_kitchens
 
-    same_recipes = methods.all_changes(before.methods, (_, _, _) => false)
-      and recipes.all_changes(before.recipes, (_, was, now) => {
-        was?.brief == now?.brief and was?.status == now?.status
-      })
-
+    same_recipes = rules.recipes_read_the_same(before, after)
     kept_recipes = tx.keeps_rule("only an editor changes a recipe", is_editor or same_recipes)
     proved require kept_recipes
+
+    kept_genuine = tx.keeps_rule(
+      "a tester claims an open recipe for themselves, with their own kitchen and the posted fee",
+      rules.new_claims_are_genuine(before, after, tx.user_id, tx.now),
+    )
+    proved require kept_genuine
+
+    kept_claims =
+      tx.keeps_rule("a claim is never altered", rules.claims_are_unaltered(before, after))
+    proved require kept_claims
+
+    kept_places = tx.keeps_rule(
+      "only its tester or an editor frees a place",
+      is_editor or rules.others_keep_their_places(before, after, tx.user_id),
+    )
+    proved require kept_places
   }
 }

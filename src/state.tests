@@ -1,13 +1,39 @@
 // These tests break each rule in `State.rules` on purpose. The mutations never do, so nothing else
 // would notice if a rule were weakened or removed.
+import time
+import ./recipe { Claim }
 import ./recipes { sample }
 
 const editor = Role.editor.rank()
+const gas = Kitchen { stove: :gas, experience: :expert }
+const gas_claim = Claim { kitchen: gas, fee: 40, claimed_at: Moment.epoch() }
 
-// Returns whether the rules let `user_id` make this edit.
-fn is_allowed(user_id: Str, role: Int = 0, make_edit: fn(edit State)) -> Bool {
-  before = State {}
-  var after = copy before, tx = saved_state.fake_tx(user_id, Moment.epoch(), role)
+// Ann and Bo cook on gas. Ann has a place on the risotto, and the pie is closed.
+fn sample_state() -> State {
+  var current = State {}
+  for id in ["ann", "bo"] { current.profiles.put(id, Profile { kitchen: gas }) }
+  current.recipes.put("risotto", Recipe { brief: sample("Risotto").brief, status: :open })
+  current.recipes.put("pie", Recipe { brief: sample("Pie").brief, status: :closed })
+  force_claim(edit current, "ann", gas_claim)
+  current
+}
+
+fn force_claim(edit current: State, tester_id: Str, held: Claim, recipe_id: Str = "risotto") {
+  saved = current.recipes.get(recipe_id) else panic("it's in the sample")
+  var claims = copy saved.claims
+  claims[tester_id] = held
+  current.recipes.put(recipe_id, Recipe { ..saved, claims })
+}
+
+// Returns whether the rules let `user_id` make this edit to the sample.
+fn is_allowed(
+  user_id: Str,
+  role: Int = 0,
+  now: Moment = Moment.epoch(),
+  make_edit: fn(edit State),
+) -> Bool {
+  before = sample_state()
+  var after = copy before, tx = saved_state.fake_tx(user_id, now, role)
   make_edit(edit after)
   saved_state.run_rules(before, after, edit tx)
   tx.broken_rule is none  // It's an Error, whose text() is the rule's message, or else its name.
@@ -20,9 +46,9 @@ test "only an editor can set someone else's name" {
 }
 
 test "nobody describes someone else's kitchen" {
-  gas = Kitchen { stove: :gas, experience: :expert }
-  expect is_allowed("ann", current => current.kitchens.put("ann", gas))
-  expect not is_allowed("bo", each(0, editor), current => current.kitchens.put("ann", gas))
+  moved = Profile { kitchen: Kitchen { ..gas, stove: :wood } }
+  expect is_allowed("ann", current => current.profiles.put("ann", moved))
+  expect not is_allowed("bo", each(0, editor), current => current.profiles.put("ann", moved))
 }
 
 test "only an editor changes a recipe" {
@@ -31,4 +57,38 @@ test "only an editor changes a recipe" {
   expect is_allowed("bo", role, current => current.recipes.put("soup", soup)) == (role == editor)
   method = Private("soup", written.method)
   expect is_allowed("bo", role, current => current.methods.put("soup", method)) == (role == editor)
+}
+
+test "a tester claims an open recipe for themselves, with their own kitchen and the posted fee" {
+  expect is_allowed("bo", current => force_claim(edit current, "bo", gas_claim))
+  expect not is_allowed(
+    "ann",
+    each(0, editor),
+    current => force_claim(edit current, "bo", gas_claim),
+  )
+  expect not is_allowed("bo", current => force_claim(edit current, "bo", gas_claim, "pie"))
+
+  april = time.parse("2027-04-01T00:00:00Z") else panic("that's a time")
+  expect not is_allowed("bo", 0, april, current => force_claim(edit current, "bo", gas_claim))
+
+  wood = Kitchen { ..gas, stove: :wood }
+  forged = each(Claim { ..gas_claim, fee: 41 }, Claim { ..gas_claim, kitchen: wood })
+  expect not is_allowed("bo", current => force_claim(edit current, "bo", forged))
+}
+
+test "a claim is never altered" {
+  beginner = Kitchen { ..gas, experience: :beginner }
+  altered = each(Claim { ..gas_claim, fee: 39 }, Claim { ..gas_claim, kitchen: beginner })
+  expect not is_allowed(
+    "ann",
+    each(0, editor),
+    current => force_claim(edit current, "ann", altered),
+  )
+}
+
+test "only its tester or an editor frees a place" {
+  unclaimed = Recipe { brief: sample("Risotto").brief, status: :open }
+  expect is_allowed("ann", current => current.recipes.put("risotto", unclaimed))
+  expect is_allowed("bo", editor, current => current.recipes.put("risotto", unclaimed))
+  expect not is_allowed("bo", current => current.recipes.put("risotto", unclaimed))
 }

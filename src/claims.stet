@@ -1,0 +1,82 @@
+// Taking a place on a recipe, and freeing one.
+import calls { Seen }
+import time
+import server/backend { Now, User }
+import ../share/explanation { explain_places }
+import ../share/kitchen { Kitchen }
+import ./access { Standing }
+import ./account
+import ./recipe { Claim, Recipe, Usd }
+import ./recipes { Listing }
+import ./state { State }
+
+// A claim, as it's shown to its tester and to editors.
+pub data Assignment {
+  recipe_id: Text,
+  title: Text,
+  due: time.Date,
+  tester_id: Text,
+  tester_name: Text,
+  kitchen: Kitchen,
+  fee: Usd,
+  claimed_at: Moment,
+}
+
+pub fn assignment(db: State, user: User, recipe_id: Str, tester_id: Str) -> Assignment {
+  (brief, held) = access.claim_on(db, user, recipe_id, tester_id)
+  Assignment {
+    recipe_id,
+    title: brief.title,
+    due: brief.due,
+    tester_id,
+    tester_name: account.name_of(db, tester_id),
+    kitchen: held.kitchen,
+    fee: held.fee,
+    claimed_at: held.claimed_at,
+  }
+}
+
+// Returns the assignment as it's saved, provided that's how the user saw it.
+pub fn decided_on(db: State, user: User, seen: Seen<Assignment>) -> Assignment {
+  current = assignment(db, user, seen.value.recipe_id, seen.value.tester_id)
+  seen.check_unchanged(current)
+  current
+}
+
+export query mine(user: User, db: State) -> List<Assignment> {
+  access.own_recipe_ids(db, user).map(id => assignment(db, user, id, user.id))
+}
+
+// A Listing leaves out other people's claims, so they only stop this one if the rule says so.
+export mutation take_place(user: User, edit db: State, now: Now, seen: Seen<Listing>) {
+  id = seen.value.id
+  saved = access.visible_recipe(db, user, id)
+  if refusal(access.standing(db, user, saved, now), saved) is some(reason) {
+    fail calls.invalid(reason)
+  }
+
+  seen.check_unchanged(Listing(id, saved))
+  kitchen = access.own_kitchen(db, user) else panic("a tester with no kitchen was refused")
+  made = Claim { kitchen, fee: saved.brief.fee, claimed_at: now }
+  db.recipes.put(id, saved.with_claim(user.id, made))
+}
+
+// A tester gives their place back, or an editor releases it.
+export mutation free_place(user: User, edit db: State, seen: Seen<Assignment>) {
+  freed = decided_on(db, user, seen)
+  saved = access.visible_recipe(db, user, freed.recipe_id)
+  db.recipes.put(freed.recipe_id, saved.without_claim(freed.tester_id))
+}
+
+fn refusal(standing: Standing, saved: Recipe) -> Text? {
+  match standing {
+    :needed | :welcome => none
+    :held_for_others => explain_places(saved.brief.needs, saved.cooks())
+    :full => "Every place is taken."
+    :claimed => "You already have a place on this recipe."
+    :closed => "This recipe isn't taking testers any more."
+    :past_due => "This recipe's due date has passed."
+    :no_kitchen => "Describe your kitchen before you claim a recipe."
+    :editor => "Editors can't take testing places."
+  }
+}

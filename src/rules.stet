@@ -1,0 +1,44 @@
+// The tests that `State.rules` makes of every change. Each looks only at the rows that changed.
+import ./recipe { Claim, Recipe, has_passed }
+import ./state { State }
+
+pub fn recipes_read_the_same(before: State, after: State) -> Bool {
+  after.methods.all_changes(before.methods, (_, _, _) => false)
+    and after.recipes.all_changes(before.recipes, (_, was, now) => {
+      was?.brief == now?.brief and was?.status == now?.status
+    })
+}
+
+// ## Claims
+
+pub fn new_claims_are_genuine(before: State, after: State, user_id: Str, at: Moment) -> Bool {
+  after.recipes.all_changes(before.recipes, (_, was, now) => {
+    saved = now else return true
+    is_open = saved.status == :open and not has_passed(saved.brief.due, at)
+    saved.claims.all((tester_id, held) => {
+      claim_in(was, tester_id) is not none
+        or (tester_id == user_id
+          and is_open
+          and before.profiles.get(tester_id)?.kitchen == held.kitchen
+          and held.fee == saved.brief.fee)
+    })
+  })
+}
+
+pub fn claims_are_unaltered(before: State, after: State) -> Bool {
+  after.recipes.all_changes(before.recipes, (_, was, now) => {
+    earlier = was else return true
+    earlier.claims.all((tester_id, held) => (claim_in(now, tester_id) else held) == held)
+  })
+}
+
+pub fn others_keep_their_places(before: State, after: State, user_id: Str) -> Bool {
+  after.recipes.all_changes(before.recipes, (_, was, now) => {
+    earlier = was else return true
+    earlier.claims.all(
+      (tester_id, _) => tester_id == user_id or claim_in(now, tester_id) is not none
+    )
+  })
+}
+
+fn claim_in(saved: Recipe?, tester_id: Str) -> Claim? { copy try (try saved).claims.get(tester_id) }
