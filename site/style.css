@@ -9,6 +9,8 @@
 }
 
 h1 { font-size: 2rem }
+h2 { font-family: var(--font-heading); font-size: 1.35rem; line-height: 1.25 }
+.card :is(h2, h3, p) { margin: 0 }
 h1, h2, h3, p, li, dd { overflow-wrap: anywhere }
 .brand { font-family: var(--font-heading); font-size: 1.1rem }
 
@@ -64,3 +66,34 @@ form.roomy { max-width: none; gap: 1.75rem }
 .tile:hover { border-color: var(--primary) }
 .tile:has(:checked) { border-color: var(--primary); box-shadow: 0 0 0 1px var(--primary) }
 .tiles > .field-error { grid-column: 1 / -1; order: 1 }
+
+/* Places. A taken one is filled, and the rest are rings. A second disc marks a beginner. */
+.places { display: flex; flex-wrap: wrap; gap: .5rem; margin: 0; padding: 0; list-style: none }
+.place { position: relative; display: flex }
+.place:not(.taken) > .disc { border: 2px dashed; background: var(--card); color: var(--hue) }
+.place.open > .disc { border: 2px solid var(--input); box-shadow: inset 0 0 0 .5rem var(--card), inset 0 0 0 .6rem var(--border) }
+
+.place > .disc + .disc {
+  position: absolute;
+  inset-block-end: -.3rem;
+  inset-inline-end: -.35rem;
+  width: 1.35rem;
+  height: 1.35rem;
+  outline: 2px solid var(--card);
+}
+
+.place.held > .disc + .disc { border: 1px solid }
+.place > .disc + .disc > svg { width: 70%; height: 70% }
+
+/* The board */
+.invitation { border-color: var(--primary) }
+.board-tools > input { flex: 0 1 22rem }
+.board { display: grid; grid-template-columns: repeat(auto-fill, minmax(min(20rem, 100%), 1fr)); gap: 1rem }
+.recipe-card { position: relative; display: flex; flex-direction: column; gap: .75rem }
+.recipe-card.needed { box-shadow: inset 0 3px 0 var(--primary) }
+.recipe-card > header { display: flex; flex-wrap: nowrap; align-items: start; justify-content: space-between; gap: 1rem }
+.recipe-card > .badge { align-self: start; margin-block-start: auto }
+.book { color: var(--primary-text); font-size: .72rem; font-weight: 600; letter-spacing: .08em; text-transform: uppercase }
+.fee { font: 600 1.5rem / 1.2 var(--font-heading); white-space: nowrap }
+.facts { display: flex; flex-wrap: wrap; gap: .25rem 1rem; color: var(--muted-foreground); font-size: .85rem }
+.facts > span { display: inline-flex; align-items: center; gap: .35rem }

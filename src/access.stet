@@ -4,7 +4,7 @@ import calls
 import server/backend { User }
 import server/private_rows
 import ../share/kitchen { Kitchen }
-import ./recipe { Brief, Claim, Lines, Recipe, has_passed }
+import ./recipe { Brief, Claim, Lines, Recipe, has_passed, today }
 import ./roles { is_editor }
 import ./state { State }
 
@@ -22,6 +22,11 @@ fn may_see(user: User, saved: Recipe) -> Bool { saved.status != :draft or is_edi
 pub fn visible_recipe(db: State, user: User, id: Str) -> Recipe {
   if db.recipes.get(id) is some(saved) and may_see(user, saved) { return saved }
   fail calls.not_found("That recipe isn't on the board.")
+}
+
+// Every member may see these. They come with their ids, and the soonest due is first.
+pub fn open_recipes(db: State, now: Moment) -> List<(Text, Recipe)> {
+  db.recipes.all_by(it => it.open_until).from(today(now)).map(row => (row.key(), row.value()))
 }
 
 pub fn recipe_to_edit(db: State, user: User, id: Str) -> Recipe {

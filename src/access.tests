@@ -2,9 +2,11 @@ import server/access_test { Customer }
 import server/scenarios { anonymous }
 import server/two_worlds
 import ./account { joined, signed_in }
+import ./claims { claiming }
+import ./kitchens { tester }
 import ./main { play }
 import ./people { invited }
-import ./recipes { sample }
+import ./recipes { posted }
 
 // This fails if a user can see or change what's another's, or use what's only for editors. It finds
 // each export by itself. What the app is meant to share is listed here.
@@ -13,6 +15,9 @@ test "each route keeps users apart" with scenarios {
   access_test.run(play, set_up_users, [
     :shared("/_calls/account/join"),
     :shared("/_calls/reset/*"),
+    :shared_reply("/_calls/board/postings"),
+    :shared_input("/_calls/claims/take_place", "id"),
+    :shared_table("recipes"),  // `State.rules` keeps apart the claims in a recipe's row.
   ])
 }
 
@@ -41,11 +46,12 @@ const only_for_admins = """
 // This is called for each of two users, on one server. If the test can't make an export work, it
 // prints a line to add here, and a release waits for that.
 fn set_up_users(name: Str) -> Customer {
-  (user, signed_out, admin) = (joined(name), joined("old-{name}"), signed_in("admin"))
+  (user, signed_out, admin) = (tester(name, :gas), joined("old-{name}"), signed_in("admin"))
   expect signed_out.post("/_calls/sign_out", "").status() == 204
   ((clerk, _), (leaver, leaver_id)) =
     (invited("clerk-{name}", :editor), invited("left-{name}", :editor))
-  _ = admin.send(Server.recipes.add(sample("Risotto"), false))
+  _ = posted("Soup")
+  user.send(claiming(posted("Risotto")))
   Customer {
     people: [user],
     staff: [copy admin, copy clerk],  // They may see every user's data.

@@ -61,4 +61,6 @@ pub fn Recipe.without_claim(self, tester_id: Str) -> Recipe {
 }
 
 // Testers live anywhere, so a day lasts until it has ended in the last time zone.
-pub fn has_passed(day: time.Date, now: Moment) -> Bool { day < time.date(now - 12h) }
+pub fn today(now: Moment) -> time.Date { time.date(now - 12h) }
+
+pub fn has_passed(day: time.Date, now: Moment) -> Bool { day < today(now) }

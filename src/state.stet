@@ -1,5 +1,6 @@
 // What the server saves, and the rules that it follows. Rows are held in memory, and each change is
 // synced to a log on disk before the reply is sent.
+import time
 import server/members
 import server/private_rows { Private }
 import server/saved_state
@@ -15,11 +16,12 @@ pub type UserName = Text
 
 pub data Profile { kitchen: Kitchen }
 
-pub data RecipeIndexes { tester: store.Index<Text> }
+pub data RecipeIndexes { tester: store.Index<Text>, open_until: store.Index<time.Date> }
 
 pub RecipeIndexes is store.Indexes<Text, Recipe> {
   fn add_keys(edit self, _id: Text, saved: Recipe) {
     for tester_id, _ in saved.claims { @tester.add(tester_id) }
+    if saved.status is :open { @open_until.add(saved.brief.due) }
   }
 }
 

@@ -5,6 +5,7 @@ import router
 import widgets/dialog
 import widgets/menus
 import widgets/toasts
+import widgets/tooltips
 import ../../src/account
 import ./sign_in { SignInAgain }
 
@@ -17,6 +18,7 @@ pub view Layout(children: view()) {
   <div class.signed-out={Server.session_ended}>children()</div>
   <dialog.ConfirmDialog/>
   <toasts.ToastList/>
+  <tooltips.Tooltips/>
 
   // The last title wins, and the screen's may be private.
   if Server.session_ended { <title>"Sign in again"</title> }
@@ -36,6 +38,7 @@ pub view Shell(children: view()) in Layout {
     <header>
       <a class="brand" href="/"><Icon name={icons.cooking_pot}/>"Test Kitchens Wanted"</a>
       <nav>
+        <NavLink section="" icon={icons.layout_grid}>"Board"</NavLink>
         <NavLink section="kitchen" icon={icons.chef_hat}>"My kitchen"</NavLink>
         if @is_editor {
           <NavLink section="people" icon={icons.users}>"People"</NavLink>

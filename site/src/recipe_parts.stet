@@ -1,0 +1,24 @@
+// Small parts that the board and a recipe's own screen share.
+import icons { Icon }
+import locale
+import ../../src/access { Standing }
+import ../../src/recipe { Brief }
+import ./formats { cooking_time }
+
+pub view Facts(brief: Brief) {
+  <p class="facts">
+    <span><Icon name={icons.clock}/>{cooking_time(brief.minutes)}</span>
+    <span><Icon name={icons.calendar}/>"Report by {locale.date(brief.due)}"</span>
+  </p>
+}
+
+pub view StandingBadge(standing: Standing) {
+  match standing {
+    :needed => <span class="badge primary">"Needs your kitchen"</span>
+    :welcome => <span class="badge success">"Open to you"</span>
+    :held_for_others => <span class="badge warning">"Held for other kitchens"</span>
+    :claimed => <span class="badge hue-1">"You have a place"</span>
+    :full => <span class="badge">"Full"</span>
+    :closed | :past_due | :no_kitchen | :editor => {}
+  }
+}

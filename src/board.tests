@@ -1,0 +1,86 @@
+import test_tabs { BrowserTab, css }
+import server/scenarios { becomes_true, wait }
+import ../share/places { Needs }
+import ./account { joined, signed_in }
+import ./claims { claiming }
+import ./kitchens { tester }
+import ./main { play }
+import ./recipes { march, posted, rewrite, sample, seen_as, usual_needs }
+
+// What each place that's drawn says about itself, in order.
+pub fn drawn_places(tab: BrowserTab) -> List<Text> {
+  List.filled_by(
+    tab.count(css(".place")),
+    i => tab.name_of(css(".places li:nth-child({i + 1}) .place")),
+  )
+}
+
+test "a card's places and explanation follow other people's claims" with scenarios, test_tabs {
+  play(() => {
+    call = claiming(posted("Risotto"))
+    tab = tester("ann", :wood).open_tab("/")
+    expect tab.texts(css(".fee, .facts span")) == ["$40", "1 hr 15 min", "Report by Mar 15, 2027"]
+    expect drawn_places(tab)
+      == ["Open to anyone", "Held for a gas cook", "Held for an induction cook"]
+    expect tab.is_visible("Open to you")
+
+    tester("bo", :coil).send(call)
+    tester("cy", :gas).send(call)
+    last_place = "The last place is waiting for an induction cook who is a beginner."
+    expect becomes_true(15s, () => tab.is_visible(last_place))
+    expect tab.is_visible("Held for other kitchens")
+    expect drawn_places(tab) == [
+      "Taken by a gas cook",
+      "Taken by an electric coil cook",
+      "Held for an induction cook who is a beginner",
+    ]
+  })
+}
+
+test "a beginner's place is drawn as held, and then as theirs" with scenarios, test_tabs {
+  play(() => {
+    call = claiming(posted("Toast", Needs { places: 2, stoves: [], wants_beginner: true }))
+    ann = tester("ann", :wood, :beginner)
+    tab = ann.open_tab("/")
+    expect drawn_places(tab) == ["Open to anyone", "Held for a beginner"]
+    expect tab.is_visible("Needs your kitchen")
+    ann.send(call)
+    tab.reload()
+    expect drawn_places(tab) == ["Taken by a wood stove cook who is a beginner", "Open to anyone"]
+  })
+}
+
+test "the board has just the open recipes, with the soonest due first" with scenarios, test_tabs {
+  play(() => {
+    (editor, tab) = (signed_in("admin"), joined("ann").open_tab("/"))
+    expect tab.is_visible("No recipes need testing just now.")
+      and tab.is_visible("Describe my kitchen")
+    tab.close()
+
+    for (title, day) in [("Later", 20), ("Sooner", 9), ("Latest", 30), ("Past", 1)] {
+      rewrite(editor, posted(title), brief => { brief.due = march(day) })
+    }
+
+    _ = editor.send(Server.recipes.add(sample("Draft"), true))
+    editor.send(Server.recipes.close(seen_as(editor, posted("Closed"), :open)))
+    wait(48h)
+    expect signed_in("ann").open_tab("/").texts(css("h2")) == ["Sooner", "Later", "Latest"]
+  })
+}
+
+test "a tester narrows the board to what they can claim, or searches it" with scenarios, test_tabs {
+  play(() => {
+    _ = posted("Gas risotto")
+    _ = posted("Anyone's soup", Needs { ..usual_needs, stoves: [] })
+    _ = posted("Smoky soup", Needs { ..usual_needs, places: 1, stoves: [:wood] })
+    tab = tester("ann", :gas).open_tab("/")
+    tab.click("Open to me (2)")
+    expect tab.texts(css("h2")) == ["Gas risotto", "Anyone's soup"]
+    tab.click("Needs my kitchen (1)")
+    expect tab.texts(css("h2")) == ["Gas risotto"]
+    tab.type("Search recipes", "SOUP")
+    expect tab.is_visible("No recipes match that.")
+    tab.click("All (2)")
+    expect tab.texts(css("h2")) == ["Anyone's soup", "Smoky soup"]
+  })
+}
