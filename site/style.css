@@ -92,8 +92,32 @@ form.roomy { max-width: none; gap: 1.75rem }
 .recipe-card { position: relative; display: flex; flex-direction: column; gap: .75rem }
 .recipe-card.needed { box-shadow: inset 0 3px 0 var(--primary) }
 .recipe-card > header { display: flex; flex-wrap: nowrap; align-items: start; justify-content: space-between; gap: 1rem }
+.recipe-card:hover { border-color: var(--primary) }
+.recipe-card a { color: inherit; text-decoration: none }
+.recipe-card a::after { content: ""; position: absolute; inset: 0 }
 .recipe-card > .badge { align-self: start; margin-block-start: auto }
 .book { color: var(--primary-text); font-size: .72rem; font-weight: 600; letter-spacing: .08em; text-transform: uppercase }
 .fee { font: 600 1.5rem / 1.2 var(--font-heading); white-space: nowrap }
 .facts { display: flex; flex-wrap: wrap; gap: .25rem 1rem; color: var(--muted-foreground); font-size: .85rem }
 .facts > span { display: inline-flex; align-items: center; gap: .35rem }
+
+/* A recipe */
+.recipe-heading { --gap: .4rem }
+.with-aside { display: grid; grid-template-columns: minmax(0, 1fr); gap: 1.5rem; align-items: start }
+.with-aside > .stack:not(aside) { gap: 1.5rem }
+.headnote { font: italic 1.15rem / 1.5 var(--font-heading); white-space: pre-line }
+.recipe-sheet { display: grid; gap: 2rem; align-items: start }
+.ingredients, .requirements { margin: 0; padding: 0; list-style: none }
+.ingredients > li, .requirements > li { margin: 0; padding-block: .45rem; border-block-start: 1px solid var(--border) }
+.method { display: grid; gap: .75rem; margin: 0; padding-inline-start: 1.5rem; list-style: decimal }
+.method > li::marker { color: var(--primary-text); font-weight: 700 }
+.requirements:empty { display: none }
+.requirements > li { display: flex; align-items: center; gap: .5rem }
+.requirements small { margin-inline-start: auto }
+.requirements .met > svg { color: var(--success) }
+
+@media (min-width: 56rem) {
+  .with-aside { grid-template-columns: minmax(0, 1fr) 22rem }
+  .with-aside > aside { position: sticky; inset-block-start: 4.5rem; order: 1 }
+  .recipe-sheet { grid-template-columns: 2fr 3fr }
+}

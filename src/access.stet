@@ -35,9 +35,11 @@ pub fn recipe_to_edit(db: State, user: User, id: Str) -> Recipe {
 }
 
 pub fn method(db: State, user: User, id: Str) -> Lines? {
-  claim if result is not none { is_editor(user.role) }
+  claim if result is not none {
+    is_editor(user.role) or (db.recipes.row(id) is some(saved) and saved.claims.has(user.id))
+  }
 
-  if not is_editor(user.role) { return none }
+  if not is_editor(user.role) and not (try db.recipes.get(id)).claims.has(user.id) { return none }
   stored = try db.methods.get(id)
   copy try stored.read(private_rows.read_as(id))
 }

@@ -2,21 +2,35 @@
 import server/backend { Now, User }
 import ../share/kitchen { Kitchen }
 import ./access { Standing }
-import ./recipe { Recipe }
+import ./claims { Assignment, assignment }
+import ./recipe { Recipe, Usd }
 import ./recipes { Listing }
 import ./state { State }
 
-// `cooks` has the kinds of kitchen that hold places, and not whose they are.
-pub data Posting { listing: Listing, cooks: List<Kitchen>, standing: Standing }
+// `cooks` has the kinds of kitchen that hold places, and not whose they are. `fee` is what this
+// user would be paid, which stays as it was once they've claimed.
+pub data Posting { listing: Listing, cooks: List<Kitchen>, standing: Standing, fee: Usd }
+
+pub data RecipePage { posting: Posting, method: Text?, own: Assignment? }
 
 fn posting(db: State, user: User, id: Str, saved: Recipe, now: Moment) -> Posting {
   Posting {
     listing: Listing(id, saved),
     cooks: saved.cooks().sorted_by(cook => (Int(cook.stove), Int(cook.experience))),
     standing: access.standing(db, user, saved, now),
+    fee: saved.claims.get(user.id)?.fee else saved.brief.fee,
   }
 }
 
 export query postings(user: User, db: State, now: Now) -> List<Posting> {
   access.open_recipes(db, now).map(((id, saved)) => posting(db, user, id, saved, now))
+}
+
+export query recipe_page(user: User, db: State, now: Now, id: Text) -> RecipePage {
+  saved = access.visible_recipe(db, user, id)
+  RecipePage {
+    posting: posting(db, user, id, saved, now),
+    method: access.method(db, user, id),
+    own: if saved.claims.has(user.id) { assignment(db, user, id, user.id) } else { none },
+  }
 }

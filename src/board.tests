@@ -3,7 +3,7 @@ import server/scenarios { becomes_true, wait }
 import ../share/places { Needs }
 import ./account { joined, signed_in }
 import ./claims { claiming }
-import ./kitchens { tester }
+import ./kitchens { set_kitchen, tester }
 import ./main { play }
 import ./recipes { march, posted, rewrite, sample, seen_as, usual_needs }
 
@@ -82,5 +82,70 @@ test "a tester narrows the board to what they can claim, or searches it" with sc
     expect tab.is_visible("No recipes match that.")
     tab.click("All (2)")
     expect tab.texts(css("h2")) == ["Anyone's soup", "Smoky soup"]
+  })
+}
+
+// ## One recipe
+
+test "a newcomer describes their kitchen, claims a recipe, and gives the place back"
+    with scenarios, test_tabs {
+  play(() => {
+    _ = posted("Risotto")
+    tab = joined("ann").open_tab("/")
+    tab.click("Risotto")
+    expect tab.texts(css(".ingredients li")) == ["Rice", "Stock"] and tab.count(css(".method")) == 0
+    for label in ["Describe my kitchen", "Gas", "Expert", "Save my kitchen", "Claim a place"] {
+      tab.click(label)
+    }
+
+    expect tab.is_visible("You have a place as a gas cook (expert).")
+    expect tab.texts(css(".method li")) == ["Toast the rice.", "Add the stock."]
+    expect tab.texts(css(".requirements li"))
+      == ["Gas stove found", "Induction stove still wanted", "A beginner still wanted"]
+
+    tab.click("Give my place back")
+    tab.click("Give it back")
+    expect tab.is_visible("Claim a place") and tab.count(css(".method, .met")) == 0
+  })
+}
+
+test "a tester who loses the race for the last open place is told whom the rest are for"
+    with scenarios, test_tabs {
+  play(() => {
+    address =
+      "/recipes/{posted("Risotto", Needs { places: 2, stoves: [:gas], wants_beginner: false })}"
+    (ann, bo) = (tester("ann", :wood).open_tab(address), tester("bo", :coil).open_tab(address))
+    bo.set_network(:late_request(2s))
+    bo.click("Claim a place")
+    ann.click("Claim a place")
+    wait(10s)
+    expect ann.is_visible("Give my place back") and not bo.is_visible("Give my place back")
+    expect bo.has_text(css("#notices"), "The last place is waiting for a gas cook.")
+    expect not bo.is_visible("Claim a place")
+  })
+}
+
+test "a claim is made once, whatever the network does" with scenarios, test_tabs {
+  play(() => {
+    tab = tester("ann", :gas).open_tab("/recipes/{posted("Risotto")}")
+    tab.set_network(each(:lost_request(1), :lost_reply(1), :repeat(5s)))
+    tab.click("Claim a place")
+    wait(45s)
+    expect tab.count(css(".place.taken")) == 1 and not tab.has_text(css("body"), "already")
+  })
+}
+
+test "a tester is shown the fee and the kitchen that they claimed with" with scenarios, test_tabs {
+  play(() => {
+    (id, ann) = (posted("Risotto"), tester("ann", :gas, :beginner))
+    ann.send(claiming(id))
+    set_kitchen(ann, :wood, :expert)
+    rewrite(signed_in("admin"), id, brief => { brief.fee = 12.50 })
+    tab = ann.open_tab("/")
+    expect tab.texts(css(".fee")) == ["$40"]
+    tab.click("Risotto")
+    expect tab.is_visible("$40 is your fee")
+    expect tab.is_visible("You have a place as a gas cook (beginner).")
+    expect tester("bo", :gas).open_tab("/recipes/{id}").texts(css(".fee")) == ["$12.50"]
   })
 }

@@ -7,6 +7,7 @@ import ./account_screen
 import ./board_screen
 import ./kitchen_screen
 import ./people_screen
+import ./recipe_screen
 import ./reset_screens
 import ./sign_in { SignInForm }
 

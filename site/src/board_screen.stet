@@ -83,9 +83,9 @@ view RecipeCard(posting: Posting) {
     <header>
       <div>
         <p class="book">{@brief.book}</p>
-        <h2>{@brief.title}</h2>
+        <h2><a href="/recipes/{posting.listing.id}">{@brief.title}</a></h2>
       </div>
-      <p class="fee">{dollars(@brief.fee)}</p>
+      <p class="fee">{dollars(posting.fee)}</p>
     </header>
     <Facts brief={@brief}/>
     <PlaceStrip needs={@brief.needs} cooks={posting.cooks}/>

@@ -1,13 +1,15 @@
 // Where a tester describes their stove and their experience.
 import editing { Draft }
 import icons { Icon }
+import router
 import widgets/toasts
 import ../../share/kitchen { Experience, Stove }
 import ../../src/kitchens
 import ./kitchen_icons { StoveDisc, experience_icon }
 import ./layout { Shell }
 
-view KitchenScreen() at "/kitchen" in Shell {
+// `recipe` is the one that they were about to claim, if any.
+view KitchenScreen(recipe: Text? = none) at "/kitchen" in Shell {
   live saved = await Server.kitchens.mine()
   var draft = Draft.of(@saved)
 
@@ -23,6 +25,7 @@ view KitchenScreen() at "/kitchen" in Shell {
     on.submit={
       await Server.kitchens.describe(form)
       toasts.show("Your kitchen is saved.", kind: :success)
+      if recipe is some(id) { router.push("/recipes/{id}") } else { router.push("/") }
     }
   >
     <fieldset>

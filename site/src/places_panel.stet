@@ -1,0 +1,104 @@
+// A recipe's fee, requirements and places, and the button that claims one.
+import calls
+import icons { Icon }
+import widgets/dialog
+import widgets/toasts
+import ../../share/explanation { explain_places }
+import ../../share/kitchen { Kitchen, Stove }
+import ../../share/places { Needs }
+import ../../src/board { Posting }
+import ../../src/claims { Assignment }
+import ./formats { dollars }
+import ./place_strip { PlaceStrip }
+
+pub view PlacesPanel(posting: Posting, own: Assignment?) {
+  live brief = posting.listing.brief
+
+  <aside class="card stack">
+    <p>
+      <span class="fee">{dollars(posting.fee)}</span>
+      <span class="muted">
+        if own is none { " for an accepted report" } else { " is your fee" }
+      </span>
+    </p>
+    <PlaceStrip needs={@brief.needs} cooks={posting.cooks}/>
+    <p class="explanation">
+      match posting.standing {
+        :closed => "This recipe isn't taking testers."
+        :past_due => "This recipe's due date has passed, so it isn't taking testers."
+        else => "{explain_places(@brief.needs, posting.cooks)}"
+      }
+    </p>
+    <Requirements needs={@brief.needs} cooks={posting.cooks}/>
+    if own is some(held) { <OwnPlace held={held}/> } else { <ClaimButton posting={posting}/> }
+  </aside>
+}
+
+view Requirements(needs: Needs, cooks: [Kitchen]) {
+  <ul class="requirements" aria-label="Requirements">
+    for stove in Stove.all if needs.stoves.has(stove) {
+      <Requirement label="{stove.label} stove" is_met={not needs.lacks_stove(cooks, stove)}/>
+    }
+    if needs.wants_beginner {
+      <Requirement label="A beginner" is_met={not needs.lacks_beginner(cooks)}/>
+    }
+  </ul>
+}
+
+view Requirement(label: Str, is_met: Bool) {
+  <li class.met={is_met}>
+    <Icon name={if is_met { icons.circle_check } else { icons.circle_dashed }}/>
+    "{label} "
+    <small>
+      if is_met { "found" } else { "still wanted" }
+    </small>
+  </li>
+}
+
+view ClaimButton(posting: Posting) {
+  live decision = calls.deciding_on(posting.listing)
+
+  match posting.standing {
+    :needed | :welcome => {
+      <button
+        class="primary"
+        on.click={
+          await Server.claims.take_place(@decision.seen)
+          toasts.show("The place is yours. Happy cooking!", kind: :success)
+        }
+      >
+        "Claim a place"
+      </button>
+    }
+    :held_for_others => {
+      <p class="alert warning">"The places that are left are held for other kinds of kitchen."</p>
+    }
+    :no_kitchen => {
+      <a class="button primary" href="/kitchen?recipe={posting.listing.id}">
+        "Describe my kitchen"
+      </a>
+    }
+    :full | :claimed | :closed | :past_due | :editor => {}
+  }
+}
+
+view OwnPlace(held: Assignment) {
+  live decision = calls.deciding_on(held)
+
+  fn give_back() {
+    detail = "Someone else may take it, and you won't be paid for this recipe."
+    if await dialog.confirm(
+      "Give your place back?",
+      detail: detail,
+      accept: "Give it back",
+      decline: "Keep it",
+    ) {
+      await Server.claims.free_place(@decision.seen)
+    }
+  }
+
+  <p class="alert success">
+    "You have a place as {held.kitchen.stove.cook} ({held.kitchen.experience.name})."
+  </p>
+  <button on.click={await give_back()}>"Give my place back"</button>
+}

@@ -1,0 +1,51 @@
+// One recipe, with its places beside it.
+import icons { Icon }
+import ../../src/board
+import ./layout { Shell }
+import ./places_panel { PlacesPanel }
+import ./recipe_parts { Facts }
+
+view RecipeScreen(id: Text) at "/recipes/{id}" in Shell {
+  live page = await Server.board.recipe_page(id)
+  live brief = @page.posting.listing.brief
+
+  <title>{@brief.title}</title>
+  <header>
+    <div class="stack recipe-heading">
+      <p class="book">{@brief.book}</p>
+      <h1>{@brief.title}</h1>
+      <Facts brief={@brief}/>
+    </div>
+  </header>
+  <div class="with-aside">
+    <PlacesPanel posting={@page.posting} own={@page.own}/>
+    <div class="stack">
+      if not @brief.summary.is_blank() { <p class="headnote">{@brief.summary}</p> }
+      <RecipeSheet ingredients={@brief.ingredients} method={@page.method}/>
+    </div>
+  </div>
+}
+
+view RecipeSheet(ingredients: Str, method: Text?) {
+  <div class="card recipe-sheet">
+    <div class="stack">
+      <h2>"Ingredients"</h2>
+      <ul class="ingredients"><ListItems text={ingredients}/></ul>
+    </div>
+    <div class="stack">
+      <h2>"Method"</h2>
+      if method is some(steps) {
+        <ol class="method"><ListItems text={steps}/></ol>
+      } else {
+        <p class="empty">
+          <Icon name={icons.lock}/>
+          "The method is unpublished, so it's only shown to this recipe's testers."
+        </p>
+      }
+    </div>
+  </div>
+}
+
+view ListItems(text: Str) {
+  for i, line in text.lines() if not line.is_blank() key i { <li>{line}</li> }
+}
