@@ -65,6 +65,9 @@ form.roomy { max-width: none; gap: 1.75rem }
 .tile > .disc { margin-block-end: .375rem }
 .tile:hover { border-color: var(--primary) }
 .tile:has(:checked) { border-color: var(--primary); box-shadow: 0 0 0 1px var(--primary) }
+.tiles.compact { --tile-width: 6.25rem }
+.tiles.compact > .tile { padding: .75rem }
+.fields { --column-width: 10rem; --gap: 1rem }
 .tiles > .field-error { grid-column: 1 / -1; order: 1 }
 
 /* Places. A taken one is filled, and the rest are rings. A second disc marks a beginner. */

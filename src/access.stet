@@ -6,13 +6,20 @@ import server/private_rows
 import ../share/kitchen { Kitchen }
 import ./recipe { Brief, Claim, Lines, Recipe, has_passed, today }
 import ./roles { is_editor }
-import ./state { State }
+import ./state { database, State }
 
 pub fn check_editor(user: User) {
   if not is_editor(user.role) { fail calls.forbidden("That's only for editors.") }
 }
 
 pub fn own_kitchen(db: State, user: User) -> Kitchen? { db.profiles.get(user.id)?.kitchen }
+
+// Leaves out those who can't claim, because they've been disabled or made editors.
+pub fn testers_kitchens(db: State, user: User) -> List<Kitchen> {
+  check_editor(user)
+  testers = database.members().list().items.filter(it => not it.disabled and not is_editor(it.role))
+  testers.filter_map(tester => db.profiles.get(tester.id)?.kitchen)
+}
 
 // ## Recipes
 

@@ -1,9 +1,9 @@
-// A tester's own kitchen.
+// Testers' kitchens.
 import calls { Edit }
 import server/backend { User }
 import ../share/kitchen { Kitchen }
 import ./access
-import ./state { Profile, State }
+import ./state { database, Profile, State }
 
 export query mine(user: User, db: State) -> Kitchen? { access.own_kitchen(db, user) }
 
@@ -13,3 +13,6 @@ export mutation describe(user: User, edit db: State, change: Edit<Kitchen?>) -> 
   db.profiles.put(user.id, Profile { kitchen: described })
   described
 }
+
+// An editor goes by these to avoid requiring a stove that no tester has.
+export query pool(user: User) -> List<Kitchen> { access.testers_kitchens(database.state(), user) }

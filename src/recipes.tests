@@ -1,6 +1,9 @@
+import test_tabs { BrowserTab, css }
 import server/scenarios { TestClient, wait }
 import ./account { joined, signed_in }
+import ./kitchens { set_kitchen, tester }
 import ./main { play }
+import ./board
 
 // Three places, of which a gas cook, an induction cook and a beginner need two.
 pub const usual_needs = Needs { places: 3, stoves: [:gas, :induction], wants_beginner: true }
@@ -95,5 +98,95 @@ test "a tester can't write, post, close or delete a recipe" with scenarios {
     ] {
       expect ann.send(call) fails e and e.kind is :forbidden
     }
+  })
+}
+
+// ## Through the page
+
+fn fill_in(tab: BrowserTab) {
+  tab.type("Title", "Caramel")
+  tab.type("Book", "Sweets")
+  tab.type("Minutes to make", "20")
+  tab.type("Ingredients, one to a line", "Sugar\nCream")
+  tab.type("Method, one step to a line", "Melt it.")
+  tab.type("Fee in dollars", "27.50")
+  tab.type("Places", "3")
+  tab.type("Reports due", "2027-03-09")
+  for label in ["Gas", "Coil", "Beginner"] { tab.click(label) }
+}
+
+test "an editor previews a recipe's places, and posts it" with scenarios, test_tabs {
+  play(() => {
+    (ann, _, _) = (tester("ann", :gas), tester("bo", :gas, :beginner), tester("cy", :wood))
+    editor = signed_in("admin")
+    set_kitchen(editor, :coil, :beginner)
+    tab = editor.open_tab("/")
+    tab.click("New recipe")
+    expect tab.texts(css(".tile small"))
+      == ["2 testers", "0 testers", "0 testers", "0 testers", "1 tester", "1 tester"]
+    fill_in(tab)
+    preview = tab.texts(css(".explanation"))
+    expect preview[0].ends_with("a gas cook and an electric coil cook, one of them a beginner.")
+    tab.click("Post to the board")
+
+    board = ann.open_tab("/")
+    expect board.texts(css(".book, h2, .fee")) == ["Sweets", "Caramel", "$27.50"]
+    expect board.texts(css(".explanation")) == preview
+  })
+}
+
+test "each mistake in a recipe is explained at its field" with scenarios, test_tabs {
+  play(() => {
+    tab = signed_in("admin").open_tab("/desk/new")
+    fill_in(tab)
+    (field, typed, message) = each(
+      ("Places", "1", "Those stove types need at least 2 places."),
+      ("Places", "0", "Offer from 1 to 24 places."),
+      ("Fee in dollars", "0", "Offer a fee from $1 to $10,000."),
+      ("Reports due", "2027-02-20", "That date has already passed."),
+    )
+    tab.type(field, typed)
+    tab.click("Post to the board")
+    expect tab.texts(css(".field-error")) == [message]
+    expect tab.attribute(field, "aria-invalid") == "true" and tab.value("Title") == "Caramel"
+  })
+}
+
+test "an editor drafts, edits, posts, closes, reopens and deletes a recipe"
+    with scenarios, test_tabs {
+  play(() => {
+    (ann, tab) = (joined("ann"), signed_in("admin").open_tab("/desk/new"))
+    fill_in(tab)
+    tab.click("Save as a draft")
+    tab.click("Edit")
+    tab.click("Gas")
+    tab.click("Save changes")
+    expect tab.texts(css(".requirements li"))
+      == ["Coil stove still wanted", "A beginner still wanted"]
+    expect ann.send(Server.board.postings()).is_empty()
+
+    for (button, on_board) in [
+      ("Post to the board", 1),
+      ("Close to new testers", 0),
+      ("Reopen", 1),
+    ] {
+      tab.click(button)
+      expect ann.send(Server.board.postings()).size == on_board
+    }
+
+    tab.click("Delete")
+    tab.click("Delete it")
+    expect ann.send(Server.board.postings()).is_empty() and tab.is_visible("New recipe")
+  })
+}
+
+test "a tester who finds an editor's screen is told that it isn't for them"
+    with scenarios, test_tabs {
+  play(() => {
+    id = posted("Risotto")
+    tab = joined("ann").open_tab("/recipes/{id}")
+    expect not tab.is_visible("Edit")
+    tab.visit(each("/desk/new", "/recipes/{id}/edit"))
+    expect tab.is_visible("That's only for editors.")
   })
 }

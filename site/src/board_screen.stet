@@ -37,10 +37,15 @@ view BoardScreen(edit search: Text = "", edit show: Filter = :everything) at "/"
   live shown = @found.filter(posting => @show.keeps(posting.standing))
 
   <title>"Test Kitchens Wanted"</title>
-  <hgroup>
-    <h1>"Recipes to test"</h1>
-    <p>"Cook one before it's printed, tell us how it went, and get paid."</p>
-  </hgroup>
+  <header>
+    <hgroup>
+      <h1>"Recipes to test"</h1>
+      <p>"Cook one before it's printed, tell us how it went, and get paid."</p>
+    </hgroup>
+    if @is_editor {
+      <a class="button primary" href="/desk/new"><Icon name={icons.plus}/>"New recipe"</a>
+    }
+  </header>
   if @kitchen is none and not @is_editor {
     <div class="card row invitation">
       <p>

@@ -3,10 +3,13 @@ import icons { Icon }
 import ../../src/board
 import ./layout { Shell }
 import ./places_panel { PlacesPanel }
+import ./recipe_actions { RecipeActions }
 import ./recipe_parts { Facts }
+import ../../src/account
 
 view RecipeScreen(id: Text) at "/recipes/{id}" in Shell {
   live page = await Server.board.recipe_page(id)
+  live is_editor = await Server.account.is_editor()
   live brief = @page.posting.listing.brief
 
   <title>{@brief.title}</title>
@@ -16,6 +19,7 @@ view RecipeScreen(id: Text) at "/recipes/{id}" in Shell {
       <h1>{@brief.title}</h1>
       <Facts brief={@brief}/>
     </div>
+    if @is_editor { <RecipeActions posting={@page.posting}/> }
   </header>
   <div class="with-aside">
     <PlacesPanel posting={@page.posting} own={@page.own}/>

@@ -1,0 +1,38 @@
+// An editor's buttons for one recipe.
+import calls
+import icons { Icon }
+import router
+import widgets/dialog
+import ../../src/board { Posting }
+import ../../src/recipes
+
+pub view RecipeActions(posting: Posting) {
+  live listing = posting.listing
+  live decision = calls.deciding_on(@listing)
+
+  fn delete() {
+    if await dialog.confirm(
+      "Delete {@listing.brief.title}?",
+      accept: "Delete it",
+      is_destructive: true,
+    ) {
+      await Server.recipes.delete(@decision.seen)
+      router.replace("/")
+    }
+  }
+
+  <div class="row">
+    if @listing.status is :draft { <span class="badge">"Draft"</span> }
+    <a class="button" href="/recipes/{@listing.id}/edit"><Icon name={icons.pencil}/>"Edit"</a>
+    if @listing.status is :open {
+      <button on.click={await Server.recipes.close(@decision.seen)}>"Close to new testers"</button>
+    } else {
+      <button class="primary" on.click={await Server.recipes.post(@decision.seen)}>
+        if @listing.status is :draft { "Post to the board" } else { "Reopen" }
+      </button>
+    }
+    if posting.cooks.is_empty() {
+      <button class="ghost" on.click={await delete()}>"Delete"</button>
+    }
+  </div>
+}
