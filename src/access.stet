@@ -2,11 +2,12 @@
 // test the user themselves.
 import calls
 import server/backend { User }
-import server/private_rows
+import server/private_rows { Private }
 import ../share/kitchen { Kitchen }
 import ./recipe { Brief, Claim, Lines, Recipe, has_passed, today }
+import ./report { Review }
 import ./roles { is_editor }
-import ./state { database, State }
+import ./state { ClaimKey, database, State }
 
 pub fn check_editor(user: User) {
   if not is_editor(user.role) { fail calls.forbidden("That's only for editors.") }
@@ -99,4 +100,26 @@ pub fn claim_on(db: State, user: User, recipe_id: Str, tester_id: Str) -> (Brief
   }
 
   fail calls.not_found("That place has been given back or released.")
+}
+
+// ## Reports
+
+pub fn report_part<T: Copy + Owned>(user: User, part: Private<T>?) -> T? {
+  claim if result is not none { is_editor(user.role) or part?.owner == user.id }
+
+  stored = try part
+  reader = private_rows.read_as(if is_editor(user.role) { stored.owner } else { user.id })
+  copy try stored.read(reader)
+}
+
+pub fn reports_in(db: State, user: User, review: Review) -> List<ClaimKey> {
+  check_editor(user)
+  db.reports.all_with_key(it => it.review, review.name).keys()
+}
+
+pub fn check_reviewer(user: User, tester_id: Str) {
+  check_editor(user)
+  if tester_id == user.id {
+    fail calls.forbidden("Another editor has to deal with your own report.")
+  }
 }

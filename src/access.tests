@@ -7,6 +7,7 @@ import ./kitchens { tester }
 import ./main { play }
 import ./people { invited }
 import ./recipes { posted }
+import ./reports { report_on }
 
 // This fails if a user can see or change what's another's, or use what's only for editors. It finds
 // each export by itself. What the app is meant to share is listed here.
@@ -53,10 +54,18 @@ fn set_up_users(name: Str) -> Customer {
     (invited("clerk-{name}", :editor), invited("left-{name}", :editor))
   _ = posted("Soup")
   user.send(claiming(posted("Risotto")))
+  stew = posted("Stew")
+  user.send(claiming(stew))
+  report_on(user, stew, "{name} burned it.")
   Customer {
     people: [user],
     staff: [copy admin, copy clerk],  // They may see every user's data.
-    staff_only: ["/_calls/people/*", "/_calls/recipes/*", "/_calls/kitchens/pool"],
+    staff_only: [
+      "/_calls/people/*",
+      "/_calls/recipes/*",
+      "/_calls/kitchens/pool",
+      "/_calls/reports/* except /_calls/reports/send",
+    ],
     refused: [(signed_out, "/_calls/account/my_name"), (clerk, only_for_admins)],
     leavers: [(leaver, admin.new_call(Server.people.set_disabled(leaver_id, true)))],
   }

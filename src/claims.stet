@@ -4,11 +4,13 @@ import time
 import server/backend { Now, User }
 import ../share/explanation { explain_places }
 import ../share/kitchen { Kitchen }
+import ../share/stage { Stage }
 import ./access { Standing }
 import ./account
 import ./recipe { Claim, Recipe, Usd }
 import ./recipes { Listing }
-import ./state { State }
+import ./report { Findings, Review }
+import ./state { ClaimKey, State }
 
 // A claim, as it's shown to its tester and to editors.
 pub data Assignment {
@@ -20,10 +22,24 @@ pub data Assignment {
   kitchen: Kitchen,
   fee: Usd,
   claimed_at: Moment,
+  stage: Stage,
+  sent_at: Moment?,
+  findings: Findings?,
+  question: Text?,
+}
+
+pub fn Assignment.key(self) -> ClaimKey { (@tester_id, @recipe_id) }
+
+table stage_of(review: Review?) -> Stage {
+  none             => :cooking
+  some(:waiting)   => :in_review
+  some(:sent_back) => :sent_back
+  some(:accepted)  => :accepted
 }
 
 pub fn assignment(db: State, user: User, recipe_id: Str, tester_id: Str) -> Assignment {
   (brief, held) = access.claim_on(db, user, recipe_id, tester_id)
+  sent = db.reports.get((tester_id, recipe_id))
   Assignment {
     recipe_id,
     title: brief.title,
@@ -33,6 +49,10 @@ pub fn assignment(db: State, user: User, recipe_id: Str, tester_id: Str) -> Assi
     kitchen: held.kitchen,
     fee: held.fee,
     claimed_at: held.claimed_at,
+    stage: stage_of(sent?.review),
+    sent_at: sent?.sent_at,
+    findings: access.report_part(user, sent?.findings),
+    question: access.report_part(user, sent?.question),
   }
 }
 
@@ -64,6 +84,11 @@ export mutation take_place(user: User, edit db: State, now: Now, seen: Seen<List
 // A tester gives their place back, or an editor releases it.
 export mutation free_place(user: User, edit db: State, seen: Seen<Assignment>) {
   freed = decided_on(db, user, seen)
+  if not freed.stage.is_testers_turn() {
+    fail calls.invalid("This place's report is in, so it can't be freed.")
+  }
+
+  db.reports.remove(freed.key())
   saved = access.visible_recipe(db, user, freed.recipe_id)
   db.recipes.put(freed.recipe_id, saved.without_claim(freed.tester_id))
 }

@@ -18,8 +18,8 @@ import ./place_proofs
 import ./routes
 import ./state { database }
 
-// Nothing else can look inside a private row, and this claims whom it reads for.
-claim never uses private_rows.read_as except [access.method]
+// Nothing else can look inside a private row, and each of these claims whom it reads for.
+claim never uses private_rows.read_as except [access.method, access.report_part]
 
 fn main() {
   system.private_file_modes()  // so that this machine's other users can't read what it saves

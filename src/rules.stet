@@ -42,3 +42,41 @@ pub fn others_keep_their_places(before: State, after: State, user_id: Str) -> Bo
 }
 
 fn claim_in(saved: Recipe?, tester_id: Str) -> Claim? { copy try (try saved).claims.get(tester_id) }
+
+// ## Reports
+
+pub fn writes_only_own_reports(before: State, after: State, user_id: Str) -> Bool {
+  after.reports.all_changes(before.reports, (key, was, now) => {
+    saved = now else return true
+    was?.findings == saved.findings or (key.0 == user_id and saved.findings.owner == user_id)
+  })
+}
+
+pub fn reviews_are_independent(before: State, after: State, user_id: Str, is_editor: Bool) -> Bool {
+  after.reports.all_changes(before.reports, (key, was, now) => {
+    saved = now else return true
+    (is_editor and key.0 != user_id)
+      or (saved.review == :waiting and saved.question == was?.question)
+  })
+}
+
+pub fn reports_are_kept(before: State, after: State) -> Bool {
+  after.reports.all_changes(before.reports, (_, was, now) => match was?.review {
+    some(:accepted) => false
+    some(:waiting) => now is not none
+    some(:sent_back) | none => true
+  })
+}
+
+pub fn reports_have_claims(before: State, after: State) -> Bool {
+  after.reports.all_changes(before.reports, (key, _, now) => {
+    (tester_id, recipe_id) = key
+    now is none or claim_in(after.recipes.get(recipe_id), tester_id) is not none
+  })
+    and after.recipes.all_changes(before.recipes, (recipe_id, was, now) => {
+      earlier = was else return true
+      earlier.claims.all((tester_id, _) => {
+        claim_in(now, tester_id) is not none or not after.reports.has((tester_id, recipe_id))
+      })
+    })
+}

@@ -7,6 +7,7 @@ import server/saved_state
 import server/store
 import ../share/kitchen { Kitchen }
 import ./recipe { Lines, Recipe }
+import ./report { Report }
 import ./roles { Role }
 import ./rules
 
@@ -25,6 +26,15 @@ pub RecipeIndexes is store.Indexes<Text, Recipe> {
   }
 }
 
+// A tester's id, and then a recipe's.
+pub type ClaimKey = (Text, Text)
+
+pub data ReportIndexes { review: store.Index<Text> }
+
+pub ReportIndexes is store.Indexes<ClaimKey, Report> {
+  fn add_keys(edit self, _key: ClaimKey, saved: Report) { @review.add(saved.review.name) }
+}
+
 pub type State {
   // By user id. Show these to others, and not email addresses.
   pub names: store.Table<Text, UserName> = store.Table(),
@@ -33,6 +43,7 @@ pub type State {
 
   // The unpublished part of each recipe, whose id is both its key and its owner.
   pub methods: store.Table<Text, Private<Lines>> = store.Table(),
+  pub reports: store.Table<ClaimKey, Report, store.InMemory, ReportIndexes> = store.Table(),
 }
 
 pub State is store.Tables
@@ -58,7 +69,7 @@ pub State is saved_state.Stored {
   // This runs after every change, whichever mutation, job or sign-up made it. If a rule is broken,
   // nothing is saved.
   fn rules(before: State, after: State, edit tx: saved_state.Tx) {
-    State { names, profiles, recipes: _, methods: _ } = after
+    State { names, profiles, recipes: _, methods: _, reports: _ } = after
     is_editor = roles.is_editor(tx.role)
 
     only_own_name = names.all_changes(before.names, (member_id, _, _) => member_id == tx.user_id)
@@ -87,5 +98,31 @@ pub State is saved_state.Stored {
       is_editor or rules.others_keep_their_places(before, after, tx.user_id),
     )
     proved require kept_places
+
+    kept_authors = tx.keeps_rule(
+      "only its tester writes a report",
+      rules.writes_only_own_reports(before, after, tx.user_id),
+    )
+    proved require kept_authors
+
+    kept_reviews = tx.keeps_rule(
+      "only an editor reviews a report, and never their own",
+      rules.reviews_are_independent(before, after, tx.user_id, is_editor),
+    )
+    proved require kept_reviews
+
+    kept_reports = tx.keeps_rule(
+      "a waiting report isn't removed, and an accepted one never changes",
+      rules.reports_are_kept(before, after),
+    )
+    proved require kept_reports
+  }
+
+  fn invariants(before: State, after: State, edit checks: saved_state.Checks) {
+    kept_reporters = checks.keeps_rule(
+      "whoever has a report has its place",
+      rules.reports_have_claims(before, after),
+    )
+    proved require kept_reporters
   }
 }

@@ -3,6 +3,7 @@
 import time
 import ./recipe { Claim }
 import ./recipes { sample }
+import ./report { Findings, Review }
 
 const editor = Role.editor.rank()
 const gas = Kitchen { stove: :gas, experience: :expert }
@@ -30,9 +31,9 @@ fn is_allowed(
   user_id: Str,
   role: Int = 0,
   now: Moment = Moment.epoch(),
+  before: State = sample_state(),
   make_edit: fn(edit State),
 ) -> Bool {
-  before = sample_state()
   var after = copy before, tx = saved_state.fake_tx(user_id, now, role)
   make_edit(edit after)
   saved_state.run_rules(before, after, edit tx)
@@ -91,4 +92,59 @@ test "only its tester or an editor frees a place" {
   expect is_allowed("ann", current => current.recipes.put("risotto", unclaimed))
   expect is_allowed("bo", editor, current => current.recipes.put("risotto", unclaimed))
   expect not is_allowed("bo", current => current.recipes.put("risotto", unclaimed))
+}
+
+// ## Reports
+
+const anns: ClaimKey = ("ann", "risotto")
+
+fn anns_report(review: Review, minutes: Int = 60) -> Report {
+  findings = Private("ann", Findings { outcome: :worked, minutes, notes: "Good." })
+  Report { review, sent_at: Moment.epoch(), findings, question: none }
+}
+
+fn with_report(saved: Report?) -> State {
+  var current = sample_state()
+  if saved is some(row) { current.reports.put(anns, row) }
+  current
+}
+
+fn may_change_report(user_id: Str, role: Int, was: Report?, now: Report?) -> Bool {
+  is_allowed(user_id, role, before: with_report(was), current => {
+    if now is some(row) { current.reports.put(anns, row) } else { current.reports.remove(anns) }
+  })
+}
+
+test "only its tester writes a report" {
+  expect may_change_report("ann", 0, each(none, anns_report(:sent_back)), anns_report(:waiting, 5))
+  expect not may_change_report(
+    "bo",
+    editor,
+    each(none, anns_report(:waiting)),
+    anns_report(:waiting, 5),
+  )
+}
+
+test "only an editor reviews a report, and never their own" {
+  (sent, reviewed) = (anns_report(:waiting), anns_report(each(:accepted, :sent_back)))
+  expect may_change_report("bo", editor, sent, reviewed)
+  expect not may_change_report("bo", 0, sent, reviewed)
+  expect not may_change_report("ann", each(0, editor), sent, reviewed)
+}
+
+test "a waiting report isn't removed, and an accepted one never changes" {
+  expect may_change_report("bo", editor, anns_report(:sent_back), none)
+  expect not may_change_report("bo", editor, anns_report(each(:waiting, :accepted)), none)
+  expect not may_change_report("bo", editor, anns_report(:accepted), anns_report(:sent_back))
+}
+
+test "whoever has a report has its place" {
+  sent = anns_report(:waiting)
+  expect not is_allowed("ann", current => current.reports.put(("ann", "pie"), sent))
+  expect not is_allowed(
+    "bo",
+    editor,
+    before: with_report(sent),
+    current => current.recipes.remove("risotto"),
+  )
 }

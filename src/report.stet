@@ -1,0 +1,21 @@
+// A tester's report as it's saved.
+import server/private_rows { Private }
+import ./recipe { Minutes }
+
+pub type Outcome = worked | needed_changes | failed
+
+pub type Notes = Text
+  where not it.is_blank() and it.char_count() <= 4_000, "Write a few words, up to 4,000 characters."
+
+pub data Findings { outcome: Outcome, minutes: Minutes, notes: Notes }
+
+pub type Review = waiting | sent_back | accepted
+
+// The tester owns both private parts. `question` is the last that an editor asked, and stays after
+// the report is sent again, so that the answer can be read beside it.
+pub data Report {
+  review: Review,
+  sent_at: Moment,
+  findings: Private<Findings>,
+  question: Private<Notes>?,
+}

@@ -1,0 +1,58 @@
+// A tester sends a report, and an editor accepts it or sends it back with a question.
+import calls { Edit, Seen }
+import server/backend { Now, User }
+import server/private_rows { Private }
+import ./access
+import ./claims { Assignment, assignment }
+import ./report { Findings, Notes, Report }
+import ./state { ClaimKey, State }
+
+// Those that have waited longest come first.
+export query unread(user: User, db: State) -> List<Assignment> {
+  keys = access.reports_in(db, user, :waiting)
+  keys
+    .map(((tester_id, id)) => assignment(db, user, id, tester_id))
+    .sorted_by(it => it.sent_at else it.claimed_at)
+}
+
+export mutation send(
+  user: User,
+  edit db: State,
+  now: Now,
+  id: Text,
+  change: Edit<Findings?>,
+) -> Findings? {
+  held = assignment(db, user, id, user.id)
+  if not held.stage.is_testers_turn() { fail calls.invalid("You've already sent your report.") }
+  findings = change.over(held.findings) else fail calls.invalid("Fill in your report first.")
+
+  key = (user.id, id)
+  question = db.reports.get(key)?.question
+  db.reports.put(key, Report {
+    review: :waiting,
+    sent_at: now,
+    findings: Private(user.id, findings),
+    question,
+  })
+
+  findings
+}
+
+export mutation accept(user: User, edit db: State, seen: Seen<Assignment>) {
+  (key, saved) = under_review(db, user, seen)
+  db.reports.put(key, Report { ..saved, review: :accepted })
+}
+
+export mutation send_back(user: User, edit db: State, seen: Seen<Assignment>, question: Notes) {
+  (key, saved) = under_review(db, user, seen)
+  asked = Private(seen.value.tester_id, question)
+  db.reports.put(key, Report { ..saved, review: :sent_back, question: asked })
+}
+
+fn under_review(db: State, user: User, seen: Seen<Assignment>) -> (ClaimKey, Report) {
+  access.check_reviewer(user, seen.value.tester_id)
+  key = claims.decided_on(db, user, seen).key()
+  saved = db.reports.get(key) else fail calls.invalid("They haven't sent a report yet.")
+  if saved.review is :accepted { fail calls.invalid("That report has already been accepted.") }
+  (key, saved)
+}

@@ -1,0 +1,90 @@
+import server/scenarios { TestClient, wait }
+import ./account { signed_in }
+import ./claims { claiming, held_by }
+import ./kitchens { tester }
+import ./main { play }
+import ./recipes { posted }
+import ./people
+
+pub fn report_on(client: TestClient, id: Str, notes: Notes = "It caught.", minutes: Int = 90) {
+  findings = Findings { outcome: :needed_changes, minutes, notes }
+  _ = client.send(Server.reports.send(id, Edit.of(held_by(client, id).findings, some(findings))))
+}
+
+// Has the tester claim a new recipe and report on it, and returns its id.
+pub fn reported(client: TestClient, title: Str) -> Text {
+  id = posted(title)
+  client.send(claiming(id))
+  report_on(client, id)
+  id
+}
+
+pub fn seen_now(client: TestClient, id: Str) -> Seen<Assignment> { Seen.of(held_by(client, id)) }
+
+test "a report can only be changed when it's sent back, and is accepted as it was last read"
+    with scenarios {
+  play(() => {
+    (ann, editor) = (tester("ann", :gas), signed_in("admin"))
+    id = reported(ann, "Risotto")
+    expect report_on(ann, id) fails e and e.message == "You've already sent your report."
+
+    first_version = seen_now(ann, id)
+    editor.send(Server.reports.send_back(first_version, "Which pan?"))
+    expect editor.send(Server.reports.unread()).is_empty()
+    report_on(ann, id, "A thin one.")
+    expect editor.send(Server.reports.accept(first_version)) fails e
+      and e.code == "changed_elsewhere"
+
+    editor.send(Server.reports.accept(seen_now(ann, id)))
+    expect held_by(ann, id).stage is :accepted
+    expect editor.send(Server.reports.send_back(seen_now(ann, id), "Sure?")) fails e
+      and e.message == "That report has already been accepted."
+  })
+}
+
+test "a place isn't freed while its report is waiting, or once that's accepted" with scenarios {
+  play(() => {
+    (ann, editor) = (tester("ann", :gas), signed_in("admin"))
+    id = reported(ann, "Risotto")
+    if each(false, true) { editor.send(Server.reports.accept(seen_now(ann, id))) }
+    for client in [copy ann, editor] {
+      expect client.send(Server.claims.free_place(seen_now(ann, id))) fails e
+        and e.message == "This place's report is in, so it can't be freed."
+    }
+  })
+}
+
+test "freeing a place whose report was sent back removes the report too" with scenarios {
+  play(() => {
+    (ann, editor) = (tester("ann", :gas), signed_in("admin"))
+    id = reported(ann, "Risotto")
+    editor.send(Server.reports.send_back(seen_now(ann, id), "Did you cook it?"))
+    editor.send(Server.claims.free_place(seen_now(ann, id)))
+    ann.send(claiming(id))
+    expect held_by(ann, id).stage is :cooking and held_by(ann, id).question is none
+    expect editor.send(Server.reports.accept(seen_now(ann, id))) fails e
+      and e.message == "They haven't sent a report yet."
+  })
+}
+
+test "a late report is taken, but not one from someone without a place" with scenarios {
+  play(() => {
+    (id, ann) = (posted("Risotto"), tester("ann", :gas))
+    ann.send(claiming(id))
+    wait(24h * 20)
+    report_on(ann, id)
+    copied = Edit.of(none, held_by(ann, id).findings)
+    expect tester("bo", :gas).send(Server.reports.send(id, copied)) fails e and e.kind is :not_found
+  })
+}
+
+test "nobody accepts their own report, even after being made an editor" with scenarios {
+  play(() => {
+    ann = tester("ann", :gas)
+    seen = seen_now(ann, reported(ann, "Risotto"))
+    expect ann.send(Server.reports.accept(seen)) fails e and e.message == "That's only for editors."
+    signed_in("admin").send(Server.people.set_role(seen.value.tester_id, :editor))
+    expect ann.send(Server.reports.accept(seen)) fails e
+      and e.message == "Another editor has to deal with your own report."
+  })
+}
