@@ -124,3 +124,8 @@ form.roomy { max-width: none; gap: 1.75rem }
   .with-aside > aside { position: sticky; inset-block-start: 4.5rem; order: 1 }
   .recipe-sheet { grid-template-columns: 2fr 3fr }
 }
+
+/* Reports */
+.findings { --gap: .25rem 1rem }
+.notes, .question { white-space: pre-line }
+.question { padding: .25rem .75rem; border-inline-start: 3px solid var(--warning) }

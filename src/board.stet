@@ -31,6 +31,6 @@ export query recipe_page(user: User, db: State, now: Now, id: Text) -> RecipePag
   RecipePage {
     posting: posting(db, user, id, saved, now),
     method: access.method(db, user, id),
-    own: if saved.claims.has(user.id) { assignment(db, user, id, user.id) } else { none },
+    own: if saved.claims.has(user.id) { assignment(db, user, now, id, user.id) } else { none },
   }
 }

@@ -7,7 +7,7 @@ import ../share/kitchen { Kitchen }
 import ../share/stage { Stage }
 import ./access { Standing }
 import ./account
-import ./recipe { Claim, Recipe, Usd }
+import ./recipe { Claim, Recipe, Usd, has_passed }
 import ./recipes { Listing }
 import ./report { Findings, Review }
 import ./state { ClaimKey, State }
@@ -17,12 +17,14 @@ pub data Assignment {
   recipe_id: Text,
   title: Text,
   due: time.Date,
+  stated_minutes: Int,
   tester_id: Text,
   tester_name: Text,
   kitchen: Kitchen,
   fee: Usd,
   claimed_at: Moment,
   stage: Stage,
+  is_overdue: Bool,
   sent_at: Moment?,
   findings: Findings?,
   question: Text?,
@@ -37,19 +39,28 @@ table stage_of(review: Review?) -> Stage {
   some(:accepted)  => :accepted
 }
 
-pub fn assignment(db: State, user: User, recipe_id: Str, tester_id: Str) -> Assignment {
+pub fn assignment(
+  db: State,
+  user: User,
+  now: Moment,
+  recipe_id: Str,
+  tester_id: Str,
+) -> Assignment {
   (brief, held) = access.claim_on(db, user, recipe_id, tester_id)
   sent = db.reports.get((tester_id, recipe_id))
+  stage = stage_of(sent?.review)
   Assignment {
     recipe_id,
     title: brief.title,
     due: brief.due,
+    stated_minutes: brief.minutes,
     tester_id,
     tester_name: account.name_of(db, tester_id),
     kitchen: held.kitchen,
     fee: held.fee,
     claimed_at: held.claimed_at,
-    stage: stage_of(sent?.review),
+    stage,
+    is_overdue: stage.is_testers_turn() and has_passed(brief.due, now),
     sent_at: sent?.sent_at,
     findings: access.report_part(user, sent?.findings),
     question: access.report_part(user, sent?.question),
@@ -57,14 +68,14 @@ pub fn assignment(db: State, user: User, recipe_id: Str, tester_id: Str) -> Assi
 }
 
 // Returns the assignment as it's saved, provided that's how the user saw it.
-pub fn decided_on(db: State, user: User, seen: Seen<Assignment>) -> Assignment {
-  current = assignment(db, user, seen.value.recipe_id, seen.value.tester_id)
+pub fn decided_on(db: State, user: User, now: Moment, seen: Seen<Assignment>) -> Assignment {
+  current = assignment(db, user, now, seen.value.recipe_id, seen.value.tester_id)
   seen.check_unchanged(current)
   current
 }
 
-export query mine(user: User, db: State) -> List<Assignment> {
-  access.own_recipe_ids(db, user).map(id => assignment(db, user, id, user.id))
+export query mine(user: User, db: State, now: Now) -> List<Assignment> {
+  access.own_recipe_ids(db, user).map(id => assignment(db, user, now, id, user.id))
 }
 
 // A Listing leaves out other people's claims, so they only stop this one if the rule says so.
@@ -82,8 +93,8 @@ export mutation take_place(user: User, edit db: State, now: Now, seen: Seen<List
 }
 
 // A tester gives their place back, or an editor releases it.
-export mutation free_place(user: User, edit db: State, seen: Seen<Assignment>) {
-  freed = decided_on(db, user, seen)
+export mutation free_place(user: User, edit db: State, now: Now, seen: Seen<Assignment>) {
+  freed = decided_on(db, user, now, seen)
   if not freed.stage.is_testers_turn() {
     fail calls.invalid("This place's report is in, so it can't be freed.")
   }

@@ -8,10 +8,10 @@ import ./report { Findings, Notes, Report }
 import ./state { ClaimKey, State }
 
 // Those that have waited longest come first.
-export query unread(user: User, db: State) -> List<Assignment> {
+export query unread(user: User, db: State, now: Now) -> List<Assignment> {
   keys = access.reports_in(db, user, :waiting)
   keys
-    .map(((tester_id, id)) => assignment(db, user, id, tester_id))
+    .map(((tester_id, id)) => assignment(db, user, now, id, tester_id))
     .sorted_by(it => it.sent_at else it.claimed_at)
 }
 
@@ -22,7 +22,7 @@ export mutation send(
   id: Text,
   change: Edit<Findings?>,
 ) -> Findings? {
-  held = assignment(db, user, id, user.id)
+  held = assignment(db, user, now, id, user.id)
   if not held.stage.is_testers_turn() { fail calls.invalid("You've already sent your report.") }
   findings = change.over(held.findings) else fail calls.invalid("Fill in your report first.")
 
@@ -38,20 +38,26 @@ export mutation send(
   findings
 }
 
-export mutation accept(user: User, edit db: State, seen: Seen<Assignment>) {
-  (key, saved) = under_review(db, user, seen)
+export mutation accept(user: User, edit db: State, now: Now, seen: Seen<Assignment>) {
+  (key, saved) = under_review(db, user, now, seen)
   db.reports.put(key, Report { ..saved, review: :accepted })
 }
 
-export mutation send_back(user: User, edit db: State, seen: Seen<Assignment>, question: Notes) {
-  (key, saved) = under_review(db, user, seen)
+export mutation send_back(
+  user: User,
+  edit db: State,
+  now: Now,
+  seen: Seen<Assignment>,
+  question: Notes,
+) {
+  (key, saved) = under_review(db, user, now, seen)
   asked = Private(seen.value.tester_id, question)
   db.reports.put(key, Report { ..saved, review: :sent_back, question: asked })
 }
 
-fn under_review(db: State, user: User, seen: Seen<Assignment>) -> (ClaimKey, Report) {
+fn under_review(db: State, user: User, now: Moment, seen: Seen<Assignment>) -> (ClaimKey, Report) {
   access.check_reviewer(user, seen.value.tester_id)
-  key = claims.decided_on(db, user, seen).key()
+  key = claims.decided_on(db, user, now, seen).key()
   saved = db.reports.get(key) else fail calls.invalid("They haven't sent a report yet.")
   if saved.review is :accepted { fail calls.invalid("That report has already been accepted.") }
   (key, saved)

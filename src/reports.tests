@@ -1,4 +1,5 @@
-import server/scenarios { TestClient, wait }
+import test_tabs { css }
+import server/scenarios { TestClient, becomes_true, wait }
 import ./account { signed_in }
 import ./claims { claiming, held_by }
 import ./kitchens { tester }
@@ -86,5 +87,45 @@ test "nobody accepts their own report, even after being made an editor" with sce
     signed_in("admin").send(Server.people.set_role(seen.value.tester_id, :editor))
     expect ann.send(Server.reports.accept(seen)) fails e
       and e.message == "Another editor has to deal with your own report."
+  })
+}
+
+// ## Through the page
+
+test "a tester sends a report, and answers the editor's question" with scenarios, test_tabs {
+  play(() => {
+    (id, ann) = (posted("Risotto"), tester("ann", :gas))
+    tab = ann.open_tab("/recipes/{id}")
+    tab.click("Claim a place")
+    tab.click("Didn't work")
+    tab.type("Minutes it took you", "60")
+    tab.type("What happened?", " ")
+    tab.click("Send my report")
+    expect tab.is_visible("Write a few words, up to 4,000 characters.")
+    tab.type("What happened?", "It stuck.")
+    tab.click("Send my report")
+    expect tab.texts(css(".stage, .findings > :not(small), .notes"))
+      == ["With the editor", "Didn't work", "Took 1 hr (15 min under)", "It stuck."]
+    expect not tab.is_visible("Give my place back")
+
+    signed_in("admin").send(Server.reports.send_back(seen_now(ann, id), "Which pan?"))
+    expect becomes_true(15s, () => tab.is_visible("The editor asked: Which pan?"))
+    expect tab.value("What happened?") == "It stuck."
+    tab.type("What happened?", "It stuck to my steel pan.")
+    tab.click("Send my report")
+    expect tab.texts(css(".stage, .notes")) == ["With the editor", "It stuck to my steel pan."]
+  })
+}
+
+test "a claim is overdue once its date has passed, until it's reported on"
+    with scenarios, test_tabs {
+  play(() => {
+    (id, ann) = (posted("Risotto"), tester("ann", :gas))
+    ann.send(claiming(id))
+    expect not held_by(ann, id).is_overdue
+    wait(24h * 16)
+    expect ann.open_tab("/recipes/{id}").is_visible("Overdue")
+    report_on(ann, id)
+    expect not held_by(ann, id).is_overdue
   })
 }

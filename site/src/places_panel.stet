@@ -100,5 +100,7 @@ view OwnPlace(held: Assignment) {
   <p class="alert success">
     "You have a place as {held.kitchen.stove.cook} ({held.kitchen.experience.name})."
   </p>
-  <button on.click={await give_back()}>"Give my place back"</button>
+  if held.stage.is_testers_turn() {
+    <button on.click={await give_back()}>"Give my place back"</button>
+  }
 }

@@ -2,6 +2,7 @@
 import icons { Icon }
 import ../../src/board
 import ./layout { Shell }
+import ./own_report { OwnReport }
 import ./places_panel { PlacesPanel }
 import ./recipe_actions { RecipeActions }
 import ./recipe_parts { Facts }
@@ -26,6 +27,7 @@ view RecipeScreen(id: Text) at "/recipes/{id}" in Shell {
     <div class="stack">
       if not @brief.summary.is_blank() { <p class="headnote">{@brief.summary}</p> }
       <RecipeSheet ingredients={@brief.ingredients} method={@page.method}/>
+      if @page.own is some(held) { <OwnReport held={held}/> }
     </div>
   </div>
 }

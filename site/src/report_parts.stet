@@ -1,0 +1,50 @@
+// How a report is shown, to its tester and to editors.
+import widgets/relative_time { RelativeTime }
+import ../../src/claims { Assignment }
+import ../../src/report { Outcome }
+import ./formats { cooking_time }
+
+pub table outcome_label(outcome: Outcome) -> Str {
+  :worked         => "Worked as written"
+  :needed_changes => "Needed changes"
+  :failed         => "Didn't work"
+}
+
+table outcome_tone(outcome: Outcome) -> Literal {
+  :worked         => "success"
+  :needed_changes => "warning"
+  :failed         => "danger"
+}
+
+pub view StageBadge(held: Assignment) {
+  <span class="badge stage {held.stage.tone}">{held.stage.label}</span>
+  if held.is_overdue { <span class="badge danger">"Overdue"</span> }
+}
+
+pub view ReportText(held: Assignment) {
+  findings = held.findings else return
+
+  <p class="row findings">
+    <strong class="status {outcome_tone(findings.outcome)}">
+      {outcome_label(findings.outcome)}
+    </strong>
+    <span>
+      "Took {cooking_time(findings.minutes)}{overrun(findings.minutes - held.stated_minutes)}"
+    </span>
+    if held.sent_at is some(at) {
+      <small class="end">"Sent " <RelativeTime at={at} is_past={true}/></small>
+    }
+  </p>
+  <p class="notes">{findings.notes}</p>
+}
+
+fn overrun(minutes: Int) -> Text {
+  if minutes == 0 { return ", as the recipe says" }
+  " ({cooking_time(minutes.abs())} {if minutes > 0 { "over" } else { "under" }})"
+}
+
+pub view Question(held: Assignment) {
+  if held.question is some(question) {
+    <p class="question"><strong>"The editor asked: "</strong>{question}</p>
+  }
+}
