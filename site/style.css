@@ -129,3 +129,4 @@ form.roomy { max-width: none; gap: 1.75rem }
 .findings { --gap: .25rem 1rem }
 .notes, .question { white-space: pre-line }
 .question { padding: .25rem .75rem; border-inline-start: 3px solid var(--warning) }
+.reviews { display: grid; grid-template-columns: repeat(auto-fill, minmax(min(28rem, 100%), 1fr)); gap: 1rem; align-items: start }

@@ -92,10 +92,17 @@ pub fn own_recipe_ids(db: State, user: User) -> List<Text> {
   db.recipes.all_with_key(it => it.tester, user.id).keys()
 }
 
-// A claim is only for its tester and the editors to see.
+fn may_see_claim(user: User, tester_id: Str) -> Bool {
+  tester_id == user.id or is_editor(user.role)
+}
+
+pub fn visible_testers(db: State, user: User, recipe_id: Str) -> List<Text> {
+  visible_recipe(db, user, recipe_id).claims.keys().filter(id => may_see_claim(user, id))
+}
+
 pub fn claim_on(db: State, user: User, recipe_id: Str, tester_id: Str) -> (Brief, Claim) {
   saved = visible_recipe(db, user, recipe_id)
-  if (tester_id == user.id or is_editor(user.role)) and saved.claims.get(tester_id) is some(held) {
+  if may_see_claim(user, tester_id) and saved.claims.get(tester_id) is some(held) {
     return (saved.brief, held)
   }
 

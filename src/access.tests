@@ -18,6 +18,7 @@ test "each route keeps users apart" with scenarios {
     :shared("/_calls/reset/*"),
     :shared_reply("/_calls/board/postings"),
     :shared_input("/_calls/board/recipe_page", "id"),
+    :shared_input("/_calls/claims/on_recipe", "id"),
     :shared_input("/_calls/claims/take_place", "id"),
     :shared_table("recipes"),  // `State.rules` keeps apart the claims in a recipe's row.
   ])

@@ -78,6 +78,13 @@ export query mine(user: User, db: State, now: Now) -> List<Assignment> {
   access.own_recipe_ids(db, user).map(id => assignment(db, user, now, id, user.id))
 }
 
+export query on_recipe(user: User, db: State, now: Now, id: Text) -> List<Assignment> {
+  tester_ids = access.visible_testers(db, user, id)
+  tester_ids
+    .map(tester_id => assignment(db, user, now, id, tester_id))
+    .sorted_by(it => it.claimed_at)
+}
+
 // A Listing leaves out other people's claims, so they only stop this one if the rule says so.
 export mutation take_place(user: User, edit db: State, now: Now, seen: Seen<Listing>) {
   id = seen.value.id

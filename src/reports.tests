@@ -129,3 +129,39 @@ test "a claim is overdue once its date has passed, until it's reported on"
     expect not held_by(ann, id).is_overdue
   })
 }
+
+test "an editor works through the reports, oldest first" with scenarios, test_tabs {
+  play(() => {
+    (ann, bo) = (tester("ann", :gas), tester("bo", :wood, :beginner))
+    soup = reported(bo, "Soup")
+    wait(1h)
+    risotto = reported(ann, "Risotto")
+    tab = signed_in("admin").open_tab("/reports")
+    expect tab.texts(css(".review :is(h2, h3, .terms)"))
+      == ["Soup", "bo", "Wood · Beginner · $40", "Risotto", "ann", "Gas · Confident · $40"]
+    expect tab.is_visible("Took 1 hr 30 min (15 min over)")
+      and tab.texts(css("nav .badge")) == ["2"]
+
+    tab.click(css(".review:first-child button", text: "Accept for $40"))
+    tab.click("Ask a question")
+    tab.type("Your question", "Which pan?")
+    tab.click("Send it back")
+    expect tab.is_visible("No reports are waiting.") and tab.count(css("nav .badge")) == 0
+    expect held_by(bo, soup).stage is :accepted and held_by(ann, risotto).question == "Which pan?"
+  })
+}
+
+test "an editor releases a place, unless its report gets there first" with scenarios, test_tabs {
+  play(() => {
+    (id, ann, reports_first) = (posted("Risotto"), tester("ann", :gas), each(false, true))
+    ann.send(claiming(id))
+    tab = signed_in("admin").open_tab("/recipes/{id}")
+    tab.click("Release the place")
+    tab.set_network(:late_request(2s))
+    tab.click("Release it")
+    if reports_first { report_on(ann, id) }
+    wait(20s)
+    expect tab.count(css(".place.taken")) == (if reports_first { 1 } else { 0 })
+    expect tab.is_visible("Nobody has claimed a place yet.") != reports_first
+  })
+}

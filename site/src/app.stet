@@ -8,6 +8,7 @@ import ./board_screen
 import ./kitchen_screen
 import ./people_screen
 import ./recipe_screen
+import ./reports_screen
 import ./reset_screens
 import ./sign_in { SignInForm }
 import ./writing_screens

@@ -9,6 +9,7 @@ import widgets/toasts
 import widgets/tooltips
 import ../../src/account
 import ./sign_in { SignInAgain }
+import ../../src/reports
 
 // Goes around every screen.
 pub view Layout(children: view()) {
@@ -40,9 +41,10 @@ pub view Shell(children: view()) in Layout {
       <a class="brand" href="/"><Icon name={icons.cooking_pot}/>"Test Kitchens Wanted"</a>
       <nav>
         <NavLink section="" icon={icons.layout_grid}>"Board"</NavLink>
-        <NavLink section="kitchen" icon={icons.chef_hat}>"My kitchen"</NavLink>
         if @is_editor {
-          <NavLink section="people" icon={icons.users}>"People"</NavLink>
+          <EditorLinks/>
+        } else {
+          <NavLink section="kitchen" icon={icons.chef_hat}>"My kitchen"</NavLink>
         }
       </nav>
       <div class="row"><AccountMenu name={@name}/></div>
@@ -51,11 +53,21 @@ pub view Shell(children: view()) in Layout {
   </div>
 }
 
-view NavLink(section: Str, icon: icons.Drawing, children: view()) {
+view EditorLinks() {
+  live unread = Server.reports.unread()
+
+  <NavLink section="reports" icon={icons.inbox} count={@unread?.size else 0}>"Reports"</NavLink>
+  <NavLink section="people" icon={icons.users}>"People"</NavLink>
+}
+
+// `count` is how many things are waiting there.
+view NavLink(section: Str, icon: icons.Drawing, count: Int = 0, children: view()) {
   live is_current = (router.segments().first() else "") == section
 
   <a href="/{section}" aria-current={if @is_current { "page" }}>
-    <Icon name={icon}/>children()
+    <Icon name={icon}/>
+    children()
+    if count > 0 { <span class="badge primary">"{count}"</span> }
   </a>
 }
 

@@ -1,15 +1,18 @@
 // One recipe, with its places beside it.
 import icons { Icon }
 import ../../src/board
+import ../../src/claims { Assignment }
 import ./layout { Shell }
 import ./own_report { OwnReport }
 import ./places_panel { PlacesPanel }
 import ./recipe_actions { RecipeActions }
 import ./recipe_parts { Facts }
+import ./review_card { ReviewCard }
 import ../../src/account
 
 view RecipeScreen(id: Text) at "/recipes/{id}" in Shell {
   live page = await Server.board.recipe_page(id)
+  live testers = await Server.claims.on_recipe(id)
   live is_editor = await Server.account.is_editor()
   live brief = @page.posting.listing.brief
 
@@ -26,9 +29,18 @@ view RecipeScreen(id: Text) at "/recipes/{id}" in Shell {
     <PlacesPanel posting={@page.posting} own={@page.own}/>
     <div class="stack">
       if not @brief.summary.is_blank() { <p class="headnote">{@brief.summary}</p> }
+      if @is_editor { <Testers testers={@testers}/> }
       <RecipeSheet ingredients={@brief.ingredients} method={@page.method}/>
       if @page.own is some(held) { <OwnReport held={held}/> }
     </div>
+  </div>
+}
+
+view Testers(testers: [Assignment]) {
+  <div class="stack">
+    <h2>"Testers"</h2>
+    if testers.is_empty() { <p class="muted">"Nobody has claimed a place yet."</p> }
+    for held in testers key held.tester_id { <ReviewCard held={held}/> }
   </div>
 }
 

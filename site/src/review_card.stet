@@ -1,0 +1,77 @@
+// One tester's claim and report, with what an editor can do about them.
+import calls
+import widgets/dialog
+import widgets/relative_time { RelativeTime }
+import ../../src/claims { Assignment }
+import ../../src/reports
+import ./formats { dollars }
+import ./kitchen_icons { StoveDisc }
+import ./layout { TextBox }
+import ./report_parts { Question, ReportText, StageBadge }
+
+// `children` go at the top of the card.
+pub view ReviewCard(held: Assignment, children: view()) {
+  <div class="card stack review">
+    children()
+    <div class="row">
+      <StoveDisc stove={held.kitchen.stove}/>
+      <div>
+        <h3>{held.tester_name}</h3>
+        <small class="terms">
+          "{held.kitchen.stove.label} · {held.kitchen.experience.label} · {dollars(held.fee)}"
+        </small>
+      </div>
+      <div class="row end"><StageBadge held={held}/></div>
+    </div>
+    <Question held={held}/>
+    <ReportText held={held}/>
+    if held.stage is :cooking | :sent_back | :in_review { <ReviewButtons held={held}/> }
+  </div>
+}
+
+view ReviewButtons(held: Assignment) {
+  live decision = calls.deciding_on(held)
+  var is_asking = false
+
+  fn release() {
+    is_sure = await dialog.confirm(
+      "Release {held.tester_name}'s place?",
+      detail: "They won't be paid, and any report that they sent is deleted.",
+      accept: "Release it",
+      is_destructive: true,
+    )
+    if is_sure { await Server.claims.free_place(@decision.seen) }
+  }
+
+  if @is_asking {
+    <form
+      on.submit={
+        await Server.reports.send_back(@decision.seen, form)
+        @is_asking = false
+      }
+    >
+      <TextBox label="Your question" name="question" required autofocus/>
+      <div class="row">
+        <button class="primary">"Send it back"</button>
+        <button type="button" on.click={@is_asking = false}>"Cancel"</button>
+      </div>
+    </form>
+  } else {
+    <div class="row">
+      if held.stage is :cooking {
+        <small>"Claimed " <RelativeTime at={held.claimed_at} is_past={true}/></small>
+      } else {
+        <button
+          class.primary={held.stage is :in_review}
+          on.click={await Server.reports.accept(@decision.seen)}
+        >
+          "Accept for {dollars(held.fee)}"
+        </button>
+        <button on.click={@is_asking = true}>"Ask a question"</button>
+      }
+      if held.stage.is_testers_turn() {
+        <button class="end" on.click={await release()}>"Release the place"</button>
+      }
+    </div>
+  }
+}
