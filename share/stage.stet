@@ -5,6 +5,7 @@ pub table Stage | label: Str        | tone: Literal {
   sent_back     | "Question asked"  | "warning"
   in_review     | "With the editor" | ""
   accepted      | "Accepted"        | "success"
+  paid          | "Paid"            | "success"
 }
 
 // Only then can a report be sent, or the place be freed.

@@ -125,8 +125,10 @@ form.roomy { max-width: none; gap: 1.75rem }
   .recipe-sheet { grid-template-columns: 2fr 3fr }
 }
 
-/* Reports */
+/* Reports and payments */
 .findings { --gap: .25rem 1rem }
 .notes, .question { white-space: pre-line }
 .question { padding: .25rem .75rem; border-inline-start: 3px solid var(--warning) }
 .reviews { display: grid; grid-template-columns: repeat(auto-fill, minmax(min(28rem, 100%), 1fr)); gap: 1rem; align-items: start }
+.payee { display: flex; flex-direction: column }
+.payee > button { margin-block-start: auto }

@@ -7,7 +7,7 @@ import ../share/kitchen { Kitchen }
 import ./recipe { Brief, Claim, Lines, Recipe, has_passed, today }
 import ./report { Review }
 import ./roles { is_editor }
-import ./state { ClaimKey, database, State }
+import ./state { ClaimKey, database, Payment, State }
 
 pub fn check_editor(user: User) {
   if not is_editor(user.role) { fail calls.forbidden("That's only for editors.") }
@@ -109,7 +109,7 @@ pub fn claim_on(db: State, user: User, recipe_id: Str, tester_id: Str) -> (Brief
   fail calls.not_found("That place has been given back or released.")
 }
 
-// ## Reports
+// ## Reports and payments
 
 pub fn report_part<T: Copy + Owned>(user: User, part: Private<T>?) -> T? {
   claim if result is not none { is_editor(user.role) or part?.owner == user.id }
@@ -129,4 +129,9 @@ pub fn check_reviewer(user: User, tester_id: Str) {
   if tester_id == user.id {
     fail calls.forbidden("Another editor has to deal with your own report.")
   }
+}
+
+pub fn all_payments(db: State, user: User) -> List<(ClaimKey, Payment)> {
+  check_editor(user)
+  db.payments.all().to_list()
 }

@@ -5,6 +5,7 @@ import ./account { joined, signed_in }
 import ./claims { claiming }
 import ./kitchens { tester }
 import ./main { play }
+import ./payments { earned }
 import ./people { invited }
 import ./recipes { posted }
 import ./reports { report_on }
@@ -55,6 +56,7 @@ fn set_up_users(name: Str) -> Customer {
     (invited("clerk-{name}", :editor), invited("left-{name}", :editor))
   _ = posted("Soup")
   user.send(claiming(posted("Risotto")))
+  _ = earned(user, "Pie", 25)
   stew = posted("Stew")
   user.send(claiming(stew))
   report_on(user, stew, "{name} burned it.")
@@ -65,6 +67,7 @@ fn set_up_users(name: Str) -> Customer {
       "/_calls/people/*",
       "/_calls/recipes/*",
       "/_calls/kitchens/pool",
+      "/_calls/payments/*",
       "/_calls/reports/* except /_calls/reports/send",
     ],
     refused: [(signed_out, "/_calls/account/my_name"), (clerk, only_for_admins)],

@@ -48,7 +48,12 @@ pub fn assignment(
 ) -> Assignment {
   (brief, held) = access.claim_on(db, user, recipe_id, tester_id)
   sent = db.reports.get((tester_id, recipe_id))
-  stage = stage_of(sent?.review)
+  stage: Stage = if db.payments.has((tester_id, recipe_id)) {
+    :paid
+  } else {
+    stage_of(sent?.review)
+  }
+
   Assignment {
     recipe_id,
     title: brief.title,

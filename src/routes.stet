@@ -6,6 +6,7 @@ import ./account_mail
 import ./board
 import ./claims
 import ./kitchens
+import ./payments
 import ./people
 import ./recipes
 import ./reports
@@ -25,6 +26,7 @@ pub fn add(edit router: backend.Router) {
   board.add_routes(edit router)
   claims.add_routes(edit router)
   kitchens.add_routes(edit router)
+  payments.add_routes(edit router)
   people.add_routes(edit router)
   recipes.add_routes(edit router)
   reports.add_routes(edit router)

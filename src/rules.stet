@@ -80,3 +80,16 @@ pub fn reports_have_claims(before: State, after: State) -> Bool {
       })
     })
 }
+
+// ## Payments
+
+pub fn payments_are_earned(before: State, after: State, user_id: Str, is_editor: Bool) -> Bool {
+  after.payments.all_changes(before.payments, (key, _, now) => {
+    payment = now else return true
+    (tester_id, recipe_id) = key
+    is_editor
+      and tester_id != user_id
+      and after.reports.get(key)?.review == :accepted
+      and claim_in(after.recipes.get(recipe_id), tester_id)?.fee == payment.amount
+  })
+}

@@ -6,7 +6,7 @@ import server/private_rows { Private }
 import server/saved_state
 import server/store
 import ../share/kitchen { Kitchen }
-import ./recipe { Lines, Recipe }
+import ./recipe { Fee, Lines, Recipe }
 import ./report { Report }
 import ./roles { Role }
 import ./rules
@@ -35,6 +35,8 @@ pub ReportIndexes is store.Indexes<ClaimKey, Report> {
   fn add_keys(edit self, _key: ClaimKey, saved: Report) { @review.add(saved.review.name) }
 }
 
+pub data Payment { amount: Fee, paid_at: Moment, editor_id: Text }
+
 pub type State {
   // By user id. Show these to others, and not email addresses.
   pub names: store.Table<Text, UserName> = store.Table(),
@@ -44,6 +46,7 @@ pub type State {
   // The unpublished part of each recipe, whose id is both its key and its owner.
   pub methods: store.Table<Text, Private<Lines>> = store.Table(),
   pub reports: store.Table<ClaimKey, Report, store.InMemory, ReportIndexes> = store.Table(),
+  pub payments: store.Table<ClaimKey, Payment> = store.Table(),
 }
 
 pub State is store.Tables
@@ -69,7 +72,7 @@ pub State is saved_state.Stored {
   // This runs after every change, whichever mutation, job or sign-up made it. If a rule is broken,
   // nothing is saved.
   fn rules(before: State, after: State, edit tx: saved_state.Tx) {
-    State { names, profiles, recipes: _, methods: _, reports: _ } = after
+    State { names, profiles, recipes: _, methods: _, reports: _, payments } = after
     is_editor = roles.is_editor(tx.role)
 
     only_own_name = names.all_changes(before.names, (member_id, _, _) => member_id == tx.user_id)
@@ -116,6 +119,16 @@ pub State is saved_state.Stored {
       rules.reports_are_kept(before, after),
     )
     proved require kept_reports
+
+    kept_fees = tx.keeps_rule(
+      "an editor records someone else's fee, for an accepted report, at the amount that was claimed",
+      rules.payments_are_earned(before, after, tx.user_id, is_editor),
+    )
+    proved require kept_fees
+
+    only_adds_payments = payments.all_old_rows(before.payments, _ => false)
+    kept_payments = tx.keeps_rule("a fee is recorded once, and for good", only_adds_payments)
+    proved require kept_payments
   }
 
   fn invariants(before: State, after: State, edit checks: saved_state.Checks) {

@@ -148,3 +148,27 @@ test "whoever has a report has its place" {
     current => current.recipes.remove("risotto"),
   )
 }
+
+// ## Payments
+
+const anns_fee = Payment { amount: 40, paid_at: Moment.epoch(), editor_id: "bo" }
+
+fn may_pay(user_id: Str, role: Int, review: Review, payment: Payment = anns_fee) -> Bool {
+  before = with_report(anns_report(review))
+  is_allowed(user_id, role, before: before, current => current.payments.put(anns, payment))
+}
+
+test "an editor records someone else's fee, for an accepted report, at the amount that was claimed" {
+  expect may_pay("bo", editor, :accepted)
+  expect not may_pay("bo", 0, :accepted) and not may_pay("ann", editor, :accepted)
+  expect not may_pay("bo", editor, each(:waiting, :sent_back))
+  expect not may_pay("bo", editor, :accepted, Payment { ..anns_fee, amount: each(39, 41) })
+}
+
+test "a fee is recorded once, and for good" {
+  var paid = with_report(anns_report(:accepted))
+  paid.payments.put(anns, anns_fee)
+  again = Payment { ..anns_fee, editor_id: "cy" }
+  expect not is_allowed("cy", editor, before: paid, current => current.payments.put(anns, again))
+  expect not is_allowed("cy", editor, before: paid, current => current.payments.remove(anns))
+}

@@ -57,6 +57,7 @@ view EditorLinks() {
   live unread = Server.reports.unread()
 
   <NavLink section="reports" icon={icons.inbox} count={@unread?.size else 0}>"Reports"</NavLink>
+  <NavLink section="payments" icon={icons.banknote}>"Payments"</NavLink>
   <NavLink section="people" icon={icons.users}>"People"</NavLink>
 }
 
@@ -89,3 +90,6 @@ pub view Field(label: Str, ...input) {<div><label>{label} <input .../></label></
 pub view TextBox(label: Str, ...textarea) {
   <div><label>{label} <textarea ...></textarea></label></div>
 }
+
+// One figure in a `<dl class="stats">`.
+pub view Stat(label: Str, children: view()) { <div><dt>{label}</dt><dd>children()</dd></div> }

@@ -1,0 +1,80 @@
+import tasks
+import test_tabs { css }
+import server/scenarios { TestClient }
+import ./account { signed_in }
+import ./claims { claiming, held_by }
+import ./kitchens { tester }
+import ./main { play }
+import ./people { invited }
+import ./recipe { Fee }
+import ./recipes { posted, rewrite }
+import ./reports { report_on, reported, seen_now }
+
+// Takes the tester through a new recipe as far as its acceptance, and returns its id. The recipe's
+// fee is then changed, so that any figure which goes by that will be wrong.
+pub fn earned(client: TestClient, title: Str, fee: Fee) -> Text {
+  (id, editor) = (posted(title), signed_in("admin"))
+  rewrite(editor, id, brief => { brief.fee = fee })
+  client.send(claiming(id))
+  report_on(client, id)
+  editor.send(Server.reports.accept(seen_now(client, id)))
+  rewrite(editor, id, brief => { brief.fee = 999 })
+  id
+}
+
+pub fn first_debt() -> Seen<Debt> {
+  Seen.of(signed_in("admin").send(Server.payments.owed())[0].debt)
+}
+
+test "an editor sees what each tester is owed, and records one as paid" with scenarios, test_tabs {
+  play(() => {
+    (ann, bo) = (tester("ann", :gas), tester("bo", :gas))
+    _ = (earned(ann, "Soup", 12.50), earned(bo, "Pie", 100), earned(ann, "Stew", 30))
+    _ = reported(ann, "Unread")
+    tab = signed_in("admin").open_tab("/payments")
+    expect tab.texts(css(".stats dd")) == ["$142.50", "2", "$0"]
+
+    tab.click("Mark $100 as paid")
+    tab.click("Yes, it's paid")
+    expect tab.texts(css(".stats dd")) == ["$42.50", "1", "$100"]
+    expect tab.texts(css(".payee :is(small, li > *, button)"))
+      == ["ann@example.com", "Soup", "$12.50", "Stew", "$30", "Mark $42.50 as paid"]
+    expect tab.texts(css("tbody :is(th, td)")) == ["bo", "Pie", "Mar 1, 2027", "Admin", "$100"]
+  })
+}
+
+test "of two editors who record a payment together, one is told that it's done" with scenarios {
+  play(() => {
+    ann = tester("ann", :gas)
+    (soup, _) = (earned(ann, "Soup", 10), earned(ann, "Stew", 30))
+    editors = [signed_in("admin"), invited("eve", :editor).0]
+    settling = Server.payments.settle(first_debt())
+    simulate(only: [], () => {
+      replies = tasks.map_index(2, i => editors[i].post_call(settling))
+      expect replies.count(reply => reply.contains("already been marked as paid")) == 1
+    })
+
+    expect editors[0].send(Server.payments.paid()).sum(fee => fee.amount) == 40
+    expect held_by(ann, soup).stage is :paid
+  })
+}
+
+test "a fee that the editor hasn't seen isn't marked as paid" with scenarios {
+  play(() => {
+    ann = tester("ann", :gas)
+    _ = earned(ann, "Soup", 10)
+    stale = Server.payments.settle(first_debt())
+    _ = earned(ann, "Stew", 30)
+    expect signed_in("admin").send(stale) fails e and e.code == "changed_elsewhere"
+  })
+}
+
+test "nobody records their own fee" with scenarios {
+  play(() => {
+    ann = tester("ann", :gas)
+    _ = earned(ann, "Soup", 10)
+    debt = first_debt()
+    signed_in("admin").send(Server.people.set_role(debt.value.tester_id, each(:tester, :editor)))
+    expect ann.send(Server.payments.settle(debt)) fails e and e.kind is :forbidden
+  })
+}
