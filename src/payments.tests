@@ -7,7 +7,7 @@ import ./kitchens { tester }
 import ./main { play }
 import ./people { invited }
 import ./recipe { Fee }
-import ./recipes { posted, rewrite }
+import ./recipes { march, posted, rewrite }
 import ./reports { report_on, reported, seen_now }
 
 // Takes the tester through a new recipe as far as its acceptance, and returns its id. The recipe's
@@ -76,5 +76,30 @@ test "nobody records their own fee" with scenarios {
     debt = first_debt()
     signed_in("admin").send(Server.people.set_role(debt.value.tester_id, each(:tester, :editor)))
     expect ann.send(Server.payments.settle(debt)) fails e and e.kind is :forbidden
+  })
+}
+
+test "a tester sees their own tests, and what each stage adds up to" with scenarios, test_tabs {
+  play(() => {
+    ann = tester("ann", :gas)
+    tab = ann.open_tab("/my-tests")
+    expect tab.is_visible("There's nothing on your stove.")
+    tab.close()
+
+    _ = earned(ann, "Soup", 12.50)
+    signed_in("admin").send(Server.payments.settle(first_debt()))
+    _ = (earned(ann, "Stew", 30), earned(tester("bo", :gas), "Pie", 100), reported(ann, "Rice"))
+    (cake, bread) = (posted("Cake"), reported(ann, "Bread"))
+    ann.send(claiming(cake))
+    rewrite(signed_in("admin"), bread, brief => { brief.due = march(4) })
+    signed_in("admin").send(Server.reports.send_back(seen_now(ann, bread), "Which flour?"))
+
+    later = ann.open_tab("/my-tests")
+    expect later.texts(css(".stats dd")) == ["$120", "$30", "$12.50"]
+    expect later.texts(css("h3")) == ["Bread", "Cake", "Rice", "Stew", "Soup"]
+    expect later.texts(css(".stage"))
+      == ["Question asked", "To cook", "With the editor", "Accepted", "Paid"]
+    expect later.is_visible("$40 · Report by Mar 4, 2027")
+      and later.texts(css("nav .badge")) == ["2"]
   })
 }

@@ -6,6 +6,7 @@ import ./layout { Layout }
 import ./account_screen
 import ./board_screen
 import ./kitchen_screen
+import ./my_tests_screen
 import ./payments_screen
 import ./people_screen
 import ./recipe_screen

@@ -10,6 +10,7 @@ import widgets/tooltips
 import ../../src/account
 import ./sign_in { SignInAgain }
 import ../../src/reports
+import ../../src/claims
 
 // Goes around every screen.
 pub view Layout(children: view()) {
@@ -44,7 +45,7 @@ pub view Shell(children: view()) in Layout {
         if @is_editor {
           <EditorLinks/>
         } else {
-          <NavLink section="kitchen" icon={icons.chef_hat}>"My kitchen"</NavLink>
+          <TesterLinks/>
         }
       </nav>
       <div class="row"><AccountMenu name={@name}/></div>
@@ -53,12 +54,26 @@ pub view Shell(children: view()) in Layout {
   </div>
 }
 
+view TesterLinks() {
+  live mine = Server.claims.mine()
+  live to_do = @mine?.count(held => held.stage.is_testers_turn()) else 0
+
+  <NavLink section="my-tests" icon={icons.clipboard_list} count={@to_do}>"My tests"</NavLink>
+  <NavLink section="kitchen" icon={icons.chef_hat}>"My kitchen"</NavLink>
+}
+
 view EditorLinks() {
+  live mine = Server.claims.mine()
   live unread = Server.reports.unread()
 
   <NavLink section="reports" icon={icons.inbox} count={@unread?.size else 0}>"Reports"</NavLink>
   <NavLink section="payments" icon={icons.banknote}>"Payments"</NavLink>
   <NavLink section="people" icon={icons.users}>"People"</NavLink>
+
+  // They may have been a tester before.
+  if @mine?.is_empty() == false {
+    <NavLink section="my-tests" icon={icons.clipboard_list}>"My tests"</NavLink>
+  }
 }
 
 // `count` is how many things are waiting there.
