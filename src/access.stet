@@ -37,6 +37,11 @@ pub fn open_recipes(db: State, now: Moment) -> List<(Text, Recipe)> {
   db.recipes.all_by(it => it.open_until).from(today(now)).map(row => (row.key(), row.value()))
 }
 
+pub fn all_recipes(db: State, user: User) -> List<(Text, Recipe)> {
+  check_editor(user)
+  db.recipes.all().to_list()
+}
+
 pub fn recipe_to_edit(db: State, user: User, id: Str) -> Recipe {
   check_editor(user)
   visible_recipe(db, user, id)

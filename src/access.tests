@@ -66,6 +66,7 @@ fn set_up_users(name: Str) -> Customer {
     staff_only: [
       "/_calls/people/*",
       "/_calls/recipes/*",
+      "/_calls/desk/*",
       "/_calls/kitchens/pool",
       "/_calls/payments/*",
       "/_calls/reports/* except /_calls/reports/send",

@@ -16,7 +16,7 @@ pub data RecipePage { posting: Posting, method: Text?, own: Assignment? }
 fn posting(db: State, user: User, id: Str, saved: Recipe, now: Moment) -> Posting {
   Posting {
     listing: Listing(id, saved),
-    cooks: saved.cooks().sorted_by(cook => (Int(cook.stove), Int(cook.experience))),
+    cooks: saved.sorted_cooks(),
     standing: access.standing(db, user, saved, now),
     fee: saved.claims.get(user.id)?.fee else saved.brief.fee,
   }

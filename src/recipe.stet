@@ -45,6 +45,11 @@ fn kitchens_of(claims: Map<Text, Claim>) -> List<Kitchen> {
 
 pub fn Recipe.cooks(self) -> List<Kitchen> { kitchens_of(@claims) }
 
+// The order in which they're shown, which says nothing about who claimed when.
+pub fn Recipe.sorted_cooks(self) -> List<Kitchen> {
+  @cooks().sorted_by(cook => (Int(cook.stove), Int(cook.experience)))
+}
+
 pub fn Recipe.with_claim(self, tester_id: Str, made: Claim) -> Recipe {
   proved require not @claims.has(tester_id) and @brief.needs.admits(@cooks(), made.kitchen)
 

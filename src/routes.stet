@@ -5,6 +5,7 @@ import ./account
 import ./account_mail
 import ./board
 import ./claims
+import ./desk
 import ./kitchens
 import ./payments
 import ./people
@@ -25,6 +26,7 @@ pub fn add(edit router: backend.Router) {
   account.add_routes(edit router)
   board.add_routes(edit router)
   claims.add_routes(edit router)
+  desk.add_routes(edit router)
   kitchens.add_routes(edit router)
   payments.add_routes(edit router)
   people.add_routes(edit router)

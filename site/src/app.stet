@@ -5,6 +5,7 @@ import site
 import ./layout { Layout }
 import ./account_screen
 import ./board_screen
+import ./desk_screen
 import ./kitchen_screen
 import ./my_tests_screen
 import ./payments_screen

@@ -66,6 +66,7 @@ view EditorLinks() {
   live mine = Server.claims.mine()
   live unread = Server.reports.unread()
 
+  <NavLink section="desk" icon={icons.book_open}>"Recipes"</NavLink>
   <NavLink section="reports" icon={icons.inbox} count={@unread?.size else 0}>"Reports"</NavLink>
   <NavLink section="payments" icon={icons.banknote}>"Payments"</NavLink>
   <NavLink section="people" icon={icons.users}>"People"</NavLink>

@@ -17,7 +17,7 @@ pub view RecipeActions(posting: Posting) {
       is_destructive: true,
     ) {
       await Server.recipes.delete(@decision.seen)
-      router.replace("/")
+      router.replace("/desk")
     }
   }
 

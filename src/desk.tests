@@ -1,0 +1,39 @@
+import test_tabs { css }
+import server/scenarios { wait }
+import ./account { signed_in }
+import ./claims { claiming }
+import ./kitchens { tester }
+import ./main { play }
+import ./payments { earned, first_debt }
+import ./recipes { march, posted, rewrite, sample }
+import ./reports { report_on }
+
+test "the desk shows how far each recipe has got, and adds them up" with scenarios, test_tabs {
+  play(() => {
+    (editor, ann) = (signed_in("admin"), tester("ann", :gas))
+    one_gas_cook = Needs { places: 1, stoves: [:gas], wants_beginner: false }
+
+    _ = editor.send(Server.recipes.add(sample("Bun"), true))
+    ann.send(claiming(posted("Cake")))
+    pie = posted("Pie", one_gas_cook)
+    ann.send(claiming(pie))
+    report_on(ann, pie)
+    rewrite(editor, earned(ann, "Soup", 12.50), brief => { brief.needs = one_gas_cook })
+    editor.send(Server.payments.settle(first_debt()))
+    stew = posted("Stew")
+    ann.send(claiming(stew))
+    rewrite(editor, stew, brief => { brief.due = march(1) })
+    wait(48h)
+
+    tab = editor.open_tab("/desk")
+    expect tab.texts(css(".stats dd")) == ["2", "1", "1", "$132.50"]
+    cells = tab.texts(css("tbody :is(th, td)")).filter(text => text != "")
+    expect cells.chunks(6).map(row => row.join(" | ")) == [
+      "Bun | Weeknights | Draft | 0 of 0 | Mar 15, 2027 | $0",
+      "Cake | Weeknights | Finding testers | 0 of 1 | Mar 15, 2027 | $40",
+      "Pie | Weeknights | Being tested | 0 of 1 | Mar 15, 2027 | $40",
+      "Soup | Weeknights | Tested | 1 of 1 | Mar 15, 2027 | $12.50",
+      "Stew | Weeknights | Short of kitchens | 0 of 1 1 overdue | Mar 1, 2027 | $40",
+    ]
+  })
+}
