@@ -5,6 +5,7 @@
 :root {
   --font-heading: "Iowan Old Style", "Palatino Linotype", Charter, Georgia, serif;
   --font-size: 15px;
+  --disc-size: 2.75rem;
   --background: light-dark(#fbf7f0, #1a1614);
 }
 
@@ -13,6 +14,11 @@ h2 { font-family: var(--font-heading); font-size: 1.35rem; line-height: 1.25 }
 .card :is(h2, h3, p) { margin: 0 }
 h1, h2, h3, p, li, dd { overflow-wrap: anywhere }
 .brand { font-family: var(--font-heading); font-size: 1.1rem }
+.card > .list { margin-block: -.6rem }
+.card > .list > li { align-items: center }
+input[type=search] { max-width: 22rem }
+nav .badge { border-radius: 1rem; background: var(--primary); color: var(--primary-foreground) }
+.stats, .board + header { margin-block-start: 1rem }
 
 /* Signing in */
 .sign-in { width: 100%; max-width: 24rem; margin-inline: auto }
@@ -35,8 +41,8 @@ fieldset[name=code] { display: contents }
   display: inline-grid;
   place-items: center;
   flex: none;
-  width: 2.75rem;
-  height: 2.75rem;
+  width: var(--disc-size);
+  height: var(--disc-size);
   border-radius: 50%;
   background: var(--hue, var(--muted-foreground));
   color: var(--card);
@@ -45,6 +51,7 @@ fieldset[name=code] { display: contents }
 .disc > svg { width: 50%; height: 50% }
 
 /* Forms, and choices that are drawn as tiles */
+form.card { max-width: 26rem }
 form.roomy { max-width: none; gap: 1.75rem }
 .tiles { display: grid; grid-template-columns: repeat(auto-fit, minmax(var(--tile-width, 9rem), 1fr)); gap: .75rem; width: 100% }
 
@@ -61,7 +68,7 @@ form.roomy { max-width: none; gap: 1.75rem }
   cursor: pointer;
 }
 
-.tile > input { position: absolute; inset-block-start: .75rem; inset-inline-end: .75rem }
+.tile > input { position: absolute; inset-block-start: 1rem; inset-inline-end: .75rem }
 .tile > .disc { margin-block-end: .375rem }
 .tile:hover { border-color: var(--primary) }
 .tile:has(:checked) { border-color: var(--primary); box-shadow: 0 0 0 1px var(--primary) }
@@ -74,14 +81,16 @@ form.roomy { max-width: none; gap: 1.75rem }
 .places { display: flex; flex-wrap: wrap; gap: .5rem; margin: 0; padding: 0; list-style: none }
 .place { position: relative; display: flex }
 .place:not(.taken) > .disc { border: 2px dashed; background: var(--card); color: var(--hue) }
-.place.open > .disc { border: 2px solid var(--input); box-shadow: inset 0 0 0 .5rem var(--card), inset 0 0 0 .6rem var(--border) }
+.place.open > .disc { border: 2px solid var(--input) }
+.place.open > .disc::after { content: ""; width: 55%; height: 55%; border: 2px solid var(--border); border-radius: 50% }
+.small-places { --disc-size: 1.65rem; min-width: 12.5rem; padding-block: .4rem }
 
 .place > .disc + .disc {
   position: absolute;
   inset-block-end: -.3rem;
   inset-inline-end: -.35rem;
-  width: 1.35rem;
-  height: 1.35rem;
+  width: calc(var(--disc-size) / 2);
+  height: calc(var(--disc-size) / 2);
   outline: 2px solid var(--card);
 }
 
@@ -105,9 +114,10 @@ form.roomy { max-width: none; gap: 1.75rem }
 .facts > span { display: inline-flex; align-items: center; gap: .35rem }
 
 /* A recipe */
-.recipe-heading { --gap: .4rem }
+.recipe-heading { --gap: .4rem; flex: 1 1 20rem }
 .with-aside { display: grid; grid-template-columns: minmax(0, 1fr); gap: 1.5rem; align-items: start }
 .with-aside > .stack:not(aside) { gap: 1.5rem }
+.with-aside > aside > :is(button, .button) { width: 100%; min-height: 2.5rem }
 .headnote { font: italic 1.15rem / 1.5 var(--font-heading); white-space: pre-line }
 .recipe-sheet { display: grid; gap: 2rem; align-items: start }
 .ingredients, .requirements { margin: 0; padding: 0; list-style: none }
@@ -126,7 +136,9 @@ form.roomy { max-width: none; gap: 1.75rem }
 }
 
 /* Reports and payments */
-.findings { --gap: .25rem 1rem }
+.findings { --gap: .25rem 1rem; max-width: none }
+.review h2 > a { color: inherit; text-decoration: none }
+.review h2 > a:hover { text-decoration: underline }
 .notes, .question { white-space: pre-line }
 .question { padding: .25rem .75rem; border-inline-start: 3px solid var(--warning) }
 .reviews { display: grid; grid-template-columns: repeat(auto-fill, minmax(min(28rem, 100%), 1fr)); gap: 1rem; align-items: start }

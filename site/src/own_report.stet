@@ -9,7 +9,7 @@ import ./layout { Field, TextBox }
 import ./report_parts { Question, ReportText, StageBadge, outcome_label }
 
 pub view OwnReport(held: Assignment) {
-  <div class="card stack">
+  <div id="report" class="card stack">
     <div class="row"><h2>"Your report"</h2><StageBadge held={held}/></div>
     <Question held={held}/>
     if held.stage.is_testers_turn() { <ReportForm held={held}/> } else { <ReportText held={held}/> }

@@ -21,8 +21,8 @@ pub view RecipeFields(
     <div class="stack">
       <div class="card stack">
         <h2>"The recipe"</h2>
+        <Field label="Title" value={edit @draft.brief.title} required/>
         <div class="columns fields">
-          <Field label="Title" value={edit @draft.brief.title} required/>
           <Field label="Book" value={edit @draft.brief.book} required/>
           <Field label="Minutes to make" type="number" value={edit @draft.brief.minutes} required/>
         </div>

@@ -29,6 +29,11 @@ view RecipeScreen(id: Text) at "/recipes/{id}" in Shell {
     <PlacesPanel posting={@page.posting} own={@page.own}/>
     <div class="stack">
       if not @brief.summary.is_blank() { <p class="headnote">{@brief.summary}</p> }
+      if @page.own?.stage == :sent_back {
+        <p class="alert warning">
+          <span>"The editor has a question about " <a href="#report">"your report"</a> "."</span>
+        </p>
+      }
       if @is_editor { <Testers testers={@testers}/> }
       <RecipeSheet ingredients={@brief.ingredients} method={@page.method}/>
       if @page.own is some(held) { <OwnReport held={held}/> }
