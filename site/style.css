@@ -21,6 +21,19 @@ nav .badge { border-radius: 1rem; background: var(--primary); color: var(--prima
 .stats, .board + header { margin-block-start: 1rem }
 
 /* Signing in */
+.welcome {
+  display: grid;
+  grid-template-columns: repeat(auto-fit, minmax(min(22rem, 100%), 1fr));
+  align-items: center;
+  align-content: center;
+  gap: 2rem 3rem;
+  max-width: 64rem;
+  min-height: 100dvh;
+  margin-inline: auto;
+  padding: 2rem 1rem;
+}
+
+.welcome h1 { font-size: clamp(2.25rem, 6vw, 4rem); line-height: 1 }
 .sign-in { width: 100%; max-width: 24rem; margin-inline: auto }
 .signed-out { visibility: hidden }
 .sign-in-again { width: 26rem; border: 0; background: none; box-shadow: none }
