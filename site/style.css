@@ -16,7 +16,8 @@ h1, h2, h3, p, li, dd { overflow-wrap: anywhere }
 .brand { font-family: var(--font-heading); font-size: 1.1rem }
 .card > .list { margin-block: -.6rem }
 .card > .list > li { align-items: center }
-input[type=search] { max-width: 22rem }
+header > input[type=search] { max-width: 18rem }
+table a { white-space: normal }
 nav .badge { border-radius: 1rem; background: var(--primary); color: var(--primary-foreground) }
 .stats, .board + header { margin-block-start: 1rem }
 
@@ -112,11 +113,11 @@ form.roomy { max-width: none; gap: 1.75rem }
 
 /* The board */
 .invitation { border-color: var(--primary) }
-.board-tools > input { flex: 0 1 22rem }
+.board-tools > input { flex: 0 1 23rem }
 .board { display: grid; grid-template-columns: repeat(auto-fill, minmax(min(20rem, 100%), 1fr)); gap: 1rem }
 .recipe-card { position: relative; display: flex; flex-direction: column; gap: .75rem }
 .recipe-card.needed { box-shadow: inset 0 3px 0 var(--primary) }
-.recipe-card > header { display: flex; flex-wrap: nowrap; align-items: start; justify-content: space-between; gap: 1rem }
+.recipe-card > header { display: flex; flex-wrap: nowrap; align-items: start; justify-content: space-between; gap: 1rem; margin: 0 }
 .recipe-card:hover { border-color: var(--primary) }
 .recipe-card a { color: inherit; text-decoration: none }
 .recipe-card a::after { content: ""; position: absolute; inset: 0 }
