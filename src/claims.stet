@@ -1,7 +1,7 @@
 // Taking a place on a recipe, and freeing one.
 import calls { Seen }
 import time
-import server/backend { Now, User }
+import server/backend { Now, Tx, User }
 import ../share/explanation { explain_places }
 import ../share/kitchen { Kitchen }
 import ../share/stage { Stage }
@@ -11,6 +11,7 @@ import ./recipe { Claim, Recipe, Usd, has_passed }
 import ./recipes { Listing }
 import ./report { Findings, Review }
 import ./state { ClaimKey, State }
+import ./tester_mail
 
 // A claim, as it's shown to its tester and to editors.
 pub data Assignment {
@@ -105,7 +106,13 @@ export mutation take_place(user: User, edit db: State, now: Now, seen: Seen<List
 }
 
 // A tester gives their place back, or an editor releases it.
-export mutation free_place(user: User, edit db: State, now: Now, seen: Seen<Assignment>) {
+export mutation free_place(
+  user: User,
+  edit db: State,
+  edit tx: Tx,
+  now: Now,
+  seen: Seen<Assignment>,
+) {
   freed = decided_on(db, user, now, seen)
   if not freed.stage.is_testers_turn() {
     fail calls.invalid("This place's report is in, so it can't be freed.")
@@ -114,6 +121,9 @@ export mutation free_place(user: User, edit db: State, now: Now, seen: Seen<Assi
   db.reports.remove(freed.key())
   saved = access.visible_recipe(db, user, freed.recipe_id)
   db.recipes.put(freed.recipe_id, saved.without_claim(freed.tester_id))
+  if freed.tester_id != user.id {
+    tester_mail.tell_of_release(edit tx, freed.tester_id, freed.title)
+  }
 }
 
 fn refusal(standing: Standing, saved: Recipe) -> Text? {

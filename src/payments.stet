@@ -1,11 +1,12 @@
 // What testers are owed for their accepted reports, and the record of what they've been paid.
 import calls { Seen }
 import fields
-import server/backend { Now, User }
+import server/backend { Now, Tx, User }
 import ./access
 import ./account { name_of }
 import ./recipe { Usd }
 import ./state { database, Payment, State }
+import ./tester_mail
 
 pub data OwedFee { key recipe_id: Text, title: Text, amount: Usd }
 
@@ -42,7 +43,7 @@ export query paid(user: User, db: State) -> List<PaidFee> {
 }
 
 // Records that the editor has paid the debt that they were shown.
-export mutation settle(user: User, edit db: State, now: Now, seen: Seen<Debt>) {
+export mutation settle(user: User, edit db: State, edit tx: Tx, now: Now, seen: Seen<Debt>) {
   tester_id = seen.value.tester_id
   access.check_reviewer(user, tester_id)
   owed_fees = owed_by_tester(db, user).get(tester_id)
@@ -50,6 +51,7 @@ export mutation settle(user: User, edit db: State, now: Now, seen: Seen<Debt>) {
   seen.check_unchanged(Debt { tester_id, fees: owed_fees })
 
   for fee in owed_fees { record(edit db, user, now, tester_id, fee.recipe_id) }
+  tester_mail.tell_of_payment(edit tx, tester_id, owed_fees.sum(fee => fee.amount))
 }
 
 fn record(edit db: State, user: User, now: Moment, tester_id: Str, recipe_id: Str) {

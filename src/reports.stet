@@ -1,11 +1,12 @@
 // A tester sends a report, and an editor accepts it or sends it back with a question.
 import calls { Edit, Seen }
-import server/backend { Now, User }
+import server/backend { Now, Tx, User }
 import server/private_rows { Private }
 import ./access
 import ./claims { Assignment, assignment }
 import ./report { Findings, Notes, Report }
 import ./state { ClaimKey, State }
+import ./tester_mail
 
 // Those that have waited longest come first.
 export query unread(user: User, db: State, now: Now) -> List<Assignment> {
@@ -46,6 +47,7 @@ export mutation accept(user: User, edit db: State, now: Now, seen: Seen<Assignme
 export mutation send_back(
   user: User,
   edit db: State,
+  edit tx: Tx,
   now: Now,
   seen: Seen<Assignment>,
   question: Notes,
@@ -53,6 +55,7 @@ export mutation send_back(
   (key, saved) = under_review(db, user, now, seen)
   asked = Private(seen.value.tester_id, question)
   db.reports.put(key, Report { ..saved, review: :sent_back, question: asked })
+  tester_mail.tell_of_question(edit tx, seen.value.tester_id, seen.value.title)
 }
 
 fn under_review(db: State, user: User, now: Moment, seen: Seen<Assignment>) -> (ClaimKey, Report) {

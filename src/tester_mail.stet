@@ -1,0 +1,64 @@
+// Tells a tester what an editor has done, since they may not open the board again for weeks. Each
+// mail is queued in the change that it's about, so it's only sent if that was saved.
+import error
+import json { Json }
+import smtp
+import server/backend { Tx }
+import server/jobs
+import server/mail
+import ./mail_settings { Mailer }
+import ./recipe { Usd }
+import ./state { database }
+
+data Letter { tester_id: Text, subject: Text, text: Text }
+
+Letter is Json { is_saved = true }
+
+data Letters {}
+
+Letters is jobs.Queue {
+  name = "letters"
+  Value = Letter
+}
+
+pub fn tell_of_question(edit tx: Tx, tester_id: Str, title: Str) {
+  text = "The editor has a question about your report on {title}."
+  queue(edit tx, Letter { tester_id, subject: "A question about your report", text })
+}
+
+pub fn tell_of_release(edit tx: Tx, tester_id: Str, title: Str) {
+  text = "The editor has released your place on {title}, so please don't cook it for us."
+  queue(edit tx, Letter { tester_id, subject: "Your place has been released", text })
+}
+
+pub fn tell_of_payment(edit tx: Tx, tester_id: Str, amount: Usd) {
+  text = "We've paid you ${amount} for testing our recipes. Thank you."
+  queue(edit tx, Letter { tester_id, subject: "Your fee has been paid", text })
+}
+
+fn queue(edit tx: Tx, letter: Letter) { Letters {}.add(edit tx, letter.tester_id, letter) }
+
+// Runs until the server stops. account_mail logs what's wrong with the settings.
+pub fn send_letters() {
+  (mailer, site_url) = (mail_settings.mailer(), mail_settings.site_url()) catch _ { return }
+  Letters {}.run_calls(database, :one_peer, job => send(mailer, site_url, job))
+}
+
+fn send(mailer: Mailer, site_url: Href, job: jobs.Job<Letter>) {
+  tester = database.members().get(job.value.tester_id) else return
+  if tester.disabled { return }
+
+  address = smtp.Address.parse_international(tester.name)
+    else fail jobs.give_up(error.other("a tester's address can't be mailed"))
+  link: Href = "{site_url}/my-tests"
+  message = smtp.Mail {
+    sender: smtp.Mailbox { name: "Test Kitchens Wanted", address: mailer.sender },
+    to: [smtp.Mailbox { name: "", address }],
+    subject: job.value.subject,
+    text: "{job.value.text}\n\n{link}\n",
+  }
+
+  with mail.Transport = mailer.relay {
+    jobs.require_sent(mail.try_send(job.idempotency_key, message))
+  }
+}
