@@ -2,6 +2,7 @@
 // if some later cooks could still complete the recipe, and is refused if none could.
 import ../share/kitchen { Kitchen, Stove }
 import ../share/places { Needs }
+import ./recipe { Recipe }
 
 // What the editor wants in the end, said without any of the rule's own functions.
 spec fn is_complete(needs: Needs, cooks: [Kitchen]) -> Bool {
@@ -31,5 +32,20 @@ pub proof fn a_recipe_is_never_stuck(needs: Needs, cooks: [Kitchen]) {
   require needs.can_be_met(cooks) and cooks.size < needs.places
   claim any stove: Stove {
     needs.admits(cooks, Kitchen { stove, experience: :beginner })
+  }
+}
+
+// The board calls the places beyond the shortfall "open to anyone", and they are.
+pub proof fn spare_places_are_open_to_anyone(needs: Needs, cooks: [Kitchen], newcomer: Kitchen) {
+  claim if needs.shortfall(cooks) < needs.places_left(cooks) { needs.admits(cooks, newcomer) }
+}
+
+// The harm to avoid, said of the saved claims themselves: the publisher pays for more testers than
+// it offered places, or pays for them all and still lacks a kitchen.
+pub proof fn the_fees_buy_every_kitchen(saved: Recipe) {
+  spec needs = saved.brief.needs
+  claim saved.claims.size <= needs.places
+  claim if saved.claims.size == needs.places {
+    is_complete(needs, saved.claims.values().map(held => held.kitchen))
   }
 }

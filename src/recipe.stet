@@ -52,6 +52,7 @@ pub fn Recipe.sorted_cooks(self) -> List<Kitchen> {
 
 pub fn Recipe.with_claim(self, tester_id: Str, made: Claim) -> Recipe {
   proved require not @claims.has(tester_id) and @brief.needs.admits(@cooks(), made.kitchen)
+  claim result.claims.get(tester_id) == made and result.claims.size == @claims.size + 1
 
   var claims = copy @claims
   claims[tester_id] = made
@@ -60,6 +61,10 @@ pub fn Recipe.with_claim(self, tester_id: Str, made: Claim) -> Recipe {
 
 // This needs no test, since the place that's freed could go to another kitchen of the same kind.
 pub fn Recipe.without_claim(self, tester_id: Str) -> Recipe {
+  claim every id: Text {
+    result.claims.has(id) == (@claims.has(id) and id != tester_id)
+  }
+
   var claims = copy @claims
   _ = claims.swap_remove(tester_id)
   Recipe { ..self, claims }

@@ -10,6 +10,9 @@ import ./access
 import ./recipe { Brief, Lines, Recipe, Status, has_passed }
 import ./state { State }
 
+// So no edit gets as far as breaking the `where` on a Recipe, and each is refused with a reason.
+must only panic explicitly
+
 // Everything that an editor writes about a recipe.
 pub data Manuscript { brief: Brief, method: Lines }
 
