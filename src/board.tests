@@ -57,13 +57,13 @@ test "the board has just the open recipes, with the soonest due first" with scen
       and tab.is_visible("Describe my kitchen")
     tab.close()
 
-    for (title, day) in [("Later", 20), ("Sooner", 9), ("Latest", 30), ("Past", 1)] {
+    for (title, day) in [("Later", 20), ("Sooner", 2), ("Latest", 30), ("Past", 1)] {
       rewrite(editor, posted(title), brief => { brief.due = march(day) })
     }
 
     _ = editor.send(Server.recipes.add(sample("Draft"), true))
     editor.send(Server.recipes.close(seen_as(editor, posted("Closed"), :open)))
-    wait(48h)
+    wait(48h)  // It's still March 2 in the last time zone.
     expect signed_in("ann").open_tab("/").texts(css("h2")) == ["Sooner", "Later", "Latest"]
   })
 }

@@ -5,7 +5,7 @@ import ./claims { claiming }
 import ./kitchens { tester }
 import ./main { play }
 import ./payments { earned, first_debt }
-import ./recipes { march, posted, rewrite, sample }
+import ./recipes { march, posted, rewrite, sample, seen_as }
 import ./reports { report_on }
 
 test "the desk shows how far each recipe has got, and adds them up" with scenarios, test_tabs {
@@ -27,6 +27,7 @@ test "the desk shows how far each recipe has got, and adds them up" with scenari
 
     tab = editor.open_tab("/desk")
     expect tab.texts(css(".stats dd")) == ["2", "1", "1", "$132.50"]
+    expect ["taken", "open", "held"].map(use => tab.count(css(".place.{use}"))) == [4, 3, 4]
     cells = tab.texts(css("tbody :is(th, td)")).filter(text => text != "")
     expect cells.chunks(6).map(row => row.join(" | ")) == [
       "Bun | Weeknights | Draft | 0 of 0 | Mar 15, 2027 | $0",
@@ -35,5 +36,14 @@ test "the desk shows how far each recipe has got, and adds them up" with scenari
       "Soup | Weeknights | Tested | 1 of 1 | Mar 15, 2027 | $12.50",
       "Stew | Weeknights | Short of kitchens | 0 of 1 1 overdue | Mar 1, 2027 | $40",
     ]
+  })
+}
+
+test "a recipe that closes with no testers isn't called tested" with scenarios {
+  play(() => {
+    editor = signed_in("admin")
+    id = posted("Toast", Needs { places: 1, stoves: [], wants_beginner: false })
+    editor.send(Server.recipes.close(seen_as(editor, id, :open)))
+    expect editor.send(Server.desk.overviews())[0].progress is :stalled
   })
 }

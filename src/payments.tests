@@ -1,6 +1,6 @@
 import tasks
 import test_tabs { css }
-import server/scenarios { TestClient }
+import server/scenarios { TestClient, wait }
 import ./account { signed_in }
 import ./claims { claiming, held_by }
 import ./kitchens { tester }
@@ -40,6 +40,12 @@ test "an editor sees what each tester is owed, and records one as paid" with sce
     expect tab.texts(css(".payee :is(small, li > *, button)"))
       == ["ann@example.com", "Soup", "$12.50", "Stew", "$30", "Mark $42.50 as paid"]
     expect tab.texts(css("tbody :is(th, td)")) == ["bo", "Pie", "Mar 1, 2027", "Admin", "$100"]
+
+    wait(1m)
+    tab.click("Mark $42.50 as paid")
+    tab.click("Yes, it's paid")
+    expect tab.texts(css(".stats dd")) == ["$0", "0", "$142.50"]
+    expect tab.texts(css("tbody tr > :first-child")) == ["ann", "ann", "bo"]
   })
 }
 

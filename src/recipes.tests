@@ -1,8 +1,10 @@
 import test_tabs { BrowserTab, css }
 import server/scenarios { TestClient, wait }
 import ./account { joined, signed_in }
+import ./claims { claiming }
 import ./kitchens { set_kitchen, tester }
 import ./main { play }
+import ./people { invited }
 import ./board
 
 // Three places, of which a gas cook, an induction cook and a beginner need two.
@@ -101,6 +103,15 @@ test "a tester can't write, post, close or delete a recipe" with scenarios {
   })
 }
 
+test "one editor's save doesn't undo another's" with scenarios {
+  play(() => {
+    (id, editor) = (posted("Risotto"), signed_in("admin"))
+    rewrite(invited("eve", :editor).0, id, brief => { brief.fee = 55 })
+    stale = Edit.of(sample("Risotto"), sample("Pea risotto"))
+    expect editor.send(Server.recipes.revise(id, stale)) fails e and e.code == "changed_elsewhere"
+  })
+}
+
 // ## Through the page
 
 fn fill_in(tab: BrowserTab) {
@@ -120,6 +131,10 @@ test "an editor previews a recipe's places, and posts it" with scenarios, test_t
     (ann, _, _) = (tester("ann", :gas), tester("bo", :gas, :beginner), tester("cy", :wood))
     editor = signed_in("admin")
     set_kitchen(editor, :coil, :beginner)
+    (di, di_id) = invited("di")
+    set_kitchen(di, :ceramic, :beginner)
+    editor.send(Server.people.set_disabled(di_id, true))
+
     tab = editor.open_tab("/")
     tab.click("New recipe")
     expect tab.texts(css(".tile small"))
@@ -188,5 +203,17 @@ test "a tester who finds an editor's screen is told that it isn't for them"
     expect not tab.is_visible("Edit")
     tab.visit(each("/desk/new", "/recipes/{id}/edit"))
     expect tab.is_visible("That's only for editors.")
+  })
+}
+
+test "the preview of an edit counts the places that are taken" with scenarios, test_tabs {
+  play(() => {
+    id = posted("Risotto")
+    tester("ann", :wood).send(claiming(id))
+    tab = signed_in("admin").open_tab("/recipes/{id}/edit")
+    tab.type("Places", "2")
+    expect tab.is_visible("This needs at least 3 places, counting the 1 already taken.")
+    tab.click("Induction")
+    expect tab.is_visible("The last place is waiting for a gas cook who is a beginner.")
   })
 }
