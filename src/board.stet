@@ -9,13 +9,20 @@ import ./state { State }
 
 // `cooks` has the kinds of kitchen that hold places, and not whose they are. `fee` is what this
 // user would be paid, which stays as it was once they've claimed.
-pub data Posting { listing: Listing, cooks: List<Kitchen>, standing: Standing, fee: Usd }
+pub data Posting {
+  listing: Listing,
+  is_open: Bool,
+  cooks: List<Kitchen>,
+  standing: Standing,
+  fee: Usd,
+}
 
 pub data RecipePage { posting: Posting, method: Text?, own: Assignment? }
 
 fn posting(db: State, user: User, id: Str, saved: Recipe, now: Moment) -> Posting {
   Posting {
     listing: Listing(id, saved),
+    is_open: saved.is_open(now),
     cooks: saved.sorted_cooks(),
     standing: access.standing(db, user, saved, now),
     fee: saved.claims.get(user.id)?.fee else saved.brief.fee,

@@ -149,3 +149,18 @@ test "a tester is shown the fee and the kitchen that they claimed with" with sce
     expect tester("bo", :gas).open_tab("/recipes/{id}").texts(css(".fee")) == ["$12.50"]
   })
 }
+
+test "a recipe that has stopped taking testers says so, even to one who has a place"
+    with scenarios, test_tabs {
+  play(() => {
+    (id, ann, editor) = (posted("Risotto"), tester("ann", :gas), signed_in("admin"))
+    ann.send(claiming(id))
+    wait(24h * 16)
+    tab = ann.open_tab("/recipes/{id}")
+    expect tab.is_visible("This recipe's due date has passed, so it isn't taking new testers.")
+    editor.send(Server.recipes.close(seen_as(editor, id, :open)))
+    tab.reload()
+    expect tab.is_visible("This recipe isn't taking new testers.")
+      and tab.is_visible("Send my report")
+  })
+}

@@ -6,7 +6,7 @@ import ../share/kitchen { Kitchen }
 import ../share/places { Needs }
 import ./access
 import ./claims { assignment }
-import ./recipe { Recipe, Usd, has_passed }
+import ./recipe { Recipe, Usd }
 import ./state { State }
 
 // A recipe has `stalled` if it has stopped taking testers without the kitchens that it asked for.
@@ -51,9 +51,7 @@ fn overview(db: State, user: User, now: Moment, id: Str, saved: Recipe) -> Overv
 fn progress_of(saved: Recipe, accepted: Int, now: Moment) -> Progress {
   (needs, cooks) = (saved.brief.needs, saved.cooks())
   if saved.status is :draft { return :draft }
-
-  is_open = saved.status is :open and not has_passed(saved.brief.due, now)
-  if is_open and needs.places_left(cooks) > 0 { return :recruiting }
+  if saved.is_open(now) and needs.places_left(cooks) > 0 { return :recruiting }
   if cooks.is_empty() or needs.shortfall(cooks) > 0 { return :stalled }
   if accepted < cooks.size { :testing } else { :tested }
 }

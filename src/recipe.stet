@@ -43,6 +43,10 @@ fn kitchens_of(claims: Map<Text, Claim>) -> List<Kitchen> {
   claims.values().map(held => held.kitchen)
 }
 
+pub fn Recipe.is_open(self, now: Moment) -> Bool {
+  @status is :open and not has_passed(@brief.due, now)
+}
+
 pub fn Recipe.cooks(self) -> List<Kitchen> { kitchens_of(@claims) }
 
 // The order in which they're shown, which says nothing about who claimed when.

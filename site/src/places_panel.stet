@@ -22,16 +22,22 @@ pub view PlacesPanel(posting: Posting, own: Assignment?) {
       </span>
     </p>
     <PlaceStrip needs={@brief.needs} cooks={posting.cooks}/>
-    <p class="explanation">
-      match posting.standing {
-        :closed => "This recipe isn't taking testers."
-        :past_due => "This recipe's due date has passed, so it isn't taking testers."
-        else => "{explain_places(@brief.needs, posting.cooks)}"
-      }
-    </p>
+    <p class="explanation">{outlook(posting)}</p>
     <Requirements needs={@brief.needs} cooks={posting.cooks}/>
     if own is some(held) { <OwnPlace held={held}/> } else { <ClaimButton posting={posting}/> }
   </aside>
+}
+
+fn outlook(posting: Posting) -> Text {
+  if posting.is_open {
+    return explain_places(posting.listing.brief.needs, posting.cooks)
+  }
+
+  match posting.listing.status {
+    :draft => "Testers can't see this recipe until it's posted."
+    :closed => "This recipe isn't taking new testers."
+    :open => "This recipe's due date has passed, so it isn't taking new testers."
+  }
 }
 
 view Requirements(needs: Needs, cooks: [Kitchen]) {
