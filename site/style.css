@@ -20,6 +20,12 @@ header > input[type=search] { max-width: 18rem }
 table a { white-space: normal }
 nav .badge { border-radius: 1rem; background: var(--primary); color: var(--primary-foreground) }
 .stats, .board + header { margin-block-start: 1rem }
+.bar-words { max-width: 12rem; overflow: hidden; text-overflow: ellipsis; white-space: nowrap }
+
+/* On a tablet the links are still in the top bar, and need its room. */
+@media (40rem <= width < 70rem) {
+  .bar-words { display: none }
+}
 
 /* Signing in */
 .welcome {

@@ -39,7 +39,10 @@ pub view Shell(children: view()) in Layout {
 
   <div class="shell">
     <header>
-      <a class="brand" href="/"><Icon name={icons.cooking_pot}/>"Test Kitchens Wanted"</a>
+      <a class="brand" href="/" aria-label="Test Kitchens Wanted">
+        <Icon name={icons.cooking_pot}/>
+        <span class="bar-words">"Test Kitchens Wanted"</span>
+      </a>
       <nav>
         <NavLink section="" icon={icons.layout_grid}>"Board"</NavLink>
         if @is_editor {
@@ -92,7 +95,7 @@ view AccountMenu(name: Str) {
   <menus.Menu class="ghost" aria-label="Account menu">
     view label() {
       <Avatar name={name}/>
-      <span class="wide-only">{name}</span>
+      <span class="bar-words wide-only">{name}</span>
     }
     <menus.MenuLink href="/account">"Change password"</menus.MenuLink>
     <menus.MenuItem on.click={Server.sign_out("/")}>"Sign out"</menus.MenuItem>
