@@ -11,13 +11,20 @@ pub fn recipes_read_the_same(before: State, after: State) -> Bool {
 
 // ## Claims
 
-pub fn new_claims_are_genuine(before: State, after: State, user_id: Str, at: Moment) -> Bool {
+pub fn new_claims_are_genuine(
+  before: State,
+  after: State,
+  user_id: Str,
+  is_editor: Bool,
+  at: Moment,
+) -> Bool {
   after.recipes.all_changes(before.recipes, (_, was, now) => {
     saved = now else return true
     is_open = saved.status == :open and not has_passed(saved.brief.due, at)
     saved.claims.all((tester_id, held) => {
       claim_in(was, tester_id) is not none
         or (tester_id == user_id
+          and not is_editor
           and is_open
           and before.profiles.get(tester_id)?.kitchen == held.kitchen
           and held.fee == saved.brief.fee)

@@ -88,7 +88,7 @@ pub State is saved_state.Stored {
 
     kept_genuine = tx.keeps_rule(
       "a tester claims an open recipe for themselves, with their own kitchen and the posted fee",
-      rules.new_claims_are_genuine(before, after, tx.user_id, tx.now),
+      rules.new_claims_are_genuine(before, after, tx.user_id, is_editor, tx.now),
     )
     proved require kept_genuine
 

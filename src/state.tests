@@ -68,6 +68,7 @@ test "a tester claims an open recipe for themselves, with their own kitchen and 
     current => force_claim(edit current, "bo", gas_claim),
   )
   expect not is_allowed("bo", current => force_claim(edit current, "bo", gas_claim, "pie"))
+  expect not is_allowed("bo", editor, current => force_claim(edit current, "bo", gas_claim))
 
   april = time.parse("2027-04-01T00:00:00Z") else panic("that's a time")
   expect not is_allowed("bo", 0, april, current => force_claim(edit current, "bo", gas_claim))
