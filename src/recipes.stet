@@ -10,7 +10,8 @@ import ./access
 import ./recipe { Brief, Lines, Recipe, Status, has_passed }
 import ./state { State }
 
-// So no edit gets as far as breaking the `where` on a Recipe, and each is refused with a reason.
+// This proves that an edit which would break the `where` on a Recipe is refused before it gets
+// there.
 must only panic explicitly
 
 // Everything that an editor writes about a recipe.

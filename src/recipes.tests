@@ -1,11 +1,11 @@
 import test_tabs { BrowserTab, css }
 import server/scenarios { TestClient, wait }
 import ./account { joined, signed_in }
+import ./board
 import ./claims { claiming }
 import ./kitchens { set_kitchen, tester }
 import ./main { play }
 import ./people { invited }
-import ./board
 
 // Three places, of which a gas cook, an induction cook and a beginner need two.
 pub const usual_needs = Needs { places: 3, stoves: [:gas, :induction], wants_beginner: true }

@@ -4,8 +4,8 @@ import ./account { signed_in }
 import ./claims { claiming, held_by }
 import ./kitchens { tester }
 import ./main { play }
-import ./recipes { posted }
 import ./people
+import ./recipes { posted }
 
 pub fn report_on(client: TestClient, id: Str, notes: Notes = "It caught.", minutes: Int = 90) {
   findings = Findings { outcome: :needed_changes, minutes, notes }

@@ -38,8 +38,7 @@ pub ReportIndexes is store.Indexes<ClaimKey, Report> {
 pub data Payment { amount: Fee, paid_at: Moment, editor_id: Text }
 
 pub type State {
-  // By user id. Show these to others, and not email addresses.
-  pub names: store.Table<Text, UserName> = store.Table(),
+  pub names: store.Table<Text, UserName> = store.Table(),  // by user id
   pub profiles: store.Table<Text, Profile> = store.Table(),  // by user id
   pub recipes: store.Table<Text, Recipe, store.InMemory, RecipeIndexes> = store.Table(),  // by id
 
@@ -58,8 +57,7 @@ pub const store_options: saved_state.Options = saved_state.Options {
   members: members.Options {
     token_transport: :cookie,
     names: :confirmed_emails,
-    // So that an admin who leaves can be removed by another. Any admin can then demote or disable
-    // the rest, so say that in your README.
+    // So that an admin who leaves can be removed by another.
     top_role: Role.admin.rank(),
   },
 }

@@ -3,13 +3,13 @@ import icons { Icon }
 import text_search
 import ../../share/explanation { explain_places }
 import ../../src/access { Standing }
+import ../../src/account
 import ../../src/board { Posting }
+import ../../src/kitchens
+import ./formats { dollars }
 import ./layout { Shell }
 import ./place_strip { PlaceStrip }
 import ./recipe_parts { Facts, StandingBadge }
-import ./formats { dollars }
-import ../../src/kitchens
-import ../../src/account
 
 table Filter | label: Str {
   everything | "All"

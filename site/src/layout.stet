@@ -8,9 +8,9 @@ import widgets/menus
 import widgets/toasts
 import widgets/tooltips
 import ../../src/account
-import ./sign_in { SignInAgain }
-import ../../src/reports
 import ../../src/claims
+import ../../src/reports
+import ./sign_in { SignInAgain }
 
 // Goes around every screen.
 pub view Layout(children: view()) {

@@ -1,5 +1,6 @@
 // One recipe, with its places beside it.
 import icons { Icon }
+import ../../src/account
 import ../../src/board
 import ../../src/claims { Assignment }
 import ./layout { Shell }
@@ -8,7 +9,6 @@ import ./places_panel { PlacesPanel }
 import ./recipe_actions { RecipeActions }
 import ./recipe_parts { Facts }
 import ./review_card { ReviewCard }
-import ../../src/account
 
 view RecipeScreen(id: Text) at "/recipes/{id}" in Shell {
   live page = await Server.board.recipe_page(id)
