@@ -6,6 +6,7 @@ The brief leaves these open. Each says what the app does until the owner decides
 - **May a kitchen have two stoves?** No. A tester names the one that they test on, so a place covers one stove type.
 - **Does the app move money?** No. Fees are in US dollars, and an editor records each one after paying it some other way.
 - **Who checks that a profile is true?** Nobody. A tester could change theirs just to get a held place.
+- **Should a tester be limited to a few recipes at a time?** They aren't, since the brief lets anyone take a place. So they can also read any open method that they qualify for, by claiming and giving the place back.
 
 ## Rules that always hold
 ### Places
@@ -26,3 +27,16 @@ The brief leaves these open. Each says what the app does until the owner decides
 - A **tester** sets their own kitchen, and nobody else can. They see the posted recipes, and the kinds of kitchen that hold their places, but not whose those are. They see a recipe's method only while they hold a place on it, and only their own reports and fees.
 - An **editor** writes, posts, closes and deletes recipes, and nobody else can. They see drafts, and every claim, report and fee. They can invite testers and disable them.
 - An **admin** is an editor who also gives out roles.
+
+## Other rules
+- The stove types are gas, induction, electric coil, ceramic and wood. A tester is a beginner, confident or an expert, and only the first counts as a beginner.
+- A recipe has 1 to 24 places and a fee of $1 to $10,000. It can be saved as a draft, with every field but the note filled in, and can't become one again once it's posted.
+- A due date lasts until that day has ended in every time zone, which is noon UTC on the next. After that the recipe leaves the board and takes no claims. Late reports are still taken, and are marked overdue until they come.
+- An editor can't choose a due date that has passed, or post or reopen a recipe that has one.
+- Closing a recipe only stops new claims. One that has claims can't be deleted.
+- A report can't be changed once it's sent, unless an editor sends it back with a question. The editor may still accept it as it stands. Freeing its place then deletes it.
+- Someone who gave a place back or was released may claim again. A disabled tester keeps their places until an editor releases them.
+- A tester who becomes an editor keeps their claims, and another editor deals with them.
+- An editor records all of a tester's owed fees at once, and can't undo it.
+- A tester is mailed when an editor asks a question, releases their place or records a payment, but not when a recipe is edited.
+- A claim, an acceptance or a payment is refused if what the person was shown has changed meanwhile, and they can then try again.
