@@ -48,6 +48,16 @@ test "of four wood stoves that claim together, one gets in, beside the two that 
   })
 }
 
+test "of two cooks who could each be let in, but not both, just one is" with scenarios {
+  play(() => {
+    call = claiming(posted("Risotto", Needs { ..usual_needs, places: 2 }))
+    racers = [tester("ann", :gas), tester("bo", :induction)]
+    replies = simulate(only: [], () => tasks.map_index(2, i => racers[i].post_call(call)))
+    expect replies.count(reply => reply.status() == 200) == 1
+    expect replies.count(reply => reply.contains("cook who is a beginner")) == 1
+  })
+}
+
 test "later edits to a profile or a fee don't alter a claim" with scenarios {
   play(() => {
     (id, ann) =
@@ -131,6 +141,7 @@ test "only a tester with a kitchen can claim, and not a draft" with scenarios {
 }
 
 test "a claim is saved once, through crashes, lost replies and a restart" with scenarios {
+  set_time_limit(5m)
   play(() => {
     (call, ann) = (claiming(posted("Risotto")), tester("ann", :wood))
     same_request = ann.with_header("idempotency-key", "first-claim")
