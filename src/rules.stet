@@ -9,6 +9,12 @@ pub fn recipes_read_the_same(before: State, after: State) -> Bool {
     })
 }
 
+pub fn posted_recipes_stay_posted(before: State, after: State) -> Bool {
+  after.recipes.all_changes(before.recipes, (_, was, now) => {
+    now?.status != :draft or was is none or was?.status == :draft
+  })
+}
+
 // ## Claims
 
 pub fn new_claims_are_genuine(
@@ -46,6 +52,21 @@ pub fn others_keep_their_places(before: State, after: State, user_id: Str) -> Bo
       (tester_id, _) => tester_id == user_id or claim_in(now, tester_id) is not none
     )
   })
+}
+
+// A place is only freed by a change that leaves the rest of its recipe alone.
+pub fn changed_recipes_keep_their_cooks(before: State, after: State) -> Bool {
+  after.recipes.all_changes(before.recipes, (_, was, now) => {
+    (was?.brief == now?.brief and was?.status == now?.status) or keeps_cooks(was, now)
+  })
+    and after.methods.all_changes(before.methods, (id, _, _) => {
+      keeps_cooks(before.recipes.get(id), after.recipes.get(id))
+    })
+}
+
+fn keeps_cooks(was: Recipe?, now: Recipe?) -> Bool {
+  earlier = was else return true
+  earlier.claims.all((tester_id, _) => claim_in(now, tester_id) is not none)
 }
 
 fn claim_in(saved: Recipe?, tester_id: Str) -> Claim? { copy try (try saved).claims.get(tester_id) }

@@ -84,6 +84,12 @@ pub State is saved_state.Stored {
     kept_recipes = tx.keeps_rule("only an editor changes a recipe", is_editor or same_recipes)
     proved require kept_recipes
 
+    kept_posted = tx.keeps_rule(
+      "a posted recipe never becomes a draft",
+      rules.posted_recipes_stay_posted(before, after),
+    )
+    proved require kept_posted
+
     kept_genuine = tx.keeps_rule(
       "a tester claims an open recipe for themselves, with their own kitchen and the posted fee",
       rules.new_claims_are_genuine(before, after, tx.user_id, is_editor, tx.now),
@@ -99,6 +105,12 @@ pub State is saved_state.Stored {
       is_editor or rules.others_keep_their_places(before, after, tx.user_id),
     )
     proved require kept_places
+
+    kept_cooks = tx.keeps_rule(
+      "editing, closing, reopening or deleting a recipe never costs a tester their place",
+      rules.changed_recipes_keep_their_cooks(before, after),
+    )
+    proved require kept_cooks
 
     kept_authors = tx.keeps_rule(
       "only its tester writes a report",

@@ -1,7 +1,7 @@
 // These tests break each rule in `State.rules` on purpose. The mutations never do, so nothing else
 // would notice if a rule were weakened or removed.
 import time
-import ./recipe { Claim }
+import ./recipe { Claim, Status }
 import ./recipes { sample }
 import ./report { Findings, Review }
 
@@ -93,6 +93,40 @@ test "only its tester or an editor frees a place" {
   expect is_allowed("ann", current => current.recipes.put("risotto", unclaimed))
   expect is_allowed("bo", editor, current => current.recipes.put("risotto", unclaimed))
   expect not is_allowed("bo", current => current.recipes.put("risotto", unclaimed))
+}
+
+test "editing, closing, reopening or deleting a recipe never costs a tester their place" {
+  (was, now) = each((Status.open, Status.open), (:open, :closed), (:closed, :open))
+  var before = sample_state()
+  _ = before.recipes.update("risotto", saved => { saved.status = was })
+
+  keeps_ann = each(false, true)
+  brief = sample(if was == now { "Pea risotto" } else { "Risotto" }).brief
+  expect keeps_ann == is_allowed("bo", editor, before: before, current => {
+    current.recipes.put("risotto", Recipe { brief, status: now })
+    if keeps_ann { force_claim(edit current, "ann", gas_claim) }
+  })
+}
+
+test "nor does a new method cost a tester their place" {
+  keeps_ann = each(false, true)
+  expect keeps_ann == is_allowed("bo", editor, current => {
+    current.methods.put("risotto", Private("risotto", sample("Risotto").method))
+    current.recipes.put("risotto", Recipe { brief: sample("Risotto").brief, status: :open })
+    if keeps_ann { force_claim(edit current, "ann", gas_claim) }
+  })
+}
+
+test "only a recipe with no claims is deleted" {
+  id = each("pie", "risotto")
+  expect is_allowed("bo", editor, current => current.recipes.remove(id)) == (id == "pie")
+}
+
+test "a posted recipe never becomes a draft" {
+  (id, status) = (each("pie", "risotto"), each(Status.draft, :open, :closed))
+  expect (status != :draft) == is_allowed("bo", editor, current => {
+    _ = current.recipes.update(id, saved => { saved.status = status })
+  })
 }
 
 // ## Reports
