@@ -1,5 +1,6 @@
 // The tests that `State.rules` makes of every change. Each looks only at the rows that changed.
 import ./recipe { Claim, Recipe, has_passed }
+import ./report { Report }
 import ./state { State }
 
 pub fn recipes_read_the_same(before: State, after: State) -> Bool {
@@ -75,9 +76,22 @@ fn claim_in(saved: Recipe?, tester_id: Str) -> Claim? { copy try (try saved).cla
 
 pub fn writes_only_own_reports(before: State, after: State, user_id: Str) -> Bool {
   after.reports.all_changes(before.reports, (key, was, now) => {
-    saved = now else return true
-    was?.findings == saved.findings or (key.0 == user_id and saved.findings.owner == user_id)
+    key.0 == user_id or not is_sending(was, now)
   })
+}
+
+pub fn reports_are_sent_in_turn(before: State, after: State) -> Bool {
+  after.reports.all_changes(before.reports, (_, was, now) => {
+    was is none or was?.review == :sent_back or not is_sending(was, now)
+  })
+}
+
+// Whether the change does any part of what sending a report does.
+fn is_sending(was: Report?, now: Report?) -> Bool {
+  saved = now else return false
+  was?.findings != saved.findings
+    or was?.sent_at != saved.sent_at
+    or (saved.review == :waiting and was?.review != :waiting)
 }
 
 pub fn reviews_are_independent(before: State, after: State, user_id: Str, is_editor: Bool) -> Bool {
@@ -88,11 +102,38 @@ pub fn reviews_are_independent(before: State, after: State, user_id: Str, is_edi
   })
 }
 
+pub fn questions_come_with_sending_back(before: State, after: State) -> Bool {
+  after.reports.all_changes(before.reports, (_, was, now) => {
+    saved = now else return true
+    if saved.review == :sent_back {
+      saved.question is not none
+    } else {
+      saved.question == was?.question
+    }
+  })
+}
+
 pub fn reports_are_kept(before: State, after: State) -> Bool {
   after.reports.all_changes(before.reports, (_, was, now) => match was?.review {
     some(:accepted) => false
     some(:waiting) => now is not none
     some(:sent_back) | none => true
+  })
+}
+
+pub fn reports_only_go_with_their_places(before: State, after: State) -> Bool {
+  after.reports.all_changes(before.reports, (key, _, now) => {
+    (tester_id, recipe_id) = key
+    now is not none or claim_in(after.recipes.get(recipe_id), tester_id) is none
+  })
+}
+
+// The owner decides which tester can read each part.
+pub fn testers_own_their_reports(before: State, after: State) -> Bool {
+  after.reports.all_changes(before.reports, (key, was, now) => {
+    saved = now else return true
+    (saved.findings.owner == key.0 or saved.findings == was?.findings)
+      and (saved.question?.owner == key.0 or saved.question == was?.question)
   })
 }
 

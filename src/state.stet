@@ -118,17 +118,35 @@ pub State is saved_state.Stored {
     )
     proved require kept_authors
 
+    kept_turns = tx.keeps_rule(
+      "a report is only sent again after it's been sent back",
+      rules.reports_are_sent_in_turn(before, after),
+    )
+    proved require kept_turns
+
     kept_reviews = tx.keeps_rule(
       "only an editor reviews a report, and never their own",
       rules.reviews_are_independent(before, after, tx.user_id, is_editor),
     )
     proved require kept_reviews
 
+    kept_questions = tx.keeps_rule(
+      "a report is sent back with a question, and nothing else changes that question",
+      rules.questions_come_with_sending_back(before, after),
+    )
+    proved require kept_questions
+
     kept_reports = tx.keeps_rule(
       "a waiting report isn't removed, and an accepted one never changes",
       rules.reports_are_kept(before, after),
     )
     proved require kept_reports
+
+    kept_with_places = tx.keeps_rule(
+      "a report is only removed when its place is freed",
+      rules.reports_only_go_with_their_places(before, after),
+    )
+    proved require kept_with_places
 
     kept_fees = tx.keeps_rule(
       "an editor records someone else's fee, for an accepted report, at the amount that was claimed",
@@ -147,5 +165,11 @@ pub State is saved_state.Stored {
       rules.reports_have_claims(before, after),
     )
     proved require kept_reporters
+
+    kept_owners = checks.keeps_rule(
+      "a report and the question about it belong to its tester",
+      rules.testers_own_their_reports(before, after),
+    )
+    proved require kept_owners
   }
 }

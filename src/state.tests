@@ -3,7 +3,7 @@
 import time
 import ./recipe { Claim, Status }
 import ./recipes { sample }
-import ./report { Findings, Review }
+import ./report { Findings, Notes, Review }
 
 const editor = Role.editor.rank()
 const gas = Kitchen { stove: :gas, experience: :expert }
@@ -138,6 +138,11 @@ fn anns_report(review: Review, minutes: Int = 60) -> Report {
   Report { review, sent_at: Moment.epoch(), findings, question: none }
 }
 
+// The same, once an editor has asked about it.
+fn questioned(review: Review, minutes: Int = 60, question: Notes = "Which pan?") -> Report {
+  Report { ..anns_report(review, minutes), question: Private("ann", question) }
+}
+
 fn with_report(saved: Report?) -> State {
   var current = sample_state()
   if saved is some(row) { current.reports.put(anns, row) }
@@ -147,6 +152,13 @@ fn with_report(saved: Report?) -> State {
 fn may_change_report(user_id: Str, role: Int, was: Report?, now: Report?) -> Bool {
   is_allowed(user_id, role, before: with_report(was), current => {
     if now is some(row) { current.reports.put(anns, row) } else { current.reports.remove(anns) }
+  })
+}
+
+fn may_free_with_report(user_id: Str, role: Int, was: Report) -> Bool {
+  is_allowed(user_id, role, before: with_report(was), current => {
+    current.reports.remove(anns)
+    current.recipes.put("risotto", Recipe { brief: sample("Risotto").brief, status: :open })
   })
 }
 
@@ -160,17 +172,54 @@ test "only its tester writes a report" {
   )
 }
 
+test "only its tester puts a report back in the queue, even with the same words" {
+  (asked, answered) = (questioned(:sent_back), questioned(:waiting, each(60, 5)))
+  expect may_change_report("ann", each(0, editor), asked, answered)
+  expect not may_change_report("bo", each(0, editor), asked, answered)
+}
+
+test "a report is only sent again after it's been sent back" {
+  sent = anns_report(:waiting)
+  again = each(anns_report(:waiting, 5), Report { ..sent, sent_at: sent.sent_at + 1h })
+  expect not may_change_report("ann", 0, sent, again)
+}
+
 test "only an editor reviews a report, and never their own" {
-  (sent, reviewed) = (anns_report(:waiting), anns_report(each(:accepted, :sent_back)))
+  (sent, reviewed) = (anns_report(:waiting), each(anns_report(:accepted), questioned(:sent_back)))
   expect may_change_report("bo", editor, sent, reviewed)
   expect not may_change_report("bo", 0, sent, reviewed)
   expect not may_change_report("ann", each(0, editor), sent, reviewed)
 }
 
+test "a report is sent back with a question, and nothing else changes that question" {
+  expect not may_change_report("bo", editor, anns_report(:waiting), anns_report(:sent_back))
+
+  asked = questioned(each(:waiting, :sent_back))
+  expect may_change_report("bo", editor, asked, questioned(:sent_back, question: "Why?"))
+  expect may_change_report("bo", editor, asked, questioned(:accepted))
+  altered = each(anns_report(:accepted), questioned(:accepted, question: "Why?"))
+  expect not may_change_report("bo", editor, asked, altered)
+}
+
 test "a waiting report isn't removed, and an accepted one never changes" {
-  expect may_change_report("bo", editor, anns_report(:sent_back), none)
+  expect not may_free_with_report("bo", editor, anns_report(each(:waiting, :accepted)))
   expect not may_change_report("bo", editor, anns_report(each(:waiting, :accepted)), none)
   expect not may_change_report("bo", editor, anns_report(:accepted), anns_report(:sent_back))
+}
+
+test "a report is only removed when its place is freed" {
+  ((user_id, role), asked) = (each(("ann", 0), ("bo", 0), ("eve", editor)), questioned(:sent_back))
+  expect not may_change_report(user_id, role, asked, none)
+  expect may_free_with_report(user_id, role, asked) == (user_id != "bo")
+}
+
+test "a report and the question about it belong to its tester" {
+  sent = anns_report(:waiting)
+  findings = Private("bo", Findings { outcome: :worked, minutes: 60, notes: "Good." })
+  expect not may_change_report("ann", 0, none, Report { ..sent, findings })
+
+  question: Private<Notes> = Private("bo", "Which pan?")
+  expect not may_change_report("bo", editor, sent, Report { ..sent, review: :sent_back, question })
 }
 
 test "whoever has a report has its place" {
