@@ -22,6 +22,12 @@ pub fn testers_kitchens(db: State, user: User) -> List<Kitchen> {
   testers.filter_map(tester => db.profiles.get(tester.id)?.kitchen)
 }
 
+// What a private row holds, whoever owns it. Only claims can call this.
+pub spec fn inside<T: Copy + Owned>(row: Private<T>?) -> T? {
+  stored = try row
+  stored.read(private_rows.read_as(stored.owner))
+}
+
 // ## Recipes
 
 fn may_see(user: User, saved: Recipe) -> Bool { saved.status != :draft or is_editor(user.role) }
@@ -47,10 +53,19 @@ pub fn recipe_to_edit(db: State, user: User, id: Str) -> Recipe {
   visible_recipe(db, user, id)
 }
 
-pub fn method(db: State, user: User, id: Str) -> Lines? {
-  claim if result is not none {
-    is_editor(user.role) or (db.recipes.row(id) is some(saved) and saved.claims.has(user.id))
+// Editors and a recipe's own testers are shown the method that was saved for it. Nobody else is
+// shown any.
+pub spec fn is_right_method(db: State, user: User, id: Str, shown: Text?) -> Bool {
+  saved = db.recipes.row(id)
+  is_entitled = is_editor(user.role) or saved?.claims.has(user.id) == true
+  match shown {
+    some(text) => is_entitled and inside(db.methods.row(id)) == text
+    none => not (is_entitled and saved is not none and db.is_valid())
   }
+}
+
+pub fn method(db: State, user: User, id: Str) -> Lines? {
+  claim is_right_method(db, user, id, result)
 
   if not is_editor(user.role) and not (try db.recipes.get(id)).claims.has(user.id) { return none }
   stored = try db.methods.get(id)
@@ -117,7 +132,7 @@ pub fn claim_on(db: State, user: User, recipe_id: Str, tester_id: Str) -> (Brief
 // ## Reports and payments
 
 pub fn report_part<T: Copy + Owned>(user: User, part: Private<T>?) -> T? {
-  claim if result is not none { is_editor(user.role) or part?.owner == user.id }
+  claim (result is not none) == (part is some(it) and (is_editor(user.role) or it.owner == user.id))
 
   stored = try part
   reader = private_rows.read_as(if is_editor(user.role) { stored.owner } else { user.id })

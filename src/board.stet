@@ -34,6 +34,9 @@ export query postings(user: User, db: State, now: Now) -> List<Posting> {
 }
 
 export query recipe_page(user: User, db: State, now: Now, id: Text) -> RecipePage {
+  claim if succeeds { access.is_right_method(db, user, id, result.method) }
+  claim if db.recipes.row(id) is some(posted) and posted.status != :draft { succeeds }
+
   saved = access.visible_recipe(db, user, id)
   RecipePage {
     posting: posting(db, user, id, saved, now),

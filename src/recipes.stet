@@ -8,6 +8,7 @@ import ../share/kitchen { Kitchen }
 import ../share/places { Needs }
 import ./access
 import ./recipe { Brief, Lines, Recipe, Status, has_passed }
+import ./roles
 import ./state { State }
 
 // This proves that an edit which would break the `where` on a Recipe is refused before it gets
@@ -24,7 +25,13 @@ pub fn Listing.new(id: Str, saved: Recipe) -> Listing {
   Listing { id, brief: saved.brief, status: saved.status }
 }
 
+spec fn is_saved_as(db: State, id: Str, written: Manuscript) -> Bool {
+  db.recipes.row(id)?.brief == written.brief and access.inside(db.methods.row(id)) == written.method
+}
+
 export query manuscript(user: User, db: State, id: Text) -> Manuscript {
+  claim if succeeds { roles.is_editor(user.role) and is_saved_as(db, id, result) }
+
   manuscript_of(db, user, id)
 }
 
@@ -35,6 +42,8 @@ export mutation add(
   written: Manuscript,
   is_draft: Bool,
 ) -> Text {
+  claim if succeeds { is_saved_as(db, result, written) }
+
   access.check_editor(user)
   check_needs(written.brief.needs, [])
   check_due(written.brief.due, tx.now)
@@ -53,6 +62,8 @@ export mutation revise(
   id: Text,
   change: Edit<Manuscript>,
 ) -> Manuscript {
+  claim if succeeds { is_saved_as(db, id, result) }
+
   saved = access.recipe_to_edit(db, user, id)
   written = change.over(manuscript_of(db, user, id))
   check_needs(written.brief.needs, saved.cooks())

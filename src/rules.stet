@@ -16,6 +16,16 @@ pub fn posted_recipes_stay_posted(before: State, after: State) -> Bool {
   })
 }
 
+pub fn recipes_have_their_methods(before: State, after: State) -> Bool {
+  after.recipes.all_changes(before.recipes, (id, was, now) => {
+    (was is none) == (now is none) or method_matches_recipe(after, id)
+  }) and after.methods.all_changes(before.methods, (id, _, _) => method_matches_recipe(after, id))
+}
+
+fn method_matches_recipe(db: State, id: Str) -> Bool {
+  if db.recipes.has(id) { db.methods.get(id)?.owner == id } else { not db.methods.has(id) }
+}
+
 // ## Claims
 
 pub fn new_claims_are_genuine(

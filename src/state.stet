@@ -50,6 +50,21 @@ pub type State {
 
 pub State is store.Tables
 
+// Every recipe has a method, and each private row has the owner that its key names. Every change is
+// proved to keep this true, and `invariants` tests it of the rows that another build saved.
+pub spec fn State.is_valid(self) -> Bool {
+  (every id: Text {
+    if @recipes.row(id) is not none { @methods.row(id)?.owner == id }
+  })
+    and (every key: ClaimKey {
+      if @reports.row(key) is some(saved) {
+        saved.findings.owner == key.0 and (saved.question is none or saved.question?.owner == key.0)
+      }
+    })
+}
+
+pub proof fn new_state_is_valid() { claim State {}.is_valid() }
+
 pub const database = saved_state.Database<State>.new()
 
 // Users sign in with an email address that they've shown is theirs. Their session is in a cookie.
@@ -157,6 +172,10 @@ pub State is saved_state.Stored {
     only_adds_payments = payments.all_old_rows(before.payments, _ => false)
     kept_payments = tx.keeps_rule("a fee is recorded once, and for good", only_adds_payments)
     proved require kept_payments
+
+    if not tx.skips_proof {
+      proved require if before.is_valid() { after.is_valid() }
+    }
   }
 
   fn invariants(before: State, after: State, edit checks: saved_state.Checks) {
@@ -171,5 +190,11 @@ pub State is saved_state.Stored {
       rules.testers_own_their_reports(before, after),
     )
     proved require kept_owners
+
+    kept_methods = checks.keeps_rule(
+      "every recipe has its own method, which is deleted with it",
+      rules.recipes_have_their_methods(before, after),
+    )
+    proved require kept_methods
   }
 }

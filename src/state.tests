@@ -15,9 +15,12 @@ fn sample_state() -> State {
   for id in ["ann", "bo"] { current.profiles.put(id, Profile { kitchen: gas }) }
   current.recipes.put("risotto", Recipe { brief: sample("Risotto").brief, status: :open })
   current.recipes.put("pie", Recipe { brief: sample("Pie").brief, status: :closed })
+  for id in ["risotto", "pie"] { current.methods.put(id, method_of(id)) }
   force_claim(edit current, "ann", gas_claim)
   current
 }
+
+fn method_of(id: Str, text: Lines = "Stir.") -> Private<Lines> { Private(id, text) }
 
 fn force_claim(edit current: State, tester_id: Str, held: Claim, recipe_id: Str = "risotto") {
   saved = current.recipes.get(recipe_id) else panic("it's in the sample")
@@ -53,11 +56,23 @@ test "nobody describes someone else's kitchen" {
 }
 
 test "only an editor changes a recipe" {
-  (role, written) = (each(0, editor), sample("Soup"))
-  soup = Recipe { brief: written.brief, status: :open }
-  expect is_allowed("bo", role, current => current.recipes.put("soup", soup)) == (role == editor)
-  method = Private("soup", written.method)
-  expect is_allowed("bo", role, current => current.methods.put("soup", method)) == (role == editor)
+  (role, soup) = (each(0, editor), Recipe { brief: sample("Soup").brief, status: :open })
+  expect (role == editor) == is_allowed("bo", role, current => {
+    current.recipes.put("soup", soup)
+    current.methods.put("soup", method_of("soup"))
+  })
+
+  expect is_allowed("bo", role, current => current.recipes.put("pie", soup)) == (role == editor)
+  method = method_of("pie", "Bake.")
+  expect is_allowed("bo", role, current => current.methods.put("pie", method)) == (role == editor)
+}
+
+test "every recipe has its own method, which is deleted with it" {
+  soup = Recipe { brief: sample("Soup").brief, status: :open }
+  expect not is_allowed("bo", editor, current => current.recipes.put("soup", soup))
+  expect not is_allowed("bo", editor, current => current.methods.put("pie", method_of("risotto")))
+  expect not is_allowed("bo", editor, current => current.methods.remove("pie"))
+  expect not is_allowed("bo", editor, current => current.recipes.remove("pie"))
 }
 
 test "a tester claims an open recipe for themselves, with their own kitchen and the posted fee" {
@@ -111,7 +126,7 @@ test "editing, closing, reopening or deleting a recipe never costs a tester thei
 test "nor does a new method cost a tester their place" {
   keeps_ann = each(false, true)
   expect keeps_ann == is_allowed("bo", editor, current => {
-    current.methods.put("risotto", Private("risotto", sample("Risotto").method))
+    current.methods.put("risotto", method_of("risotto", "Simmer."))
     current.recipes.put("risotto", Recipe { brief: sample("Risotto").brief, status: :open })
     if keeps_ann { force_claim(edit current, "ann", gas_claim) }
   })
@@ -119,7 +134,10 @@ test "nor does a new method cost a tester their place" {
 
 test "only a recipe with no claims is deleted" {
   id = each("pie", "risotto")
-  expect is_allowed("bo", editor, current => current.recipes.remove(id)) == (id == "pie")
+  expect (id == "pie") == is_allowed("bo", editor, current => {
+    current.recipes.remove(id)
+    current.methods.remove(id)
+  })
 }
 
 test "a posted recipe never becomes a draft" {
@@ -231,6 +249,10 @@ test "whoever has a report has its place" {
     before: with_report(sent),
     current => current.recipes.remove("risotto"),
   )
+
+  expect not is_allowed("bo", editor, before: with_report(sent), current => {
+    current.recipes.put("risotto", Recipe { brief: sample("Risotto").brief, status: :open })
+  })
 }
 
 // ## Payments
