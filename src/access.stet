@@ -86,15 +86,18 @@ pub type Standing =
   | no_kitchen
   | editor
 
+// The rules would all hold if every claim were refused, so this says exactly who may make one.
+pub spec fn may_claim(db: State, user: User, saved: Recipe, now: Moment) -> Bool {
+  not is_editor(user.role)
+    and not saved.claims.has(user.id)
+    and saved.status == :open
+    and not has_passed(saved.brief.due, now)
+    and db.profiles.row(user.id) is some(profile)
+    and saved.brief.needs.admits(saved.cooks(), profile.kitchen)
+}
+
 pub fn standing(db: State, user: User, saved: Recipe, now: Moment) -> Standing {
-  // The rules would all hold if every claim were refused, so this says exactly who may make one.
-  claim (result is :needed | :welcome)
-    == (not is_editor(user.role)
-      and not saved.claims.has(user.id)
-      and saved.status == :open
-      and not has_passed(saved.brief.due, now)
-      and db.profiles.row(user.id) is some(profile)
-      and saved.brief.needs.admits(saved.cooks(), profile.kitchen))
+  claim (result is :needed | :welcome) == may_claim(db, user, saved, now)
 
   (needs, cooks) = (saved.brief.needs, saved.cooks())
   if saved.claims.has(user.id) { return :claimed }

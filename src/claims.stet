@@ -91,8 +91,23 @@ export query on_recipe(user: User, db: State, now: Now, id: Text) -> List<Assign
     .sorted_by(it => it.claimed_at)
 }
 
+spec fn is_held(db: State, key: ClaimKey) -> Bool {
+  db.recipes.row(key.1) is some(saved) and saved.claims.has(key.0)
+}
+
 // A Listing leaves out other people's claims, so they only stop this one if the rule says so.
 export mutation take_place(user: User, edit db: State, now: Now, seen: Seen<Listing>) {
+  spec asked = seen.value
+  claim succeeds
+    == ((old db).recipes.row(asked.id) is some(posted)
+      and (posted.brief, posted.status) == (asked.brief, asked.status)
+      and access.may_claim(old db, user, posted, now))
+  claim if succeeds {
+    every key: ClaimKey {
+      is_held(db, key) == (is_held(old db, key) or key == (user.id, asked.id))
+    }
+  }
+
   id = seen.value.id
   saved = access.visible_recipe(db, user, id)
   if refusal(access.standing(db, user, saved, now), saved) is some(reason) {
@@ -113,6 +128,13 @@ export mutation free_place(
   now: Now,
   seen: Seen<Assignment>,
 ) {
+  // The rules let an editor free anyone's place, so this says that it's the one that was asked for.
+  claim if succeeds {
+    every key: ClaimKey {
+      is_held(db, key) == (is_held(old db, key) and key != seen.value.key())
+    }
+  }
+
   freed = decided_on(db, user, now, seen)
   if not freed.stage.is_testers_turn() {
     fail calls.invalid("This place's report is in, so it can't be freed.")

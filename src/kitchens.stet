@@ -8,6 +8,13 @@ import ./state { database, Profile, State }
 export query mine(user: User, db: State) -> Kitchen? { access.own_kitchen(db, user) }
 
 export mutation describe(user: User, edit db: State, change: Edit<Kitchen?>) -> Kitchen? {
+  claim if succeeds {
+    result is not none and db.profiles.row(user.id)?.kitchen == result
+  }
+
+  // The rules let a tester give a place back, so they wouldn't notice if this did it for them.
+  claim identical(db.recipes, old db.recipes)
+
   described = change.over(access.own_kitchen(db, user))
     else fail calls.invalid("Choose your stove and your experience.")
   db.profiles.put(user.id, Profile { kitchen: described })

@@ -4,7 +4,7 @@ import server/backend { Now, Tx, User }
 import server/private_rows { Private }
 import ./access
 import ./claims { Assignment, assignment }
-import ./report { Findings, Notes, Report }
+import ./report { Findings, Notes, Report, Review }
 import ./state { ClaimKey, State }
 import ./tester_mail
 
@@ -16,6 +16,12 @@ export query unread(user: User, db: State, now: Now) -> List<Assignment> {
     .sorted_by(it => it.sent_at else it.claimed_at)
 }
 
+spec fn changes_one_report(before: State, after: State, key: ClaimKey, review: Review) -> Bool {
+  after.reports.row(key)?.review == review
+    and after.reports.differs_only_at(before.reports, key)
+    and identical(after, State { ..before, reports: after.reports })
+}
+
 export mutation send(
   user: User,
   edit db: State,
@@ -23,6 +29,11 @@ export mutation send(
   id: Text,
   change: Edit<Findings?>,
 ) -> Findings? {
+  claim if succeeds {
+    changes_one_report(old db, db, (user.id, id), :waiting)
+      and access.inside(db.reports.row((user.id, id))?.findings) == result
+  }
+
   held = assignment(db, user, now, id, user.id)
   if not held.stage.is_testers_turn() { fail calls.invalid("You've already sent your report.") }
   findings = change.over(held.findings) else fail calls.invalid("Fill in your report first.")
@@ -40,6 +51,8 @@ export mutation send(
 }
 
 export mutation accept(user: User, edit db: State, now: Now, seen: Seen<Assignment>) {
+  claim if succeeds { changes_one_report(old db, db, seen.value.key(), :accepted) }
+
   (key, saved) = under_review(db, user, now, seen)
   db.reports.put(key, Report { ..saved, review: :accepted })
 }
@@ -52,6 +65,11 @@ export mutation send_back(
   seen: Seen<Assignment>,
   question: Notes,
 ) {
+  claim if succeeds {
+    changes_one_report(old db, db, seen.value.key(), :sent_back)
+      and access.inside(db.reports.row(seen.value.key())?.question) == question
+  }
+
   (key, saved) = under_review(db, user, now, seen)
   asked = Private(seen.value.tester_id, question)
   db.reports.put(key, Report { ..saved, review: :sent_back, question: asked })
