@@ -5,7 +5,7 @@ import server/backend { Now, Tx, User }
 import ./access
 import ./account { name_of }
 import ./recipe { Usd }
-import ./state { database, Payment, State }
+import ./state { ClaimKey, database, Payment, State }
 import ./tester_mail
 
 pub data OwedFee { key recipe_id: Text, title: Text, amount: Usd }
@@ -44,6 +44,15 @@ export query paid(user: User, db: State) -> List<PaidFee> {
 
 // Records that the editor has paid the debt that they were shown.
 export mutation settle(user: User, edit db: State, edit tx: Tx, now: Now, seen: Seen<Debt>) {
+  // It records the fees that the editor was shown, and no others.
+  claim if succeeds {
+    every key: ClaimKey {
+      (db.payments.row(key) is not none)
+        == ((old db).payments.row(key) is not none
+          or (key.0 == seen.value.tester_id and seen.value.fees.any(fee => fee.recipe_id == key.1)))
+    }
+  }
+
   tester_id = seen.value.tester_id
   access.check_reviewer(user, tester_id)
   owed_fees = owed_by_tester(db, user).get(tester_id)
@@ -61,13 +70,45 @@ fn record(edit db: State, user: User, now: Moment, tester_id: Str, recipe_id: St
   db.payments.insert((tester_id, recipe_id), payment)
 }
 
-fn is_owed(db: State, key: state.ClaimKey) -> Bool {
+fn is_owed(db: State, key: ClaimKey) -> Bool {
   db.reports.get(key)?.review == :accepted and not db.payments.has(key)
 }
 
+spec fn lists_only_debts(db: State, by_tester: Map<Text, List<OwedFee>>) -> Bool {
+  every tester_id, fees in by_tester {
+    every fee in fees {
+      db.reports.row((tester_id, fee.recipe_id))?.review == :accepted
+        and db.payments.row((tester_id, fee.recipe_id)) is none
+        and db.recipes.row(fee.recipe_id) is some(saved)
+        and saved.claims.get(tester_id)?.fee == fee.amount
+    }
+  }
+}
+
+spec fn lists_every_debt(db: State, by_tester: Map<Text, List<OwedFee>>) -> Bool {
+  every key: ClaimKey {
+    if db.reports.row(key)?.review == :accepted and db.payments.row(key) is none {
+      is_listed(by_tester, key)
+    }
+  }
+}
+
+spec fn is_listed(by_tester: Map<Text, List<OwedFee>>, key: ClaimKey) -> Bool {
+  by_tester.get(key.0) is some(fees) and fees.any(fee => fee.recipe_id == key.1)
+}
+
 fn owed_by_tester(db: State, user: User) -> Map<Text, List<OwedFee>> {
+  // An editor pays by this list before anything is recorded, so no rule could undo a mistake in it.
+  claim if succeeds { lists_only_debts(db, result) }
+  claim if succeeds { lists_every_debt(db, result) }
+
   var by_tester = Map<Text, List<OwedFee>>()
-  for key in access.reports_in(db, user, :accepted) {
+  accepted = access.reports_in(db, user, :accepted)
+  for done, key in accepted {
+    invariant every i in 0..done {
+      if is_owed(db, accepted[i]) { is_listed(by_tester, accepted[i]) }
+    }
+
     if not is_owed(db, key) { continue }
     (tester_id, recipe_id) = key
     (brief, held) = access.claim_on(db, user, recipe_id, tester_id)
