@@ -1,5 +1,6 @@
 // Proves that the counting in share/places.stet means what the brief asks for. A claim is accepted
 // if some later cooks could still complete the recipe, and is refused if none could.
+import ../share/drawing { Place, held_places, lay_out }
 import ../share/kitchen { Kitchen, Stove }
 import ../share/places { Needs }
 import ./recipe { Recipe }
@@ -47,5 +48,68 @@ pub proof fn the_fees_buy_every_kitchen(saved: Recipe) {
   claim saved.claims.size <= needs.places
   claim if saved.claims.size == needs.places {
     is_complete(needs, saved.claims.values().map(held => held.kitchen))
+  }
+}
+
+// ## What testers are shown
+
+spec fn is_stove_missing(needs: Needs, cooks: [Kitchen], stove: Stove) -> Bool {
+  needs.stoves.has(stove) and cooks.all(cook => cook.stove != stove)
+}
+
+spec fn is_beginner_missing(needs: Needs, cooks: [Kitchen]) -> Bool {
+  needs.wants_beginner and cooks.all(cook => cook.experience != :beginner)
+}
+
+pub proof fn every_place_is_drawn(needs: Needs, cooks: [Kitchen]) {
+  require needs.can_be_met(cooks)
+
+  spec drawn = lay_out(needs, cooks)
+  claim drawn.size == needs.places
+  claim every i in 0..drawn.size { (drawn[i].use == :taken) == (i < cooks.size) }
+  claim every i in 0..cooks.size {
+    drawn[i].stove == cooks[i].stove and drawn[i].is_beginner == (cooks[i].experience == :beginner)
+  }
+}
+
+pub proof fn places_are_held_for_just_whats_missing(needs: Needs, cooks: [Kitchen], stove: Stove) {
+  require needs.can_be_met(cooks)
+
+  spec held = lay_out(needs, cooks).filter(place => place.use == :held)
+  claim held.count(place => place.stove == stove)
+    == (if is_stove_missing(needs, cooks, stove) { 1 } else { 0 })
+
+  // The beginner could have any of several held places, so only a single one is marked as theirs.
+  claim if is_beginner_missing(needs, cooks) { held.size > 0 }
+  claim every place in held {
+    place.is_beginner == (is_beginner_missing(needs, cooks) and held.size == 1)
+      and (place.stove is not none or place.is_beginner)
+  }
+
+  spec missing = needs.missing_stoves(cooks)
+  prove identical(held, held_places(needs, cooks))
+  prove missing.count(it => it == stove) == (if needs.lacks_stove(cooks, stove) { 1 } else { 0 })
+  prove held.count(place => place.stove == stove) == missing.count(it => it == stove)
+}
+
+// Whether a tester with this kitchen would think that the place could be theirs.
+spec fn invites(place: Place, kitchen: Kitchen) -> Bool {
+  place.use != :taken
+    and (place.stove is none or place.stove == kitchen.stove)
+    and (if place.is_beginner { kitchen.experience == :beginner })
+}
+
+pub proof fn the_drawing_shows_who_is_let_in(needs: Needs, cooks: [Kitchen], newcomer: Kitchen) {
+  require needs.can_be_met(cooks)
+  claim needs.admits(cooks, newcomer)
+    == lay_out(needs, cooks).any(place => invites(place, newcomer))
+
+  spec drawn = lay_out(needs, cooks)
+  spec held = held_places(needs, cooks)
+  prove held.size == needs.shortfall(cooks)
+  if held.size < needs.places_left(cooks) {
+    prove invites(drawn[cooks.size], newcomer)
+  } else {
+    prove needs.admits(cooks, newcomer) == held.any(place => invites(place, newcomer))
   }
 }
