@@ -1,3 +1,6 @@
+import ./kitchen { Experience, Stove }
+import ./places { PlaceCount }
+
 const gas = Kitchen { stove: :gas, experience: :confident }
 const wood = Kitchen { stove: :wood, experience: :expert }
 const induction = Kitchen { stove: :induction, experience: :expert }
@@ -20,4 +23,110 @@ test "the explanation follows a recipe as it fills" {
 test "three missing stoves are listed with a comma" {
   needs = Needs { places: 3, stoves: [:wood, :gas, :coil], wants_beginner: false }
   expect missing_cooks(needs, []) == "a gas cook, an electric coil cook and a wood stove cook"
+}
+
+// ## Every explanation, as a tester would read it
+
+data Reading {
+  open: Int = 0,
+  held: Int = 0,
+  stoves: List<Stove> = [],
+  wants_beginner: Bool = false,
+}
+
+// These are written out again, so that a stove which was given another's words would be noticed.
+fn stove_called(words: Str) -> Stove? {
+  match words {
+    "a gas cook" => :gas
+    "an induction cook" => :induction
+    "an electric coil cook" => :coil
+    "a ceramic-top cook" => :ceramic
+    "a wood stove cook" => :wood
+    else => none
+  }
+}
+
+// Gives none unless every word is understood.
+fn read_explanation(words: Str) -> Reading? {
+  if words == "Every place is taken." { return Reading {} }
+
+  var reading = Reading {}
+  for sentence in (try words.strip_suffix(".")).split_text(". ") {
+    if sentence.strip_suffix(" open to anyone") is some(subject) {
+      reading.open = if subject == "1 place is" { 1 } else { try read_plural(subject) }
+      continue
+    }
+
+    (subject, some(wanted)) =
+      (try sentence.strip_prefix("The last ")).cut_text(" waiting for ") else return none
+    reading.held = if subject == "place is" { 1 } else { try read_plural(subject) }
+    (reading.stoves, reading.wants_beginner) = try read_wanted(wanted, reading.held)
+  }
+
+  reading
+}
+
+fn read_plural(subject: Str) -> Int? {
+  count = try (try subject.strip_suffix(" places are")).to_int()
+  if count > 1 { count } else { none }
+}
+
+// Gives the stoves that are named, and whether a beginner is.
+fn read_wanted(words: Str, held: Int) -> (List<Stove>, Bool)? {
+  if words == "a beginner" { return ([], true) }
+
+  of_beginner = if held == 1 { " who is a beginner" } else { ", one of them a beginner" }
+  names = (words.strip_suffix(of_beginner) else words).replace(" and ", ", ")
+  var stoves = List<Stove>()
+  for name in names.split_text(", ") { stoves.push(try stove_called(name)) }
+  (stoves, words.ends_with(of_beginner))
+}
+
+fn Reading.invites(self, kitchen: Kitchen) -> Bool {
+  if @open > 0 { return true }
+  if @held == 1 and @wants_beginner and kitchen.experience != :beginner { return false }
+  @held > 0 and (@stoves.is_empty() or @stoves.has(kitchen.stove))
+}
+
+fn expect_true_explanation(needs: Needs, cooks: [Kitchen]) {
+  words = explain_places(needs, cooks)
+  reading = read_explanation(words) else panic("can't read: {words}")
+  tried = cooks.map(cook => cook.stove)
+  has_beginner = cooks.any(cook => cook.experience == :beginner)
+
+  expect reading.stoves
+    == Stove.all.filter(stove => needs.stoves.has(stove) and not tried.has(stove))
+  expect reading.wants_beginner == (needs.wants_beginner and not has_beginner)
+  expect reading.held == max(reading.stoves.size, if reading.wants_beginner { 1 } else { 0 })
+  expect reading.open + reading.held == needs.places - cooks.size
+  for stove in Stove.all {
+    for experience in Experience.all {
+      kitchen = Kitchen { stove, experience }
+      expect reading.invites(kitchen) == needs.admits(cooks, kitchen)
+    }
+  }
+}
+
+test "whatever is missing, the words name just that, and invite just those who are let in" {
+  for bits in 0..(1 << Stove.all.size) {
+    stoves = Stove.all.filter(stove => (bits >> Int(stove)) & 1 == 1)
+    for places in max(stoves.size, 1)..=24 {
+      for wants_beginner in [false, true] {
+        expect_true_explanation(Needs { places, stoves, wants_beginner }, [])
+      }
+    }
+  }
+
+  expect_true_explanation(Needs { places: 1, stoves: [:gas], wants_beginner: false }, [gas])
+  expect PlaceCount.of(25) is none  // Otherwise the loop above would leave some recipes out.
+}
+
+test "the words stay true as a recipe fills" (needs: Needs, arrivals: List<Kitchen>) {
+  if not needs.can_be_met([]) { return }  // An editor can't save such a recipe.
+
+  var cooks = List<Kitchen>()
+  for kitchen in arrivals {
+    if needs.admits(cooks, kitchen) { cooks.push(kitchen) }
+    expect_true_explanation(needs, cooks)
+  }
 }

@@ -1,6 +1,7 @@
 // Proves that the counting in share/places.stet means what the brief asks for. A claim is accepted
 // if some later cooks could still complete the recipe, and is refused if none could.
 import ../share/drawing { Place, held_places, lay_out }
+import ../share/explanation { explain_places }
 import ../share/kitchen { Kitchen, Stove }
 import ../share/places { Needs }
 import ./recipe { Recipe }
@@ -112,4 +113,20 @@ pub proof fn the_drawing_shows_who_is_let_in(needs: Needs, cooks: [Kitchen], new
   } else {
     prove needs.admits(cooks, newcomer) == held.any(place => invites(place, newcomer))
   }
+}
+
+// There are few enough ways to choose these three that share/explanation.tests reads the words for
+// each, and so for every recipe.
+pub proof fn the_words_depend_only_on_whats_left(
+  needs: Needs,
+  cooks: [Kitchen],
+  other: Needs,
+  other_cooks: [Kitchen],
+) {
+  require needs.places - cooks.size == other.places - other_cooks.size
+  require every stove: Stove {
+    is_stove_missing(needs, cooks, stove) == is_stove_missing(other, other_cooks, stove)
+  }
+  require is_beginner_missing(needs, cooks) == is_beginner_missing(other, other_cooks)
+  claim explain_places(needs, cooks) == explain_places(other, other_cooks)
 }
