@@ -18,6 +18,27 @@ pub fn held_by(client: TestClient, id: Str) -> Assignment {
   copy (all.first_where(held => held.recipe_id == id) else panic("they have no such claim"))
 }
 
+// What a browser could send about a place that it was never shown.
+pub fn made_up(recipe_id: Str, tester_id: Str) -> Assignment {
+  brief = sample("Risotto").brief
+  Assignment {
+    recipe_id,
+    title: brief.title,
+    due: brief.due,
+    stated_minutes: brief.minutes,
+    tester_id,
+    tester_name: "",
+    kitchen: Kitchen { stove: :gas, experience: :confident },
+    fee: brief.fee,
+    claimed_at: Moment.epoch(),
+    stage: :cooking,
+    is_overdue: false,
+    sent_at: none,
+    findings: none,
+    question: none,
+  }
+}
+
 test "the last places are refused to kitchens that they aren't waiting for" with scenarios {
   play(() => {
     call = claiming(posted("Risotto"))

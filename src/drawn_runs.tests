@@ -1,0 +1,259 @@
+// Plays long runs of drawn steps on the server and on the plain model. They have to agree on which
+// steps are refused, and on what people are then shown.
+import calls { Edit, Seen }
+import random
+import server/scenarios { TestClient, kill, move_clock, start }
+import ../share/kitchen { Experience, Kitchen, Stove }
+import ../share/places { Needs }
+import ../share/stage { Stage }
+import ./access { Standing }
+import ./account { signed_in }
+import ./board
+import ./claims { Assignment, made_up }
+import ./kitchens { set_kitchen }
+import ./main { play }
+import ./model { Dish, Kind, Model, Person, Place, Step }
+import ./payments { Debt }
+import ./people { id_of, invited }
+import ./recipe { Usd }
+import ./recipes { Listing, Manuscript, march, posted, sample }
+import ./report { Findings }
+import ./reports
+
+const steps_in_a_run = 150
+const testers: List<Person> = [:ann, :bo, :cy, :di]
+
+test "the server agrees with a plain model through a long run" (seed: Int) with scenarios {
+  set_time_limit(5m)
+  play(() => {
+    var server = Running.set_up(), model = first_model()
+    for step in draw_run(seed) {
+      is_allowed = model.allows(step)
+      expect (step, server.is_accepted(model, step)) == (step, is_allowed)
+      if is_allowed { model.apply(step) }
+      for person in [step.who, step.tester] { server.check_recipe(model, person, step.dish) }
+      server.check_lists(model, step.who)
+    }
+
+    for person in Person.all {
+      server.check_lists(model, person)
+      for dish in 0..model.dishes.size { server.check_recipe(model, person, dish) }
+    }
+  })
+}
+
+// Otherwise the test above could pass while trying very little.
+test "a few runs reach every kind of step, every refusal and every standing" {
+  var outcomes = Set<(Kind, Bool)>(), standings = Set<Standing>()
+  for seed in 0..8 {
+    var model = first_model()
+    for step in draw_run(seed) {
+      outcomes.add((step.kind, model.allows(step)))
+      if step.kind is :take_place { standings.add(model.standing(step.who, step.dish)) }
+      if model.allows(step) { model.apply(step) }
+    }
+  }
+
+  expect Kind.all.filter(kind => not outcomes.has((kind, true))) == []
+  expect Kind.all.filter(kind => not outcomes.has((kind, false)))
+    == [:describe, :half_a_day, :restart]
+  expect Standing.all.filter(standing => not standings.has(standing)) == []
+}
+
+// ## Drawing the steps
+
+fn first_model() -> Model {
+  Model { dishes: [Dish { written: sample("Risotto"), status: :open }] }
+}
+
+fn draw_run(seed: Int) -> List<Step> {
+  var rng = random.new(seed), model = first_model(), steps = List<Step>()
+  for number in 0..steps_in_a_run {
+    var step = draw_step(edit rng, model, number)
+    if number < 3 { (step.kind, step.who) = (:describe, testers[number]) }
+    if model.allows(step) { model.apply(step) }
+    steps.push(step)
+  }
+
+  steps
+}
+
+// Most steps are by someone who might take them, and about a place that's held, so that runs get
+// far.
+fn draw_step(edit rng: random.Rng, model: Model, number: Int) -> Step {
+  kind = pick(edit rng, Kind.all.flat_map(it => List.filled(it.weight, it)))
+  var tester = pick(edit rng, testers), dish = rng.below(model.dishes.size)
+  if kind is :free_place | :report | :ask | :accept | :pay
+      and not model.places.is_empty()
+      and rng.below(8) > 0 {
+    place = pick(edit rng, model.places)
+    (tester, dish) = (place.tester, place.dish)
+  }
+
+  who: Person = if kind != :report and rng.below(4) == 0 {
+    pick(edit rng, Person.all)
+  } else if kind.is_for_editors {
+    :admin
+  } else {
+    tester
+  }
+
+  kitchen = Kitchen {
+    stove: pick(edit rng, Stove.all[..3]),
+    experience: pick(edit rng, Experience.all),
+  }
+
+  written = draw_manuscript(edit rng, model, number)
+  Step { kind, who, dish, tester, kitchen, written, words: "Words {number}" }
+}
+
+fn draw_manuscript(edit rng: random.Rng, model: Model, number: Int) -> Manuscript {
+  stoves = List.filled_by(rng.below(4), _ => pick(edit rng, Stove.all[..3]))
+  needs = Needs { places: 1 + rng.below(4), stoves, wants_beginner: rng.below(2) == 0 }
+  var written = sample("Dish {number}", needs)
+  written.method = "Method {number}"
+  written.brief.fee = Usd.units(1_000 + number)
+  written.brief.due = march((model.hour / 24 + rng.below(3)).clamp(1, 31))
+  written
+}
+
+fn pick<T: Copy + Owned>(edit rng: random.Rng, choices: [T]) -> T {
+  choices[rng.below(choices.size)]
+}
+
+// ## Taking them on the server
+
+// The first two are by Person, and the last is by dish.
+data Running { clients: List<TestClient>, user_ids: List<Text>, recipe_ids: List<Text> }
+
+fn Running.set_up() -> Running {
+  admin = signed_in("admin")
+  everyone = testers.map(person => invited(person.name)) + [(copy admin, id_of(admin, "admin"))]
+  Running {
+    clients: everyone.map(it => it.0),
+    user_ids: everyone.map(it => it.1),
+    recipe_ids: [posted("Risotto")],
+  }
+}
+
+fn Running.is_accepted(edit self, model: Model, step: Step) -> Bool {
+  @take_step(model, step) catch refusal {
+    expect refusal.kind is :invalid | :forbidden | :not_found  // and not a broken rule or a panic
+    return false
+  }
+
+  true
+}
+
+fn Running.take_step(edit self, model: Model, step: Step) {
+  (client, id) = (copy @clients[Int(step.who)], copy @recipe_ids[step.dish])
+  (dish, tester_id) = (model.dishes[step.dish], copy @user_ids[Int(step.tester)])
+  listing = Seen.of(Listing { id, brief: dish.written.brief, status: dish.status else :open })
+  match step.kind {
+    :describe => set_kitchen(client, step.kitchen.stove, step.kitchen.experience)
+    :take_place => client.send(Server.claims.take_place(listing))
+    :free_place => client.send(Server.claims.free_place(Seen.of(@assignment(step))))
+    :report => {
+      findings = Findings { outcome: :worked, minutes: 60, notes: step.words }
+      _ = client.send(Server.reports.send(id, Edit.of(@assignment(step).findings, some(findings))))
+    }
+    :draft | :publish => {
+      @recipe_ids.push(client.send(Server.recipes.add(step.written, step.kind == :draft)))
+    }
+    :revise => _ = client.send(Server.recipes.revise(id, Edit.of(dish.written, step.written)))
+    :post => client.send(Server.recipes.post(listing))
+    :close => client.send(Server.recipes.close(listing))
+    :delete => client.send(Server.recipes.delete(listing))
+    :ask => client.send(Server.reports.send_back(Seen.of(@assignment(step)), step.words))
+    :accept => client.send(Server.reports.accept(Seen.of(@assignment(step))))
+    :pay => client.send(Server.payments.settle(Seen.of(@debt(tester_id))))
+    :swap_role => {
+      client.send(
+        Server.people.set_role(
+          tester_id,
+          if model.editors.has(step.tester) { :tester } else { :editor },
+        )
+      )
+    }
+    :half_a_day => move_clock(12h)
+    :restart => {
+      kill()
+      start([])
+    }
+  }
+}
+
+// This makes one up if the tester has no such place, as anyone's browser could.
+fn Running.assignment(self, step: Step) -> Assignment {
+  (recipe_id, tester_id) = (@recipe_ids[step.dish], @user_ids[Int(step.tester)])
+  own = @clients[Int(step.tester)].send(Server.claims.mine())
+  own.first_where(held => held.recipe_id == recipe_id) else made_up(recipe_id, tester_id)
+}
+
+fn Running.debt(self, tester_id: Str) -> Debt {
+  debts = @clients[Int(Person.admin)].send(Server.payments.owed()).map(payee => payee.debt)
+  debts.first_where(debt => debt.tester_id == tester_id) else Debt { tester_id, fees: [] }
+}
+
+// ## Comparing what people are shown
+
+fn Running.check_recipe(self, model: Model, person: Person, dish: Int) {
+  (client, id, is_editor) = (@clients[Int(person)], @recipe_ids[dish], model.editors.has(person))
+  Dish { written, status } = model.dishes[dish]
+  if status is none or (status == :draft and not is_editor) {
+    expect client.send(Server.board.recipe_page(id)) fails e and e.kind is :not_found
+    return
+  }
+
+  page = client.send(Server.board.recipe_page(id))
+  own = model.find_place(person, dish).map(at => copy model.places[at])
+  expect page.posting.listing.brief == written.brief and page.posting.listing.status == status
+  expect page.posting.standing == model.standing(person, dish)
+  expect page.posting.cooks
+    == model.cooks(dish).sorted_by(it => (Int(it.stove), Int(it.experience)))
+  expect page.posting.fee == (own?.fee else written.brief.fee)
+  expect page.own.map(held => @as_place(held)) == own
+  expect page.method
+    == (if is_editor or own is not none { some(Text(written.method)) } else { none })
+
+  shown = client.send(Server.claims.on_recipe(id)).map(held => @as_place(held))
+  expect in_order(shown)
+    == in_order(model.places.filter(it => it.dish == dish and (is_editor or it.tester == person)))
+}
+
+fn Running.check_lists(self, model: Model, person: Person) {
+  client = @clients[Int(person)]
+  on_board =
+    model.dishes.filter(it => it.status == :open and not model.is_past_due(it.written.brief))
+  expect client.send(Server.board.postings()).map(posting => posting.listing.brief)
+    == on_board.map(dish => dish.written.brief).sorted_by(brief => brief.due)
+  expect in_order(client.send(Server.claims.mine()).map(held => @as_place(held)))
+    == in_order(model.places.filter(place => place.tester == person))
+  if not model.editors.has(person) { return }
+
+  expect in_order(client.send(Server.reports.unread()).map(held => @as_place(held)))
+    == in_order(model.places.filter(place => place.stage == :in_review))
+  owed = client.send(Server.payments.owed())
+  expect owed.flat_map(payee => payee.debt.fees.map(fee => "{payee.name} {fee.amount}")).sorted()
+    == fees_at(model, :accepted)
+  expect client.send(Server.payments.paid()).map(fee => "{fee.tester} {fee.amount}").sorted()
+    == fees_at(model, :paid)
+}
+
+fn Running.as_place(self, held: Assignment) -> Place {
+  Place {
+    tester: Person.all[@user_ids.find(held.tester_id) else panic("nobody else has joined")],
+    dish: @recipe_ids.find(held.recipe_id) else panic("there are no other recipes"),
+    kitchen: held.kitchen,
+    fee: held.fee,
+    stage: held.stage,
+    notes: held.findings?.notes,
+    question: held.question,
+  }
+}
+
+fn in_order(places: [Place]) -> List<Place> { places.sorted_by(it => (it.dish, Int(it.tester))) }
+
+fn fees_at(model: Model, stage: Stage) -> List<Text> {
+  model.places.filter(it => it.stage == stage).map(it => "{it.tester.name} {it.fee}").sorted()
+}

@@ -1,0 +1,166 @@
+// A slow, plain version of the board, written from NOTES.md. It shares the app's types but none of
+// its logic. src/drawn_runs.tests compares the server with it.
+import ../share/kitchen { Kitchen, Stove }
+import ../share/places { Needs }
+import ../share/stage { Stage }
+import ./access { Standing }
+import ./recipe { Brief, Status, Usd }
+import ./recipes { Manuscript }
+import ./report { Notes }
+
+pub type Person = ann | bo | cy | di | admin
+
+// `weight` is how often each is drawn.
+pub table Kind | weight: Int | is_for_editors: Bool {
+  describe     | 3           | false
+  take_place   | 12          | false
+  free_place   | 4           | false
+  report       | 7           | false
+  draft        | 1           | true
+  publish      | 1           | true
+  revise       | 4           | true
+  post         | 3           | true
+  close        | 1           | true
+  delete       | 1           | true
+  ask          | 4           | true
+  accept       | 3           | true
+  pay          | 3           | true
+  swap_role    | 1           | true
+  half_a_day   | 1           | false
+  restart      | 1           | false
+}
+
+// Each kind uses just the fields that it needs. `dish` is a position in the model's dishes.
+pub data Step {
+  kind: Kind,
+  who: Person,
+  dish: Int,
+  tester: Person,
+  kitchen: Kitchen,
+  written: Manuscript,
+  words: Notes,
+}
+
+// `status` is none once it's deleted.
+pub data Dish { written: Manuscript, status: Status? }
+
+pub data Place {
+  tester: Person,
+  dish: Int,
+  kitchen: Kitchen,
+  fee: Usd,
+  stage: Stage = :cooking,
+  notes: Text? = none,
+  question: Text? = none,
+}
+
+// `hour` counts from the start of March 1 in UTC.
+pub data Model {
+  hour: Int = 9,
+  editors: Set<Person> = Set.of([Person.admin]),
+  kitchens: Map<Person, Kitchen> = Map(),
+  dishes: List<Dish> = [],
+  places: List<Place> = [],
+}
+
+// Where the app counts, this tries every way to fill the places. A beginner is never less use than
+// another cook with the same stove.
+fn can_complete(needs: Needs, cooks: [Kitchen]) -> Bool {
+  if cooks.size < needs.places {
+    return Stove.all.any(stove => can_complete(needs, cooks + [Kitchen { stove, experience: :beginner }]))
+  }
+
+  cooks.size == needs.places and unmet(needs, cooks) == 0
+}
+
+fn unmet(needs: Needs, cooks: [Kitchen]) -> Int {
+  lacks_beginner = needs.wants_beginner and cooks.all(cook => cook.experience != :beginner)
+  stoves = needs.stoves.count(stove => cooks.all(cook => cook.stove != stove))
+  if lacks_beginner { stoves + 1 } else { stoves }
+}
+
+pub fn Model.cooks(self, dish: Int) -> List<Kitchen> {
+  @places.filter(place => place.dish == dish).map(place => place.kitchen)
+}
+
+pub fn Model.find_place(self, tester: Person, dish: Int) -> Int? {
+  @places.find_where(place => place.tester == tester and place.dish == dish)
+}
+
+pub fn Model.is_past_due(self, brief: Brief) -> Bool { @hour >= Int(brief.due.day) * 24 + 12 }
+
+pub fn Model.standing(self, who: Person, dish: Int) -> Standing {
+  (brief, cooks) = (@dishes[dish].written.brief, @cooks(dish))
+  if @find_place(who, dish) is not none { return :claimed }
+  if @dishes[dish].status != :open { return :closed }
+  if @is_past_due(brief) { return :past_due }
+  if cooks.size == brief.needs.places { return :full }
+  if @editors.has(who) { return :editor }
+
+  joined = cooks + [@kitchens.get(who) else return :no_kitchen]
+  if not can_complete(brief.needs, joined) { return :held_for_others }
+  if unmet(brief.needs, joined) < unmet(brief.needs, cooks) { :needed } else { :welcome }
+}
+
+pub fn Model.allows(self, step: Step) -> Bool {
+  is_editor = @editors.has(step.who)
+  if step.kind.is_for_editors and not is_editor { return false }
+
+  (dish, brief, is_own) = (@dishes[step.dish], step.written.brief, step.who == step.tester)
+  stage = @find_place(step.tester, step.dish).map(at => @places[at].stage)
+  match step.kind {
+    :describe | :half_a_day | :restart => true
+    :take_place => @standing(step.who, step.dish) is :needed | :welcome
+    :free_place => (is_own or is_editor) and stage is some(:cooking | :sent_back)
+    :report => is_own and stage is some(:cooking | :sent_back)
+    :draft | :publish => can_complete(brief.needs, []) and not @is_past_due(brief)
+    :revise => dish.status is not none
+      and can_complete(brief.needs, @cooks(step.dish))
+      and (brief.due == dish.written.brief.due or not @is_past_due(brief))
+    :post => dish.status is not none and not @is_past_due(dish.written.brief)
+    :close => dish.status is some(:open | :closed)
+    :delete => dish.status is not none and @cooks(step.dish).is_empty()
+    :ask | :accept => not is_own and stage is some(:in_review | :sent_back)
+    :pay => not is_own and @places.any(it => it.tester == step.tester and it.stage == :accepted)
+    :swap_role => step.who == :admin and not is_own
+  }
+}
+
+// The step has to be one that's allowed.
+pub fn Model.apply(edit self, step: Step) {
+  match step.kind {
+    :describe => @kitchens[step.who] = step.kitchen
+    :take_place => {
+      kitchen = @kitchens.get(step.who) else panic("only a tester with a kitchen may claim")
+      fee = @dishes[step.dish].written.brief.fee
+      @places.push(Place { tester: step.who, dish: step.dish, kitchen, fee })
+    }
+    :free_place => @places.retain(it => it.tester != step.tester or it.dish != step.dish)
+    :report | :ask | :accept | :pay => for edit place in @places {
+      if place.tester == step.tester { place.advance(step) }
+    }
+    :draft => @dishes.push(Dish { written: step.written, status: :draft })
+    :publish => @dishes.push(Dish { written: step.written, status: :open })
+    :revise => @dishes[step.dish].written = step.written
+    :post => @dishes[step.dish].status = :open
+    :close => @dishes[step.dish].status = :closed
+    :delete => @dishes[step.dish].status = none
+    :swap_role => if @editors.has(step.tester) {
+      _ = @editors.swap_remove(step.tester)
+    } else {
+      @editors.add(step.tester)
+    }
+    :half_a_day => @hour += 12
+    :restart => {}
+  }
+}
+
+fn Place.advance(edit self, step: Step) {
+  match (step.kind, @dish == step.dish) {
+    (:report, true) => (@stage, @notes) = (:in_review, step.words)
+    (:ask, true) => (@stage, @question) = (:sent_back, step.words)
+    (:accept, true) => @stage = :accepted
+    (:pay, _) if @stage == :accepted => @stage = :paid
+    else => {}
+  }
+}
