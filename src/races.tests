@@ -1,0 +1,193 @@
+// Each of these races two calls that touch the same recipe. Whichever way it goes, the replies and
+// what's saved have to be those of one call made after the other.
+import calls { Edit, Seen }
+import tasks
+import server/scenarios { Reply }
+import ../share/kitchen { Kitchen, Stove }
+import ../share/places { Needs }
+import ./account { signed_in }
+import ./claims { claiming, held_by }
+import ./kitchens { tester }
+import ./main { play }
+import ./recipes { posted, sample, seen_as }
+import ./reports { reported, seen_now }
+import ./board
+import ./payments
+
+with scenarios
+
+const with_gas = Needs { places: 2, stoves: [:gas], wants_beginner: false }
+
+type Order = together | first_ahead | second_ahead
+
+// A simulation might let the same call win every time, so each also gets a head start.
+fn race(first: concurrent fn() -> Reply, second: concurrent fn() -> Reply) -> (Reply, Reply) {
+  match each(Order.together, :first_ahead, :second_ahead) {
+    :together => simulate(only: [], () => tasks.all(first, second))
+    :first_ahead => (first(), second())
+    :second_ahead => {
+      earlier = second()
+      (first(), earlier)
+    }
+  }
+}
+
+// Of two calls that can't both succeed, one does, and the other is told why not.
+fn has_first_won(replies: (Reply, Reply), first_refusal: Str, second_refusal: Str) -> Bool {
+  (first, second) = replies
+  has_won = first.status() == 200
+  if has_won {
+    expect second.contains(second_refusal)
+  } else {
+    expect first.contains(first_refusal) and second.status() == 200
+  }
+
+  has_won
+}
+
+fn stoves_on(id: Str) -> List<Stove> {
+  signed_in("admin").send(Server.claims.on_recipe(id)).map(held => held.kitchen.stove)
+}
+
+test "a claim races an edit that takes away the last spare place" {
+  play(() => {
+    (id, ann, editor) = (posted("Pie", with_gas), tester("ann", :wood), signed_in("admin"))
+    tighter = each(Needs { ..with_gas, places: 1 }, Needs { ..with_gas, stoves: [:gas, :coil] })
+    editing = Server.recipes.revise(id, Edit.of(sample("Pie", with_gas), sample("Pie", tighter)))
+    call = claiming(id)
+    replies = race(() => ann.post_call(call), () => editor.post_call(editing))
+
+    got_in = has_first_won(replies, "waiting for a gas cook", "counting the 1 already taken")
+    expect stoves_on(id).size == (if got_in { 1 } else { 0 })
+    expect editor.send(Server.recipes.manuscript(id)).brief.needs
+      == (if got_in { with_gas } else { tighter })
+  })
+}
+
+test "a claim races an edit that asks for a beginner in the only place" {
+  play(() => {
+    one_place = Needs { ..with_gas, places: 1 }
+    (id, ann, editor) = (posted("Pie", one_place), tester("ann", :gas), signed_in("admin"))
+    tighter = sample("Pie", Needs { ..one_place, wants_beginner: true })
+    (call, editing) =
+      (claiming(id), Server.recipes.revise(id, Edit.of(sample("Pie", one_place), tighter)))
+    replies = race(() => ann.post_call(call), () => editor.post_call(editing))
+
+    got_in = has_first_won(replies, "who is a beginner", "counting the 1 already taken")
+    expect stoves_on(id).size == (if got_in { 1 } else { 0 })
+    expect editor.send(Server.recipes.manuscript(id)).brief.needs.wants_beginner != got_in
+  })
+}
+
+test "a claim that races a cut in the fee, or a closing, is kept at the old fee or is refused" {
+  play(() => {
+    (id, ann, editor) = (posted("Pie"), tester("ann", :wood), signed_in("admin"))
+    var cheaper = sample("Pie")
+    cheaper.brief.fee = 5
+    cutting = Server.recipes.revise(id, Edit.of(sample("Pie"), cheaper))
+    (call, closing) = (claiming(id), Server.recipes.close(seen_as(editor, id, :open)))
+    is_closing = each(false, true)
+    (claimed, changed) = race(
+      () => ann.post_call(call),
+      () => if is_closing { editor.post_call(closing) } else { editor.post_call(cutting) },
+    )
+
+    listing = ann.send(Server.board.recipe_page(id)).posting.listing
+    expect changed.status() == 200
+    expect if is_closing { listing.status == :closed } else { listing.brief.fee == 5 }
+    if claimed.status() == 200 {
+      expect held_by(ann, id).fee == 40
+    } else {
+      expect claimed.contains(
+        if is_closing { "taking testers any more" } else { "changed_elsewhere" }
+      )
+      expect stoves_on(id) == []
+    }
+  })
+}
+
+test "a claim races the recipe's deletion" {
+  play(() => {
+    (id, ann, editor) = (posted("Pie"), tester("ann", :wood), signed_in("admin"))
+    (call, deleting) = (claiming(id), Server.recipes.delete(seen_as(editor, id, :open)))
+    replies = race(() => ann.post_call(call), () => editor.post_call(deleting))
+
+    left = if has_first_won(replies, "isn't on the board", "Close it instead") { 1 } else { 0 }
+    expect ann.send(Server.claims.mine()).size == left
+    expect ann.send(Server.board.postings()).size == left
+  })
+}
+
+test "a claim races the only gas cook giving their place back, which is then held for gas" {
+  play(() => {
+    (id, ann, bo) = (posted("Pie", with_gas), tester("ann", :wood), tester("bo", :gas))
+    call = claiming(id)
+    bo.send(call)
+    giving_back = Server.claims.free_place(seen_now(bo, id))
+    (claimed, freed) = race(() => ann.post_call(call), () => bo.post_call(giving_back))
+
+    expect claimed.status() == 200 and freed.status() == 200 and stoves_on(id) == [:wood]
+    expect tester("cy", :wood).send(call) fails e
+      and e.message == "The last place is waiting for a gas cook."
+  })
+}
+
+test "a claim races the giving back of the only place that it could have" {
+  play(() => {
+    (id, ann, bo) = (posted("Pie", with_gas), tester("ann", :wood), tester("bo", :coil))
+    call = claiming(id)
+    bo.send(call)
+    giving_back = Server.claims.free_place(seen_now(bo, id))
+    (claimed, freed) = race(() => ann.post_call(call), () => bo.post_call(giving_back))
+
+    expect freed.status() == 200
+    if claimed.status() == 200 {
+      expect stoves_on(id) == [:wood]
+    } else {
+      expect claimed.contains("waiting for a gas cook") and stoves_on(id) == []
+    }
+  })
+}
+
+test "a claim that races its tester's profile edit has the kitchen that was let in" {
+  play(() => {
+    (was, now) = each((Stove.gas, Stove.wood), (:wood, :gas))
+    (id, ann) = (posted("Pie", Needs { ..with_gas, places: 1 }), tester("ann", was))
+    moved = some(Kitchen { stove: now, experience: :expert })
+    editing = Server.kitchens.describe(Edit.of(ann.send(Server.kitchens.mine()), moved))
+    call = claiming(id)
+    (claimed, edited) = race(() => ann.post_call(call), () => ann.post_call(editing))
+
+    expect edited.status() == 200 and ann.send(Server.kitchens.mine()) == moved
+    if claimed.status() == 200 {
+      expect stoves_on(id) == [:gas]
+    } else {
+      expect claimed.contains("waiting for a gas cook") and stoves_on(id) == []
+    }
+  })
+}
+
+test "a tester who claims from two tabs at once gets one place" {
+  play(() => {
+    (id, ann) = (posted("Pie", with_gas), tester("ann", :gas))
+    call = claiming(id)
+    replies = race(() => ann.post_call(call), () => ann.post_call(call))
+
+    _ = has_first_won(replies, "You already have a place", "You already have a place")
+    expect stoves_on(id) == [:gas]
+  })
+}
+
+test "a tester gives a place back as the editor accepts its report" {
+  play(() => {
+    (ann, editor) = (tester("ann", :gas), signed_in("admin"))
+    id = reported(ann, "Pie")
+    editor.send(Server.reports.send_back(seen_now(ann, id), "Which pan?"))
+    seen = seen_now(ann, id)
+    (accepting, giving_back) = (Server.reports.accept(seen), Server.claims.free_place(seen))
+    replies = race(() => editor.post_call(accepting), () => ann.post_call(giving_back))
+
+    left = if has_first_won(replies, "has been given back", "changed_elsewhere") { 1 } else { 0 }
+    expect stoves_on(id).size == left and editor.send(Server.payments.owed()).size == left
+  })
+}
