@@ -1,14 +1,18 @@
+import calls { Edit }
 import server/access_test { Customer }
 import server/scenarios { anonymous }
 import server/two_worlds
+import ../share/kitchen { Stove }
+import ../share/places { Needs }
 import ./account { joined, signed_in }
-import ./claims { claiming }
+import ./claims { claiming, made_up }
 import ./kitchens { tester }
 import ./main { play }
-import ./payments { earned }
 import ./people { invited }
-import ./recipes { posted }
-import ./reports { report_on }
+import ./recipes { posted, rewrite }
+import ./report { Findings }
+import ./reports { reported, seen_now }
+import ./secrets { try_guesses }
 
 // This fails if a user can see or change what's another's, or use what's only for editors. It finds
 // each export by itself. What the app is meant to share is listed here.
@@ -31,13 +35,15 @@ test "each route keeps users apart" with scenarios {
 test "only editors can tell what a member's email address is" with scenarios {
   set_time_limit(5m)
   two_worlds.run(play, worlds => {
-    (admin, (bo, _)) = (signed_in("admin"), invited("bo"))
+    (admin, (bo, bo_id)) = (signed_in("admin"), invited("bo"))
     _ = worlds.secretly_either(
       owner: admin,
       outsiders: [bo, anonymous()],
       () => admin.post_call(Server.people.invite("Ann", "ann@example.com", :tester)),
       () => admin.post_call(Server.people.invite("Ann", "amy@example.com", :tester)),
     )
+
+    try_guesses([bo, anonymous()], made_up(posted("Soup"), bo_id))
   })
 }
 
@@ -54,12 +60,23 @@ fn set_up_users(name: Str) -> Customer {
   expect signed_out.post("/_calls/sign_out", "").status() == 204
   ((clerk, _), (leaver, leaver_id)) =
     (invited("clerk-{name}", :editor), invited("left-{name}", :editor))
-  _ = posted("Soup")
+  soup = posted("Soup")
   user.send(claiming(posted("Risotto")))
-  _ = earned(user, "Pie", 25)
   stew = posted("Stew")
   user.send(claiming(stew))
-  report_on(user, stew, "{name} burned it.")
+  burned = Findings { outcome: :failed, minutes: 90, notes: "{name} burned it." }
+  _ = user.send(Server.reports.send(stew, Edit.of(none, some(burned))))
+  (bread, pie) = (seen_now(user, reported(user, "Bread")), seen_now(user, reported(user, "Pie")))
+
+  // Each of these only works once, so they come last, where the test can have others try them
+  // first.
+  admin.send(Server.reports.send_back(bread, "Which flour, {name}?"))
+  admin.send(Server.reports.accept(pie))
+  for stove in Stove.all {
+    needs = Needs { places: 3, stoves: [stove], wants_beginner: false }
+    rewrite(admin, soup, brief => { brief.needs = needs })
+  }
+
   Customer {
     people: [user],
     staff: [copy admin, copy clerk],  // They may see every user's data.

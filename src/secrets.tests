@@ -1,29 +1,67 @@
 // Each of these plays a scene twice, changing only a secret, and fails if any route then sends an
 // outsider something different.
-import calls { Edit }
+import calls { Edit, Seen }
+import json
 import server/scenarios { Reply, TestClient, anonymous }
 import server/two_worlds
+import ../share/kitchen { Stove }
 import ./account { signed_in }
-import ./claims { claiming }
-import ./kitchens { tester }
+import ./claims { Assignment, claiming, held_by, made_up }
+import ./kitchens { set_kitchen, tester }
 import ./main { play }
-import ./payments { first_debt }
+import ./payments { Debt, OwedFee, first_debt }
+import ./people { id_of, invited }
 import ./recipe { Lines }
-import ./recipes { Manuscript, posted, sample }
-import ./reports { report_on, seen_now }
+import ./recipes { Listing, Manuscript, posted, sample }
+import ./reports { report_on, reported, seen_now }
 
 with scenarios
+
+// Bo is invited, so that two_worlds sees how a password is set, and can try that too.
+fn outsider_on(stove: Stove) -> TestClient {
+  (bo, _) = invited("bo")
+  set_kitchen(bo, stove, :confident)
+  bo
+}
+
+// two_worlds can't make up a call whose arguments have to agree with one another. So each scene
+// ends with these, about a place and a manuscript that are right in just one of its worlds. A
+// refusal that compared them with what's saved would then confirm the guess.
+pub fn try_guesses(
+  outsiders: [TestClient],
+  held: Assignment,
+  written: Manuscript = sample("Soup"),
+) {
+  (id, seen) = (held.recipe_id, Seen.of(held))
+  listing = Seen.of(Listing { id, brief: written.brief, status: :draft })
+  fee = OwedFee { recipe_id: id, title: held.title, amount: held.fee }
+  for outsider in outsiders {
+    _ = outsider.post_call(Server.recipes.revise(id, Edit.of(written, sample("Stew"))))
+    _ = outsider.post_call(Server.reports.send(id, Edit.of(held.findings, none)))
+    for call in [
+      Server.recipes.post(listing),
+      Server.recipes.close(listing),
+      Server.recipes.delete(listing),
+      Server.claims.take_place(listing),
+      Server.claims.free_place(seen),
+      Server.reports.accept(seen),
+      Server.reports.send_back(seen, "Is it?"),
+      Server.payments.settle(Seen.of(Debt { tester_id: held.tester_id, fees: [fee] })),
+    ] {
+      expect 400 <= outsider.post_call(call).status() < 500
+    }
+  }
+}
 
 test "a tester can't tell that there's a draft" {
   set_time_limit(5m)
   two_worlds.run(play, worlds => {
-    (editor, bo) = (signed_in("admin"), tester("bo", :gas))
+    (editor, bo) = (signed_in("admin"), outsider_on(:gas))
     drafting = Server.recipes.add(sample("Soup"), true)
-    _ = worlds.secretly(
-      owner: editor,
-      outsiders: [bo, anonymous()],
-      () => editor.post_call(drafting),
-    )
+    reply =
+      worlds.secretly(owner: editor, outsiders: [bo, anonymous()], () => editor.post_call(drafting))
+
+    try_guesses([bo, anonymous()], made_up(json.decode<Text>(reply.body), id_of(editor, "bo")))
   })
 }
 
@@ -35,7 +73,7 @@ fn set_method(editor: TestClient, id: Str, method: Lines) -> Reply {
 test "a place on one recipe tells a tester nothing of another's method" {
   set_time_limit(5m)
   two_worlds.run(play, worlds => {
-    (editor, bo, id) = (signed_in("admin"), tester("bo", :gas), posted("Soup"))
+    (editor, bo, id) = (signed_in("admin"), outsider_on(:gas), posted("Soup"))
     bo.send(claiming(posted("Pie")))
     _ = worlds.secretly_either(
       owner: editor,
@@ -43,33 +81,74 @@ test "a place on one recipe tells a tester nothing of another's method" {
       () => set_method(editor, id, "Boil it."),
       () => set_method(editor, id, "Bake it."),
     )
+
+    guess = Manuscript { ..sample("Soup"), method: "Boil it." }
+    try_guesses([bo, anonymous()], made_up(id, id_of(editor, "bo")), guess)
   })
 }
 
 test "a tester can't tell who holds a place" {
   set_time_limit(5m)
   two_worlds.run(play, worlds => {
-    (ann, amy, call) = (tester("ann", :gas), tester("amy", :gas), claiming(posted("Soup")))
+    (ann, amy, bo) = (tester("ann", :gas), tester("amy", :gas), outsider_on(:induction))
+    (editor, id) = (signed_in("admin"), posted("Soup"))
+    call = claiming(id)
     _ = worlds.secretly_either(
-      owner: signed_in("admin"),
-      outsiders: [tester("bo", :induction)],
+      owner: editor,
+      outsiders: [bo],
       () => ann.post_call(call),
       () => amy.post_call(call),
     )
+
+    try_guesses([bo], made_up(id, id_of(editor, "ann")))
   })
 }
 
 test "a tester can't tell that another on their recipe has reported, or been paid" {
   set_time_limit(5m)
   two_worlds.run(play, worlds => {
-    (ann, bo, editor) = (tester("ann", :gas), tester("bo", :induction), signed_in("admin"))
+    (ann, bo, editor) = (tester("ann", :gas), outsider_on(:induction), signed_in("admin"))
     id = posted("Soup")
     ann.send(claiming(id))
     bo.send(claiming(id))
+    unreported = held_by(ann, id)
     _ = worlds.secretly(owner: ann, outsiders: [bo], () => {
       report_on(ann, id)
       editor.send(Server.reports.accept(seen_now(ann, id)))
       editor.post_call(Server.payments.settle(first_debt()))
     })
+
+    try_guesses([bo], unreported)
+  })
+}
+
+test "a tester can't tell what an editor asked another on their recipe" {
+  set_time_limit(5m)
+  two_worlds.run(play, worlds => {
+    (ann, bo, editor) = (tester("ann", :gas), outsider_on(:induction), signed_in("admin"))
+    id = reported(ann, "Soup")
+    bo.send(claiming(id))
+    report_on(bo, id)
+    editor.send(Server.reports.send_back(seen_now(bo, id), "Which pot?"))
+    seen = seen_now(ann, id)
+    _ = worlds.secretly_either(
+      owner: ann,
+      outsiders: [bo],
+      () => editor.post_call(Server.reports.send_back(seen, "Which pan?")),
+      () => editor.post_call(Server.reports.send_back(seen, "Did you really cook it?")),
+    )
+
+    try_guesses([bo], Assignment { ..seen.value, stage: :sent_back, question: "Which pan?" })
+  })
+}
+
+test "a tester can't tell whether another is owed a fee" {
+  set_time_limit(5m)
+  two_worlds.run(play, worlds => {
+    (ann, bo, editor) = (tester("ann", :gas), outsider_on(:induction), signed_in("admin"))
+    seen = seen_now(ann, reported(ann, "Soup"))
+    accepting = Server.reports.accept(seen)
+    _ = worlds.secretly(owner: ann, outsiders: [bo], () => editor.post_call(accepting))
+    try_guesses([bo], Assignment { ..seen.value, stage: :accepted })
   })
 }
