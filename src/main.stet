@@ -15,6 +15,7 @@ import server/saved_state
 import ./access
 import ./people
 import ./place_proofs
+import ./privacy_proofs
 import ./routes
 import ./state { database }
 

@@ -67,7 +67,9 @@ pub data Model {
 // another cook with the same stove.
 fn can_complete(needs: Needs, cooks: [Kitchen]) -> Bool {
   if cooks.size < needs.places {
-    return Stove.all.any(stove => can_complete(needs, cooks + [Kitchen { stove, experience: :beginner }]))
+    return Stove.all.any(
+      stove => can_complete(needs, cooks + [Kitchen { stove, experience: :beginner }])
+    )
   }
 
   cooks.size == needs.places and unmet(needs, cooks) == 0

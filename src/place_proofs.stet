@@ -127,6 +127,7 @@ pub proof fn the_words_depend_only_on_whats_left(
   require every stove: Stove {
     is_stove_missing(needs, cooks, stove) == is_stove_missing(other, other_cooks, stove)
   }
+
   require is_beginner_missing(needs, cooks) == is_beginner_missing(other, other_cooks)
   claim explain_places(needs, cooks) == explain_places(other, other_cooks)
 }
