@@ -4,6 +4,7 @@ import calls
 import server/backend { User }
 import server/private_rows { Private }
 import ../share/kitchen { Kitchen }
+import ./place_proofs
 import ./recipe { Brief, Claim, Lines, Recipe, has_passed, today }
 import ./report { Review }
 import ./roles { is_editor }
@@ -98,6 +99,10 @@ pub spec fn may_claim(db: State, user: User, saved: Recipe, now: Moment) -> Bool
 
 pub fn standing(db: State, user: User, saved: Recipe, now: Moment) -> Standing {
   claim (result is :needed | :welcome) == may_claim(db, user, saved, now)
+  claim (result is :needed)
+    == (may_claim(db, user, saved, now)
+      and db.profiles.row(user.id) is some(profile)
+      and place_proofs.brings_whats_missing(saved.brief.needs, saved.cooks(), profile.kitchen))
 
   (needs, cooks) = (saved.brief.needs, saved.cooks())
   if saved.claims.has(user.id) { return :claimed }

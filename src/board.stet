@@ -20,6 +20,9 @@ pub data Posting {
 pub data RecipePage { posting: Posting, method: Text?, own: Assignment? }
 
 fn posting(db: State, user: User, id: Str, saved: Recipe, now: Moment) -> Posting {
+  // The page draws and explains the places from these two.
+  claim result.listing.brief == saved.brief and is_permutation(result.cooks, saved.cooks())
+
   Posting {
     listing: Listing(id, saved),
     is_open: saved.is_open(now),

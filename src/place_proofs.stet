@@ -62,6 +62,11 @@ spec fn is_beginner_missing(needs: Needs, cooks: [Kitchen]) -> Bool {
   needs.wants_beginner and cooks.all(cook => cook.experience != :beginner)
 }
 
+pub spec fn brings_whats_missing(needs: Needs, cooks: [Kitchen], newcomer: Kitchen) -> Bool {
+  is_stove_missing(needs, cooks, newcomer.stove)
+    or (newcomer.experience == :beginner and is_beginner_missing(needs, cooks))
+}
+
 pub proof fn every_place_is_drawn(needs: Needs, cooks: [Kitchen]) {
   require needs.can_be_met(cooks)
 
