@@ -125,6 +125,10 @@ fn may_see_claim(user: User, tester_id: Str) -> Bool {
 }
 
 pub fn visible_testers(db: State, user: User, recipe_id: Str) -> List<Text> {
+  claim if succeeds and not is_editor(user.role) {
+    every id in result { id == user.id }
+  }
+
   visible_recipe(db, user, recipe_id).claims.keys().filter(id => may_see_claim(user, id))
 }
 
