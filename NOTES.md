@@ -16,25 +16,28 @@ The brief leaves these open. Each says what the app does until the owner decides
 - Nobody has two places on one recipe, and nobody takes a place for someone else.
 - A claim keeps the stove, the experience and the fee that it was made with. Later edits to a profile or a recipe don't alter it.
 - Only its tester or an editor can free a place, and not while its report is waiting to be read or once that's accepted.
+- Editing, closing or reopening a recipe never costs a tester their place, and one that has claims can't be deleted. A posted recipe never becomes a draft again.
+- The words and the drawn places name exactly what's missing, and on an open recipe they agree with who is let in.
 
 ### Reports and fees
-- Only the tester who holds a place writes its report. An accepted report never changes.
+- Only the tester who holds a place writes its report. It can't be changed once it's sent, unless an editor sends it back with a question. An accepted report never changes.
+- A report is only deleted when its place is freed.
 - Only an editor accepts a report, sends it back or records its fee, and never their own.
 - A fee is recorded once, for an accepted report, at the amount that was claimed.
 
 ### Who sees and does what
 - A **visitor** can only join or sign in.
-- A **tester** sets their own kitchen, and nobody else can. They see the posted recipes, and the kinds of kitchen that hold their places, but not whose those are. They see a recipe's method only while they hold a place on it, and only their own reports and fees.
+- A **tester** sets their own kitchen, and nobody else can. They see the posted recipes, and the kinds of kitchen that hold their places, but not whose those are. They see a recipe's method just while they hold a place on it, and only their own reports, questions and fees.
 - An **editor** writes, posts, closes and deletes recipes, and nobody else can. They see drafts, and every claim, report and fee. They can invite testers and disable them.
 - An **admin** is an editor who also gives out roles.
 
 ## Other rules
 - The stove types are gas, induction, electric coil, ceramic and wood. A tester is a beginner, confident or an expert, and only the first counts as a beginner.
-- A recipe has 1 to 24 places and a fee of $1 to $10,000. It can be saved as a draft, with every field but the note filled in, and can't become one again once it's posted.
+- A recipe has 1 to 24 places and a fee of $1 to $10,000. It can be saved as a draft, with every field but the note filled in.
 - A due date lasts until that day has ended in every time zone, which is noon UTC on the next. After that the recipe leaves the board and takes no claims. Late reports are still taken, and are marked overdue until they come.
 - An editor can't choose a due date that has passed, or post or reopen a recipe that has one.
-- Closing a recipe only stops new claims. One that has claims can't be deleted.
-- A report can't be changed once it's sent, unless an editor sends it back with a question. The editor may still accept it as it stands. Freeing its place then deletes it.
+- Closing a recipe only stops new claims.
+- An editor who has sent a report back may still accept it as it stands, or ask another question in place of the first. Freeing its place deletes it.
 - Someone who gave a place back or was released may claim again. A disabled tester keeps their places until an editor releases them.
 - A tester who becomes an editor keeps their claims, and another editor deals with them.
 - An editor records all of a tester's owed fees at once, and can't undo it.
