@@ -8,6 +8,12 @@ import ../../src/kitchens
 import ./kitchen_icons { StoveDisc, experience_icon }
 import ./layout { Shell }
 
+fn next_screen(recipe: Text?) -> Href {
+  id = recipe else return "/"
+  address: Href = "/recipes/{id}"
+  if address.is_valid() { address } else { "/" }
+}
+
 // `recipe` is the one that they were about to claim, if any.
 view KitchenScreen(recipe: Text? = none) at "/kitchen" in Shell {
   live saved = await Server.kitchens.mine()
@@ -25,7 +31,7 @@ view KitchenScreen(recipe: Text? = none) at "/kitchen" in Shell {
     on.submit={
       await Server.kitchens.describe(form)
       toasts.show("Your kitchen is saved.", kind: :success)
-      if recipe is some(id) { router.push("/recipes/{id}") } else { router.push("/") }
+      router.push(next_screen(recipe))
     }
   >
     <fieldset>

@@ -44,7 +44,7 @@ pub view Shell(children: view()) in Layout {
         <span class="bar-words">"Test Kitchens Wanted"</span>
       </a>
       <nav>
-        <NavLink section="" icon={icons.layout_grid}>"Board"</NavLink>
+        <NavLink to="/" icon={icons.layout_grid}>"Board"</NavLink>
         if @is_editor {
           <EditorLinks/>
         } else {
@@ -61,30 +61,30 @@ view TesterLinks() {
   live mine = Server.claims.mine()
   live to_do = @mine?.count(held => held.stage.is_testers_turn()) else 0
 
-  <NavLink section="my-tests" icon={icons.clipboard_list} count={@to_do}>"My tests"</NavLink>
-  <NavLink section="kitchen" icon={icons.chef_hat}>"My kitchen"</NavLink>
+  <NavLink to="/my-tests" icon={icons.clipboard_list} count={@to_do}>"My tests"</NavLink>
+  <NavLink to="/kitchen" icon={icons.chef_hat}>"My kitchen"</NavLink>
 }
 
 view EditorLinks() {
   live mine = Server.claims.mine()
   live unread = Server.reports.unread()
 
-  <NavLink section="desk" icon={icons.book_open}>"Recipes"</NavLink>
-  <NavLink section="reports" icon={icons.inbox} count={@unread?.size else 0}>"Reports"</NavLink>
-  <NavLink section="payments" icon={icons.banknote}>"Payments"</NavLink>
-  <NavLink section="people" icon={icons.users}>"People"</NavLink>
+  <NavLink to="/desk" icon={icons.book_open}>"Recipes"</NavLink>
+  <NavLink to="/reports" icon={icons.inbox} count={@unread?.size else 0}>"Reports"</NavLink>
+  <NavLink to="/payments" icon={icons.banknote}>"Payments"</NavLink>
+  <NavLink to="/people" icon={icons.users}>"People"</NavLink>
 
   // They may have been a tester before.
   if @mine?.is_empty() == false {
-    <NavLink section="my-tests" icon={icons.clipboard_list}>"My tests"</NavLink>
+    <NavLink to="/my-tests" icon={icons.clipboard_list}>"My tests"</NavLink>
   }
 }
 
 // `count` is how many things are waiting there.
-view NavLink(section: Str, icon: icons.Drawing, count: Int = 0, children: view()) {
-  live is_current = (router.segments().first() else "") == section
+view NavLink(to: Href, icon: icons.Drawing, count: Int = 0, children: view()) {
+  live is_current = "{to}" == "/{router.segments().first() else ""}"
 
-  <a href="/{section}" aria-current={if @is_current { "page" }}>
+  <a href={to} aria-current={if @is_current { "page" }}>
     <Icon name={icon}/>
     children()
     if count > 0 { <span class="badge primary">"{count}"</span> }
