@@ -164,3 +164,15 @@ test "a recipe that has stopped taking testers says so, even to one who has a pl
       and tab.is_visible("Send my report")
   })
 }
+
+test "a closed recipe's places aren't drawn as open to anyone" with scenarios, test_tabs {
+  play(() => {
+    (id, editor) = (posted("Risotto"), signed_in("admin"))
+    tester("ann", :gas, :beginner).send(claiming(id))
+    editor.send(Server.recipes.close(seen_as(editor, id, :open)))
+    tab = tester("bo", :induction).open_tab("/recipes/{id}")
+    expect drawn_places(tab)
+      == ["Taken by a gas cook who is a beginner", "Empty", "Missing an induction cook"]
+    expect tab.texts(css(".requirements small")) == ["found", "missing", "found"]
+  })
+}
