@@ -1,5 +1,5 @@
 import test_tabs { BrowserTab, css }
-import server/scenarios { becomes_true, wait }
+import server/scenarios { becomes_true, move_clock, wait }
 import ../share/places { Needs }
 import ./account { joined, signed_in }
 import ./claims { claiming }
@@ -174,5 +174,30 @@ test "a closed recipe's places aren't drawn as open to anyone" with scenarios, t
     expect drawn_places(tab)
       == ["Taken by a gas cook who is a beginner", "Empty", "Missing an induction cook"]
     expect tab.texts(css(".requirements small")) == ["found", "missing", "found"]
+  })
+}
+
+type Phase = draft | open | closed | past_due
+
+test "each screen invites cooks to a recipe exactly when it would take them"
+    with scenarios, test_tabs {
+  play(() => {
+    (editor, phase) = (signed_in("admin"), each(Phase.draft, :open, :closed, :past_due))
+    id = editor.send(Server.recipes.add(sample("Risotto"), phase == :draft))
+    if phase == :closed {
+      editor.send(Server.recipes.close(seen_as(editor, id, :open)))
+    }
+
+    if phase == :past_due { move_clock(24h * 16) }
+    takes_cooks = tester("ann", :gas).post_call(claiming(id)).status() == 200
+    expect takes_cooks == (phase == :open)
+
+    tab = editor.open_tab("/")
+    for address in ["/", "/desk", "/recipes/{id}"] {
+      tab.visit(address)
+      words = tab.screen().lower_ascii()
+      invitations = ["open to", "held for", "waiting for", "still wanted"]
+      expect invitations.any(it => words.contains(it)) == takes_cooks
+    }
   })
 }
