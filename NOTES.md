@@ -17,7 +17,7 @@ The brief leaves these open. Each says what the app does until the owner decides
 - A claim keeps the stove, the experience and the fee that it was made with. Later edits to a profile or a recipe don't alter it.
 - Only its tester or an editor can free a place, and not while its report is waiting to be read or once that's accepted.
 - Editing, closing or reopening a recipe never costs a tester their place, and one that has claims can't be deleted. A posted recipe never becomes a draft again.
-- The words and the drawn places name exactly what's missing, and on an open recipe they agree with who is let in.
+- The words and the drawn places name exactly what's missing, and agree with who is let in. They invite nobody to a recipe that's a draft, closed or past due.
 
 ### Reports and fees
 - Only the tester who holds a place writes its report. It can't be changed once it's sent, unless an editor sends it back with a question. An accepted report never changes.

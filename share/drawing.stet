@@ -21,7 +21,8 @@ pub fn held_places(needs: Needs, cooks: [Kitchen]) -> List<Place> {
   stoves.map(stove => Place { use: :held, stove, is_beginner })
 }
 
-pub fn Place.label(self) -> Text {
+// `is_open` is whether its recipe is taking testers.
+pub fn Place.label(self, is_open: Bool) -> Text {
   cook: Text = match (@stove, @is_beginner) {
     (some(stove), true) => "{stove.cook} who is a beginner"
     (some(stove), false) => stove.cook
@@ -30,7 +31,7 @@ pub fn Place.label(self) -> Text {
 
   match @use {
     :taken => "Taken by {cook}"
-    :open => "Open to anyone"
-    :held => "Held for {cook}"
+    :open => if is_open { "Open to anyone" } else { "Empty" }
+    :held => if is_open { "Held for {cook}" } else { "Missing {cook}" }
   }
 }

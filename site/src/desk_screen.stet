@@ -62,7 +62,7 @@ view RecipeTable(rows: List<Overview>) {
           {progress_label(row.progress)}
         </span>
         "places" => <div class="small-places">
-          <PlaceStrip needs={row.needs} cooks={row.cooks}/>
+          <PlaceStrip needs={row.needs} cooks={row.cooks} is_open={row.progress is :recruiting}/>
         </div>
         "accepted" => <Accepted row={row}/>
         "due" => "{locale.date(row.due)}"

@@ -5,16 +5,17 @@ import ../../share/kitchen { Kitchen }
 import ../../share/places { Needs }
 import ./kitchen_icons { stove_icon }
 
-pub view PlaceStrip(needs: Needs, cooks: [Kitchen]) {
+pub view PlaceStrip(needs: Needs, cooks: [Kitchen], is_open: Bool) {
   <ul class="places" aria-label="Testing places">
     for i, place in lay_out(needs, cooks) key i {
-      <li data-tip={place.label()}><Burner place={place}/></li>
+      label = place.label(is_open)
+      <li data-tip={label}><Burner place={place} label={label}/></li>
     }
   </ul>
 }
 
-view Burner(place: Place) {
-  <span class="place {place.use.name}" role="img" aria-label={place.label()}>
+view Burner(place: Place, label: Str) {
+  <span class="place {place.use.name}" role="img" aria-label={label}>
     if place.stove is some(stove) {
       <span class="disc stove-{stove.name}"><Icon name={stove_icon(stove)}/></span>
     }

@@ -21,9 +21,9 @@ pub view PlacesPanel(posting: Posting, own: Assignment?) {
         if own is none { " for an accepted report" } else { " is your fee" }
       </span>
     </p>
-    <PlaceStrip needs={@brief.needs} cooks={posting.cooks}/>
+    <PlaceStrip needs={@brief.needs} cooks={posting.cooks} is_open={posting.is_open}/>
     <p class="explanation">{outlook(posting)}</p>
-    <Requirements needs={@brief.needs} cooks={posting.cooks}/>
+    <Requirements needs={@brief.needs} cooks={posting.cooks} is_open={posting.is_open}/>
     if own is some(held) { <OwnPlace held={held}/> } else { <ClaimButton posting={posting}/> }
   </aside>
 }
@@ -40,23 +40,23 @@ fn outlook(posting: Posting) -> Text {
   }
 }
 
-view Requirements(needs: Needs, cooks: [Kitchen]) {
+view Requirements(needs: Needs, cooks: [Kitchen], is_open: Bool) {
   <ul class="requirements" aria-label="Requirements">
     for stove in Stove.all if needs.stoves.has(stove) {
-      <Requirement label="{stove.label} stove" is_met={not needs.lacks_stove(cooks, stove)}/>
+      <Requirement label="{stove.label} stove" is_met={not needs.lacks_stove(cooks, stove)} is_open={is_open}/>
     }
     if needs.wants_beginner {
-      <Requirement label="A beginner" is_met={not needs.lacks_beginner(cooks)}/>
+      <Requirement label="A beginner" is_met={not needs.lacks_beginner(cooks)} is_open={is_open}/>
     }
   </ul>
 }
 
-view Requirement(label: Str, is_met: Bool) {
+view Requirement(label: Str, is_met: Bool, is_open: Bool) {
   <li class.met={is_met}>
     <Icon name={if is_met { icons.circle_check } else { icons.circle_dashed }}/>
     "{label} "
     <small>
-      if is_met { "found" } else { "still wanted" }
+      if is_met { "found" } else if is_open { "still wanted" } else { "missing" }
     </small>
   </li>
 }

@@ -82,7 +82,7 @@ view Preview(needs: Needs?, cooks: [Kitchen]) {
     if explain_too_few(chosen, cooks) is some(reason) {
       <p class="alert warning">{reason}</p>
     } else {
-      <PlaceStrip needs={chosen} cooks={cooks}/>
+      <PlaceStrip needs={chosen} cooks={cooks} is_open={true}/>
       <p class="explanation">{explain_places(chosen, cooks)}</p>
     }
   } else {

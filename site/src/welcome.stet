@@ -22,7 +22,7 @@ pub view Welcome() {
       </p>
       <div class="card stack">
         <h2>"We save the last places for the kitchens that a recipe hasn't been tried in."</h2>
-        <PlaceStrip needs={example_needs} cooks={example_cooks}/>
+        <PlaceStrip needs={example_needs} cooks={example_cooks} is_open={true}/>
         <p class="muted">{explain_places(example_needs, example_cooks)}</p>
       </div>
     </div>
