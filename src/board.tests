@@ -85,6 +85,13 @@ test "a tester narrows the board to what they can claim, or searches it" with sc
   })
 }
 
+test "a link to a filtered board doesn't hide it from a newcomer" with scenarios, test_tabs {
+  play(() => {
+    _ = posted("Risotto")
+    expect joined("ann").open_tab("/?show=open").texts(css("h2")) == ["Risotto"]
+  })
+}
+
 // ## One recipe
 
 test "a newcomer describes their kitchen, claims a recipe, and gives the place back"
