@@ -92,6 +92,25 @@ test "a link to a filtered board doesn't hide it from a newcomer" with scenarios
   })
 }
 
+test "the board only leaves out a recipe for a filter that's shown" with scenarios, test_tabs {
+  play(() => {
+    _ = (posted("Risotto"), posted("Soup", Needs { ..usual_needs, stoves: [] }))
+    _ = posted("Smoky soup", Needs { ..usual_needs, places: 1, stoves: [:wood] })
+    set_kitchen(signed_in("admin"), :gas, :expert)
+    for person in [tester("ann", :gas), joined("bo"), signed_in("admin")] {
+      tab = person.open_tab("/")
+      for filter in ["everything", "open", "needed"] {
+        tab.visit("/?show={filter}")
+        cards = tab.count(css(".recipe-card"))
+        match tab.texts(css("[aria-pressed=true]")).first() {
+          some(pressed) => expect pressed.ends_with("({cards})")
+          none => expect cards == 3
+        }
+      }
+    }
+  })
+}
+
 // ## One recipe
 
 test "a newcomer describes their kitchen, claims a recipe, and gives the place back"
