@@ -34,7 +34,8 @@ view BoardScreen(edit search: Text = "", edit show: Filter = :everything) at "/"
   live kitchen = await Server.kitchens.mine()
   live is_editor = await Server.account.is_editor()
   live found = @postings.filter(posting => mentions(posting, @search))
-  live shown = @found.filter(posting => @show.keeps(posting.standing))
+  live has_filters = @kitchen is not none and not @is_editor
+  live shown = @found.filter(posting => not @has_filters or @show.keeps(posting.standing))
 
   <title>"Test Kitchens Wanted"</title>
   <header>
@@ -61,7 +62,7 @@ view BoardScreen(edit search: Text = "", edit show: Filter = :everything) at "/"
       placeholder="Search by dish, book or ingredient"
       value={edit @search}
     />
-    if @kitchen is not none and not @is_editor {
+    if @has_filters {
       <div class="segmented end" role="group" aria-label="Show">
         for filter in Filter.all {
           <button aria-pressed={@show == filter} on.click={@show = filter}>
