@@ -165,3 +165,15 @@ test "an editor releases a place, unless its report gets there first" with scena
     expect tab.is_visible("Nobody has claimed a place yet.") != reports_first
   })
 }
+
+test "a tester is warned that giving their place back deletes their report"
+    with scenarios, test_tabs {
+  play(() => {
+    ann = tester("ann", :gas)
+    id = reported(ann, "Risotto")
+    signed_in("admin").send(Server.reports.send_back(seen_now(ann, id), "Which pan?"))
+    tab = ann.open_tab("/recipes/{id}")
+    tab.click("Give my place back")
+    expect tab.has_text(css("dialog"), "Your report will be deleted.")
+  })
+}
