@@ -1,11 +1,11 @@
 import test_tabs { css }
-import server/scenarios { TestClient, becomes_true, wait }
+import server/scenarios { TestClient, becomes_true, stored_rows, wait }
 import ./account { signed_in }
 import ./claims { claiming, held_by }
 import ./kitchens { tester }
 import ./main { play }
 import ./people
-import ./recipes { posted }
+import ./recipes { posted, seen_as }
 
 pub fn report_on(client: TestClient, id: Str, notes: Notes = "It caught.", minutes: Int = 90) {
   findings = Findings { outcome: :needed_changes, minutes, notes }
@@ -175,5 +175,32 @@ test "a tester is warned that giving their place back deletes their report"
     tab = ann.open_tab("/recipes/{id}")
     tab.click("Give my place back")
     expect tab.has_text(css("dialog"), "Your report will be deleted.")
+  })
+}
+
+test "whoever frees a place is first told what will come of it" with scenarios, test_tabs {
+  play(() => {
+    (id, ann, editor) = (posted("Risotto"), tester("ann", :gas), signed_in("admin"))
+    (has_report, is_closed, is_own) = (each(false, true), each(false, true), each(false, true))
+    ann.send(claiming(id))
+    if has_report {
+      report_on(ann, id)
+      editor.send(Server.reports.send_back(seen_now(ann, id), "Which pan?"))
+    }
+
+    if is_closed {
+      editor.send(Server.recipes.close(seen_as(editor, id, :open)))
+    }
+
+    tab = (if is_own { ann } else { editor }).open_tab("/recipes/{id}")
+    tab.click(if is_own { "Give my place back" } else { "Release the place" })
+    (warning, reports_before) = (tab.texts(css("dialog")).join(" "), stored_rows("reports").size)
+    tab.click(if is_own { "Give it back" } else { "Release it" })
+
+    expect warning.contains("won't be paid")
+    if stored_rows("reports").size < reports_before { expect warning.contains("deleted") }
+    if is_own {
+      expect warning.contains("may take it") == (ann.post_call(claiming(id)).status() == 200)
+    }
   })
 }
