@@ -24,7 +24,7 @@ pub view PlacesPanel(posting: Posting, own: Assignment?) {
     <PlaceStrip needs={@brief.needs} cooks={posting.cooks} is_open={posting.is_open}/>
     <p class="explanation">{outlook(posting)}</p>
     <Requirements needs={@brief.needs} cooks={posting.cooks} is_open={posting.is_open}/>
-    if own is some(held) { <OwnPlace held={held}/> } else { <ClaimButton posting={posting}/> }
+    if own is some(held) { <OwnPlace held={held} is_open={posting.is_open}/> } else { <ClaimButton posting={posting}/> }
   </aside>
 }
 
@@ -88,14 +88,19 @@ view ClaimButton(posting: Posting) {
   }
 }
 
-view OwnPlace(held: Assignment) {
+fn cost_of_giving_back(held: Assignment, is_open: Bool) -> Text {
+  report = if held.findings is none { "" } else { " Your report will be deleted." }
+  place = if is_open { "someone else may take it" } else { "you can't claim it again" }
+  "You won't be paid for this place, and {place}.{report}"
+}
+
+view OwnPlace(held: Assignment, is_open: Bool) {
   live decision = calls.deciding_on(held)
 
   fn give_back() {
-    detail = "Someone else may take it, and you won't be paid for this recipe."
     if await dialog.confirm(
       "Give your place back?",
-      detail: detail,
+      detail: cost_of_giving_back(held, is_open),
       accept: "Give it back",
       decline: "Keep it",
     ) {
