@@ -24,7 +24,11 @@ pub view PlacesPanel(posting: Posting, own: Assignment?) {
     <PlaceStrip needs={@brief.needs} cooks={posting.cooks} is_open={posting.is_open}/>
     <p class="explanation">{outlook(posting)}</p>
     <Requirements needs={@brief.needs} cooks={posting.cooks} is_open={posting.is_open}/>
-    if own is some(held) { <OwnPlace held={held} is_open={posting.is_open}/> } else { <ClaimButton posting={posting}/> }
+    if own is some(held) {
+      <OwnPlace held={held} is_open={posting.is_open}/>
+    } else {
+      <ClaimButton posting={posting}/>
+    }
   </aside>
 }
 
@@ -43,7 +47,11 @@ fn outlook(posting: Posting) -> Text {
 view Requirements(needs: Needs, cooks: [Kitchen], is_open: Bool) {
   <ul class="requirements" aria-label="Requirements">
     for stove in Stove.all if needs.stoves.has(stove) {
-      <Requirement label="{stove.label} stove" is_met={not needs.lacks_stove(cooks, stove)} is_open={is_open}/>
+      <Requirement
+        label="{stove.label} stove"
+        is_met={not needs.lacks_stove(cooks, stove)}
+        is_open={is_open}
+      />
     }
     if needs.wants_beginner {
       <Requirement label="A beginner" is_met={not needs.lacks_beginner(cooks)} is_open={is_open}/>
