@@ -29,6 +29,22 @@ spec fn is_saved_as(db: State, id: Str, written: Manuscript) -> Bool {
   db.recipes.row(id)?.brief == written.brief and access.inside(db.methods.row(id)) == written.method
 }
 
+spec fn status_of(db: State, id: Str) -> Status? { db.recipes.row(id)?.status }
+
+// The rules let an editor change any recipe. `status` is none once it's deleted.
+spec fn changes_one_recipe(before: State, after: State, id: Text, status: Status?) -> Bool {
+  status_of(after, id) == status
+    and after.recipes.differs_only_at(before.recipes, id)
+    and after.methods.differs_only_at(before.methods, id)
+    and identical(after, State { ..before, recipes: after.recipes, methods: after.methods })
+}
+
+spec fn changes_one_status(before: State, after: State, id: Text, status: Status) -> Bool {
+  changes_one_recipe(before, after, id, status)
+    and after.recipes.row(id)?.brief == before.recipes.row(id)?.brief
+    and identical(after.methods, before.methods)
+}
+
 export query manuscript(user: User, db: State, id: Text) -> Manuscript {
   claim if succeeds { roles.is_editor(user.role) and is_saved_as(db, id, result) }
 
@@ -43,6 +59,10 @@ export mutation add(
   is_draft: Bool,
 ) -> Text {
   claim if succeeds { is_saved_as(db, result, written) }
+  claim if succeeds {
+    status_of(old db, result) is none
+      and changes_one_recipe(old db, db, result, if is_draft { :draft } else { :open })
+  }
 
   access.check_editor(user)
   check_needs(written.brief.needs, [])
@@ -63,6 +83,7 @@ export mutation revise(
   change: Edit<Manuscript>,
 ) -> Manuscript {
   claim if succeeds { is_saved_as(db, id, result) }
+  claim if succeeds { changes_one_recipe(old db, db, id, status_of(old db, id)) }
 
   saved = access.recipe_to_edit(db, user, id)
   written = change.over(manuscript_of(db, user, id))
@@ -76,6 +97,8 @@ export mutation revise(
 
 // Posts a draft, or reopens a closed recipe.
 export mutation post(user: User, edit db: State, now: Now, seen: Seen<Listing>) {
+  claim if succeeds { changes_one_status(old db, db, seen.value.id, :open) }
+
   saved = decided_on(db, user, seen)
   if has_passed(saved.brief.due, now) {
     fail calls.invalid("Its due date has passed. Give it a later one first.")
@@ -85,6 +108,8 @@ export mutation post(user: User, edit db: State, now: Now, seen: Seen<Listing>) 
 }
 
 export mutation close(user: User, edit db: State, seen: Seen<Listing>) {
+  claim if succeeds { changes_one_status(old db, db, seen.value.id, :closed) }
+
   saved = decided_on(db, user, seen)
   if saved.status is :draft {
     fail calls.invalid("A draft can't be closed, since it isn't posted.")
@@ -94,6 +119,8 @@ export mutation close(user: User, edit db: State, seen: Seen<Listing>) {
 }
 
 export mutation delete(user: User, edit db: State, seen: Seen<Listing>) {
+  claim if succeeds { changes_one_recipe(old db, db, seen.value.id, none) }
+
   if decided_on(db, user, seen).claims.size > 0 {
     fail calls.invalid(
       "Testers have claimed this recipe, so it can't be deleted. Close it instead."
