@@ -176,8 +176,7 @@ test "an editor drafts, edits, posts, closes, reopens and deletes a recipe"
     tab.click("Edit")
     tab.click("Gas")
     tab.click("Save changes")
-    expect tab.texts(css(".requirements li"))
-      == ["Coil stove still wanted", "A beginner still wanted"]
+    expect tab.texts(css(".requirements li")) == ["Coil stove missing", "A beginner missing"]
     expect ann.send(Server.board.postings()).is_empty()
 
     for (button, on_board) in [
