@@ -3,13 +3,14 @@ import calls { Edit }
 import server/backend { User }
 import ../share/kitchen { Kitchen }
 import ./access
+import ./edits { asks_for }
 import ./state { database, Profile, State }
 
 export query mine(user: User, db: State) -> Kitchen? { access.own_kitchen(db, user) }
 
 export mutation describe(user: User, edit db: State, change: Edit<Kitchen?>) -> Kitchen? {
   claim if succeeds {
-    result is not none and db.profiles.row(user.id)?.kitchen == result
+    result is not none and db.profiles.row(user.id)?.kitchen == result and asks_for(change, result)
   }
 
   // The rules let a tester give a place back, so they wouldn't notice if this did it for them.

@@ -7,6 +7,7 @@ import ../share/explanation { explain_too_few }
 import ../share/kitchen { Kitchen }
 import ../share/places { Needs }
 import ./access
+import ./edits { asks_for }
 import ./recipe { Brief, Lines, Recipe, Status, has_passed }
 import ./roles
 import ./state { State }
@@ -82,7 +83,7 @@ export mutation revise(
   id: Text,
   change: Edit<Manuscript>,
 ) -> Manuscript {
-  claim if succeeds { is_saved_as(db, id, result) }
+  claim if succeeds { is_saved_as(db, id, result) and asks_for(change, result) }
   claim if succeeds { changes_one_recipe(old db, db, id, status_of(old db, id)) }
 
   saved = access.recipe_to_edit(db, user, id)

@@ -4,6 +4,7 @@ import server/backend { Now, Tx, User }
 import server/private_rows { Private }
 import ./access
 import ./claims { Assignment, assignment }
+import ./edits { asks_for }
 import ./report { Findings, Notes, Report, Review }
 import ./state { ClaimKey, State }
 import ./tester_mail
@@ -32,6 +33,7 @@ export mutation send(
   claim if succeeds {
     changes_one_report(old db, db, (user.id, id), :waiting)
       and access.inside(db.reports.row((user.id, id))?.findings) == result
+      and asks_for(change, result)
   }
 
   held = assignment(db, user, now, id, user.id)
