@@ -2,6 +2,7 @@
 import calls { Seen }
 import fields
 import server/backend { Now, Tx, User }
+import server/members { Members }
 import ./access
 import ./account { name_of }
 import ./recipe { Usd }
@@ -19,16 +20,29 @@ pub data PaidFee { id: Text, paid_at: Moment, tester: Text, title: Text, amount:
 
 pub PaidFee is fields.Fields
 
-export query owed(user: User) -> List<Payee> {
-  db = database.state()
-  var payees = List<Payee>()
-  for tester_id, fees in owed_by_tester(db, user) {
-    email =
-      database.members().get(tester_id)?.name else panic("a tester's account is never removed")
-    payees.push(Payee { name: name_of(db, tester_id), email, debt: Debt { tester_id, fees } })
+export query owed(user: User) -> List<Payee> { payees(database.state(), database.members(), user) }
+
+fn payees(db: State, accounts: Members, user: User) -> List<Payee> {
+  claim if succeeds {
+    every payee in result {
+      every fee in payee.debt.fees { is_debt(db, payee.debt.tester_id, fee) }
+    }
   }
 
-  payees
+  claim if succeeds {
+    every key: ClaimKey {
+      if db.reports.row(key)?.review == :accepted and db.payments.row(key) is none {
+        any payee in result {
+          payee.debt.tester_id == key.0 and payee.debt.fees.any(fee => fee.recipe_id == key.1)
+        }
+      }
+    }
+  }
+
+  owed_by_tester(db, user).map((tester_id, fees) => {
+    email = accounts.get(tester_id)?.name else panic("a tester's account is never removed")
+    Payee { name: name_of(db, tester_id), email, debt: Debt { tester_id, fees } }
+  })
 }
 
 export query paid(user: User, db: State) -> List<PaidFee> {
@@ -74,14 +88,16 @@ fn is_owed(db: State, key: ClaimKey) -> Bool {
   db.reports.get(key)?.review == :accepted and not db.payments.has(key)
 }
 
+spec fn is_debt(db: State, tester_id: Text, fee: OwedFee) -> Bool {
+  db.reports.row((tester_id, fee.recipe_id))?.review == :accepted
+    and db.payments.row((tester_id, fee.recipe_id)) is none
+    and db.recipes.row(fee.recipe_id) is some(saved)
+    and saved.claims.get(tester_id)?.fee == fee.amount
+}
+
 spec fn lists_only_debts(db: State, by_tester: Map<Text, List<OwedFee>>) -> Bool {
   every tester_id, fees in by_tester {
-    every fee in fees {
-      db.reports.row((tester_id, fee.recipe_id))?.review == :accepted
-        and db.payments.row((tester_id, fee.recipe_id)) is none
-        and db.recipes.row(fee.recipe_id) is some(saved)
-        and saved.claims.get(tester_id)?.fee == fee.amount
-    }
+    every fee in fees { is_debt(db, tester_id, fee) }
   }
 }
 

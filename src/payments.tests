@@ -75,6 +75,16 @@ test "a fee that the editor hasn't seen isn't marked as paid" with scenarios {
   })
 }
 
+test "a tester who has been disabled is still owed their fee" with scenarios {
+  play(() => {
+    _ = earned(tester("ann", :gas), "Soup", 10)
+    (editor, debt) = (signed_in("admin"), first_debt())
+    editor.send(Server.people.set_disabled(debt.value.tester_id, true))
+    expect first_debt().value == debt.value
+    editor.send(Server.payments.settle(debt))
+  })
+}
+
 test "nobody records their own fee" with scenarios {
   play(() => {
     ann = tester("ann", :gas)
