@@ -3,7 +3,7 @@ import server/backend { Now, User }
 import ../share/kitchen { Kitchen }
 import ./access { Standing }
 import ./claims { Assignment, assignment }
-import ./recipe { Recipe, Usd }
+import ./recipe { Recipe, Usd, has_passed }
 import ./recipes { Listing }
 import ./state { State }
 
@@ -22,6 +22,10 @@ pub data RecipePage { posting: Posting, method: Text?, own: Assignment? }
 fn posting(db: State, user: User, id: Str, saved: Recipe, now: Moment) -> Posting {
   // The page draws and explains the places from these two.
   claim result.listing.brief == saved.brief and is_permutation(result.cooks, saved.cooks())
+
+  // The page offers a place by the first of these, and invites cooks by the second.
+  claim (result.standing is :needed | :welcome) == access.may_claim(db, user, saved, now)
+  claim result.is_open == (saved.status == :open and not has_passed(saved.brief.due, now))
 
   Posting {
     listing: Listing(id, saved),
