@@ -278,3 +278,35 @@ test "a fee is recorded once, and for good" {
   expect not is_allowed("cy", editor, before: paid, current => current.payments.put(anns, again))
   expect not is_allowed("cy", editor, before: paid, current => current.payments.remove(anns))
 }
+
+// ## Rows that another build saved
+
+// The proofs assume `State.is_valid` of whatever passes this check, which isn't itself proved.
+test "a start takes just those rows that have their places, methods and owners" {
+  var saved = State {}
+  (has_recipe, holder) = (each(false, true), each("ann", "bo"))
+  if has_recipe {
+    saved.recipes.put("risotto", Recipe { brief: sample("Risotto").brief, status: :open })
+    force_claim(edit saved, holder, gas_claim)
+  }
+
+  // Each of these is the part's owner, or is empty if there's no such part.
+  (method, words, question) =
+    (each("", "risotto", "pie"), each("", "ann", "bo"), each("", "ann", "bo"))
+  if method != "" { saved.methods.put("risotto", method_of(method)) }
+  if words != "" {
+    var sent = anns_report(:waiting)
+    sent.findings = Private(words, Findings { outcome: :worked, minutes: 60, notes: "Good." })
+    if question != "" { sent.question = Private(question, "Which pan?") }
+    saved.reports.put(anns, sent)
+  }
+
+  // A start runs the three tests in `State.invariants` as if every row were new.
+  starts = rules.reports_have_claims(State {}, saved)
+    and rules.testers_own_their_reports(State {}, saved)
+    and rules.recipes_have_their_methods(State {}, saved)
+  is_method_right = method == (if has_recipe { "risotto" } else { "" })
+  is_report_right =
+    words == "" or (has_recipe and holder == "ann" and words == "ann" and question != "bo")
+  expect starts == (is_method_right and is_report_right)
+}
