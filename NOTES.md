@@ -5,8 +5,12 @@ The brief leaves these open. Each says what the app does until the owner decides
 - **Does "anyone" include editors?** No. Editors accept the reports and record the fees, so only testers take places.
 - **May a kitchen have two stoves?** No. A tester names the one that they test on, so a place covers one stove type.
 - **Does the app move money?** No. Fees are in US dollars, and an editor records each one after paying it some other way.
-- **Who checks that a profile is true?** Nobody. A tester could change theirs just to get a held place.
-- **Should a tester be limited to a few recipes at a time?** They aren't, since the brief lets anyone take a place. So they can also read any open method that they qualify for, by claiming and giving the place back.
+- **Who checks that a profile is true?** Nobody. A tester can change theirs before each claim, so one expert with a coil stove can count as every recipe's missing beginner or wood stove. An editor could have to approve a change.
+- **Should a tester be limited to a few recipes at a time?** They aren't, since the brief lets anyone take a place. One account can hold a place on every recipe until an editor releases each.
+- **How secret is a method?** Anyone who joins can read that of any open recipe with a place left, by choosing a kitchen that fits, claiming, and giving the place back. No screen then shows that they did. Joining could be by invitation, or editors could be shown the places that were given back.
+- **May an editor turn down a report without paying?** Yes, by asking a question and then releasing the place at once, which deletes the report. The tester could be given some days to answer first.
+- **Should a claim keep its due date and its recipe, as it does its fee?** It doesn't, and testers aren't told of an edit. An earlier date can make them overdue, a rewritten recipe still counts as tested, and each report's time is compared with the newest stated time.
+- **May an editor record just some of a tester's fees?** No. If another report is accepted while they're paying, they have to pay that too before they can record the first, and until then another editor could pay it again. Each fee could be recorded by itself.
 
 ## Rules that always hold
 ### Places
@@ -37,9 +41,11 @@ The brief leaves these open. Each says what the app does until the owner decides
 - A due date lasts until that day has ended in every time zone, which is noon UTC on the next. After that the recipe leaves the board and takes no claims. Late reports are still taken, and are marked overdue until they come.
 - An editor can't choose a due date that has passed, or post or reopen a recipe that has one.
 - Closing a recipe only stops new claims.
+- An editor's preview of the places shows them as they'd be on an open recipe.
+- Only a tester who has described their kitchen has the board's filters. Anyone else gets every open recipe, even from a filtered link.
 - An editor who has sent a report back may still accept it as it stands, or ask another question in place of the first. Freeing its place deletes it.
-- Someone who gave a place back or was released may claim again. A disabled tester keeps their places until an editor releases them.
-- A tester who becomes an editor keeps their claims, and another editor deals with them.
+- Someone who gave a place back or was released may claim again. A disabled tester keeps their places until an editor releases them, and is still owed their fees.
+- A tester who becomes an editor keeps their claims, and another editor deals with them. They're shown the buttons for reviewing and paying their own, but are refused.
 - An editor records all of a tester's owed fees at once, and can't undo it.
-- A tester is mailed when an editor asks a question, releases their place or records a payment, but not when a recipe is edited.
+- A tester is mailed when an editor asks a question, releases their place or records a payment, but not when a recipe is edited, or while they're disabled. A mail that's held up is still sent, even if they've since answered or claimed again.
 - A claim, an acceptance or a payment is refused if what the person was shown has changed meanwhile, and they can then try again.
