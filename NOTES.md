@@ -2,14 +2,8 @@
 
 ## Open questions
 The brief leaves these open. Each says what the app does until the owner decides otherwise.
-- **Does "anyone" include editors?** No. Editors accept the reports and record the fees, so only testers take places.
-- **May a kitchen have two stoves?** No. A tester names the one that they test on, so a place covers one stove type.
-- **Does the app move money?** No. Fees are in US dollars, and an editor records each one after paying it some other way.
-- **Who checks that a profile is true?** Nobody. A tester can change theirs before each claim, so one expert with a coil stove can count as every recipe's missing beginner or wood stove. An editor could have to approve a change.
-- **Should a tester be limited to a few recipes at a time?** They aren't, since the brief lets anyone take a place. One account can hold a place on every recipe until an editor releases each.
-- **How secret is a method?** Anyone who joins can read that of any open recipe with a place left, by choosing a kitchen that fits, claiming, and giving the place back. No screen then shows that they did. Joining could be by invitation, or editors could be shown the places that were given back.
 - **May an editor turn down a report without paying?** Yes, by asking a question and then releasing the place at once, which deletes the report. The tester could be given some days to answer first.
-- **Should a claim keep its due date and its recipe, as it does its fee?** It doesn't, and testers aren't told of an edit. An earlier date can make them overdue, a rewritten recipe still counts as tested, and each report's time is compared with the newest stated time.
+- **Should a claim keep its due date, as it does its fee?** It doesn't, and testers aren't told of an edit. An earlier date can make them overdue.
 - **May an editor record just some of a tester's fees?** No. If another report is accepted while they're paying, they have to pay that too before they can record the first, and until then another editor could pay it again. Each fee could be recorded by itself.
 
 ## Rules that always hold
@@ -17,7 +11,7 @@ The brief leaves these open. Each says what the app does until the owner decides
 - A claim is refused whenever the places left would be too few for the missing stove types and the missing beginner. The beginner may be one of those cooks, and only needs a place of their own once no stove type is missing.
 - Otherwise any tester who has described their kitchen may take a place on a recipe that's open and not past its due date.
 - A recipe's remaining places can always meet its requirements, even when testers claim together, someone gives a place back, or an editor changes the recipe. So a full recipe has every kitchen that it asked for.
-- Nobody has two places on one recipe, and nobody takes a place for someone else.
+- Editors don't claim. Nobody has two places on one recipe, and nobody takes a place for someone else.
 - A claim keeps the stove, the experience and the fee that it was made with. Later edits to a profile or a recipe don't alter it.
 - Only its tester or an editor can free a place, and not while its report is waiting to be read or once that's accepted.
 - Editing, closing or reopening a recipe never costs a tester their place, and one that has claims can't be deleted. A posted recipe never becomes a draft again.
@@ -36,6 +30,11 @@ The brief leaves these open. Each says what the app does until the owner decides
 - An **admin** is an editor who also gives out roles.
 
 ## Other rules
+- A kitchen has one stove, so a place covers one stove type.
+- A tester may hold places on any number of recipes.
+- Profiles are taken on trust, and anyone who joins can read a method by claiming its recipe.
+- No money moves through the app. Fees are in US dollars, and an editor records each one after paying it some other way.
+- An edit to a recipe's text or cooking time applies to those who have already claimed it. A rewritten recipe still counts as tested, and each report's time is compared with the newest stated time.
 - The stove types are gas, induction, electric coil, ceramic and wood. A tester is a beginner, confident or an expert, and only the first counts as a beginner.
 - A recipe has 1 to 24 places and a fee of $1 to $10,000. It can be saved as a draft, with every field but the note filled in.
 - A due date lasts until that day has ended in every time zone, which is noon UTC on the next. After that the recipe leaves the board and takes no claims. Late reports are still taken, and are marked overdue until they come.
