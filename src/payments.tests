@@ -1,6 +1,6 @@
 import tasks
 import test_tabs { css }
-import server/scenarios { TestClient, wait }
+import server/scenarios { TestClient, checkpoint, wait }
 import ./account { signed_in }
 import ./claims { claiming, held_by }
 import ./kitchens { tester }
@@ -9,6 +9,7 @@ import ./people { invited }
 import ./recipe { Fee }
 import ./recipes { march, posted, rewrite }
 import ./reports { report_on, reported, seen_now }
+import ./tester_mail { mails_to }
 
 // Takes the tester through a new recipe as far as its acceptance, and returns its id. The recipe's
 // fee is then changed, so that any figure which goes by that will be wrong.
@@ -72,6 +73,23 @@ test "a fee that the editor hasn't seen isn't marked as paid" with scenarios {
     stale = Server.payments.settle(first_debt())
     _ = earned(ann, "Stew", 30)
     expect signed_in("admin").send(stale) fails e and e.code == "changed_elsewhere"
+  })
+}
+
+test "a confirmation records the fees that it covered, though another has been accepted since"
+    with scenarios, test_tabs {
+  play(() => {
+    (ann, (eve, _)) = (tester("ann", :gas), invited("eve", :editor))
+    (soup, tart) = (earned(ann, "Soup", 10), reported(ann, "Tart"))
+    (tab, since) = (signed_in("admin").open_tab("/payments"), checkpoint())
+    tab.click("Mark $10 as paid")
+    eve.send(Server.reports.accept(seen_now(ann, tart)))
+    wait(each(0s, 20s))  // The page may or may not have heard.
+    tab.click("Yes, it's paid")
+
+    expect held_by(ann, soup).stage is :paid and held_by(ann, tart).stage is :accepted
+    expect tab.texts(css(".stats dd")) == ["$40", "1", "$10"]
+    expect mails_to("ann", since) == ["We've paid you $10.00 for testing our recipes. Thank you."]
   })
 }
 

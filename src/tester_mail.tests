@@ -1,4 +1,4 @@
-import server/scenarios { checkpoint, last_as_reply, wait }
+import server/scenarios { Checkpoint, checkpoint, last_as_reply, wait }
 import ./account { signed_in }
 import ./claims { claiming }
 import ./kitchens { tester }
@@ -6,15 +6,21 @@ import ./main { play }
 import ./payments { earned, first_debt }
 import ./reports { reported, seen_now }
 
+// Waits for what's queued to go, and returns the first line of each mail that they've been sent.
+pub fn mails_to(name: Str, since: Checkpoint) -> List<Text> {
+  wait(1m)
+  sent = since.outgoing_calls("MAIL {name}@example.com")
+  sent.map(mail => Text(last_as_reply([mail]).body.lines()[0]))
+}
+
 // The first line of the one mail that Ann gets because of `act`, or none if she gets none.
 fn mail_after(act: fn()) -> Text? {
   since = checkpoint()
   act()
-  wait(1m)
-  sent = since.outgoing_calls("MAIL ann@example.com")
+  sent = mails_to("ann", since)
   if sent.is_empty() { return none }
   expect sent.size == 1
-  Text(last_as_reply(sent).body.lines()[0])
+  sent[0]
 }
 
 test "a tester is mailed about a question, a release and a payment" with scenarios {
