@@ -1,26 +1,39 @@
+import calls { ExportCall }
 import tasks
 import test_tabs { css }
 import server/scenarios { TestClient, checkpoint, wait }
+import ../share/stage { Stage }
 import ./account { signed_in }
 import ./claims { claiming, held_by }
 import ./kitchens { tester }
 import ./main { play }
-import ./people { invited }
+import ./people { id_of, invited }
 import ./recipe { Fee }
 import ./recipes { march, posted, rewrite }
 import ./reports { report_on, reported, seen_now }
 import ./tester_mail { mails_to }
 
-// Takes the tester through a new recipe as far as its acceptance, and returns its id. The recipe's
+// Takes the tester through a new recipe as far as their report, and returns its id. The recipe's
 // fee is then changed, so that any figure which goes by that will be wrong.
-pub fn earned(client: TestClient, title: Str, fee: Fee) -> Text {
+fn reported_for(client: TestClient, title: Str, fee: Fee) -> Text {
   (id, editor) = (posted(title), signed_in("admin"))
   rewrite(editor, id, brief => { brief.fee = fee })
   client.send(claiming(id))
   report_on(client, id)
-  editor.send(Server.reports.accept(seen_now(client, id)))
   rewrite(editor, id, brief => { brief.fee = 999 })
   id
+}
+
+// The same, as far as its acceptance.
+pub fn earned(client: TestClient, title: Str, fee: Fee) -> Text {
+  id = reported_for(client, title, fee)
+  signed_in("admin").send(Server.reports.accept(seen_now(client, id)))
+  id
+}
+
+// The call that records these fees of Ann's.
+fn recording(editor: TestClient, fees: [OwedFee]) -> ExportCall<()> {
+  Server.payments.settle(Seen.of(Debt { tester_id: id_of(editor, "ann"), fees }))
 }
 
 pub fn first_debt() -> Seen<Debt> {
@@ -90,6 +103,40 @@ test "a confirmation records the fees that it covered, though another has been a
     expect held_by(ann, soup).stage is :paid and held_by(ann, tart).stage is :accepted
     expect tab.texts(css(".stats dd")) == ["$40", "1", "$10"]
     expect mails_to("ann", since) == ["We've paid you $10.00 for testing our recipes. Thank you."]
+  })
+}
+
+test "any choice of fees is recorded just if each is owed, and the mail gives their sum"
+    with scenarios {
+  set_time_limit(5m)
+  play(() => {
+    (ann, editor) = (tester("ann", :gas), signed_in("admin"))
+    var fees = List<OwedFee>(), stages = List<Stage>(), chosen = List<Int>()
+    for at, title in ["Soup", "Stew", "Tart"] {
+      (stage, amount) = (each(Stage.accepted, :paid, :in_review), Usd.units(1_000 << at))
+      id = reported_for(ann, title, amount)
+      fees.push(OwedFee { recipe_id: id, title, amount })
+      stages.push(stage)
+      if stage != :in_review { editor.send(Server.reports.accept(seen_now(ann, id))) }
+      if stage == :paid { editor.send(recording(editor, [fees[at]])) }
+      if each(true, false) { chosen.push(at) }
+    }
+
+    wait(1m)
+    (since, confirmed) = (checkpoint(), chosen.map(at => copy fees[at]))
+    reply = editor.post_call(recording(editor, confirmed))
+    is_owed = not chosen.is_empty() and chosen.all(at => stages[at] == :accepted)
+    expect reply.status() == (if is_owed { 200 } else { 400 })
+    expect reply.contains("already been marked as paid") == chosen.any(at => stages[at] == :paid)
+
+    if is_owed {
+      for at in chosen { stages[at] = :paid }
+    }
+
+    expect fees.map(fee => held_by(ann, fee.recipe_id).stage) == stages
+    thanks =
+      "We've paid you ${confirmed.sum(fee => fee.amount)} for testing our recipes. Thank you."
+    expect mails_to("ann", since) == (if is_owed { [thanks] } else { [] })
   })
 }
 
