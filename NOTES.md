@@ -4,7 +4,6 @@
 The brief leaves these open. Each says what the app does until the owner decides otherwise.
 - **May an editor turn down a report without paying?** Yes, by asking a question and then releasing the place at once, which deletes the report. The tester could be given some days to answer first.
 - **Should a claim keep its due date, as it does its fee?** It doesn't, and testers aren't told of an edit. An earlier date can make them overdue.
-- **May an editor record just some of a tester's fees?** No. If another report is accepted while they're paying, they have to pay that too before they can record the first, and until then another editor could pay it again. Each fee could be recorded by itself.
 
 ## Rules that always hold
 ### Places
@@ -21,7 +20,7 @@ The brief leaves these open. Each says what the app does until the owner decides
 - Only the tester who holds a place writes its report. It can't be changed once it's sent, unless an editor sends it back with a question. An accepted report never changes.
 - A report is only deleted when its place is freed.
 - Only an editor accepts a report, sends it back or records its fee, and never their own.
-- A fee is recorded once, for an accepted report, at the amount that was claimed.
+- A fee is recorded once, for an accepted report, at the amount that was claimed, and only if the editor confirmed that fee. That holds when editors act together.
 
 ### Who sees and does what
 - A **visitor** can only join or sign in.
@@ -45,6 +44,6 @@ The brief leaves these open. Each says what the app does until the owner decides
 - An editor who has sent a report back may still accept it as it stands, or ask another question in place of the first. Freeing its place deletes it.
 - Someone who gave a place back or was released may claim again. A disabled tester keeps their places until an editor releases them, and is still owed their fees.
 - A tester who becomes an editor keeps their claims, and another editor deals with them. They're shown the buttons for reviewing and paying their own, but are refused.
-- An editor records all of a tester's owed fees at once, and can't undo it.
+- An editor records a tester's total, and can't undo it. That's just the fees that the confirmation named, even if more have been accepted since. If any of them has already been recorded, the editor is told, and none is recorded. The tester's mail gives the amount that was recorded.
 - A tester is mailed when an editor asks a question, releases their place or records a payment, but not when a recipe is edited, or while they're disabled. A mail that's held up is still sent, even if they've since answered or claimed again.
-- A claim, an acceptance or a payment is refused if what the person was shown has changed meanwhile, and they can then try again.
+- A claim, an acceptance or a payment is refused if what the person decided on has changed meanwhile, and they can then try again.

@@ -11,7 +11,7 @@ import ./tester_mail
 
 pub data OwedFee { key recipe_id: Text, title: Text, amount: Usd }
 
-// All that one tester is owed.
+// Some or all of what one tester is owed.
 pub data Debt { tester_id: Text, fees: List<OwedFee> }
 
 pub data Payee { name: Text, email: Text, debt: Debt }
@@ -56,9 +56,9 @@ export query paid(user: User, db: State) -> List<PaidFee> {
   })
 }
 
-// Records that the editor has paid the debt that they were shown.
+// Records that the editor has paid the fees that they confirmed, whatever else the tester is owed.
 export mutation settle(user: User, edit db: State, edit tx: Tx, now: Now, seen: Seen<Debt>) {
-  // It records the fees that the editor was shown, and no others.
+  // It records the fees that the editor confirmed, and no others.
   claim if succeeds {
     every key: ClaimKey {
       (db.payments.row(key) is not none)
@@ -67,14 +67,27 @@ export mutation settle(user: User, edit db: State, edit tx: Tx, now: Now, seen: 
     }
   }
 
-  tester_id = seen.value.tester_id
-  access.check_reviewer(user, tester_id)
-  owed_fees = owed_by_tester(db, user).get(tester_id)
-    else fail calls.invalid("Those fees have already been marked as paid.")
-  seen.check_unchanged(Debt { tester_id, fees: owed_fees })
+  // Each was still owed, at the amount that the editor confirmed.
+  claim if succeeds {
+    every fee in seen.value.fees { is_debt(old db, seen.value.tester_id, fee) }
+  }
 
-  for fee in owed_fees { record(edit db, user, now, tester_id, fee.recipe_id) }
-  tester_mail.tell_of_payment(edit tx, tester_id, owed_fees.sum(fee => fee.amount))
+  Debt { tester_id, fees: confirmed } = seen.value
+  access.check_reviewer(user, tester_id)
+  if confirmed.is_empty() { fail calls.invalid("Choose a fee to record.") }
+  if confirmed.first_where(fee => db.payments.has((tester_id, fee.recipe_id))) is some(repeat) {
+    fail calls.invalid(
+      "Nothing was recorded, since the fee for {repeat.title} has already been marked as paid."
+    )
+  }
+
+  recipe_ids = Set.of(confirmed.map(fee => fee.recipe_id))
+  owed_fees = owed_by_tester(db, user).get(tester_id) else []
+  fees = owed_fees.filter(fee => recipe_ids.has(fee.recipe_id))
+  seen.check_unchanged(Debt { tester_id, fees })
+
+  for fee in fees { record(edit db, user, now, tester_id, fee.recipe_id) }
+  tester_mail.tell_of_payment(edit tx, tester_id, fees.sum(fee => fee.amount))
 }
 
 fn record(edit db: State, user: User, now: Moment, tester_id: Str, recipe_id: Str) {

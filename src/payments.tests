@@ -82,10 +82,21 @@ test "of two editors who record a payment together, one is told that it's done" 
 test "a fee that the editor hasn't seen isn't marked as paid" with scenarios {
   play(() => {
     ann = tester("ann", :gas)
-    _ = earned(ann, "Soup", 10)
+    soup = earned(ann, "Soup", 10)
     stale = Server.payments.settle(first_debt())
-    _ = earned(ann, "Stew", 30)
-    expect signed_in("admin").send(stale) fails e and e.code == "changed_elsewhere"
+    stew = earned(ann, "Stew", 30)
+    signed_in("admin").send(stale)
+    expect held_by(ann, soup).stage is :paid and held_by(ann, stew).stage is :accepted
+  })
+}
+
+test "a fee isn't recorded at another amount, or twice in one call" with scenarios {
+  play(() => {
+    (_, editor) = (earned(tester("ann", :gas), "Soup", 10), signed_in("admin"))
+    fee = copy first_debt().value.fees[0]
+    forged = each(List.filled(1, OwedFee { ..fee, amount: 11 }), List.filled(2, fee))
+    expect editor.send(recording(editor, forged)) fails e and e.code == "changed_elsewhere"
+    expect editor.send(Server.payments.paid()).is_empty()
   })
 }
 

@@ -1,10 +1,10 @@
 // Whom the publisher owes, and whom it has paid.
 import avatar { Avatar }
-import calls
+import calls { Seen }
 import locale
 import extra/data_table { column }
 import widgets/dialog
-import ../../src/payments { PaidFee, Payee }
+import ../../src/payments { Debt, OwedFee, PaidFee, Payee }
 import ./formats { dollars }
 import ./layout { Shell, Stat }
 
@@ -35,13 +35,15 @@ view PaymentsScreen() at "/payments" in Shell {
 }
 
 view PayeeCard(payee: Payee) {
-  live decision = calls.deciding_on(payee.debt)
   live total = dollars(payee.debt.fees.sum(fee => fee.amount))
 
-  fn settle() {
-    question = "Have you paid {payee.name} {@total}?"
-    if await dialog.confirm(question, detail: "This can't be undone.", accept: "Yes, it's paid") {
-      await Server.payments.settle(@decision.seen)
+  // The card may change while the question is open, so this keeps the fees that it asked about.
+  fn settle(take fees: List<OwedFee>) {
+    question = "Have you paid {payee.name} {dollars(fees.sum(fee => fee.amount))}?"
+    detail = "That's for {locale.list(fees.map(fee => fee.title))}. This can't be undone."
+    debt = Debt { tester_id: payee.debt.tester_id, fees }
+    if await dialog.confirm(question, detail: detail, accept: "Yes, it's paid") {
+      await Server.payments.settle(Seen.of(debt))
     }
   }
 
@@ -55,7 +57,7 @@ view PayeeCard(payee: Payee) {
         <li><div>{fee.title}</div><span>{dollars(fee.amount)}</span></li>
       }
     </ul>
-    <button on.click={await settle()}>"Mark {@total} as paid"</button>
+    <button on.click={await settle(payee.debt.fees)}>"Mark {@total} as paid"</button>
   </div>
 }
 
