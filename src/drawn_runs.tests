@@ -13,7 +13,7 @@ import ./claims { Assignment, made_up }
 import ./kitchens { set_kitchen }
 import ./main { play }
 import ./model { Dish, Kind, Model, Person, Place, Step }
-import ./payments { Debt }
+import ./payments { Debt, OwedFee }
 import ./people { id_of, invited }
 import ./recipe { Usd }
 import ./recipes { Listing, Manuscript, march, posted, sample }
@@ -83,7 +83,7 @@ fn draw_run(seed: Int) -> List<Step> {
 fn draw_step(edit rng: random.Rng, model: Model, number: Int) -> Step {
   kind = pick(edit rng, Kind.all.flat_map(it => List.filled(it.weight, it)))
   var tester = pick(edit rng, testers), dish = rng.below(model.dishes.size)
-  if kind is :free_place | :report | :ask | :accept | :pay
+  if kind is :free_place | :report | :ask | :accept | :pay | :pay_one
       and not model.places.is_empty()
       and rng.below(8) > 0 {
     place = pick(edit rng, model.places)
@@ -167,6 +167,11 @@ fn Running.take_step(edit self, model: Model, step: Step) {
     :ask => client.send(Server.reports.send_back(Seen.of(@assignment(step)), step.words))
     :accept => client.send(Server.reports.accept(Seen.of(@assignment(step))))
     :pay => client.send(Server.payments.settle(Seen.of(@debt(tester_id))))
+    :pay_one => {
+      held = @assignment(step)
+      fee = OwedFee { recipe_id: id, title: held.title, amount: held.fee }
+      client.send(Server.payments.settle(Seen.of(Debt { tester_id, fees: [fee] })))
+    }
     :swap_role => {
       client.send(
         Server.people.set_role(

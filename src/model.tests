@@ -24,9 +24,10 @@ pub table Kind | weight: Int | is_for_editors: Bool {
   delete       | 1           | true
   ask          | 4           | true
   accept       | 3           | true
-  pay          | 3           | true
+  pay          | 2           | true
+  pay_one      | 2           | true
   swap_role    | 1           | true
-  half_a_day   | 1           | false
+  half_a_day   | 2           | false
   restart      | 1           | false
 }
 
@@ -124,6 +125,7 @@ pub fn Model.allows(self, step: Step) -> Bool {
     :delete => dish.status is not none and @cooks(step.dish).is_empty()
     :ask | :accept => not is_own and stage is some(:in_review | :sent_back)
     :pay => not is_own and @places.any(it => it.tester == step.tester and it.stage == :accepted)
+    :pay_one => not is_own and stage == :accepted
     :swap_role => step.who == :admin and not is_own
   }
 }
@@ -138,7 +140,7 @@ pub fn Model.apply(edit self, step: Step) {
       @places.push(Place { tester: step.who, dish: step.dish, kitchen, fee })
     }
     :free_place => @places.retain(it => it.tester != step.tester or it.dish != step.dish)
-    :report | :ask | :accept | :pay => for edit place in @places {
+    :report | :ask | :accept | :pay | :pay_one => for edit place in @places {
       if place.tester == step.tester { place.advance(step) }
     }
     :draft => @dishes.push(Dish { written: step.written, status: :draft })
@@ -162,6 +164,7 @@ fn Place.advance(edit self, step: Step) {
     (:report, true) => (@stage, @notes) = (:in_review, step.words)
     (:ask, true) => (@stage, @question) = (:sent_back, step.words)
     (:accept, true) => @stage = :accepted
+    (:pay_one, true) => @stage = :paid
     (:pay, _) if @stage == :accepted => @stage = :paid
     else => {}
   }

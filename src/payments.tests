@@ -51,8 +51,8 @@ test "an editor sees what each tester is owed, and records one as paid" with sce
     tab.click("Mark $100 as paid")
     tab.click("Yes, it's paid")
     expect tab.texts(css(".stats dd")) == ["$42.50", "1", "$100"]
-    expect tab.texts(css(".payee :is(small, li > *, button)"))
-      == ["ann@example.com", "Soup", "$12.50", "Stew", "$30", "Mark $42.50 as paid"]
+    expect tab.texts(css(".payee :is(small, li > *, button)")).join(" | ")
+      == "ann@example.com | Soup | $12.50 | Mark as paid | Stew | $30 | Mark as paid | Mark $42.50 as paid"
     expect tab.texts(css("tbody :is(th, td)")) == ["bo", "Pie", "Mar 1, 2027", "Admin", "$100"]
 
     wait(1m)
@@ -114,6 +114,59 @@ test "a confirmation records the fees that it covered, though another has been a
     expect held_by(ann, soup).stage is :paid and held_by(ann, tart).stage is :accepted
     expect tab.texts(css(".stats dd")) == ["$40", "1", "$10"]
     expect mails_to("ann", since) == ["We've paid you $10.00 for testing our recipes. Thank you."]
+  })
+}
+
+test "a total is refused whole if another editor has recorded some of it"
+    with scenarios, test_tabs {
+  play(() => {
+    (ann, (eve, _)) = (tester("ann", :gas), invited("eve", :editor))
+    _ = (earned(ann, "Soup", 10), earned(ann, "Tart", 40))
+    (first, second) = (signed_in("admin").open_tab("/payments"), eve.open_tab("/payments"))
+    since = checkpoint()
+    first.click("Mark $50 as paid")
+    expect first.has_text(css("dialog"), "That's for Soup and Tart.")
+    second.click("Mark as paid: ann's $40 for Tart")
+    expect second.has_text(css("dialog"), "Have you paid ann $40?")
+    second.click("Yes, it's paid")
+    wait(each(0s, 20s))
+    first.click("Yes, it's paid")
+
+    expect first.is_visible(tart_is_paid)
+    expect mails_to("ann", since) == ["We've paid you $40.00 for testing our recipes. Thank you."]
+    expect first.texts(css(".stats dd")) == ["$10", "1", "$40"]
+  })
+}
+
+const tart_is_paid = "Nothing was recorded, since the fee for Tart has already been marked as paid."
+
+test "an editor is told that a fee was recorded, though its button went while they confirmed"
+    with scenarios, test_tabs {
+  play(() => {
+    (ann, (eve, _)) = (tester("ann", :gas), invited("eve", :editor))
+    _ = (earned(ann, "Tart", 40), earned(ann, "Soup", 10))
+    (tab, fees) = (signed_in("admin").open_tab("/payments"), first_debt().value.fees)
+    tab.click(each("Mark as paid: ann's $40 for Tart", "Mark $50 as paid"))
+    eve.send(recording(eve, fees[..each(1, 2)]))
+    wait(20s)
+    tab.click("Yes, it's paid")
+    expect tab.is_visible(tart_is_paid)
+  })
+}
+
+test "a fee is recorded by itself, though the tester's other fee was recorded meanwhile"
+    with scenarios, test_tabs {
+  play(() => {
+    (ann, (eve, _)) = (tester("ann", :gas), invited("eve", :editor))
+    _ = (earned(ann, "Soup", 10), earned(ann, "Tart", 40))
+    tab = signed_in("admin").open_tab("/payments")
+    tab.click("Mark as paid: ann's $40 for Tart")
+    eve.send(recording(eve, first_debt().value.fees[..1]))
+    wait(20s)
+    answer = each("Cancel", "Yes, it's paid")
+    tab.click(answer)
+    expect tab.count(css("dialog")) == 0
+    expect tab.texts(css(".stats dd"))[2] == (if answer == "Cancel" { "$10" } else { "$50" })
   })
 }
 

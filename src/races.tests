@@ -1,18 +1,21 @@
-// Each of these races two calls that touch the same recipe. Whichever way it goes, the replies and
-// what's saved have to be those of one call made after the other.
+// Each of these races two calls that touch the same recipe or fee. Whichever way it goes, the
+// replies and what's saved have to be those of one call made after the other.
 import calls { Edit, Seen }
 import tasks
-import server/scenarios { Reply }
+import server/scenarios { Reply, checkpoint }
 import ../share/kitchen { Kitchen, Stove }
 import ../share/places { Needs }
 import ./account { signed_in }
 import ./claims { claiming, held_by }
 import ./kitchens { tester }
 import ./main { play }
+import ./recipe { Usd }
 import ./recipes { posted, sample, seen_as }
 import ./reports { reported, seen_now }
 import ./board
-import ./payments
+import ./payments { Debt, earned, first_debt }
+import ./people { invited }
+import ./tester_mail { mails_to }
 
 with scenarios
 
@@ -189,5 +192,21 @@ test "a tester gives a place back as the editor accepts its report" {
 
     left = if has_first_won(replies, "has been given back", "changed_elsewhere") { 1 } else { 0 }
     expect stoves_on(id).size == left and editor.send(Server.payments.owed()).size == left
+  })
+}
+
+test "one editor records a tester's total as another records one of its fees" {
+  play(() => {
+    (ann, editor, (eve, _)) = (tester("ann", :gas), signed_in("admin"), invited("eve", :editor))
+    _ = (earned(ann, "Soup", 10), earned(ann, "Tart", 40))
+    (total, since) = (first_debt(), checkpoint())
+    tart = Seen.of(Debt { ..total.value, fees: total.value.fees[1..] })
+    (paying_all, paying_tart) = (Server.payments.settle(total), Server.payments.settle(tart))
+    replies = race(() => editor.post_call(paying_all), () => eve.post_call(paying_tart))
+
+    refusal = "the fee for Tart has already been marked as paid"
+    paid: Usd = if has_first_won(replies, refusal, refusal) { 50 } else { 40 }
+    expect editor.send(Server.payments.paid()).sum(fee => fee.amount) == paid
+    expect mails_to("ann", since) == ["We've paid you ${paid} for testing our recipes. Thank you."]
   })
 }

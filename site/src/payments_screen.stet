@@ -4,7 +4,7 @@ import calls { Seen }
 import locale
 import extra/data_table { column }
 import widgets/dialog
-import ../../src/payments { Debt, OwedFee, PaidFee, Payee }
+import ../../src/payments { Debt, PaidFee, Payee }
 import ./formats { dollars }
 import ./layout { Shell, Stat }
 
@@ -12,6 +12,14 @@ view PaymentsScreen() at "/payments" in Shell {
   live payees = await Server.payments.owed()
   live paid = await Server.payments.paid()
   live owed = @payees.flat_map(payee => payee.debt.fees)
+
+  // A copy of the fees that are being asked about, since their card may change or go meanwhile.
+  var confirming: Payee? = none
+
+  fn settle(take debt: Debt) {
+    @confirming = none
+    await Server.payments.settle(Seen.of(debt))
+  }
 
   <title>"Payments"</title>
   <hgroup>
@@ -28,24 +36,37 @@ view PaymentsScreen() at "/payments" in Shell {
     <p class="empty">"Nobody is owed anything."</p>
   } else {
     <div class="board">
-      for payee in @payees key payee.debt.tester_id { <PayeeCard payee={payee}/> }
+      for payee in @payees key payee.debt.tester_id {
+        <PayeeCard payee={payee} on.choose={@confirming = Payee { ..payee, debt: value }}/>
+      }
     </div>
   }
   <PaidTable paid={@paid}/>
+  if @confirming is some(payee) {
+    <Confirmation
+      payee={payee}
+      on.confirm={await settle(payee.debt)}
+      on.close={@confirming = none}
+    />
+  }
 }
 
-view PayeeCard(payee: Payee) {
-  live total = dollars(payee.debt.fees.sum(fee => fee.amount))
+view Confirmation(payee: Payee, on.confirm, on.close) {
+  live question = "Have you paid {payee.name} {dollars(payee.debt.fees.sum(fee => fee.amount))}?"
+  live titles = locale.list(payee.debt.fees.map(fee => fee.title))
 
-  // The card may change while the question is open, so this keeps the fees that it asked about.
-  fn settle(take fees: List<OwedFee>) {
-    question = "Have you paid {payee.name} {dollars(fees.sum(fee => fee.amount))}?"
-    detail = "That's for {locale.list(fees.map(fee => fee.title))}. This can't be undone."
-    debt = Debt { tester_id: payee.debt.tester_id, fees }
-    if await dialog.confirm(question, detail: detail, accept: "Yes, it's paid") {
-      await Server.payments.settle(Seen.of(debt))
-    }
-  }
+  <dialog.AlertDialog aria-label={@question} on.close={on.close()}>
+    <h2>{@question}</h2>
+    <p>"That's for {@titles}. This can't be undone."</p>
+    <footer>
+      <button on.click={on.close()}>"Cancel"</button>
+      <button class="primary" on.click={await on.confirm()}>"Yes, it's paid"</button>
+    </footer>
+  </dialog.AlertDialog>
+}
+
+view PayeeCard(payee: Payee, on.choose: Debt) {
+  live total = dollars(payee.debt.fees.sum(fee => fee.amount))
 
   <div class="card stack payee">
     <div class="row">
@@ -54,10 +75,22 @@ view PayeeCard(payee: Payee) {
     </div>
     <ul class="list">
       for fee in payee.debt.fees {
-        <li><div>{fee.title}</div><span>{dollars(fee.amount)}</span></li>
+        <li>
+          <div>{fee.title}</div>
+          <span>{dollars(fee.amount)}</span>
+          if payee.debt.fees.size > 1 {
+            <button
+              class="small"
+              aria-label="Mark as paid: {payee.name}'s {dollars(fee.amount)} for {fee.title}"
+              on.click={on.choose(Debt { ..payee.debt, fees: [fee] })}
+            >
+              "Mark as paid"
+            </button>
+          }
+        </li>
       }
     </ul>
-    <button on.click={await settle(payee.debt.fees)}>"Mark {@total} as paid"</button>
+    <button on.click={on.choose(payee.debt)}>"Mark {@total} as paid"</button>
   </div>
 }
 
