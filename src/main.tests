@@ -1,5 +1,6 @@
 // Scenes run the real main on a simulated network, disk and clock.
 import test_tabs { open_tab }
+import time
 import server/scenarios
 import ./account { joined }  // so that stet eval has it
 
@@ -14,6 +15,13 @@ pub fn play(scene: fn()) {
   ]
 
   scenarios.run(main, settings: settings, scene)
+}
+
+// Jumps to a time in 2027, such as "06-05T09:00:00" in UTC. Each call then takes a few hundredths
+// of a second.
+pub fn set_clock(to: Str) {
+  at = time.parse("2027-{to}Z") else panic("that isn't a time")
+  scenarios.move_clock(Duration.from_ms(at.ms() - scenarios.checkpoint().at))
 }
 
 test "the server starts with no settings and no data" with scenarios, test_tabs {

@@ -13,6 +13,8 @@ pub const usual_needs = Needs { places: 3, stoves: [:gas, :induction], wants_beg
 // A scene starts on March 1.
 pub fn march(day: Int) -> time.Date { time.Date.of(2027, 3, day) else panic("March has 31 days") }
 
+pub fn june(day: Int) -> time.Date { time.Date.of(2027, 6, day) else panic("June has 30 days") }
+
 pub fn sample(title: Str, needs: Needs = usual_needs) -> Manuscript {
   brief = Brief {
     title,
@@ -31,6 +33,12 @@ pub fn sample(title: Str, needs: Needs = usual_needs) -> Manuscript {
 // Has the admin post a recipe, and returns its id.
 pub fn posted(title: Str, needs: Needs = usual_needs) -> Text {
   signed_in("admin").send(Server.recipes.add(sample(title, needs), false))
+}
+
+pub fn posted_until(due: time.Date, title: Str = "Risotto") -> Text {
+  var written = sample(title)
+  written.brief.due = due
+  signed_in("admin").send(Server.recipes.add(written, false))
 }
 
 pub fn rewrite(editor: TestClient, id: Str, make_edit: fn(edit Brief)) {
