@@ -12,10 +12,12 @@ pub data Findings { outcome: Outcome, minutes: Minutes, notes: Notes }
 pub type Review = waiting | sent_back | accepted
 
 // The tester owns both private parts. `question` is the last that an editor asked, and stays after
-// the report is sent again, so that the answer can be read beside it.
+// the report is sent again, so that the answer can be read beside it. So does `asked_at`, which is
+// none for a question from before those times were saved.
 pub data Report {
   review: Review,
   sent_at: Moment,
   findings: Private<Findings>,
   question: Private<Notes>?,
+  asked_at: Moment?,
 }

@@ -41,12 +41,13 @@ export mutation send(
   findings = change.over(held.findings) else fail calls.invalid("Fill in your report first.")
 
   key = (user.id, id)
-  question = db.reports.get(key)?.question
+  earlier = db.reports.get(key)
   db.reports.put(key, Report {
     review: :waiting,
     sent_at: now,
     findings: Private(user.id, findings),
-    question,
+    question: earlier?.question,
+    asked_at: earlier?.asked_at,
   })
 
   findings
@@ -74,7 +75,7 @@ export mutation send_back(
 
   (key, saved) = under_review(db, user, now, seen)
   asked = Private(seen.value.tester_id, question)
-  db.reports.put(key, Report { ..saved, review: :sent_back, question: asked })
+  db.reports.put(key, Report { ..saved, review: :sent_back, question: asked, asked_at: now })
   tester_mail.tell_of_question(edit tx, seen.value.tester_id, seen.value.title)
 }
 

@@ -123,6 +123,21 @@ pub fn questions_come_with_sending_back(before: State, after: State) -> Bool {
   })
 }
 
+pub fn questions_are_dated(before: State, after: State, at: Moment) -> Bool {
+  after.reports.all_changes(before.reports, (_, was, now) => {
+    saved = now else return true
+    if saved.review == :sent_back { saved.asked_at == at } else { saved.asked_at == was?.asked_at }
+  })
+}
+
+// A place can't go without its report, so this keeps both.
+pub fn testers_have_time_to_answer(before: State, after: State, user_id: Str, at: Moment) -> Bool {
+  after.reports.all_changes(before.reports, (key, was, now) => {
+    asked_at = was?.asked_at else return true
+    now is not none or key.0 == user_id or at >= asked_at + 168h
+  })
+}
+
 pub fn reports_are_kept(before: State, after: State) -> Bool {
   after.reports.all_changes(before.reports, (_, was, now) => match was?.review {
     some(:accepted) => false

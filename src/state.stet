@@ -151,6 +151,18 @@ pub State is saved_state.Stored {
     )
     proved require kept_questions
 
+    kept_times = tx.keeps_rule(
+      "a question is saved with the time that it was asked, which nothing else changes",
+      rules.questions_are_dated(before, after, tx.now),
+    )
+    proved require kept_times
+
+    kept_days = tx.keeps_rule(
+      "for seven days from the latest question, only its tester removes a report",
+      rules.testers_have_time_to_answer(before, after, tx.user_id, tx.now),
+    )
+    proved require kept_days
+
     kept_reports = tx.keeps_rule(
       "a waiting report isn't removed, and an accepted one never changes",
       rules.reports_are_kept(before, after),

@@ -153,12 +153,16 @@ const anns: ClaimKey = ("ann", "risotto")
 
 fn anns_report(review: Review, minutes: Int = 60) -> Report {
   findings = Private("ann", Findings { outcome: :worked, minutes, notes: "Good." })
-  Report { review, sent_at: Moment.epoch(), findings, question: none }
+  Report { review, sent_at: Moment.epoch(), findings, question: none, asked_at: none }
 }
 
 // The same, once an editor has asked about it.
 fn questioned(review: Review, minutes: Int = 60, question: Notes = "Which pan?") -> Report {
-  Report { ..anns_report(review, minutes), question: Private("ann", question) }
+  Report {
+    ..anns_report(review, minutes),
+    question: Private("ann", question),
+    asked_at: Moment.epoch(),
+  }
 }
 
 fn with_report(saved: Report?) -> State {
@@ -173,8 +177,8 @@ fn may_change_report(user_id: Str, role: Int, was: Report?, now: Report?) -> Boo
   })
 }
 
-fn may_free_with_report(user_id: Str, role: Int, was: Report) -> Bool {
-  is_allowed(user_id, role, before: with_report(was), current => {
+fn may_free_with_report(user_id: Str, role: Int, was: Report, after: Duration = 168h) -> Bool {
+  is_allowed(user_id, role, Moment.epoch() + after, before: with_report(was), current => {
     current.reports.remove(anns)
     current.recipes.put("risotto", Recipe { brief: sample("Risotto").brief, status: :open })
   })
@@ -210,13 +214,35 @@ test "only an editor reviews a report, and never their own" {
 }
 
 test "a report is sent back with a question, and nothing else changes that question" {
-  expect not may_change_report("bo", editor, anns_report(:waiting), anns_report(:sent_back))
+  wordless = Report { ..questioned(:sent_back), question: none }
+  expect not may_change_report("bo", editor, anns_report(:waiting), wordless)
 
   asked = questioned(each(:waiting, :sent_back))
   expect may_change_report("bo", editor, asked, questioned(:sent_back, question: "Why?"))
   expect may_change_report("bo", editor, asked, questioned(:accepted))
-  altered = each(anns_report(:accepted), questioned(:accepted, question: "Why?"))
+  altered = each(
+    Report { ..questioned(:accepted), question: none },
+    questioned(:accepted, question: "Why?"),
+  )
   expect not may_change_report("bo", editor, asked, altered)
+}
+
+test "a question is saved with the time that it was asked, which nothing else changes" {
+  asked_at: Moment? = each(none, some(Moment.epoch() - 1ms), some(Moment.epoch() + 1ms))
+  (user_id, role, review) =
+    each(("bo", editor, Review.sent_back), ("bo", editor, Review.accepted), ("ann", 0, :waiting))
+  expect may_change_report(user_id, role, questioned(:sent_back), questioned(review))
+  expect not may_change_report(user_id, role, questioned(:sent_back), Report {
+    ..questioned(review),
+    asked_at,
+  })
+}
+
+test "for seven days from the latest question, only its tester removes a report" {
+  (asked, after) = (questioned(:sent_back), each(0s, 168h - 1ms, 168h))
+  expect may_free_with_report("bo", editor, asked, after) == (after == 168h)
+  expect may_free_with_report("ann", each(0, editor), asked, after)
+  expect may_free_with_report("bo", editor, Report { ..asked, asked_at: none }, after)
 }
 
 test "a waiting report isn't removed, and an accepted one never changes" {
@@ -227,7 +253,7 @@ test "a waiting report isn't removed, and an accepted one never changes" {
 
 test "a report is only removed when its place is freed" {
   ((user_id, role), asked) = (each(("ann", 0), ("bo", 0), ("eve", editor)), questioned(:sent_back))
-  expect not may_change_report(user_id, role, asked, none)
+  expect not may_change_report(user_id, role, Report { ..asked, asked_at: none }, none)
   expect may_free_with_report(user_id, role, asked) == (user_id != "bo")
 }
 
@@ -237,7 +263,7 @@ test "a report and the question about it belong to its tester" {
   expect not may_change_report("ann", 0, none, Report { ..sent, findings })
 
   question: Private<Notes> = Private("bo", "Which pan?")
-  expect not may_change_report("bo", editor, sent, Report { ..sent, review: :sent_back, question })
+  expect not may_change_report("bo", editor, sent, Report { ..questioned(:sent_back), question })
 }
 
 test "whoever has a report has its place" {
