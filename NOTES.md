@@ -2,7 +2,6 @@
 
 ## Open questions
 The brief leaves these open. Each says what the app does until the owner decides otherwise.
-- **May an editor turn down a report without paying?** Yes, by asking a question and then releasing the place at once, which deletes the report. The tester could be given some days to answer first.
 - **Should a claim keep its due date, as it does its fee?** It doesn't, and testers aren't told of an edit. An earlier date can make them overdue.
 
 ## Rules that always hold
@@ -19,6 +18,7 @@ The brief leaves these open. Each says what the app does until the owner decides
 ### Reports and fees
 - Only the tester who holds a place writes its report. It can't be changed once it's sent, unless an editor sends it back with a question. An accepted report never changes.
 - A report is only deleted when its place is freed.
+- No editor can take away a tester's place or report within seven days (168 hours) of the latest question to them about it. A question that was saved without its time, by an earlier build, gives no such days.
 - Only an editor accepts a report, sends it back or records its fee, and never their own.
 - A fee is recorded once, for an accepted report, at the amount that was claimed, and only if the editor confirmed that fee. That holds when editors act together.
 
@@ -42,6 +42,8 @@ The brief leaves these open. Each says what the app does until the owner decides
 - An editor's preview of the places shows them as they'd be on an open recipe.
 - Only a tester who has described their kitchen has the board's filters. Anyone else gets every open recipe, even from a filtered link.
 - An editor who has sent a report back may still accept it as it stands, or ask another question in place of the first. Freeing its place deletes it.
+- During the seven days after a question the place isn't marked overdue, and its tester may still give it back. Afterward they can answer until they're released. A place with no report can be released at once.
+- The tester's recipe page and the editor's card say when those days end, in the reader's time zone. The question's mail and a refused release say it in UTC.
 - Someone who gave a place back or was released may claim again. A disabled tester keeps their places until an editor releases them, and is still owed their fees.
 - A tester who becomes an editor keeps their claims, and another editor deals with them. They're shown the buttons for reviewing and paying their own, but are refused.
 - An editor records any one owed fee or a tester's total, and can't undo it. A total is just the fees that the confirmation named, even if more have been accepted since. If any of them has already been recorded, the editor is told, and none is recorded. The tester's mail gives the amount that was recorded.

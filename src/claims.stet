@@ -9,11 +9,12 @@ import ./access { Standing }
 import ./account
 import ./recipe { Claim, Recipe, Usd, has_passed }
 import ./recipes { Listing }
-import ./report { Findings, Review }
+import ./report { Findings, Review, in_utc }
 import ./state { ClaimKey, State }
 import ./tester_mail
 
-// A claim, as it's shown to its tester and to editors.
+// A claim, as it's shown to its tester and to editors. It has `kept_until` while its tester still
+// has time to answer a question.
 pub data Assignment {
   recipe_id: Text,
   title: Text,
@@ -29,6 +30,7 @@ pub data Assignment {
   sent_at: Moment?,
   findings: Findings?,
   question: Text?,
+  kept_until: Moment?,
 }
 
 pub fn Assignment.key(self) -> ClaimKey { (@tester_id, @recipe_id) }
@@ -55,6 +57,7 @@ pub fn assignment(
     stage_of(sent?.review)
   }
 
+  kept_until = if sent is some(saved) { saved.kept_until(now) } else { none }
   Assignment {
     recipe_id,
     title: brief.title,
@@ -66,18 +69,12 @@ pub fn assignment(
     fee: held.fee,
     claimed_at: held.claimed_at,
     stage,
-    is_overdue: stage.is_testers_turn() and has_passed(brief.due, now),
+    is_overdue: stage.is_testers_turn() and kept_until is none and has_passed(brief.due, now),
     sent_at: sent?.sent_at,
     findings: access.report_part(user, sent?.findings),
     question: access.report_part(user, sent?.question),
+    kept_until,
   }
-}
-
-// Returns the assignment as it's saved, provided that's how the user saw it.
-pub fn decided_on(db: State, user: User, now: Moment, seen: Seen<Assignment>) -> Assignment {
-  current = assignment(db, user, now, seen.value.recipe_id, seen.value.tester_id)
-  seen.check_unchanged(current)
-  current
 }
 
 export query mine(user: User, db: State, now: Now) -> List<Assignment> {
@@ -135,7 +132,15 @@ export mutation free_place(
     }
   }
 
-  freed = decided_on(db, user, now, seen)
+  // This comes first, so that an editor who hasn't seen the latest question is told its date.
+  freed = assignment(db, user, now, seen.value.recipe_id, seen.value.tester_id)
+  if freed.tester_id != user.id and freed.kept_until is some(end) {
+    fail calls.invalid(
+      "They have until {in_utc(end)} to answer, and can't be released before then."
+    )
+  }
+
+  seen.check_unchanged(freed)
   if not freed.stage.is_testers_turn() {
     fail calls.invalid("This place's report is in, so it can't be freed.")
   }

@@ -36,6 +36,7 @@ pub fn made_up(recipe_id: Str, tester_id: Str) -> Assignment {
     sent_at: none,
     findings: none,
     question: none,
+    kept_until: none,
   }
 }
 

@@ -2,7 +2,7 @@
 // steps are refused, and on what people are then shown.
 import calls { Edit, Seen }
 import random
-import server/scenarios { TestClient, kill, move_clock, start }
+import server/scenarios { TestClient, checkpoint, kill, move_clock, start }
 import ../share/kitchen { Experience, Kitchen, Stove }
 import ../share/places { Needs }
 import ../share/stage { Stage }
@@ -44,19 +44,27 @@ test "the server agrees with a plain model through a long run" (seed: Int) with 
 
 // Otherwise the test above could pass while trying very little.
 test "a few runs reach every kind of step, every refusal and every standing" {
-  var outcomes = Set<(Kind, Bool)>(), standings = Set<Standing>()
+  var outcomes = Set<(Kind, Bool)>(), standings = Set<Standing>(), releases = Set<Bool>()
   for seed in 0..8 {
     var model = first_model()
     for step in draw_run(seed) {
       outcomes.add((step.kind, model.allows(step)))
       if step.kind is :take_place { standings.add(model.standing(step.who, step.dish)) }
+      if step.kind is :free_place
+          and step.who == :admin
+          and model.find_place(step.tester, step.dish) is some(at)
+          and model.places[at].stage is :sent_back {
+        releases.add(model.allows(step))
+      }
+
       if model.allows(step) { model.apply(step) }
     }
   }
 
+  expect releases.size == 2  // both before and after the time to answer has ended
   expect Kind.all.filter(kind => not outcomes.has((kind, true))) == []
   expect Kind.all.filter(kind => not outcomes.has((kind, false)))
-    == [:describe, :half_a_day, :restart]
+    == [:describe, :half_a_day, :most_of_week, :restart]
   expect Standing.all.filter(standing => not standings.has(standing)) == []
 }
 
@@ -81,7 +89,10 @@ fn draw_run(seed: Int) -> List<Step> {
 // Most steps are by someone who might take them, and about a place that's held, so that runs get
 // far.
 fn draw_step(edit rng: random.Rng, model: Model, number: Int) -> Step {
-  kind = pick(edit rng, Kind.all.flat_map(it => List.filled(it.weight, it)))
+  // A week puts every recipe past due, so one only passes while somebody has time to answer.
+  is_asking = model.places.any(place => place.hours_to_answer > 0)
+  kinds = Kind.all.filter(it => it != :most_of_week or is_asking)
+  kind = pick(edit rng, kinds.flat_map(it => List.filled(it.weight, it)))
   var tester = pick(edit rng, testers), dish = rng.below(model.dishes.size)
   if kind is :free_place | :report | :ask | :accept | :pay | :pay_one
       and not model.places.is_empty()
@@ -92,7 +103,7 @@ fn draw_step(edit rng: random.Rng, model: Model, number: Int) -> Step {
 
   who: Person = if kind != :report and rng.below(4) == 0 {
     pick(edit rng, Person.all)
-  } else if kind.is_for_editors {
+  } else if kind.is_for_editors or (kind == :free_place and rng.below(2) == 0) {
     :admin
   } else {
     tester
@@ -181,6 +192,7 @@ fn Running.take_step(edit self, model: Model, step: Step) {
       )
     }
     :half_a_day => move_clock(12h)
+    :most_of_week => move_clock(156h)
     :restart => {
       kill()
       start([])
@@ -254,6 +266,8 @@ fn Running.as_place(self, held: Assignment) -> Place {
     stage: held.stage,
     notes: held.findings?.notes,
     question: held.question,
+    hours_to_answer: held.kept_until.map(end => (end.ms() - checkpoint().at).ceil_div(3_600_000))
+      else 0,
   }
 }
 

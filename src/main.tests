@@ -17,8 +17,7 @@ pub fn play(scene: fn()) {
   scenarios.run(main, settings: settings, scene)
 }
 
-// Jumps to a time in 2027, such as "06-05T09:00:00" in UTC. Each call then takes a few hundredths
-// of a second.
+// Jumps to a time in 2027, such as "06-05T09:00:00" in UTC.
 pub fn set_clock(to: Str) {
   at = time.parse("2027-{to}Z") else panic("that isn't a time")
   scenarios.move_clock(Duration.from_ms(at.ms() - scenarios.checkpoint().at))

@@ -28,6 +28,7 @@ pub table Kind | weight: Int | is_for_editors: Bool {
   pay_one      | 2           | true
   swap_role    | 1           | true
   half_a_day   | 2           | false
+  most_of_week | 5           | false
   restart      | 1           | false
 }
 
@@ -53,6 +54,7 @@ pub data Place {
   stage: Stage = :cooking,
   notes: Text? = none,
   question: Text? = none,
+  hours_to_answer: Int = 0,
 }
 
 // `hour` counts from the start of March 1 in UTC.
@@ -110,11 +112,13 @@ pub fn Model.allows(self, step: Step) -> Bool {
   if step.kind.is_for_editors and not is_editor { return false }
 
   (dish, brief, is_own) = (@dishes[step.dish], step.written.brief, step.who == step.tester)
-  stage = @find_place(step.tester, step.dish).map(at => @places[at].stage)
+  place = @find_place(step.tester, step.dish).map(at => copy @places[at])
+  stage = place?.stage
   match step.kind {
-    :describe | :half_a_day | :restart => true
+    :describe | :half_a_day | :most_of_week | :restart => true
     :take_place => @standing(step.who, step.dish) is :needed | :welcome
-    :free_place => (is_own or is_editor) and stage is some(:cooking | :sent_back)
+    :free_place => (is_own or (is_editor and place?.hours_to_answer == 0))
+      and stage is some(:cooking | :sent_back)
     :report => is_own and stage is some(:cooking | :sent_back)
     :draft | :publish => can_complete(brief.needs, []) and not @is_past_due(brief)
     :revise => dish.status is not none
@@ -154,16 +158,24 @@ pub fn Model.apply(edit self, step: Step) {
     } else {
       @editors.add(step.tester)
     }
-    :half_a_day => @hour += 12
+    :half_a_day => @pass(12)
+    :most_of_week => @pass(156)
     :restart => {}
+  }
+}
+
+fn Model.pass(edit self, hours: Int) {
+  @hour += hours
+  for edit place in @places {
+    place.hours_to_answer = max(0, place.hours_to_answer - hours)
   }
 }
 
 fn Place.advance(edit self, step: Step) {
   match (step.kind, @dish == step.dish) {
-    (:report, true) => (@stage, @notes) = (:in_review, step.words)
-    (:ask, true) => (@stage, @question) = (:sent_back, step.words)
-    (:accept, true) => @stage = :accepted
+    (:report, true) => (@stage, @notes, @hours_to_answer) = (:in_review, step.words, 0)
+    (:ask, true) => (@stage, @question, @hours_to_answer) = (:sent_back, step.words, 168)
+    (:accept, true) => (@stage, @hours_to_answer) = (:accepted, 0)
     (:pay_one, true) => @stage = :paid
     (:pay, _) if @stage == :accepted => @stage = :paid
     else => {}

@@ -1,11 +1,14 @@
 // The seven days that a tester has to answer a question.
-import server/scenarios { TestClient, kill, start, stored_rows }
+import sim
+import test_tabs { css }
+import server/scenarios { TestClient, becomes_true, kill, start, stored_rows }
 import ./account { signed_in }
 import ./claims { claiming, held_by }
 import ./kitchens { tester }
 import ./main { play, set_clock }
 import ./recipes { june, posted_until }
 import ./reports { report_on, seen_now }
+import ./desk
 
 with scenarios
 
@@ -23,6 +26,7 @@ fn asked_on_june_5() -> (TestClient, TestClient, Text) {
 }
 
 test "for seven days from a question, a place isn't released or overdue, even after a restart" {
+  sim.set_max_delay(0ms)  // so that the question is asked on the stroke of 09:00
   play(() => {
     (ann, editor, id) = asked_on_june_5()
     if each(false, true) {
@@ -39,5 +43,54 @@ test "for seven days from a question, a place isn't released or overdue, even af
     expect held_by(ann, id).is_overdue
     editor.send(Server.claims.free_place(seen_now(ann, id)))
     expect ann.send(Server.claims.mine()).is_empty() and stored_rows("reports").is_empty()
+  })
+}
+
+test "a second question starts the days again, and doesn't stop a giving back or an acceptance" {
+  play(() => {
+    (ann, editor, id) = asked_on_june_5()
+    stale = seen_now(ann, id)
+    set_clock("06-10T09:00:00")
+    if each(false, true) { report_on(ann, id, "A thin one.") }
+    editor.send(Server.reports.send_back(seen_now(ann, id), "Which pan?"))
+
+    set_clock("06-13T09:00:00")
+    for seen in [stale, seen_now(ann, id)] {
+      expect editor.send(Server.claims.free_place(seen)) fails e
+        and e.message
+          == "They have until 17 June 2027 at 09:00 UTC to answer, and can't be released before then."
+    }
+
+    if each(false, true) {
+      ann.send(Server.claims.free_place(seen_now(ann, id)))
+      expect ann.send(Server.claims.mine()).is_empty()
+    } else {
+      editor.send(Server.reports.accept(seen_now(ann, id)))
+      expect held_by(ann, id).stage is :accepted and held_by(ann, id).kept_until is none
+    }
+  })
+}
+
+test "both pages say when the days end, and afterward the tester can still answer" with test_tabs {
+  play(() => {
+    (ann, editor, id) = asked_on_june_5()
+    set_clock("06-12T08:59:00")
+    (hers, theirs) = (ann.open_tab("/recipes/{id}"), editor.open_tab("/recipes/{id}"))
+    asked = "The editor has a question about your report."
+    expect hers.texts(css(".alert.warning"))
+      == ["{asked} Your place is kept for your answer until Jun 12, 2027, 9:00 AM."]
+    expect theirs.is_visible("They have until Jun 12, 2027, 9:00 AM to answer.")
+    expect theirs.texts(css(".review button")) == ["Accept for $40", "Ask a question"]
+    expect not hers.is_visible("Overdue") and not theirs.is_visible("Overdue")
+    expect editor.send(Server.desk.overviews())[0].overdue == 0
+
+    expect becomes_true(
+      70s,
+      () => theirs.is_visible("Release the place") and hers.is_visible("Overdue"),
+    )
+    expect theirs.is_visible("Overdue") and hers.texts(css(".alert.warning")) == [asked]
+    expect editor.send(Server.desk.overviews())[0].overdue == 1
+    hers.click("Send my report")
+    expect held_by(ann, id).stage is :in_review
   })
 }

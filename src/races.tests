@@ -2,7 +2,7 @@
 // replies and what's saved have to be those of one call made after the other.
 import calls { Edit, Seen }
 import tasks
-import server/scenarios { Reply, checkpoint }
+import server/scenarios { Reply, checkpoint, move_clock }
 import ../share/kitchen { Kitchen, Stove }
 import ../share/places { Needs }
 import ./account { signed_in }
@@ -208,5 +208,21 @@ test "one editor records a tester's total as another records one of its fees" {
     paid: Usd = if has_first_won(replies, refusal, refusal) { 50 } else { 40 }
     expect editor.send(Server.payments.paid()).sum(fee => fee.amount) == paid
     expect mails_to("ann", since) == ["We've paid you ${paid} for testing our recipes. Thank you."]
+  })
+}
+
+test "one editor asks another question as a second releases the place" {
+  play(() => {
+    (ann, editor, (eve, _)) = (tester("ann", :gas), signed_in("admin"), invited("eve", :editor))
+    id = reported(ann, "Pie")
+    editor.send(Server.reports.send_back(seen_now(ann, id), "Which pan?"))
+    move_clock(168h)
+    seen = seen_now(ann, id)
+    (asking, releasing) =
+      (Server.reports.send_back(seen, "Which pan?"), Server.claims.free_place(seen))
+    replies = race(() => editor.post_call(asking), () => eve.post_call(releasing))
+
+    left = if has_first_won(replies, "given back or released", "until 15 March") { 1 } else { 0 }
+    expect stoves_on(id).size == left
   })
 }

@@ -1,4 +1,5 @@
 // A tester's report as it's saved.
+import zone
 import server/private_rows { Private }
 import ./recipe { Minutes }
 
@@ -21,3 +22,14 @@ pub data Report {
   question: Private<Notes>?,
   asked_at: Moment?,
 }
+
+pub const time_to_answer = 168h
+
+// When the tester's time to answer ends, if there's a question and it hasn't ended yet.
+pub fn Report.kept_until(self, now: Moment) -> Moment? {
+  end = (try @asked_at) + time_to_answer
+  if @review is :sent_back and now < end { end } else { none }
+}
+
+// The server doesn't know its reader's time zone.
+pub fn in_utc(at: Moment) -> Text { zone.format("%-d %B %Y at %H:%M UTC", at) }

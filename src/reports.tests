@@ -1,5 +1,5 @@
 import test_tabs { css }
-import server/scenarios { TestClient, becomes_true, stored_rows, wait }
+import server/scenarios { TestClient, becomes_true, move_clock, stored_rows, wait }
 import ./account { signed_in }
 import ./claims { claiming, held_by }
 import ./kitchens { tester }
@@ -60,6 +60,7 @@ test "freeing a place whose report was sent back removes the report too" with sc
     (ann, editor) = (tester("ann", :gas), signed_in("admin"))
     id = reported(ann, "Risotto")
     editor.send(Server.reports.send_back(seen_now(ann, id), "Did you cook it?"))
+    move_clock(168h)
     editor.send(Server.claims.free_place(seen_now(ann, id)))
     ann.send(claiming(id))
     expect held_by(ann, id).stage is :cooking and held_by(ann, id).question is none
@@ -186,6 +187,7 @@ test "whoever frees a place is first told what will come of it" with scenarios, 
     if has_report {
       report_on(ann, id)
       editor.send(Server.reports.send_back(seen_now(ann, id), "Which pan?"))
+      if not is_own { move_clock(168h) }
     }
 
     if is_closed {

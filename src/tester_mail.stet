@@ -8,6 +8,7 @@ import server/jobs
 import server/mail
 import ./mail_settings { Mailer }
 import ./recipe { Usd }
+import ./report { in_utc }
 import ./state { database }
 
 data Letter { tester_id: Text, subject: Text, text: Text }
@@ -21,8 +22,9 @@ Letters is jobs.Queue {
   Value = Letter
 }
 
-pub fn tell_of_question(edit tx: Tx, tester_id: Str, title: Str) {
-  text = "The editor has a question about your report on {title}."
+pub fn tell_of_question(edit tx: Tx, tester_id: Str, title: Str, kept_until: Moment) {
+  question = "The editor has a question about your report on {title}."
+  text = "{question} Your place is kept for your answer until {in_utc(kept_until)}."
   queue(edit tx, Letter { tester_id, subject: "A question about your report", text })
 }
 

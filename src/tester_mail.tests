@@ -1,4 +1,4 @@
-import server/scenarios { Checkpoint, checkpoint, last_as_reply, wait }
+import server/scenarios { Checkpoint, checkpoint, last_as_reply, move_clock, wait }
 import ./account { signed_in }
 import ./claims { claiming }
 import ./kitchens { tester }
@@ -28,7 +28,8 @@ test "a tester is mailed about a question, a release and a payment" with scenari
     (ann, editor) = (tester("ann", :gas), signed_in("admin"))
     id = reported(ann, "Pie")
     expect mail_after(() => editor.send(Server.reports.send_back(seen_now(ann, id), "Why?")))
-      == "The editor has a question about your report on Pie."
+      == "The editor has a question about your report on Pie. Your place is kept for your answer until 8 March 2027 at 09:00 UTC."
+    move_clock(168h)
     expect mail_after(() => editor.send(Server.claims.free_place(seen_now(ann, id))))
       == "The editor has released your place on Pie, so please don't cook it for us."
 

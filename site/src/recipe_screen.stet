@@ -1,5 +1,6 @@
 // One recipe, with its places beside it.
 import icons { Icon }
+import locale
 import ../../src/account
 import ../../src/board
 import ../../src/claims { Assignment }
@@ -31,7 +32,12 @@ view RecipeScreen(id: Text) at "/recipes/{id}" in Shell {
       if not @brief.summary.is_blank() { <p class="headnote">{@brief.summary}</p> }
       if @page.own?.stage == :sent_back {
         <p class="alert warning">
-          <span>"The editor has a question about " <a href="#report">"your report"</a> "."</span>
+          <span>
+            "The editor has a question about " <a href="#report">"your report"</a> "."
+            if @page.own?.kept_until is some(end) {
+              " Your place is kept for your answer until {locale.date_time(end)}."
+            }
+          </span>
         </p>
       }
       if @is_editor { <Testers testers={@testers}/> }

@@ -1,5 +1,6 @@
 // One tester's claim and report, with what an editor can do about them.
 import calls
+import locale
 import widgets/dialog
 import widgets/relative_time { RelativeTime }
 import ../../src/claims { Assignment }
@@ -69,7 +70,9 @@ view ReviewButtons(held: Assignment) {
         </button>
         <button on.click={@is_asking = true}>"Ask a question"</button>
       }
-      if held.stage.is_testers_turn() {
+      if held.kept_until is some(end) {
+        <small class="end">"They have until {locale.date_time(end)} to answer."</small>
+      } else if held.stage.is_testers_turn() {
         <button class="end" on.click={await release()}>"Release the place"</button>
       }
     </div>
