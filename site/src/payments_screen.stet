@@ -16,9 +16,9 @@ view PaymentsScreen() at "/payments" in Shell {
   // A copy of the fees that are being asked about, since their card may change or go meanwhile.
   var confirming: Payee? = none
 
-  fn settle(take debt: Debt) {
+  fn settle(take seen: Seen<Debt>) {
     @confirming = none
-    await Server.payments.settle(Seen.of(debt))
+    await Server.payments.settle(seen)
   }
 
   <title>"Payments"</title>
@@ -45,13 +45,14 @@ view PaymentsScreen() at "/payments" in Shell {
   if @confirming is some(payee) {
     <Confirmation
       payee={payee}
-      on.confirm={await settle(payee.debt)}
+      on.confirm={await settle(value)}
       on.close={@confirming = none}
     />
   }
 }
 
-view Confirmation(payee: Payee, on.confirm, on.close) {
+view Confirmation(payee: Payee, on.confirm: Seen<Debt>, on.close) {
+  live decision = calls.deciding_on(payee.debt)
   live question = "Have you paid {payee.name} {dollars(payee.debt.fees.sum(fee => fee.amount))}?"
   live titles = locale.list(payee.debt.fees.map(fee => fee.title))
 
@@ -60,7 +61,7 @@ view Confirmation(payee: Payee, on.confirm, on.close) {
     <p>"That's for {@titles}. This can't be undone."</p>
     <footer>
       <button on.click={on.close()}>"Cancel"</button>
-      <button class="primary" on.click={await on.confirm()}>"Yes, it's paid"</button>
+      <button class="primary" on.click={await on.confirm(@decision.seen)}>"Yes, it's paid"</button>
     </footer>
   </dialog.AlertDialog>
 }
