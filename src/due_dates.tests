@@ -1,0 +1,42 @@
+// The date by which a tester has to report, when an editor changes the recipe's.
+import test_tabs { css }
+import server/scenarios { TestClient }
+import ./account { signed_in }
+import ./claims { claiming, held_by }
+import ./desk
+import ./kitchens { tester }
+import ./main { play, set_clock }
+import ./recipes { june, posted_until, rewrite }
+
+with scenarios
+
+fn move_date(id: Str, day: Int) {
+  rewrite(signed_in("admin"), id, brief => { brief.due = june(day) })
+}
+
+// On June 1 Ann claims a recipe that's due on June 20. That's changed to June 10, and Bo claims.
+// Returns them and the recipe's id.
+fn claimed_around_an_edit() -> (TestClient, TestClient, Text) {
+  set_clock("06-01T09:00:00")
+  (ann, bo, id) = (tester("ann", :gas), tester("bo", :induction), posted_until(june(20)))
+  ann.send(claiming(id))
+  move_date(id, 10)
+  bo.send(claiming(id))
+  (ann, bo, id)
+}
+
+test "an earlier date stops claims sooner, but a tester keeps the one that they claimed under" {
+  play(() => {
+    (ann, bo, id) = claimed_around_an_edit()
+    set_clock("06-15T09:00:00")
+    expect tester("cy", :gas, :beginner).send(claiming(id)) fails e
+      and e.message == "This recipe's due date has passed."
+    expect held_by(bo, id).is_overdue and not held_by(ann, id).is_overdue
+    expect signed_in("admin").send(Server.desk.overviews())[0].overdue == 1
+
+    set_clock("06-21T11:59:59")
+    expect not held_by(ann, id).is_overdue
+    set_clock("06-21T12:00:00")
+    expect held_by(ann, id).is_overdue
+  })
+}
