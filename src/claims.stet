@@ -49,6 +49,24 @@ pub fn assignment(
   recipe_id: Str,
   tester_id: Str,
 ) -> Assignment {
+  spec posted = db.recipes.row(recipe_id)
+  spec claimed_under = posted?.claims.get(tester_id)?.due
+  spec asked_at = db.reports.row((tester_id, recipe_id))?.asked_at
+
+  // A tester's date is the later of the recipe's when they claimed and its date now.
+  claim if succeeds {
+    posted is some(saved)
+      and result.due == max(saved.brief.due, claimed_under else saved.brief.due)
+  }
+
+  // Nobody is overdue before the date that they claimed under has passed, or the one that they're
+  // told, or within seven days of a question that's waiting for them.
+  claim if succeeds and result.is_overdue {
+    has_passed(result.due, now)
+      and (if claimed_under is some(day) { has_passed(day, now) })
+      and (if result.stage is :sent_back and asked_at is some(at) { now >= at + 168h })
+  }
+
   (brief, held) = access.claim_on(db, user, recipe_id, tester_id)
   sent = db.reports.get((tester_id, recipe_id))
   stage: Stage = if db.payments.has((tester_id, recipe_id)) {
@@ -113,7 +131,7 @@ export mutation take_place(user: User, edit db: State, now: Now, seen: Seen<List
 
   seen.check_unchanged(Listing(id, saved))
   kitchen = access.own_kitchen(db, user) else panic("a tester with no kitchen was refused")
-  made = Claim { kitchen, fee: saved.brief.fee, claimed_at: now }
+  made = Claim { kitchen, fee: saved.brief.fee, claimed_at: now, due: saved.brief.due }
   db.recipes.put(id, saved.with_claim(user.id, made))
 }
 

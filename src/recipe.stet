@@ -31,8 +31,9 @@ pub data Brief {
 
 pub type Status = draft | open | closed
 
-// The kitchen and the fee are copies, so that later edits to either leave a claim as it was.
-pub data Claim { kitchen: Kitchen, fee: Fee, claimed_at: Moment }
+// The kitchen, the fee and the due date are copies, so that later edits leave a claim as it was.
+// `due` is none for a claim from before those dates were saved.
+pub data Claim { kitchen: Kitchen, fee: Fee, claimed_at: Moment, due: time.Date? }
 
 // `claims` is by tester id. It's part of the row so that the `where` can state the app's main rule,
 // and no code can make or save a recipe that breaks it.

@@ -44,7 +44,8 @@ pub fn new_claims_are_genuine(
           and not is_editor
           and is_open
           and before.profiles.get(tester_id)?.kitchen == held.kitchen
-          and held.fee == saved.brief.fee)
+          and held.fee == saved.brief.fee
+          and held.due == saved.brief.due)
     })
   })
 }

@@ -106,7 +106,7 @@ pub State is saved_state.Stored {
     proved require kept_posted
 
     kept_genuine = tx.keeps_rule(
-      "a tester claims an open recipe for themselves, with their own kitchen and the posted fee",
+      "a tester claims an open recipe for themselves, with their own kitchen and the posted terms",
       rules.new_claims_are_genuine(before, after, tx.user_id, is_editor, tx.now),
     )
     proved require kept_genuine

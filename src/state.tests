@@ -2,12 +2,12 @@
 // would notice if a rule were weakened or removed.
 import time
 import ./recipe { Claim, Status }
-import ./recipes { sample }
+import ./recipes { march, sample }
 import ./report { Findings, Notes, Review }
 
 const editor = Role.editor.rank()
 const gas = Kitchen { stove: :gas, experience: :expert }
-const gas_claim = Claim { kitchen: gas, fee: 40, claimed_at: Moment.epoch() }
+const gas_claim = Claim { kitchen: gas, fee: 40, claimed_at: Moment.epoch(), due: march(15) }
 
 // Ann and Bo cook on gas. Ann has a place on the risotto, and the pie is closed.
 fn sample_state() -> State {
@@ -75,7 +75,7 @@ test "every recipe has its own method, which is deleted with it" {
   expect not is_allowed("bo", editor, current => current.recipes.remove("pie"))
 }
 
-test "a tester claims an open recipe for themselves, with their own kitchen and the posted fee" {
+test "a tester claims an open recipe for themselves, with their own kitchen and the posted terms" {
   expect is_allowed("bo", current => force_claim(edit current, "bo", gas_claim))
   expect not is_allowed(
     "ann",
@@ -89,13 +89,22 @@ test "a tester claims an open recipe for themselves, with their own kitchen and 
   expect not is_allowed("bo", 0, april, current => force_claim(edit current, "bo", gas_claim))
 
   wood = Kitchen { ..gas, stove: :wood }
-  forged = each(Claim { ..gas_claim, fee: 41 }, Claim { ..gas_claim, kitchen: wood })
+  forged = each(
+    Claim { ..gas_claim, fee: 41 },
+    Claim { ..gas_claim, kitchen: wood },
+    Claim { ..gas_claim, due: march(16) },
+    Claim { ..gas_claim, due: none },
+  )
   expect not is_allowed("bo", current => force_claim(edit current, "bo", forged))
 }
 
 test "a claim is never altered" {
   beginner = Kitchen { ..gas, experience: :beginner }
-  altered = each(Claim { ..gas_claim, fee: 39 }, Claim { ..gas_claim, kitchen: beginner })
+  altered = each(
+    Claim { ..gas_claim, fee: 39 },
+    Claim { ..gas_claim, kitchen: beginner },
+    Claim { ..gas_claim, due: march(14) },
+  )
   expect not is_allowed(
     "ann",
     each(0, editor),
