@@ -2,7 +2,6 @@
 
 ## Open questions
 The brief leaves these open. Each says what the app does until the owner decides otherwise.
-- **Should a claim keep its due date, as it does its fee?** It doesn't, and testers aren't told of an edit. An earlier date can make them overdue.
 
 ## Rules that always hold
 ### Places
@@ -11,6 +10,7 @@ The brief leaves these open. Each says what the app does until the owner decides
 - A recipe's remaining places can always meet its requirements, even when testers claim together, someone gives a place back, or an editor changes the recipe. So a full recipe has every kitchen that it asked for.
 - Editors don't claim. Nobody has two places on one recipe, and nobody takes a place for someone else.
 - A claim keeps the stove, the experience and the fee that it was made with. Later edits to a profile or a recipe don't alter it.
+- No edit makes a tester overdue before the date that they claimed under has passed. A claim that was saved without its date, by an earlier build, follows the recipe's.
 - Only its tester or an editor can free a place, and not while its report is waiting to be read or once that's accepted.
 - Editing, closing or reopening a recipe never costs a tester their place, and one that has claims can't be deleted. A posted recipe never becomes a draft again.
 - The words and the drawn places name exactly what's missing, and agree with who is let in. They invite nobody to a recipe that's a draft, closed or past due.
@@ -36,7 +36,8 @@ The brief leaves these open. Each says what the app does until the owner decides
 - An edit to a recipe's text or cooking time applies to those who have already claimed it. A rewritten recipe still counts as tested, and each report's time is compared with the newest stated time.
 - The stove types are gas, induction, electric coil, ceramic and wood. A tester is a beginner, confident or an expert, and only the first counts as a beginner.
 - A recipe has 1 to 24 places and a fee of $1 to $10,000. It can be saved as a draft, with every field but the note filled in.
-- A due date lasts until that day has ended in every time zone, which is noon UTC on the next. After that the recipe leaves the board and takes no claims. Late reports are still taken, and are marked overdue until they come.
+- A due date lasts until that day has ended in every time zone, which is noon UTC on the next. After that the recipe leaves the board and takes no claims.
+- A tester's date is the later of the recipe's date when they claimed and its date now, and claiming afresh takes the date of that moment. It's the one that they're told, and editors see it on the tester's card when it isn't the recipe's. Once it has passed, their report is marked overdue until it comes, and is still taken.
 - An editor can't choose a due date that has passed, or post or reopen a recipe that has one.
 - Closing a recipe only stops new claims.
 - An editor's preview of the places shows them as they'd be on an open recipe.

@@ -1,4 +1,5 @@
 // The recipes as any member reads them.
+import time
 import server/backend { Now, User }
 import ../share/kitchen { Kitchen }
 import ./access { Standing }
@@ -8,13 +9,15 @@ import ./recipes { Listing }
 import ./state { State }
 
 // `cooks` has the kinds of kitchen that hold places, and not whose they are. `fee` is what this
-// user would be paid, which stays as it was once they've claimed.
+// user would be paid, which stays as it was once they've claimed. `due` is when they would report
+// by.
 pub data Posting {
   listing: Listing,
   is_open: Bool,
   cooks: List<Kitchen>,
   standing: Standing,
   fee: Usd,
+  due: time.Date,
 }
 
 pub data RecipePage { posting: Posting, method: Text?, own: Assignment? }
@@ -27,12 +30,20 @@ fn posting(db: State, user: User, id: Str, saved: Recipe, now: Moment) -> Postin
   claim (result.standing is :needed | :welcome) == access.may_claim(db, user, saved, now)
   claim result.is_open == (saved.status == :open and not has_passed(saved.brief.due, now))
 
+  // The page says when to report by this.
+  claim result.due == max(saved.brief.due, saved.claims.get(user.id)?.due else saved.brief.due)
+
   Posting {
     listing: Listing(id, saved),
     is_open: saved.is_open(now),
     cooks: saved.sorted_cooks(),
     standing: access.standing(db, user, saved, now),
     fee: saved.claims.get(user.id)?.fee else saved.brief.fee,
+    due: if saved.claims.get(user.id) is some(held) {
+      held.report_by(saved.brief)
+    } else {
+      saved.brief.due
+    },
   }
 }
 

@@ -13,12 +13,13 @@ import ./report { Findings, Review, in_utc }
 import ./state { ClaimKey, State }
 import ./tester_mail
 
-// A claim, as it's shown to its tester and to editors. It has `kept_until` while its tester still
-// has time to answer a question.
+// A claim, as it's shown to its tester and to editors. `due` is the tester's own date. It has
+// `kept_until` while they still have time to answer a question.
 pub data Assignment {
   recipe_id: Text,
   title: Text,
   due: time.Date,
+  recipe_due: time.Date,
   stated_minutes: Int,
   tester_id: Text,
   tester_name: Text,
@@ -55,8 +56,7 @@ pub fn assignment(
 
   // A tester's date is the later of the recipe's when they claimed and its date now.
   claim if succeeds {
-    posted is some(saved)
-      and result.due == max(saved.brief.due, claimed_under else saved.brief.due)
+    posted is some(saved) and result.due == max(saved.brief.due, claimed_under else saved.brief.due)
   }
 
   // Nobody is overdue before the date that they claimed under has passed, or the one that they're
@@ -75,11 +75,13 @@ pub fn assignment(
     stage_of(sent?.review)
   }
 
+  due = held.report_by(brief)
   kept_until = if sent is some(saved) { saved.kept_until(now) } else { none }
   Assignment {
     recipe_id,
     title: brief.title,
-    due: brief.due,
+    due,
+    recipe_due: brief.due,
     stated_minutes: brief.minutes,
     tester_id,
     tester_name: account.name_of(db, tester_id),
@@ -87,7 +89,7 @@ pub fn assignment(
     fee: held.fee,
     claimed_at: held.claimed_at,
     stage,
-    is_overdue: stage.is_testers_turn() and kept_until is none and has_passed(brief.due, now),
+    is_overdue: stage.is_testers_turn() and kept_until is none and has_passed(due, now),
     sent_at: sent?.sent_at,
     findings: access.report_part(user, sent?.findings),
     question: access.report_part(user, sent?.question),

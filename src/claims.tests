@@ -25,6 +25,7 @@ pub fn made_up(recipe_id: Str, tester_id: Str) -> Assignment {
     recipe_id,
     title: brief.title,
     due: brief.due,
+    recipe_due: brief.due,
     stated_minutes: brief.minutes,
     tester_id,
     tester_name: "",

@@ -21,8 +21,8 @@ test "the desk shows how far each recipe has got, and adds them up" with scenari
     rewrite(editor, earned(ann, "Soup", 12.50), brief => { brief.needs = one_gas_cook })
     editor.send(Server.payments.settle(first_debt()))
     stew = posted("Stew")
-    ann.send(claiming(stew))
     rewrite(editor, stew, brief => { brief.due = march(1) })
+    ann.send(claiming(stew))
     wait(48h)
 
     tab = editor.open_tab("/desk")

@@ -10,6 +10,7 @@ import ./access { Standing }
 import ./account { signed_in }
 import ./board
 import ./claims { Assignment, made_up }
+import ./desk
 import ./kitchens { set_kitchen }
 import ./main { play }
 import ./model { Dish, Kind, Model, Person, Place, Step }
@@ -45,6 +46,7 @@ test "the server agrees with a plain model through a long run" (seed: Int) with 
 // Otherwise the test above could pass while trying very little.
 test "a few runs reach every kind of step, every refusal and every standing" {
   var outcomes = Set<(Kind, Bool)>(), standings = Set<Standing>(), releases = Set<Bool>()
+  var has_kept_date = false
   for seed in 0..8 {
     var model = first_model()
     for step in draw_run(seed) {
@@ -58,9 +60,15 @@ test "a few runs reach every kind of step, every refusal and every standing" {
       }
 
       if model.allows(step) { model.apply(step) }
+      if model.places.any(
+        it => model.due(it.tester, it.dish) != model.dishes[it.dish].written.brief.due
+      ) {
+        has_kept_date = true
+      }
     }
   }
 
+  expect has_kept_date
   expect releases.size == 2  // both before and after the time to answer has ended
   expect Kind.all.filter(kind => not outcomes.has((kind, true))) == []
   expect Kind.all.filter(kind => not outcomes.has((kind, false)))
@@ -229,12 +237,18 @@ fn Running.check_recipe(self, model: Model, person: Person, dish: Int) {
   expect page.posting.cooks
     == model.cooks(dish).sorted_by(it => (Int(it.stove), Int(it.experience)))
   expect page.posting.fee == (own?.fee else written.brief.fee)
+  expect page.posting.due == model.due(person, dish)
   expect page.own.map(held => @as_place(held)) == own
   expect page.method
     == (if is_editor or own is not none { some(Text(written.method)) } else { none })
 
-  shown = client.send(Server.claims.on_recipe(id)).map(held => @as_place(held))
-  expect in_order(shown)
+  shown = client.send(Server.claims.on_recipe(id))
+  for held in shown {
+    place = @as_place(held)
+    expect (held.due, held.is_overdue) == (model.due(place.tester, dish), model.is_overdue(place))
+  }
+
+  expect in_order(shown.map(held => @as_place(held)))
     == in_order(model.places.filter(it => it.dish == dish and (is_editor or it.tester == person)))
 }
 
@@ -248,6 +262,8 @@ fn Running.check_lists(self, model: Model, person: Person) {
     == in_order(model.places.filter(place => place.tester == person))
   if not model.editors.has(person) { return }
 
+  expect client.send(Server.desk.overviews()).sum(row => row.overdue)
+    == model.places.count(place => model.is_overdue(place))
   expect in_order(client.send(Server.reports.unread()).map(held => @as_place(held)))
     == in_order(model.places.filter(place => place.stage == :in_review))
   owed = client.send(Server.payments.owed())

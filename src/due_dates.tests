@@ -7,6 +7,7 @@ import ./desk
 import ./kitchens { tester }
 import ./main { play, set_clock }
 import ./recipes { june, posted_until, rewrite }
+import ./reports { seen_now }
 
 with scenarios
 
@@ -38,5 +39,45 @@ test "an earlier date stops claims sooner, but a tester keeps the one that they 
     expect not held_by(ann, id).is_overdue
     set_clock("06-21T12:00:00")
     expect held_by(ann, id).is_overdue
+  })
+}
+
+test "a tester's pages give their own date, and an editor sees it where it differs" with test_tabs {
+  play(() => {
+    (ann, bo, id) = claimed_around_an_edit()
+    for (client, date) in [(copy ann, "Jun 20, 2027"), (bo, "Jun 10, 2027")] {
+      expect client.open_tab("/").is_visible("Report by {date}")
+      expect client.open_tab("/recipes/{id}").is_visible("Report by {date}")
+      expect client.open_tab("/my-tests").is_visible("$40 · Report by {date}")
+    }
+
+    set_clock("06-15T09:00:00")
+    hers = ann.open_tab("/recipes/{id}")
+    expect hers.is_visible("Report by Jun 20, 2027") and not hers.is_visible("Overdue")
+    theirs = signed_in("admin").open_tab("/recipes/{id}")
+    expect theirs.is_visible("Report by Jun 10, 2027")
+    expect theirs.texts(css(".review :is(.terms, .danger)")) == [
+      "Gas · Confident · $40 · Report by Jun 20, 2027",
+      "Induction · Confident · $40",
+      "Overdue",
+    ]
+  })
+}
+
+test "a later date holds for everyone until it's changed again, and a new claim takes today's" {
+  play(() => {
+    (ann, bo, id) = claimed_around_an_edit()
+    set_clock("06-15T09:00:00")
+    move_date(id, 25)
+    for held in [held_by(ann, id), held_by(bo, id)] {
+      expect held.due == june(25) and not held.is_overdue
+    }
+
+    move_date(id, 18)
+    expect (held_by(ann, id).due, held_by(bo, id).due) == (june(20), june(18))
+
+    ann.send(Server.claims.free_place(seen_now(ann, id)))
+    ann.send(claiming(id))
+    expect held_by(ann, id).due == june(18)
   })
 }

@@ -1,5 +1,6 @@
 // A slow, plain version of the board, written from NOTES.md. It shares the app's types but none of
 // its logic. src/drawn_runs.tests compares the server with it.
+import time
 import ../share/kitchen { Kitchen, Stove }
 import ../share/places { Needs }
 import ../share/stage { Stage }
@@ -64,6 +65,7 @@ pub data Model {
   kitchens: Map<Person, Kitchen> = Map(),
   dishes: List<Dish> = [],
   places: List<Place> = [],
+  claimed_under: Map<(Person, Int), time.Date> = Map(),  // by tester and dish
 }
 
 // Where the app counts, this tries every way to fill the places. A beginner is never less use than
@@ -93,6 +95,20 @@ pub fn Model.find_place(self, tester: Person, dish: Int) -> Int? {
 }
 
 pub fn Model.is_past_due(self, brief: Brief) -> Bool { @hour >= Int(brief.due.day) * 24 + 12 }
+
+// The date by which this person is told to report.
+pub fn Model.due(self, who: Person, dish: Int) -> time.Date {
+  posted = @dishes[dish].written.brief.due
+  if @find_place(who, dish) is none { return posted }
+  claimed = @claimed_under.get((who, dish)) else panic("every place was claimed")
+  if claimed.day > posted.day { claimed } else { posted }
+}
+
+pub fn Model.is_overdue(self, place: Place) -> Bool {
+  place.stage is :cooking | :sent_back
+    and place.hours_to_answer == 0
+    and @hour >= Int(@due(place.tester, place.dish).day) * 24 + 12
+}
 
 pub fn Model.standing(self, who: Person, dish: Int) -> Standing {
   (brief, cooks) = (@dishes[dish].written.brief, @cooks(dish))
@@ -141,6 +157,7 @@ pub fn Model.apply(edit self, step: Step) {
     :take_place => {
       kitchen = @kitchens.get(step.who) else panic("only a tester with a kitchen may claim")
       fee = @dishes[step.dish].written.brief.fee
+      @claimed_under[(step.who, step.dish)] = @dishes[step.dish].written.brief.due
       @places.push(Place { tester: step.who, dish: step.dish, kitchen, fee })
     }
     :free_place => @places.retain(it => it.tester != step.tester or it.dish != step.dish)

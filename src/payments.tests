@@ -9,7 +9,7 @@ import ./kitchens { tester }
 import ./main { play }
 import ./people { id_of, invited }
 import ./recipe { Fee }
-import ./recipes { march, posted, rewrite }
+import ./recipes { march, posted, posted_until, rewrite }
 import ./reports { report_on, reported, seen_now }
 import ./tester_mail { mails_to }
 
@@ -234,9 +234,9 @@ test "a tester sees their own tests, and what each stage adds up to" with scenar
     _ = earned(ann, "Soup", 12.50)
     signed_in("admin").send(Server.payments.settle(first_debt()))
     _ = (earned(ann, "Stew", 30), earned(tester("bo", :gas), "Pie", 100), reported(ann, "Rice"))
-    (cake, bread) = (posted("Cake"), reported(ann, "Bread"))
-    ann.send(claiming(cake))
-    rewrite(signed_in("admin"), bread, brief => { brief.due = march(4) })
+    (cake, bread) = (posted("Cake"), posted_until(march(4), "Bread"))
+    for id in [cake, copy bread] { ann.send(claiming(id)) }
+    report_on(ann, bread)
     signed_in("admin").send(Server.reports.send_back(seen_now(ann, bread), "Which flour?"))
 
     later = ann.open_tab("/my-tests")

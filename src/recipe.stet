@@ -17,7 +17,8 @@ pub type Summary = Text where it.char_count() <= 600, "Keep this to 600 characte
 pub type Lines = Text
   where not it.is_blank() and it.char_count() <= 8_000, "Fill this in, with up to 8,000 characters."
 
-// All that a tester can read before claiming. `due` is the last day for claims and reports.
+// All that a tester can read before claiming. `due` is the last day for claims, and the one by
+// which a tester who claims now has to report.
 pub data Brief {
   title: Title,
   book: Title,
@@ -34,6 +35,9 @@ pub type Status = draft | open | closed
 // The kitchen, the fee and the due date are copies, so that later edits leave a claim as it was.
 // `due` is none for a claim from before those dates were saved.
 pub data Claim { kitchen: Kitchen, fee: Fee, claimed_at: Moment, due: time.Date? }
+
+// An edit can put a tester's date off, but can't bring it before the one that they claimed under.
+pub fn Claim.report_by(self, brief: Brief) -> time.Date { max(brief.due, @due else brief.due) }
 
 // `claims` is by tester id. It's part of the row so that the `where` can state the app's main rule,
 // and no code can make or save a recipe that breaks it.

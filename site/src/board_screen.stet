@@ -93,7 +93,7 @@ view RecipeCard(posting: Posting) {
       </div>
       <p class="fee">{dollars(posting.fee)}</p>
     </header>
-    <Facts brief={@brief}/>
+    <Facts posting={posting}/>
     <PlaceStrip needs={@brief.needs} cooks={posting.cooks} is_open={posting.is_open}/>
     <p class="explanation">{explain_places(@brief.needs, posting.cooks)}</p>
     <StandingBadge standing={posting.standing}/>

@@ -2,13 +2,13 @@
 import icons { Icon }
 import locale
 import ../../src/access { Standing }
-import ../../src/recipe { Brief }
+import ../../src/board { Posting }
 import ./formats { cooking_time }
 
-pub view Facts(brief: Brief) {
+pub view Facts(posting: Posting) {
   <p class="facts">
-    <span><Icon name={icons.clock}/>{cooking_time(brief.minutes)}</span>
-    <span><Icon name={icons.calendar}/>"Report by {locale.date(brief.due)}"</span>
+    <span><Icon name={icons.clock}/>{cooking_time(posting.listing.brief.minutes)}</span>
+    <span><Icon name={icons.calendar}/>"Report by {locale.date(posting.due)}"</span>
   </p>
 }
 

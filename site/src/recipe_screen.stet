@@ -22,7 +22,7 @@ view RecipeScreen(id: Text) at "/recipes/{id}" in Shell {
     <div class="stack recipe-heading">
       <p class="book">{@brief.book}</p>
       <h1>{@brief.title}</h1>
-      <Facts brief={@brief}/>
+      <Facts posting={@page.posting}/>
     </div>
     if @is_editor { <RecipeActions posting={@page.posting}/> }
   </header>

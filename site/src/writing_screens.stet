@@ -51,7 +51,9 @@ view EditRecipeScreen(id: Text) at "/recipes/{id}/edit" in Shell {
   >
     <RecipeFields draft={edit @draft} pool={@pool} cooks={@page.posting.cooks}>
       if not @page.posting.cooks.is_empty() {
-        <p class="muted">"Testers who have a place keep the fee that they claimed it at."</p>
+        <p class="muted">
+          "Testers who have a place keep the fee that they claimed it at, and aren't due before the date that they claimed under."
+        </p>
       }
       <button class="primary">"Save changes"</button>
       <button type="button" on.click={router.push("/recipes/{id}")}>"Cancel"</button>
