@@ -1,10 +1,13 @@
-import server/scenarios { Checkpoint, checkpoint, last_as_reply, move_clock, wait }
+import server/scenarios {
+  Checkpoint, checkpoint, kill, last_as_reply, move_clock, set_peer, start, wait,
+}
 import ./account { signed_in }
 import ./claims { claiming }
 import ./kitchens { tester }
 import ./main { play }
 import ./payments { earned, first_debt }
-import ./reports { reported, seen_now }
+import ./recipes { posted }
+import ./reports { report_on, reported, seen_now }
 
 // Waits for what's queued to go, and returns the first line of each mail that they've been sent.
 pub fn mails_to(name: Str, since: Checkpoint) -> List<Text> {
@@ -30,8 +33,7 @@ test "a tester is mailed about a question, a release and a payment" with scenari
     expect mail_after(() => editor.send(Server.reports.send_back(seen_now(ann, id), "Why?")))
       == "The editor has a question about your report on Pie. Your place is kept for your answer until 8 March 2027 at 09:00 UTC."
     move_clock(168h)
-    expect mail_after(() => editor.send(Server.claims.free_place(seen_now(ann, id))))
-      == "The editor has released your place on Pie, so please don't cook it for us."
+    expect mail_after(() => editor.send(Server.claims.free_place(seen_now(ann, id)))) == released
 
     ann.send(claiming(id))
     expect mail_after(() => ann.send(Server.claims.free_place(seen_now(ann, id)))) is none
@@ -39,5 +41,44 @@ test "a tester is mailed about a question, a release and a payment" with scenari
     _ = (earned(ann, "Soup", 12.50), earned(ann, "Stew", 30))
     expect mail_after(() => editor.send(Server.payments.settle(first_debt())))
       == "We've paid you $42.50 for testing our recipes. Thank you."
+  })
+}
+
+// The relay is down during `act`. Returns the point at which it came back, once every mail has been
+// tried again.
+fn with_mail_held_up(act: fn()) -> Checkpoint {
+  set_peer("smtp", :down, optional: true)
+  act()
+  set_peer("smtp", :ok, optional: true)
+  since = checkpoint()
+  wait(11m)
+  since
+}
+
+const released = "The editor has released your place on Pie, so please don't cook it for us."
+
+test "a mail that was held up is dropped if its tester has since claimed again or answered"
+    with scenarios {
+  play(() => {
+    (ann, bo, cy) = (tester("ann", :gas), tester("bo", :induction), tester("cy", :gas))
+    (editor, pie, soup) = (signed_in("admin"), posted("Pie"), reported(cy, "Soup"))
+    for client in [copy ann, copy bo] { client.send(claiming(pie)) }
+    bo.send(claiming(soup))  // A place on another recipe makes no difference.
+    since = with_mail_held_up(() => {
+      for client in [copy ann, copy bo] {
+        editor.send(Server.claims.free_place(seen_now(client, pie)))
+      }
+
+      ann.send(claiming(pie))
+      editor.send(Server.reports.send_back(seen_now(cy, soup), "Which pan?"))
+      report_on(cy, soup, "A thin one.")
+      if each(false, true) {
+        kill()
+        start([])
+      }
+    })
+
+    expect mails_to("bo", since) == [released]
+    expect mails_to("ann", since) == [] and mails_to("cy", since) == []
   })
 }
