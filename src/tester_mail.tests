@@ -1,10 +1,11 @@
 import server/scenarios {
-  Checkpoint, checkpoint, kill, last_as_reply, move_clock, set_peer, start, wait,
+  Checkpoint, TestClient, checkpoint, kill, last_as_reply, move_clock, set_peer, start, wait,
 }
+import ../share/stage { Stage }
 import ./account { signed_in }
 import ./claims { claiming }
 import ./kitchens { tester }
-import ./main { play }
+import ./main { play, set_clock }
 import ./payments { earned, first_debt }
 import ./recipes { posted }
 import ./reports { report_on, reported, seen_now }
@@ -80,5 +81,63 @@ test "a mail that was held up is dropped if its tester has since claimed again o
 
     expect mails_to("bo", since) == [released]
     expect mails_to("ann", since) == [] and mails_to("cy", since) == []
+  })
+}
+
+type Move = take_place | report | give_back | release | ask | accept | pay
+
+// The stage is none while the tester has no place.
+fn moves_at(stage: Stage?) -> List<Move> {
+  match stage {
+    none => [:take_place]
+    some(:cooking) => [:report, :give_back, :release]
+    some(:in_review) => [:ask, :accept]
+    some(:sent_back) => [:report, :give_back, :ask, :accept]
+    some(:accepted) => [:pay]
+    some(:paid) => []
+  }
+}
+
+fn make_move(move: Move, ann: TestClient, editor: TestClient, id: Str) {
+  match move {
+    :take_place => ann.send(claiming(id))
+    :report => report_on(ann, id)
+    :give_back => ann.send(Server.claims.free_place(seen_now(ann, id)))
+    :release => editor.send(Server.claims.free_place(seen_now(ann, id)))
+    :ask => editor.send(Server.reports.send_back(seen_now(ann, id), "Which pan?"))
+    :accept => editor.send(Server.reports.accept(seen_now(ann, id)))
+    :pay => editor.send(Server.payments.settle(first_debt()))
+  }
+}
+
+fn stage_of_claim(client: TestClient) -> Stage? { client.send(Server.claims.mine()).first()?.stage }
+
+test "whatever happens to a place while mail is held up, the mail that then comes is true"
+    with scenarios {
+  set_time_limit(5m)
+  play(() => {
+    (ann, editor, id) = (tester("ann", :gas), signed_in("admin"), posted("Pie"))
+    var made = List<Move>()
+    since = with_mail_held_up(() => {
+      for hour in 10..17 {
+        moves = moves_at(stage_of_claim(ann))
+        if moves.is_empty() { break }
+        set_clock("03-01T{hour}:00:00")
+        made.push(moves[each(0..moves.size)])
+        make_move(made[made.size - 1], ann, editor, id)
+      }
+    })
+
+    (mails, stage) = (mails_to("ann", since), stage_of_claim(ann))
+    expect mails.count(mail => mail.contains("paid you")) == made.count(move => move == :pay)
+
+    questions = mails.filter(mail => mail.contains("has a question"))
+    expect questions.size == (if stage == :sent_back { 1 } else { 0 })
+    expect questions.all(mail => mail.ends_with("8 March 2027 at 16:00 UTC."))  // the last move's
+
+    // An earlier release's mail may have been dropped while she had a place again.
+    releases = mails.count(mail => mail == released)
+    most = if stage is none { made.count(move => move == :release) } else { 0 }
+    expect (if made.last() == :release { 1 } else { 0 }) <= releases <= most
   })
 }
