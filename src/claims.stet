@@ -169,7 +169,7 @@ export mutation free_place(
   saved = access.visible_recipe(db, user, freed.recipe_id)
   db.recipes.put(freed.recipe_id, saved.without_claim(freed.tester_id))
   if freed.tester_id != user.id {
-    tester_mail.tell_of_release(edit tx, freed.tester_id, freed.title)
+    tester_mail.tell_of_release(edit tx, freed.tester_id, freed.recipe_id, freed.title)
   }
 }
 

@@ -5,7 +5,7 @@ import server/private_rows { Private }
 import ./access
 import ./claims { Assignment, assignment }
 import ./edits { asks_for }
-import ./report { Findings, Notes, Report, Review, time_to_answer }
+import ./report { Findings, Notes, Report, Review }
 import ./state { ClaimKey, State }
 import ./tester_mail
 
@@ -76,12 +76,7 @@ export mutation send_back(
   (key, saved) = under_review(db, user, now, seen)
   asked = Private(seen.value.tester_id, question)
   db.reports.put(key, Report { ..saved, review: :sent_back, question: asked, asked_at: now })
-  tester_mail.tell_of_question(
-    edit tx,
-    seen.value.tester_id,
-    seen.value.title,
-    now + time_to_answer,
-  )
+  tester_mail.tell_of_question(edit tx, seen.value.tester_id, seen.value.recipe_id, seen.value.title)
 }
 
 fn under_review(db: State, user: User, now: Moment, seen: Seen<Assignment>) -> (ClaimKey, Report) {

@@ -8,10 +8,15 @@ import server/jobs
 import server/mail
 import ./mail_settings { Mailer }
 import ./recipe { Usd }
-import ./report { in_utc }
-import ./state { database }
+import ./report { in_utc, time_to_answer }
+import ./state { database, State }
 
-data Letter { tester_id: Text, subject: Text, text: Text }
+// What may have been overtaken by the time that a mail goes.
+type Occasion = question(recipe_id: Text, asked_at: Moment) | release(recipe_id: Text)
+
+Occasion is Json
+
+data Letter { tester_id: Text, subject: Text, text: Text, about: Occasion? = none }
 
 Letter is Json { is_saved = true }
 
@@ -22,15 +27,17 @@ Letters is jobs.Queue {
   Value = Letter
 }
 
-pub fn tell_of_question(edit tx: Tx, tester_id: Str, title: Str, kept_until: Moment) {
+pub fn tell_of_question(edit tx: Tx, tester_id: Str, recipe_id: Str, title: Str) {
   question = "The editor has a question about your report on {title}."
-  text = "{question} Your place is kept for your answer until {in_utc(kept_until)}."
-  queue(edit tx, Letter { tester_id, subject: "A question about your report", text })
+  text = "{question} Your place is kept for your answer until {in_utc(tx.now + time_to_answer)}."
+  about = Occasion.question(recipe_id, tx.now)
+  queue(edit tx, Letter { tester_id, subject: "A question about your report", text, about })
 }
 
-pub fn tell_of_release(edit tx: Tx, tester_id: Str, title: Str) {
+pub fn tell_of_release(edit tx: Tx, tester_id: Str, recipe_id: Str, title: Str) {
   text = "The editor has released your place on {title}, so please don't cook it for us."
-  queue(edit tx, Letter { tester_id, subject: "Your place has been released", text })
+  about = Occasion.release(recipe_id)
+  queue(edit tx, Letter { tester_id, subject: "Your place has been released", text, about })
 }
 
 pub fn tell_of_payment(edit tx: Tx, tester_id: Str, amount: Usd) {
@@ -40,6 +47,16 @@ pub fn tell_of_payment(edit tx: Tx, tester_id: Str, amount: Usd) {
 
 fn queue(edit tx: Tx, letter: Letter) { Letters {}.add(edit tx, letter.tester_id, letter) }
 
+fn Letter.is_still_true(self, db: State) -> Bool {
+  match @about {
+    some(:question(recipe_id, asked_at)) => db.reports.get((@tester_id, recipe_id)) is some(saved)
+      and saved.review is :sent_back
+      and saved.asked_at == asked_at
+    some(:release(recipe_id)) => db.recipes.get(recipe_id)?.claims.has(@tester_id) != true
+    none => true
+  }
+}
+
 // Runs until the server stops. account_mail logs what's wrong with the settings.
 pub fn send_letters() {
   (mailer, site_url) = (mail_settings.mailer(), mail_settings.site_url()) catch _ { return }
@@ -48,7 +65,7 @@ pub fn send_letters() {
 
 fn send(mailer: Mailer, site_url: Href, job: jobs.Job<Letter>) {
   tester = database.members().get(job.value.tester_id) else return
-  if tester.disabled { return }
+  if tester.disabled or not job.value.is_still_true(database.state()) { return }
 
   address = smtp.Address.parse_international(tester.name)
     else fail jobs.give_up(error.other("a tester's address can't be mailed"))
