@@ -1,13 +1,17 @@
 // What an editor is offered on the work that they did as a tester.
+import calls { Seen }
 import test_tabs { css }
 import server/scenarios
+import server/scenarios { move_clock }
+import ../share/stage { Stage }
 import ./account { signed_in }
-import ./claims { held_by }
+import ./claims { claiming, held_by }
 import ./kitchens { tester }
 import ./main { play }
-import ./payments { earned }
+import ./payments { Debt, OwedFee, earned, first_debt }
 import ./people { id_of }
-import ./reports { reported }
+import ./recipes { posted }
+import ./reports { report_on, reported, seen_now }
 
 with scenarios, test_tabs
 
@@ -32,5 +36,45 @@ test "a tester who becomes an editor sees their report and fee, and another edit
     theirs.click("Mark $50 as paid")
     theirs.click("Yes, it's paid")
     expect held_by(ann, soup).stage is :paid and held_by(ann, tart).stage is :paid
+  })
+}
+
+test "on each screen and at each stage, an editor has a button just if the server would take it" {
+  play(() => {
+    (ann, admin, id) = (tester("ann", :gas), signed_in("admin"), posted("Tart"))
+    stage = each(Stage.in_review, :sent_back, :cooking, :accepted, :paid)
+    ann.send(claiming(id))
+    if stage != :cooking { report_on(ann, id) }
+    if stage == :sent_back {
+      admin.send(Server.reports.send_back(seen_now(ann, id), "Which pan?"))
+      move_clock(each(0h, 168h))
+    }
+
+    if stage is :accepted | :paid { admin.send(Server.reports.accept(seen_now(ann, id))) }
+    if stage == :paid { admin.send(Server.payments.settle(first_debt())) }
+    admin.send(Server.people.set_role(id_of(admin, "ann"), :editor))
+
+    seen = seen_now(ann, id)
+    debt = Debt {
+      tester_id: seen.value.tester_id,
+      fees: [OwedFee { recipe_id: id, title: "Tart", amount: 40 }],
+    }
+
+    (labels, call) = each(
+      ("Accept for $40", Server.reports.accept(seen)),
+      ("Ask a question", Server.reports.send_back(seen, "Sure?")),
+      ("Mark $40 as paid", Server.payments.settle(Seen.of(debt))),
+      ("Release the place|Give my place back", Server.claims.free_place(seen)),
+    )
+
+    editor = if each(true, false) { ann } else { admin }
+    tab = editor.open_tab("/")
+    var is_offered = false
+    for address in ["/recipes/{id}", "/reports", "/payments"] {
+      tab.visit(address)
+      if labels.split('|').list().any(label => tab.is_visible(label)) { is_offered = true }
+    }
+
+    expect is_offered == (editor.post_call(call).status() == 200)
   })
 }
