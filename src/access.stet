@@ -156,9 +156,14 @@ pub fn reports_in(db: State, user: User, review: Review) -> List<ClaimKey> {
   db.reports.all_with_key(it => it.review, review.name).keys()
 }
 
+// Whether the user may accept, question or pay for this tester's work.
+pub fn may_review(user: User, tester_id: Str) -> Bool {
+  is_editor(user.role) and tester_id != user.id
+}
+
 pub fn check_reviewer(user: User, tester_id: Str) {
   check_editor(user)
-  if tester_id == user.id {
+  if not may_review(user, tester_id) {
     fail calls.forbidden("Another editor has to deal with your own report.")
   }
 }

@@ -97,15 +97,25 @@ pub fn assignment(
   }
 }
 
+// An assignment, and whether this user gets the buttons for reviewing it.
+pub data Card { held: Assignment, may_review: Bool }
+
+pub fn card(db: State, user: User, now: Moment, recipe_id: Str, tester_id: Str) -> Card {
+  Card {
+    held: assignment(db, user, now, recipe_id, tester_id),
+    may_review: access.may_review(user, tester_id),
+  }
+}
+
 export query mine(user: User, db: State, now: Now) -> List<Assignment> {
   access.own_recipe_ids(db, user).map(id => assignment(db, user, now, id, user.id))
 }
 
-export query on_recipe(user: User, db: State, now: Now, id: Text) -> List<Assignment> {
+export query on_recipe(user: User, db: State, now: Now, id: Text) -> List<Card> {
   tester_ids = access.visible_testers(db, user, id)
   tester_ids
-    .map(tester_id => assignment(db, user, now, id, tester_id))
-    .sorted_by(it => it.claimed_at)
+    .map(tester_id => card(db, user, now, id, tester_id))
+    .sorted_by(it => it.held.claimed_at)
 }
 
 spec fn is_held(db: State, key: ClaimKey) -> Bool {

@@ -243,12 +243,13 @@ fn Running.check_recipe(self, model: Model, person: Person, dish: Int) {
     == (if is_editor or own is not none { some(Text(written.method)) } else { none })
 
   shown = client.send(Server.claims.on_recipe(id))
-  for held in shown {
-    place = @as_place(held)
+  for card in shown {
+    (held, place) = (card.held, @as_place(card.held))
+    expect card.may_review == (is_editor and place.tester != person)
     expect (held.due, held.is_overdue) == (model.due(place.tester, dish), model.is_overdue(place))
   }
 
-  expect in_order(shown.map(held => @as_place(held)))
+  expect in_order(shown.map(card => @as_place(card.held)))
     == in_order(model.places.filter(it => it.dish == dish and (is_editor or it.tester == person)))
 }
 
@@ -264,7 +265,7 @@ fn Running.check_lists(self, model: Model, person: Person) {
 
   expect client.send(Server.desk.overviews()).sum(row => row.overdue)
     == model.places.count(place => model.is_overdue(place))
-  expect in_order(client.send(Server.reports.unread()).map(held => @as_place(held)))
+  expect in_order(client.send(Server.reports.unread()).map(card => @as_place(card.held)))
     == in_order(model.places.filter(place => place.stage == :in_review))
   owed = client.send(Server.payments.owed())
   expect owed.flat_map(payee => payee.debt.fees.map(fee => "{payee.name} {fee.amount}")).sorted()

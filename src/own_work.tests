@@ -1,7 +1,7 @@
 // What an editor is offered on the work that they did as a tester.
 import calls { Seen }
 import test_tabs { css }
-import server/scenarios
+import server/scenarios { becomes_true }
 import server/scenarios { move_clock }
 import ../share/stage { Stage }
 import ./account { signed_in }
@@ -33,6 +33,8 @@ test "a tester who becomes an editor sees their report and fee, and another edit
     expect theirs.texts(css(".review button")) == ["Accept for $40", "Ask a question"]
     theirs.click("Accept for $40")
     theirs.click("Payments")
+    expect becomes_true(15s, () => hers.count(css(".payee li")) == 2)
+    expect (hers.count(css(".payee button")), theirs.count(css(".payee button"))) == (0, 3)
     theirs.click("Mark $50 as paid")
     theirs.click("Yes, it's paid")
     expect held_by(ann, soup).stage is :paid and held_by(ann, tart).stage is :paid

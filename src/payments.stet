@@ -14,7 +14,7 @@ pub data OwedFee { key recipe_id: Text, title: Text, amount: Usd }
 // Some or all of what one tester is owed.
 pub data Debt { tester_id: Text, fees: List<OwedFee> }
 
-pub data Payee { name: Text, email: Text, debt: Debt }
+pub data Payee { name: Text, email: Text, debt: Debt, may_record: Bool }
 
 pub data PaidFee { id: Text, paid_at: Moment, tester: Text, title: Text, amount: Usd, editor: Text }
 
@@ -41,7 +41,8 @@ fn payees(db: State, accounts: Members, user: User) -> List<Payee> {
 
   owed_by_tester(db, user).map((tester_id, fees) => {
     email = accounts.get(tester_id)?.name else panic("a tester's account is never removed")
-    Payee { name: name_of(db, tester_id), email, debt: Debt { tester_id, fees } }
+    may_record = access.may_review(user, tester_id)
+    Payee { name: name_of(db, tester_id), email, debt: Debt { tester_id, fees }, may_record }
   })
 }
 

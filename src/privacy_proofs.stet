@@ -5,7 +5,7 @@ import error
 import server/backend { Now, User }
 import server/private_rows { Private }
 import ./board { Posting, RecipePage }
-import ./claims { Assignment }
+import ./claims { Assignment, Card }
 import ./recipe { Lines }
 import ./report { Report }
 import ./roles { Role }
@@ -18,6 +18,7 @@ type Answer =
   | postings(List<Posting>)
   | page(RecipePage)
   | assignments(List<Assignment>)
+  | cards(List<Card>)
   | refused(CallError)
   | failed(error.Error)
 
@@ -27,7 +28,7 @@ fn answer(db: State, user: User, now: Now, asked: Query) -> Answer {
       :postings => Answer.postings(board.postings(user, db, now))
       :recipe_page(id) => Answer.page(board.recipe_page(user, db, now, id))
       :own_claims => Answer.assignments(claims.mine(user, db, now))
-      :claims_on(id) => Answer.assignments(claims.on_recipe(user, db, now, id))
+      :claims_on(id) => Answer.cards(claims.on_recipe(user, db, now, id))
     }
   } catch failure {
     match failure {

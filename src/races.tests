@@ -49,7 +49,7 @@ fn has_first_won(replies: (Reply, Reply), first_refusal: Str, second_refusal: St
 }
 
 fn stoves_on(id: Str) -> List<Stove> {
-  signed_in("admin").send(Server.claims.on_recipe(id)).map(held => held.kitchen.stove)
+  signed_in("admin").send(Server.claims.on_recipe(id)).map(card => card.held.kitchen.stove)
 }
 
 test "a claim races an edit that takes away the last spare place" {

@@ -3,18 +3,18 @@ import calls { Edit, Seen }
 import server/backend { Now, Tx, User }
 import server/private_rows { Private }
 import ./access
-import ./claims { Assignment, assignment }
+import ./claims { Assignment, Card, assignment, card }
 import ./edits { asks_for }
 import ./report { Findings, Notes, Report, Review }
 import ./state { ClaimKey, State }
 import ./tester_mail
 
 // Those that have waited longest come first.
-export query unread(user: User, db: State, now: Now) -> List<Assignment> {
+export query unread(user: User, db: State, now: Now) -> List<Card> {
   keys = access.reports_in(db, user, :waiting)
   keys
-    .map(((tester_id, id)) => assignment(db, user, now, id, tester_id))
-    .sorted_by(it => it.sent_at else it.claimed_at)
+    .map(((tester_id, id)) => card(db, user, now, id, tester_id))
+    .sorted_by(it => it.held.sent_at else it.held.claimed_at)
 }
 
 spec fn changes_one_report(before: State, after: State, key: ClaimKey, review: Review) -> Bool {
@@ -76,7 +76,12 @@ export mutation send_back(
   (key, saved) = under_review(db, user, now, seen)
   asked = Private(seen.value.tester_id, question)
   db.reports.put(key, Report { ..saved, review: :sent_back, question: asked, asked_at: now })
-  tester_mail.tell_of_question(edit tx, seen.value.tester_id, seen.value.recipe_id, seen.value.title)
+  tester_mail.tell_of_question(
+    edit tx,
+    seen.value.tester_id,
+    seen.value.recipe_id,
+    seen.value.title,
+  )
 }
 
 fn under_review(db: State, user: User, now: Moment, seen: Seen<Assignment>) -> (ClaimKey, Report) {

@@ -43,11 +43,7 @@ view PaymentsScreen() at "/payments" in Shell {
   }
   <PaidTable paid={@paid}/>
   if @confirming is some(payee) {
-    <Confirmation
-      payee={payee}
-      on.confirm={await settle(value)}
-      on.close={@confirming = none}
-    />
+    <Confirmation payee={payee} on.confirm={await settle(value)} on.close={@confirming = none}/>
   }
 }
 
@@ -79,7 +75,7 @@ view PayeeCard(payee: Payee, on.choose: Debt) {
         <li>
           <div>{fee.title}</div>
           <span>{dollars(fee.amount)}</span>
-          if payee.debt.fees.size > 1 {
+          if payee.may_record and payee.debt.fees.size > 1 {
             <button
               class="small"
               aria-label="Mark as paid: {payee.name}'s {dollars(fee.amount)} for {fee.title}"
@@ -91,7 +87,11 @@ view PayeeCard(payee: Payee, on.choose: Debt) {
         </li>
       }
     </ul>
-    <button on.click={on.choose(payee.debt)}>"Mark {@total} as paid"</button>
+    if payee.may_record {
+      <button on.click={on.choose(payee.debt)}>"Mark {@total} as paid"</button>
+    } else {
+      <p class="muted">"Another editor deals with your own fees."</p>
+    }
   </div>
 }
 

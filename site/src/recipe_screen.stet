@@ -3,7 +3,7 @@ import icons { Icon }
 import locale
 import ../../src/account
 import ../../src/board
-import ../../src/claims { Assignment }
+import ../../src/claims { Card }
 import ./layout { Shell }
 import ./own_report { OwnReport }
 import ./places_panel { PlacesPanel }
@@ -47,11 +47,13 @@ view RecipeScreen(id: Text) at "/recipes/{id}" in Shell {
   </div>
 }
 
-view Testers(testers: [Assignment]) {
+view Testers(testers: [Card]) {
   <div class="stack">
     <h2>"Testers"</h2>
     if testers.is_empty() { <p class="muted">"Nobody has claimed a place yet."</p> }
-    for held in testers key held.tester_id { <ReviewCard held={held}/> }
+    for card in testers key card.held.tester_id {
+      <ReviewCard held={card.held} may_review={card.may_review}/>
+    }
   </div>
 }
 

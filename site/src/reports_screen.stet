@@ -16,9 +16,9 @@ view ReportsScreen() at "/reports" in Shell {
     <p class="empty"><Icon name={icons.inbox}/>"No reports are waiting."</p>
   }
   <div class="reviews">
-    for held in @unread key "{held.tester_id} {held.recipe_id}" {
-      <ReviewCard held={held}>
-        <h2><a href="/recipes/{held.recipe_id}">{held.title}</a></h2>
+    for card in @unread key "{card.held.tester_id} {card.held.recipe_id}" {
+      <ReviewCard held={card.held} may_review={card.may_review}>
+        <h2><a href="/recipes/{card.held.recipe_id}">{card.held.title}</a></h2>
       </ReviewCard>
     }
   </div>

@@ -11,7 +11,7 @@ import ./layout { TextBox }
 import ./report_parts { Question, ReportText, StageBadge }
 
 // `children` go at the top of the card.
-pub view ReviewCard(held: Assignment, children: view()) {
+pub view ReviewCard(held: Assignment, may_review: Bool, children: view()) {
   <div class="card stack review">
     children()
     <div class="row">
@@ -27,11 +27,13 @@ pub view ReviewCard(held: Assignment, children: view()) {
     </div>
     <Question held={held}/>
     <ReportText held={held}/>
-    if held.stage is :cooking | :sent_back | :in_review { <ReviewButtons held={held}/> }
+    if held.stage is :cooking | :sent_back | :in_review {
+      <ReviewButtons held={held} may_review={may_review}/>
+    }
   </div>
 }
 
-view ReviewButtons(held: Assignment) {
+view ReviewButtons(held: Assignment, may_review: Bool) {
   live decision = calls.deciding_on(held)
   var is_asking = false
 
@@ -62,6 +64,8 @@ view ReviewButtons(held: Assignment) {
     <div class="row">
       if held.stage is :cooking {
         <small>"Claimed " <RelativeTime at={held.claimed_at} is_past={true}/></small>
+      } else if not may_review {
+        <p class="muted">"Another editor deals with your own report."</p>
       } else {
         <button
           class.primary={held.stage is :in_review}
