@@ -52,20 +52,31 @@ pub fn assignment(
 ) -> Assignment {
   spec posted = db.recipes.row(recipe_id)
   spec claimed_under = posted?.claims.get(tester_id)?.due
-  spec asked_at = db.reports.row((tester_id, recipe_id))?.asked_at
+  spec reported = db.reports.row((tester_id, recipe_id))
 
   // A tester's date is the later of the recipe's when they claimed and its date now.
   claim if succeeds {
     posted is some(saved) and result.due == max(saved.brief.due, claimed_under else saved.brief.due)
   }
 
-  // Nobody is overdue before the date that they claimed under has passed, or the one that they're
-  // told, or within seven days of a question that's waiting for them.
-  claim if succeeds and result.is_overdue {
-    has_passed(result.due, now)
-      and (if claimed_under is some(day) { has_passed(day, now) })
-      and (if result.stage is :sent_back and asked_at is some(at) { now >= at + 168h })
+  // A place is kept for just the seven days after a question that's waiting for its tester.
+  claim if succeeds {
+    if reported?.review == :sent_back and reported?.asked_at is some(at) and now < at + 168h {
+      result.kept_until == at + 168h
+    } else {
+      result.kept_until is none
+    }
   }
+
+  claim if succeeds {
+    result.is_overdue
+      == (result.stage is :cooking | :sent_back
+        and result.kept_until is none
+        and has_passed(result.due, now))
+  }
+
+  // Nobody is overdue before the date that they claimed under has passed.
+  claim if succeeds and result.is_overdue and claimed_under is some(day) { has_passed(day, now) }
 
   (brief, held) = access.claim_on(db, user, recipe_id, tester_id)
   sent = db.reports.get((tester_id, recipe_id))

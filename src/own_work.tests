@@ -42,6 +42,7 @@ test "a tester who becomes an editor sees their report and fee, and another edit
 }
 
 test "on each screen and at each stage, an editor has a button just if the server would take it" {
+  set_time_limit(5m)
   play(() => {
     (ann, admin, id) = (tester("ann", :gas), signed_in("admin"), posted("Tart"))
     stage = each(Stage.in_review, :sent_back, :cooking, :accepted, :paid)

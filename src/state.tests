@@ -1,7 +1,7 @@
 // These tests break each rule in `State.rules` on purpose. The mutations never do, so nothing else
 // would notice if a rule were weakened or removed.
 import time
-import ./recipe { Claim, Status }
+import ./recipe { Brief, Claim, Status }
 import ./recipes { march, sample }
 import ./report { Findings, Notes, Review }
 
@@ -344,4 +344,11 @@ test "a start takes just those rows that have their places, methods and owners" 
   is_report_right =
     words == "" or (has_recipe and holder == "ann" and words == "ann" and question != "bo")
   expect starts == (is_method_right and is_report_right)
+}
+
+test "a claim with no date follows its recipe's, and a question with no time gives no days" {
+  undated = Claim { ..gas_claim, due: none }
+  brief = Brief { ..sample("Risotto").brief, due: march(each(10, 20)) }
+  expect undated.report_by(brief) == brief.due
+  expect Report { ..questioned(:sent_back), asked_at: none }.kept_until(Moment.epoch()) is none
 }
