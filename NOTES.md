@@ -1,7 +1,7 @@
 # Notes
 
 ## Open questions
-The brief leaves these open. Each says what the app does until the owner decides otherwise.
+- **Do the seven days to answer run while a tester is disabled?** They do. So an editor could ask a question, disable the tester, who then can't sign in or get the mail, and release the place a week later. The days could start again when the tester is enabled.
 
 ## Rules that always hold
 ### Places
@@ -46,7 +46,7 @@ The brief leaves these open. Each says what the app does until the owner decides
 - During the seven days after a question the place isn't marked overdue, and its tester may still give it back. Afterward they can answer until they're released. A place with no report can be released at once.
 - The tester's recipe page and the editor's card say when those days end, in the reader's time zone. The question's mail and a refused release say it in UTC.
 - Someone who gave a place back or was released may claim again. A disabled tester keeps their places until an editor releases them, and is still owed their fees.
-- A tester who becomes an editor keeps their claims, and another editor deals with them. They see their own reports and fees, and are told that in place of the buttons to accept, question or pay them.
+- A tester who becomes an editor keeps their claims, and another editor deals with them. They see their own reports and fees, with a note saying so in place of the buttons to accept, question or pay them.
 - An editor records any one owed fee or a tester's total, and can't undo it. A total is just the fees that the confirmation named, even if more have been accepted since. If any of them has already been recorded, the editor is told, and none is recorded. The tester's mail gives the amount that was recorded.
 - A tester is mailed when an editor asks a question, releases their place or records a payment, but not when a recipe is edited, or while they're disabled.
 - Each time that a mail is about to go, a release's is dropped if the tester holds a place on that recipe, and a question's if that question no longer waits for their answer, as when another has replaced it. A payment's isn't dropped, and nor is a mail that was queued, by an earlier build, without its recipe.
