@@ -132,7 +132,8 @@ fn draw_manuscript(edit rng: random.Rng, model: Model, number: Int) -> Manuscrip
   var written = sample("Dish {number}", needs)
   written.method = "Method {number}"
   written.brief.fee = Usd.units(1_000 + number)
-  written.brief.due = march((model.hour / 24 + rng.below(3)).clamp(1, 31))
+  written.brief.due =
+    march(1).plus_days(max(0, model.hour / 24 + rng.below(3) - 1)) else panic("a run is short")
   written
 }
 
@@ -200,7 +201,10 @@ fn Running.take_step(edit self, model: Model, step: Step) {
       )
     }
     :half_a_day => move_clock(12h)
-    :most_of_week => move_clock(156h)
+    :most_of_week => {
+      move_clock(156h)
+      @clients = Person.all.map(person => signed_in(person.name))  // A run can outlast a session.
+    }
     :restart => {
       kill()
       start([])

@@ -6,7 +6,7 @@ import ../share/places { Needs }
 import ../share/stage { Stage }
 import ./access { Standing }
 import ./recipe { Brief, Status, Usd }
-import ./recipes { Manuscript }
+import ./recipes { Manuscript, march }
 import ./report { Notes }
 
 pub type Person = ann | bo | cy | di | admin
@@ -94,20 +94,22 @@ pub fn Model.find_place(self, tester: Person, dish: Int) -> Int? {
   @places.find_where(place => place.tester == tester and place.dish == dish)
 }
 
-pub fn Model.is_past_due(self, brief: Brief) -> Bool { @hour >= Int(brief.due.day) * 24 + 12 }
+fn Model.has_ended(self, day: time.Date) -> Bool { @hour >= time.days_between(march(1), day) * 24 + 36 }
+
+pub fn Model.is_past_due(self, brief: Brief) -> Bool { @has_ended(brief.due) }
 
 // The date by which this person is told to report.
 pub fn Model.due(self, who: Person, dish: Int) -> time.Date {
   posted = @dishes[dish].written.brief.due
   if @find_place(who, dish) is none { return posted }
   claimed = @claimed_under.get((who, dish)) else panic("every place was claimed")
-  if claimed.day > posted.day { claimed } else { posted }
+  if claimed > posted { claimed } else { posted }
 }
 
 pub fn Model.is_overdue(self, place: Place) -> Bool {
   place.stage is :cooking | :sent_back
     and place.hours_to_answer == 0
-    and @hour >= Int(@due(place.tester, place.dish).day) * 24 + 12
+    and @has_ended(@due(place.tester, place.dish))
 }
 
 pub fn Model.standing(self, who: Person, dish: Int) -> Standing {
