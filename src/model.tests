@@ -94,7 +94,9 @@ pub fn Model.find_place(self, tester: Person, dish: Int) -> Int? {
   @places.find_where(place => place.tester == tester and place.dish == dish)
 }
 
-fn Model.has_ended(self, day: time.Date) -> Bool { @hour >= time.days_between(march(1), day) * 24 + 36 }
+fn Model.has_ended(self, day: time.Date) -> Bool {
+  @hour >= time.days_between(march(1), day) * 24 + 36
+}
 
 pub fn Model.is_past_due(self, brief: Brief) -> Bool { @has_ended(brief.due) }
 
