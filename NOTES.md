@@ -1,19 +1,27 @@
 # Notes
 
 ## Open questions
-- **Do the seven days to answer run while a tester is disabled?** They do. So an editor could ask a question, disable the tester, who then can't sign in or get the mail, and release the place a week later. The days could start again when the tester is enabled.
+None.
 
 ## Rules that always hold
+### Rounds
+- A recipe has rounds, numbered from 1. The title and the book are the recipe's, and every other field, place, claim, report and fee belongs to a round.
+- A tester's ingredients, method and stated time never change while they hold the place. An edit that would change them is refused whole.
+- Only the latest round is on the board, takes claims, or is edited, closed or reopened. A call that names an earlier round never acts on a later one.
+- Only an editor starts a round, and only when the latest has a claim. It opens at once, with every place free.
+- Starting a round costs nobody a place, a report, a fee or time.
+- A recipe is Passed only if its latest round's own accepted reports cover every kitchen that the round requires, and all say "Worked as written".
+
 ### Places
 - A claim is refused whenever the places left would be too few for the missing stove types and the missing beginner. The beginner may be one of those cooks, and only needs a place of their own once no stove type is missing.
-- Otherwise any tester who has described their kitchen may take a place on a recipe that's open and not past its due date.
-- A recipe's remaining places can always meet its requirements, even when testers claim together, someone gives a place back, or an editor changes the recipe. So a full recipe has every kitchen that it asked for.
-- Editors don't claim. Nobody has two places on one recipe, and nobody takes a place for someone else.
+- Otherwise any tester who has described their kitchen may take a place in a round that's open and not past its due date.
+- Every round's remaining places can always meet its own requirements, even when testers claim together, someone gives a place back, or an editor changes the recipe or starts a round. So a full round has every kitchen that it asked for.
+- Editors don't claim. Nobody has two places in one round, and nobody takes a place for someone else.
 - A claim keeps the stove, the experience and the fee that it was made with. Later edits to a profile or a recipe don't alter it.
-- No edit makes a tester overdue before the date that they claimed under has passed. A claim that was saved without its date, by an earlier build, follows the recipe's.
+- No edit makes a tester overdue before the date that they claimed under has passed. A claim that was saved without its date, by an earlier build, follows its round's.
 - Only its tester or an editor can free a place, and not while its report is waiting to be read or once that's accepted.
-- Editing, closing or reopening a recipe never costs a tester their place, and one that has claims can't be deleted. A posted recipe never becomes a draft again.
-- The words and the drawn places name exactly what's missing, and agree with who is let in. They invite nobody to a recipe that's a draft, closed or past due.
+- Editing, closing or reopening a recipe never costs a tester their place, and one that has a claim in any round can't be deleted. A posted recipe never becomes a draft again.
+- The words and the drawn places name exactly what's missing, and agree with who is let in. They invite nobody to a round that's a draft, closed, past due or no longer the latest.
 
 ### Reports and fees
 - Only the tester who holds a place writes its report. It can't be changed once it's sent, unless an editor sends it back with a question. An accepted report never changes.
@@ -24,30 +32,37 @@
 
 ### Who sees and does what
 - A **visitor** can only join or sign in.
-- A **tester** sets their own kitchen, and nobody else can. They see the posted recipes, and the kinds of kitchen that hold their places, but not whose those are. They see a recipe's method just while they hold a place on it, and only their own reports, questions and fees.
+- A **tester** sets their own kitchen, and nobody else can. They see the posted recipes, and the kinds of kitchen that hold their places, but not whose those are. They see a round's method just while they hold a place in that round, and only their own reports, questions and fees. They see no results.
 - An **editor** writes, posts, closes and deletes recipes, and nobody else can. They see drafts, and every claim, report and fee. They can invite testers and disable them.
 - An **admin** is an editor who also gives out roles.
 
 ## Other rules
 - A kitchen has one stove, so a place covers one stove type.
-- A tester may hold places on any number of recipes.
+- A tester may hold places on any number of recipes, and in any number of one recipe's rounds.
 - Profiles are taken on trust, and anyone who joins can read a method by claiming its recipe.
 - No money moves through the app. Fees are in US dollars, and an editor records each one after paying it some other way.
-- An edit to a recipe's text or cooking time applies to those who have already claimed it. A rewritten recipe still counts as tested, and each report's time is compared with the newest stated time.
+- A round can be started when the latest is closed or past due, with anything or nothing changed. It has a new recipe's checks, and nobody is mailed. A new title or book is then every round's.
+- An earlier round's reports are sent, reviewed and paid as usual, and each one's time is compared with its own round's. A place that's freed there isn't offered again.
+- A tester's recipe page shows one round at a time. Unless the link names one, that's the newest in which they have a place, or else the latest. They can only open an earlier round while they have a place in it.
+- Once a recipe has several rounds, each card, fee and mail that names it names the round too, even a mail that was queued before that.
+- Deleting a recipe deletes all its rounds.
+- The desk's status, places, accepted count and date are the latest round's, and its fees and overdue reports count every round. A round that has stopped taking testers, has its kitchens and has all its reports accepted is Passed or Needs work.
+- The results count accepted reports, by the kitchen that each was claimed with, so a beginner's counts under their stove too. A stove type is listed if any round required it or has an accepted report from it. A kitchen with no accepted report reads "Not tried" in a round that required it, and has a dash in any other.
+- A waiting report reads "To read" to an editor who may review it, and "With the editor" to its own tester, even one who is now an editor.
 - The stove types are gas, induction, electric coil, ceramic and wood. A tester is a beginner, confident or an expert, and only the first counts as a beginner.
-- A recipe has 1 to 24 places and a fee of $1 to $10,000. It can be saved as a draft, with every field but the note filled in.
+- A round has 1 to 24 places and a fee of $1 to $10,000. A new recipe can be saved as a draft, with every field but the note filled in.
 - A due date lasts until that day has ended in every time zone, which is noon UTC on the next. After that the recipe leaves the board and takes no claims.
-- A tester's date is the later of the recipe's date when they claimed and its date now, and claiming afresh takes the date of that moment. It's the one that they're told, and editors see it on the tester's card when it isn't the recipe's. Once it has passed, their report is marked overdue until it comes, and is still taken.
-- An editor can't choose a due date that has passed, or post or reopen a recipe that has one.
+- A tester's date is the later of their round's date when they claimed and its date now, and claiming afresh takes the date of that moment. It's the one that they're told, and editors see it on the tester's card when it isn't the round's. Once it has passed, their report is marked overdue until it comes, and is still taken.
+- An editor can't choose a due date that has passed, or post or reopen a recipe that has one. Its page says that it needs a later date, in place of the button.
 - Closing a recipe only stops new claims.
 - An editor's preview of the places shows them as they'd be on an open recipe.
 - Only a tester who has described their kitchen has the board's filters. Anyone else gets every open recipe, even from a filtered link.
 - An editor who has sent a report back may still accept it as it stands, or ask another question in place of the first. Freeing its place deletes it.
-- During the seven days after a question the place isn't marked overdue, and its tester may still give it back. Afterward they can answer until they're released. A place with no report can be released at once.
+- During the seven days after a question the place isn't marked overdue, and its tester may still give it back. Afterward they can answer until they're released. The days keep running while the tester is disabled. A place with no report can be released at once.
 - The tester's recipe page and the editor's card say when those days end, in the reader's time zone. The question's mail and a refused release say it in UTC.
 - Someone who gave a place back or was released may claim again. A disabled tester keeps their places until an editor releases them, and is still owed their fees.
 - A tester who becomes an editor keeps their claims, and another editor deals with them. They see their own reports and fees, with a note saying so in place of the buttons to accept, question or pay them.
 - An editor records any one owed fee or a tester's total, and can't undo it. A total is just the fees that the confirmation named, even if more have been accepted since. If any of them has already been recorded, the editor is told, and none is recorded. The tester's mail gives the amount that was recorded.
 - A tester is mailed when an editor asks a question, releases their place or records a payment, but not when a recipe is edited, or while they're disabled.
-- Each time that a mail is about to go, a release's is dropped if the tester holds a place on that recipe, and a question's if that question no longer waits for their answer, as when another has replaced it. A payment's isn't dropped, and nor is a mail that was queued, by an earlier build, without its recipe.
-- A claim, an acceptance or a payment is refused if what the person decided on has changed meanwhile, and they can then try again.
+- Each time that a mail is about to go, a release's is dropped if the tester holds a place in that round, and a question's if that question no longer waits for their answer, as when another has replaced it. A payment's isn't dropped, and nor is a mail that was queued, by an earlier build, without its recipe.
+- A claim, an acceptance or a payment is refused if what the person decided on has changed meanwhile, and they can then try again. A new round doesn't count as a change to an earlier round's report or fee, unless it changes the title.
