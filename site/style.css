@@ -121,13 +121,21 @@ form.roomy { max-width: none; gap: 1.75rem }
 .invitation { border-color: var(--primary) }
 .board-tools > input { flex: 0 1 23rem }
 .board { display: grid; grid-template-columns: repeat(auto-fill, minmax(min(20rem, 100%), 1fr)); gap: 1rem }
-.recipe-card { position: relative; display: flex; flex-direction: column; gap: .75rem }
+.recipe-card { container-type: inline-size; position: relative; display: flex; flex-direction: column; gap: .75rem }
 .recipe-card.needed { box-shadow: inset 0 3px 0 var(--primary) }
 .recipe-card > header { display: flex; flex-wrap: nowrap; align-items: start; justify-content: space-between; gap: 1rem; margin: 0 }
 .recipe-card:hover { border-color: var(--primary) }
 .recipe-card a { color: inherit; text-decoration: none }
 .recipe-card a::after { content: ""; position: absolute; inset: 0 }
 .recipe-card > .badge { align-self: start; margin-block-start: auto }
+
+/* A card's discs shrink until half of its places fit in a row. */
+.recipe-card > .places {
+  --pitch: min(3.25rem, 100cqi / var(--half));
+  --disc-size: calc(var(--pitch) * 11 / 13);
+  gap: calc(var(--pitch) * 2 / 13);
+}
+
 .book { color: var(--primary-text); font-size: .72rem; font-weight: 600; letter-spacing: .08em; text-transform: uppercase }
 .fee { font: 600 1.5rem / 1.2 var(--font-heading); white-space: nowrap }
 .facts { display: flex; flex-wrap: wrap; gap: .25rem 1rem; color: var(--muted-foreground); font-size: .85rem }

@@ -111,6 +111,24 @@ test "the board only leaves out a recipe for a filter that's shown" with scenari
   })
 }
 
+test "a card draws every place within two rows, however narrow it is" with scenarios, test_tabs {
+  set_time_limit(2m)
+  play(() => {
+    counts = [5, 13, 23, 24]
+    for places in counts { _ = posted("Risotto", Needs { ..usual_needs, places }) }
+    tab = joined("ann").open_tab("/")
+    for width in [320, 720, 1280] {
+      tab.resize(width, 800)
+      for at, places in counts {
+        card = ".recipe-card:nth-child({at + 1})"
+        (frame, discs) = (tab.bounding_box(css(card)), tab.bounding_boxes(css("{card} .place")))
+        expect discs.size == places and Set.of(discs.map(it => it.y.to_fixed(0))).size <= 2
+        expect discs.all(it => it.width >= 15.0 and it.x + it.width <= frame.x + frame.width)
+      }
+    }
+  })
+}
+
 // ## One recipe
 
 test "a newcomer describes their kitchen, claims a recipe, and gives the place back"

@@ -6,7 +6,7 @@ import ../../share/places { Needs }
 import ./kitchen_icons { stove_icon }
 
 pub view PlaceStrip(needs: Needs, cooks: [Kitchen], is_open: Bool) {
-  <ul class="places" aria-label="Testing places">
+  <ul class="places" aria-label="Testing places" style.--half={needs.places.ceil_div(2)}>
     for i, place in lay_out(needs, cooks) key i {
       label = place.label(is_open)
       <li data-tip={label}><Burner place={place} label={label}/></li>
