@@ -41,6 +41,21 @@ test "a tester who becomes an editor sees their report and fee, and another edit
   })
 }
 
+test "a waiting report is To read for an editor who may review it, and not for its own tester" {
+  play(() => {
+    (ann, editor) = (tester("ann", :gas), signed_in("admin"))
+    id = reported(ann, "Tart")
+    editor.send(Server.people.set_role(id_of(editor, "ann"), :editor))
+    for address in ["/reports", "/recipes/{id}"] {
+      expect editor.open_tab(address).texts(css(".review .stage")) == ["To read"]
+      expect ann.open_tab(address).texts(css(".review .stage")) == ["With the editor"]
+    }
+
+    editor.send(Server.reports.accept(seen_now(ann, id)))
+    expect editor.open_tab("/recipes/{id}").texts(css(".stage")) == ["Accepted"]
+  })
+}
+
 test "on each screen and at each stage, an editor has a button just if the server would take it" {
   set_time_limit(5m)
   play(() => {

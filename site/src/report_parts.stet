@@ -16,8 +16,10 @@ table outcome_tone(outcome: Outcome) -> Literal {
   :failed         => "danger"
 }
 
-pub view StageBadge(held: Assignment) {
-  <span class="badge stage {held.stage.tone}">{held.stage.label}</span>
+pub view StageBadge(held: Assignment, may_review: Bool = false) {
+  <span class="badge stage {held.stage.tone}">
+    if may_review and held.stage is :in_review { "To read" } else { "{held.stage.label}" }
+  </span>
   if held.is_overdue { <span class="badge danger">"Overdue"</span> }
 }
 

@@ -23,7 +23,7 @@ pub view ReviewCard(held: Assignment, may_review: Bool, children: view()) {
           if held.due != held.recipe_due { " · Report by {locale.date(held.due)}" }
         </small>
       </div>
-      <div class="row end"><StageBadge held={held}/></div>
+      <div class="row end"><StageBadge held={held} may_review={may_review}/></div>
     </div>
     <Question held={held}/>
     <ReportText held={held}/>
