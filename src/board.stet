@@ -14,6 +14,7 @@ import ./state { State }
 pub data Posting {
   listing: Listing,
   is_open: Bool,
+  is_past_due: Bool,
   cooks: List<Kitchen>,
   standing: Standing,
   fee: Usd,
@@ -36,6 +37,7 @@ fn posting(db: State, user: User, id: Str, saved: Recipe, now: Moment) -> Postin
   Posting {
     listing: Listing(id, saved),
     is_open: saved.is_open(now),
+    is_past_due: has_passed(saved.brief.due, now),
     cooks: saved.sorted_cooks(),
     standing: access.standing(db, user, saved, now),
     fee: saved.claims.get(user.id)?.fee else saved.brief.fee,

@@ -4,7 +4,7 @@ import ./account { joined, signed_in }
 import ./board
 import ./claims { claiming }
 import ./kitchens { set_kitchen, tester }
-import ./main { play }
+import ./main { play, set_clock }
 import ./people { invited }
 
 // Three places, of which a gas cook, an induction cook and a beginner need two.
@@ -199,6 +199,32 @@ test "an editor drafts, edits, posts, closes, reopens and deletes a recipe"
     tab.click("Delete")
     tab.click("Delete it")
     expect ann.send(Server.board.postings()).is_empty() and tab.is_visible("New recipe")
+  })
+}
+
+test "a past-due recipe needs a later date before Post or Reopen is offered"
+    with scenarios, test_tabs {
+  play(() => {
+    (is_draft, button, verb) =
+      each((true, "Post to the board", "posted"), (false, "Reopen", "reopened"))
+    editor = signed_in("admin")
+    id = editor.send(Server.recipes.add(sample("Risotto"), is_draft))
+    if not is_draft {
+      editor.send(Server.recipes.close(seen_as(editor, id, :open)))
+    }
+
+    set_clock("03-16T11:59:00")
+    (tab, hint) = (editor.open_tab("/recipes/{id}"), "It needs a later date before it's {verb}.")
+    expect tab.is_visible(button) and not tab.is_visible(hint)
+
+    set_clock("03-16T12:00:00")
+    tab.reload()
+    expect tab.is_visible(hint) and not tab.is_visible(button)
+    tab.click("Edit")
+    tab.type("Reports due", "2027-03-30")
+    tab.click("Save changes")
+    tab.click(button)
+    expect editor.send(Server.board.postings()).size == 1
   })
 }
 

@@ -26,6 +26,10 @@ pub view RecipeActions(posting: Posting) {
     <a class="button" href="/recipes/{@listing.id}/edit"><Icon name={icons.pencil}/>"Edit"</a>
     if @listing.status is :open {
       <button on.click={await Server.recipes.close(@decision.seen)}>"Close to new testers"</button>
+    } else if posting.is_past_due {
+      <span class="muted">
+        "It needs a later date before it's {if @listing.status is :draft { "posted" } else { "reopened" }}."
+      </span>
     } else {
       <button class="primary" on.click={await Server.recipes.post(@decision.seen)}>
         if @listing.status is :draft { "Post to the board" } else { "Reopen" }
