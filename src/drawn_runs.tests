@@ -105,7 +105,8 @@ fn draw_step(edit rng: random.Rng, model: Model, number: Int) -> Step {
   if kind is :free_place | :report | :ask | :accept | :pay | :pay_one
       and not model.places.is_empty()
       and rng.below(8) > 0 {
-    place = pick(edit rng, model.places)
+    asked = model.places.filter(it => it.stage == :sent_back and kind == :free_place)
+    place = pick(edit rng, if asked.is_empty() or rng.below(2) == 0 { model.places } else { asked })
     (tester, dish) = (place.tester, place.dish)
   }
 
@@ -122,15 +123,28 @@ fn draw_step(edit rng: random.Rng, model: Model, number: Int) -> Step {
     experience: pick(edit rng, Experience.all),
   }
 
-  written = draw_manuscript(edit rng, model, number)
+  written = draw_manuscript(edit rng, model, number, model.dishes[dish].written)
   Step { kind, who, dish, tester, kitchen, written, words: "Words {number}" }
 }
 
-fn draw_manuscript(edit rng: random.Rng, model: Model, number: Int) -> Manuscript {
+// Its text is often `current`'s, since an edit can't change that once it's claimed.
+fn draw_manuscript(
+  edit rng: random.Rng,
+  model: Model,
+  number: Int,
+  current: Manuscript,
+) -> Manuscript {
   stoves = List.filled_by(rng.below(4), _ => pick(edit rng, Stove.all[..3]))
   needs = Needs { places: 1 + rng.below(4), stoves, wants_beginner: rng.below(2) == 0 }
   var written = sample("Dish {number}", needs)
-  written.method = "Method {number}"
+  written.method = if rng.below(3) == 0 { "Method {number}" } else { current.method }
+  written.brief.ingredients = if rng.below(8) == 0 {
+    "Food {number}"
+  } else {
+    current.brief.ingredients
+  }
+
+  written.brief.minutes = if rng.below(8) == 0 { 1 + number } else { current.brief.minutes }
   written.brief.fee = Usd.units(1_000 + number)
   written.brief.due =
     march(1).plus_days(max(0, model.hour / 24 + rng.below(3) - 1)) else panic("a run is short")

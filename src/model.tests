@@ -86,6 +86,10 @@ fn unmet(needs: Needs, cooks: [Kitchen]) -> Int {
   if lacks_beginner { stoves + 1 } else { stoves }
 }
 
+fn text_of(written: Manuscript) -> Text {
+  "{written.brief.ingredients}|{written.method}|{written.brief.minutes}"
+}
+
 pub fn Model.cooks(self, dish: Int) -> List<Kitchen> {
   @places.filter(place => place.dish == dish).map(place => place.kitchen)
 }
@@ -143,6 +147,7 @@ pub fn Model.allows(self, step: Step) -> Bool {
     :draft | :publish => can_complete(brief.needs, []) and not @is_past_due(brief)
     :revise => dish.status is not none
       and can_complete(brief.needs, @cooks(step.dish))
+      and (@cooks(step.dish).is_empty() or text_of(step.written) == text_of(dish.written))
       and (brief.due == dish.written.brief.due or not @is_past_due(brief))
     :post => dish.status is not none and not @is_past_due(dish.written.brief)
     :close => dish.status is some(:open | :closed)

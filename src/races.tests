@@ -10,7 +10,7 @@ import ./claims { claiming, held_by }
 import ./kitchens { tester }
 import ./main { play }
 import ./recipe { Usd }
-import ./recipes { posted, sample, seen_as }
+import ./recipes { Manuscript, posted, sample, seen_as }
 import ./reports { reported, seen_now }
 import ./board
 import ./payments { Debt, earned, first_debt }
@@ -106,6 +106,20 @@ test "a claim that races a cut in the fee, or a closing, is kept at the old fee 
       )
       expect stoves_on(id) == []
     }
+  })
+}
+
+test "a claim that races a new method keeps the old one, or is made on the new one" {
+  play(() => {
+    (id, ann, editor) = (posted("Pie"), tester("ann", :wood), signed_in("admin"))
+    baked = Manuscript { ..sample("Pie"), method: "Bake it." }
+    (call, editing) = (claiming(id), Server.recipes.revise(id, Edit.of(sample("Pie"), baked)))
+    (claimed, edited) = race(() => ann.post_call(call), () => editor.post_call(editing))
+
+    expect claimed.status() == 200
+    expect edited.status() == 200 or edited.contains("Start a new round")
+    expect ann.send(Server.board.recipe_page(id)).method
+      == (if edited.status() == 200 { baked.method } else { sample("Pie").method })
   })
 }
 

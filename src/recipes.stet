@@ -19,6 +19,12 @@ must only panic explicitly
 // Everything that an editor writes about a recipe.
 pub data Manuscript { brief: Brief, method: Lines }
 
+fn Manuscript.cooks_the_same(self, other: Manuscript) -> Bool {
+  @brief.ingredients == other.brief.ingredients
+    and @method == other.method
+    and @brief.minutes == other.brief.minutes
+}
+
 // A recipe as someone saw it when they chose to act on it.
 pub data Listing { id: Text, brief: Brief, status: Status }
 
@@ -87,7 +93,14 @@ export mutation revise(
   claim if succeeds { changes_one_recipe(old db, db, id, status_of(old db, id)) }
 
   saved = access.recipe_to_edit(db, user, id)
-  written = change.over(manuscript_of(db, user, id))
+  current = manuscript_of(db, user, id)
+  written = change.over(current)
+  if saved.claims.size > 0 and not written.cooks_the_same(current) {
+    fail calls.invalid(
+      "Nothing was saved, since testers have claimed these ingredients, method and time. Start a new round to change them."
+    )
+  }
+
   check_needs(written.brief.needs, saved.cooks())
   if written.brief.due != saved.brief.due { check_due(written.brief.due, now) }
 

@@ -2,7 +2,7 @@ import test_tabs { BrowserTab, css }
 import server/scenarios { TestClient, wait }
 import ./account { joined, signed_in }
 import ./board
-import ./claims { claiming }
+import ./claims { claiming, held_by }
 import ./kitchens { set_kitchen, tester }
 import ./main { play, set_clock }
 import ./people { invited }
@@ -117,6 +117,30 @@ test "one editor's save doesn't undo another's" with scenarios {
     rewrite(invited("eve", :editor).0, id, brief => { brief.fee = 55 })
     stale = Edit.of(sample("Risotto"), sample("Pea risotto"))
     expect editor.send(Server.recipes.revise(id, stale)) fails e and e.code == "changed_elsewhere"
+  })
+}
+
+test "while anyone has a place, an edit of the ingredients, method or time is refused whole"
+    with scenarios {
+  play(() => {
+    (editor, ann, id) = (signed_in("admin"), tester("ann", :gas), posted("Risotto"))
+    ann.send(claiming(id))
+    var cheaper = sample("Risotto")
+    cheaper.brief.fee = 25
+    rewritten = each(
+      Manuscript { ..cheaper, method: "Bake it." },
+      Manuscript { ..cheaper, brief: Brief { ..cheaper.brief, ingredients: "Barley" } },
+      Manuscript { ..cheaper, brief: Brief { ..cheaper.brief, minutes: 60 } },
+    )
+    expect editor.send(Server.recipes.revise(id, Edit.of(sample("Risotto"), rewritten))) fails e
+      and e.message.ends_with("Start a new round to change them.")
+    expect editor.send(Server.recipes.manuscript(id)) == sample("Risotto")
+
+    _ = editor.send(Server.recipes.revise(id, Edit.of(sample("Risotto"), cheaper)))
+    expect editor.send(Server.recipes.manuscript(id)) == cheaper
+    ann.send(Server.claims.free_place(Seen.of(held_by(ann, id))))
+    _ = editor.send(Server.recipes.revise(id, Edit.of(cheaper, rewritten)))
+    expect editor.send(Server.recipes.manuscript(id)) == rewritten
   })
 }
 

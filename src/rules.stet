@@ -76,6 +76,19 @@ pub fn changed_recipes_keep_their_cooks(before: State, after: State) -> Bool {
     })
 }
 
+pub fn claimed_text_stays_put(before: State, after: State) -> Bool {
+  after.recipes.all_changes(before.recipes, (_, was, now) => {
+    not has_claims(now)
+      or (was?.brief.ingredients == now?.brief.ingredients
+        and was?.brief.minutes == now?.brief.minutes)
+  })
+    and after.methods.all_changes(before.methods, (id, was, now) => {
+      was == now or not has_claims(after.recipes.get(id))
+    })
+}
+
+fn has_claims(saved: Recipe?) -> Bool { saved is some(row) and row.claims.size > 0 }
+
 fn keeps_cooks(was: Recipe?, now: Recipe?) -> Bool {
   earlier = was else return true
   earlier.claims.all((tester_id, _) => claim_in(now, tester_id) is not none)

@@ -127,6 +127,12 @@ pub State is saved_state.Stored {
     )
     proved require kept_cooks
 
+    kept_text = tx.keeps_rule(
+      "a tester's ingredients, method and stated time never change",
+      rules.claimed_text_stays_put(before, after),
+    )
+    proved require kept_text
+
     kept_authors = tx.keeps_rule(
       "only its tester writes a report",
       rules.writes_only_own_reports(before, after, tx.user_id),

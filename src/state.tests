@@ -133,11 +133,21 @@ test "editing, closing, reopening or deleting a recipe never costs a tester thei
 }
 
 test "nor does a new method cost a tester their place" {
-  keeps_ann = each(false, true)
-  expect keeps_ann == is_allowed("bo", editor, current => {
+  expect not is_allowed("bo", editor, current => {
     current.methods.put("risotto", method_of("risotto", "Simmer."))
     current.recipes.put("risotto", Recipe { brief: sample("Risotto").brief, status: :open })
-    if keeps_ann { force_claim(edit current, "ann", gas_claim) }
+  })
+}
+
+test "a tester's ingredients, method and stated time never change" {
+  (id, part) = (each("pie", "risotto"), each("ingredients", "method", "minutes", "summary"))
+  expect (id == "pie" or part == "summary") == is_allowed("bo", editor, current => {
+    current.methods.put(id, method_of(id, if part == "method" { "Simmer." } else { "Stir." }))
+    _ = current.recipes.update(id, saved => {
+      if part == "ingredients" { saved.brief.ingredients = "Barley" }
+      if part == "minutes" { saved.brief.minutes = 5 }
+      if part == "summary" { saved.brief.summary = "Watch the salt." }
+    })
   })
 }
 
