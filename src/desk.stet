@@ -7,10 +7,11 @@ import ../share/places { Needs }
 import ./access
 import ./claims { assignment }
 import ./recipe { Recipe, Usd }
-import ./state { State }
+import ./report { Outcome }
+import ./state { ClaimKey, State }
 
 // A recipe has `stalled` if it has stopped taking testers without the kitchens that it asked for.
-pub type Progress = draft | recruiting | testing | stalled | tested
+pub type Progress = draft | recruiting | testing | stalled | needs_work | passed
 
 pub data Overview {
   id: Text,
@@ -39,7 +40,7 @@ fn overview(db: State, user: User, now: Moment, id: Str, saved: Recipe) -> Overv
     title: saved.brief.title,
     book: saved.brief.book,
     due: saved.brief.due,
-    progress: progress_of(saved, accepted, now),
+    progress: progress_of(db, user, now, id, saved),
     needs: saved.brief.needs,
     cooks: saved.sorted_cooks(),
     accepted,
@@ -48,10 +49,18 @@ fn overview(db: State, user: User, now: Moment, id: Str, saved: Recipe) -> Overv
   }
 }
 
-fn progress_of(saved: Recipe, accepted: Int, now: Moment) -> Progress {
+fn progress_of(db: State, user: User, now: Moment, id: Str, saved: Recipe) -> Progress {
   (needs, cooks) = (saved.brief.needs, saved.cooks())
   if saved.status is :draft { return :draft }
   if saved.is_open(now) and needs.places_left(cooks) > 0 { return :recruiting }
   if cooks.is_empty() or needs.shortfall(cooks) > 0 { return :stalled }
-  if accepted < cooks.size { :testing } else { :tested }
+
+  outcomes = saved.claims.keys().map(tester_id => accepted_outcome(db, user, (tester_id, id)))
+  if outcomes.any(it => it is none) { return :testing }
+  if outcomes.all(it => it == :worked) { :passed } else { :needs_work }
+}
+
+fn accepted_outcome(db: State, user: User, key: ClaimKey) -> Outcome? {
+  sent = try db.reports.get(key)
+  if sent.review is :accepted { access.report_part(user, sent.findings)?.outcome } else { none }
 }

@@ -6,7 +6,7 @@ import ./kitchens { tester }
 import ./main { play }
 import ./payments { earned, first_debt }
 import ./recipes { march, posted, rewrite, sample, seen_as }
-import ./reports { report_on }
+import ./reports { conclude, report_on, seen_now }
 
 test "the desk shows how far each recipe has got, and adds them up" with scenarios, test_tabs {
   play(() => {
@@ -33,7 +33,7 @@ test "the desk shows how far each recipe has got, and adds them up" with scenari
       "Bun | Weeknights | Draft | 0 of 0 | Mar 15, 2027 | $0",
       "Cake | Weeknights | Finding testers | 0 of 1 | Mar 15, 2027 | $40",
       "Pie | Weeknights | Being tested | 0 of 1 | Mar 15, 2027 | $40",
-      "Soup | Weeknights | Tested | 1 of 1 | Mar 15, 2027 | $12.50",
+      "Soup | Weeknights | Needs work | 1 of 1 | Mar 15, 2027 | $12.50",
       "Stew | Weeknights | Short of kitchens | 0 of 1 1 overdue | Mar 1, 2027 | $40",
     ]
   })
@@ -45,5 +45,47 @@ test "a recipe that closes with no testers isn't called tested" with scenarios {
     id = posted("Toast", Needs { places: 1, stoves: [], wants_beginner: false })
     editor.send(Server.recipes.close(seen_as(editor, id, :open)))
     expect editor.send(Server.desk.overviews())[0].progress is :stalled
+  })
+}
+
+test "a recipe is Passed just if all its reports are accepted, and say that it worked"
+    with scenarios {
+  play(() => {
+    id = posted("Soup", Needs { places: 2, stoves: [:gas], wants_beginner: false })
+    (ann, bo, editor) = (tester("ann", :gas), tester("bo", :coil), signed_in("admin"))
+    (first, second) =
+      (each(Outcome.worked, :needed_changes, :failed), each(Outcome.worked, :failed))
+    for client in [copy ann, copy bo] { client.send(claiming(id)) }
+    conclude(ann, id, first)
+    report_on(bo, id, outcome: second)
+    expect editor.send(Server.desk.overviews())[0].progress is :testing
+
+    editor.send(Server.reports.accept(seen_now(bo, id)))
+    expect editor.send(Server.desk.overviews())[0].progress
+      == (if first == :worked and second == :worked { :passed } else { :needs_work })
+
+    rewrite(editor, id, brief => {
+      brief.needs = Needs { places: 3, stoves: [:gas], wants_beginner: true }
+    })
+
+    editor.send(Server.recipes.close(seen_as(editor, id, :open)))
+    expect editor.send(Server.desk.overviews())[0].progress is :stalled
+  })
+}
+
+test "the desk can be filtered on Passed or on Needs work" with scenarios, test_tabs {
+  play(() => {
+    ann = tester("ann", :gas)
+    for (title, outcome) in [("Pie", Outcome.worked), ("Soup", Outcome.failed)] {
+      id = posted(title, Needs { places: 1, stoves: [], wants_beginner: false })
+      ann.send(claiming(id))
+      conclude(ann, id, outcome)
+    }
+
+    (status, title) = each(("Passed", "Pie"), ("Needs work", "Soup"))
+    tab = signed_in("admin").open_tab("/desk")
+    tab.click("Filter by Status")
+    tab.click(status)
+    expect tab.texts(css("tbody :is(a, .badge)")) == [title, status]
   })
 }

@@ -6,9 +6,10 @@ import ./kitchens { tester }
 import ./main { play }
 import ./people
 import ./recipes { posted, seen_as }
+import ./report { Outcome }
 
-pub fn report_on(client: TestClient, id: Str, notes: Notes = "It caught.", minutes: Int = 90) {
-  findings = Findings { outcome: :needed_changes, minutes, notes }
+pub fn report_on(client: TestClient, id: Str, notes: Notes = "It caught.", minutes: Int = 90, outcome: Outcome = :needed_changes) {
+  findings = Findings { outcome, minutes, notes }
   _ = client.send(Server.reports.send(id, Edit.of(held_by(client, id).findings, some(findings))))
 }
 
@@ -21,6 +22,12 @@ pub fn reported(client: TestClient, title: Str) -> Text {
 }
 
 pub fn seen_now(client: TestClient, id: Str) -> Seen<Assignment> { Seen.of(held_by(client, id)) }
+
+// Has the tester report on their place, and the admin accept that.
+pub fn conclude(client: TestClient, id: Str, outcome: Outcome, minutes: Int = 90) {
+  report_on(client, id, minutes: minutes, outcome: outcome)
+  signed_in("admin").send(Server.reports.accept(seen_now(client, id)))
+}
 
 test "a report can only be changed when it's sent back, and is accepted as it was last read"
     with scenarios {

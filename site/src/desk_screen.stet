@@ -12,7 +12,8 @@ table progress_label(progress: Progress) -> Str {
   :recruiting => "Finding testers"
   :testing    => "Being tested"
   :stalled    => "Short of kitchens"
-  :tested     => "Tested"
+  :needs_work => "Needs work"
+  :passed     => "Passed"
 }
 
 table progress_tone(progress: Progress) -> Literal {
@@ -20,7 +21,8 @@ table progress_tone(progress: Progress) -> Literal {
   :recruiting => "primary"
   :testing    => "hue-1"
   :stalled    => "warning"
-  :tested     => "success"
+  :needs_work => "danger"
+  :passed     => "success"
 }
 
 view DeskScreen() at "/desk" in Shell {
