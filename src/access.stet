@@ -5,10 +5,10 @@ import server/backend { User }
 import server/private_rows { Private }
 import ../share/kitchen { Kitchen }
 import ./place_proofs
-import ./recipe { Brief, Claim, Lines, Recipe, has_passed, today }
+import ./recipe { Brief, Claim, Lines, Round, RoundKey, has_passed, today }
 import ./report { Review }
 import ./roles { is_editor }
-import ./state { ClaimKey, database, Payment, State }
+import ./state { ClaimKey, database, Payment, State, round_of }
 
 pub fn check_editor(user: User) {
   if not is_editor(user.role) { fail calls.forbidden("That's only for editors.") }
@@ -31,51 +31,51 @@ pub spec fn inside<T: Copy + Owned>(row: Private<T>?) -> T? {
 
 // ## Recipes
 
-fn may_see(user: User, saved: Recipe) -> Bool { saved.status != :draft or is_editor(user.role) }
+fn may_see(user: User, saved: Round) -> Bool { saved.status != :draft or is_editor(user.role) }
 
 // To a tester, a draft is the same as a recipe that doesn't exist.
-pub fn visible_recipe(db: State, user: User, id: Str) -> Recipe {
-  if db.recipes.get(id) is some(saved) and may_see(user, saved) { return saved }
+pub fn visible_round(db: State, user: User, key: RoundKey) -> Round {
+  if db.rounds.get(key) is some(saved) and may_see(user, saved) { return saved }
   fail calls.not_found("That recipe isn't on the board.")
 }
 
-// Every member may see these. They come with their ids, and the soonest due is first.
-pub fn open_recipes(db: State, now: Moment) -> List<(Text, Recipe)> {
-  db.recipes.all_by(it => it.open_until).from(today(now)).map(row => (row.key(), row.value()))
+// Every member may see these. The soonest due is first.
+pub fn open_rounds(db: State, now: Moment) -> List<(RoundKey, Round)> {
+  db.rounds.all_by(it => it.open_until).from(today(now)).map(row => (row.key(), row.value()))
 }
 
-pub fn all_recipes(db: State, user: User) -> List<(Text, Recipe)> {
+pub fn all_rounds(db: State, user: User) -> List<(RoundKey, Round)> {
   check_editor(user)
-  db.recipes.all().to_list()
+  db.rounds.all().to_list()
 }
 
-pub fn recipe_to_edit(db: State, user: User, id: Str) -> Recipe {
+pub fn round_to_edit(db: State, user: User, key: RoundKey) -> Round {
   check_editor(user)
-  visible_recipe(db, user, id)
+  visible_round(db, user, key)
 }
 
-// Editors and a recipe's own testers are shown the method that was saved for it. Nobody else is
+// Editors and a round's own testers are shown the method that was saved for it. Nobody else is
 // shown any.
-pub spec fn is_right_method(db: State, user: User, id: Str, shown: Text?) -> Bool {
-  saved = db.recipes.row(id)
+pub spec fn is_right_method(db: State, user: User, key: RoundKey, shown: Text?) -> Bool {
+  saved = db.rounds.row(key)
   is_entitled = is_editor(user.role) or saved?.claims.has(user.id) == true
   match shown {
-    some(text) => is_entitled and inside(db.methods.row(id)) == text
+    some(text) => is_entitled and inside(db.methods.row(key)) == text
     none => not (is_entitled and saved is not none and db.is_valid())
   }
 }
 
-pub fn method(db: State, user: User, id: Str) -> Lines? {
-  claim is_right_method(db, user, id, result)
+pub fn method(db: State, user: User, key: RoundKey) -> Lines? {
+  claim is_right_method(db, user, key, result)
 
-  if not is_editor(user.role) and not (try db.recipes.get(id)).claims.has(user.id) { return none }
-  stored = try db.methods.get(id)
-  copy try stored.read(private_rows.read_as(id))
+  if not is_editor(user.role) and not (try db.rounds.get(key)).claims.has(user.id) { return none }
+  stored = try db.methods.get(key)
+  copy try stored.read(private_rows.read_as(key.0))
 }
 
 // ## Claims
 
-// How a user stands with a recipe. They may take a place if they're `needed` or `welcome`.
+// How a user stands with a round. They may take a place if they're `needed` or `welcome`.
 pub type Standing =
   | needed
   | welcome
@@ -88,7 +88,7 @@ pub type Standing =
   | editor
 
 // The rules would all hold if every claim were refused, so this says exactly who may make one.
-pub spec fn may_claim(db: State, user: User, saved: Recipe, now: Moment) -> Bool {
+pub spec fn may_claim(db: State, user: User, saved: Round, now: Moment) -> Bool {
   not is_editor(user.role)
     and not saved.claims.has(user.id)
     and saved.status == :open
@@ -97,7 +97,7 @@ pub spec fn may_claim(db: State, user: User, saved: Recipe, now: Moment) -> Bool
     and saved.brief.needs.admits(saved.cooks(), profile.kitchen)
 }
 
-pub fn standing(db: State, user: User, saved: Recipe, now: Moment) -> Standing {
+pub fn standing(db: State, user: User, saved: Round, now: Moment) -> Standing {
   claim (result is :needed | :welcome) == may_claim(db, user, saved, now)
   claim (result is :needed)
     == (may_claim(db, user, saved, now)
@@ -116,24 +116,24 @@ pub fn standing(db: State, user: User, saved: Recipe, now: Moment) -> Standing {
   if needs.is_helped_by(cooks, kitchen) { :needed } else { :welcome }
 }
 
-pub fn own_recipe_ids(db: State, user: User) -> List<Text> {
-  db.recipes.all_with_key(it => it.tester, user.id).keys()
+pub fn own_rounds(db: State, user: User) -> List<RoundKey> {
+  db.rounds.all_with_key(it => it.tester, user.id).keys()
 }
 
 fn may_see_claim(user: User, tester_id: Str) -> Bool {
   tester_id == user.id or is_editor(user.role)
 }
 
-pub fn visible_testers(db: State, user: User, recipe_id: Str) -> List<Text> {
+pub fn visible_testers(db: State, user: User, key: RoundKey) -> List<Text> {
   claim if succeeds and not is_editor(user.role) {
     every id in result { id == user.id }
   }
 
-  visible_recipe(db, user, recipe_id).claims.keys().filter(id => may_see_claim(user, id))
+  visible_round(db, user, key).claims.keys().filter(id => may_see_claim(user, id))
 }
 
-pub fn claim_on(db: State, user: User, recipe_id: Str, tester_id: Str) -> (Brief, Claim) {
-  saved = visible_recipe(db, user, recipe_id)
+pub fn claim_on(db: State, user: User, key: ClaimKey) -> (Brief, Claim) {
+  (tester_id, saved) = (key.0, visible_round(db, user, round_of(key)))
   if may_see_claim(user, tester_id) and saved.claims.get(tester_id) is some(held) {
     return (saved.brief, held)
   }

@@ -65,7 +65,7 @@ fn set_up_users(name: Str) -> Customer {
   stew = posted("Stew")
   user.send(claiming(stew))
   burned = Findings { outcome: :failed, minutes: 90, notes: "{name} burned it." }
-  _ = user.send(Server.reports.send(stew, Edit.of(none, some(burned))))
+  _ = user.send(Server.reports.send(stew, 1, Edit.of(none, some(burned))))
   (bread, pie) = (seen_now(user, reported(user, "Bread")), seen_now(user, reported(user, "Pie")))
 
   // Each of these only works once, so they come last, where the test can have others try them

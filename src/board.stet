@@ -4,9 +4,9 @@ import server/backend { Now, User }
 import ../share/kitchen { Kitchen }
 import ./access { Standing }
 import ./claims { Assignment, assignment }
-import ./recipe { Recipe, Usd, has_passed }
+import ./recipe { Round, RoundKey, Usd, has_passed }
 import ./recipes { Listing }
-import ./state { State }
+import ./state { State, place_in }
 
 // `cooks` has the kinds of kitchen that hold places, and not whose they are. `fee` is what this
 // user would be paid, which stays as it was once they've claimed. `due` is when they would report
@@ -23,7 +23,7 @@ pub data Posting {
 
 pub data RecipePage { posting: Posting, method: Text?, own: Assignment? }
 
-fn posting(db: State, user: User, id: Str, saved: Recipe, now: Moment) -> Posting {
+fn posting(db: State, user: User, key: RoundKey, saved: Round, now: Moment) -> Posting {
   // The page draws and explains the places from these two.
   claim result.listing.brief == saved.brief and is_permutation(result.cooks, saved.cooks())
 
@@ -35,7 +35,7 @@ fn posting(db: State, user: User, id: Str, saved: Recipe, now: Moment) -> Postin
   claim result.due == max(saved.brief.due, saved.claims.get(user.id)?.due else saved.brief.due)
 
   Posting {
-    listing: Listing(id, saved),
+    listing: Listing(key, saved),
     is_open: saved.is_open(now),
     is_past_due: has_passed(saved.brief.due, now),
     cooks: saved.sorted_cooks(),
@@ -50,17 +50,22 @@ fn posting(db: State, user: User, id: Str, saved: Recipe, now: Moment) -> Postin
 }
 
 export query postings(user: User, db: State, now: Now) -> List<Posting> {
-  access.open_recipes(db, now).map(((id, saved)) => posting(db, user, id, saved, now))
+  access.open_rounds(db, now).map(((key, saved)) => posting(db, user, key, saved, now))
 }
 
 export query recipe_page(user: User, db: State, now: Now, id: Text) -> RecipePage {
-  claim if succeeds { access.is_right_method(db, user, id, result.method) }
-  claim if db.recipes.row(id) is some(posted) and posted.status != :draft { succeeds }
+  claim if succeeds { access.is_right_method(db, user, (id, 1), result.method) }
+  claim if db.rounds.row((id, 1)) is some(posted) and posted.status != :draft { succeeds }
 
-  saved = access.visible_recipe(db, user, id)
+  key = (id, 1)
+  saved = access.visible_round(db, user, key)
   RecipePage {
-    posting: posting(db, user, id, saved, now),
-    method: access.method(db, user, id),
-    own: if saved.claims.has(user.id) { assignment(db, user, now, id, user.id) } else { none },
+    posting: posting(db, user, key, saved, now),
+    method: access.method(db, user, key),
+    own: if saved.claims.has(user.id) {
+      assignment(db, user, now, place_in(key, user.id))
+    } else {
+      none
+    },
   }
 }

@@ -1,4 +1,4 @@
-// Taking a place on a recipe, and freeing one.
+// Taking a place in a round, and freeing one.
 import calls { Seen }
 import time
 import server/backend { Now, Tx, User }
@@ -7,19 +7,20 @@ import ../share/kitchen { Kitchen }
 import ../share/stage { Stage }
 import ./access { Standing }
 import ./account
-import ./recipe { Claim, Recipe, Usd, has_passed }
+import ./recipe { Claim, Round, Usd, has_passed }
 import ./recipes { Listing }
 import ./report { Findings, Review, in_utc }
-import ./state { ClaimKey, State }
+import ./state { ClaimKey, State, place_in, round_of }
 import ./tester_mail
 
 // A claim, as it's shown to its tester and to editors. `due` is the tester's own date. It has
 // `kept_until` while they still have time to answer a question.
 pub data Assignment {
   recipe_id: Text,
+  round: Int,
   title: Text,
   due: time.Date,
-  recipe_due: time.Date,
+  round_due: time.Date,
   stated_minutes: Int,
   tester_id: Text,
   tester_name: Text,
@@ -34,7 +35,7 @@ pub data Assignment {
   kept_until: Moment?,
 }
 
-pub fn Assignment.key(self) -> ClaimKey { (@tester_id, @recipe_id) }
+pub fn Assignment.key(self) -> ClaimKey { (@tester_id, @recipe_id, @round) }
 
 table stage_of(review: Review?) -> Stage {
   none             => :cooking
@@ -43,18 +44,12 @@ table stage_of(review: Review?) -> Stage {
   some(:accepted)  => :accepted
 }
 
-pub fn assignment(
-  db: State,
-  user: User,
-  now: Moment,
-  recipe_id: Str,
-  tester_id: Str,
-) -> Assignment {
-  spec posted = db.recipes.row(recipe_id)
-  spec claimed_under = posted?.claims.get(tester_id)?.due
-  spec reported = db.reports.row((tester_id, recipe_id))
+pub fn assignment(db: State, user: User, now: Moment, key: ClaimKey) -> Assignment {
+  spec posted = db.rounds.row(round_of(key))
+  spec claimed_under = posted?.claims.get(key.0)?.due
+  spec reported = db.reports.row(key)
 
-  // A tester's date is the later of the recipe's when they claimed and its date now.
+  // A tester's date is the later of their round's when they claimed and its date now.
   claim if succeeds {
     posted is some(saved) and result.due == max(saved.brief.due, claimed_under else saved.brief.due)
   }
@@ -78,21 +73,19 @@ pub fn assignment(
   // Nobody is overdue before the date that they claimed under has passed.
   claim if succeeds and result.is_overdue and claimed_under is some(day) { has_passed(day, now) }
 
-  (brief, held) = access.claim_on(db, user, recipe_id, tester_id)
-  sent = db.reports.get((tester_id, recipe_id))
-  stage: Stage = if db.payments.has((tester_id, recipe_id)) {
-    :paid
-  } else {
-    stage_of(sent?.review)
-  }
+  (tester_id, recipe_id, round) = key
+  (brief, held) = access.claim_on(db, user, key)
+  sent = db.reports.get(key)
+  stage: Stage = if db.payments.has(key) { :paid } else { stage_of(sent?.review) }
 
   due = held.report_by(brief)
   kept_until = if sent is some(saved) { saved.kept_until(now) } else { none }
   Assignment {
     recipe_id,
+    round,
     title: brief.title,
     due,
-    recipe_due: brief.due,
+    round_due: brief.due,
     stated_minutes: brief.minutes,
     tester_id,
     tester_name: account.name_of(db, tester_id),
@@ -111,51 +104,48 @@ pub fn assignment(
 // An assignment, and whether this user gets the buttons for reviewing it.
 pub data Card { held: Assignment, may_review: Bool }
 
-pub fn card(db: State, user: User, now: Moment, recipe_id: Str, tester_id: Str) -> Card {
-  Card {
-    held: assignment(db, user, now, recipe_id, tester_id),
-    may_review: access.may_review(user, tester_id),
-  }
+pub fn card(db: State, user: User, now: Moment, key: ClaimKey) -> Card {
+  Card { held: assignment(db, user, now, key), may_review: access.may_review(user, key.0) }
 }
 
 export query mine(user: User, db: State, now: Now) -> List<Assignment> {
-  access.own_recipe_ids(db, user).map(id => assignment(db, user, now, id, user.id))
+  access.own_rounds(db, user).map(round => assignment(db, user, now, place_in(round, user.id)))
 }
 
 export query on_recipe(user: User, db: State, now: Now, id: Text) -> List<Card> {
-  tester_ids = access.visible_testers(db, user, id)
+  tester_ids = access.visible_testers(db, user, (id, 1))
   tester_ids
-    .map(tester_id => card(db, user, now, id, tester_id))
+    .map(tester_id => card(db, user, now, (tester_id, id, 1)))
     .sorted_by(it => it.held.claimed_at)
 }
 
 spec fn is_held(db: State, key: ClaimKey) -> Bool {
-  db.recipes.row(key.1) is some(saved) and saved.claims.has(key.0)
+  db.rounds.row(round_of(key)) is some(saved) and saved.claims.has(key.0)
 }
 
 // A Listing leaves out other people's claims, so they only stop this one if the rule says so.
 export mutation take_place(user: User, edit db: State, now: Now, seen: Seen<Listing>) {
   spec asked = seen.value
   claim succeeds
-    == ((old db).recipes.row(asked.id) is some(posted)
+    == ((old db).rounds.row(asked.key()) is some(posted)
       and (posted.brief, posted.status) == (asked.brief, asked.status)
       and access.may_claim(old db, user, posted, now))
   claim if succeeds {
     every key: ClaimKey {
-      is_held(db, key) == (is_held(old db, key) or key == (user.id, asked.id))
+      is_held(db, key) == (is_held(old db, key) or key == place_in(asked.key(), user.id))
     }
   }
 
-  id = seen.value.id
-  saved = access.visible_recipe(db, user, id)
+  round = seen.value.key()
+  saved = access.visible_round(db, user, round)
   if refusal(access.standing(db, user, saved, now), saved) is some(reason) {
     fail calls.invalid(reason)
   }
 
-  seen.check_unchanged(Listing(id, saved))
+  seen.check_unchanged(Listing(round, saved))
   kitchen = access.own_kitchen(db, user) else panic("a tester with no kitchen was refused")
   made = Claim { kitchen, fee: saved.brief.fee, claimed_at: now, due: saved.brief.due }
-  db.recipes.put(id, saved.with_claim(user.id, made))
+  db.rounds.put(round, saved.with_claim(user.id, made))
 }
 
 // A tester gives their place back, or an editor releases it.
@@ -174,7 +164,7 @@ export mutation free_place(
   }
 
   // This comes first, so that an editor who hasn't seen the latest question is told its date.
-  freed = assignment(db, user, now, seen.value.recipe_id, seen.value.tester_id)
+  freed = assignment(db, user, now, seen.value.key())
   if freed.tester_id != user.id and freed.kept_until is some(end) {
     fail calls.invalid(
       "They have until {in_utc(end)} to answer, and can't be released before then."
@@ -186,15 +176,15 @@ export mutation free_place(
     fail calls.invalid("This place's report is in, so it can't be freed.")
   }
 
+  (tester_id, round) = (freed.tester_id, round_of(freed.key()))
   db.reports.remove(freed.key())
-  saved = access.visible_recipe(db, user, freed.recipe_id)
-  db.recipes.put(freed.recipe_id, saved.without_claim(freed.tester_id))
-  if freed.tester_id != user.id {
-    tester_mail.tell_of_release(edit tx, freed.tester_id, freed.recipe_id, freed.title)
+  db.rounds.put(round, access.visible_round(db, user, round).without_claim(tester_id))
+  if tester_id != user.id {
+    tester_mail.tell_of_release(edit tx, freed.key(), freed.title)
   }
 }
 
-fn refusal(standing: Standing, saved: Recipe) -> Text? {
+fn refusal(standing: Standing, saved: Round) -> Text? {
   match standing {
     :needed | :welcome => none
     :held_for_others => explain_places(saved.brief.needs, saved.cooks())

@@ -23,9 +23,10 @@ pub fn made_up(recipe_id: Str, tester_id: Str) -> Assignment {
   brief = sample("Risotto").brief
   Assignment {
     recipe_id,
+    round: 1,
     title: brief.title,
     due: brief.due,
-    recipe_due: brief.due,
+    round_due: brief.due,
     stated_minutes: brief.minutes,
     tester_id,
     tester_name: "",

@@ -6,9 +6,9 @@ import ../share/kitchen { Kitchen }
 import ../share/places { Needs }
 import ./access
 import ./claims { assignment }
-import ./recipe { Recipe, Usd }
+import ./recipe { Round, RoundKey, Usd }
 import ./report { Outcome }
-import ./state { ClaimKey, State }
+import ./state { ClaimKey, State, place_in }
 
 // A recipe has `stalled` if it has stopped taking testers without the kitchens that it asked for.
 pub type Progress = draft | recruiting | testing | stalled | needs_work | passed
@@ -29,18 +29,19 @@ pub data Overview {
 pub Overview is fields.Fields
 
 export query overviews(user: User, db: State, now: Now) -> List<Overview> {
-  access.all_recipes(db, user).map(((id, saved)) => overview(db, user, now, id, saved))
+  access.all_rounds(db, user).map(((key, saved)) => overview(db, user, now, key, saved))
 }
 
-fn overview(db: State, user: User, now: Moment, id: Str, saved: Recipe) -> Overview {
-  testers = saved.claims.keys().map(tester_id => assignment(db, user, now, id, tester_id))
+fn overview(db: State, user: User, now: Moment, key: RoundKey, saved: Round) -> Overview {
+  testers =
+    saved.claims.keys().map(tester_id => assignment(db, user, now, place_in(key, tester_id)))
   accepted = testers.count(held => held.stage is :accepted | :paid)
   Overview {
-    id,
+    id: key.0,
     title: saved.brief.title,
     book: saved.brief.book,
     due: saved.brief.due,
-    progress: progress_of(db, user, now, id, saved),
+    progress: progress_of(db, user, now, key, saved),
     needs: saved.brief.needs,
     cooks: saved.sorted_cooks(),
     accepted,
@@ -49,13 +50,14 @@ fn overview(db: State, user: User, now: Moment, id: Str, saved: Recipe) -> Overv
   }
 }
 
-fn progress_of(db: State, user: User, now: Moment, id: Str, saved: Recipe) -> Progress {
+fn progress_of(db: State, user: User, now: Moment, key: RoundKey, saved: Round) -> Progress {
   (needs, cooks) = (saved.brief.needs, saved.cooks())
   if saved.status is :draft { return :draft }
   if saved.is_open(now) and needs.places_left(cooks) > 0 { return :recruiting }
   if cooks.is_empty() or needs.shortfall(cooks) > 0 { return :stalled }
 
-  outcomes = saved.claims.keys().map(tester_id => accepted_outcome(db, user, (tester_id, id)))
+  outcomes =
+    saved.claims.keys().map(tester_id => accepted_outcome(db, user, place_in(key, tester_id)))
   if outcomes.any(it => it is none) { return :testing }
   if outcomes.all(it => it == :worked) { :passed } else { :needs_work }
 }

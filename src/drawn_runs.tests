@@ -182,19 +182,22 @@ fn Running.is_accepted(edit self, model: Model, step: Step) -> Bool {
 fn Running.take_step(edit self, model: Model, step: Step) {
   (client, id) = (copy @clients[Int(step.who)], copy @recipe_ids[step.dish])
   (dish, tester_id) = (model.dishes[step.dish], copy @user_ids[Int(step.tester)])
-  listing = Seen.of(Listing { id, brief: dish.written.brief, status: dish.status else :open })
+  listing =
+    Seen.of(Listing { id, round: 1, brief: dish.written.brief, status: dish.status else :open })
   match step.kind {
     :describe => set_kitchen(client, step.kitchen.stove, step.kitchen.experience)
     :take_place => client.send(Server.claims.take_place(listing))
     :free_place => client.send(Server.claims.free_place(Seen.of(@assignment(step))))
     :report => {
       findings = Findings { outcome: :worked, minutes: 60, notes: step.words }
-      _ = client.send(Server.reports.send(id, Edit.of(@assignment(step).findings, some(findings))))
+      _ = client.send(
+        Server.reports.send(id, 1, Edit.of(@assignment(step).findings, some(findings)))
+      )
     }
     :draft | :publish => {
       @recipe_ids.push(client.send(Server.recipes.add(step.written, step.kind == :draft)))
     }
-    :revise => _ = client.send(Server.recipes.revise(id, Edit.of(dish.written, step.written)))
+    :revise => _ = client.send(Server.recipes.revise(id, 1, Edit.of(dish.written, step.written)))
     :post => client.send(Server.recipes.post(listing))
     :close => client.send(Server.recipes.close(listing))
     :delete => client.send(Server.recipes.delete(listing))
@@ -203,7 +206,7 @@ fn Running.take_step(edit self, model: Model, step: Step) {
     :pay => client.send(Server.payments.settle(Seen.of(@debt(tester_id))))
     :pay_one => {
       held = @assignment(step)
-      fee = OwedFee { recipe_id: id, title: held.title, amount: held.fee }
+      fee = OwedFee { recipe_id: id, round: 1, title: held.title, amount: held.fee }
       client.send(Server.payments.settle(Seen.of(Debt { tester_id, fees: [fee] })))
     }
     :swap_role => {

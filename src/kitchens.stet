@@ -14,7 +14,7 @@ export mutation describe(user: User, edit db: State, change: Edit<Kitchen?>) -> 
   }
 
   // The rules let a tester give a place back, so they wouldn't notice if this did it for them.
-  claim identical(db.recipes, old db.recipes)
+  claim identical(db.rounds, old db.rounds)
 
   described = change.over(access.own_kitchen(db, user))
     else fail calls.invalid("Choose your stove and your experience.")

@@ -75,7 +75,7 @@ test "on each screen and at each stage, an editor has a button just if the serve
     seen = seen_now(ann, id)
     debt = Debt {
       tester_id: seen.value.tester_id,
-      fees: [OwedFee { recipe_id: id, title: "Tart", amount: 40 }],
+      fees: [OwedFee { recipe_id: id, round: 1, title: "Tart", amount: 40 }],
     }
 
     (labels, call) = each(

@@ -5,11 +5,13 @@ import server/backend { Now, Tx, User }
 import server/members { Members }
 import ./access
 import ./account { name_of }
-import ./recipe { Usd }
-import ./state { ClaimKey, database, Payment, State }
+import ./recipe { RoundKey, Usd }
+import ./state { ClaimKey, database, Payment, State, place_in, round_of }
 import ./tester_mail
 
-pub data OwedFee { key recipe_id: Text, title: Text, amount: Usd }
+pub data OwedFee { recipe_id: Text, round: Int, title: Text, amount: Usd }
+
+fn OwedFee.key(self) -> RoundKey { (@recipe_id, @round) }
 
 // Some or all of what one tester is owed.
 pub data Debt { tester_id: Text, fees: List<OwedFee> }
@@ -33,7 +35,7 @@ fn payees(db: State, accounts: Members, user: User) -> List<Payee> {
     every key: ClaimKey {
       if db.reports.row(key)?.review == :accepted and db.payments.row(key) is none {
         any payee in result {
-          payee.debt.tester_id == key.0 and payee.debt.fees.any(fee => fee.recipe_id == key.1)
+          payee.debt.tester_id == key.0 and payee.debt.fees.any(fee => fee.key() == round_of(key))
         }
       }
     }
@@ -47,11 +49,11 @@ fn payees(db: State, accounts: Members, user: User) -> List<Payee> {
 }
 
 export query paid(user: User, db: State) -> List<PaidFee> {
-  access.all_payments(db, user).map((((tester_id, recipe_id), payment)) => PaidFee {
-    id: "{tester_id} {recipe_id}",
+  access.all_payments(db, user).map((((tester_id, recipe_id, round), payment)) => PaidFee {
+    id: "{tester_id} {recipe_id} {round}",
     paid_at: payment.paid_at,
     tester: name_of(db, tester_id),
-    title: access.visible_recipe(db, user, recipe_id).brief.title,
+    title: access.visible_round(db, user, (recipe_id, round)).brief.title,
     amount: payment.amount,
     editor: name_of(db, payment.editor_id),
   })
@@ -64,7 +66,8 @@ export mutation settle(user: User, edit db: State, edit tx: Tx, now: Now, seen: 
     every key: ClaimKey {
       (db.payments.row(key) is not none)
         == ((old db).payments.row(key) is not none
-          or (key.0 == seen.value.tester_id and seen.value.fees.any(fee => fee.recipe_id == key.1)))
+          or (key.0 == seen.value.tester_id
+            and seen.value.fees.any(fee => fee.key() == round_of(key))))
     }
   }
 
@@ -76,26 +79,26 @@ export mutation settle(user: User, edit db: State, edit tx: Tx, now: Now, seen: 
   Debt { tester_id, fees: confirmed } = seen.value
   access.check_reviewer(user, tester_id)
   if confirmed.is_empty() { fail calls.invalid("Choose a fee to record.") }
-  if confirmed.first_where(fee => db.payments.has((tester_id, fee.recipe_id))) is some(repeat) {
+  if confirmed.first_where(fee => db.payments.has(place_in(fee.key(), tester_id))) is some(repeat) {
     fail calls.invalid(
       "Nothing was recorded, since the fee for {repeat.title} has already been marked as paid."
     )
   }
 
-  recipe_ids = Set.of(confirmed.map(fee => fee.recipe_id))
+  rounds = Set.of(confirmed.map(fee => fee.key()))
   owed_fees = owed_by_tester(db, user).get(tester_id) else []
-  fees = owed_fees.filter(fee => recipe_ids.has(fee.recipe_id))
+  fees = owed_fees.filter(fee => rounds.has(fee.key()))
   seen.check_unchanged(Debt { tester_id, fees })
 
-  for fee in fees { record(edit db, user, now, tester_id, fee.recipe_id) }
+  for fee in fees { record(edit db, user, now, place_in(fee.key(), tester_id)) }
   tester_mail.tell_of_payment(edit tx, tester_id, fees.sum(fee => fee.amount))
 }
 
-fn record(edit db: State, user: User, now: Moment, tester_id: Str, recipe_id: Str) {
-  if not is_owed(db, (tester_id, recipe_id)) { panic("only a fee that's owed is recorded") }
-  (_, held) = access.claim_on(db, user, recipe_id, tester_id)
+fn record(edit db: State, user: User, now: Moment, key: ClaimKey) {
+  if not is_owed(db, key) { panic("only a fee that's owed is recorded") }
+  (_, held) = access.claim_on(db, user, key)
   payment = Payment { amount: held.fee, paid_at: now, editor_id: user.id }
-  db.payments.insert((tester_id, recipe_id), payment)
+  db.payments.insert(key, payment)
 }
 
 fn is_owed(db: State, key: ClaimKey) -> Bool {
@@ -103,9 +106,9 @@ fn is_owed(db: State, key: ClaimKey) -> Bool {
 }
 
 spec fn is_debt(db: State, tester_id: Text, fee: OwedFee) -> Bool {
-  db.reports.row((tester_id, fee.recipe_id))?.review == :accepted
-    and db.payments.row((tester_id, fee.recipe_id)) is none
-    and db.recipes.row(fee.recipe_id) is some(saved)
+  db.reports.row(place_in(fee.key(), tester_id))?.review == :accepted
+    and db.payments.row(place_in(fee.key(), tester_id)) is none
+    and db.rounds.row(fee.key()) is some(saved)
     and saved.claims.get(tester_id)?.fee == fee.amount
 }
 
@@ -124,7 +127,7 @@ spec fn lists_every_debt(db: State, by_tester: Map<Text, List<OwedFee>>) -> Bool
 }
 
 spec fn is_listed(by_tester: Map<Text, List<OwedFee>>, key: ClaimKey) -> Bool {
-  by_tester.get(key.0) is some(fees) and fees.any(fee => fee.recipe_id == key.1)
+  by_tester.get(key.0) is some(fees) and fees.any(fee => fee.key() == round_of(key))
 }
 
 fn owed_by_tester(db: State, user: User) -> Map<Text, List<OwedFee>> {
@@ -140,9 +143,9 @@ fn owed_by_tester(db: State, user: User) -> Map<Text, List<OwedFee>> {
     }
 
     if not is_owed(db, key) { continue }
-    (tester_id, recipe_id) = key
-    (brief, held) = access.claim_on(db, user, recipe_id, tester_id)
-    fee = OwedFee { recipe_id, title: brief.title, amount: held.fee }
+    (tester_id, recipe_id, round) = key
+    (brief, held) = access.claim_on(db, user, key)
+    fee = OwedFee { recipe_id, round, title: brief.title, amount: held.fee }
     by_tester.get_or_insert(tester_id, []).push(fee)
   }
 

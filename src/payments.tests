@@ -179,7 +179,7 @@ test "any choice of fees is recorded just if each is owed, and the mail gives th
     for at, title in ["Soup", "Stew", "Tart"] {
       (stage, amount) = (each(Stage.accepted, :paid, :in_review), Usd.units(1_000 << at))
       id = reported_for(ann, title, amount)
-      fees.push(OwedFee { recipe_id: id, title, amount })
+      fees.push(OwedFee { recipe_id: id, round: 1, title, amount })
       stages.push(stage)
       if stage != :in_review { editor.send(Server.reports.accept(seen_now(ann, id))) }
       if stage == :paid { editor.send(recording(editor, [fees[at]])) }

@@ -4,7 +4,7 @@ import ../share/drawing { Place, held_places, lay_out }
 import ../share/explanation { explain_places }
 import ../share/kitchen { Kitchen, Stove }
 import ../share/places { Needs }
-import ./recipe { Recipe }
+import ./recipe { Round }
 
 // What the editor wants in the end, said without any of the rule's own functions.
 spec fn is_complete(needs: Needs, cooks: [Kitchen]) -> Bool {
@@ -44,7 +44,7 @@ pub proof fn spare_places_are_open_to_anyone(needs: Needs, cooks: [Kitchen], new
 
 // The harm to avoid, said of the saved claims themselves: the publisher pays for more testers than
 // it offered places, or pays for them all and still lacks a kitchen.
-pub proof fn the_fees_buy_every_kitchen(saved: Recipe) {
+pub proof fn the_fees_buy_every_kitchen(saved: Round) {
   spec needs = saved.brief.needs
   claim saved.claims.size <= needs.places
   claim if saved.claims.size == needs.places {

@@ -6,7 +6,7 @@ import server/backend { Now, User }
 import server/private_rows { Private }
 import ./board { Posting, RecipePage }
 import ./claims { Assignment, Card }
-import ./recipe { Lines }
+import ./recipe { Lines, RoundKey }
 import ./report { Report }
 import ./roles { Role }
 import ./state { ClaimKey, Payment, State }
@@ -78,15 +78,15 @@ pub fn unclaimed_methods_are_hidden(
   user: User,
   now: Now,
   asked: Query,
-  id: Str,
+  key: RoundKey,
   other: Private<Lines>,
 ) -> ProofOnly<Bool> fails nothing {
   claim result
 
-  has_place = db.recipes.get(id) is some(saved) and saved.claims.has(user.id)
+  has_place = db.rounds.get(key) is some(saved) and saved.claims.has(user.id)
   if user.role != Role.tester.rank() or has_place { return proof_only(true) }
   before = answer(db, user, now, asked)
-  db.methods.put(id, other)
+  db.methods.put(key, other)
   after = answer(db, user, now, asked)
   proof_only(identical(before, after))
 }

@@ -56,13 +56,13 @@ test "a claim races an edit that takes away the last spare place" {
   play(() => {
     (id, ann, editor) = (posted("Pie", with_gas), tester("ann", :wood), signed_in("admin"))
     tighter = each(Needs { ..with_gas, places: 1 }, Needs { ..with_gas, stoves: [:gas, :coil] })
-    editing = Server.recipes.revise(id, Edit.of(sample("Pie", with_gas), sample("Pie", tighter)))
+    editing = Server.recipes.revise(id, 1, Edit.of(sample("Pie", with_gas), sample("Pie", tighter)))
     call = claiming(id)
     replies = race(() => ann.post_call(call), () => editor.post_call(editing))
 
     got_in = has_first_won(replies, "waiting for a gas cook", "counting the 1 already taken")
     expect stoves_on(id).size == (if got_in { 1 } else { 0 })
-    expect editor.send(Server.recipes.manuscript(id)).brief.needs
+    expect editor.send(Server.recipes.manuscript(id, 1)).brief.needs
       == (if got_in { with_gas } else { tighter })
   })
 }
@@ -73,12 +73,12 @@ test "a claim races an edit that asks for a beginner in the only place" {
     (id, ann, editor) = (posted("Pie", one_place), tester("ann", :gas), signed_in("admin"))
     tighter = sample("Pie", Needs { ..one_place, wants_beginner: true })
     (call, editing) =
-      (claiming(id), Server.recipes.revise(id, Edit.of(sample("Pie", one_place), tighter)))
+      (claiming(id), Server.recipes.revise(id, 1, Edit.of(sample("Pie", one_place), tighter)))
     replies = race(() => ann.post_call(call), () => editor.post_call(editing))
 
     got_in = has_first_won(replies, "who is a beginner", "counting the 1 already taken")
     expect stoves_on(id).size == (if got_in { 1 } else { 0 })
-    expect editor.send(Server.recipes.manuscript(id)).brief.needs.wants_beginner != got_in
+    expect editor.send(Server.recipes.manuscript(id, 1)).brief.needs.wants_beginner != got_in
   })
 }
 
@@ -87,7 +87,7 @@ test "a claim that races a cut in the fee, or a closing, is kept at the old fee 
     (id, ann, editor) = (posted("Pie"), tester("ann", :wood), signed_in("admin"))
     var cheaper = sample("Pie")
     cheaper.brief.fee = 5
-    cutting = Server.recipes.revise(id, Edit.of(sample("Pie"), cheaper))
+    cutting = Server.recipes.revise(id, 1, Edit.of(sample("Pie"), cheaper))
     (call, closing) = (claiming(id), Server.recipes.close(seen_as(editor, id, :open)))
     is_closing = each(false, true)
     (claimed, changed) = race(
@@ -113,7 +113,7 @@ test "a claim that races a new method keeps the old one, or is made on the new o
   play(() => {
     (id, ann, editor) = (posted("Pie"), tester("ann", :wood), signed_in("admin"))
     baked = Manuscript { ..sample("Pie"), method: "Bake it." }
-    (call, editing) = (claiming(id), Server.recipes.revise(id, Edit.of(sample("Pie"), baked)))
+    (call, editing) = (claiming(id), Server.recipes.revise(id, 1, Edit.of(sample("Pie"), baked)))
     (claimed, edited) = race(() => ann.post_call(call), () => editor.post_call(editing))
 
     expect claimed.status() == 200

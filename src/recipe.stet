@@ -1,4 +1,4 @@
-// A recipe as it's saved. A form shows the message that follows each `where`.
+// A recipe is saved as its rounds. A form shows the message that follows each `where`.
 import time
 import ../share/kitchen { Kitchen }
 import ../share/places { Needs }
@@ -39,44 +39,47 @@ pub data Claim { kitchen: Kitchen, fee: Fee, claimed_at: Moment, due: time.Date?
 // An edit can put a tester's date off, but can't bring it before the one that they claimed under.
 pub fn Claim.report_by(self, brief: Brief) -> time.Date { max(brief.due, @due else brief.due) }
 
+// A recipe's id, and then a round's number, which counts from 1.
+pub type RoundKey = (Text, Int)
+
 // `claims` is by tester id. It's part of the row so that the `where` can state the app's main rule,
-// and no code can make or save a recipe that breaks it.
-pub data Recipe { brief: Brief, status: Status, claims: Map<Text, Claim> = Map() }
+// and no code can make or save a round that breaks it.
+pub data Round { brief: Brief, status: Status, claims: Map<Text, Claim> = Map() }
   where brief.needs.can_be_met(kitchens_of(claims))
 
 fn kitchens_of(claims: Map<Text, Claim>) -> List<Kitchen> {
   claims.values().map(held => held.kitchen)
 }
 
-pub fn Recipe.is_open(self, now: Moment) -> Bool {
+pub fn Round.is_open(self, now: Moment) -> Bool {
   @status is :open and not has_passed(@brief.due, now)
 }
 
-pub fn Recipe.cooks(self) -> List<Kitchen> { kitchens_of(@claims) }
+pub fn Round.cooks(self) -> List<Kitchen> { kitchens_of(@claims) }
 
 // The order in which they're shown, which says nothing about who claimed when.
-pub fn Recipe.sorted_cooks(self) -> List<Kitchen> {
+pub fn Round.sorted_cooks(self) -> List<Kitchen> {
   @cooks().sorted_by(cook => (Int(cook.stove), Int(cook.experience)))
 }
 
-pub fn Recipe.with_claim(self, tester_id: Str, made: Claim) -> Recipe {
+pub fn Round.with_claim(self, tester_id: Str, made: Claim) -> Round {
   proved require not @claims.has(tester_id) and @brief.needs.admits(@cooks(), made.kitchen)
   claim result.claims.get(tester_id) == made and result.claims.size == @claims.size + 1
 
   var claims = copy @claims
   claims[tester_id] = made
-  Recipe { ..self, claims }
+  Round { ..self, claims }
 }
 
 // This needs no test, since the place that's freed could go to another kitchen of the same kind.
-pub fn Recipe.without_claim(self, tester_id: Str) -> Recipe {
+pub fn Round.without_claim(self, tester_id: Str) -> Round {
   claim every id: Text {
     result.claims.has(id) == (@claims.has(id) and id != tester_id)
   }
 
   var claims = copy @claims
   _ = claims.swap_remove(tester_id)
-  Recipe { ..self, claims }
+  Round { ..self, claims }
 }
 
 // Testers live anywhere, so a day lasts until it has ended in the last time zone.

@@ -8,11 +8,11 @@ import ../share/kitchen { Kitchen }
 import ../share/places { Needs }
 import ./access
 import ./edits { asks_for }
-import ./recipe { Brief, Lines, Recipe, Status, has_passed }
+import ./recipe { Brief, Lines, Round, RoundKey, Status, has_passed }
 import ./roles
 import ./state { State }
 
-// This proves that an edit which would break the `where` on a Recipe is refused before it gets
+// This proves that an edit which would break the `where` on a Round is refused before it gets
 // there.
 must only panic explicitly
 
@@ -25,37 +25,42 @@ fn Manuscript.cooks_the_same(self, other: Manuscript) -> Bool {
     and @brief.minutes == other.brief.minutes
 }
 
-// A recipe as someone saw it when they chose to act on it.
-pub data Listing { id: Text, brief: Brief, status: Status }
+// A round as someone saw it when they chose to act on it. `id` is its recipe's.
+pub data Listing { id: Text, round: Int, brief: Brief, status: Status }
 
-pub fn Listing.new(id: Str, saved: Recipe) -> Listing {
-  Listing { id, brief: saved.brief, status: saved.status }
+pub fn Listing.new(key: RoundKey, saved: Round) -> Listing {
+  Listing { id: key.0, round: key.1, brief: saved.brief, status: saved.status }
 }
 
-spec fn is_saved_as(db: State, id: Str, written: Manuscript) -> Bool {
-  db.recipes.row(id)?.brief == written.brief and access.inside(db.methods.row(id)) == written.method
+pub fn Listing.key(self) -> RoundKey { (@id, @round) }
+
+spec fn is_saved_as(db: State, key: RoundKey, written: Manuscript) -> Bool {
+  db.rounds.row(key)?.brief == written.brief
+    and access.inside(db.methods.row(key)) == written.method
 }
 
-spec fn status_of(db: State, id: Str) -> Status? { db.recipes.row(id)?.status }
+spec fn status_of(db: State, key: RoundKey) -> Status? { db.rounds.row(key)?.status }
 
 // The rules let an editor change any recipe. `status` is none once it's deleted.
-spec fn changes_one_recipe(before: State, after: State, id: Text, status: Status?) -> Bool {
-  status_of(after, id) == status
-    and after.recipes.differs_only_at(before.recipes, id)
-    and after.methods.differs_only_at(before.methods, id)
-    and identical(after, State { ..before, recipes: after.recipes, methods: after.methods })
+spec fn changes_one_round(before: State, after: State, key: RoundKey, status: Status?) -> Bool {
+  status_of(after, key) == status
+    and after.rounds.differs_only_at(before.rounds, key)
+    and after.methods.differs_only_at(before.methods, key)
+    and identical(after, State { ..before, rounds: after.rounds, methods: after.methods })
 }
 
-spec fn changes_one_status(before: State, after: State, id: Text, status: Status) -> Bool {
-  changes_one_recipe(before, after, id, status)
-    and after.recipes.row(id)?.brief == before.recipes.row(id)?.brief
+spec fn changes_one_status(before: State, after: State, key: RoundKey, status: Status) -> Bool {
+  changes_one_round(before, after, key, status)
+    and after.rounds.row(key)?.brief == before.rounds.row(key)?.brief
     and identical(after.methods, before.methods)
 }
 
-export query manuscript(user: User, db: State, id: Text) -> Manuscript {
-  claim if succeeds { roles.is_editor(user.role) and is_saved_as(db, id, result) }
+export query manuscript(user: User, db: State, id: Text, round: Int) -> Manuscript {
+  claim if succeeds {
+    roles.is_editor(user.role) and is_saved_as(db, (id, round), result)
+  }
 
-  manuscript_of(db, user, id)
+  manuscript_of(db, user, (id, round))
 }
 
 export mutation add(
@@ -65,10 +70,10 @@ export mutation add(
   written: Manuscript,
   is_draft: Bool,
 ) -> Text {
-  claim if succeeds { is_saved_as(db, result, written) }
+  claim if succeeds { is_saved_as(db, (result, 1), written) }
   claim if succeeds {
-    status_of(old db, result) is none
-      and changes_one_recipe(old db, db, result, if is_draft { :draft } else { :open })
+    status_of(old db, (result, 1)) is none
+      and changes_one_round(old db, db, (result, 1), if is_draft { :draft } else { :open })
   }
 
   access.check_editor(user)
@@ -77,8 +82,8 @@ export mutation add(
 
   id = tx.new_id()
   status: Status = if is_draft { :draft } else { :open }
-  db.recipes.insert(id, Recipe { brief: written.brief, status })
-  db.methods.insert(id, Private(id, written.method))
+  db.rounds.insert((id, 1), Round { brief: written.brief, status })
+  db.methods.insert((id, 1), Private(id, written.method))
   id
 }
 
@@ -87,13 +92,20 @@ export mutation revise(
   edit db: State,
   now: Now,
   id: Text,
+  round: Int,
   change: Edit<Manuscript>,
 ) -> Manuscript {
-  claim if succeeds { is_saved_as(db, id, result) and asks_for(change, result) }
-  claim if succeeds { changes_one_recipe(old db, db, id, status_of(old db, id)) }
+  claim if succeeds {
+    is_saved_as(db, (id, round), result) and asks_for(change, result)
+  }
 
-  saved = access.recipe_to_edit(db, user, id)
-  current = manuscript_of(db, user, id)
+  claim if succeeds {
+    changes_one_round(old db, db, (id, round), status_of(old db, (id, round)))
+  }
+
+  key = (id, round)
+  saved = access.round_to_edit(db, user, key)
+  current = manuscript_of(db, user, key)
   written = change.over(current)
   if saved.claims.size > 0 and not written.cooks_the_same(current) {
     fail calls.invalid(
@@ -104,36 +116,36 @@ export mutation revise(
   check_needs(written.brief.needs, saved.cooks())
   if written.brief.due != saved.brief.due { check_due(written.brief.due, now) }
 
-  db.recipes.put(id, Recipe { ..saved, brief: written.brief })
-  db.methods.put(id, Private(id, written.method))
+  db.rounds.put(key, Round { ..saved, brief: written.brief })
+  db.methods.put(key, Private(id, written.method))
   written
 }
 
 // Posts a draft, or reopens a closed recipe.
 export mutation post(user: User, edit db: State, now: Now, seen: Seen<Listing>) {
-  claim if succeeds { changes_one_status(old db, db, seen.value.id, :open) }
+  claim if succeeds { changes_one_status(old db, db, seen.value.key(), :open) }
 
   saved = decided_on(db, user, seen)
   if has_passed(saved.brief.due, now) {
     fail calls.invalid("Its due date has passed. Give it a later one first.")
   }
 
-  db.recipes.put(seen.value.id, Recipe { ..saved, status: :open })
+  db.rounds.put(seen.value.key(), Round { ..saved, status: :open })
 }
 
 export mutation close(user: User, edit db: State, seen: Seen<Listing>) {
-  claim if succeeds { changes_one_status(old db, db, seen.value.id, :closed) }
+  claim if succeeds { changes_one_status(old db, db, seen.value.key(), :closed) }
 
   saved = decided_on(db, user, seen)
   if saved.status is :draft {
     fail calls.invalid("A draft can't be closed, since it isn't posted.")
   }
 
-  db.recipes.put(seen.value.id, Recipe { ..saved, status: :closed })
+  db.rounds.put(seen.value.key(), Round { ..saved, status: :closed })
 }
 
 export mutation delete(user: User, edit db: State, seen: Seen<Listing>) {
-  claim if succeeds { changes_one_recipe(old db, db, seen.value.id, none) }
+  claim if succeeds { changes_one_round(old db, db, seen.value.key(), none) }
 
   if decided_on(db, user, seen).claims.size > 0 {
     fail calls.invalid(
@@ -141,19 +153,19 @@ export mutation delete(user: User, edit db: State, seen: Seen<Listing>) {
     )
   }
 
-  db.recipes.remove(seen.value.id)
-  db.methods.remove(seen.value.id)
+  db.rounds.remove(seen.value.key())
+  db.methods.remove(seen.value.key())
 }
 
-fn manuscript_of(db: State, user: User, id: Str) -> Manuscript {
-  saved = access.recipe_to_edit(db, user, id)
-  method = access.method(db, user, id) else panic("every recipe is saved with its method")
+fn manuscript_of(db: State, user: User, key: RoundKey) -> Manuscript {
+  saved = access.round_to_edit(db, user, key)
+  method = access.method(db, user, key) else panic("every round is saved with its method")
   Manuscript { brief: saved.brief, method }
 }
 
-fn decided_on(db: State, user: User, seen: Seen<Listing>) -> Recipe {
-  saved = access.recipe_to_edit(db, user, seen.value.id)
-  seen.check_unchanged(Listing(seen.value.id, saved))
+fn decided_on(db: State, user: User, seen: Seen<Listing>) -> Round {
+  saved = access.round_to_edit(db, user, seen.value.key())
+  seen.check_unchanged(Listing(seen.value.key(), saved))
   saved
 }
 

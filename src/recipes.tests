@@ -42,14 +42,19 @@ pub fn posted_until(due: time.Date, title: Str = "Risotto") -> Text {
 }
 
 pub fn rewrite(editor: TestClient, id: Str, make_edit: fn(edit Brief)) {
-  saved = editor.send(Server.recipes.manuscript(id))
+  saved = editor.send(Server.recipes.manuscript(id, 1))
   var written = copy saved
   make_edit(edit written.brief)
-  _ = editor.send(Server.recipes.revise(id, Edit.of(saved, written)))
+  _ = editor.send(Server.recipes.revise(id, 1, Edit.of(saved, written)))
 }
 
 pub fn seen_as(editor: TestClient, id: Str, status: Status) -> Seen<Listing> {
-  Seen.of(Listing { id, brief: editor.send(Server.recipes.manuscript(id)).brief, status })
+  Seen.of(Listing {
+    id,
+    round: 1,
+    brief: editor.send(Server.recipes.manuscript(id, 1)).brief,
+    status,
+  })
 }
 
 test "a recipe needs a place for each stove type, but none extra for the beginner" with scenarios {
@@ -98,8 +103,8 @@ test "a tester can't write, post, close or delete a recipe" with scenarios {
     (ann, id, written) = (joined("ann"), posted("Risotto"), sample("Risotto"))
     seen = seen_as(signed_in("admin"), id, :open)
     expect ann.send(Server.recipes.add(written, false)) fails e and e.kind is :forbidden
-    expect ann.send(Server.recipes.manuscript(id)) fails e and e.kind is :forbidden
-    expect ann.send(Server.recipes.revise(id, Edit.of(written, written))) fails e
+    expect ann.send(Server.recipes.manuscript(id, 1)) fails e and e.kind is :forbidden
+    expect ann.send(Server.recipes.revise(id, 1, Edit.of(written, written))) fails e
       and e.kind is :forbidden
     for call in [
       Server.recipes.post(seen),
@@ -116,7 +121,8 @@ test "one editor's save doesn't undo another's" with scenarios {
     (id, editor) = (posted("Risotto"), signed_in("admin"))
     rewrite(invited("eve", :editor).0, id, brief => { brief.fee = 55 })
     stale = Edit.of(sample("Risotto"), sample("Pea risotto"))
-    expect editor.send(Server.recipes.revise(id, stale)) fails e and e.code == "changed_elsewhere"
+    expect editor.send(Server.recipes.revise(id, 1, stale)) fails e
+      and e.code == "changed_elsewhere"
   })
 }
 
@@ -132,15 +138,15 @@ test "while anyone has a place, an edit of the ingredients, method or time is re
       Manuscript { ..cheaper, brief: Brief { ..cheaper.brief, ingredients: "Barley" } },
       Manuscript { ..cheaper, brief: Brief { ..cheaper.brief, minutes: 60 } },
     )
-    expect editor.send(Server.recipes.revise(id, Edit.of(sample("Risotto"), rewritten))) fails e
+    expect editor.send(Server.recipes.revise(id, 1, Edit.of(sample("Risotto"), rewritten))) fails e
       and e.message.ends_with("Start a new round to change them.")
-    expect editor.send(Server.recipes.manuscript(id)) == sample("Risotto")
+    expect editor.send(Server.recipes.manuscript(id, 1)) == sample("Risotto")
 
-    _ = editor.send(Server.recipes.revise(id, Edit.of(sample("Risotto"), cheaper)))
-    expect editor.send(Server.recipes.manuscript(id)) == cheaper
+    _ = editor.send(Server.recipes.revise(id, 1, Edit.of(sample("Risotto"), cheaper)))
+    expect editor.send(Server.recipes.manuscript(id, 1)) == cheaper
     ann.send(Server.claims.free_place(Seen.of(held_by(ann, id))))
-    _ = editor.send(Server.recipes.revise(id, Edit.of(cheaper, rewritten)))
-    expect editor.send(Server.recipes.manuscript(id)) == rewritten
+    _ = editor.send(Server.recipes.revise(id, 1, Edit.of(cheaper, rewritten)))
+    expect editor.send(Server.recipes.manuscript(id, 1)) == rewritten
   })
 }
 

@@ -12,9 +12,7 @@ import ./tester_mail
 // Those that have waited longest come first.
 export query unread(user: User, db: State, now: Now) -> List<Card> {
   keys = access.reports_in(db, user, :waiting)
-  keys
-    .map(((tester_id, id)) => card(db, user, now, id, tester_id))
-    .sorted_by(it => it.held.sent_at else it.held.claimed_at)
+  keys.map(key => card(db, user, now, key)).sorted_by(it => it.held.sent_at else it.held.claimed_at)
 }
 
 spec fn changes_one_report(before: State, after: State, key: ClaimKey, review: Review) -> Bool {
@@ -28,19 +26,20 @@ export mutation send(
   edit db: State,
   now: Now,
   id: Text,
+  round: Int,
   change: Edit<Findings?>,
 ) -> Findings? {
   claim if succeeds {
-    changes_one_report(old db, db, (user.id, id), :waiting)
-      and access.inside(db.reports.row((user.id, id))?.findings) == result
+    changes_one_report(old db, db, (user.id, id, round), :waiting)
+      and access.inside(db.reports.row((user.id, id, round))?.findings) == result
       and asks_for(change, result)
   }
 
-  held = assignment(db, user, now, id, user.id)
+  key = (user.id, id, round)
+  held = assignment(db, user, now, key)
   if not held.stage.is_testers_turn() { fail calls.invalid("You've already sent your report.") }
   findings = change.over(held.findings) else fail calls.invalid("Fill in your report first.")
 
-  key = (user.id, id)
   earlier = db.reports.get(key)
   db.reports.put(key, Report {
     review: :waiting,
@@ -76,18 +75,13 @@ export mutation send_back(
   (key, saved) = under_review(db, user, now, seen)
   asked = Private(seen.value.tester_id, question)
   db.reports.put(key, Report { ..saved, review: :sent_back, question: asked, asked_at: now })
-  tester_mail.tell_of_question(
-    edit tx,
-    seen.value.tester_id,
-    seen.value.recipe_id,
-    seen.value.title,
-  )
+  tester_mail.tell_of_question(edit tx, key, seen.value.title)
 }
 
 fn under_review(db: State, user: User, now: Moment, seen: Seen<Assignment>) -> (ClaimKey, Report) {
   access.check_reviewer(user, seen.value.tester_id)
-  seen.check_unchanged(assignment(db, user, now, seen.value.recipe_id, seen.value.tester_id))
   key = seen.value.key()
+  seen.check_unchanged(assignment(db, user, now, key))
   saved = db.reports.get(key) else fail calls.invalid("They haven't sent a report yet.")
   if saved.review is :accepted { fail calls.invalid("That report has already been accepted.") }
   (key, saved)

@@ -8,9 +8,15 @@ import ./people
 import ./recipes { posted, seen_as }
 import ./report { Outcome }
 
-pub fn report_on(client: TestClient, id: Str, notes: Notes = "It caught.", minutes: Int = 90, outcome: Outcome = :needed_changes) {
+pub fn report_on(
+  client: TestClient,
+  id: Str,
+  notes: Notes = "It caught.",
+  minutes: Int = 90,
+  outcome: Outcome = :needed_changes,
+) {
   findings = Findings { outcome, minutes, notes }
-  _ = client.send(Server.reports.send(id, Edit.of(held_by(client, id).findings, some(findings))))
+  _ = client.send(Server.reports.send(id, 1, Edit.of(held_by(client, id).findings, some(findings))))
 }
 
 // Has the tester claim a new recipe and report on it, and returns its id.
@@ -83,7 +89,8 @@ test "a late report is taken, but not one from someone without a place" with sce
     wait(24h * 20)
     report_on(ann, id)
     copied = Edit.of(none, held_by(ann, id).findings)
-    expect tester("bo", :gas).send(Server.reports.send(id, copied)) fails e and e.kind is :not_found
+    expect tester("bo", :gas).send(Server.reports.send(id, 1, copied)) fails e
+      and e.kind is :not_found
   })
 }
 

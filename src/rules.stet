@@ -1,29 +1,29 @@
 // The tests that `State.rules` makes of every change. Each looks only at the rows that changed.
-import ./recipe { Claim, Recipe, has_passed }
+import ./recipe { Claim, Round, RoundKey, has_passed }
 import ./report { Report }
-import ./state { State }
+import ./state { State, place_in, round_of }
 
 pub fn recipes_read_the_same(before: State, after: State) -> Bool {
   after.methods.all_changes(before.methods, (_, _, _) => false)
-    and after.recipes.all_changes(before.recipes, (_, was, now) => {
+    and after.rounds.all_changes(before.rounds, (_, was, now) => {
       was?.brief == now?.brief and was?.status == now?.status
     })
 }
 
 pub fn posted_recipes_stay_posted(before: State, after: State) -> Bool {
-  after.recipes.all_changes(before.recipes, (_, was, now) => {
+  after.rounds.all_changes(before.rounds, (_, was, now) => {
     now?.status != :draft or was is none or was?.status == :draft
   })
 }
 
-pub fn recipes_have_their_methods(before: State, after: State) -> Bool {
-  after.recipes.all_changes(before.recipes, (id, was, now) => {
-    (was is none) == (now is none) or method_matches_recipe(after, id)
-  }) and after.methods.all_changes(before.methods, (id, _, _) => method_matches_recipe(after, id))
+pub fn rounds_have_their_methods(before: State, after: State) -> Bool {
+  after.rounds.all_changes(before.rounds, (key, was, now) => {
+    (was is none) == (now is none) or method_matches_round(after, key)
+  }) and after.methods.all_changes(before.methods, (key, _, _) => method_matches_round(after, key))
 }
 
-fn method_matches_recipe(db: State, id: Str) -> Bool {
-  if db.recipes.has(id) { db.methods.get(id)?.owner == id } else { not db.methods.has(id) }
+fn method_matches_round(db: State, key: RoundKey) -> Bool {
+  if db.rounds.has(key) { db.methods.get(key)?.owner == key.0 } else { not db.methods.has(key) }
 }
 
 // ## Claims
@@ -35,7 +35,7 @@ pub fn new_claims_are_genuine(
   is_editor: Bool,
   at: Moment,
 ) -> Bool {
-  after.recipes.all_changes(before.recipes, (_, was, now) => {
+  after.rounds.all_changes(before.rounds, (_, was, now) => {
     saved = now else return true
     is_open = saved.status == :open and not has_passed(saved.brief.due, at)
     saved.claims.all((tester_id, held) => {
@@ -51,14 +51,14 @@ pub fn new_claims_are_genuine(
 }
 
 pub fn claims_are_unaltered(before: State, after: State) -> Bool {
-  after.recipes.all_changes(before.recipes, (_, was, now) => {
+  after.rounds.all_changes(before.rounds, (_, was, now) => {
     earlier = was else return true
     earlier.claims.all((tester_id, held) => (claim_in(now, tester_id) else held) == held)
   })
 }
 
 pub fn others_keep_their_places(before: State, after: State, user_id: Str) -> Bool {
-  after.recipes.all_changes(before.recipes, (_, was, now) => {
+  after.rounds.all_changes(before.rounds, (_, was, now) => {
     earlier = was else return true
     earlier.claims.all(
       (tester_id, _) => tester_id == user_id or claim_in(now, tester_id) is not none
@@ -66,35 +66,35 @@ pub fn others_keep_their_places(before: State, after: State, user_id: Str) -> Bo
   })
 }
 
-// A place is only freed by a change that leaves the rest of its recipe alone.
+// A place is only freed by a change that leaves the rest of its round alone.
 pub fn changed_recipes_keep_their_cooks(before: State, after: State) -> Bool {
-  after.recipes.all_changes(before.recipes, (_, was, now) => {
+  after.rounds.all_changes(before.rounds, (_, was, now) => {
     (was?.brief == now?.brief and was?.status == now?.status) or keeps_cooks(was, now)
   })
-    and after.methods.all_changes(before.methods, (id, _, _) => {
-      keeps_cooks(before.recipes.get(id), after.recipes.get(id))
+    and after.methods.all_changes(before.methods, (key, _, _) => {
+      keeps_cooks(before.rounds.get(key), after.rounds.get(key))
     })
 }
 
 pub fn claimed_text_stays_put(before: State, after: State) -> Bool {
-  after.recipes.all_changes(before.recipes, (_, was, now) => {
+  after.rounds.all_changes(before.rounds, (_, was, now) => {
     not has_claims(now)
       or (was?.brief.ingredients == now?.brief.ingredients
         and was?.brief.minutes == now?.brief.minutes)
   })
-    and after.methods.all_changes(before.methods, (id, was, now) => {
-      was == now or not has_claims(after.recipes.get(id))
+    and after.methods.all_changes(before.methods, (key, was, now) => {
+      was == now or not has_claims(after.rounds.get(key))
     })
 }
 
-fn has_claims(saved: Recipe?) -> Bool { saved is some(row) and row.claims.size > 0 }
+fn has_claims(saved: Round?) -> Bool { saved is some(row) and row.claims.size > 0 }
 
-fn keeps_cooks(was: Recipe?, now: Recipe?) -> Bool {
+fn keeps_cooks(was: Round?, now: Round?) -> Bool {
   earlier = was else return true
   earlier.claims.all((tester_id, _) => claim_in(now, tester_id) is not none)
 }
 
-fn claim_in(saved: Recipe?, tester_id: Str) -> Claim? { copy try (try saved).claims.get(tester_id) }
+fn claim_in(saved: Round?, tester_id: Str) -> Claim? { copy try (try saved).claims.get(tester_id) }
 
 // ## Reports
 
@@ -162,8 +162,8 @@ pub fn reports_are_kept(before: State, after: State) -> Bool {
 
 pub fn reports_only_go_with_their_places(before: State, after: State) -> Bool {
   after.reports.all_changes(before.reports, (key, _, now) => {
-    (tester_id, recipe_id) = key
-    now is not none or claim_in(after.recipes.get(recipe_id), tester_id) is none
+    (tester_id, round) = (key.0, round_of(key))
+    now is not none or claim_in(after.rounds.get(round), tester_id) is none
   })
 }
 
@@ -178,13 +178,13 @@ pub fn testers_own_their_reports(before: State, after: State) -> Bool {
 
 pub fn reports_have_claims(before: State, after: State) -> Bool {
   after.reports.all_changes(before.reports, (key, _, now) => {
-    (tester_id, recipe_id) = key
-    now is none or claim_in(after.recipes.get(recipe_id), tester_id) is not none
+    (tester_id, round) = (key.0, round_of(key))
+    now is none or claim_in(after.rounds.get(round), tester_id) is not none
   })
-    and after.recipes.all_changes(before.recipes, (recipe_id, was, now) => {
+    and after.rounds.all_changes(before.rounds, (round, was, now) => {
       earlier = was else return true
       earlier.claims.all((tester_id, _) => {
-        claim_in(now, tester_id) is not none or not after.reports.has((tester_id, recipe_id))
+        claim_in(now, tester_id) is not none or not after.reports.has(place_in(round, tester_id))
       })
     })
 }
@@ -194,10 +194,10 @@ pub fn reports_have_claims(before: State, after: State) -> Bool {
 pub fn payments_are_earned(before: State, after: State, user_id: Str, is_editor: Bool) -> Bool {
   after.payments.all_changes(before.payments, (key, _, now) => {
     payment = now else return true
-    (tester_id, recipe_id) = key
+    (tester_id, round) = (key.0, round_of(key))
     is_editor
       and tester_id != user_id
       and after.reports.get(key)?.review == :accepted
-      and claim_in(after.recipes.get(recipe_id), tester_id)?.fee == payment.amount
+      and claim_in(after.rounds.get(round), tester_id)?.fee == payment.amount
   })
 }

@@ -33,11 +33,11 @@ pub fn try_guesses(
   written: Manuscript = sample("Soup"),
 ) {
   (id, seen) = (held.recipe_id, Seen.of(held))
-  listing = Seen.of(Listing { id, brief: written.brief, status: :draft })
-  fee = OwedFee { recipe_id: id, title: held.title, amount: held.fee }
+  listing = Seen.of(Listing { id, round: 1, brief: written.brief, status: :draft })
+  fee = OwedFee { recipe_id: id, round: 1, title: held.title, amount: held.fee }
   for outsider in outsiders {
-    _ = outsider.post_call(Server.recipes.revise(id, Edit.of(written, sample("Stew"))))
-    _ = outsider.post_call(Server.reports.send(id, Edit.of(held.findings, none)))
+    _ = outsider.post_call(Server.recipes.revise(id, 1, Edit.of(written, sample("Stew"))))
+    _ = outsider.post_call(Server.reports.send(id, 1, Edit.of(held.findings, none)))
     for call in [
       Server.recipes.post(listing),
       Server.recipes.close(listing),
@@ -66,8 +66,8 @@ test "a tester can't tell that there's a draft" {
 }
 
 fn set_method(editor: TestClient, id: Str, method: Lines) -> Reply {
-  saved = editor.send(Server.recipes.manuscript(id))
-  editor.post_call(Server.recipes.revise(id, Edit.of(saved, Manuscript { ..saved, method })))
+  saved = editor.send(Server.recipes.manuscript(id, 1))
+  editor.post_call(Server.recipes.revise(id, 1, Edit.of(saved, Manuscript { ..saved, method })))
 }
 
 test "a place on one recipe tells a tester nothing of another's method" {

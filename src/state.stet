@@ -6,7 +6,7 @@ import server/private_rows { Private }
 import server/saved_state
 import server/store
 import ../share/kitchen { Kitchen }
-import ./recipe { Fee, Lines, Recipe }
+import ./recipe { Fee, Lines, Round, RoundKey }
 import ./report { Report }
 import ./roles { Role }
 import ./rules
@@ -17,17 +17,21 @@ pub type UserName = Text
 
 pub data Profile { kitchen: Kitchen }
 
-pub data RecipeIndexes { tester: store.Index<Text>, open_until: store.Index<time.Date> }
+pub data RoundIndexes { tester: store.Index<Text>, open_until: store.Index<time.Date> }
 
-pub RecipeIndexes is store.Indexes<Text, Recipe> {
-  fn add_keys(edit self, _id: Text, saved: Recipe) {
+pub RoundIndexes is store.Indexes<RoundKey, Round> {
+  fn add_keys(edit self, _key: RoundKey, saved: Round) {
     for tester_id, _ in saved.claims { @tester.add(tester_id) }
     if saved.status is :open { @open_until.add(saved.brief.due) }
   }
 }
 
-// A tester's id, and then a recipe's.
-pub type ClaimKey = (Text, Text)
+// A tester's id, and then the two parts of a RoundKey.
+pub type ClaimKey = (Text, Text, Int)
+
+pub fn place_in(round: RoundKey, tester_id: Str) -> ClaimKey { (tester_id, round.0, round.1) }
+
+pub fn round_of(place: ClaimKey) -> RoundKey { (place.1, place.2) }
 
 pub data ReportIndexes { review: store.Index<Text> }
 
@@ -38,23 +42,33 @@ pub ReportIndexes is store.Indexes<ClaimKey, Report> {
 pub data Payment { amount: Fee, paid_at: Moment, editor_id: Text }
 
 pub type State {
-  pub names: store.Table<Text, UserName> = store.Table(),  // by user id
+  pub names: store.Table<Text, UserName> = store.Table(),    // by user id
   pub profiles: store.Table<Text, Profile> = store.Table(),  // by user id
-  pub recipes: store.Table<Text, Recipe, store.InMemory, RecipeIndexes> = store.Table(),  // by id
+  pub rounds: store.Table<RoundKey, Round, store.InMemory, RoundIndexes> = store.Table(),
 
-  // The unpublished part of each recipe, whose id is both its key and its owner.
-  pub methods: store.Table<Text, Private<Lines>> = store.Table(),
+  // The unpublished part of each round. Its owner is its recipe's id.
+  pub methods: store.Table<RoundKey, Private<Lines>> = store.Table(),
   pub reports: store.Table<ClaimKey, Report, store.InMemory, ReportIndexes> = store.Table(),
   pub payments: store.Table<ClaimKey, Payment> = store.Table(),
 }
 
-pub State is store.Tables
+// What was saved before there were rounds belongs to round 1.
+pub State is store.Tables {
+  rounds as store.named("recipes").key_version(2, by: first_round)
+  methods as store.key_version(2, by: first_round)
+  reports as store.key_version(2, by: place_in_first_round)
+  payments as store.key_version(2, by: place_in_first_round)
+}
 
-// Every recipe has a method, and each private row has the owner that its key names. Every change is
+fn first_round(recipe_id: Text) -> RoundKey? { (recipe_id, 1) }
+
+fn place_in_first_round(key: (Text, Text)) -> ClaimKey? { (key.0, key.1, 1) }
+
+// Every round has a method, and each private row has the owner that its key names. Every change is
 // proved to keep this true, and `invariants` tests it of the rows that another build saved.
 pub spec fn State.is_valid(self) -> Bool {
-  (every id: Text {
-    if @recipes.row(id) is not none { @methods.row(id)?.owner == id }
+  (every key: RoundKey {
+    if @rounds.row(key) is not none { @methods.row(key)?.owner == key.0 }
   })
     and (every key: ClaimKey {
       if @reports.row(key) is some(saved) {
@@ -85,7 +99,7 @@ pub State is saved_state.Stored {
   // This runs after every change, whichever mutation, job or sign-up made it. If a rule is broken,
   // nothing is saved.
   fn rules(before: State, after: State, edit tx: saved_state.Tx) {
-    State { names, profiles, recipes: _, methods: _, reports: _, payments } = after
+    State { names, profiles, rounds: _, methods: _, reports: _, payments } = after
     is_editor = roles.is_editor(tx.role)
 
     only_own_name = names.all_changes(before.names, (member_id, _, _) => member_id == tx.user_id)
@@ -210,8 +224,8 @@ pub State is saved_state.Stored {
     proved require kept_owners
 
     kept_methods = checks.keeps_rule(
-      "every recipe has its own method, which is deleted with it",
-      rules.recipes_have_their_methods(before, after),
+      "every round has its own method, which is deleted with it",
+      rules.rounds_have_their_methods(before, after),
     )
     proved require kept_methods
   }

@@ -13,9 +13,9 @@ const gas_claim = Claim { kitchen: gas, fee: 40, claimed_at: Moment.epoch(), due
 fn sample_state() -> State {
   var current = State {}
   for id in ["ann", "bo"] { current.profiles.put(id, Profile { kitchen: gas }) }
-  current.recipes.put("risotto", Recipe { brief: sample("Risotto").brief, status: :open })
-  current.recipes.put("pie", Recipe { brief: sample("Pie").brief, status: :closed })
-  for id in ["risotto", "pie"] { current.methods.put(id, method_of(id)) }
+  current.rounds.put(("risotto", 1), Round { brief: sample("Risotto").brief, status: :open })
+  current.rounds.put(("pie", 1), Round { brief: sample("Pie").brief, status: :closed })
+  for id in ["risotto", "pie"] { current.methods.put((id, 1), method_of(id)) }
   force_claim(edit current, "ann", gas_claim)
   current
 }
@@ -23,10 +23,10 @@ fn sample_state() -> State {
 fn method_of(id: Str, text: Lines = "Stir.") -> Private<Lines> { Private(id, text) }
 
 fn force_claim(edit current: State, tester_id: Str, held: Claim, recipe_id: Str = "risotto") {
-  saved = current.recipes.get(recipe_id) else panic("it's in the sample")
+  saved = current.rounds.get((recipe_id, 1)) else panic("it's in the sample")
   var claims = copy saved.claims
   claims[tester_id] = held
-  current.recipes.put(recipe_id, Recipe { ..saved, claims })
+  current.rounds.put((recipe_id, 1), Round { ..saved, claims })
 }
 
 // Returns whether the rules let `user_id` make this edit to the sample.
@@ -56,23 +56,28 @@ test "nobody describes someone else's kitchen" {
 }
 
 test "only an editor changes a recipe" {
-  (role, soup) = (each(0, editor), Recipe { brief: sample("Soup").brief, status: :open })
+  (role, soup) = (each(0, editor), Round { brief: sample("Soup").brief, status: :open })
   expect (role == editor) == is_allowed("bo", role, current => {
-    current.recipes.put("soup", soup)
-    current.methods.put("soup", method_of("soup"))
+    current.rounds.put(("soup", 1), soup)
+    current.methods.put(("soup", 1), method_of("soup"))
   })
 
-  expect is_allowed("bo", role, current => current.recipes.put("pie", soup)) == (role == editor)
+  expect is_allowed("bo", role, current => current.rounds.put(("pie", 1), soup)) == (role == editor)
   method = method_of("pie", "Bake.")
-  expect is_allowed("bo", role, current => current.methods.put("pie", method)) == (role == editor)
+  expect is_allowed("bo", role, current => current.methods.put(("pie", 1), method))
+    == (role == editor)
 }
 
-test "every recipe has its own method, which is deleted with it" {
-  soup = Recipe { brief: sample("Soup").brief, status: :open }
-  expect not is_allowed("bo", editor, current => current.recipes.put("soup", soup))
-  expect not is_allowed("bo", editor, current => current.methods.put("pie", method_of("risotto")))
-  expect not is_allowed("bo", editor, current => current.methods.remove("pie"))
-  expect not is_allowed("bo", editor, current => current.recipes.remove("pie"))
+test "every round has its own method, which is deleted with it" {
+  soup = Round { brief: sample("Soup").brief, status: :open }
+  expect not is_allowed("bo", editor, current => current.rounds.put(("soup", 1), soup))
+  expect not is_allowed(
+    "bo",
+    editor,
+    current => current.methods.put(("pie", 1), method_of("risotto")),
+  )
+  expect not is_allowed("bo", editor, current => current.methods.remove(("pie", 1)))
+  expect not is_allowed("bo", editor, current => current.rounds.remove(("pie", 1)))
 }
 
 test "a tester claims an open recipe for themselves, with their own kitchen and the posted terms" {
@@ -113,37 +118,37 @@ test "a claim is never altered" {
 }
 
 test "only its tester or an editor frees a place" {
-  unclaimed = Recipe { brief: sample("Risotto").brief, status: :open }
-  expect is_allowed("ann", current => current.recipes.put("risotto", unclaimed))
-  expect is_allowed("bo", editor, current => current.recipes.put("risotto", unclaimed))
-  expect not is_allowed("bo", current => current.recipes.put("risotto", unclaimed))
+  unclaimed = Round { brief: sample("Risotto").brief, status: :open }
+  expect is_allowed("ann", current => current.rounds.put(("risotto", 1), unclaimed))
+  expect is_allowed("bo", editor, current => current.rounds.put(("risotto", 1), unclaimed))
+  expect not is_allowed("bo", current => current.rounds.put(("risotto", 1), unclaimed))
 }
 
 test "editing, closing, reopening or deleting a recipe never costs a tester their place" {
   (was, now) = each((Status.open, Status.open), (:open, :closed), (:closed, :open))
   var before = sample_state()
-  _ = before.recipes.update("risotto", saved => { saved.status = was })
+  _ = before.rounds.update(("risotto", 1), saved => { saved.status = was })
 
   keeps_ann = each(false, true)
   brief = sample(if was == now { "Pea risotto" } else { "Risotto" }).brief
   expect keeps_ann == is_allowed("bo", editor, before: before, current => {
-    current.recipes.put("risotto", Recipe { brief, status: now })
+    current.rounds.put(("risotto", 1), Round { brief, status: now })
     if keeps_ann { force_claim(edit current, "ann", gas_claim) }
   })
 }
 
 test "nor does a new method cost a tester their place" {
   expect not is_allowed("bo", editor, current => {
-    current.methods.put("risotto", method_of("risotto", "Simmer."))
-    current.recipes.put("risotto", Recipe { brief: sample("Risotto").brief, status: :open })
+    current.methods.put(("risotto", 1), method_of("risotto", "Simmer."))
+    current.rounds.put(("risotto", 1), Round { brief: sample("Risotto").brief, status: :open })
   })
 }
 
 test "a tester's ingredients, method and stated time never change" {
   (id, part) = (each("pie", "risotto"), each("ingredients", "method", "minutes", "summary"))
   expect (id == "pie" or part == "summary") == is_allowed("bo", editor, current => {
-    current.methods.put(id, method_of(id, if part == "method" { "Simmer." } else { "Stir." }))
-    _ = current.recipes.update(id, saved => {
+    current.methods.put((id, 1), method_of(id, if part == "method" { "Simmer." } else { "Stir." }))
+    _ = current.rounds.update((id, 1), saved => {
       if part == "ingredients" { saved.brief.ingredients = "Barley" }
       if part == "minutes" { saved.brief.minutes = 5 }
       if part == "summary" { saved.brief.summary = "Watch the salt." }
@@ -154,21 +159,21 @@ test "a tester's ingredients, method and stated time never change" {
 test "only a recipe with no claims is deleted" {
   id = each("pie", "risotto")
   expect (id == "pie") == is_allowed("bo", editor, current => {
-    current.recipes.remove(id)
-    current.methods.remove(id)
+    current.rounds.remove((id, 1))
+    current.methods.remove((id, 1))
   })
 }
 
 test "a posted recipe never becomes a draft" {
   (id, status) = (each("pie", "risotto"), each(Status.draft, :open, :closed))
   expect (status != :draft) == is_allowed("bo", editor, current => {
-    _ = current.recipes.update(id, saved => { saved.status = status })
+    _ = current.rounds.update((id, 1), saved => { saved.status = status })
   })
 }
 
 // ## Reports
 
-const anns: ClaimKey = ("ann", "risotto")
+const anns: ClaimKey = ("ann", "risotto", 1)
 
 fn anns_report(review: Review, minutes: Int = 60) -> Report {
   findings = Private("ann", Findings { outcome: :worked, minutes, notes: "Good." })
@@ -199,7 +204,7 @@ fn may_change_report(user_id: Str, role: Int, was: Report?, now: Report?) -> Boo
 fn may_free_with_report(user_id: Str, role: Int, was: Report, after: Duration = 168h) -> Bool {
   is_allowed(user_id, role, Moment.epoch() + after, before: with_report(was), current => {
     current.reports.remove(anns)
-    current.recipes.put("risotto", Recipe { brief: sample("Risotto").brief, status: :open })
+    current.rounds.put(("risotto", 1), Round { brief: sample("Risotto").brief, status: :open })
   })
 }
 
@@ -287,16 +292,16 @@ test "a report and the question about it belong to its tester" {
 
 test "whoever has a report has its place" {
   sent = anns_report(:waiting)
-  expect not is_allowed("ann", current => current.reports.put(("ann", "pie"), sent))
+  expect not is_allowed("ann", current => current.reports.put(("ann", "pie", 1), sent))
   expect not is_allowed(
     "bo",
     editor,
     before: with_report(sent),
-    current => current.recipes.remove("risotto"),
+    current => current.rounds.remove(("risotto", 1)),
   )
 
   expect not is_allowed("bo", editor, before: with_report(sent), current => {
-    current.recipes.put("risotto", Recipe { brief: sample("Risotto").brief, status: :open })
+    current.rounds.put(("risotto", 1), Round { brief: sample("Risotto").brief, status: :open })
   })
 }
 
@@ -331,14 +336,14 @@ test "a start takes just those rows that have their places, methods and owners" 
   var saved = State {}
   (has_recipe, holder) = (each(false, true), each("ann", "bo"))
   if has_recipe {
-    saved.recipes.put("risotto", Recipe { brief: sample("Risotto").brief, status: :open })
+    saved.rounds.put(("risotto", 1), Round { brief: sample("Risotto").brief, status: :open })
     force_claim(edit saved, holder, gas_claim)
   }
 
   // Each of these is the part's owner, or is empty if there's no such part.
   (method, words, question) =
     (each("", "risotto", "pie"), each("", "ann", "bo"), each("", "ann", "bo"))
-  if method != "" { saved.methods.put("risotto", method_of(method)) }
+  if method != "" { saved.methods.put(("risotto", 1), method_of(method)) }
   if words != "" {
     var sent = anns_report(:waiting)
     sent.findings = Private(words, Findings { outcome: :worked, minutes: 60, notes: "Good." })
@@ -349,7 +354,7 @@ test "a start takes just those rows that have their places, methods and owners" 
   // A start runs the three tests in `State.invariants` as if every row were new.
   starts = rules.reports_have_claims(State {}, saved)
     and rules.testers_own_their_reports(State {}, saved)
-    and rules.recipes_have_their_methods(State {}, saved)
+    and rules.rounds_have_their_methods(State {}, saved)
   is_method_right = method == (if has_recipe { "risotto" } else { "" })
   is_report_right =
     words == "" or (has_recipe and holder == "ann" and words == "ann" and question != "bo")

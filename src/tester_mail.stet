@@ -9,14 +9,15 @@ import server/mail
 import ./mail_settings { Mailer }
 import ./recipe { Usd }
 import ./report { in_utc, time_to_answer }
-import ./state { database, State }
+import ./state { ClaimKey, database, State }
 
 // What may have been overtaken by the time that a mail goes.
 type Occasion = question(recipe_id: Text, asked_at: Moment) | release(recipe_id: Text)
 
 Occasion is Json
 
-data Letter { tester_id: Text, subject: Text, text: Text, about: Occasion? = none }
+// `round` is the one of that recipe's that it's about.
+data Letter { tester_id: Text, subject: Text, text: Text, about: Occasion? = none, round: Int = 1 }
 
 Letter is Json { is_saved = true }
 
@@ -27,17 +28,19 @@ Letters is jobs.Queue {
   Value = Letter
 }
 
-pub fn tell_of_question(edit tx: Tx, tester_id: Str, recipe_id: Str, title: Str) {
+pub fn tell_of_question(edit tx: Tx, place: ClaimKey, title: Str) {
+  (tester_id, recipe_id, round) = place
   question = "The editor has a question about your report on {title}."
   text = "{question} Your place is kept for your answer until {in_utc(tx.now + time_to_answer)}."
   about = Occasion.question(recipe_id, tx.now)
-  queue(edit tx, Letter { tester_id, subject: "A question about your report", text, about })
+  queue(edit tx, Letter { tester_id, subject: "A question about your report", text, about, round })
 }
 
-pub fn tell_of_release(edit tx: Tx, tester_id: Str, recipe_id: Str, title: Str) {
+pub fn tell_of_release(edit tx: Tx, place: ClaimKey, title: Str) {
+  (tester_id, recipe_id, round) = place
   text = "The editor has released your place on {title}, so please don't cook it for us."
   about = Occasion.release(recipe_id)
-  queue(edit tx, Letter { tester_id, subject: "Your place has been released", text, about })
+  queue(edit tx, Letter { tester_id, subject: "Your place has been released", text, about, round })
 }
 
 pub fn tell_of_payment(edit tx: Tx, tester_id: Str, amount: Usd) {
@@ -49,10 +52,11 @@ fn queue(edit tx: Tx, letter: Letter) { Letters {}.add(edit tx, letter.tester_id
 
 fn Letter.is_still_true(self, db: State) -> Bool {
   match @about {
-    some(:question(recipe_id, asked_at)) => db.reports.get((@tester_id, recipe_id)) is some(saved)
+    some(:question(recipe_id, asked_at)) => db.reports.get((@tester_id, recipe_id, @round))
+        is some(saved)
       and saved.review is :sent_back
       and saved.asked_at == asked_at
-    some(:release(recipe_id)) => db.recipes.get(recipe_id)?.claims.has(@tester_id) != true
+    some(:release(recipe_id)) => db.rounds.get((recipe_id, @round))?.claims.has(@tester_id) != true
     none => true
   }
 }

@@ -23,7 +23,7 @@ view ReportForm(held: Assignment) {
     edits={edit @draft}
     key={held.recipe_id}
     on.submit={
-      await Server.reports.send(held.recipe_id, form)
+      await Server.reports.send(held.recipe_id, held.round, form)
       toasts.show("Thank you. Your report is with the editor.", kind: :success)
     }
   >

@@ -71,7 +71,7 @@ view PayeeCard(payee: Payee, on.choose: Debt) {
       <div><h3>{payee.name}</h3><small>{payee.email}</small></div>
     </div>
     <ul class="list">
-      for fee in payee.debt.fees {
+      for fee in payee.debt.fees key "{fee.recipe_id} {fee.round}" {
         <li>
           <div>{fee.title}</div>
           <span>{dollars(fee.amount)}</span>

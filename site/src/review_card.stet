@@ -20,7 +20,7 @@ pub view ReviewCard(held: Assignment, may_review: Bool, children: view()) {
         <h3>{held.tester_name}</h3>
         <small class="terms">
           "{held.kitchen.stove.label} · {held.kitchen.experience.label} · {dollars(held.fee)}"
-          if held.due != held.recipe_due { " · Report by {locale.date(held.due)}" }
+          if held.due != held.round_due { " · Report by {locale.date(held.due)}" }
         </small>
       </div>
       <div class="row end"><StageBadge held={held} may_review={may_review}/></div>

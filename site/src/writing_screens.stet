@@ -32,8 +32,8 @@ view NewRecipeScreen() at "/desk/new" in Shell {
   </form>
 }
 
-view EditRecipeScreen(id: Text) at "/recipes/{id}/edit" in Shell {
-  live saved = await Server.recipes.manuscript(id)
+view EditRecipeScreen(id: Text, round: Int = 1) at "/recipes/{id}/edit" in Shell {
+  live saved = await Server.recipes.manuscript(id, round)
   live page = await Server.board.recipe_page(id)
   live pool = await Server.kitchens.pool()
   var draft = Draft.of(@saved)
@@ -43,9 +43,9 @@ view EditRecipeScreen(id: Text) at "/recipes/{id}/edit" in Shell {
   <form
     class="roomy"
     edits={edit @draft}
-    key={id}
+    key="{id} {round}"
     on.submit={
-      await Server.recipes.revise(id, form)
+      await Server.recipes.revise(id, round, form)
       router.push("/recipes/{id}")
     }
   >

@@ -1,0 +1,2 @@
+
+90525030 25162 19 3 14510

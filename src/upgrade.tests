@@ -1,0 +1,67 @@
+// Starts on the files in before_rounds/, which a scene saved with the last build that had no
+// rounds.
+// - Risotto: Ann's report said that it worked, and was paid. Bo's said that it needed changes, and
+//   was accepted.
+// - Soup: Ann hasn't reported. Cy was asked a question and Di was released, and both mails are
+//   still queued.
+// - Bun is a draft.
+import server/scenarios { checkpoint, wait }
+import ./account { signed_in }
+import ./board
+import ./claims
+import ./desk
+import ./main { play }
+import ./payments
+import ./recipes { sample }
+import ./tester_mail { mails_to }
+
+with scenarios
+
+const journal: [u8] = embed "before_rounds/state.0"
+const spare_journal: [u8] = embed "before_rounds/state.1"
+const journal_end: [u8] = embed "before_rounds/state.end"
+
+fn play_on_old_data(scene: fn()) {
+  files: [(Str, [u8])] = [
+    ("data/state.0", journal),
+    ("data/state.1", spare_journal),
+    ("data/state.end", journal_end),
+  ]
+  play(files: files, scene)
+}
+
+fn places_on(id: Str) -> List<Text> {
+  signed_in("admin").send(Server.claims.on_recipe(id)).map(card => {
+    held = card.held
+    words = "{held.findings?.notes else "-"} {held.question else "-"}"
+    "{held.tester_name} {held.round} {held.kitchen.stove.name} {held.fee} {held.stage.name} {words}"
+  })
+}
+
+const old_risotto: List<Text> = [
+  "ann 1 gas 40.00 paid Lovely. -",
+  "bo 1 induction 40.00 accepted It caught. -",
+]
+
+test "each saved recipe becomes round 1, with its claims, reports, questions, fees and mail" {
+  play_on_old_data(() => {
+    (since, editor) = (checkpoint(), signed_in("admin"))
+    rows = editor.send(Server.desk.overviews())
+    expect rows.map(row => "{row.title} {row.progress.name}")
+      == ["Risotto needs_work", "Soup recruiting", "Bun draft"]
+    expect places_on(rows[0].id) == old_risotto
+    expect places_on(rows[1].id)
+      == ["ann 1 gas 40.00 cooking - -", "cy 1 coil 40.00 sent_back Too thin. Which pan?"]
+    expect editor.send(Server.recipes.manuscript(rows[2].id, 1)) == sample("Bun")
+    expect editor.send(Server.payments.owed()).map(payee => payee.name) == ["bo"]
+    expect editor.send(Server.payments.paid()).map(fee => fee.tester) == ["ann"]
+
+    page = signed_in("cy").send(Server.board.recipe_page(rows[1].id))
+    expect page.method == sample("Soup").method and page.own?.kept_until is not none
+    wait(11m)
+    expect mails_to("cy", since).map(mail => mail.starts_with("The editor has a question"))
+      == [true]
+    expect mails_to("di", since)
+      == ["The editor has released your place on Soup, so please don't cook it for us."]
+  })
+}
