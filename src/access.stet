@@ -8,7 +8,7 @@ import ./place_proofs
 import ./recipe { Brief, Claim, Lines, Round, RoundKey, has_passed, today }
 import ./report { Review }
 import ./roles { is_editor }
-import ./state { ClaimKey, database, Payment, State, round_of }
+import ./state { ClaimKey, database, Payment, State, place_in, round_of }
 
 pub fn check_editor(user: User) {
   if not is_editor(user.role) { fail calls.forbidden("That's only for editors.") }
@@ -33,10 +33,12 @@ pub spec fn inside<T: Copy + Owned>(row: Private<T>?) -> T? {
 
 fn may_see(user: User, saved: Round) -> Bool { saved.status != :draft or is_editor(user.role) }
 
+const not_on_the_board = "That recipe isn't on the board."
+
 // To a tester, a draft is the same as a recipe that doesn't exist.
 pub fn visible_round(db: State, user: User, key: RoundKey) -> Round {
   if db.rounds.get(key) is some(saved) and may_see(user, saved) { return saved }
-  fail calls.not_found("That recipe isn't on the board.")
+  fail calls.not_found(not_on_the_board)
 }
 
 // Every member may see these. The soonest due is first.
@@ -44,9 +46,21 @@ pub fn open_rounds(db: State, now: Moment) -> List<(RoundKey, Round)> {
   db.rounds.all_by(it => it.open_until).from(today(now)).map(row => (row.key(), row.value()))
 }
 
-pub fn all_rounds(db: State, user: User) -> List<(RoundKey, Round)> {
+// The newest comes first. A tester gets the latest, and each earlier one in which they have a
+// place.
+pub fn visible_rounds(db: State, user: User, id: Str) -> List<(RoundKey, Round)> {
+  found = db.rounds.all().under(id).reversed().to_list().filter(((_, saved)) => {
+    may_see(user, saved)
+      and (saved.status != :superseded or saved.claims.has(user.id) or is_editor(user.role))
+  })
+
+  if found.is_empty() { fail calls.not_found(not_on_the_board) }
+  found
+}
+
+pub fn latest_rounds(db: State, user: User) -> List<(RoundKey, Round)> {
   check_editor(user)
-  db.rounds.all().to_list()
+  db.rounds.all().to_list().filter(((_, saved)) => saved.status != :superseded)
 }
 
 pub fn round_to_edit(db: State, user: User, key: RoundKey) -> Round {
@@ -124,12 +138,15 @@ fn may_see_claim(user: User, tester_id: Str) -> Bool {
   tester_id == user.id or is_editor(user.role)
 }
 
-pub fn visible_testers(db: State, user: User, key: RoundKey) -> List<Text> {
+// The places in all of a recipe's rounds.
+pub fn visible_places(db: State, user: User, id: Str) -> List<ClaimKey> {
   claim if succeeds and not is_editor(user.role) {
-    every id in result { id == user.id }
+    every place in result { place.0 == user.id }
   }
 
-  visible_round(db, user, key).claims.keys().filter(id => may_see_claim(user, id))
+  visible_rounds(db, user, id)
+    .flat_map(((round, saved)) => saved.claims.keys().map(tester_id => place_in(round, tester_id)))
+    .filter(place => may_see_claim(user, place.0))
 }
 
 pub fn claim_on(db: State, user: User, key: ClaimKey) -> (Brief, Claim) {

@@ -21,7 +21,10 @@ pub data Posting {
   due: time.Date,
 }
 
-pub data RecipePage { posting: Posting, method: Text?, own: Assignment? }
+pub data RoundPage { posting: Posting, method: Text?, own: Assignment? }
+
+// `earlier` has the other rounds that this user may open, newest first.
+pub data RecipePage { latest: RoundPage, earlier: List<RoundPage> }
 
 fn posting(db: State, user: User, key: RoundKey, saved: Round, now: Moment) -> Posting {
   // The page draws and explains the places from these two.
@@ -54,12 +57,24 @@ export query postings(user: User, db: State, now: Now) -> List<Posting> {
 }
 
 export query recipe_page(user: User, db: State, now: Now, id: Text) -> RecipePage {
-  claim if succeeds { access.is_right_method(db, user, (id, 1), result.method) }
+  claim if succeeds {
+    has_right_method(db, user, id, result.latest)
+      and every page in result.earlier { has_right_method(db, user, id, page) }
+  }
+
   claim if db.rounds.row((id, 1)) is some(posted) and posted.status != :draft { succeeds }
 
-  key = (id, 1)
-  saved = access.visible_round(db, user, key)
-  RecipePage {
+  rounds = access.visible_rounds(db, user, id)
+  pages = rounds.map(((key, saved)) => round_page(db, user, key, saved, now))
+  RecipePage { latest: pages[0], earlier: pages[1..] }
+}
+
+spec fn has_right_method(db: State, user: User, id: Text, page: RoundPage) -> Bool {
+  access.is_right_method(db, user, (id, page.posting.listing.round), page.method)
+}
+
+fn round_page(db: State, user: User, key: RoundKey, saved: Round, now: Moment) -> RoundPage {
+  RoundPage {
     posting: posting(db, user, key, saved, now),
     method: access.method(db, user, key),
     own: if saved.claims.has(user.id) {

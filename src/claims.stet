@@ -8,8 +8,9 @@ import ../share/stage { Stage }
 import ./access { Standing }
 import ./account
 import ./recipe { Claim, Round, Usd, has_passed }
-import ./recipes { Listing }
+import ./recipes { Listing, check_latest }
 import ./report { Findings, Review, in_utc }
+import ./rounds { title_of }
 import ./state { ClaimKey, State, place_in, round_of }
 import ./tester_mail
 
@@ -83,7 +84,7 @@ pub fn assignment(db: State, user: User, now: Moment, key: ClaimKey) -> Assignme
   Assignment {
     recipe_id,
     round,
-    title: brief.title,
+    title: title_of(db, recipe_id),
     due,
     round_due: brief.due,
     stated_minutes: brief.minutes,
@@ -113,10 +114,8 @@ export query mine(user: User, db: State, now: Now) -> List<Assignment> {
 }
 
 export query on_recipe(user: User, db: State, now: Now, id: Text) -> List<Card> {
-  tester_ids = access.visible_testers(db, user, (id, 1))
-  tester_ids
-    .map(tester_id => card(db, user, now, (tester_id, id, 1)))
-    .sorted_by(it => it.held.claimed_at)
+  places = access.visible_places(db, user, id)
+  places.map(key => card(db, user, now, key)).sorted_by(it => it.held.claimed_at)
 }
 
 spec fn is_held(db: State, key: ClaimKey) -> Bool {
@@ -138,6 +137,7 @@ export mutation take_place(user: User, edit db: State, now: Now, seen: Seen<List
 
   round = seen.value.key()
   saved = access.visible_round(db, user, round)
+  check_latest(round, saved)
   if refusal(access.standing(db, user, saved, now), saved) is some(reason) {
     fail calls.invalid(reason)
   }

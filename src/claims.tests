@@ -12,10 +12,11 @@ pub fn claiming(id: Str) -> ExportCall<()> {
   Server.claims.take_place(seen_as(signed_in("admin"), id, :open))
 }
 
-// The claim that this tester has on the recipe.
-pub fn held_by(client: TestClient, id: Str) -> Assignment {
-  all = client.send(Server.claims.mine())
-  copy (all.first_where(held => held.recipe_id == id) else panic("they have no such claim"))
+// The claim that this tester has in that round of the recipe, or else their newest on it.
+pub fn held_by(client: TestClient, id: Str, round: Int? = none) -> Assignment {
+  all = client.send(Server.claims.mine()).filter(held => held.recipe_id == id)
+  found = all.last_where(held => round is none or round == held.round)
+  copy (found else panic("they have no such claim"))
 }
 
 // What a browser could send about a place that it was never shown.

@@ -13,8 +13,10 @@ import ./state { ClaimKey, State, place_in }
 // A recipe has `stalled` if it has stopped taking testers without the kitchens that it asked for.
 pub type Progress = draft | recruiting | testing | stalled | needs_work | passed
 
+// `overdue` and `fees` count every round, and the rest is the latest round's.
 pub data Overview {
   id: Text,
+  round: Int,
   title: Text,
   book: Text,
   due: time.Date,
@@ -29,15 +31,15 @@ pub data Overview {
 pub Overview is fields.Fields
 
 export query overviews(user: User, db: State, now: Now) -> List<Overview> {
-  access.all_rounds(db, user).map(((key, saved)) => overview(db, user, now, key, saved))
+  access.latest_rounds(db, user).map(((key, saved)) => overview(db, user, now, key, saved))
 }
 
 fn overview(db: State, user: User, now: Moment, key: RoundKey, saved: Round) -> Overview {
-  testers =
-    saved.claims.keys().map(tester_id => assignment(db, user, now, place_in(key, tester_id)))
-  accepted = testers.count(held => held.stage is :accepted | :paid)
+  testers = access.visible_places(db, user, key.0).map(place => assignment(db, user, now, place))
+  accepted = testers.count(held => held.round == key.1 and held.stage is :accepted | :paid)
   Overview {
     id: key.0,
+    round: key.1,
     title: saved.brief.title,
     book: saved.brief.book,
     due: saved.brief.due,

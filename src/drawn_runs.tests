@@ -251,7 +251,7 @@ fn Running.check_recipe(self, model: Model, person: Person, dish: Int) {
     return
   }
 
-  page = client.send(Server.board.recipe_page(id))
+  page = client.send(Server.board.recipe_page(id)).latest
   own = model.find_place(person, dish).map(at => copy model.places[at])
   expect page.posting.listing.brief == written.brief and page.posting.listing.status == status
   expect page.posting.standing == model.standing(person, dish)

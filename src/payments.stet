@@ -6,6 +6,7 @@ import server/members { Members }
 import ./access
 import ./account { name_of }
 import ./recipe { RoundKey, Usd }
+import ./rounds { title_of }
 import ./state { ClaimKey, database, Payment, State, place_in, round_of }
 import ./tester_mail
 
@@ -53,7 +54,7 @@ export query paid(user: User, db: State) -> List<PaidFee> {
     id: "{tester_id} {recipe_id} {round}",
     paid_at: payment.paid_at,
     tester: name_of(db, tester_id),
-    title: access.visible_round(db, user, (recipe_id, round)).brief.title,
+    title: title_of(db, recipe_id),
     amount: payment.amount,
     editor: name_of(db, payment.editor_id),
   })
@@ -144,8 +145,8 @@ fn owed_by_tester(db: State, user: User) -> Map<Text, List<OwedFee>> {
 
     if not is_owed(db, key) { continue }
     (tester_id, recipe_id, round) = key
-    (brief, held) = access.claim_on(db, user, key)
-    fee = OwedFee { recipe_id, round, title: brief.title, amount: held.fee }
+    (_, held) = access.claim_on(db, user, key)
+    fee = OwedFee { recipe_id, round, title: title_of(db, recipe_id), amount: held.fee }
     by_tester.get_or_insert(tester_id, []).push(fee)
   }
 

@@ -10,11 +10,12 @@ import ./claims { claiming, held_by }
 import ./kitchens { tester }
 import ./main { play }
 import ./recipe { Usd }
-import ./recipes { Manuscript, posted, sample, seen_as }
+import ./recipes { Manuscript, posted, sample, seen_as, starting }
 import ./reports { reported, seen_now }
 import ./board
 import ./payments { Debt, earned, first_debt }
 import ./people { invited }
+import ./rounds { methods_for, superseded }
 import ./tester_mail { mails_to }
 
 with scenarios
@@ -95,7 +96,7 @@ test "a claim that races a cut in the fee, or a closing, is kept at the old fee 
       () => if is_closing { editor.post_call(closing) } else { editor.post_call(cutting) },
     )
 
-    listing = ann.send(Server.board.recipe_page(id)).posting.listing
+    listing = ann.send(Server.board.recipe_page(id)).latest.posting.listing
     expect changed.status() == 200
     expect if is_closing { listing.status == :closed } else { listing.brief.fee == 5 }
     if claimed.status() == 200 {
@@ -118,7 +119,7 @@ test "a claim that races a new method keeps the old one, or is made on the new o
 
     expect claimed.status() == 200
     expect edited.status() == 200 or edited.contains("Start a new round")
-    expect ann.send(Server.board.recipe_page(id)).method
+    expect ann.send(Server.board.recipe_page(id)).latest.method
       == (if edited.status() == 200 { baked.method } else { sample("Pie").method })
   })
 }
@@ -238,5 +239,64 @@ test "one editor asks another question as a second releases the place" {
 
     left = if has_first_won(replies, "given back or released", "until 15 March") { 1 } else { 0 }
     expect stoves_on(id).size == left
+  })
+}
+
+test "of two editors who start a round together, one is told that it has started" {
+  play(() => {
+    (id, editor, (eve, _)) = (posted("Pie"), signed_in("admin"), invited("eve", :editor))
+    tester("ann", :gas).send(claiming(id))
+    baking = starting(id, written => { written.method = "Bake it." })
+    frying = starting(id, written => { written.method = "Fry it." })
+    replies = race(() => editor.post_call(baking), () => eve.post_call(frying))
+
+    method = if has_first_won(replies, superseded, superseded) { "Bake it." } else { "Fry it." }
+    expect methods_for(editor, id) == ["2: {method}", "1: {sample("Pie").method}"]
+  })
+}
+
+test "a claim that races the start of a round ends in round 1 or is refused" {
+  play(() => {
+    (id, bo, editor) = (posted("Pie"), tester("bo", :induction), signed_in("admin"))
+    tester("ann", :gas).send(claiming(id))
+    (call, again) = (claiming(id), starting(id, _ => {}))
+    (claimed, started) = race(() => bo.post_call(call), () => editor.post_call(again))
+
+    expect started.status() == 200
+    expect editor.send(Server.board.recipe_page(id)).latest.posting.cooks == []
+    if claimed.status() == 200 {
+      expect held_by(bo, id).round == 1
+    } else {
+      expect claimed.contains(superseded) and stoves_on(id) == [:gas]
+    }
+  })
+}
+
+test "the only tester gives their place back as a round starts" {
+  play(() => {
+    (id, ann, editor) = (posted("Pie"), tester("ann", :gas), signed_in("admin"))
+    ann.send(claiming(id))
+    (giving_back, again) = (Server.claims.free_place(seen_now(ann, id)), starting(id, _ => {}))
+    (freed, started) = race(() => ann.post_call(giving_back), () => editor.post_call(again))
+
+    expect freed.status() == 200 and stoves_on(id) == []
+    expect started.status() == 200 or started.contains("Nobody has a place")
+    expect methods_for(editor, id).size == (if started.status() == 200 { 2 } else { 1 })
+  })
+}
+
+test "an acceptance or a payment that races the start of a round goes through" {
+  play(() => {
+    (ann, editor, (eve, _)) = (tester("ann", :gas), signed_in("admin"), invited("eve", :editor))
+    (id, is_paying) = (reported(ann, "Pie"), each(false, true))
+    accepting = Server.reports.accept(seen_now(ann, id))
+    if is_paying { editor.send(accepting) }
+    call = if is_paying { Server.payments.settle(first_debt()) } else { accepting }
+    again = starting(id, written => { written.brief.fee = 50 })
+    (dealt_with, started) = race(() => editor.post_call(call), () => eve.post_call(again))
+
+    expect dealt_with.status() == 200 and started.status() == 200
+    held = held_by(ann, id)
+    expect held.fee == 40 and held.stage == (if is_paying { :paid } else { :accepted })
   })
 }

@@ -18,7 +18,7 @@ pub type Lines = Text
   where not it.is_blank() and it.char_count() <= 8_000, "Fill this in, with up to 8,000 characters."
 
 // All that a tester can read before claiming. `due` is the last day for claims, and the one by
-// which a tester who claims now has to report.
+// which a tester who claims now has to report. The latest round's title and book are the recipe's.
 pub data Brief {
   title: Title,
   book: Title,
@@ -30,7 +30,8 @@ pub data Brief {
   needs: Needs,
 }
 
-pub type Status = draft | open | closed
+// Every round but a recipe's latest is `superseded`.
+pub type Status = draft | open | closed | superseded
 
 // The kitchen, the fee and the due date are copies, so that later edits leave a claim as it was.
 // `due` is none for a claim from before those dates were saved.

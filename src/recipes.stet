@@ -105,6 +105,7 @@ export mutation revise(
 
   key = (id, round)
   saved = access.round_to_edit(db, user, key)
+  check_latest(key, saved)
   current = manuscript_of(db, user, key)
   written = change.over(current)
   if saved.claims.size > 0 and not written.cooks_the_same(current) {
@@ -118,6 +119,32 @@ export mutation revise(
 
   db.rounds.put(key, Round { ..saved, brief: written.brief })
   db.methods.put(key, Private(id, written.method))
+  written
+}
+
+// Starts the round after `round`, from an edit of that one's manuscript.
+export mutation start_round(
+  user: User,
+  edit db: State,
+  now: Now,
+  id: Text,
+  round: Int,
+  change: Edit<Manuscript>,
+) -> Manuscript {
+  key = (id, round)
+  saved = access.round_to_edit(db, user, key)
+  check_latest(key, saved)
+  if saved.claims.is_empty() {
+    fail calls.invalid("Nobody has a place in the latest round, so edit that one instead.")
+  }
+
+  written = change.over(manuscript_of(db, user, key))
+  check_needs(written.brief.needs, [])
+  check_due(written.brief.due, now)
+
+  db.rounds.put(key, Round { ..saved, status: :superseded })
+  db.rounds.insert(next_round(key), Round { brief: written.brief, status: :open })
+  db.methods.insert(next_round(key), Private(id, written.method))
   written
 }
 
@@ -147,14 +174,30 @@ export mutation close(user: User, edit db: State, seen: Seen<Listing>) {
 export mutation delete(user: User, edit db: State, seen: Seen<Listing>) {
   claim if succeeds { changes_one_round(old db, db, seen.value.key(), none) }
 
-  if decided_on(db, user, seen).claims.size > 0 {
+  _ = decided_on(db, user, seen)
+  rounds = db.rounds.all().under(seen.value.id).to_list()
+  if rounds.any(((_, saved)) => saved.claims.size > 0) {
     fail calls.invalid(
       "Testers have claimed this recipe, so it can't be deleted. Close it instead."
     )
   }
 
-  db.rounds.remove(seen.value.key())
-  db.methods.remove(seen.value.key())
+  for (key, _) in rounds {
+    db.rounds.remove(key)
+    db.methods.remove(key)
+  }
+}
+
+fn next_round(key: RoundKey) -> RoundKey {
+  (key.0, key.1.checked_add(1) else panic("rounds are started one at a time"))
+}
+
+pub fn check_latest(key: RoundKey, saved: Round) {
+  if saved.status is :superseded {
+    fail calls.invalid(
+      "A newer round has already started, so round {key.1} takes no more claims or changes."
+    )
+  }
 }
 
 fn manuscript_of(db: State, user: User, key: RoundKey) -> Manuscript {
@@ -165,6 +208,7 @@ fn manuscript_of(db: State, user: User, key: RoundKey) -> Manuscript {
 
 fn decided_on(db: State, user: User, seen: Seen<Listing>) -> Round {
   saved = access.round_to_edit(db, user, seen.value.key())
+  check_latest(seen.value.key(), saved)
   seen.check_unchanged(Listing(seen.value.key(), saved))
   saved
 }

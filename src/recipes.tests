@@ -1,3 +1,4 @@
+import calls { ExportCall }
 import test_tabs { BrowserTab, css }
 import server/scenarios { TestClient, wait }
 import ./account { joined, signed_in }
@@ -41,20 +42,35 @@ pub fn posted_until(due: time.Date, title: Str = "Risotto") -> Text {
   signed_in("admin").send(Server.recipes.add(written, false))
 }
 
+fn latest_listing(editor: TestClient, id: Str) -> Listing {
+  editor.send(Server.board.recipe_page(id)).latest.posting.listing
+}
+
 pub fn rewrite(editor: TestClient, id: Str, make_edit: fn(edit Brief)) {
-  saved = editor.send(Server.recipes.manuscript(id, 1))
+  round = latest_listing(editor, id).round
+  saved = editor.send(Server.recipes.manuscript(id, round))
   var written = copy saved
   make_edit(edit written.brief)
-  _ = editor.send(Server.recipes.revise(id, 1, Edit.of(saved, written)))
+  _ = editor.send(Server.recipes.revise(id, round, Edit.of(saved, written)))
+}
+
+// The call that starts the next round, with this edit of the latest one's manuscript.
+pub fn starting(id: Str, make_edit: fn(edit Manuscript)) -> ExportCall<Manuscript> {
+  editor = signed_in("admin")
+  round = latest_listing(editor, id).round
+  saved = editor.send(Server.recipes.manuscript(id, round))
+  var written = copy saved
+  make_edit(edit written)
+  Server.recipes.start_round(id, round, Edit.of(saved, written))
+}
+
+// Has the admin start a round that only differs in its method.
+pub fn test_again(id: Str, method: Lines = "Bake it.") {
+  _ = signed_in("admin").send(starting(id, written => { written.method = method }))
 }
 
 pub fn seen_as(editor: TestClient, id: Str, status: Status) -> Seen<Listing> {
-  Seen.of(Listing {
-    id,
-    round: 1,
-    brief: editor.send(Server.recipes.manuscript(id, 1)).brief,
-    status,
-  })
+  Seen.of(Listing { ..latest_listing(editor, id), status })
 }
 
 test "a recipe needs a place for each stove type, but none extra for the beginner" with scenarios {

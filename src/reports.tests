@@ -14,9 +14,11 @@ pub fn report_on(
   notes: Notes = "It caught.",
   minutes: Int = 90,
   outcome: Outcome = :needed_changes,
+  round: Int? = none,
 ) {
   findings = Findings { outcome, minutes, notes }
-  _ = client.send(Server.reports.send(id, 1, Edit.of(held_by(client, id).findings, some(findings))))
+  held = held_by(client, id, round)
+  _ = client.send(Server.reports.send(id, held.round, Edit.of(held.findings, some(findings))))
 }
 
 // Has the tester claim a new recipe and report on it, and returns its id.
@@ -27,7 +29,9 @@ pub fn reported(client: TestClient, title: Str) -> Text {
   id
 }
 
-pub fn seen_now(client: TestClient, id: Str) -> Seen<Assignment> { Seen.of(held_by(client, id)) }
+pub fn seen_now(client: TestClient, id: Str, round: Int? = none) -> Seen<Assignment> {
+  Seen.of(held_by(client, id, round))
+}
 
 // Has the tester report on their place, and the admin accept that.
 pub fn conclude(client: TestClient, id: Str, outcome: Outcome, minutes: Int = 90) {

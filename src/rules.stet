@@ -26,6 +26,42 @@ fn method_matches_round(db: State, key: RoundKey) -> Bool {
   if db.rounds.has(key) { db.methods.get(key)?.owner == key.0 } else { not db.methods.has(key) }
 }
 
+// ## Rounds
+
+pub fn rounds_are_in_sequence(before: State, after: State) -> Bool {
+  after.rounds.all_changes(before.rounds, (key, _, _) => {
+    (id, number) = key
+    number >= 1 and (number == 1 or leads_on(after, id, number - 1)) and leads_on(after, id, number)
+  })
+}
+
+// Whether the next round exists just if this one is superseded.
+fn leads_on(db: State, id: Str, number: Int) -> Bool {
+  db.rounds.has((id, number + 1)) == (db.rounds.get((id, number))?.status == :superseded)
+}
+
+pub fn new_rounds_follow_a_claim(before: State, after: State) -> Bool {
+  after.rounds.all_changes(before.rounds, (key, was, now) => {
+    (id, number) = key
+    was is not none
+      or number <= 1
+      or (now?.status == :open
+        and not has_claims(now)
+        and has_claims(before.rounds.get((id, number - 1))))
+  })
+}
+
+// This covers the change that supersedes a round too.
+pub fn earlier_rounds_are_kept(before: State, after: State) -> Bool {
+  after.rounds.all_changes(before.rounds, (_, was, now) => {
+    saved = now else return true
+    if saved.status == :superseded { was?.brief == saved.brief } else { was?.status != :superseded }
+  })
+    and after.methods.all_changes(before.methods, (key, was, now) => {
+      was == now or after.rounds.get(key)?.status != :superseded
+    })
+}
+
 // ## Claims
 
 pub fn new_claims_are_genuine(

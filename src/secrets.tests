@@ -5,6 +5,7 @@ import json
 import server/scenarios { Reply, TestClient, anonymous }
 import server/two_worlds
 import ../share/kitchen { Stove }
+import ../share/places { Needs }
 import ./account { signed_in }
 import ./claims { Assignment, claiming, held_by, made_up }
 import ./kitchens { set_kitchen, tester }
@@ -12,7 +13,7 @@ import ./main { play }
 import ./payments { Debt, OwedFee, first_debt }
 import ./people { id_of, invited }
 import ./recipe { Lines }
-import ./recipes { Listing, Manuscript, posted, sample }
+import ./recipes { Listing, Manuscript, posted, sample, starting, test_again }
 import ./reports { report_on, reported, seen_now }
 
 with scenarios
@@ -32,12 +33,13 @@ pub fn try_guesses(
   held: Assignment,
   written: Manuscript = sample("Soup"),
 ) {
-  (id, seen) = (held.recipe_id, Seen.of(held))
-  listing = Seen.of(Listing { id, round: 1, brief: written.brief, status: :draft })
-  fee = OwedFee { recipe_id: id, round: 1, title: held.title, amount: held.fee }
+  (id, round, seen) = (held.recipe_id, held.round, Seen.of(held))
+  listing = Seen.of(Listing { id, round, brief: written.brief, status: :draft })
+  fee = OwedFee { recipe_id: id, round, title: held.title, amount: held.fee }
   for outsider in outsiders {
-    _ = outsider.post_call(Server.recipes.revise(id, 1, Edit.of(written, sample("Stew"))))
-    _ = outsider.post_call(Server.reports.send(id, 1, Edit.of(held.findings, none)))
+    _ = outsider.post_call(Server.recipes.revise(id, round, Edit.of(written, sample("Stew"))))
+    _ = outsider.post_call(Server.recipes.start_round(id, round, Edit.of(written, sample("Stew"))))
+    _ = outsider.post_call(Server.reports.send(id, round, Edit.of(held.findings, none)))
     for call in [
       Server.recipes.post(listing),
       Server.recipes.close(listing),
@@ -84,6 +86,50 @@ test "a place on one recipe tells a tester nothing of another's method" {
 
     guess = Manuscript { ..sample("Soup"), method: "Boil it." }
     try_guesses([bo, anonymous()], made_up(id, id_of(editor, "bo")), guess)
+  })
+}
+
+test "a place in round 1 tells a tester nothing of round 2's method" {
+  set_time_limit(5m)
+  two_worlds.run(play, worlds => {
+    (editor, bo, id) = (signed_in("admin"), outsider_on(:coil), posted("Soup", one_gas_one_other))
+    bo.send(claiming(id))
+
+    // Its one place is for gas, so he can't learn the method by claiming it.
+    _ = worlds.secretly_either(
+      owner: editor,
+      outsiders: [bo, anonymous()],
+      () => editor.post_call(starting(id, written => { written = for_gas("Boil it.") })),
+      () => editor.post_call(starting(id, written => { written = for_gas("Bake it.") })),
+    )
+
+    try_guesses([bo, anonymous()], Assignment { ..held_by(bo, id), round: 2 }, for_gas("Boil it."))
+  })
+}
+
+const one_gas_one_other = Needs { places: 2, stoves: [:gas], wants_beginner: false }
+
+fn for_gas(method: Lines) -> Manuscript {
+  Manuscript { ..sample("Soup", Needs { ..one_gas_one_other, places: 1 }), method }
+}
+
+test "a place in round 2 tells a tester nothing of round 1's method" {
+  set_time_limit(5m)
+  two_worlds.run(play, worlds => {
+    (editor, ann, bo, id) =
+      (signed_in("admin"), tester("ann", :gas), outsider_on(:gas), posted("Soup"))
+    _ = worlds.secretly_either(
+      owner: editor,
+      outsiders: [bo, anonymous()],
+      () => set_method(editor, id, "Boil it."),
+      () => set_method(editor, id, "Fry it."),
+    )
+
+    ann.send(claiming(id))
+    test_again(id)
+    bo.send(claiming(id))
+    guess = Manuscript { ..sample("Soup"), method: "Boil it." }
+    try_guesses([bo, anonymous()], Assignment { ..held_by(bo, id), round: 1 }, guess)
   })
 }
 

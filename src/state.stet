@@ -119,6 +119,18 @@ pub State is saved_state.Stored {
     )
     proved require kept_posted
 
+    kept_starts = tx.keeps_rule(
+      "a new round follows one that has a claim, and opens with every place free",
+      rules.new_rounds_follow_a_claim(before, after),
+    )
+    proved require kept_starts
+
+    kept_earlier = tx.keeps_rule(
+      "an earlier round keeps its terms and its text, and never opens again",
+      rules.earlier_rounds_are_kept(before, after),
+    )
+    proved require kept_earlier
+
     kept_genuine = tx.keeps_rule(
       "a tester claims an open recipe for themselves, with their own kitchen and the posted terms",
       rules.new_claims_are_genuine(before, after, tx.user_id, is_editor, tx.now),
@@ -228,5 +240,10 @@ pub State is saved_state.Stored {
       rules.rounds_have_their_methods(before, after),
     )
     proved require kept_methods
+
+    checks.guard_rule(
+      "a recipe's rounds count from 1, and all but the last are superseded",
+      rules.rounds_are_in_sequence(before, after),
+    )
   }
 }

@@ -171,6 +171,88 @@ test "a posted recipe never becomes a draft" {
   })
 }
 
+// ## Rounds
+
+fn add_round(edit current: State, key: RoundKey, status: Status = :open) {
+  current.rounds.put(key, Round { brief: sample("Baked").brief, status })
+  current.methods.put(key, method_of(key.0, "Bake."))
+}
+
+fn set_status(edit current: State, key: RoundKey, status: Status) {
+  _ = current.rounds.update(key, saved => { saved.status = status })
+}
+
+// The pie has reached round 2, and nobody has a place in either.
+fn retested_pie() -> State {
+  var current = sample_state()
+  set_status(edit current, ("pie", 1), :superseded)
+  add_round(edit current, ("pie", 2))
+  current
+}
+
+test "a new round follows one that has a claim, and opens with every place free" {
+  (id, status, role) = (each("risotto", "pie"), each(Status.open, :closed, :draft), each(editor, 0))
+  expect (id == "risotto" and status == :open and role == editor)
+    == is_allowed("bo", role, current => {
+      set_status(edit current, (id, 1), :superseded)
+      add_round(edit current, (id, 2), status)
+    })
+}
+
+test "a recipe's rounds count from 1, and all but the last are superseded" {
+  (status, number) = (each(Status.superseded, :open, :closed), each(0, 2, 3))
+  expect (status == :superseded and number == 2) == is_allowed("bo", editor, current => {
+    set_status(edit current, ("risotto", 1), status)
+    add_round(edit current, ("risotto", number))
+  })
+}
+
+test "a recipe's rounds are only deleted together" {
+  numbers: List<Int> = each([1, 2], [1], [2])
+  expect (numbers.size == 2) == is_allowed("bo", editor, before: retested_pie(), current => {
+    for number in numbers {
+      current.rounds.remove(("pie", number))
+      current.methods.remove(("pie", number))
+    }
+  })
+}
+
+test "an earlier round keeps its terms and its text, and never opens again" {
+  key = ("pie", each(1, 2))
+  expect (key.1 == 2) == is_allowed("bo", editor, before: retested_pie(), current => {
+    _ = current.rounds.update(key, saved => { saved.brief.due = march(2) })
+  })
+
+  expect (key.1 == 2) == is_allowed("bo", editor, before: retested_pie(), current => {
+    current.methods.put(key, method_of("pie", "Boil."))
+  })
+
+  expect not is_allowed("bo", editor, before: retested_pie(), current => {
+    set_status(edit current, ("pie", 1), :open)
+    current.rounds.remove(("pie", 2))
+    current.methods.remove(("pie", 2))
+  })
+
+  expect not is_allowed(
+    "bo",
+    before: retested_pie(),
+    current => force_claim(edit current, "bo", gas_claim, "pie"),
+  )
+}
+
+test "starting a round doesn't free a place, or move the date of the one before" {
+  slip = each("", "place", "date")
+  expect (slip == "") == is_allowed("bo", editor, current => {
+    _ = current.rounds.update(("risotto", 1), saved => {
+      saved.status = :superseded
+      if slip == "place" { saved = saved.without_claim("ann") }
+      if slip == "date" { saved.brief.due = march(2) }
+    })
+
+    add_round(edit current, ("risotto", 2))
+  })
+}
+
 // ## Reports
 
 const anns: ClaimKey = ("ann", "risotto", 1)

@@ -5,14 +5,15 @@
 // - Soup: Ann hasn't reported. Cy was asked a question and Di was released, and both mails are
 //   still queued.
 // - Bun is a draft.
-import server/scenarios { checkpoint, wait }
+import server/scenarios { checkpoint, kill, start, wait }
 import ./account { signed_in }
 import ./board
 import ./claims
 import ./desk
 import ./main { play }
 import ./payments
-import ./recipes { sample }
+import ./recipes { sample, starting }
+import ./rounds { first_method, methods_for }
 import ./tester_mail { mails_to }
 
 with scenarios
@@ -56,12 +57,28 @@ test "each saved recipe becomes round 1, with its claims, reports, questions, fe
     expect editor.send(Server.payments.owed()).map(payee => payee.name) == ["bo"]
     expect editor.send(Server.payments.paid()).map(fee => fee.tester) == ["ann"]
 
-    page = signed_in("cy").send(Server.board.recipe_page(rows[1].id))
+    page = signed_in("cy").send(Server.board.recipe_page(rows[1].id)).latest
     expect page.method == sample("Soup").method and page.own?.kept_until is not none
     wait(11m)
     expect mails_to("cy", since).map(mail => mail.starts_with("The editor has a question"))
       == [true]
     expect mails_to("di", since)
       == ["The editor has released your place on Soup, so please don't cook it for us."]
+  })
+}
+
+test "a saved recipe gets a second round, and both last through a restart" {
+  play_on_old_data(() => {
+    editor = signed_in("admin")
+    id = copy editor.send(Server.desk.overviews())[0].id
+
+    // Scenes number their calls alike, so the usual key is one that the saved data has seen.
+    afresh = editor.with_header("idempotency-key", "second-round")
+    _ = afresh.send(starting(id, written => { written.method = "Bake it." }))
+    before = editor.send(Server.board.recipe_page(id))
+    kill()
+    start([])
+    expect editor.send(Server.board.recipe_page(id)) == before and places_on(id) == old_risotto
+    expect methods_for(editor, id) == ["2: Bake it.", "1: {first_method}"]
   })
 }

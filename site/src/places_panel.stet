@@ -40,6 +40,7 @@ fn outlook(posting: Posting) -> Text {
   match posting.listing.status {
     :draft => "Testers can't see this recipe until it's posted."
     :closed => "This recipe isn't taking new testers."
+    :superseded => "There's a newer round, so this one isn't taking new testers."
     :open => "This recipe's due date has passed, so it isn't taking new testers."
   }
 }

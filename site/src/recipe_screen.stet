@@ -12,9 +12,10 @@ import ./recipe_parts { Facts }
 import ./review_card { ReviewCard }
 
 view RecipeScreen(id: Text) at "/recipes/{id}" in Shell {
-  live page = await Server.board.recipe_page(id)
+  live recipe = await Server.board.recipe_page(id)
   live testers = await Server.claims.on_recipe(id)
   live is_editor = await Server.account.is_editor()
+  live page = @recipe.latest
   live brief = @page.posting.listing.brief
 
   <title>{@brief.title}</title>

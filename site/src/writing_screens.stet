@@ -49,8 +49,8 @@ view EditRecipeScreen(id: Text, round: Int = 1) at "/recipes/{id}/edit" in Shell
       router.push("/recipes/{id}")
     }
   >
-    <RecipeFields draft={edit @draft} pool={@pool} cooks={@page.posting.cooks}>
-      if not @page.posting.cooks.is_empty() {
+    <RecipeFields draft={edit @draft} pool={@pool} cooks={@page.latest.posting.cooks}>
+      if not @page.latest.posting.cooks.is_empty() {
         <p class="muted">
           "Testers who have a place keep the fee that they claimed it at, and aren't due before the date that they claimed under."
         </p>
