@@ -10,7 +10,7 @@ import ./account
 import ./recipe { Claim, Round, Usd, has_passed }
 import ./recipes { Listing, check_latest }
 import ./report { Findings, Review, in_utc }
-import ./rounds { title_of }
+import ./rounds { has_rounds, name_of_round, title_of }
 import ./state { ClaimKey, State, place_in, round_of }
 import ./tester_mail
 
@@ -102,15 +102,20 @@ pub fn assignment(db: State, user: User, now: Moment, key: ClaimKey) -> Assignme
   }
 }
 
-// An assignment, and whether this user gets the buttons for reviewing it.
-pub data Card { held: Assignment, may_review: Bool }
+// An assignment, and whether this user gets the buttons for reviewing it. `has_rounds` isn't in the
+// assignment, so that starting a round doesn't stop a decision about that.
+pub data Card { held: Assignment, may_review: Bool, has_rounds: Bool }
 
 pub fn card(db: State, user: User, now: Moment, key: ClaimKey) -> Card {
-  Card { held: assignment(db, user, now, key), may_review: access.may_review(user, key.0) }
+  Card {
+    held: assignment(db, user, now, key),
+    may_review: access.may_review(user, key.0),
+    has_rounds: has_rounds(db, key.1),
+  }
 }
 
-export query mine(user: User, db: State, now: Now) -> List<Assignment> {
-  access.own_rounds(db, user).map(round => assignment(db, user, now, place_in(round, user.id)))
+export query mine(user: User, db: State, now: Now) -> List<Card> {
+  access.own_rounds(db, user).map(round => card(db, user, now, place_in(round, user.id)))
 }
 
 export query on_recipe(user: User, db: State, now: Now, id: Text) -> List<Card> {
@@ -180,7 +185,7 @@ export mutation free_place(
   db.reports.remove(freed.key())
   db.rounds.put(round, access.visible_round(db, user, round).without_claim(tester_id))
   if tester_id != user.id {
-    tester_mail.tell_of_release(edit tx, freed.key(), freed.title)
+    tester_mail.tell_of_release(edit tx, freed.key(), name_of_round(db, round))
   }
 }
 

@@ -12,9 +12,13 @@ pub fn claiming(id: Str) -> ExportCall<()> {
   Server.claims.take_place(seen_as(signed_in("admin"), id, :open))
 }
 
+pub fn places_of(client: TestClient) -> List<Assignment> {
+  client.send(Server.claims.mine()).map(card => card.held)
+}
+
 // The claim that this tester has in that round of the recipe, or else their newest on it.
 pub fn held_by(client: TestClient, id: Str, round: Int? = none) -> Assignment {
-  all = client.send(Server.claims.mine()).filter(held => held.recipe_id == id)
+  all = places_of(client).filter(held => held.recipe_id == id)
   found = all.last_where(held => round is none or round == held.round)
   copy (found else panic("they have no such claim"))
 }

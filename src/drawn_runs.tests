@@ -9,7 +9,7 @@ import ../share/stage { Stage }
 import ./access { Standing }
 import ./account { signed_in }
 import ./board
-import ./claims { Assignment, made_up }
+import ./claims { Assignment, made_up, places_of }
 import ./desk
 import ./kitchens { set_kitchen }
 import ./main { play }
@@ -232,7 +232,7 @@ fn Running.take_step(edit self, model: Model, step: Step) {
 // This makes one up if the tester has no such place, as anyone's browser could.
 fn Running.assignment(self, step: Step) -> Assignment {
   (recipe_id, tester_id) = (@recipe_ids[step.dish], @user_ids[Int(step.tester)])
-  own = @clients[Int(step.tester)].send(Server.claims.mine())
+  own = places_of(@clients[Int(step.tester)])
   own.first_where(held => held.recipe_id == recipe_id) else made_up(recipe_id, tester_id)
 }
 
@@ -280,7 +280,7 @@ fn Running.check_lists(self, model: Model, person: Person) {
     model.dishes.filter(it => it.status == :open and not model.is_past_due(it.written.brief))
   expect client.send(Server.board.postings()).map(posting => posting.listing.brief)
     == on_board.map(dish => dish.written.brief).sorted_by(brief => brief.due)
-  expect in_order(client.send(Server.claims.mine()).map(held => @as_place(held)))
+  expect in_order(places_of(client).map(held => @as_place(held)))
     == in_order(model.places.filter(place => place.tester == person))
   if not model.editors.has(person) { return }
 

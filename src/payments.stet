@@ -3,10 +3,11 @@ import calls { Seen }
 import fields
 import server/backend { Now, Tx, User }
 import server/members { Members }
+import ../share/round_name { round_name }
 import ./access
 import ./account { name_of }
 import ./recipe { RoundKey, Usd }
-import ./rounds { title_of }
+import ./rounds { has_rounds, name_of_round, title_of }
 import ./state { ClaimKey, database, Payment, State, place_in, round_of }
 import ./tester_mail
 
@@ -17,7 +18,9 @@ fn OwedFee.key(self) -> RoundKey { (@recipe_id, @round) }
 // Some or all of what one tester is owed.
 pub data Debt { tester_id: Text, fees: List<OwedFee> }
 
-pub data Payee { name: Text, email: Text, debt: Debt, may_record: Bool }
+// `retested` has the ids of their fees' recipes that have several rounds. It isn't in the debt, so
+// that starting a round doesn't stop a payment from being recorded.
+pub data Payee { name: Text, email: Text, debt: Debt, may_record: Bool, retested: List<Text> }
 
 pub data PaidFee { id: Text, paid_at: Moment, tester: Text, title: Text, amount: Usd, editor: Text }
 
@@ -45,7 +48,14 @@ fn payees(db: State, accounts: Members, user: User) -> List<Payee> {
   owed_by_tester(db, user).map((tester_id, fees) => {
     email = accounts.get(tester_id)?.name else panic("a tester's account is never removed")
     may_record = access.may_review(user, tester_id)
-    Payee { name: name_of(db, tester_id), email, debt: Debt { tester_id, fees }, may_record }
+    retested = fees.map(fee => fee.recipe_id).filter(id => has_rounds(db, id))
+    Payee {
+      name: name_of(db, tester_id),
+      email,
+      debt: Debt { tester_id, fees },
+      may_record,
+      retested,
+    }
   })
 }
 
@@ -54,7 +64,7 @@ export query paid(user: User, db: State) -> List<PaidFee> {
     id: "{tester_id} {recipe_id} {round}",
     paid_at: payment.paid_at,
     tester: name_of(db, tester_id),
-    title: title_of(db, recipe_id),
+    title: name_of_round(db, (recipe_id, round)),
     amount: payment.amount,
     editor: name_of(db, payment.editor_id),
   })
@@ -81,8 +91,9 @@ export mutation settle(user: User, edit db: State, edit tx: Tx, now: Now, seen: 
   access.check_reviewer(user, tester_id)
   if confirmed.is_empty() { fail calls.invalid("Choose a fee to record.") }
   if confirmed.first_where(fee => db.payments.has(place_in(fee.key(), tester_id))) is some(repeat) {
+    name = round_name(repeat.title, repeat.round, has_rounds(db, repeat.recipe_id))
     fail calls.invalid(
-      "Nothing was recorded, since the fee for {repeat.title} has already been marked as paid."
+      "Nothing was recorded, since the fee for {name} has already been marked as paid."
     )
   }
 

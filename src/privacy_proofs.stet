@@ -5,7 +5,7 @@ import error
 import server/backend { Now, User }
 import server/private_rows { Private }
 import ./board { Posting, RecipePage }
-import ./claims { Assignment, Card }
+import ./claims { Card }
 import ./recipe { Lines, RoundKey }
 import ./report { Report }
 import ./roles { Role }
@@ -17,7 +17,6 @@ pub type Query = postings | recipe_page(id: Text) | own_claims | claims_on(id: T
 type Answer =
   | postings(List<Posting>)
   | page(RecipePage)
-  | assignments(List<Assignment>)
   | cards(List<Card>)
   | refused(CallError)
   | failed(error.Error)
@@ -27,7 +26,7 @@ fn answer(db: State, user: User, now: Now, asked: Query) -> Answer {
     match asked {
       :postings => Answer.postings(board.postings(user, db, now))
       :recipe_page(id) => Answer.page(board.recipe_page(user, db, now, id))
-      :own_claims => Answer.assignments(claims.mine(user, db, now))
+      :own_claims => Answer.cards(claims.mine(user, db, now))
       :claims_on(id) => Answer.cards(claims.on_recipe(user, db, now, id))
     }
   } catch failure {

@@ -6,7 +6,8 @@ import ./access
 import ./claims { Assignment, Card, assignment, card }
 import ./edits { asks_for }
 import ./report { Findings, Notes, Report, Review }
-import ./state { ClaimKey, State }
+import ./rounds { name_of_round }
+import ./state { ClaimKey, State, round_of }
 import ./tester_mail
 
 // Those that have waited longest come first.
@@ -75,7 +76,7 @@ export mutation send_back(
   (key, saved) = under_review(db, user, now, seen)
   asked = Private(seen.value.tester_id, question)
   db.reports.put(key, Report { ..saved, review: :sent_back, question: asked, asked_at: now })
-  tester_mail.tell_of_question(edit tx, key, seen.value.title)
+  tester_mail.tell_of_question(edit tx, key, name_of_round(db, round_of(key)))
 }
 
 fn under_review(db: State, user: User, now: Moment, seen: Seen<Assignment>) -> (ClaimKey, Report) {

@@ -1,11 +1,12 @@
 // Testing a recipe again.
 import calls { Edit, Seen }
 import sim
+import test_tabs { css }
 import server/scenarios { TestClient, checkpoint, kill, start, stored_rows }
 import ../share/places { Needs }
 import ./account { signed_in }
-import ./board
-import ./claims { claiming, held_by }
+import ./board { drawn_places }
+import ./claims { claiming, held_by, places_of }
 import ./desk
 import ./kitchens { tester }
 import ./main { play, set_clock }
@@ -169,7 +170,7 @@ test "a round can follow one that's closed or past due, but needs a date that's 
     expect test_again(id) fails e and e.message == "That date has already passed."
     _ = editor.send(starting(id, written => { written.brief.due = march(30) }))
     ann.send(claiming(id))
-    expect ann.send(Server.claims.mine()).map(held => held.due) == [march(15), march(30)]
+    expect places_of(ann).map(held => held.due) == [march(15), march(30)]
   })
 }
 
@@ -223,6 +224,38 @@ test "a new title is every round's" {
     expect held_by(ann, id).title == "Baked rice"
     rewrite(editor, id, brief => { brief.title = "Oven rice" })
     expect held_by(ann, id).title == "Oven rice" and first_debt().value.fees[0].title == "Oven rice"
-    expect editor.send(Server.payments.paid())[0].title == "Oven rice"
+    expect editor.send(Server.payments.paid())[0].title == "Oven rice (round 1)"
+  })
+}
+
+test "once a recipe has two rounds, each card and fee names its own" with test_tabs {
+  play(() => {
+    ((_, bo, id), editor) = (failed_risotto(), signed_in("admin"))
+    (first, second) = ("Risotto (round 1)", "Risotto (round 2)")
+    rewrite_risotto(id)
+    (his, theirs) = (bo.open_tab("/"), editor.open_tab("/desk"))
+    expect his.texts(css(".recipe-card :is(h2, .fee)")) == [second, "$50"]
+    expect drawn_places(his) == ["Held for a gas cook", "Held for an induction cook"]
+    expect theirs.texts(css("tbody :is(th, td)")).filter(text => text != "").join(" | ")
+      == "{second} | Weeknights | Finding testers | 0 of 0 | Mar 15, 2027 | $80"
+
+    bo.send(claiming(id))
+    report_on(bo, id)
+    his.visit("/my-tests")
+    expect his.texts(css("li :is(h3, small)")) == [second, "$50", first, "$40"]
+    theirs.visit("/reports")
+    expect theirs.texts(css(".review h2")) == [second]
+    theirs.click("Accept for $50")
+
+    theirs.click("Payments")
+    expect theirs.texts(css(".payee li > :not(button)"))
+      == [first, "$40", first, "$40", second, "$50"]
+    paying_all = Server.payments.settle(Seen.of(editor.send(Server.payments.owed())[1].debt))
+    theirs.click("Mark as paid: bo's $40 for {first}")
+    expect theirs.has_text(css("dialog"), "That's for {first}.")
+    theirs.click("Yes, it's paid")
+    expect theirs.texts(css(".payee li > :not(button)")) == [first, "$40", second, "$50"]
+    expect theirs.texts(css("tbody :is(th, td)"))[..2] == ["bo", first]
+    expect editor.send(paying_all) fails e and e.message.contains("the fee for {first} has already")
   })
 }

@@ -9,6 +9,7 @@ import server/mail
 import ./mail_settings { Mailer }
 import ./recipe { Usd }
 import ./report { in_utc, time_to_answer }
+import ./rounds { has_rounds, name_of_round }
 import ./state { ClaimKey, database, State }
 
 // What may have been overtaken by the time that a mail goes.
@@ -16,7 +17,7 @@ type Occasion = question(recipe_id: Text, asked_at: Moment) | release(recipe_id:
 
 Occasion is Json
 
-// `round` is the one of that recipe's that it's about.
+// `round` goes with the recipe in `about`.
 data Letter { tester_id: Text, subject: Text, text: Text, about: Occasion? = none, round: Int = 1 }
 
 Letter is Json { is_saved = true }
@@ -28,17 +29,16 @@ Letters is jobs.Queue {
   Value = Letter
 }
 
-pub fn tell_of_question(edit tx: Tx, place: ClaimKey, title: Str) {
+pub fn tell_of_question(edit tx: Tx, place: ClaimKey, name: Str) {
   (tester_id, recipe_id, round) = place
-  question = "The editor has a question about your report on {title}."
-  text = "{question} Your place is kept for your answer until {in_utc(tx.now + time_to_answer)}."
+  text = question_text(name, tx.now)
   about = Occasion.question(recipe_id, tx.now)
   queue(edit tx, Letter { tester_id, subject: "A question about your report", text, about, round })
 }
 
-pub fn tell_of_release(edit tx: Tx, place: ClaimKey, title: Str) {
+pub fn tell_of_release(edit tx: Tx, place: ClaimKey, name: Str) {
   (tester_id, recipe_id, round) = place
-  text = "The editor has released your place on {title}, so please don't cook it for us."
+  text = release_text(name)
   about = Occasion.release(recipe_id)
   queue(edit tx, Letter { tester_id, subject: "Your place has been released", text, about, round })
 }
@@ -49,6 +49,25 @@ pub fn tell_of_payment(edit tx: Tx, tester_id: Str, amount: Usd) {
 }
 
 fn queue(edit tx: Tx, letter: Letter) { Letters {}.add(edit tx, letter.tester_id, letter) }
+
+fn question_text(name: Str, asked_at: Moment) -> Text {
+  question = "The editor has a question about your report on {name}."
+  "{question} Your place is kept for your answer until {in_utc(asked_at + time_to_answer)}."
+}
+
+fn release_text(name: Str) -> Text {
+  "The editor has released your place on {name}, so please don't cook it for us."
+}
+
+// Its recipe may have got a second round since it was queued, and the tester a place in that.
+fn Letter.text_now(self, db: State) -> Text {
+  match @about {
+    some(:question(id, asked_at)) if has_rounds(db, id) =>
+      question_text(name_of_round(db, (id, @round)), asked_at)
+    some(:release(id)) if has_rounds(db, id) => release_text(name_of_round(db, (id, @round)))
+    else => @text
+  }
+}
 
 fn Letter.is_still_true(self, db: State) -> Bool {
   match @about {
@@ -78,7 +97,7 @@ fn send(mailer: Mailer, site_url: Href, job: jobs.Job<Letter>) {
     sender: smtp.Mailbox { name: "Test Kitchens Wanted", address: mailer.sender },
     to: [smtp.Mailbox { name: "", address }],
     subject: job.value.subject,
-    text: "{job.value.text}\n\n{link}\n",
+    text: "{job.value.text_now(database.state())}\n\n{link}\n",
   }
 
   with mail.Transport = mailer.relay {

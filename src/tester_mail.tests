@@ -3,11 +3,12 @@ import server/scenarios {
 }
 import ../share/stage { Stage }
 import ./account { signed_in }
-import ./claims { claiming }
+import ./claims { claiming, held_by }
 import ./kitchens { tester }
 import ./main { play, set_clock }
 import ./payments { earned, first_debt }
-import ./recipes { posted }
+import ./recipes { posted, seen_as, test_again }
+import ./rounds { methods_for }
 import ./reports { report_on, reported, seen_now }
 
 // Waits for what's queued to go, and returns the first line of each mail that they've been sent.
@@ -84,6 +85,62 @@ test "a mail that was held up is dropped if its tester has since claimed again o
   })
 }
 
+test "a release from round 1 goes and names it, though its tester has a place in round 2"
+    with scenarios {
+  play(() => {
+    (ann, bo, editor, id) =
+      (tester("ann", :gas), tester("bo", :induction), signed_in("admin"), posted("Pie"))
+    for client in [copy ann, bo] { client.send(claiming(id)) }
+    (releasing, is_released_first) =
+      (Server.claims.free_place(seen_now(ann, id)), each(false, true))
+    since = with_mail_held_up(() => {
+      if is_released_first { editor.send(releasing) }
+      test_again(id)
+      ann.send(claiming(id))
+      if not is_released_first { editor.send(releasing) }
+    })
+
+    expect mails_to("ann", since) == [released.replace("Pie", "Pie (round 1)")]
+    expect methods_for(ann, id) == ["2: Bake it."] and held_by(ann, id).round == 2
+  })
+}
+
+test "a held-up mail is dropped or sent by what has happened in its own round" with scenarios {
+  play(() => {
+    (ann, editor, answered) = (tester("ann", :gas), signed_in("admin"), each(1, 2))
+    id = reported(ann, "Pie")
+    test_again(id)
+    since = with_mail_held_up(() => {
+      ann.send(claiming(id))
+      editor.send(Server.claims.free_place(seen_now(ann, id)))
+      ann.send(claiming(id))
+      report_on(ann, id)
+      for round in [1, 2] {
+        editor.send(Server.reports.send_back(seen_now(ann, id, round), "Which pan?"))
+      }
+
+      report_on(ann, id, round: answered)
+    })
+
+    expect mails_to("ann", since).map(mail => Text(mail.cut('.').0))
+      == ["The editor has a question about your report on Pie (round {3 - answered})"]
+  })
+}
+
+test "a release still names its round if the recipe is deleted before it goes" with scenarios {
+  play(() => {
+    (ann, editor, id) = (tester("ann", :gas), signed_in("admin"), posted("Pie"))
+    ann.send(claiming(id))
+    test_again(id)
+    since = with_mail_held_up(() => {
+      editor.send(Server.claims.free_place(seen_now(ann, id)))
+      editor.send(Server.recipes.delete(seen_as(editor, id, :open)))
+    })
+
+    expect mails_to("ann", since) == [released.replace("Pie", "Pie (round 1)")]
+  })
+}
+
 type Move = take_place | report | give_back | release | ask | accept | pay
 
 // The stage is none while the tester has no place.
@@ -110,7 +167,9 @@ fn make_move(move: Move, ann: TestClient, editor: TestClient, id: Str) {
   }
 }
 
-fn stage_of_claim(client: TestClient) -> Stage? { client.send(Server.claims.mine()).first()?.stage }
+fn stage_of_claim(client: TestClient) -> Stage? {
+  client.send(Server.claims.mine()).first()?.held.stage
+}
 
 test "whatever happens to a place while mail is held up, the mail that then comes is true"
     with scenarios {

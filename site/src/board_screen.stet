@@ -2,6 +2,7 @@
 import icons { Icon }
 import text_search
 import ../../share/explanation { explain_places }
+import ../../share/round_name { round_name }
 import ../../src/access { Standing }
 import ../../src/account
 import ../../src/board { Posting }
@@ -83,13 +84,19 @@ view BoardScreen(edit search: Text = "", edit show: Filter = :everything) at "/"
 }
 
 view RecipeCard(posting: Posting) {
+  live id = posting.listing.id
+  live round = posting.listing.round
   live brief = posting.listing.brief
 
   <article class="card recipe-card" class.needed={posting.standing is :needed}>
     <header>
       <div>
         <p class="book">{@brief.book}</p>
-        <h2><a href="/recipes/{posting.listing.id}">{@brief.title}</a></h2>
+        <h2>
+          <a href={if @round > 1 { "/recipes/{@id}?round={@round}" } else { "/recipes/{@id}" }}>
+            {round_name(@brief.title, @round, @round > 1)}
+          </a>
+        </h2>
       </div>
       <p class="fee">{dollars(posting.fee)}</p>
     </header>

@@ -2,20 +2,21 @@
 import icons { Icon }
 import locale
 import ../../share/stage { Stage }
-import ../../src/claims { Assignment }
+import ../../src/claims { Card }
 import ./formats { dollars }
 import ./kitchen_icons { StoveDisc }
 import ./layout { Shell, Stat }
-import ./report_parts { StageBadge }
+import ./report_parts { RoundLink, StageBadge }
 
-fn fees_at(claimed: [Assignment], stages: [Stage]) -> Text {
-  dollars(claimed.filter(held => stages.has(held.stage)).sum(held => held.fee))
+fn fees_at(claimed: [Card], stages: [Stage]) -> Text {
+  dollars(claimed.filter(card => stages.has(card.held.stage)).sum(card => card.held.fee))
 }
 
 view MyTestsScreen() at "/my-tests" in Shell {
   live mine = await Server.claims.mine()
-  live to_do = @mine.filter(held => held.stage.is_testers_turn()).sorted_by(held => held.due)
-  live sent = @mine.filter(held => not held.stage.is_testers_turn()).reversed()
+  live to_do =
+    @mine.filter(card => card.held.stage.is_testers_turn()).sorted_by(card => card.held.due)
+  live sent = @mine.filter(card => not card.held.stage.is_testers_turn()).reversed()
 
   <title>"My tests"</title>
   <h1>"My tests"</h1>
@@ -40,14 +41,15 @@ view MyTestsScreen() at "/my-tests" in Shell {
   }
 }
 
-view TestList(tests: [Assignment]) {
+view TestList(tests: [Card]) {
   <div class="card">
     <ul class="list">
-      for held in tests key held.recipe_id {
+      for card in tests key "{card.held.recipe_id} {card.held.round}" {
+        held = card.held
         <li>
           <StoveDisc stove={held.kitchen.stove}/>
           <div>
-            <h3><a href="/recipes/{held.recipe_id}">{held.title}</a></h3>
+            <h3><RoundLink card={card}/></h3>
             <small>
               {dollars(held.fee)}
               if held.stage.is_testers_turn() { " · Report by {locale.date(held.due)}" }

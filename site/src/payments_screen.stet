@@ -4,9 +4,14 @@ import calls { Seen }
 import locale
 import extra/data_table { column }
 import widgets/dialog
-import ../../src/payments { Debt, PaidFee, Payee }
+import ../../share/round_name { round_name }
+import ../../src/payments { Debt, OwedFee, PaidFee, Payee }
 import ./formats { dollars }
 import ./layout { Shell, Stat }
+
+fn fee_name(payee: Payee, fee: OwedFee) -> Text {
+  round_name(fee.title, fee.round, payee.retested.has(fee.recipe_id))
+}
 
 view PaymentsScreen() at "/payments" in Shell {
   live payees = await Server.payments.owed()
@@ -50,7 +55,7 @@ view PaymentsScreen() at "/payments" in Shell {
 view Confirmation(payee: Payee, on.confirm: Seen<Debt>, on.close) {
   live decision = calls.deciding_on(payee.debt)
   live question = "Have you paid {payee.name} {dollars(payee.debt.fees.sum(fee => fee.amount))}?"
-  live titles = locale.list(payee.debt.fees.map(fee => fee.title))
+  live titles = locale.list(payee.debt.fees.map(fee => fee_name(payee, fee)))
 
   <dialog.AlertDialog aria-label={@question} on.close={on.close()}>
     <h2>{@question}</h2>
@@ -73,12 +78,12 @@ view PayeeCard(payee: Payee, on.choose: Debt) {
     <ul class="list">
       for fee in payee.debt.fees key "{fee.recipe_id} {fee.round}" {
         <li>
-          <div>{fee.title}</div>
+          <div>{fee_name(payee, fee)}</div>
           <span>{dollars(fee.amount)}</span>
           if payee.may_record and payee.debt.fees.size > 1 {
             <button
               class="small"
-              aria-label="Mark as paid: {payee.name}'s {dollars(fee.amount)} for {fee.title}"
+              aria-label="Mark as paid: {payee.name}'s {dollars(fee.amount)} for {fee_name(payee, fee)}"
               on.click={on.choose(Debt { ..payee.debt, fees: [fee] })}
             >
               "Mark as paid"

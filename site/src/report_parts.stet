@@ -1,6 +1,7 @@
 // How a report is shown, to its tester and to editors.
 import widgets/relative_time { RelativeTime }
-import ../../src/claims { Assignment }
+import ../../share/round_name { round_name }
+import ../../src/claims { Assignment, Card }
 import ../../src/report { Outcome }
 import ./formats { cooking_time }
 
@@ -14,6 +15,20 @@ table outcome_tone(outcome: Outcome) -> Literal {
   :worked         => "success"
   :needed_changes => "warning"
   :failed         => "danger"
+}
+
+// Leads to the round that a claim is in. A tester's page shows just that one, and an editor's has
+// them all.
+pub view RoundLink(card: Card) {
+  Assignment { recipe_id: id, round, title, .. } = card.held
+
+  <a
+    href={
+      if card.has_rounds { "/recipes/{id}?round={round}#round-{round}" } else { "/recipes/{id}" }
+    }
+  >
+    {round_name(title, round, card.has_rounds)}
+  </a>
 }
 
 pub view StageBadge(held: Assignment, may_review: Bool = false) {

@@ -2,6 +2,7 @@
 import icons { Icon }
 import ../../src/reports
 import ./layout { Shell }
+import ./report_parts { RoundLink }
 import ./review_card { ReviewCard }
 
 view ReportsScreen() at "/reports" in Shell {
@@ -16,9 +17,9 @@ view ReportsScreen() at "/reports" in Shell {
     <p class="empty"><Icon name={icons.inbox}/>"No reports are waiting."</p>
   }
   <div class="reviews">
-    for card in @unread key "{card.held.tester_id} {card.held.recipe_id}" {
+    for card in @unread key "{card.held.tester_id} {card.held.recipe_id} {card.held.round}" {
       <ReviewCard held={card.held} may_review={card.may_review}>
-        <h2><a href="/recipes/{card.held.recipe_id}">{card.held.title}</a></h2>
+        <h2><RoundLink card={card}/></h2>
       </ReviewCard>
     }
   </div>
