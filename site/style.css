@@ -143,6 +143,10 @@ form.roomy { max-width: none; gap: 1.75rem }
 
 /* A recipe */
 .recipe-heading { --gap: .4rem; flex: 1 1 20rem }
+.rounds > [aria-current] { border-color: var(--primary); color: var(--primary-text) }
+.round { scroll-margin-block-start: 4.5rem }
+.round-heading { margin-block-start: 1rem; padding-block-start: 1.5rem; border-block-start: 1px solid var(--border); --gap: .25rem 1.5rem }
+.round-heading > * { margin: 0 }
 .with-aside { display: grid; grid-template-columns: minmax(0, 1fr); gap: 1.5rem; align-items: start }
 .with-aside > .stack:not(aside) { gap: 1.5rem }
 .with-aside > aside > :is(button, .button) { width: 100%; min-height: 2.5rem }

@@ -9,7 +9,7 @@ import ./layout { Field, TextBox }
 import ./report_parts { Question, ReportText, StageBadge, outcome_label }
 
 pub view OwnReport(held: Assignment) {
-  <div id="report" class="card stack">
+  <div id="report-{held.round}" class="card stack">
     <div class="row"><h2>"Your report"</h2><StageBadge held={held}/></div>
     <Question held={held}/>
     if held.stage.is_testers_turn() { <ReportForm held={held}/> } else { <ReportText held={held}/> }
@@ -45,7 +45,10 @@ view ReportForm(held: Assignment) {
       value={edit @draft.notes}
       required
     />
-    <drafts.Autosave name="report"/>
+    // Round 1's has the name that drafts had before there were rounds.
+    <drafts.Autosave
+      name={if held.round == 1 { "report" } else { "report on round {held.round}" }}
+    />
     <div class="row">
       <button class="primary">"Send my report"</button>
       <small>"You can't change it afterward, unless the editor asks a question."</small>

@@ -25,7 +25,7 @@ pub view PlacesPanel(posting: Posting, own: Assignment?) {
     <p class="explanation">{outlook(posting)}</p>
     <Requirements needs={@brief.needs} cooks={posting.cooks} is_open={posting.is_open}/>
     if own is some(held) {
-      <OwnPlace held={held} is_open={posting.is_open}/>
+      <OwnPlace held={held} is_open={posting.is_open} key={held.round}/>
     } else {
       <ClaimButton posting={posting}/>
     }

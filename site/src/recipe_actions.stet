@@ -3,11 +3,12 @@ import calls
 import icons { Icon }
 import router
 import widgets/dialog
-import ../../src/board { Posting }
+import ../../src/board { RecipePage }
 import ../../src/recipes
 
-pub view RecipeActions(posting: Posting) {
-  live listing = posting.listing
+pub view RecipeActions(recipe: RecipePage) {
+  live posting = recipe.latest.posting
+  live listing = @posting.listing
   live decision = calls.deciding_on(@listing)
 
   fn delete() {
@@ -26,7 +27,7 @@ pub view RecipeActions(posting: Posting) {
     <a class="button" href="/recipes/{@listing.id}/edit"><Icon name={icons.pencil}/>"Edit"</a>
     if @listing.status is :open {
       <button on.click={await Server.recipes.close(@decision.seen)}>"Close to new testers"</button>
-    } else if posting.is_past_due {
+    } else if @posting.is_past_due {
       <span class="muted">
         "It needs a later date before it's {if @listing.status is :draft { "posted" } else { "reopened" }}."
       </span>
@@ -35,7 +36,7 @@ pub view RecipeActions(posting: Posting) {
         if @listing.status is :draft { "Post to the board" } else { "Reopen" }
       </button>
     }
-    if posting.cooks.is_empty() {
+    if @posting.cooks.is_empty() and recipe.earlier.all(it => it.posting.cooks.is_empty()) {
       <button class="ghost" on.click={await delete()}>"Delete"</button>
     }
   </div>

@@ -1,8 +1,10 @@
-// One recipe, with its places beside it.
+// One recipe. An editor gets all its rounds, and a tester one at a time, so that they don't cook
+// the wrong text.
 import icons { Icon }
 import locale
+import ../../share/round_name { round_name }
 import ../../src/account
-import ../../src/board
+import ../../src/board { RecipePage, RoundPage }
 import ../../src/claims { Card }
 import ./layout { Shell }
 import ./own_report { OwnReport }
@@ -11,49 +13,146 @@ import ./recipe_actions { RecipeActions }
 import ./recipe_parts { Facts }
 import ./review_card { ReviewCard }
 
-view RecipeScreen(id: Text) at "/recipes/{id}" in Shell {
+fn number_of(page: RoundPage) -> Int { page.posting.listing.round }
+
+fn all_rounds(recipe: RecipePage) -> List<RoundPage> { [copy recipe.latest] + recipe.earlier }
+
+// With no round in the address, a tester stays on their own when a newer one starts.
+fn testers_round(recipe: RecipePage, asked: Int?) -> RoundPage {
+  rounds = all_rounds(recipe)
+  found = rounds.first_where(page => if asked is none {
+    page.own is not none
+  } else {
+    asked == number_of(page)
+  })
+
+  found else recipe.latest
+}
+
+view RecipeScreen(id: Text, round: Int? = none) at "/recipes/{id}" in Shell {
   live recipe = await Server.board.recipe_page(id)
   live testers = await Server.claims.on_recipe(id)
   live is_editor = await Server.account.is_editor()
-  live page = @recipe.latest
-  live brief = @page.posting.listing.brief
+  live brief = @recipe.latest.posting.listing.brief
+  live has_rounds = number_of(@recipe.latest) > 1
+  live shown = if @is_editor { @recipe.latest } else { testers_round(@recipe, round) }
 
   <title>{@brief.title}</title>
   <header>
     <div class="stack recipe-heading">
       <p class="book">{@brief.book}</p>
-      <h1>{@brief.title}</h1>
-      <Facts posting={@page.posting}/>
+      <h1>{round_name(@brief.title, number_of(@shown), @has_rounds and not @is_editor)}</h1>
+      <Facts posting={@shown.posting}/>
     </div>
-    if @is_editor { <RecipeActions posting={@page.posting}/> }
+    if @is_editor { <RecipeActions recipe={@recipe}/> }
   </header>
+  if @is_editor {
+    for page in all_rounds(@recipe) key number_of(page) {
+      <EditorsRound page={page} testers={@testers} has_rounds={@has_rounds}/>
+    }
+  } else {
+    if not @recipe.earlier.is_empty() {
+      <OtherRounds recipe={@recipe} shown={number_of(@shown)}/>
+    }
+
+    // This has no key, so that a claim is stopped if a new round takes the place of the one that
+    // was read.
+    <RoundBody page={@shown}/>
+  }
+}
+
+view OtherRounds(recipe: RecipePage, shown: Int) {
+  live to_cook =
+    recipe.earlier.filter(page => page.own is some(held) and held.stage.is_testers_turn())
+
+  <div class="row rounds" role="group" aria-label="Rounds">
+    for page in all_rounds(recipe) key number_of(page) {
+      number = number_of(page)
+      <a
+        class="button"
+        href="/recipes/{page.posting.listing.id}?round={number}"
+        aria-current={if number == shown { "page" }}
+      >
+        "Round {number}"
+      </a>
+    }
+  </div>
+  if shown == number_of(recipe.latest) {
+    for page in @to_cook key number_of(page) {
+      <p class="alert warning">
+        "This is a newer round. For your place in round {number_of(page)}, you should still cook the text that you claimed."
+      </p>
+    }
+  }
+}
+
+view EditorsRound(page: RoundPage, testers: [Card], has_rounds: Bool) {
+  live number = number_of(page)
+
+  <div id="round-{@number}" class="stack round">
+    if has_rounds {
+      <div class="row round-heading"><h2>"Round {@number}"</h2><Facts posting={page.posting}/></div>
+    }
+    <RoundBody page={page}>
+      <Testers
+        testers={testers.filter(card => card.held.round == @number)}
+        is_latest={page.posting.listing.status != :superseded}
+      />
+    </RoundBody>
+  </div>
+}
+
+// `children` go above the recipe's text.
+view RoundBody(page: RoundPage, children: view()) {
+  live brief = page.posting.listing.brief
+
+  if page.posting.listing.status is :superseded and page.own is some(held) {
+    <p class="alert warning newer-round">
+      if held.stage.is_testers_turn() {
+        "There's a newer round of this recipe, but you should still cook the text that you claimed, which is below."
+      } else {
+        "There's a newer round of this recipe. Your report is on the text that you claimed, which is below."
+      }
+    </p>
+  }
   <div class="with-aside">
-    <PlacesPanel posting={@page.posting} own={@page.own}/>
+    <PlacesPanel posting={page.posting} own={page.own}/>
     <div class="stack">
       if not @brief.summary.is_blank() { <p class="headnote">{@brief.summary}</p> }
-      if @page.own?.stage == :sent_back {
+      if page.own?.stage == :sent_back {
         <p class="alert warning">
           <span>
-            "The editor has a question about " <a href="#report">"your report"</a> "."
-            if @page.own?.kept_until is some(end) {
+            "The editor has a question about "
+            <a href="#report-{number_of(page)}">"your report"</a> "."
+            if page.own?.kept_until is some(end) {
               " Your place is kept for your answer until {locale.date_time(end)}."
             }
           </span>
         </p>
       }
-      if @is_editor { <Testers testers={@testers}/> }
-      <RecipeSheet ingredients={@brief.ingredients} method={@page.method}/>
-      if @page.own is some(held) { <OwnReport held={held}/> }
+      children()
+      <RecipeSheet ingredients={@brief.ingredients} method={page.method}/>
+      if page.own is some(held) { <OwnReport held={held} key={held.round}/> }
     </div>
   </div>
 }
 
-view Testers(testers: [Card]) {
+view Testers(testers: [Card], is_latest: Bool) {
   <div class="stack">
     <h2>"Testers"</h2>
-    if testers.is_empty() { <p class="muted">"Nobody has claimed a place yet."</p> }
+    if testers.is_empty() {
+      <p class="muted">
+        if is_latest {
+          "Nobody has claimed a place yet."
+        } else {
+          "Nobody has a place in this round."
+        }
+      </p>
+    }
     for card in testers key card.held.tester_id {
-      <ReviewCard held={card.held} may_review={card.may_review}/>
+      <ReviewCard held={card.held} may_review={card.may_review}>
+        if card.has_rounds { <p class="book">"Round {card.held.round}"</p> }
+      </ReviewCard>
     }
   </div>
 }

@@ -1,0 +1,135 @@
+// What a recipe's page shows once it has several rounds.
+import test_tabs { BrowserTab, css }
+import server/scenarios { becomes_true, wait }
+import ./account { signed_in }
+import ./claims { claiming, held_by, places_of }
+import ./kitchens { tester }
+import ./main { play }
+import ./people { id_of }
+import ./recipes { posted, starting, test_again }
+import ./rounds { failed_risotto, rewrite_risotto, superseded }
+
+with scenarios, test_tabs
+
+const still_cook = "There's a newer round of this recipe, but you should still cook the text that you claimed, which is below."
+
+fn sheet(tab: BrowserTab) -> Text {
+  tab.texts(css("h1, .facts span, .fee, .ingredients li, .method li")).join(" | ")
+}
+
+test "an editor's page has every round, newest first, with its own text and reports" {
+  play(() => {
+    (ann, _, id) = failed_risotto()
+    rewrite_risotto(id)
+    tab = signed_in("admin").open_tab("/recipes/{id}")
+    expect tab.texts(css(".round-heading h2")) == ["Round 2", "Round 1"]
+    expect tab.texts(css("#round-2 :is(.facts span, .fee, .method li, .review)"))
+      == ["1 hr 15 min", "Report by Mar 15, 2027", "$50", "Bake it."]
+    expect tab.texts(css("#round-1 .method li")) == ["Toast the rice.", "Add the stock."]
+    expect tab.texts(css("#round-1 .findings > :not(small)")) == [
+      "Worked as written", "Took 1 hr, as the recipe says",
+      "Didn't work", "Took 1 hr 15 min (15 min over)",
+    ]
+    expect not tab.is_visible("Delete")
+    expect not tab.has_text(css("#round-1"), "waiting for")
+
+    ann.send(claiming(id))
+    tab.reload()
+    expect tab.texts(css(".review :is(.book, h3)"))
+      == ["Round 2", "ann", "Round 1", "ann", "Round 1", "bo"]
+  })
+}
+
+test "a tester's page stays on the text that they claimed, and they report on that" {
+  play(() => {
+    (id, cy) = (posted("Soup"), tester("cy", :gas))
+    cy.send(claiming(id))
+    tab = cy.open_tab("/recipes/{id}")
+    tab.type("What happened?", "It stuck.")
+    _ = signed_in("admin").send(starting(id, written => {
+      (written.method, written.brief.ingredients) = ("Bake it.", "Barley")
+      (written.brief.title, written.brief.minutes, written.brief.fee) = ("Stew", 20, 15)
+    }))
+
+    expect becomes_true(15s, () => tab.is_visible(still_cook))
+    expect sheet(tab)
+      == "Stew (round 1) | 1 hr 15 min | Report by Mar 15, 2027 | $40 | Rice | Stock | Toast the rice. | Add the stock."
+    expect tab.value("What happened?") == "It stuck."
+
+    tab.click("Round 2")
+    expect sheet(tab) == "Stew (round 2) | 20 min | Report by Mar 15, 2027 | $15 | Barley"
+    expect tab.has_text(css(".alert"), "For your place in round 1, you should still cook")
+    expect not tab.received_text().contains("Bake it.")
+    tab.click("Claim a place")
+    expect tab.texts(css(".method li")) == ["Bake it."] and tab.value("What happened?") == ""
+
+    tab.click("Round 1")
+    expect tab.value("What happened?") == "It stuck."
+    tab.click("Didn't work")
+    tab.type("Minutes it took you", "60")
+    tab.click("Send my report")
+    expect tab.is_visible("Took 1 hr (15 min under)") and not tab.is_visible(still_cook)
+    expect places_of(cy).map(held => held.stage) == [:in_review, :cooking]
+  })
+}
+
+test "the board leads to the latest round, and a tester's own list to the one that they claimed" {
+  play(() => {
+    (id, cy) = (posted("Soup"), tester("cy", :gas))
+    cy.send(claiming(id))
+    test_again(id)
+    tab = cy.open_tab("/")
+    tab.click("Soup (round 2)")
+    tab.click("Claim a place")
+    tab.visit("/my-tests")
+    tab.click("Soup (round 1)")
+    expect tab.is_visible(still_cook)
+
+    tab.click("Give my place back")
+    expect tab.has_text(css("dialog"), "you can't claim it again")
+    tab.click("Give it back")
+    expect tab.texts(css("h1, .method li, .rounds")) == ["Soup (round 2)", "Bake it."]
+    expect not tab.is_visible("Round 1") and held_by(cy, id).round == 2
+  })
+}
+
+test "a claim on the round that a tester was reading never lands in the next" {
+  play(() => {
+    (id, bo, has_heard) = (posted("Soup"), tester("bo", :induction), each(false, true))
+    tester("ann", :gas).send(claiming(id))
+    (tab, again) = (bo.open_tab("/recipes/{id}"), starting(id, _ => {}))
+    if not has_heard {
+      tab.set_network(:late_request(2s))
+      tab.click("Claim a place")
+    }
+
+    _ = signed_in("admin").send(again)
+    wait(20s)
+    if has_heard { tab.click("Claim a place") }
+    expect places_of(bo).is_empty()
+    expect tab.has_text(css("#notices"), if has_heard { "changed" } else { superseded })
+
+    // The page stops one press once it has heard of the change, whatever the server has refused.
+    tab.set_network(:ok)
+    if not has_heard { tab.click("Claim a place") }
+    expect places_of(bo).is_empty()
+    tab.click("Claim a place")
+    expect held_by(bo, id).round == 2
+  })
+}
+
+test "a tester who becomes an editor can still report on an earlier round" {
+  play(() => {
+    (id, cy, editor) = (posted("Soup"), tester("cy", :gas), signed_in("admin"))
+    cy.send(claiming(id))
+    test_again(id)
+    editor.send(Server.people.set_role(id_of(editor, "cy"), :editor))
+    tab = cy.open_tab("/recipes/{id}")
+    expect tab.has_text(css("#round-1"), still_cook)
+    tab.click("Didn't work")
+    tab.type("Minutes it took you", "60")
+    tab.type("What happened?", "It stuck.")
+    tab.click("Send my report")
+    expect held_by(cy, id, 1).stage is :in_review
+  })
+}
