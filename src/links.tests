@@ -48,7 +48,7 @@ test "every link works, and together they lead each person to just their own scr
       (ann, "/ /kitchen /my-tests /recipes/ID"),
       (
         signed_in("admin"),
-        "/ /desk /desk/new /payments /people /recipes/ID /recipes/ID/edit /reports",
+        "/ /desk /desk/new /payments /people /recipes/ID /recipes/ID/edit?round=1 /recipes/ID/new-round?after=1 /reports",
       ),
     )
 

@@ -280,7 +280,7 @@ test "a tester who finds an editor's screen is told that it isn't for them"
     id = posted("Risotto")
     tab = joined("ann").open_tab("/recipes/{id}")
     expect not tab.is_visible("Edit")
-    tab.visit(each("/desk/new", "/recipes/{id}/edit"))
+    tab.visit(each("/desk/new", "/recipes/{id}/edit", "/recipes/{id}/new-round"))
     expect tab.is_visible("That's only for editors.")
   })
 }

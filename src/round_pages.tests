@@ -6,8 +6,9 @@ import ./claims { claiming, held_by, places_of }
 import ./kitchens { tester }
 import ./main { play }
 import ./people { id_of }
-import ./recipes { posted, starting, test_again }
-import ./rounds { failed_risotto, rewrite_risotto, superseded }
+import ./recipes { posted, rewrite, sample, starting, test_again }
+import ./rounds { failed_risotto, methods_for, rewrite_risotto, superseded }
+import ./desk
 
 with scenarios, test_tabs
 
@@ -131,5 +132,90 @@ test "a tester who becomes an editor can still report on an earlier round" {
     tab.type("What happened?", "It stuck.")
     tab.click("Send my report")
     expect held_by(cy, id, 1).stage is :in_review
+  })
+}
+
+// ## The forms
+
+const method_box = "Method, one step to a line"
+
+test "an editor who can't change a claimed text starts a round from it, and edits that" {
+  play(() => {
+    (id, editor) = (posted("Soup"), signed_in("admin"))
+    tab = editor.open_tab("/recipes/{id}")
+    expect not tab.is_visible("Start a new round")
+    tester("ann", :gas).send(claiming(id))
+    tab.visit("/recipes/{id}/edit")
+    tab.type(method_box, "Bake it.")
+    tab.click("Save changes")
+    expect tab.has_text(css("form"), "Start a new round to change them.")
+
+    tab.click("start a new round")
+    expect [tab.value("Title"), tab.value(method_box), tab.value("Reports due")]
+      == ["Soup", sample("Soup").method, "2027-03-15"]
+    expect tab.count(css(".place.taken")) == 0 and tab.is_checked("Induction")
+    tab.type("Places", "1")
+    tab.click("Start round 2")
+    expect tab.texts(css(".field-error")) == ["Those stove types need at least 2 places."]
+    tab.type("Places", "2")
+    tab.type(method_box, "Fry it.")
+    tab.click("Start round 2")
+    expect tab.texts(css("#round-2 .method li")) == ["Fry it."]
+    expect not tab.is_visible("Start a new round")
+
+    tab.click("Edit")
+    expect tab.value(method_box) == "Fry it." and not tab.is_visible("start a new round")
+    tab.type(method_box, "Steam it.")
+    tab.click("Save changes")
+    expect methods_for(editor, id) == ["2: Steam it.", "1: {sample("Soup").method}"]
+  })
+}
+
+test "a round can be started with nothing changed, once, whatever the network does" {
+  play(() => {
+    (id, editor) = (posted("Soup"), signed_in("admin"))
+    tester("ann", :gas).send(claiming(id))
+    tab = editor.open_tab("/recipes/{id}")
+    tab.click("Start a new round")
+    tab.set_network(each(:ok, :lost_reply(1), :repeat(5s)))
+    tab.click("Start round 2")
+    wait(45s)
+    expect tab.texts(css(".round-heading h2")) == ["Round 2", "Round 1"]
+    expect editor.send(Server.recipes.manuscript(id, 2)) == sample("Soup")
+  })
+}
+
+test "a form from round 1 is refused once round 2 has started, even if its page has heard" {
+  play(() => {
+    (id, editor) = (posted("Soup"), signed_in("admin"))
+    tester("ann", :gas).send(claiming(id))
+    (link, button) = each(("Edit", "Save changes"), ("Start a new round", "Start round 2"))
+    tab = editor.open_tab("/recipes/{id}")
+    tab.click(link)
+    tab.type("Fee in dollars", "99")
+    _ = editor.send(starting(id, _ => {}))
+    tester("bo", :gas).send(claiming(id))
+    wait(each(0s, 20s))
+    tab.click(button)
+    expect tab.has_text(css("form"), superseded) and tab.value("Fee in dollars") == "99"
+    expect editor.send(Server.desk.overviews())[0].round == 2
+    for round in [1, 2] {
+      expect editor.send(Server.recipes.manuscript(id, round)) == sample("Soup")
+    }
+
+    wait(20s)
+    tab.click("Go to the recipe")
+    tab.click(link)
+    expect tab.value("Fee in dollars") == "40.00"
+  })
+}
+
+test "starting a round doesn't undo another editor's new title" {
+  play(() => {
+    (id, editor) = (posted("Soup"), signed_in("admin"))
+    tester("ann", :gas).send(claiming(id))
+    stale = starting(id, _ => {})
+    rewrite(editor, id, brief => { brief.title = "Broth" })
+    expect editor.send(stale) fails e and e.code == "changed_elsewhere"
   })
 }
