@@ -24,7 +24,9 @@ pub view RecipeActions(recipe: RecipePage) {
 
   <div class="row">
     if @listing.status is :draft { <span class="badge">"Draft"</span> }
-    <a class="button" href="/recipes/{@listing.id}/edit?round={@listing.round}"><Icon name={icons.pencil}/>"Edit"</a>
+    <a class="button" href="/recipes/{@listing.id}/edit?round={@listing.round}">
+      <Icon name={icons.pencil}/>"Edit"
+    </a>
     if not @posting.cooks.is_empty() {
       <a class="button" href="/recipes/{@listing.id}/new-round?after={@listing.round}">
         <Icon name={icons.repeat}/>"Start a new round"

@@ -11,6 +11,7 @@ import ./own_report { OwnReport }
 import ./places_panel { PlacesPanel }
 import ./recipe_actions { RecipeActions }
 import ./recipe_parts { Facts }
+import ./results_table { ResultsTable }
 import ./review_card { ReviewCard }
 
 fn number_of(page: RoundPage) -> Int { page.posting.listing.round }
@@ -47,6 +48,12 @@ view RecipeScreen(id: Text, round: Int? = none) at "/recipes/{id}" in Shell {
     if @is_editor { <RecipeActions recipe={@recipe}/> }
   </header>
   if @is_editor {
+    if @recipe.latest.posting.listing.status is not :draft {
+      <ResultsTable
+        rounds={all_rounds(@recipe).map(page => page.posting.listing)}
+        testers={@testers}
+      />
+    }
     for page in all_rounds(@recipe) key number_of(page) {
       <EditorsRound page={page} testers={@testers} has_rounds={@has_rounds}/>
     }

@@ -11,7 +11,7 @@ pub table outcome_label(outcome: Outcome) -> Str {
   :failed         => "Didn't work"
 }
 
-table outcome_tone(outcome: Outcome) -> Literal {
+pub table outcome_tone(outcome: Outcome) -> Literal {
   :worked         => "success"
   :needed_changes => "warning"
   :failed         => "danger"

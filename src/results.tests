@@ -1,0 +1,74 @@
+// The table that compares a recipe's rounds.
+import test_tabs { css }
+import server/scenarios
+import ../share/places { Needs }
+import ./account { signed_in }
+import ./claims { claiming }
+import ./kitchens { set_kitchen, tester }
+import ./main { play }
+import ./payments { first_debt }
+import ./recipes { posted, starting }
+import ./reports { conclude, report_on, seen_now }
+import ./rounds { failed_risotto, rewrite_risotto }
+
+with scenarios, test_tabs
+
+// The heading, and then a line for each round.
+fn results(id: Str) -> List<Text> {
+  tab = signed_in("admin").open_tab("/recipes/{id}")
+  width = tab.count(css(".results thead th"))
+  cells = tab.texts(css(".results :is(th, td)"))
+  tab.close()
+  cells.chunks(width).map(row => row.join(" | "))
+}
+
+test "each round has its own results, and a required kitchen with none is not tried" {
+  play(() => {
+    (ann, bo, id) = failed_risotto()
+    rewrite_risotto(id)
+    (heading, first) = (
+      "Round | Gas | Induction | Beginners",
+      "Round 1 | 1 × Worked as written | 1 × Didn't work | –",
+    )
+    expect results(id) == [heading, "Round 2 | Not tried | Not tried | –", first]
+
+    for client in [copy ann, copy bo] {
+      client.send(claiming(id))
+      conclude(client, id, :worked)
+    }
+
+    expect results(id)
+      == [heading, "Round 2 | 1 × Worked as written | 1 × Worked as written | –", first]
+    for address in ["/recipes/{id}", "/recipes/{id}?round=1"] {
+      expect bo.open_tab(address).count(css(".results, .review")) == 0
+    }
+  })
+}
+
+test "just accepted reports count, under the kitchen that each was claimed with" {
+  play(() => {
+    id = posted("Soup", Needs { places: 7, stoves: [:wood], wants_beginner: true })
+    expect results(id) == ["Round | Wood | Beginners", "Round 1 | Not tried | Not tried"]
+
+    (ann, bo, cy) = (tester("ann", :gas, :beginner), tester("bo", :gas), tester("cy", :gas))
+    (di, ed) = (tester("di", :wood, :beginner), tester("ed", :coil))
+    for client in [copy ann, copy bo, copy cy, copy di, copy ed] { client.send(claiming(id)) }
+    set_kitchen(ann, :ceramic, :expert)
+    conclude(ann, id, :needed_changes)
+    editor = signed_in("admin")
+    editor.send(Server.payments.settle(first_debt()))
+    for client in [bo, cy] { conclude(client, id, :worked) }
+    for client in [copy di, copy ed] { report_on(client, id) }
+    editor.send(Server.reports.send_back(seen_now(ed, id), "Which pan?"))
+
+    _ = editor.send(starting(id, written => {
+      written.brief.needs = Needs { places: 1, stoves: [:induction], wants_beginner: false }
+    }))
+
+    expect results(id) == [
+      "Round | Gas | Induction | Wood | Beginners",
+      "Round 2 | – | Not tried | – | –",
+      "Round 1 | 2 × Worked as written 1 × Needed changes | – | Not tried | 1 × Needed changes",
+    ]
+  })
+}
