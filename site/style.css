@@ -143,7 +143,6 @@ form.roomy { max-width: none; gap: 1.75rem }
 
 /* A recipe */
 .recipe-heading { --gap: .4rem; flex: 1 1 20rem }
-.rounds > [aria-current] { border-color: var(--primary); color: var(--primary-text) }
 .round { scroll-margin-block-start: 4.5rem }
 .round-heading { margin-block-start: 1rem; padding-block-start: 1.5rem; border-block-start: 1px solid var(--border); --gap: .25rem 1.5rem }
 .round-heading > * { margin: 0 }

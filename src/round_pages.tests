@@ -89,7 +89,7 @@ test "the board leads to the latest round, and a tester's own list to the one th
     tab.click("Give my place back")
     expect tab.has_text(css("dialog"), "you can't claim it again")
     tab.click("Give it back")
-    expect tab.texts(css("h1, .method li, .rounds")) == ["Soup (round 2)", "Bake it."]
+    expect tab.texts(css("h1, .method li")) == ["Soup (round 2)", "Bake it."]
     expect not tab.is_visible("Round 1") and held_by(cy, id).round == 2
   })
 }

@@ -20,14 +20,11 @@ fn all_rounds(recipe: RecipePage) -> List<RoundPage> { [copy recipe.latest] + re
 
 // With no round in the address, a tester stays on their own when a newer one starts.
 fn testers_round(recipe: RecipePage, asked: Int?) -> RoundPage {
-  rounds = all_rounds(recipe)
-  found = rounds.first_where(page => if asked is none {
-    page.own is not none
-  } else {
-    asked == number_of(page)
-  })
+  for page in all_rounds(recipe) {
+    if asked == number_of(page) or (asked is none and page.own is not none) { return page }
+  }
 
-  found else recipe.latest
+  recipe.latest
 }
 
 view RecipeScreen(id: Text, round: Int? = none) at "/recipes/{id}" in Shell {
@@ -72,11 +69,12 @@ view OtherRounds(recipe: RecipePage, shown: Int) {
   live to_cook =
     recipe.earlier.filter(page => page.own is some(held) and held.stage.is_testers_turn())
 
-  <div class="row rounds" role="group" aria-label="Rounds">
+  <div class="row" role="group" aria-label="Rounds">
     for page in all_rounds(recipe) key number_of(page) {
       number = number_of(page)
       <a
         class="button"
+        class.primary={number == shown}
         href="/recipes/{page.posting.listing.id}?round={number}"
         aria-current={if number == shown { "page" }}
       >
@@ -114,7 +112,7 @@ view RoundBody(page: RoundPage, children: view()) {
   live brief = page.posting.listing.brief
 
   if page.posting.listing.status is :superseded and page.own is some(held) {
-    <p class="alert warning newer-round">
+    <p class="alert warning">
       if held.stage.is_testers_turn() {
         "There's a newer round of this recipe, but you should still cook the text that you claimed, which is below."
       } else {

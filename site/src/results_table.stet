@@ -43,17 +43,17 @@ fn is_required_or_used(rows: [RoundResults], stove: Stove) -> Bool {
   )
 }
 
-fn kitchen_column(kind: Str, label: Str) -> data_table.Column {
-  column(kind, label, sortable: false, searchable: false, has_data: false)
+fn plain_column(field: Str, label: Str) -> data_table.Column {
+  column(field, label, sortable: false, searchable: false, has_data: false)
 }
 
 pub view ResultsTable(rounds: [Listing], testers: [Card]) {
   live rows = rounds.map(listing => results_of(listing, testers))
   live stoves = Stove.all.filter(stove => is_required_or_used(@rows, stove))
-  live columns = [column("round", "Round")]
-    + @stoves.map(stove => kitchen_column(stove.name, stove.label))
-    + [kitchen_column("beginners", "Beginners")]
-  live table = data_table.table(@rows, row => "{row.round}", @columns, default_sort: "-round")
+  live columns = [plain_column("name", "Round")]
+    + @stoves.map(stove => plain_column(stove.name, stove.label))
+    + [plain_column("beginners", "Beginners")]
+  live table = data_table.table(@rows, row => "{row.round}", @columns)
 
   <div class="stack results">
     <h2>"Results"</h2>
