@@ -8,9 +8,9 @@ import ../share/places { Needs }
 import ../share/stage { Stage }
 import ./access { Standing }
 import ./account { signed_in }
-import ./board
+import ./board { RoundPage }
 import ./claims { Assignment, made_up, places_of }
-import ./desk
+import ./desk { Progress }
 import ./kitchens { set_kitchen }
 import ./main { play }
 import ./model { Dish, Kind, Model, Person, Place, Step }
@@ -18,7 +18,7 @@ import ./payments { Debt, OwedFee }
 import ./people { id_of, invited }
 import ./recipe { Usd }
 import ./recipes { Listing, Manuscript, march, posted, sample }
-import ./report { Findings }
+import ./report { Findings, Outcome }
 import ./reports
 
 const steps_in_a_run = 150
@@ -46,7 +46,7 @@ test "the server agrees with a plain model through a long run" (seed: Int) with 
 // Otherwise the test above could pass while trying very little.
 test "a few runs reach every kind of step, every refusal and every standing" {
   var outcomes = Set<(Kind, Bool)>(), standings = Set<Standing>(), releases = Set<Bool>()
-  var has_kept_date = false
+  var has_kept_date = false, on_earlier_rounds = Set<Kind>(), progress = Set<Progress>()
   for seed in 0..8 {
     var model = first_model()
     for step in draw_run(seed) {
@@ -59,7 +59,12 @@ test "a few runs reach every kind of step, every refusal and every standing" {
         releases.add(model.allows(step))
       }
 
+      if model.allows(step) and model.latest(step.dish) != step.dish {
+        on_earlier_rounds.add(step.kind)
+      }
+
       if model.allows(step) { model.apply(step) }
+      progress.add(model.progress(model.latest(step.dish)))
       if model.places.any(
         it => model.due(it.tester, it.dish) != model.dishes[it.dish].written.brief.due
       ) {
@@ -69,6 +74,8 @@ test "a few runs reach every kind of step, every refusal and every standing" {
   }
 
   expect has_kept_date
+  expect [Kind.report, :ask, :accept, :free_place, :pay_one].all(it => on_earlier_rounds.has(it))
+  expect Progress.all.filter(it => not progress.has(it)) == []
   expect releases.size == 2  // both before and after the time to answer has ended
   expect Kind.all.filter(kind => not outcomes.has((kind, true))) == []
   expect Kind.all.filter(kind => not outcomes.has((kind, false)))
@@ -79,7 +86,7 @@ test "a few runs reach every kind of step, every refusal and every standing" {
 // ## Drawing the steps
 
 fn first_model() -> Model {
-  Model { dishes: [Dish { written: sample("Risotto"), status: :open }] }
+  Model { dishes: [Dish { recipe: 0, written: sample("Risotto"), status: :open }] }
 }
 
 fn draw_run(seed: Int) -> List<Step> {
@@ -94,6 +101,13 @@ fn draw_run(seed: Int) -> List<Step> {
   steps
 }
 
+table usual_stage(kind: Kind) -> Stage {
+  :report         => :cooking
+  :ask or :accept => :in_review
+  :free_place     => :sent_back
+  else            => :accepted
+}
+
 // Most steps are by someone who might take them, and about a place that's held, so that runs get
 // far.
 fn draw_step(edit rng: random.Rng, model: Model, number: Int) -> Step {
@@ -105,9 +119,13 @@ fn draw_step(edit rng: random.Rng, model: Model, number: Int) -> Step {
   if kind is :free_place | :report | :ask | :accept | :pay | :pay_one
       and not model.places.is_empty()
       and rng.below(8) > 0 {
-    asked = model.places.filter(it => it.stage == :sent_back and kind == :free_place)
-    place = pick(edit rng, if asked.is_empty() or rng.below(2) == 0 { model.places } else { asked })
+    ready = model.places.filter(it => it.stage == usual_stage(kind))
+    place = pick(edit rng, if ready.is_empty() or rng.below(3) == 0 { model.places } else { ready })
     (tester, dish) = (place.tester, place.dish)
+  }
+
+  if kind is :take_place | :revise | :start_round | :post | :close | :delete and rng.below(6) > 0 {
+    dish = model.latest(dish)
   }
 
   who: Person = if kind != :report and rng.below(4) == 0 {
@@ -124,7 +142,8 @@ fn draw_step(edit rng: random.Rng, model: Model, number: Int) -> Step {
   }
 
   written = draw_manuscript(edit rng, model, number, model.dishes[dish].written)
-  Step { kind, who, dish, tester, kitchen, written, words: "Words {number}" }
+  outcome = pick(edit rng, [Outcome.worked, :worked, :needed_changes, :failed])
+  Step { kind, who, dish, tester, kitchen, written, words: "Words {number}", outcome }
 }
 
 // Its text is often `current`'s, since an edit can't change that once it's claimed.
@@ -136,7 +155,10 @@ fn draw_manuscript(
 ) -> Manuscript {
   stoves = List.filled_by(rng.below(4), _ => pick(edit rng, Stove.all[..3]))
   needs = Needs { places: 1 + rng.below(4), stoves, wants_beginner: rng.below(2) == 0 }
-  var written = sample("Dish {number}", needs)
+
+  // Otherwise few rounds would get all their reports.
+  one_cook = Needs { places: 1, stoves: [], wants_beginner: false }
+  var written = sample("Dish {number}", if rng.below(3) == 0 { one_cook } else { needs })
   written.method = if rng.below(3) == 0 { "Method {number}" } else { current.method }
   written.brief.ingredients = if rng.below(8) == 0 {
     "Food {number}"
@@ -182,31 +204,48 @@ fn Running.is_accepted(edit self, model: Model, step: Step) -> Bool {
 fn Running.take_step(edit self, model: Model, step: Step) {
   (client, id) = (copy @clients[Int(step.who)], copy @recipe_ids[step.dish])
   (dish, tester_id) = (model.dishes[step.dish], copy @user_ids[Int(step.tester)])
-  listing =
-    Seen.of(Listing { id, round: 1, brief: dish.written.brief, status: dish.status else :open })
+  listing = Seen.of(Listing {
+    id,
+    round: dish.round,
+    brief: dish.written.brief,
+    status: dish.status else :open,
+  })
+
   match step.kind {
     :describe => set_kitchen(client, step.kitchen.stove, step.kitchen.experience)
     :take_place => client.send(Server.claims.take_place(listing))
-    :free_place => client.send(Server.claims.free_place(Seen.of(@assignment(step))))
+    :free_place => client.send(Server.claims.free_place(Seen.of(@assignment(step, dish.round))))
     :report => {
-      findings = Findings { outcome: :worked, minutes: 60, notes: step.words }
+      findings = Findings { outcome: step.outcome, minutes: 60, notes: step.words }
       _ = client.send(
-        Server.reports.send(id, 1, Edit.of(@assignment(step).findings, some(findings)))
+        Server.reports.send(
+          id,
+          dish.round,
+          Edit.of(@assignment(step, dish.round).findings, some(findings)),
+        )
       )
     }
     :draft | :publish => {
       @recipe_ids.push(client.send(Server.recipes.add(step.written, step.kind == :draft)))
     }
-    :revise => _ = client.send(Server.recipes.revise(id, 1, Edit.of(dish.written, step.written)))
+    :revise =>
+      _ = client.send(Server.recipes.revise(id, dish.round, Edit.of(dish.written, step.written)))
+    :start_round => {
+      _ = client.send(
+        Server.recipes.start_round(id, dish.round, Edit.of(dish.written, step.written))
+      )
+      @recipe_ids.push(id)
+    }
     :post => client.send(Server.recipes.post(listing))
     :close => client.send(Server.recipes.close(listing))
     :delete => client.send(Server.recipes.delete(listing))
-    :ask => client.send(Server.reports.send_back(Seen.of(@assignment(step)), step.words))
-    :accept => client.send(Server.reports.accept(Seen.of(@assignment(step))))
+    :ask =>
+      client.send(Server.reports.send_back(Seen.of(@assignment(step, dish.round)), step.words))
+    :accept => client.send(Server.reports.accept(Seen.of(@assignment(step, dish.round))))
     :pay => client.send(Server.payments.settle(Seen.of(@debt(tester_id))))
     :pay_one => {
-      held = @assignment(step)
-      fee = OwedFee { recipe_id: id, round: 1, title: held.title, amount: held.fee }
+      held = @assignment(step, dish.round)
+      fee = OwedFee { recipe_id: id, round: dish.round, title: held.title, amount: held.fee }
       client.send(Server.payments.settle(Seen.of(Debt { tester_id, fees: [fee] })))
     }
     :swap_role => {
@@ -230,10 +269,11 @@ fn Running.take_step(edit self, model: Model, step: Step) {
 }
 
 // This makes one up if the tester has no such place, as anyone's browser could.
-fn Running.assignment(self, step: Step) -> Assignment {
+fn Running.assignment(self, step: Step, round: Int) -> Assignment {
   (recipe_id, tester_id) = (@recipe_ids[step.dish], @user_ids[Int(step.tester)])
   own = places_of(@clients[Int(step.tester)])
-  own.first_where(held => held.recipe_id == recipe_id) else made_up(recipe_id, tester_id)
+  own.first_where(held => held.recipe_id == recipe_id and held.round == round)
+    else Assignment { ..made_up(recipe_id, tester_id), round }
 }
 
 fn Running.debt(self, tester_id: Str) -> Debt {
@@ -245,33 +285,47 @@ fn Running.debt(self, tester_id: Str) -> Debt {
 
 fn Running.check_recipe(self, model: Model, person: Person, dish: Int) {
   (client, id, is_editor) = (@clients[Int(person)], @recipe_ids[dish], model.editors.has(person))
-  Dish { written, status } = model.dishes[dish]
+  status = model.dishes[dish].status
   if status is none or (status == :draft and not is_editor) {
     expect client.send(Server.board.recipe_page(id)) fails e and e.kind is :not_found
     return
   }
 
-  page = client.send(Server.board.recipe_page(id)).latest
+  (recipe, latest) = (client.send(Server.board.recipe_page(id)), model.latest(dish))
+  earlier =
+    model.rounds(dish)[1..].filter(at => is_editor or model.find_place(person, at) is not none)
+  @check_round(model, person, latest, recipe.latest)
+  expect recipe.earlier.size == earlier.size
+  for i, at in earlier { @check_round(model, person, at, recipe.earlier[i]) }
+
+  shown = client.send(Server.claims.on_recipe(id))
+  for card in shown {
+    (held, place) = (card.held, @as_place(card.held))
+    expect card.may_review == (is_editor and place.tester != person)
+    expect card.has_rounds == (model.rounds(dish).size > 1)
+    expect held.title == model.dishes[latest].written.brief.title
+    expect held.stated_minutes == model.dishes[place.dish].written.brief.minutes
+    expect (held.due, held.is_overdue)
+      == (model.due(place.tester, place.dish), model.is_overdue(place))
+  }
+
+  expect in_order(shown.map(card => @as_place(card.held)))
+    == in_order(model.recipe_places(dish).filter(it => is_editor or it.tester == person))
+}
+
+fn Running.check_round(self, model: Model, person: Person, dish: Int, page: RoundPage) {
+  Dish { round, written, status, .. } = model.dishes[dish]
   own = model.find_place(person, dish).map(at => copy model.places[at])
   expect page.posting.listing.brief == written.brief and page.posting.listing.status == status
+  expect page.posting.listing.round == round
   expect page.posting.standing == model.standing(person, dish)
   expect page.posting.cooks
     == model.cooks(dish).sorted_by(it => (Int(it.stove), Int(it.experience)))
   expect page.posting.fee == (own?.fee else written.brief.fee)
   expect page.posting.due == model.due(person, dish)
   expect page.own.map(held => @as_place(held)) == own
-  expect page.method
-    == (if is_editor or own is not none { some(Text(written.method)) } else { none })
-
-  shown = client.send(Server.claims.on_recipe(id))
-  for card in shown {
-    (held, place) = (card.held, @as_place(card.held))
-    expect card.may_review == (is_editor and place.tester != person)
-    expect (held.due, held.is_overdue) == (model.due(place.tester, dish), model.is_overdue(place))
-  }
-
-  expect in_order(shown.map(card => @as_place(card.held)))
-    == in_order(model.places.filter(it => it.dish == dish and (is_editor or it.tester == person)))
+  is_entitled = model.editors.has(person) or own is not none
+  expect page.method == (if is_entitled { some(Text(written.method)) } else { none })
 }
 
 fn Running.check_lists(self, model: Model, person: Person) {
@@ -279,13 +333,23 @@ fn Running.check_lists(self, model: Model, person: Person) {
   on_board =
     model.dishes.filter(it => it.status == :open and not model.is_past_due(it.written.brief))
   expect client.send(Server.board.postings()).map(posting => posting.listing.brief)
-    == on_board.map(dish => dish.written.brief).sorted_by(brief => brief.due)
+    == on_board.sorted_by(it => (it.written.brief.due, it.recipe)).map(it => it.written.brief)
   expect in_order(places_of(client).map(held => @as_place(held)))
     == in_order(model.places.filter(place => place.tester == person))
   if not model.editors.has(person) { return }
 
-  expect client.send(Server.desk.overviews()).sum(row => row.overdue)
-    == model.places.count(place => model.is_overdue(place))
+  rows = client.send(Server.desk.overviews())
+  expect rows.size == model.dishes.count(it => it.round == 1 and it.status is not none)
+  for row in rows {
+    dish = @recipe_ids.find_last_where(id => id == row.id) else panic("there are no other recipes")
+    places = model.recipe_places(dish)
+    expect (row.progress, row.due) == (model.progress(dish), model.dishes[dish].written.brief.due)
+    expect row.cooks.size == model.cooks(dish).size
+    expect row.accepted == places.count(it => it.dish == dish and it.stage is :accepted | :paid)
+    expect row.overdue == places.count(place => model.is_overdue(place))
+    expect row.fees == places.sum(place => place.fee)
+  }
+
   expect in_order(client.send(Server.reports.unread()).map(card => @as_place(card.held)))
     == in_order(model.places.filter(place => place.stage == :in_review))
   owed = client.send(Server.payments.owed())
@@ -296,13 +360,16 @@ fn Running.check_lists(self, model: Model, person: Person) {
 }
 
 fn Running.as_place(self, held: Assignment) -> Place {
+  dishes =
+    List.filled_by(@recipe_ids.size, at => at).filter(at => @recipe_ids[at] == held.recipe_id)
   Place {
     tester: Person.all[@user_ids.find(held.tester_id) else panic("nobody else has joined")],
-    dish: @recipe_ids.find(held.recipe_id) else panic("there are no other recipes"),
+    dish: dishes[held.round - 1],
     kitchen: held.kitchen,
     fee: held.fee,
     stage: held.stage,
     notes: held.findings?.notes,
+    outcome: held.findings?.outcome,
     question: held.question,
     hours_to_answer: held.kept_until.map(end => (end.ms() - checkpoint().at).ceil_div(3_600_000))
       else 0,

@@ -5,9 +5,10 @@ import ../share/kitchen { Kitchen, Stove }
 import ../share/places { Needs }
 import ../share/stage { Stage }
 import ./access { Standing }
+import ./desk { Progress }
 import ./recipe { Brief, Status, Usd }
 import ./recipes { Manuscript, march }
-import ./report { Notes }
+import ./report { Notes, Outcome }
 
 pub type Person = ann | bo | cy | di | admin
 
@@ -20,11 +21,12 @@ pub table Kind | weight: Int | is_for_editors: Bool {
   draft        | 1           | true
   publish      | 1           | true
   revise       | 4           | true
+  start_round  | 2           | true
   post         | 3           | true
   close        | 1           | true
   delete       | 1           | true
   ask          | 4           | true
-  accept       | 3           | true
+  accept       | 5           | true
   pay          | 2           | true
   pay_one      | 2           | true
   swap_role    | 1           | true
@@ -42,10 +44,11 @@ pub data Step {
   kitchen: Kitchen,
   written: Manuscript,
   words: Notes,
+  outcome: Outcome,
 }
 
-// `status` is none once it's deleted.
-pub data Dish { written: Manuscript, status: Status? }
+// One round. `recipe` is the position of its recipe's first, and `status` is none once it's deleted.
+pub data Dish { recipe: Int, round: Int = 1, written: Manuscript, status: Status? }
 
 pub data Place {
   tester: Person,
@@ -54,6 +57,7 @@ pub data Place {
   fee: Usd,
   stage: Stage = :cooking,
   notes: Text? = none,
+  outcome: Outcome? = none,
   question: Text? = none,
   hours_to_answer: Int = 0,
 }
@@ -92,6 +96,32 @@ fn text_of(written: Manuscript) -> Text {
 
 pub fn Model.cooks(self, dish: Int) -> List<Kitchen> {
   @places.filter(place => place.dish == dish).map(place => place.kitchen)
+}
+
+// The positions of all the rounds of this one's recipe, newest first.
+pub fn Model.rounds(self, dish: Int) -> List<Int> {
+  all = List.filled_by(@dishes.size, at => at)
+  all.filter(at => @dishes[at].recipe == @dishes[dish].recipe).reversed()
+}
+
+pub fn Model.latest(self, dish: Int) -> Int { @rounds(dish)[0] }
+
+// The places in all the rounds of this one's recipe.
+pub fn Model.recipe_places(self, dish: Int) -> List<Place> {
+  @places.filter(place => @dishes[place.dish].recipe == @dishes[dish].recipe)
+}
+
+pub fn Model.progress(self, dish: Int) -> Progress {
+  (brief, status, cooks) = (@dishes[dish].written.brief, @dishes[dish].status, @cooks(dish))
+  places = @places.filter(place => place.dish == dish)
+  if status == :draft { return :draft }
+  if status == :open and not @is_past_due(brief) and cooks.size < brief.needs.places {
+    return :recruiting
+  }
+
+  if cooks.size == 0 or unmet(brief.needs, cooks) > 0 { return :stalled }
+  if places.any(place => place.stage is :cooking | :sent_back | :in_review) { return :testing }
+  if places.any(place => place.outcome != :worked) { :needs_work } else { :passed }
 }
 
 pub fn Model.find_place(self, tester: Person, dish: Int) -> Int? {
@@ -138,6 +168,11 @@ pub fn Model.allows(self, step: Step) -> Bool {
   (dish, brief, is_own) = (@dishes[step.dish], step.written.brief, step.who == step.tester)
   place = @find_place(step.tester, step.dish).map(at => copy @places[at])
   stage = place?.stage
+  if step.kind is :take_place | :revise | :start_round | :post | :close | :delete
+      and @latest(step.dish) != step.dish {
+    return false
+  }
+
   match step.kind {
     :describe | :half_a_day | :most_of_week | :restart => true
     :take_place => @standing(step.who, step.dish) is :needed | :welcome
@@ -149,9 +184,12 @@ pub fn Model.allows(self, step: Step) -> Bool {
       and can_complete(brief.needs, @cooks(step.dish))
       and (@cooks(step.dish).is_empty() or text_of(step.written) == text_of(dish.written))
       and (brief.due == dish.written.brief.due or not @is_past_due(brief))
+    :start_round => not @cooks(step.dish).is_empty()
+      and can_complete(brief.needs, [])
+      and not @is_past_due(brief)
     :post => dish.status is not none and not @is_past_due(dish.written.brief)
     :close => dish.status is some(:open | :closed)
-    :delete => dish.status is not none and @cooks(step.dish).is_empty()
+    :delete => dish.status is not none and @recipe_places(step.dish).is_empty()
     :ask | :accept => not is_own and stage is some(:in_review | :sent_back)
     :pay => not is_own and @places.any(it => it.tester == step.tester and it.stage == :accepted)
     :pay_one => not is_own and stage == :accepted
@@ -173,12 +211,17 @@ pub fn Model.apply(edit self, step: Step) {
     :report | :ask | :accept | :pay | :pay_one => for edit place in @places {
       if place.tester == step.tester { place.advance(step) }
     }
-    :draft => @dishes.push(Dish { written: step.written, status: :draft })
-    :publish => @dishes.push(Dish { written: step.written, status: :open })
+    :draft => @dishes.push(Dish { recipe: @dishes.size, written: step.written, status: :draft })
+    :publish => @dishes.push(Dish { recipe: @dishes.size, written: step.written, status: :open })
     :revise => @dishes[step.dish].written = step.written
+    :start_round => {
+      (recipe, round) = (@dishes[step.dish].recipe, @dishes[step.dish].round + 1)
+      @dishes[step.dish].status = :superseded
+      @dishes.push(Dish { recipe, round, written: step.written, status: :open })
+    }
     :post => @dishes[step.dish].status = :open
     :close => @dishes[step.dish].status = :closed
-    :delete => @dishes[step.dish].status = none
+    :delete => for at in @rounds(step.dish) { @dishes[at].status = none }
     :swap_role => if @editors.has(step.tester) {
       _ = @editors.swap_remove(step.tester)
     } else {
@@ -199,7 +242,7 @@ fn Model.pass(edit self, hours: Int) {
 
 fn Place.advance(edit self, step: Step) {
   match (step.kind, @dish == step.dish) {
-    (:report, true) => (@stage, @notes, @hours_to_answer) = (:in_review, step.words, 0)
+    (:report, true) => (@stage, @notes, @outcome, @hours_to_answer) = (:in_review, step.words, step.outcome, 0)
     (:ask, true) => (@stage, @question, @hours_to_answer) = (:sent_back, step.words, 168)
     (:accept, true) => (@stage, @hours_to_answer) = (:accepted, 0)
     (:pay_one, true) => @stage = :paid
