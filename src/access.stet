@@ -1,14 +1,16 @@
 // Who may see and do what. Queries and mutations get their rows from these functions, and don't
 // test the user themselves.
 import calls
+import time
 import server/backend { User }
 import server/private_rows { Private }
 import ../share/kitchen { Kitchen }
 import ./place_proofs
-import ./recipe { Brief, Claim, Lines, Round, RoundKey, has_passed, today }
+import ./recipe { Claim, Lines, Round, RoundKey, has_passed, today }
 import ./report { Review }
 import ./roles { is_editor }
-import ./state { ClaimKey, database, Payment, State, place_in, round_of }
+import ./rounds { title_of }
+import ./state { ClaimKey, database, Payment, Rounds, State, place_in, round_of }
 
 pub fn check_editor(user: User) {
   if not is_editor(user.role) { fail calls.forbidden("That's only for editors.") }
@@ -36,8 +38,8 @@ fn may_see(user: User, saved: Round) -> Bool { saved.status != :draft or is_edit
 const not_on_the_board = "That recipe isn't on the board."
 
 // To a tester, a draft is the same as a recipe that doesn't exist.
-pub fn visible_round(db: State, user: User, key: RoundKey) -> Round {
-  if db.rounds.get(key) is some(saved) and may_see(user, saved) { return saved }
+pub fn visible_round(rounds: Rounds, user: User, key: RoundKey) -> Round {
+  if rounds.get(key) is some(saved) and may_see(user, saved) { return saved }
   fail calls.not_found(not_on_the_board)
 }
 
@@ -46,10 +48,17 @@ pub fn open_rounds(db: State, now: Moment) -> List<(RoundKey, Round)> {
   db.rounds.all_by(it => it.open_until).from(today(now)).map(row => (row.key(), row.value()))
 }
 
-// The newest comes first. A tester gets the latest, and each earlier one in which they have a
-// place.
-pub fn visible_rounds(db: State, user: User, id: Str) -> List<(RoundKey, Round)> {
-  found = db.rounds.all().under(id).reversed().to_list().filter(((_, saved)) => {
+// The newest comes first. A tester gets the latest, and each earlier one that has their place.
+pub fn visible_rounds(rounds: Rounds, user: User, id: Str) -> List<(RoundKey, Round)> {
+  claim if succeeds {
+    every it in result { it.0.0 == id and identical(rounds.row(it.0), some(it.1)) }
+  }
+
+  claim every number: Int {
+    if rounds.row((id, number))?.status is some(:open | :closed) { succeeds }
+  }
+
+  found = rounds.all().under(id).reversed().to_list().filter(((_, saved)) => {
     may_see(user, saved)
       and (saved.status != :superseded or saved.claims.has(user.id) or is_editor(user.role))
   })
@@ -58,14 +67,23 @@ pub fn visible_rounds(db: State, user: User, id: Str) -> List<(RoundKey, Round)>
   found
 }
 
+// A tester reads one round at a time, so that they don't cook the wrong text.
+pub fn compares_rounds(user: User) -> Bool { is_editor(user.role) }
+
 pub fn latest_rounds(db: State, user: User) -> List<(RoundKey, Round)> {
+  claim if succeeds {
+    every it in result {
+      identical(db.rounds.row(it.0), some(it.1)) and it.1.status != :superseded
+    }
+  }
+
   check_editor(user)
   db.rounds.all().to_list().filter(((_, saved)) => saved.status != :superseded)
 }
 
 pub fn round_to_edit(db: State, user: User, key: RoundKey) -> Round {
   check_editor(user)
-  visible_round(db, user, key)
+  visible_round(db.rounds, user, key)
 }
 
 // Editors and a round's own testers are shown the method that was saved for it. Nobody else is
@@ -130,32 +148,56 @@ pub fn standing(db: State, user: User, saved: Round, now: Moment) -> Standing {
   if needs.is_helped_by(cooks, kitchen) { :needed } else { :welcome }
 }
 
-pub fn own_rounds(db: State, user: User) -> List<RoundKey> {
-  db.rounds.all_with_key(it => it.tester, user.id).keys()
+// A claim, with what it needs from its round and its recipe.
+pub data HeldPlace { key: ClaimKey, held: Claim, title: Text, round_due: time.Date, minutes: Int }
+
+pub fn HeldPlace.new(key: ClaimKey, held: Claim, title: Str, saved: Round) -> HeldPlace {
+  HeldPlace { key, held, title, round_due: saved.brief.due, minutes: saved.brief.minutes }
+}
+
+pub spec fn HeldPlace.is_in(self, rounds: Rounds) -> Bool {
+  rounds.row(round_of(@key)) is some(saved)
+    and saved.claims.get(@key.0) == @held
+    and (saved.brief.due, saved.brief.minutes) == (@round_due, @minutes)
 }
 
 fn may_see_claim(user: User, tester_id: Str) -> Bool {
   tester_id == user.id or is_editor(user.role)
 }
 
-// The places in all of a recipe's rounds.
-pub fn visible_places(db: State, user: User, id: Str) -> List<ClaimKey> {
-  claim if succeeds and not is_editor(user.role) {
-    every place in result { place.0 == user.id }
-  }
+pub fn place_at(rounds: Rounds, user: User, key: ClaimKey) -> HeldPlace {
+  claim if succeeds { result.key == key and result.is_in(rounds) }
 
-  visible_rounds(db, user, id)
-    .flat_map(((round, saved)) => saved.claims.keys().map(tester_id => place_in(round, tester_id)))
-    .filter(place => may_see_claim(user, place.0))
-}
-
-pub fn claim_on(db: State, user: User, key: ClaimKey) -> (Brief, Claim) {
-  (tester_id, saved) = (key.0, visible_round(db, user, round_of(key)))
-  if may_see_claim(user, tester_id) and saved.claims.get(tester_id) is some(held) {
-    return (saved.brief, held)
+  saved = visible_round(rounds, user, round_of(key))
+  if may_see_claim(user, key.0) and saved.claims.get(key.0) is some(held) {
+    return HeldPlace(key, held, title_of(rounds, key.1), saved)
   }
 
   fail calls.not_found("That place has been given back or released.")
+}
+
+pub fn own_places(rounds: Rounds, user: User) -> List<HeldPlace> {
+  claim if succeeds {
+    every place in result { place.key.0 == user.id and place.is_in(rounds) }
+  }
+
+  keys = rounds.all_with_key(it => it.tester, user.id).keys()
+  keys.map(round => place_at(rounds, user, place_in(round, user.id)))
+}
+
+// The places in all of a recipe's rounds, in the order that they were claimed.
+pub fn visible_places(rounds: Rounds, user: User, id: Str) -> List<HeldPlace> {
+  claim if succeeds {
+    every place in result {
+      place.is_in(rounds) and (place.key.0 == user.id or is_editor(user.role))
+    }
+  }
+
+  visible_rounds(rounds, user, id)
+    .flat_map(((round, saved)) => saved.claims.keys().map(tester_id => place_in(round, tester_id)))
+    .filter(key => may_see_claim(user, key.0))
+    .map(key => place_at(rounds, user, key))
+    .sorted_by(place => place.held.claimed_at)
 }
 
 // ## Reports and payments

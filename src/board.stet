@@ -2,10 +2,11 @@
 import time
 import server/backend { Now, User }
 import ../share/kitchen { Kitchen }
-import ./access { Standing }
+import ./access { HeldPlace, Standing }
 import ./claims { Assignment, assignment }
 import ./recipe { Round, RoundKey, Usd, has_passed }
 import ./recipes { Listing }
+import ./rounds { title_of }
 import ./state { State, place_in }
 
 // `cooks` has the kinds of kitchen that hold places, and not whose they are. `fee` is what this
@@ -23,7 +24,8 @@ pub data Posting {
 
 pub data RoundPage { posting: Posting, method: Text?, own: Assignment? }
 
-// `earlier` has the other rounds that this user may open, newest first.
+// For an editor, `earlier` has every other round, newest first. For a tester it has the one that
+// they're reading, unless that's the latest.
 pub data RecipePage { latest: RoundPage, earlier: List<RoundPage> }
 
 fn posting(db: State, user: User, key: RoundKey, saved: Round, now: Moment) -> Posting {
@@ -45,7 +47,7 @@ fn posting(db: State, user: User, key: RoundKey, saved: Round, now: Moment) -> P
     standing: access.standing(db, user, saved, now),
     fee: saved.claims.get(user.id)?.fee else saved.brief.fee,
     due: if saved.claims.get(user.id) is some(held) {
-      held.report_by(saved.brief)
+      held.report_by(saved.brief.due)
     } else {
       saved.brief.due
     },
@@ -56,29 +58,52 @@ export query postings(user: User, db: State, now: Now) -> List<Posting> {
   access.open_rounds(db, now).map(((key, saved)) => posting(db, user, key, saved, now))
 }
 
-export query recipe_page(user: User, db: State, now: Now, id: Text) -> RecipePage {
+export query recipe_page(user: User, db: State, now: Now, id: Text, asked: Int?) -> RecipePage {
   claim if succeeds {
     has_right_method(db, user, id, result.latest)
       and every page in result.earlier { has_right_method(db, user, id, page) }
   }
 
-  claim if db.rounds.row((id, 1)) is some(posted) and posted.status != :draft { succeeds }
+  claim every number: Int {
+    if db.rounds.row((id, number))?.status is some(:open | :closed) { succeeds }
+  }
 
-  rounds = access.visible_rounds(db, user, id)
-  pages = rounds.map(((key, saved)) => round_page(db, user, key, saved, now))
-  RecipePage { latest: pages[0], earlier: pages[1..] }
+  rounds = access.visible_rounds(db.rounds, user, id)
+  earlier: List<RoundPage> = if access.compares_rounds(user) {
+    rounds[1..].map(round => round_page(db, user, now, round))
+  } else if testers_round(rounds, user, asked) is some(at) and at > 0 {
+    [round_page(db, user, now, rounds[at])]
+  } else {
+    []
+  }
+
+  RecipePage { latest: round_page(db, user, now, rounds[0]), earlier }
+}
+
+// Unless they ask for another, a tester stays on their own round when a newer one starts.
+fn testers_round(rounds: [(RoundKey, Round)], user: User, asked: Int?) -> Int? {
+  rounds.find_where(((key, saved)) => if asked is none {
+    saved.claims.has(user.id)
+  } else {
+    asked == key.1
+  })
 }
 
 spec fn has_right_method(db: State, user: User, id: Text, page: RoundPage) -> Bool {
   access.is_right_method(db, user, (id, page.posting.listing.round), page.method)
 }
 
-fn round_page(db: State, user: User, key: RoundKey, saved: Round, now: Moment) -> RoundPage {
+fn round_page(db: State, user: User, now: Moment, round: (RoundKey, Round)) -> RoundPage {
+  proved require identical(db.rounds.row(round.0), some(round.1))
+  claim has_right_method(db, user, round.0.0, result)
+
+  (key, saved) = round
   RoundPage {
     posting: posting(db, user, key, saved, now),
     method: access.method(db, user, key),
-    own: if saved.claims.has(user.id) {
-      assignment(db, user, now, place_in(key, user.id))
+    own: if saved.claims.get(user.id) is some(held) {
+      place = HeldPlace(place_in(key, user.id), held, title_of(db.rounds, key.0), saved)
+      assignment(db, user, now, place)
     } else {
       none
     },

@@ -5,12 +5,12 @@ import server/backend { Now, Tx, User }
 import ../share/explanation { explain_places }
 import ../share/kitchen { Kitchen }
 import ../share/stage { Stage }
-import ./access { Standing }
+import ./access { HeldPlace, Standing }
 import ./account
 import ./recipe { Claim, Round, Usd, has_passed }
 import ./recipes { Listing, check_latest }
 import ./report { Findings, Review, in_utc }
-import ./rounds { has_rounds, name_of_round, title_of }
+import ./rounds { has_rounds, name_of_round }
 import ./state { ClaimKey, State, place_in, round_of }
 import ./tester_mail
 
@@ -45,49 +45,47 @@ table stage_of(review: Review?) -> Stage {
   some(:accepted)  => :accepted
 }
 
-pub fn assignment(db: State, user: User, now: Moment, key: ClaimKey) -> Assignment {
-  spec posted = db.rounds.row(round_of(key))
-  spec claimed_under = posted?.claims.get(key.0)?.due
-  spec reported = db.reports.row(key)
+pub fn assignment(db: State, user: User, now: Moment, place: HeldPlace) -> Assignment {
+  proved require place.is_in(db.rounds)
+
+  spec posted = db.rounds.row(round_of(place.key))
+  spec claimed_under = posted?.claims.get(place.key.0)?.due
+  spec reported = db.reports.row(place.key)
 
   // A tester's date is the later of their round's when they claimed and its date now.
-  claim if succeeds {
-    posted is some(saved) and result.due == max(saved.brief.due, claimed_under else saved.brief.due)
-  }
+  claim posted is some(saved)
+    and result.due == max(saved.brief.due, claimed_under else saved.brief.due)
+
+  // Their report's time is compared with their own round's.
+  claim result.stated_minutes == posted?.brief.minutes
 
   // A place is kept for just the seven days after a question that's waiting for its tester.
-  claim if succeeds {
-    if reported?.review == :sent_back and reported?.asked_at is some(at) and now < at + 168h {
-      result.kept_until == at + 168h
-    } else {
-      result.kept_until is none
-    }
+  claim if reported?.review == :sent_back and reported?.asked_at is some(at) and now < at + 168h {
+    result.kept_until == at + 168h
+  } else {
+    result.kept_until is none
   }
 
-  claim if succeeds {
-    result.is_overdue
-      == (result.stage is :cooking | :sent_back
-        and result.kept_until is none
-        and has_passed(result.due, now))
-  }
+  claim result.is_overdue
+    == (result.stage is :cooking | :sent_back
+      and result.kept_until is none
+      and has_passed(result.due, now))
 
   // Nobody is overdue before the date that they claimed under has passed.
-  claim if succeeds and result.is_overdue and claimed_under is some(day) { has_passed(day, now) }
+  claim if result.is_overdue and claimed_under is some(day) { has_passed(day, now) }
 
-  (tester_id, recipe_id, round) = key
-  (brief, held) = access.claim_on(db, user, key)
-  sent = db.reports.get(key)
-  stage: Stage = if db.payments.has(key) { :paid } else { stage_of(sent?.review) }
-
-  due = held.report_by(brief)
+  ((tester_id, recipe_id, round), held) = (place.key, place.held)
+  sent = db.reports.get(place.key)
+  stage: Stage = if db.payments.has(place.key) { :paid } else { stage_of(sent?.review) }
+  due = held.report_by(place.round_due)
   kept_until = if sent is some(saved) { saved.kept_until(now) } else { none }
   Assignment {
     recipe_id,
     round,
-    title: title_of(db, recipe_id),
+    title: place.title,
     due,
-    round_due: brief.due,
-    stated_minutes: brief.minutes,
+    round_due: place.round_due,
+    stated_minutes: place.minutes,
     tester_id,
     tester_name: account.name_of(db, tester_id),
     kitchen: held.kitchen,
@@ -102,25 +100,30 @@ pub fn assignment(db: State, user: User, now: Moment, key: ClaimKey) -> Assignme
   }
 }
 
+pub fn assignment_at(db: State, user: User, now: Moment, key: ClaimKey) -> Assignment {
+  assignment(db, user, now, access.place_at(db.rounds, user, key))
+}
+
 // An assignment, and whether this user gets the buttons for reviewing it. `has_rounds` isn't in the
 // assignment, so that starting a round doesn't stop a decision about that.
 pub data Card { held: Assignment, may_review: Bool, has_rounds: Bool }
 
-pub fn card(db: State, user: User, now: Moment, key: ClaimKey) -> Card {
+pub fn card(db: State, user: User, now: Moment, place: HeldPlace) -> Card {
+  proved require place.is_in(db.rounds)
+
   Card {
-    held: assignment(db, user, now, key),
-    may_review: access.may_review(user, key.0),
-    has_rounds: has_rounds(db, key.1),
+    held: assignment(db, user, now, place),
+    may_review: access.may_review(user, place.key.0),
+    has_rounds: has_rounds(db, place.key.1),
   }
 }
 
 export query mine(user: User, db: State, now: Now) -> List<Card> {
-  access.own_rounds(db, user).map(round => card(db, user, now, place_in(round, user.id)))
+  access.own_places(db.rounds, user).map(place => card(db, user, now, place))
 }
 
 export query on_recipe(user: User, db: State, now: Now, id: Text) -> List<Card> {
-  places = access.visible_places(db, user, id)
-  places.map(key => card(db, user, now, key)).sorted_by(it => it.held.claimed_at)
+  access.visible_places(db.rounds, user, id).map(place => card(db, user, now, place))
 }
 
 spec fn is_held(db: State, key: ClaimKey) -> Bool {
@@ -141,7 +144,7 @@ export mutation take_place(user: User, edit db: State, now: Now, seen: Seen<List
   }
 
   round = seen.value.key()
-  saved = access.visible_round(db, user, round)
+  saved = access.visible_round(db.rounds, user, round)
   check_latest(round, saved)
   if refusal(access.standing(db, user, saved, now), saved) is some(reason) {
     fail calls.invalid(reason)
@@ -169,7 +172,7 @@ export mutation free_place(
   }
 
   // This comes first, so that an editor who hasn't seen the latest question is told its date.
-  freed = assignment(db, user, now, seen.value.key())
+  freed = assignment_at(db, user, now, seen.value.key())
   if freed.tester_id != user.id and freed.kept_until is some(end) {
     fail calls.invalid(
       "They have until {in_utc(end)} to answer, and can't be released before then."
@@ -183,7 +186,7 @@ export mutation free_place(
 
   (tester_id, round) = (freed.tester_id, round_of(freed.key()))
   db.reports.remove(freed.key())
-  db.rounds.put(round, access.visible_round(db, user, round).without_claim(tester_id))
+  db.rounds.put(round, access.visible_round(db.rounds, user, round).without_claim(tester_id))
   if tester_id != user.id {
     tester_mail.tell_of_release(edit tx, freed.key(), name_of_round(db, round))
   }

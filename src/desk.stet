@@ -30,12 +30,51 @@ pub data Overview {
 
 pub Overview is fields.Fields
 
+// Somebody cooked it, each tester's report is accepted and says that it worked, and those testers
+// have every kitchen that the round requires.
+spec fn worked_in_every_kitchen(db: State, key: RoundKey) -> Bool {
+  db.rounds.row(key) is some(saved)
+    and saved.claims.size > 0
+    and (every tester_id, _ in saved.claims {
+      db.reports.row(place_in(key, tester_id)) is some(sent)
+        and sent.review == :accepted
+        and access.inside(some(sent.findings))?.outcome == :worked
+    })
+    and (every stove in saved.brief.needs.stoves {
+      any _, held in saved.claims { held.kitchen.stove == stove }
+    })
+    and (if saved.brief.needs.wants_beginner {
+      any _, held in saved.claims { held.kitchen.experience == :beginner }
+    })
+}
+
 export query overviews(user: User, db: State, now: Now) -> List<Overview> {
+  claim if succeeds {
+    every row in result {
+      if row.progress == :passed { worked_in_every_kitchen(db, (row.id, row.round)) }
+    }
+  }
+
+  // Each row is about a round that no other follows.
+  claim if succeeds and db.is_valid() {
+    every row in result {
+      every number: Int {
+        if number == row.round + 1 { db.rounds.row((row.id, number)) is none }
+      }
+    }
+  }
+
   access.latest_rounds(db, user).map(((key, saved)) => overview(db, user, now, key, saved))
 }
 
 fn overview(db: State, user: User, now: Moment, key: RoundKey, saved: Round) -> Overview {
-  testers = access.visible_places(db, user, key.0).map(place => assignment(db, user, now, place))
+  claim if succeeds { (result.id, result.round) == key }
+  claim if succeeds and result.progress == :passed and identical(db.rounds.row(key), some(saved)) {
+    worked_in_every_kitchen(db, key)
+  }
+
+  testers =
+    access.visible_places(db.rounds, user, key.0).map(place => assignment(db, user, now, place))
   accepted = testers.count(held => held.round == key.1 and held.stage is :accepted | :paid)
   Overview {
     id: key.0,
@@ -53,6 +92,10 @@ fn overview(db: State, user: User, now: Moment, key: RoundKey, saved: Round) -> 
 }
 
 fn progress_of(db: State, user: User, now: Moment, key: RoundKey, saved: Round) -> Progress {
+  claim if result == :passed and identical(db.rounds.row(key), some(saved)) {
+    worked_in_every_kitchen(db, key)
+  }
+
   (needs, cooks) = (saved.brief.needs, saved.cooks())
   if saved.status is :draft { return :draft }
   if saved.is_open(now) and needs.places_left(cooks) > 0 { return :recruiting }

@@ -287,13 +287,14 @@ fn Running.check_recipe(self, model: Model, person: Person, dish: Int) {
   (client, id, is_editor) = (@clients[Int(person)], @recipe_ids[dish], model.editors.has(person))
   status = model.dishes[dish].status
   if status is none or (status == :draft and not is_editor) {
-    expect client.send(Server.board.recipe_page(id)) fails e and e.kind is :not_found
+    expect client.send(Server.board.recipe_page(id, none)) fails e and e.kind is :not_found
     return
   }
 
-  (recipe, latest) = (client.send(Server.board.recipe_page(id)), model.latest(dish))
-  earlier =
-    model.rounds(dish)[1..].filter(at => is_editor or model.find_place(person, at) is not none)
+  recipe = client.send(Server.board.recipe_page(id, model.dishes[dish].round))
+  latest = model.latest(dish)
+  earlier = model.rounds(dish)[1..]
+    .filter(at => is_editor or (at == dish and model.find_place(person, at) is not none))
   @check_round(model, person, latest, recipe.latest)
   expect recipe.earlier.size == earlier.size
   for i, at in earlier { @check_round(model, person, at, recipe.earlier[i]) }

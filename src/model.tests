@@ -47,7 +47,8 @@ pub data Step {
   outcome: Outcome,
 }
 
-// One round. `recipe` is the position of its recipe's first, and `status` is none once it's deleted.
+// One round. `recipe` is the position of its recipe's first, and `status` is none once it's
+// deleted.
 pub data Dish { recipe: Int, round: Int = 1, written: Manuscript, status: Status? }
 
 pub data Place {
@@ -184,9 +185,8 @@ pub fn Model.allows(self, step: Step) -> Bool {
       and can_complete(brief.needs, @cooks(step.dish))
       and (@cooks(step.dish).is_empty() or text_of(step.written) == text_of(dish.written))
       and (brief.due == dish.written.brief.due or not @is_past_due(brief))
-    :start_round => not @cooks(step.dish).is_empty()
-      and can_complete(brief.needs, [])
-      and not @is_past_due(brief)
+    :start_round =>
+      not @cooks(step.dish).is_empty() and can_complete(brief.needs, []) and not @is_past_due(brief)
     :post => dish.status is not none and not @is_past_due(dish.written.brief)
     :close => dish.status is some(:open | :closed)
     :delete => dish.status is not none and @recipe_places(step.dish).is_empty()
@@ -242,7 +242,8 @@ fn Model.pass(edit self, hours: Int) {
 
 fn Place.advance(edit self, step: Step) {
   match (step.kind, @dish == step.dish) {
-    (:report, true) => (@stage, @notes, @outcome, @hours_to_answer) = (:in_review, step.words, step.outcome, 0)
+    (:report, true) =>
+      (@stage, @notes, @outcome, @hours_to_answer) = (:in_review, step.words, step.outcome, 0)
     (:ask, true) => (@stage, @question, @hours_to_answer) = (:sent_back, step.words, 168)
     (:accept, true) => (@stage, @hours_to_answer) = (:accepted, 0)
     (:pay_one, true) => @stage = :paid

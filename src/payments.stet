@@ -7,7 +7,7 @@ import ../share/round_name { round_name }
 import ./access
 import ./account { name_of }
 import ./recipe { RoundKey, Usd }
-import ./rounds { has_rounds, name_of_round, title_of }
+import ./rounds { has_rounds, name_of_round }
 import ./state { ClaimKey, database, Payment, State, place_in, round_of }
 import ./tester_mail
 
@@ -108,7 +108,7 @@ export mutation settle(user: User, edit db: State, edit tx: Tx, now: Now, seen: 
 
 fn record(edit db: State, user: User, now: Moment, key: ClaimKey) {
   if not is_owed(db, key) { panic("only a fee that's owed is recorded") }
-  (_, held) = access.claim_on(db, user, key)
+  held = access.place_at(db.rounds, user, key).held
   payment = Payment { amount: held.fee, paid_at: now, editor_id: user.id }
   db.payments.insert(key, payment)
 }
@@ -156,8 +156,8 @@ fn owed_by_tester(db: State, user: User) -> Map<Text, List<OwedFee>> {
 
     if not is_owed(db, key) { continue }
     (tester_id, recipe_id, round) = key
-    (_, held) = access.claim_on(db, user, key)
-    fee = OwedFee { recipe_id, round, title: title_of(db, recipe_id), amount: held.fee }
+    place = access.place_at(db.rounds, user, key)
+    fee = OwedFee { recipe_id, round, title: place.title, amount: place.held.fee }
     by_tester.get_or_insert(tester_id, []).push(fee)
   }
 

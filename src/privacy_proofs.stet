@@ -1,91 +1,97 @@
 // Proves that what a tester reads doesn't depend on a secret, even by way of a count, an order or a
-// refusal. Each proof makes a query, changes the secret, and makes it again. Nothing calls them.
-import calls { CallError }
-import error
+// refusal. Each proof makes a query, changes a secret, and makes it again. Nothing calls them.
+// Add one for each new query by which a tester reads recipes or claims.
 import server/backend { Now, User }
 import server/private_rows { Private }
-import ./board { Posting, RecipePage }
-import ./claims { Card }
+import ./board
+import ./claims
 import ./recipe { Lines, RoundKey }
 import ./report { Report }
 import ./roles { Role }
 import ./state { ClaimKey, Payment, State }
 
-// The queries by which a tester reads recipes and claims. Add a case for each new one.
-pub type Query = postings | recipe_page(id: Text) | own_claims | claims_on(id: Text)
+// A report includes the editor's question. There may or may not have been such a row before.
+pub type Secret =
+  | report(ClaimKey, Report)
+  | payment(ClaimKey, Payment)
+  | method(RoundKey, Private<Lines>)
 
-type Answer =
-  | postings(List<Posting>)
-  | page(RecipePage)
-  | cards(List<Card>)
-  | refused(CallError)
-  | failed(error.Error)
-
-fn answer(db: State, user: User, now: Now, asked: Query) -> Answer {
-  {
-    match asked {
-      :postings => Answer.postings(board.postings(user, db, now))
-      :recipe_page(id) => Answer.page(board.recipe_page(user, db, now, id))
-      :own_claims => Answer.cards(claims.mine(user, db, now))
-      :claims_on(id) => Answer.cards(claims.on_recipe(user, db, now, id))
-    }
-  } catch failure {
-    match failure {
-      CallError(refusal) => :refused(refusal)
-      error.Error(fault) => :failed(fault)
+// Saves the secret, unless it's this tester's own, or the method of a round that has their place.
+fn change(edit db: State, user: User, secret: Secret) {
+  match secret {
+    :report(key, other) => if key.0 != user.id { db.reports.put(key, other) }
+    :payment(key, other) => if key.0 != user.id { db.payments.put(key, other) }
+    :method(key, other) => if db.rounds.get(key)?.claims.has(user.id) != true {
+      db.methods.put(key, other)
     }
   }
 }
 
-// A report includes the editor's question. There may or may not have been one before.
-pub fn others_reports_are_hidden(
+type Answer<T, E> = replied(T) | refused(E)
+
+fn answer<T, E>(ask: fn() -> T fails E) -> Answer<T, E> {
+  :replied(ask() catch failure { return :refused(failure) })
+}
+
+pub fn the_board_keeps_secrets(
   edit db: State,
   user: User,
   now: Now,
-  asked: Query,
-  key: ClaimKey,
-  other: Report,
+  secret: Secret,
 ) -> ProofOnly<Bool> fails nothing {
   claim result
 
-  if user.role != Role.tester.rank() or key.0 == user.id { return proof_only(true) }
-  before = answer(db, user, now, asked)
-  db.reports.put(key, other)
-  after = answer(db, user, now, asked)
+  if user.role != Role.tester.rank() { return proof_only(true) }
+  before = answer(() => board.postings(user, db, now))
+  change(edit db, user, secret)
+  after = answer(() => board.postings(user, db, now))
   proof_only(identical(before, after))
 }
 
-pub fn others_payments_are_hidden(
+pub fn a_recipes_page_keeps_secrets(
   edit db: State,
   user: User,
   now: Now,
-  asked: Query,
-  key: ClaimKey,
-  other: Payment,
+  id: Text,
+  round: Int?,
+  secret: Secret,
 ) -> ProofOnly<Bool> fails nothing {
   claim result
 
-  if user.role != Role.tester.rank() or key.0 == user.id { return proof_only(true) }
-  before = answer(db, user, now, asked)
-  db.payments.put(key, other)
-  after = answer(db, user, now, asked)
+  if user.role != Role.tester.rank() { return proof_only(true) }
+  before = answer(() => board.recipe_page(user, db, now, id, round))
+  change(edit db, user, secret)
+  after = answer(() => board.recipe_page(user, db, now, id, round))
   proof_only(identical(before, after))
 }
 
-pub fn unclaimed_methods_are_hidden(
+pub fn own_claims_keep_secrets(
   edit db: State,
   user: User,
   now: Now,
-  asked: Query,
-  key: RoundKey,
-  other: Private<Lines>,
+  secret: Secret,
 ) -> ProofOnly<Bool> fails nothing {
   claim result
 
-  has_place = db.rounds.get(key) is some(saved) and saved.claims.has(user.id)
-  if user.role != Role.tester.rank() or has_place { return proof_only(true) }
-  before = answer(db, user, now, asked)
-  db.methods.put(key, other)
-  after = answer(db, user, now, asked)
+  if user.role != Role.tester.rank() { return proof_only(true) }
+  before = answer(() => claims.mine(user, db, now))
+  change(edit db, user, secret)
+  after = answer(() => claims.mine(user, db, now))
+  proof_only(identical(before, after))
+}
+
+pub fn a_recipes_claims_keep_secrets(
+  edit db: State,
+  user: User,
+  now: Now,
+  id: Text,
+  secret: Secret,
+) -> ProofOnly<Bool> fails nothing {
+  claim result
+
+  if user.role != Role.tester.rank() { return proof_only(true) }
+  before = answer(() => claims.on_recipe(user, db, now, id))
+  change(edit db, user, secret)
+  after = answer(() => claims.on_recipe(user, db, now, id))
   proof_only(identical(before, after))
 }

@@ -96,7 +96,7 @@ test "a claim that races a cut in the fee, or a closing, is kept at the old fee 
       () => if is_closing { editor.post_call(closing) } else { editor.post_call(cutting) },
     )
 
-    listing = ann.send(Server.board.recipe_page(id)).latest.posting.listing
+    listing = ann.send(Server.board.recipe_page(id, none)).latest.posting.listing
     expect changed.status() == 200
     expect if is_closing { listing.status == :closed } else { listing.brief.fee == 5 }
     if claimed.status() == 200 {
@@ -119,7 +119,7 @@ test "a claim that races a new method keeps the old one, or is made on the new o
 
     expect claimed.status() == 200
     expect edited.status() == 200 or edited.contains("Start a new round")
-    expect ann.send(Server.board.recipe_page(id)).latest.method
+    expect ann.send(Server.board.recipe_page(id, none)).latest.method
       == (if edited.status() == 200 { baked.method } else { sample("Pie").method })
   })
 }
@@ -263,7 +263,7 @@ test "a claim that races the start of a round ends in round 1 or is refused" {
     (claimed, started) = race(() => bo.post_call(call), () => editor.post_call(again))
 
     expect started.status() == 200
-    expect editor.send(Server.board.recipe_page(id)).latest.posting.cooks == []
+    expect editor.send(Server.board.recipe_page(id, none)).latest.posting.cooks == []
     if claimed.status() == 200 {
       expect held_by(bo, id).round == 1
     } else {

@@ -38,7 +38,9 @@ pub type Status = draft | open | closed | superseded
 pub data Claim { kitchen: Kitchen, fee: Fee, claimed_at: Moment, due: time.Date? }
 
 // An edit can put a tester's date off, but can't bring it before the one that they claimed under.
-pub fn Claim.report_by(self, brief: Brief) -> time.Date { max(brief.due, @due else brief.due) }
+pub fn Claim.report_by(self, round_due: time.Date) -> time.Date {
+  max(round_due, @due else round_due)
+}
 
 // A recipe's id, and then a round's number, which counts from 1.
 pub type RoundKey = (Text, Int)

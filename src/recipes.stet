@@ -41,7 +41,7 @@ spec fn is_saved_as(db: State, key: RoundKey, written: Manuscript) -> Bool {
 
 spec fn status_of(db: State, key: RoundKey) -> Status? { db.rounds.row(key)?.status }
 
-// The rules let an editor change any recipe. `status` is none once it's deleted.
+// The rules let an editor change any recipe.
 spec fn changes_one_round(before: State, after: State, key: RoundKey, status: Status?) -> Bool {
   status_of(after, key) == status
     and after.rounds.differs_only_at(before.rounds, key)
@@ -53,6 +53,11 @@ spec fn changes_one_status(before: State, after: State, key: RoundKey, status: S
   changes_one_round(before, after, key, status)
     and after.rounds.row(key)?.brief == before.rounds.row(key)?.brief
     and identical(after.methods, before.methods)
+}
+
+spec fn is_untouched(before: State, after: State, key: RoundKey) -> Bool {
+  identical(after.rounds.row(key), before.rounds.row(key))
+    and identical(after.methods.row(key), before.methods.row(key))
 }
 
 export query manuscript(user: User, db: State, id: Text, round: Int) -> Manuscript {
@@ -118,7 +123,7 @@ export mutation revise(
   if written.brief.due != saved.brief.due { check_due(written.brief.due, now) }
 
   db.rounds.put(key, Round { ..saved, brief: written.brief })
-  db.methods.put(key, Private(id, written.method))
+  if written.method != current.method { db.methods.put(key, Private(id, written.method)) }
   written
 }
 
@@ -131,6 +136,31 @@ export mutation start_round(
   round: Int,
   change: Edit<Manuscript>,
 ) -> Manuscript {
+  claim if succeeds {
+    every next: RoundKey {
+      if next.0 == id and next.1 == round + 1 {
+        is_saved_as(db, next, result) and status_of(db, next) == :open
+      } else if next != (id, round) {
+        is_untouched(old db, db, next)
+      }
+    }
+  }
+
+  claim if succeeds {
+    status_of(db, (id, round)) == :superseded and asks_for(change, result)
+  }
+
+  // It costs nobody a place, a report, a fee or time. A tester's date depends on their round's.
+  claim identical(db, State { ..old db, rounds: db.rounds, methods: db.methods })
+  claim every key: RoundKey {
+    if (old db).rounds.row(key) is some(was) {
+      db.rounds.row(key) is some(kept)
+        and identical(kept.claims, was.claims)
+        and kept.brief == was.brief
+        and db.methods.row(key) == (old db).methods.row(key)
+    }
+  }
+
   key = (id, round)
   saved = access.round_to_edit(db, user, key)
   check_latest(key, saved)
@@ -172,20 +202,27 @@ export mutation close(user: User, edit db: State, seen: Seen<Listing>) {
 }
 
 export mutation delete(user: User, edit db: State, seen: Seen<Listing>) {
-  claim if succeeds { changes_one_round(old db, db, seen.value.key(), none) }
+  claim if succeeds {
+    every key: RoundKey {
+      if key.0 == seen.value.id {
+        db.rounds.row(key) is none
+      } else {
+        is_untouched(old db, db, key)
+      }
+    }
+  }
+
+  claim identical(db, State { ..old db, rounds: db.rounds, methods: db.methods })
 
   _ = decided_on(db, user, seen)
-  rounds = db.rounds.all().under(seen.value.id).to_list()
-  if rounds.any(((_, saved)) => saved.claims.size > 0) {
+  if db.rounds.all().under(seen.value.id).values().any(saved => saved.claims.size > 0) {
     fail calls.invalid(
       "Testers have claimed this recipe, so it can't be deleted. Close it instead."
     )
   }
 
-  for (key, _) in rounds {
-    db.rounds.remove(key)
-    db.methods.remove(key)
-  }
+  _ = db.rounds.remove_range(:under(seen.value.id))
+  _ = db.methods.remove_range(:under(seen.value.id))
 }
 
 fn next_round(key: RoundKey) -> RoundKey {

@@ -43,7 +43,7 @@ pub fn posted_until(due: time.Date, title: Str = "Risotto") -> Text {
 }
 
 fn latest_listing(editor: TestClient, id: Str) -> Listing {
-  editor.send(Server.board.recipe_page(id)).latest.posting.listing
+  editor.send(Server.board.recipe_page(id, none)).latest.posting.listing
 }
 
 pub fn rewrite(editor: TestClient, id: Str, make_edit: fn(edit Brief)) {

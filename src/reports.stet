@@ -3,7 +3,7 @@ import calls { Edit, Seen }
 import server/backend { Now, Tx, User }
 import server/private_rows { Private }
 import ./access
-import ./claims { Assignment, Card, assignment, card }
+import ./claims { Assignment, Card, assignment_at, card }
 import ./edits { asks_for }
 import ./report { Findings, Notes, Report, Review }
 import ./rounds { name_of_round }
@@ -13,7 +13,9 @@ import ./tester_mail
 // Those that have waited longest come first.
 export query unread(user: User, db: State, now: Now) -> List<Card> {
   keys = access.reports_in(db, user, :waiting)
-  keys.map(key => card(db, user, now, key)).sorted_by(it => it.held.sent_at else it.held.claimed_at)
+  keys
+    .map(key => card(db, user, now, access.place_at(db.rounds, user, key)))
+    .sorted_by(it => it.held.sent_at else it.held.claimed_at)
 }
 
 spec fn changes_one_report(before: State, after: State, key: ClaimKey, review: Review) -> Bool {
@@ -37,7 +39,7 @@ export mutation send(
   }
 
   key = (user.id, id, round)
-  held = assignment(db, user, now, key)
+  held = assignment_at(db, user, now, key)
   if not held.stage.is_testers_turn() { fail calls.invalid("You've already sent your report.") }
   findings = change.over(held.findings) else fail calls.invalid("Fill in your report first.")
 
@@ -82,7 +84,7 @@ export mutation send_back(
 fn under_review(db: State, user: User, now: Moment, seen: Seen<Assignment>) -> (ClaimKey, Report) {
   access.check_reviewer(user, seen.value.tester_id)
   key = seen.value.key()
-  seen.check_unchanged(assignment(db, user, now, key))
+  seen.check_unchanged(assignment_at(db, user, now, key))
   saved = db.reports.get(key) else fail calls.invalid("They haven't sent a report yet.")
   if saved.review is :accepted { fail calls.invalid("That report has already been accepted.") }
   (key, saved)

@@ -1,16 +1,16 @@
 // What belongs to a whole recipe, and not to one of its rounds.
 import ../share/round_name { round_name }
 import ./recipe { RoundKey }
-import ./state { State }
+import ./state { Rounds, State }
 
 // An earlier round's row still has the title from before the next one started.
-pub fn title_of(db: State, recipe_id: Str) -> Text {
-  latest = db.rounds.all().under(recipe_id).reversed().limit(1).map(row => row.value().brief.title)
-  copy (latest.first() else panic("only a recipe that exists is named"))
+pub fn title_of(rounds: Rounds, recipe_id: Str) -> Text {
+  latest = rounds.get((recipe_id, rounds.count_under(recipe_id)))
+  latest?.brief.title else panic("only a recipe that exists is named")
 }
 
 pub fn has_rounds(db: State, recipe_id: Str) -> Bool { db.rounds.has((recipe_id, 2)) }
 
 pub fn name_of_round(db: State, key: RoundKey) -> Text {
-  round_name(title_of(db, key.0), key.1, has_rounds(db, key.0))
+  round_name(title_of(db.rounds, key.0), key.1, has_rounds(db, key.0))
 }

@@ -43,8 +43,16 @@ pub fn rewrite_risotto(id: Str) {
 
 // Each round that they can open, with its method if they're given that.
 pub fn methods_for(client: TestClient, id: Str) -> List<Text> {
-  page = client.send(Server.board.recipe_page(id))
-  ([copy page.latest] + page.earlier).map(it => "{it.posting.listing.round}: {it.method else "-"}")
+  var found = List<Text>()
+  for asked in [none, some(3), some(2), some(1)] {
+    page = client.send(Server.board.recipe_page(id, asked))
+    for it in [copy page.latest] + page.earlier {
+      line = "{it.posting.listing.round}: {it.method else "-"}"
+      if not found.has(line) { found.push(line) }
+    }
+  }
+
+  found
 }
 
 fn desk_row() -> Text {
@@ -145,13 +153,13 @@ test "a start has a new recipe's checks, and one that's refused changes nothing"
 
     ann.send(claiming(id))
     set_clock("03-05T09:00:00")
-    before = editor.send(Server.board.recipe_page(id))
+    before = editor.send(Server.board.recipe_page(id, none))
     expect editor.send(starting(id, written => { written.brief.needs.places = 1 })) fails e
       and e.message == "Those stove types need at least 2 places."
     expect editor.send(starting(id, written => { written.brief.due = march(2) })) fails e
       and e.message == "That date has already passed."
     expect ann.send(starting(id, _ => {})) fails e and e.kind is :forbidden
-    expect editor.send(Server.board.recipe_page(id)) == before
+    expect editor.send(Server.board.recipe_page(id, none)) == before
 
     test_again(id)
     expect test_again(id) fails e and e.message.starts_with("Nobody has a place")
@@ -180,7 +188,7 @@ test "a call from a page that shows round 1 is refused, though round 2 is just t
     ann.send(claiming(id))
     (seen, again) = (seen_as(editor, id, :open), starting(id, _ => {}))
     _ = editor.send(again)
-    before = editor.send(Server.board.recipe_page(id))
+    before = editor.send(Server.board.recipe_page(id, none))
 
     edit_of_it = Server.recipes.revise(id, 1, Edit.of(sample("Risotto"), sample("Pea risotto")))
     for call in [again, edit_of_it] { expect editor.send(call) fails e and e.message == superseded }
@@ -196,7 +204,7 @@ test "a call from a page that shows round 1 is refused, though round 2 is just t
       expect client.send(Server.claims.take_place(seen)) fails e and e.message == superseded
     }
 
-    expect editor.send(Server.board.recipe_page(id)) == before
+    expect editor.send(Server.board.recipe_page(id, none)) == before
   })
 }
 

@@ -26,6 +26,10 @@ pub RoundIndexes is store.Indexes<RoundKey, Round> {
   }
 }
 
+// A query collects its rows from just this table, and then reads their secrets.
+// src/privacy_proofs.stet needs that order.
+pub type Rounds = store.Table<RoundKey, Round, store.InMemory, RoundIndexes>
+
 // A tester's id, and then the two parts of a RoundKey.
 pub type ClaimKey = (Text, Text, Int)
 
@@ -44,7 +48,7 @@ pub data Payment { amount: Fee, paid_at: Moment, editor_id: Text }
 pub type State {
   pub names: store.Table<Text, UserName> = store.Table(),    // by user id
   pub profiles: store.Table<Text, Profile> = store.Table(),  // by user id
-  pub rounds: store.Table<RoundKey, Round, store.InMemory, RoundIndexes> = store.Table(),
+  pub rounds: Rounds = store.Table(),
 
   // The unpublished part of each round. Its owner is its recipe's id.
   pub methods: store.Table<RoundKey, Private<Lines>> = store.Table(),
@@ -64,12 +68,20 @@ fn first_round(recipe_id: Text) -> RoundKey? { (recipe_id, 1) }
 
 fn place_in_first_round(key: (Text, Text)) -> ClaimKey? { (key.0, key.1, 1) }
 
-// Every round has a method, and each private row has the owner that its key names. Every change is
-// proved to keep this true, and `invariants` tests it of the rows that another build saved.
+// Every round has a method, a round follows just each that's superseded, and each private row has
+// the owner that its key names. Every change is proved to keep this true, and `invariants` tests it
+// of the rows that another build saved.
 pub spec fn State.is_valid(self) -> Bool {
   (every key: RoundKey {
     if @rounds.row(key) is not none { @methods.row(key)?.owner == key.0 }
   })
+    and (every key: RoundKey {
+      if key.1 > 1 {
+        (@rounds.row(key) is not none) == (@rounds.row((key.0, key.1 - 1))?.status == :superseded)
+      } else if key.1 < 1 {
+        @rounds.row(key) is none
+      }
+    })
     and (every key: ClaimKey {
       if @reports.row(key) is some(saved) {
         saved.findings.owner == key.0 and (saved.question is none or saved.question?.owner == key.0)

@@ -433,19 +433,33 @@ test "a start takes just those rows that have their places, methods and owners" 
     saved.reports.put(anns, sent)
   }
 
-  // A start runs the three tests in `State.invariants` as if every row were new.
+  // A start runs the tests in `State.invariants` as if every row were new.
   starts = rules.reports_have_claims(State {}, saved)
     and rules.testers_own_their_reports(State {}, saved)
     and rules.rounds_have_their_methods(State {}, saved)
+    and rules.rounds_are_in_sequence(State {}, saved)
   is_method_right = method == (if has_recipe { "risotto" } else { "" })
   is_report_right =
     words == "" or (has_recipe and holder == "ann" and words == "ann" and question != "bo")
   expect starts == (is_method_right and is_report_right)
 }
 
+test "a start takes just those rounds that count from 1, with all but the last superseded" {
+  var saved = State {}, found = ""
+  for number in 0..=3 {
+    status: Status? = each(none, some(Status.open), some(Status.superseded))
+    if status is some(it) {
+      add_round(edit saved, ("pie", number), it)
+      found.add("{number}{if it == :open { "" } else { ">" }}")
+    }
+  }
+
+  expect rules.rounds_are_in_sequence(State {}, saved) == ["", "1", "1>2", "1>2>3"].has(found)
+}
+
 test "a claim with no date follows its recipe's, and a question with no time gives no days" {
   undated = Claim { ..gas_claim, due: none }
   brief = Brief { ..sample("Risotto").brief, due: march(each(10, 20)) }
-  expect undated.report_by(brief) == brief.due
+  expect undated.report_by(brief.due) == brief.due
   expect Report { ..questioned(:sent_back), asked_at: none }.kept_until(Moment.epoch()) is none
 }

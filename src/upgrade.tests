@@ -57,7 +57,7 @@ test "each saved recipe becomes round 1, with its claims, reports, questions, fe
     expect editor.send(Server.payments.owed()).map(payee => payee.name) == ["bo"]
     expect editor.send(Server.payments.paid()).map(fee => fee.tester) == ["ann"]
 
-    page = signed_in("cy").send(Server.board.recipe_page(rows[1].id)).latest
+    page = signed_in("cy").send(Server.board.recipe_page(rows[1].id, none)).latest
     expect page.method == sample("Soup").method and page.own?.kept_until is not none
     wait(11m)
     expect mails_to("cy", since).map(mail => mail.starts_with("The editor has a question"))
@@ -75,10 +75,11 @@ test "a saved recipe gets a second round, and both last through a restart" {
     // Scenes number their calls alike, so the usual key is one that the saved data has seen.
     afresh = editor.with_header("idempotency-key", "second-round")
     _ = afresh.send(starting(id, written => { written.method = "Bake it." }))
-    before = editor.send(Server.board.recipe_page(id))
+    before = editor.send(Server.board.recipe_page(id, none))
     kill()
     start([])
-    expect editor.send(Server.board.recipe_page(id)) == before and places_on(id) == old_risotto
+    expect editor.send(Server.board.recipe_page(id, none)) == before
+      and places_on(id) == old_risotto
     expect methods_for(editor, id) == ["2: Bake it.", "1: {first_method}"]
   })
 }

@@ -6,6 +6,7 @@ import ../../share/round_name { round_name }
 import ../../src/account
 import ../../src/board { RecipePage, RoundPage }
 import ../../src/claims { Card }
+import ../../src/recipes { Listing }
 import ./layout { Shell }
 import ./own_report { OwnReport }
 import ./places_panel { PlacesPanel }
@@ -18,22 +19,13 @@ fn number_of(page: RoundPage) -> Int { page.posting.listing.round }
 
 fn all_rounds(recipe: RecipePage) -> List<RoundPage> { [copy recipe.latest] + recipe.earlier }
 
-// With no round in the address, a tester stays on their own when a newer one starts.
-fn testers_round(recipe: RecipePage, asked: Int?) -> RoundPage {
-  for page in all_rounds(recipe) {
-    if asked == number_of(page) or (asked is none and page.own is not none) { return page }
-  }
-
-  recipe.latest
-}
-
 view RecipeScreen(id: Text, round: Int? = none) at "/recipes/{id}" in Shell {
-  live recipe = await Server.board.recipe_page(id)
+  live recipe = await Server.board.recipe_page(id, round)
   live testers = await Server.claims.on_recipe(id)
   live is_editor = await Server.account.is_editor()
   live brief = @recipe.latest.posting.listing.brief
   live has_rounds = number_of(@recipe.latest) > 1
-  live shown = if @is_editor { @recipe.latest } else { testers_round(@recipe, round) }
+  live shown = if @is_editor { @recipe.latest } else { @recipe.earlier.first() else @recipe.latest }
 
   <title>{@brief.title}</title>
   <header>
@@ -55,9 +47,7 @@ view RecipeScreen(id: Text, round: Int? = none) at "/recipes/{id}" in Shell {
       <EditorsRound page={page} testers={@testers} has_rounds={@has_rounds}/>
     }
   } else {
-    if not @recipe.earlier.is_empty() {
-      <OtherRounds recipe={@recipe} shown={number_of(@shown)}/>
-    }
+    <OtherRounds latest={@recipe.latest.posting.listing} own={@testers} shown={number_of(@shown)}/>
 
     // This has no key, so that a claim is stopped if a new round takes the place of the one that
     // was read.
@@ -65,29 +55,27 @@ view RecipeScreen(id: Text, round: Int? = none) at "/recipes/{id}" in Shell {
   }
 }
 
-view OtherRounds(recipe: RecipePage, shown: Int) {
-  live to_cook =
-    recipe.earlier.filter(page => page.own is some(held) and held.stage.is_testers_turn())
+// Links to the latest round and to each earlier one of a tester's `own`, if they have any.
+view OtherRounds(latest: Listing, own: [Card], shown: Int) {
+  live earlier = own.map(card => card.held).filter(held => held.round < latest.round).reversed()
 
+  if @earlier.is_empty() { return }
   <div class="row" role="group" aria-label="Rounds">
-    for page in all_rounds(recipe) key number_of(page) {
-      number = number_of(page)
+    for number in [latest.round] + @earlier.map(held => held.round) {
       <a
         class="button"
         class.primary={number == shown}
-        href="/recipes/{page.posting.listing.id}?round={number}"
+        href="/recipes/{latest.id}?round={number}"
         aria-current={if number == shown { "page" }}
       >
         "Round {number}"
       </a>
     }
   </div>
-  if shown == number_of(recipe.latest) {
-    for page in @to_cook key number_of(page) {
-      <p class="alert warning">
-        "This is a newer round. For your place in round {number_of(page)}, you should still cook the text that you claimed."
-      </p>
-    }
+  for held in @earlier if shown == latest.round and held.stage.is_testers_turn() key held.round {
+    <p class="alert warning">
+      "This is a newer round. For your place in round {held.round}, you should still cook the text that you claimed."
+    </p>
   }
 }
 

@@ -35,7 +35,7 @@ view NewRecipeScreen() at "/desk/new" in Shell {
 // The address has the round, so that a form which is left open isn't saved into the next one.
 view EditRecipeScreen(id: Text, round: Int = 1) at "/recipes/{id}/edit" in Shell {
   live saved = await Server.recipes.manuscript(id, round)
-  live page = await Server.board.recipe_page(id)
+  live page = await Server.board.recipe_page(id, none)
   live pool = await Server.kitchens.pool()
   live latest = @page.latest.posting
   live cooks = if @latest.listing.round == round { @latest.cooks } else { [] }
@@ -76,7 +76,7 @@ view EditRecipeScreen(id: Text, round: Int = 1) at "/recipes/{id}/edit" in Shell
 
 view NewRoundScreen(id: Text, after: Int = 1) at "/recipes/{id}/new-round" in Shell {
   live saved = await Server.recipes.manuscript(id, after)
-  live page = await Server.board.recipe_page(id)
+  live page = await Server.board.recipe_page(id, none)
   live pool = await Server.kitchens.pool()
   var draft = Draft.of(@saved)
 
