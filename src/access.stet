@@ -193,10 +193,15 @@ pub fn visible_places(rounds: Rounds, user: User, id: Str) -> List<HeldPlace> {
     }
   }
 
-  visible_rounds(rounds, user, id)
-    .flat_map(((round, saved)) => saved.claims.keys().map(tester_id => place_in(round, tester_id)))
-    .filter(key => may_see_claim(user, key.0))
-    .map(key => place_at(rounds, user, key))
+  found = visible_rounds(rounds, user, id)
+  title = title_of(rounds, id)
+  found
+    .flat_map(((round, saved)) => {
+      saved.claims.map(
+        (tester_id, held) => HeldPlace(place_in(round, tester_id), held, title, saved)
+      )
+    })
+    .filter(place => may_see_claim(user, place.key.0))
     .sorted_by(place => place.held.claimed_at)
 }
 

@@ -134,12 +134,12 @@ spec fn is_held(db: State, key: ClaimKey) -> Bool {
 export mutation take_place(user: User, edit db: State, now: Now, seen: Seen<Listing>) {
   spec asked = seen.value
   claim succeeds
-    == ((old db).rounds.row(asked.key()) is some(posted)
+    == ((old db).rounds.row((asked.id, asked.round)) is some(posted)
       and (posted.brief, posted.status) == (asked.brief, asked.status)
       and access.may_claim(old db, user, posted, now))
   claim if succeeds {
     every key: ClaimKey {
-      is_held(db, key) == (is_held(old db, key) or key == place_in(asked.key(), user.id))
+      is_held(db, key) == (is_held(old db, key) or key == (user.id, asked.id, asked.round))
     }
   }
 

@@ -5,8 +5,9 @@ import ./state { Rounds, State }
 
 // An earlier round's row still has the title from before the next one started.
 pub fn title_of(rounds: Rounds, recipe_id: Str) -> Text {
-  latest = rounds.get((recipe_id, rounds.count_under(recipe_id)))
-  latest?.brief.title else panic("only a recipe that exists is named")
+  latest = (recipe_id, rounds.count_under(recipe_id))
+  rounds.read(latest, saved => copy saved.brief.title)
+    else panic("only a recipe that exists is named")
 }
 
 pub fn has_rounds(db: State, recipe_id: Str) -> Bool { db.rounds.has((recipe_id, 2)) }
