@@ -163,7 +163,7 @@ view RecipeSheet(ingredients: Str, method: Text?) {
       } else {
         <p class="empty">
           <Icon name={icons.lock}/>
-          "The method is unpublished, so it's only shown to this recipe's testers."
+          "The method is unpublished, so it's only shown to those who have a place to test it."
         </p>
       }
     </div>
