@@ -168,8 +168,9 @@ form.roomy { max-width: none; gap: 1.75rem }
 
 /* Reports and payments */
 .results > h2 { margin: 0 }
+.results table { table-layout: fixed }
 .outcomes { display: grid; gap: .25rem; margin: 0; padding: 0; list-style: none }
-.outcomes > li { margin: 0 }
+.outcomes > li { align-items: baseline; margin: 0; white-space: normal }
 .findings { --gap: .25rem 1rem; max-width: none }
 .review h2 > a { color: inherit; text-decoration: none }
 .review h2 > a:hover { text-decoration: underline }

@@ -1,6 +1,7 @@
 // The table that compares a recipe's rounds.
 import test_tabs { css }
 import server/scenarios
+import ../share/kitchen { Stove }
 import ../share/places { Needs }
 import ./account { signed_in }
 import ./claims { claiming }
@@ -70,5 +71,24 @@ test "just accepted reports count, under the kitchen that each was claimed with"
       "Round 2 | – | Not tried | – | –",
       "Round 1 | 2 × Worked as written 1 × Needed changes | – | Not tried | 1 × Needed changes",
     ]
+  })
+}
+
+test "the kitchens' columns have equal widths, and cut off no result" {
+  set_time_limit(2m)
+  play(() => {
+    stoves: List<Stove> = each([:gas, :induction], [:gas, :induction, :coil, :ceramic, :wood])
+    (id, ann) =
+      (posted("Soup", Needs { places: 5, stoves, wants_beginner: true }), tester("ann", :gas))
+    ann.send(claiming(id))
+    conclude(ann, id, :worked)
+    tab = signed_in("admin").open_tab("/recipes/{id}")
+    for width in [390, 800, 1280] {
+      tab.resize(width, 800)
+      cells = tab.bounding_boxes(css(".results tbody :is(th, td)"))[1..]
+      expect cells.size == stoves.size + 1
+      expect cells.all(it => (it.width - cells[0].width).abs() < 1.0)
+      expect not tab.overflows_horizontally(css(".results td:has(.outcomes)"))
+    }
   })
 }

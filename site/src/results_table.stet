@@ -44,7 +44,7 @@ fn is_required_or_used(rows: [RoundResults], stove: Stove) -> Bool {
 }
 
 fn plain_column(field: Str, label: Str) -> data_table.Column {
-  column(field, label, sortable: false, searchable: false, has_data: false)
+  column(field, label, sortable: false, cell_class: "wrap", searchable: false, has_data: false)
 }
 
 pub view ResultsTable(rounds: [Listing], testers: [Card]) {
