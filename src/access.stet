@@ -173,7 +173,8 @@ pub fn place_at(rounds: Rounds, user: User, key: ClaimKey) -> HeldPlace {
     return HeldPlace(key, held, title_of(rounds, key.1), saved)
   }
 
-  fail calls.not_found("That place has been given back or released.")
+  or_moved = if saved.status is :superseded { ", or has moved to a newer round" } else { "" }
+  fail calls.not_found("That place has been given back or released{or_moved}.")
 }
 
 pub fn own_places(rounds: Rounds, user: User) -> List<HeldPlace> {
@@ -203,6 +204,19 @@ pub fn visible_places(rounds: Rounds, user: User, id: Str) -> List<HeldPlace> {
     })
     .filter(place => may_see_claim(user, place.key.0))
     .sorted_by(place => place.held.claimed_at)
+}
+
+// A move takes a new place, which an editor can't do, even one who was a tester.
+pub fn may_move(user: User, tester_id: Str) -> Bool {
+  tester_id == user.id and not is_editor(user.role)
+}
+
+pub fn check_mover(user: User, tester_id: Str) {
+  if tester_id != user.id {
+    fail calls.forbidden("Only its own tester can move a place.")
+  }
+
+  if not may_move(user, tester_id) { fail calls.forbidden("Editors can't take testing places.") }
 }
 
 // ## Reports and payments

@@ -8,8 +8,9 @@ import ./account { joined, signed_in }
 import ./claims { claiming, made_up }
 import ./kitchens { tester }
 import ./main { play }
+import ./moves { moving }
 import ./people { invited }
-import ./recipes { posted, rewrite }
+import ./recipes { posted, rewrite, test_again }
 import ./report { Findings }
 import ./reports { reported, seen_now }
 import ./secrets { try_guesses }
@@ -25,8 +26,26 @@ test "each route keeps users apart" with scenarios {
     :shared_input("/_calls/board/recipe_page", "id"),
     :shared_input("/_calls/claims/on_recipe", "id"),
     :shared_input("/_calls/claims/take_place", "id"),
-    :shared_table("recipes"),  // `State.rules` keeps apart the claims in a recipe's row.
+    :shared_table("recipes"),      // `State.rules` keeps apart the claims in a recipe's row.
+    :untested("/_calls/moves/*"),  // The next test has it.
   ])
+}
+
+// A move has to follow the start of a round, and the test above only tries a start that comes last.
+test "a move keeps users apart" with scenarios {
+  set_time_limit(5m)
+  access_test.run(play, set_up_mover, [
+    :untested("/* except /_calls/moves/* /_calls/claims/mine"),
+    :shared_table("recipes"),
+  ])
+}
+
+fn set_up_mover(name: Str) -> Customer {
+  (user, admin, id) = (tester(name, :gas), signed_in("admin"), posted("Soup"))
+  user.send(claiming(id))
+  test_again(id)
+  user.send(moving(user, id))
+  Customer { people: [user], staff: [admin] }
 }
 
 // The test above lets a `:shared` route send anything. This one plays a scene twice, changing only

@@ -4,6 +4,7 @@ import server/backend { Now, User }
 import ../share/kitchen { Kitchen }
 import ./access { HeldPlace, Standing }
 import ./claims { Assignment, assignment }
+import ./moves { Move }
 import ./recipe { Round, RoundKey, Usd, has_passed }
 import ./recipes { Listing }
 import ./rounds { title_of }
@@ -25,8 +26,8 @@ pub data Posting {
 pub data RoundPage { posting: Posting, method: Text?, own: Assignment? }
 
 // For an editor, `earlier` has every other round, newest first. For a tester it has the one that
-// they're reading, unless that's the latest.
-pub data RecipePage { latest: RoundPage, earlier: List<RoundPage> }
+// they're reading, unless that's the latest. `moves` has one for each of their places that can move.
+pub data RecipePage { latest: RoundPage, earlier: List<RoundPage>, moves: List<Move> }
 
 fn posting(db: State, user: User, key: RoundKey, saved: Round, now: Moment) -> Posting {
   // The page draws and explains the places from these two.
@@ -77,7 +78,8 @@ export query recipe_page(user: User, db: State, now: Now, id: Text, asked: Int?)
     []
   }
 
-  RecipePage { latest: round_page(db, user, now, rounds[0]), earlier }
+  latest = round_page(db, user, now, rounds[0])
+  RecipePage { latest, earlier, moves: moves.offers(db, user, now, rounds) }
 }
 
 // Unless they ask for another, a tester stays on their own round when a newer one starts.

@@ -7,6 +7,7 @@ import ./board
 import ./claims
 import ./desk
 import ./kitchens
+import ./moves
 import ./payments
 import ./people
 import ./recipes
@@ -29,6 +30,7 @@ pub fn add(edit router: backend.Router) {
   claims.add_routes(edit router)
   desk.add_routes(edit router)
   kitchens.add_routes(edit router)
+  moves.add_routes(edit router)
   payments.add_routes(edit router)
   people.add_routes(edit router)
   recipes.add_routes(edit router)

@@ -1,7 +1,7 @@
 // The tests that `State.rules` makes of every change. Each looks only at the rows that changed.
 import ./recipe { Claim, Round, RoundKey, has_passed }
 import ./report { Report }
-import ./state { State, place_in, round_of }
+import ./state { ClaimKey, State, place_in, round_of }
 
 pub fn recipes_read_the_same(before: State, after: State) -> Bool {
   after.methods.all_changes(before.methods, (_, _, _) => false)
@@ -71,7 +71,7 @@ pub fn new_claims_are_genuine(
   is_editor: Bool,
   at: Moment,
 ) -> Bool {
-  after.rounds.all_changes(before.rounds, (_, was, now) => {
+  after.rounds.all_changes(before.rounds, (key, was, now) => {
     saved = now else return true
     is_open = saved.status == :open and not has_passed(saved.brief.due, at)
     saved.claims.all((tester_id, held) => {
@@ -79,11 +79,35 @@ pub fn new_claims_are_genuine(
         or (tester_id == user_id
           and not is_editor
           and is_open
-          and before.profiles.get(tester_id)?.kitchen == held.kitchen
-          and held.fee == saved.brief.fee
-          and held.due == saved.brief.due)
+          and (is_as_posted(before, tester_id, saved, held)
+            or is_moved(before, after, place_in(key, tester_id), saved, held)))
     })
   })
+}
+
+fn is_as_posted(before: State, tester_id: Str, saved: Round, held: Claim) -> Bool {
+  before.profiles.get(tester_id)?.kitchen == held.kitchen
+    and held.fee == saved.brief.fee
+    and held.due == saved.brief.due
+}
+
+// Whether the same change frees an unreported place of theirs in an earlier round, and `held` has
+// its kitchen, and the better fee and date of that place and of the new round.
+fn is_moved(before: State, after: State, key: ClaimKey, saved: Round, held: Claim) -> Bool {
+  (tester_id, id, number) = key
+  for from in 1..number {
+    earlier = before.rounds.get((id, from)) else continue
+    left = earlier.claims.get(tester_id) else continue
+    if claim_in(after.rounds.get((id, from)), tester_id) is none
+        and not before.reports.has((tester_id, id, from))
+        and held.kitchen == left.kitchen
+        and held.fee == max(left.fee, saved.brief.fee)
+        and held.due == max(max(left.due else earlier.brief.due, earlier.brief.due), saved.brief.due) {
+      return true
+    }
+  }
+
+  false
 }
 
 pub fn claims_are_unaltered(before: State, after: State) -> Bool {

@@ -10,6 +10,7 @@ import ./account { signed_in }
 import ./claims { Assignment, claiming, held_by, made_up }
 import ./kitchens { set_kitchen, tester }
 import ./main { play }
+import ./moves { Move, moving }
 import ./payments { Debt, OwedFee, first_debt }
 import ./people { id_of, invited }
 import ./recipe { Lines }
@@ -36,6 +37,17 @@ pub fn try_guesses(
   (id, round, seen) = (held.recipe_id, held.round, Seen.of(held))
   listing = Seen.of(Listing { id, round, brief: written.brief, status: :draft })
   fee = OwedFee { recipe_id: id, round, title: held.title, amount: held.fee }
+  move = Move {
+    tester_id: held.tester_id,
+    recipe_id: id,
+    from: round,
+    to: round + 1,
+    fee: written.brief.fee,
+    due: written.brief.due,
+    ingredients: written.brief.ingredients,
+    minutes: written.brief.minutes,
+  }
+
   for outsider in outsiders {
     _ = outsider.post_call(Server.recipes.revise(id, round, Edit.of(written, sample("Stew"))))
     _ = outsider.post_call(Server.recipes.start_round(id, round, Edit.of(written, sample("Stew"))))
@@ -46,6 +58,7 @@ pub fn try_guesses(
       Server.recipes.delete(listing),
       Server.claims.take_place(listing),
       Server.claims.free_place(seen),
+      Server.moves.move_place(Seen.of(move)),
       Server.reports.accept(seen),
       Server.reports.send_back(seen, "Is it?"),
       Server.payments.settle(Seen.of(Debt { tester_id: held.tester_id, fees: [fee] })),
@@ -130,6 +143,28 @@ test "a place in round 2 tells a tester nothing of round 1's method" {
     bo.send(claiming(id))
     guess = Manuscript { ..sample("Soup"), method: "Boil it." }
     try_guesses([bo, anonymous()], Assignment { ..held_by(bo, id), round: 1 }, guess)
+  })
+}
+
+test "a tester can't tell whether another has moved their place or claimed afresh" {
+  set_time_limit(5m)
+  two_worlds.run(play, worlds => {
+    (ann, bo, editor) = (tester("ann", :gas), outsider_on(:induction), signed_in("admin"))
+    id = posted("Soup")
+    for client in [copy ann, copy bo] { client.send(claiming(id)) }
+    _ = editor.send(starting(id, written => { written.brief.fee = 5 }))
+    (held, move, claim_afresh) = (held_by(ann, id), moving(ann, id), claiming(id))
+    _ = worlds.secretly_either(
+      owner: ann,
+      outsiders: [bo],
+      () => ann.post_call(move),
+      () => {
+        ann.send(Server.claims.free_place(Seen.of(held)))
+        ann.post_call(claim_afresh)
+      },
+    )
+
+    try_guesses([bo], held)
   })
 }
 

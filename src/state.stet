@@ -144,7 +144,7 @@ pub State is saved_state.Stored {
     proved require kept_earlier
 
     kept_genuine = tx.keeps_rule(
-      "a tester claims an open recipe for themselves, with their own kitchen and the posted terms",
+      "a tester takes an open place for themselves, on the posted terms or by moving their own",
       rules.new_claims_are_genuine(before, after, tx.user_id, is_editor, tx.now),
     )
     proved require kept_genuine

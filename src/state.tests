@@ -1,6 +1,7 @@
 // These tests break each rule in `State.rules` on purpose. The mutations never do, so nothing else
 // would notice if a rule were weakened or removed.
 import time
+import ../share/kitchen { Stove }
 import ./recipe { Brief, Claim, Status }
 import ./recipes { march, sample }
 import ./report { Findings, Notes, Review }
@@ -250,6 +251,52 @@ test "starting a round doesn't free a place, or move the date of the one before"
     })
 
     add_round(edit current, ("risotto", 2))
+  })
+}
+
+// Ann's place is in round 1 of the risotto, at $40 and for March 15, and round 2 has these terms.
+fn retested_risotto(fee: Fee, day: Int) -> State {
+  var current = sample_state()
+  set_status(edit current, ("risotto", 1), :superseded)
+  add_round(edit current, ("risotto", 2))
+  _ = current.rounds.update(("risotto", 2), saved => {
+    (saved.brief.fee, saved.brief.due) = (fee, march(day))
+  })
+
+  current
+}
+
+fn force_move(edit current: State, made: Claim, to: RoundKey = ("risotto", 2)) {
+  _ = current.rounds.update(("risotto", 1), saved => { saved = saved.without_claim("ann") })
+  current.reports.remove(anns)
+  _ = current.rounds.update(to, saved => { saved.claims["ann"] = made })
+}
+
+test "a moved place keeps its kitchen, and has the higher fee and the later date" {
+  (posted_fee, posted_day) = (Fee(each(30, 50)), each(10, 20))
+  var before = retested_risotto(posted_fee, posted_day)
+  before.profiles.put("ann", Profile { kitchen: Kitchen { ..gas, stove: :wood } })
+
+  (fee, day, stove) = (Fee(each(30, 40, 50)), each(10, 15, 20), each(Stove.gas, :coil))
+  made = Claim { ..gas_claim, kitchen: Kitchen { ..gas, stove }, fee, due: march(day) }
+  expect is_allowed("ann", before: before, current => force_move(edit current, made))
+    == (stove == :gas and fee == max(posted_fee, 40) and day == max(posted_day, 15))
+}
+
+test "only its tester moves a place, whole, to an open round of its recipe, before any report" {
+  slip = each("", "another", "editor", "half", "closed", "recipe", "report")
+  var before = retested_risotto(30, 10)
+  if slip == "closed" { set_status(edit before, ("risotto", 2), :closed) }
+  if slip == "report" { before.reports.put(anns, questioned(:sent_back)) }
+  set_status(edit before, ("pie", 1), :superseded)
+  add_round(edit before, ("pie", 2))
+  _ = before.rounds.update(("pie", 2), saved => { saved.brief.fee = 30 })
+
+  (user_id, role) =
+    (if slip == "another" { "bo" } else { "ann" }, if slip == "editor" { editor } else { 0 })
+  expect (slip == "") == is_allowed(user_id, role, before: before, current => {
+    force_move(edit current, gas_claim, (if slip == "recipe" { "pie" } else { "risotto" }, 2))
+    if slip == "half" { force_claim(edit current, "ann", gas_claim) }
   })
 }
 
