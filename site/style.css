@@ -146,6 +146,8 @@ form.roomy { max-width: none; gap: 1.75rem }
 .round { scroll-margin-block-start: 4.5rem }
 .round-heading { margin-block-start: 1rem; padding-block-start: 1.5rem; border-block-start: 1px solid var(--border); --gap: .25rem 1.5rem }
 .round-heading > * { margin: 0 }
+.newer-round { display: flex; flex-wrap: wrap; align-items: center; gap: .5rem 1rem; max-width: none }
+.newer-round > span { flex: 1 1 20rem }
 .with-aside { display: grid; grid-template-columns: minmax(0, 1fr); gap: 1.5rem; align-items: start }
 .with-aside > .stack:not(aside) { gap: 1.5rem }
 .with-aside > aside > :is(button, .button) { width: 100%; min-height: 2.5rem }

@@ -26,7 +26,8 @@ pub data Posting {
 pub data RoundPage { posting: Posting, method: Text?, own: Assignment? }
 
 // For an editor, `earlier` has every other round, newest first. For a tester it has the one that
-// they're reading, unless that's the latest. `moves` has one for each of their places that can move.
+// they're reading, unless that's the latest. `moves` has one for each of their places that can
+// move.
 pub data RecipePage { latest: RoundPage, earlier: List<RoundPage>, moves: List<Move> }
 
 fn posting(db: State, user: User, key: RoundKey, saved: Round, now: Moment) -> Posting {

@@ -15,7 +15,7 @@ import ./rounds { failed_risotto, rewrite_risotto }
 with scenarios, test_tabs
 
 // The heading, and then a line for each round.
-fn results(id: Str) -> List<Text> {
+pub fn results(id: Str) -> List<Text> {
   tab = signed_in("admin").open_tab("/recipes/{id}")
   width = tab.count(css(".results thead th"))
   cells = tab.texts(css(".results :is(th, td)"))

@@ -102,7 +102,8 @@ fn is_moved(before: State, after: State, key: ClaimKey, saved: Round, held: Clai
         and not before.reports.has((tester_id, id, from))
         and held.kitchen == left.kitchen
         and held.fee == max(left.fee, saved.brief.fee)
-        and held.due == max(max(left.due else earlier.brief.due, earlier.brief.due), saved.brief.due) {
+        and held.due
+          == max(max(left.due else earlier.brief.due, earlier.brief.due), saved.brief.due) {
       return true
     }
   }

@@ -1,13 +1,17 @@
 // One recipe. An editor gets all its rounds, and a tester one at a time, so that they don't cook
 // the wrong text.
+import calls { Seen }
 import icons { Icon }
 import locale
+import widgets/toasts
 import ../../share/round_name { round_name }
 import ../../src/account
 import ../../src/board { RecipePage, RoundPage }
 import ../../src/claims { Card }
+import ../../src/moves { Move }
 import ../../src/recipes { Listing }
 import ./layout { Shell }
+import ./move_parts { MoveButton, MoveConfirmation }
 import ./own_report { OwnReport }
 import ./places_panel { PlacesPanel }
 import ./recipe_actions { RecipeActions }
@@ -26,6 +30,16 @@ view RecipeScreen(id: Text, round: Int? = none) at "/recipes/{id}" in Shell {
   live brief = @recipe.latest.posting.listing.brief
   live has_rounds = number_of(@recipe.latest) > 1
   live shown = if @is_editor { @recipe.latest } else { @recipe.earlier.first() else @recipe.latest }
+
+  // A copy of the move that's being asked about, since its offer may change or go meanwhile. The
+  // server then says why it's refused.
+  var confirming: Move? = none
+
+  fn move_place(take seen: Seen<Move>) {
+    @confirming = none
+    await Server.moves.move_place(seen)
+    toasts.show("Your place is now in round {seen.value.to}.", kind: :success)
+  }
 
   <title>{@brief.title}</title>
   <header>
@@ -47,16 +61,29 @@ view RecipeScreen(id: Text, round: Int? = none) at "/recipes/{id}" in Shell {
       <EditorsRound page={page} testers={@testers} has_rounds={@has_rounds}/>
     }
   } else {
-    <OtherRounds latest={@recipe.latest.posting.listing} own={@testers} shown={number_of(@shown)}/>
+    <OtherRounds
+      latest={@recipe.latest.posting.listing}
+      own={@testers}
+      shown={number_of(@shown)}
+      moves={@recipe.moves}
+      on.move={@confirming = value}
+    />
 
     // This has no key, so that a claim is stopped if a new round takes the place of the one that
     // was read.
-    <RoundBody page={@shown}/>
+    <RoundBody page={@shown} moves={@recipe.moves} on.move={@confirming = value}/>
+  }
+  if @confirming is some(move) {
+    <MoveConfirmation
+      move={move}
+      on.confirm={await move_place(value)}
+      on.close={@confirming = none}
+    />
   }
 }
 
 // Links to the latest round and to each earlier one of a tester's `own`, if they have any.
-view OtherRounds(latest: Listing, own: [Card], shown: Int) {
+view OtherRounds(latest: Listing, own: [Card], shown: Int, moves: [Move], on.move: Move) {
   live earlier = own.map(card => card.held).filter(held => held.round < latest.round).reversed()
 
   if @earlier.is_empty() { return }
@@ -73,8 +100,11 @@ view OtherRounds(latest: Listing, own: [Card], shown: Int) {
     }
   </div>
   for held in @earlier if shown == latest.round and held.stage.is_testers_turn() key held.round {
-    <p class="alert warning">
-      "This is a newer round. For your place in round {held.round}, you should still cook the text that you claimed."
+    <p class="alert warning newer-round">
+      <span>
+        "This is a newer round. For your place in round {held.round}, you should still cook the text that you claimed."
+      </span>
+      <MoveButton moves={moves} from={held.round} on.choose={on.move(value)}/>
     </p>
   }
 }
@@ -96,16 +126,19 @@ view EditorsRound(page: RoundPage, testers: [Card], has_rounds: Bool) {
 }
 
 // `children` go above the recipe's text.
-view RoundBody(page: RoundPage, children: view()) {
+view RoundBody(page: RoundPage, moves: [Move] = [], on.move: Move, children: view()) {
   live brief = page.posting.listing.brief
 
   if page.posting.listing.status is :superseded and page.own is some(held) {
-    <p class="alert warning">
-      if held.stage.is_testers_turn() {
-        "There's a newer round of this recipe, but you should still cook the text that you claimed, which is below."
-      } else {
-        "There's a newer round of this recipe. Your report is on the text that you claimed, which is below."
-      }
+    <p class="alert warning newer-round">
+      <span>
+        if held.stage.is_testers_turn() {
+          "There's a newer round of this recipe, but you should still cook the text that you claimed, which is below."
+        } else {
+          "There's a newer round of this recipe. Your report is on the text that you claimed, which is below."
+        }
+      </span>
+      <MoveButton moves={moves} from={held.round} on.choose={on.move(value)}/>
     </p>
   }
   <div class="with-aside">

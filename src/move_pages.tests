@@ -1,0 +1,163 @@
+// The button that moves a place, and its confirmation.
+import test_tabs { BrowserTab, css }
+import server/scenarios { becomes_true, wait }
+import ./account { signed_in }
+import ./board { drawn_places }
+import ./claims { claiming }
+import ./kitchens { set_kitchen, tester }
+import ./main { play }
+import ./moves { retested_soup, terms_of, unmoved }
+import ./recipes { rewrite, seen_as, starting }
+import ./reports { conclude, report_on, seen_now }
+import ./results { results }
+
+with scenarios, test_tabs
+
+const button = "Move my place to round 2"
+
+fn sheet(tab: BrowserTab) -> Text {
+  tab.texts(css("h1, .facts span, .fee, .explanation, .method li")).join(" | ")
+}
+
+// How often round 1's method has reached this browser.
+fn old_methods_sent(tab: BrowserTab) -> Int {
+  tab.received_text().split_text("Toast the rice.").list().size - 1
+}
+
+fn buttons(tab: BrowserTab) -> List<Text> { tab.texts(css(".newer-round button")) }
+
+test "a tester moves from either round's page, and then has just the new round" {
+  play(() => {
+    (cy, id) = retested_soup()
+    tab = cy.open_tab("/recipes/{id}{each("", "?round=1", "?round=2")}")
+    tab.click(button)
+    expect tab.texts(css("dialog :is(h2, p)")) == [
+      "Move your place to round 2?",
+      "Your fee will be $15, and your report will be due by Jun 30, 2027.",
+      "You'll lose round 1's method, and you can't move back. If you've already cooked it, stay and send your report.",
+    ]
+    tab.click("Stay in round 1")
+    expect terms_of(cy) == [unmoved]
+
+    tab.click(button)
+    sent_before = old_methods_sent(tab)
+    tab.click("Move my place")
+    expect tab.is_visible("Your place is now in round 2.")
+    expect sheet(tab)
+      == "Soup (round 2) | 1 hr 15 min | Report by Jun 30, 2027 | $15 | 2 places are open to anyone. | Bake it."
+    expect tab.count(css(".newer-round")) == 0 and not tab.is_visible("Round 1")
+    tab.visit("/my-tests")
+    expect tab.texts(css("li :is(h3, small)")) == ["Soup (round 2)", "$15 · Report by Jun 30, 2027"]
+
+    tab.visit("/recipes/{id}?round=1")
+    expect old_methods_sent(tab) == sent_before
+    theirs = signed_in("admin").open_tab("/recipes/{id}")
+    expect theirs.has_text(css("#round-1"), "Nobody has a place in this round.")
+  })
+}
+
+test "the confirmation gives her own fee and date when they're better, and it moves her once" {
+  play(() => {
+    (cy, id) = retested_soup(8, 15)
+    tab = cy.open_tab("/recipes/{id}")
+    tab.type("What happened?", "Round 1 stuck.")
+    tab.click(button)
+    expect tab.is_visible("Your fee will be $10, and your report will be due by Jun 20, 2027.")
+    tab.set_network(each(:ok, :lost_reply(1), :repeat(5s)))
+    tab.click("Move my place")
+    wait(45s)
+    expect sheet(tab)
+      == "Soup (round 2) | 1 hr 15 min | Report by Jun 20, 2027 | $10 | 2 places are open to anyone. | Bake it."
+    expect tab.value("What happened?") == "" and not tab.screen().contains("given back")
+  })
+}
+
+test "a moved place is drawn and counted with the kitchen that it was claimed with" {
+  play(() => {
+    (cy, id) = retested_soup()
+    set_kitchen(cy, :wood, :confident)
+    tab = cy.open_tab("/recipes/{id}")
+    for label in [button, "Move my place"] { tab.click(label) }
+    expect drawn_places(tab)[0] == "Taken by an electric coil cook"
+    conclude(cy, id, :worked)
+    expect results(id)
+      == ["Round | Coil | Beginners", "Round 2 | 1 × Worked as written | –", "Round 1 | – | –"]
+  })
+}
+
+test "there's no button once she has reported, or while the round is closed" {
+  play(() => {
+    ((cy, id), editor) = (retested_soup(), signed_in("admin"))
+    tab = cy.open_tab("/recipes/{id}?round={each(1, 2)}")
+    for step in ["close", "reopen", "report", "ask", "accept"] {
+      if step == "close" {
+        editor.send(Server.recipes.close(seen_as(editor, id, :open)))
+      }
+
+      if step == "reopen" {
+        editor.send(Server.recipes.post(seen_as(editor, id, :closed)))
+      }
+
+      if step == "report" { report_on(cy, id) }
+      if step == "ask" {
+        editor.send(Server.reports.send_back(seen_now(cy, id), "Which pot?"))
+      }
+
+      if step == "accept" { editor.send(Server.reports.accept(seen_now(cy, id))) }
+      tab.reload()
+      expect buttons(tab).size == (if step == "reopen" { 1 } else { 0 })
+    }
+  })
+}
+
+test "a confirmation that round 3 overtakes is refused, and she can then move straight there" {
+  play(() => {
+    (cy, id) = retested_soup()
+    tab = cy.open_tab("/recipes/{id}")
+    tab.click(button)
+    tester("di", :gas).send(claiming(id))
+    _ = signed_in("admin").send(starting(id, _ => {}))
+    wait(each(0s, 20s))
+    tab.click("Move my place")
+    expect tab.has_text(css("#notices"), "Round 2 isn't the latest round any more.")
+    expect terms_of(cy) == [unmoved]
+
+    expect becomes_true(15s, () => buttons(tab) == ["Move my place to round 3"])
+    for label in ["Move my place to round 3", "Move my place"] { tab.click(label) }
+    expect terms_of(cy) == ["round 3, coil, 15.00, 2027-06-30"]
+  })
+}
+
+test "she's told why a confirmation is refused, even if its button has changed or gone" {
+  play(() => {
+    ((cy, id), editor) = (retested_soup(), signed_in("admin"))
+    tab = cy.open_tab("/recipes/{id}")
+    tab.click(button)
+    reason = each("has been changed", "isn't taking testers", "given back or released")
+    match reason {
+      "has been changed" => rewrite(editor, id, brief => { brief.fee = 12 })
+      "isn't taking testers" => editor.send(Server.recipes.close(seen_as(editor, id, :open)))
+      else => editor.send(Server.claims.free_place(seen_now(cy, id)))
+    }
+
+    wait(20s)
+    expect tab.has_text(css("dialog"), "Your fee will be $15")
+    tab.click("Move my place")
+    expect tab.has_text(css("#notices"), reason) and terms_of(cy).all(it => it == unmoved)
+  })
+}
+
+test "each earlier place's button moves that place" {
+  play(() => {
+    (cy, id) = retested_soup()
+    cy.send(claiming(id))
+    _ = signed_in("admin").send(starting(id, written => { written.brief.fee = 12 }))
+    tab = cy.open_tab("/recipes/{id}?round=3")
+    expect buttons(tab).size == 2
+    tab.click(css(".newer-round + .newer-round button"))
+    expect tab.has_text(css("dialog"), "Your fee will be $12") and tab.is_visible("Stay in round 1")
+    tab.click("Move my place")
+    expect terms_of(cy) == ["round 2, coil, 15.00, 2027-06-30", "round 3, coil, 12.00, 2027-06-30"]
+    expect buttons(tab) == []
+  })
+}
