@@ -51,6 +51,7 @@ pub fn terms_of(client: TestClient) -> List<Text> {
 }
 
 pub const unmoved = "round 1, coil, 10.00, 2027-06-20"
+pub const in_round_2 = "round 2, coil, 15.00, 2027-06-30"
 
 // Makes a call that has to be refused and to change nothing, and returns the reason.
 fn why_not(client: TestClient, id: Str, call: ExportCall<()>) -> Text {
@@ -76,7 +77,7 @@ test "a move gives a higher fee, a later date and the new method, and mails nobo
       start([])
     }
 
-    expect terms_of(cy) == ["round 2, coil, 15.00, 2027-06-30"]
+    expect terms_of(cy) == [in_round_2]
     expect methods_for(cy, id) == ["2: Bake it."] and moves_for(cy, id) == []
     page = signed_in("admin").send(Server.board.recipe_page(id, none))
     expect page.latest.posting.cooks.size == 1 and page.earlier[0].posting.cooks == []
@@ -236,7 +237,7 @@ test "a move takes the place that's held for the kitchen that it was claimed wit
     (cy, id) = retested_soup(needs: Needs { places: 1, stoves: [:coil], wants_beginner: false })
     set_kitchen(cy, :wood, :expert)
     cy.send(moving(cy, id))
-    expect terms_of(cy) == ["round 2, coil, 15.00, 2027-06-30"]
+    expect terms_of(cy) == [in_round_2]
   })
 }
 
@@ -254,5 +255,19 @@ test "a tester with two earlier places moves one, and never has two in a round" 
       == ["2 to 3 at 15.00", "1 to 3 at 12.00"]
     cy.send(Server.moves.move_place(Seen.of(offered[0])))
     expect terms_of(cy) == [unmoved, "round 3, coil, 15.00, 2027-06-30"] and moves_for(cy, id) == []
+  })
+}
+
+test "a move is saved whole and once, through crashes and lost replies" {
+  set_time_limit(5m)
+  play(() => {
+    (cy, id) = retested_soup()
+    (call, same_request) = (moving(cy, id), cy.with_header("idempotency-key", "first-move"))
+    reply = simulate(() => same_request.post_call(call))
+    kill()
+    start([])
+    expect terms_of(cy) == [in_round_2] or (terms_of(cy) == [unmoved] and reply.end != :status(200))
+    same_request.send(call)
+    expect terms_of(cy) == [in_round_2]
   })
 }

@@ -2,15 +2,17 @@
 // replies and what's saved have to be those of one call made after the other.
 import calls { Edit, Seen }
 import tasks
-import server/scenarios { Reply, checkpoint, move_clock }
+import server/scenarios { Reply, checkpoint, kill, move_clock, start }
 import ../share/kitchen { Kitchen, Stove }
 import ../share/places { Needs }
 import ./account { signed_in }
-import ./claims { claiming, held_by }
+import ./claims { claiming, held_by, places_of }
 import ./kitchens { tester }
 import ./main { play }
+import ./moves { in_round_2, moving, retested_soup, terms_of, unmoved }
 import ./recipe { Usd }
 import ./recipes { Manuscript, posted, sample, seen_as, starting }
+import ./report { Findings }
 import ./reports { reported, seen_now }
 import ./board
 import ./payments { Debt, earned, first_debt }
@@ -298,5 +300,107 @@ test "an acceptance or a payment that races the start of a round goes through" {
     expect dealt_with.status() == 200 and started.status() == 200
     held = held_by(ann, id)
     expect held.fee == 40 and held.stage == (if is_paying { :paid } else { :accepted })
+  })
+}
+
+// ## Moves
+
+test "a move races the release of its place, and a restart changes neither outcome" {
+  play(() => {
+    ((cy, id), editor, since) = (retested_soup(), signed_in("admin"), checkpoint())
+    (call, releasing) = (moving(cy, id), Server.claims.free_place(seen_now(cy, id)))
+    replies = race(() => cy.post_call(call), () => editor.post_call(releasing))
+
+    has_moved = has_first_won(replies, "given back or released", "moved to a newer round")
+    left: List<Text> = if has_moved { [in_round_2] } else { [] }
+    expect terms_of(cy) == left and mails_to("cy", since).size == 1 - left.size
+    kill()
+    start([])
+    expect terms_of(cy) == left and mails_to("cy", since).size == 1 - left.size
+  })
+}
+
+test "a move races a claim or another move for the last place that isn't held" {
+  play(() => {
+    (cy, id) = retested_soup()
+    (di, editor) = (tester("di", :wood), signed_in("admin"))
+    di.send(claiming(id))
+    _ = editor.send(starting(id, written => { written.brief.needs = with_gas }))
+    (call, rival) = (moving(cy, id), if each(false, true) { moving(di, id) } else { claiming(id) })
+    before = places_of(di)
+    replies = race(() => cy.post_call(call), () => di.post_call(rival))
+
+    if has_first_won(replies, "waiting for a gas cook", "waiting for a gas cook") {
+      expect held_by(cy, id).round == 3 and places_of(di) == before
+    } else {
+      expect terms_of(cy) == [unmoved] and held_by(di, id).round == 3
+    }
+  })
+}
+
+test "a move races its own tester's report, claim or second move" {
+  play(() => {
+    (cy, id) = retested_soup()
+    (call, rival) = (moving(cy, id), each("report", "claim", "move"))
+    findings = Findings { outcome: :failed, minutes: 60, notes: "It stuck." }
+    (sending, claim_afresh) =
+      (Server.reports.send(id, 1, Edit.of(none, some(findings))), claiming(id))
+    replies = race(
+      () => cy.post_call(call),
+      () => match rival {
+        "report" => cy.post_call(sending)
+        "claim" => cy.post_call(claim_afresh)
+        else => cy.post_call(call)
+      },
+    )
+
+    (gone, taken) = ("moved to a newer round", "You already have a place")
+    expected: List<Text> = match rival {
+      "report" => if has_first_won(replies, "sent this place's report", gone) {
+        [in_round_2]
+      } else {
+        [unmoved]
+      }
+      "claim" => if has_first_won(replies, taken, taken) {
+        [in_round_2]
+      } else {
+        [unmoved, in_round_2]
+      }
+      else => {
+        _ = has_first_won(replies, gone, gone)
+        [in_round_2]
+      }
+    }
+
+    expect terms_of(cy) == expected
+  })
+}
+
+test "a move that races a closing, a cut in the fee or a new round is as confirmed or refused" {
+  play(() => {
+    ((cy, id), editor) = (retested_soup(), signed_in("admin"))
+    tester("di", :gas).send(claiming(id))
+    saved = editor.send(Server.recipes.manuscript(id, 2))
+    var cheaper = copy saved
+    cheaper.brief.fee = 12
+    cutting = Server.recipes.revise(id, 2, Edit.of(saved, cheaper))
+    (call, again) = (moving(cy, id), starting(id, _ => {}))
+    closing = Server.recipes.close(seen_as(editor, id, :open))
+    refusal = each("isn't taking testers", "has been changed", "isn't the latest")
+    (move, change) = race(
+      () => cy.post_call(call),
+      () => match refusal {
+        "isn't taking testers" => editor.post_call(closing)
+        "has been changed" => editor.post_call(cutting)
+        else => editor.post_call(again)
+      },
+    )
+
+    expect change.status() == 200
+    if move.status() == 200 {
+      expect terms_of(cy) == [in_round_2]
+    } else {
+      expect move.contains(refusal) and terms_of(cy) == [unmoved]
+    }
   })
 }
