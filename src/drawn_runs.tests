@@ -14,6 +14,7 @@ import ./desk { Progress }
 import ./kitchens { set_kitchen }
 import ./main { play }
 import ./model { Dish, Kind, Model, Person, Place, Step }
+import ./moves { Move }
 import ./payments { Debt, OwedFee }
 import ./people { id_of, invited }
 import ./recipe { Usd }
@@ -47,6 +48,7 @@ test "the server agrees with a plain model through a long run" (seed: Int) with 
 test "a few runs reach every kind of step, every refusal and every standing" {
   var outcomes = Set<(Kind, Bool)>(), standings = Set<Standing>(), releases = Set<Bool>()
   var has_kept_date = false, on_earlier_rounds = Set<Kind>(), progress = Set<Progress>()
+  var moves_keep_fee = Set<Bool>()
   for seed in 0..8 {
     var model = first_model()
     for step in draw_run(seed) {
@@ -63,6 +65,12 @@ test "a few runs reach every kind of step, every refusal and every standing" {
         on_earlier_rounds.add(step.kind)
       }
 
+      if step.kind is :move_place
+          and model.allows(step)
+          and model.after_move(step.who, step.dish) is some((place, _)) {
+        moves_keep_fee.add(place.fee != model.dishes[place.dish].written.brief.fee)
+      }
+
       if model.allows(step) { model.apply(step) }
       progress.add(model.progress(model.latest(step.dish)))
       if model.places.any(
@@ -73,7 +81,7 @@ test "a few runs reach every kind of step, every refusal and every standing" {
     }
   }
 
-  expect has_kept_date
+  expect has_kept_date and moves_keep_fee.size == 2
   expect [Kind.report, :ask, :accept, :free_place, :pay_one].all(it => on_earlier_rounds.has(it))
   expect Progress.all.filter(it => not progress.has(it)) == []
   expect releases.size == 2  // both before and after the time to answer has ended
@@ -102,10 +110,10 @@ fn draw_run(seed: Int) -> List<Step> {
 }
 
 table usual_stage(kind: Kind) -> Stage {
-  :report         => :cooking
-  :ask or :accept => :in_review
-  :free_place     => :sent_back
-  else            => :accepted
+  :report or :move_place or :start_round => :cooking
+  :ask or :accept                        => :in_review
+  :free_place                            => :sent_back
+  else                                   => :accepted
 }
 
 // Most steps are by someone who might take them, and about a place that's held, so that runs get
@@ -113,13 +121,20 @@ table usual_stage(kind: Kind) -> Stage {
 fn draw_step(edit rng: random.Rng, model: Model, number: Int) -> Step {
   // A week puts every recipe past due, so one only passes while somebody has time to answer.
   is_asking = model.places.any(place => place.hours_to_answer > 0)
-  kinds = Kind.all.filter(it => it != :most_of_week or is_asking)
+
+  // A move is only worth drawing while an earlier round has a place to cook.
+  is_behind = model.places.any(it => it.stage == :cooking and model.latest(it.dish) != it.dish)
+  kinds =
+    Kind.all.filter(it => (it != :most_of_week or is_asking) and (it != :move_place or is_behind))
   kind = pick(edit rng, kinds.flat_map(it => List.filled(it.weight, it)))
   var tester = pick(edit rng, testers), dish = rng.below(model.dishes.size)
-  if kind is :free_place | :report | :ask | :accept | :pay | :pay_one
+  if kind is :free_place | :move_place | :start_round | :report | :ask | :accept | :pay | :pay_one
       and not model.places.is_empty()
       and rng.below(8) > 0 {
-    ready = model.places.filter(it => it.stage == usual_stage(kind))
+    ready = model.places.filter(it => {
+      it.stage == usual_stage(kind) and (kind != :move_place or model.latest(it.dish) != it.dish)
+    })
+
     place = pick(edit rng, if ready.is_empty() or rng.below(3) == 0 { model.places } else { ready })
     (tester, dish) = (place.tester, place.dish)
   }
@@ -167,7 +182,7 @@ fn draw_manuscript(
   }
 
   written.brief.minutes = if rng.below(8) == 0 { 1 + number } else { current.brief.minutes }
-  written.brief.fee = Usd.units(1_000 + number)
+  written.brief.fee = Usd.units(1_000 + number * 37 % 151)  // A later round may pay less.
   written.brief.due =
     march(1).plus_days(max(0, model.hour / 24 + rng.below(3) - 1)) else panic("a run is short")
   written
@@ -215,6 +230,7 @@ fn Running.take_step(edit self, model: Model, step: Step) {
     :describe => set_kitchen(client, step.kitchen.stove, step.kitchen.experience)
     :take_place => client.send(Server.claims.take_place(listing))
     :free_place => client.send(Server.claims.free_place(Seen.of(@assignment(step, dish.round))))
+    :move_place => client.send(Server.moves.move_place(Seen.of(@move(model, step))))
     :report => {
       findings = Findings { outcome: step.outcome, minutes: 60, notes: step.words }
       _ = client.send(
@@ -276,6 +292,23 @@ fn Running.assignment(self, step: Step, round: Int) -> Assignment {
     else Assignment { ..made_up(recipe_id, tester_id), round }
 }
 
+// This asks for the right terms, whether or not the move is offered.
+fn Running.move(self, model: Model, step: Step) -> Move {
+  (held, latest) =
+    (@assignment(step, model.dishes[step.dish].round), model.dishes[model.latest(step.dish)])
+  brief = latest.written.brief
+  Move {
+    tester_id: held.tester_id,
+    recipe_id: held.recipe_id,
+    from: held.round,
+    to: latest.round,
+    fee: max(held.fee, brief.fee),
+    due: max(held.due, brief.due),
+    ingredients: brief.ingredients,
+    minutes: brief.minutes,
+  }
+}
+
 fn Running.debt(self, tester_id: Str) -> Debt {
   debts = @clients[Int(Person.admin)].send(Server.payments.owed()).map(payee => payee.debt)
   debts.first_where(debt => debt.tester_id == tester_id) else Debt { tester_id, fees: [] }
@@ -298,6 +331,11 @@ fn Running.check_recipe(self, model: Model, person: Person, dish: Int) {
   @check_round(model, person, latest, recipe.latest)
   expect recipe.earlier.size == earlier.size
   for i, at in earlier { @check_round(model, person, at, recipe.earlier[i]) }
+  expect recipe.moves.map(it => (it.from, it.to, Usd(it.fee), it.due))
+    == model.rounds(dish).filter_map(at => {
+      (place, due) = try model.after_move(person, at)
+      (model.dishes[at].round, model.dishes[place.dish].round, place.fee, due)
+    })
 
   shown = client.send(Server.claims.on_recipe(id))
   for card in shown {

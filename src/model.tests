@@ -17,11 +17,12 @@ pub table Kind | weight: Int | is_for_editors: Bool {
   describe     | 3           | false
   take_place   | 12          | false
   free_place   | 4           | false
+  move_place   | 12          | false
   report       | 7           | false
   draft        | 1           | true
   publish      | 1           | true
   revise       | 4           | true
-  start_round  | 2           | true
+  start_round  | 4           | true
   post         | 3           | true
   close        | 1           | true
   delete       | 1           | true
@@ -162,6 +163,22 @@ pub fn Model.standing(self, who: Person, dish: Int) -> Standing {
   if unmet(brief.needs, joined) < unmet(brief.needs, cooks) { :needed } else { :welcome }
 }
 
+// The place that this person would have if they moved the one in `dish`, with its date, or none if
+// they can't.
+pub fn Model.after_move(self, who: Person, dish: Int) -> (Place, time.Date)? {
+  (place, latest) = (@places[try @find_place(who, dish)], @latest(dish))
+  brief = @dishes[latest].written.brief
+  if @editors.has(who) or place.stage != :cooking or @find_place(who, latest) is not none {
+    return none
+  }
+
+  if @dishes[latest].status != :open or @is_past_due(brief) { return none }
+  if not can_complete(brief.needs, @cooks(latest) + [place.kitchen]) { return none }
+  fee: Usd = if place.fee > brief.fee { place.fee } else { brief.fee }
+  due = if @due(who, dish) > brief.due { @due(who, dish) } else { brief.due }
+  (Place { tester: who, dish: latest, kitchen: place.kitchen, fee }, due)
+}
+
 pub fn Model.allows(self, step: Step) -> Bool {
   is_editor = @editors.has(step.who)
   if step.kind.is_for_editors and not is_editor { return false }
@@ -179,6 +196,7 @@ pub fn Model.allows(self, step: Step) -> Bool {
     :take_place => @standing(step.who, step.dish) is :needed | :welcome
     :free_place => (is_own or (is_editor and place?.hours_to_answer == 0))
       and stage is some(:cooking | :sent_back)
+    :move_place => is_own and @after_move(step.who, step.dish) is not none
     :report => is_own and stage is some(:cooking | :sent_back)
     :draft | :publish => can_complete(brief.needs, []) and not @is_past_due(brief)
     :revise => dish.status is not none
@@ -208,6 +226,12 @@ pub fn Model.apply(edit self, step: Step) {
       @places.push(Place { tester: step.who, dish: step.dish, kitchen, fee })
     }
     :free_place => @places.retain(it => it.tester != step.tester or it.dish != step.dish)
+    :move_place => {
+      (place, due) = @after_move(step.who, step.dish) else panic("the move is allowed")
+      @places.retain(it => it.tester != step.who or it.dish != step.dish)
+      @claimed_under[(step.who, place.dish)] = due
+      @places.push(place)
+    }
     :report | :ask | :accept | :pay | :pay_one => for edit place in @places {
       if place.tester == step.tester { place.advance(step) }
     }
