@@ -51,7 +51,9 @@ pub fn open_rounds(db: State, now: Moment) -> List<(RoundKey, Round)> {
 // The newest comes first. A tester gets the latest, and each earlier one that has their place.
 pub fn visible_rounds(rounds: Rounds, user: User, id: Str) -> List<(RoundKey, Round)> {
   claim if succeeds {
-    every it in result { it.0.0 == id and identical(rounds.row(it.0), some(it.1)) }
+    every it in result {
+      it.0.0 == id and identical(rounds.row(it.0), some(it.1)) and may_see(user, it.1)
+    }
   }
 
   claim every number: Int {

@@ -66,6 +66,11 @@ export query recipe_page(user: User, db: State, now: Now, id: Text, asked: Int?)
       and every page in result.earlier { has_right_method(db, user, id, page) }
   }
 
+  // The page has a button for each of these.
+  claim if succeeds {
+    every move in result.moves { moves.is_allowed(db, user, now, move) }
+  }
+
   claim every number: Int {
     if db.rounds.row((id, number))?.status is some(:open | :closed) { succeeds }
   }

@@ -91,24 +91,27 @@ fn is_as_posted(before: State, tester_id: Str, saved: Round, held: Claim) -> Boo
     and held.due == saved.brief.due
 }
 
-// Whether the same change frees an unreported place of theirs in an earlier round, and `held` has
-// its kitchen, and the better fee and date of that place and of the new round.
 fn is_moved(before: State, after: State, key: ClaimKey, saved: Round, held: Claim) -> Bool {
-  (tester_id, id, number) = key
-  for from in 1..number {
-    earlier = before.rounds.get((id, from)) else continue
-    left = earlier.claims.get(tester_id) else continue
-    if claim_in(after.rounds.get((id, from)), tester_id) is none
-        and not before.reports.has((tester_id, id, from))
-        and held.kitchen == left.kitchen
-        and held.fee == max(left.fee, saved.brief.fee)
-        and held.due
-          == max(max(left.due else earlier.brief.due, earlier.brief.due), saved.brief.due) {
-      return true
-    }
+  claim result == any from: Int {
+    from < key.2 and is_moved_from(before, after, (key.0, key.1, from), saved, held)
   }
 
-  false
+  (tester_id, id, number) = key
+  before.rounds.all().under(id).keys().any(round => {
+    round.1 < number and is_moved_from(before, after, place_in(round, tester_id), saved, held)
+  })
+}
+
+// Whether the change frees that place, which has no report, and `held` has its kitchen, and the
+// better fee and date of that place and of the new round.
+fn is_moved_from(before: State, after: State, place: ClaimKey, saved: Round, held: Claim) -> Bool {
+  earlier = before.rounds.get(round_of(place)) else return false
+  left = earlier.claims.get(place.0) else return false
+  claim_in(after.rounds.get(round_of(place)), place.0) is none
+    and not before.reports.has(place)
+    and held.kitchen == left.kitchen
+    and held.fee == max(left.fee, saved.brief.fee)
+    and held.due == max(max(left.due else earlier.brief.due, earlier.brief.due), saved.brief.due)
 }
 
 pub fn claims_are_unaltered(before: State, after: State) -> Bool {
