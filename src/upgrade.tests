@@ -11,6 +11,7 @@ import ./board
 import ./claims
 import ./desk
 import ./main { play }
+import ./moves { moves_for, moving }
 import ./payments
 import ./recipes { sample, starting }
 import ./rounds { first_method, methods_for }
@@ -81,5 +82,18 @@ test "a saved recipe gets a second round, and both last through a restart" {
     expect editor.send(Server.board.recipe_page(id, none)) == before
       and places_on(id) == old_risotto
     expect methods_for(editor, id) == ["2: Bake it.", "1: {first_method}"]
+  })
+}
+
+test "a place from before there were rounds can move, unless its report was sent" {
+  play_on_old_data(() => {
+    (editor, ann) = (signed_in("admin"), signed_in("ann"))
+    id = copy editor.send(Server.desk.overviews())[1].id
+    cheaper = starting(id, written => { written.brief.fee = 5 })
+    _ = editor.with_header("idempotency-key", "second-round").send(cheaper)
+    ann.with_header("idempotency-key", "move").send(moving(ann, id))
+    expect moves_for(signed_in("cy"), id) == []
+    expect places_on(id).sorted()
+      == ["ann 2 gas 40.00 cooking - -", "cy 1 coil 40.00 sent_back Too thin. Which pan?"]
   })
 }
