@@ -61,7 +61,7 @@ None.
 - The stove types are gas, induction, electric coil, ceramic and wood. A tester is a beginner, confident or an expert, and only the first counts as a beginner.
 - A round has 1 to 24 places and a fee of $1 to $10,000. A new recipe can be saved as a draft, with every field but the note filled in.
 - A due date lasts until that day has ended in every time zone, which is noon UTC on the next. After that the recipe leaves the board and takes no claims.
-- A tester's date is the later of their round's date when they claimed and its date now, and claiming afresh takes the date of that moment. It's the one that they're told, and editors see it on the tester's card when it isn't the round's. Once it has passed, their report is marked overdue until it comes, and is still taken.
+- A tester's date is the later of the date that they claimed under and their round's date now. Claiming afresh takes the round's date at that moment. It's the one that they're told, and editors see it on the tester's card when it isn't the round's. Once it has passed, their report is marked overdue until it comes, and is still taken.
 - An editor can't choose a due date that has passed, or post or reopen a recipe that has one. Its page says that it needs a later date, in place of the button.
 - Closing a recipe only stops new claims.
 - An editor's preview of the places shows them as they'd be on an open recipe.
