@@ -20,15 +20,21 @@ with scenarios
 pub const any_three = Needs { places: 3, stoves: [], wants_beginner: false }
 
 // It's 6 June. Cy, who cooks on a coil, has a place in round 1 of the soup, at $10 and for 20 June.
-// Round 2 has a new method and these terms. Returns her and its id.
-pub fn retested_soup(fee: Fee = 15, day: Int = 30, needs: Needs = any_three) -> (TestClient, Text) {
+// Returns her and its id.
+pub fn claimed_soup() -> (TestClient, Text) {
   set_clock("06-06T09:00:00")
   var soup = sample("Soup", any_three)
   (soup.brief.fee, soup.brief.due) = (10, june(20))
   (editor, cy) = (signed_in("admin"), tester("cy", :coil))
   id = editor.send(Server.recipes.add(soup, false))
   cy.send(claiming(id))
-  _ = editor.send(starting(id, written => {
+  (cy, id)
+}
+
+// The same, once round 2 has started with a new method and these terms.
+pub fn retested_soup(fee: Fee = 15, day: Int = 30, needs: Needs = any_three) -> (TestClient, Text) {
+  (cy, id) = claimed_soup()
+  _ = signed_in("admin").send(starting(id, written => {
     written.method = "Bake it."
     (written.brief.fee, written.brief.due, written.brief.needs) = (fee, june(day), needs)
   }))

@@ -33,6 +33,11 @@ pub fn seen_now(client: TestClient, id: Str, round: Int? = none) -> Seen<Assignm
   Seen.of(held_by(client, id, round))
 }
 
+// Has the admin send the tester's report back.
+pub fn ask(client: TestClient, id: Str, question: Notes) {
+  signed_in("admin").send(Server.reports.send_back(seen_now(client, id), question))
+}
+
 // Has the tester report on their place, and the admin accept that.
 pub fn conclude(client: TestClient, id: Str, outcome: Outcome, minutes: Int = 90) {
   report_on(client, id, minutes: minutes, outcome: outcome)
