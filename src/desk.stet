@@ -30,11 +30,12 @@ pub data Overview {
 
 pub Overview is fields.Fields
 
-// Somebody cooked it, each tester's report is accepted and says that it worked, and those testers
-// have every kitchen that the round requires.
+// Somebody cooked it, each tester's report is accepted and says that it worked, no freed place's
+// said otherwise, and those testers have every kitchen that the round requires.
 spec fn worked_in_every_kitchen(db: State, key: RoundKey) -> Bool {
   db.rounds.row(key) is some(saved)
     and saved.claims.size > 0
+    and (db.failures.row(key) is none or db.failures.row(key)?.size == 0)
     and (every tester_id, _ in saved.claims {
       db.reports.row(place_in(key, tester_id)) is some(sent)
         and sent.review == :accepted

@@ -19,8 +19,9 @@ import ./privacy_proofs
 import ./routes
 import ./state { database }
 
-// Nothing else can look inside a private row, and each of these claims whom it reads for.
-claim never uses private_rows.read_as except [access.method, access.report_part]
+// Nothing else can look inside a private row. The first two claim whom they read for, and the rules
+// only pass or refuse a change.
+claim never uses private_rows.read_as except [access.method, access.report_part, state.State.rules]
 
 fn main() {
   system.private_file_modes()  // so that this machine's other users can't read what it saves

@@ -49,8 +49,14 @@ pub data Step {
 }
 
 // One round. `recipe` is the position of its recipe's first, and `status` is none once it's
-// deleted.
-pub data Dish { recipe: Int, round: Int = 1, written: Manuscript, status: Status? }
+// deleted. `failures` has what its freed places' reports said against it, and from which kitchens.
+pub data Dish {
+  recipe: Int,
+  round: Int = 1,
+  written: Manuscript,
+  status: Status?,
+  failures: List<(Outcome, Kitchen)> = [],
+}
 
 pub data Place {
   tester: Person,
@@ -123,6 +129,7 @@ pub fn Model.progress(self, dish: Int) -> Progress {
 
   if cooks.size == 0 or unmet(brief.needs, cooks) > 0 { return :stalled }
   if places.any(place => place.stage is :cooking | :sent_back | :in_review) { return :testing }
+  if @dishes[dish].failures.size > 0 { return :needs_work }
   if places.any(place => place.outcome != :worked) { :needs_work } else { :passed }
 }
 
@@ -225,7 +232,12 @@ pub fn Model.apply(edit self, step: Step) {
       @claimed_under[(step.who, step.dish)] = @dishes[step.dish].written.brief.due
       @places.push(Place { tester: step.who, dish: step.dish, kitchen, fee })
     }
-    :free_place => @places.retain(it => it.tester != step.tester or it.dish != step.dish)
+    :free_place => {
+      freed = @places.remove(@find_place(step.tester, step.dish) else panic("the place is held"))
+      if freed.outcome is some(outcome) and outcome != :worked {
+        @dishes[step.dish].failures.push((outcome, freed.kitchen))
+      }
+    }
     :move_place => {
       (place, due) = @after_move(step.who, step.dish) else panic("the move is allowed")
       @places.retain(it => it.tester != step.who or it.dish != step.dish)
@@ -237,7 +249,11 @@ pub fn Model.apply(edit self, step: Step) {
     }
     :draft => @dishes.push(Dish { recipe: @dishes.size, written: step.written, status: :draft })
     :publish => @dishes.push(Dish { recipe: @dishes.size, written: step.written, status: :open })
-    :revise => @dishes[step.dish].written = step.written
+    :revise => {
+      edit dish = @dishes[step.dish]
+      if text_of(step.written) != text_of(dish.written) { dish.failures = [] }
+      dish.written = step.written
+    }
     :start_round => {
       (recipe, round) = (@dishes[step.dish].recipe, @dishes[step.dish].round + 1)
       @dishes[step.dish].status = :superseded

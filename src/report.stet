@@ -1,6 +1,7 @@
 // A tester's report as it's saved.
 import zone
 import server/private_rows { Private }
+import ../share/kitchen { Kitchen }
 import ./recipe { Minutes }
 
 pub type Outcome = worked | needed_changes | failed
@@ -9,6 +10,9 @@ pub type Notes = Text
   where not it.is_blank() and it.char_count() <= 4_000, "Write a few words, up to 4,000 characters."
 
 pub data Findings { outcome: Outcome, minutes: Minutes, notes: Notes }
+
+// All that's kept of a report whose place was freed, if its outcome wasn't `worked`.
+pub data Failure { outcome: Outcome, kitchen: Kitchen }
 
 pub type Review = waiting | sent_back | accepted
 

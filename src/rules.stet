@@ -1,6 +1,7 @@
 // The tests that `State.rules` makes of every change. Each looks only at the rows that changed.
+import server/private_rows { Private }
 import ./recipe { Claim, Round, RoundKey, has_passed }
-import ./report { Report }
+import ./report { Failure, Report }
 import ./state { ClaimKey, State, place_in, round_of }
 
 pub fn recipes_read_the_same(before: State, after: State) -> Bool {
@@ -251,6 +252,54 @@ pub fn reports_have_claims(before: State, after: State) -> Bool {
         claim_in(now, tester_id) is not none or not after.reports.has(place_in(round, tester_id))
       })
     })
+}
+
+// What a private part of the report at `key` holds.
+fn opened<T: Copy + Owned>(key: ClaimKey, part: Private<T>?) -> T? {
+  stored = try part
+  copy try stored.read(private_rows.read_as(key.0))
+}
+
+// ## Failures
+
+pub fn freed_failures_are_remembered(before: State, after: State) -> Bool {
+  after.reports.all_changes(before.reports, (key, was, now) => {
+    round = round_of(key)
+    held = claim_in(before.rounds.get(round), key.0) else return true
+    findings = opened(key, was?.findings) else return true
+    failure = Failure { outcome: findings.outcome, kitchen: held.kitchen }
+    now is not none
+      or findings.outcome == :worked
+      or failures_in(after, round).count(it => it == failure)
+        > failures_in(before, round).count(it => it == failure)
+  })
+}
+
+pub fn failures_last_as_long_as_their_text(before: State, after: State) -> Bool {
+  after.failures.all_changes(before.failures, (key, _, _) => follows_text(before, after, key))
+    and after.rounds.all_changes(before.rounds, (key, was, _) => {
+      was is none or follows_text(before, after, key)
+    })
+    and after.methods.all_changes(before.methods, (key, was, _) => {
+      was is none or follows_text(before, after, key)
+    })
+}
+
+// A round that's deleted has lost its text too.
+fn follows_text(before: State, after: State, key: RoundKey) -> Bool {
+  (was, now) = (before.rounds.get(key), after.rounds.get(key))
+  (earlier, later) = (failures_in(before, key), failures_in(after, key))
+  is_same_text = now is not none
+    and was?.brief.ingredients == now?.brief.ingredients
+    and was?.brief.minutes == now?.brief.minutes
+    and before.methods.get(key) == after.methods.get(key)
+  if is_same_text { begins_with(later, earlier) } else { later.is_empty() }
+}
+
+fn failures_in(db: State, key: RoundKey) -> List<Failure> { db.failures.get(key) else [] }
+
+fn begins_with<T: Equal>(list: [T], start: [T]) -> Bool {
+  start.size <= list.size and list[..start.size] == start
 }
 
 // ## Payments

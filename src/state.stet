@@ -7,7 +7,7 @@ import server/saved_state
 import server/store
 import ../share/kitchen { Kitchen }
 import ./recipe { Fee, Lines, Round, RoundKey }
-import ./report { Report }
+import ./report { Failure, Report }
 import ./roles { Role }
 import ./rules
 
@@ -54,6 +54,9 @@ pub type State {
   pub methods: store.Table<RoundKey, Private<Lines>> = store.Table(),
   pub reports: store.Table<ClaimKey, Report, store.InMemory, ReportIndexes> = store.Table(),
   pub payments: store.Table<ClaimKey, Payment> = store.Table(),
+
+  // Oldest first. They aren't in the round's row, since testers' queries read that.
+  pub failures: store.Table<RoundKey, List<Failure>> = store.Table(),
 }
 
 // What was saved before there were rounds belongs to round 1.
@@ -111,7 +114,7 @@ pub State is saved_state.Stored {
   // This runs after every change, whichever mutation, job or sign-up made it. If a rule is broken,
   // nothing is saved.
   fn rules(before: State, after: State, edit tx: saved_state.Tx) {
-    State { names, profiles, rounds: _, methods: _, reports: _, payments } = after
+    State { names, profiles, rounds: _, methods: _, reports: _, payments, failures: _ } = after
     is_editor = roles.is_editor(tx.role)
 
     only_own_name = names.all_changes(before.names, (member_id, _, _) => member_id == tx.user_id)
@@ -218,6 +221,18 @@ pub State is saved_state.Stored {
       rules.reports_only_go_with_their_places(before, after),
     )
     proved require kept_with_places
+
+    kept_outcomes = tx.keeps_rule(
+      "a round remembers each freed place whose report didn't say that it worked",
+      rules.freed_failures_are_remembered(before, after),
+    )
+    proved require kept_outcomes
+
+    kept_failures = tx.keeps_rule(
+      "a round keeps its failures for just as long as it has the text that failed",
+      rules.failures_last_as_long_as_their_text(before, after),
+    )
+    proved require kept_failures
 
     kept_fees = tx.keeps_rule(
       "an editor records someone else's fee, for an accepted report, at the amount that was claimed",

@@ -4,7 +4,7 @@ import time
 import ../share/kitchen { Stove }
 import ./recipe { Brief, Claim, Status }
 import ./recipes { march, sample }
-import ./report { Findings, Notes, Review }
+import ./report { Findings, Notes, Outcome, Review }
 
 const editor = Role.editor.rank()
 const gas = Kitchen { stove: :gas, experience: :expert }
@@ -431,6 +431,48 @@ test "whoever has a report has its place" {
 
   expect not is_allowed("bo", editor, before: with_report(sent), current => {
     current.rounds.put(("risotto", 1), Round { brief: sample("Risotto").brief, status: :open })
+  })
+}
+
+// ## Failures
+
+const anns_failure = Failure { outcome: :failed, kitchen: gas }
+
+test "a round remembers each freed place whose report didn't say that it worked" {
+  outcome = each(Outcome.worked, :needed_changes, :failed)
+  findings = Private("ann", Findings { outcome, minutes: 60, notes: "Hm." })
+  var before = with_report(Report { ..questioned(:sent_back), findings })
+  before.failures.put(("risotto", 1), [anns_failure])
+
+  wood = Kitchen { ..gas, stove: :wood }
+  added: List<Failure> = each([], [anns_failure], [Failure { outcome, kitchen: wood }])
+  is_right = outcome == :worked or added == [Failure { outcome, kitchen: gas }]
+  expect is_right == is_allowed("ann", before: before, current => {
+    current.reports.remove(anns)
+    current.rounds.put(("risotto", 1), Round { brief: sample("Risotto").brief, status: :open })
+    current.failures.put(("risotto", 1), [anns_failure] + added)
+  })
+}
+
+test "a round keeps its failures for just as long as it has the text that failed" {
+  var before = sample_state()
+  before.failures.put(("pie", 1), [anns_failure])
+  part = each("nothing", "fee", "ingredients", "minutes", "method", "everything")
+  left: List<Failure> = each([], [anns_failure], [Failure { ..anns_failure, outcome: :worked }])
+  right: List<Failure> = if part is "nothing" | "fee" { [anns_failure] } else { [] }
+  expect (left == right) == is_allowed("bo", editor, before: before, current => {
+    current.failures.put(("pie", 1), left)
+    if part == "method" { current.methods.put(("pie", 1), method_of("pie", "Bake.")) }
+    _ = current.rounds.update(("pie", 1), saved => {
+      if part == "fee" { saved.brief.fee = 5 }
+      if part == "ingredients" { saved.brief.ingredients = "Barley" }
+      if part == "minutes" { saved.brief.minutes = 5 }
+    })
+
+    if part == "everything" {
+      current.rounds.remove(("pie", 1))
+      current.methods.remove(("pie", 1))
+    }
   })
 }
 
