@@ -10,7 +10,7 @@ None.
 - Only the latest round is on the board, takes claims or moves, or is edited, closed or reopened. A call that names an earlier round never acts on a later one.
 - Only an editor starts a round, and only when the latest has a claim. It opens at once, with every place free.
 - Starting a round costs nobody a place, a report, a fee or time.
-- A recipe is Passed only if its latest round's own accepted reports cover every kitchen that the round requires, and all say "Worked as written".
+- A recipe is Passed only if its latest round's own accepted reports cover every kitchen that the round requires, all say "Worked as written", and the round has no failure (below).
 
 ### Places
 - A claim is refused whenever the places left would be too few for the missing stove types and the missing beginner. The beginner may be one of those cooks, and only needs a place of their own once no stove type is missing.
@@ -33,14 +33,15 @@ None.
 ### Reports and fees
 - Only the tester who holds a place writes its report. It can't be changed once it's sent, unless an editor sends it back with a question. An accepted report never changes.
 - A report is only deleted when its place is freed.
+- Freeing a place never hides a failure. If its report said anything but "Worked as written", its round remembers that outcome and the place's kitchen, and is Needs work wherever it would have been Passed. It only forgets them when its ingredients, method or stated time are edited, or its recipe is deleted. A new round starts clean.
 - No editor can take away a tester's place or report within seven days (168 hours) of the latest question to them about it. A question that was saved without its time, by an earlier build, gives no such days.
 - Only an editor accepts a report, sends it back or records its fee, and never their own.
 - A fee is recorded once, for an accepted report, at the amount that was claimed, and only if the editor confirmed that fee. That holds when editors act together.
 
 ### Who sees and does what
 - A **visitor** can only join or sign in.
-- A **tester** sets their own kitchen, and nobody else can. They see the posted recipes, and the kinds of kitchen that hold their places, but not whose those are. They see a round's method just while they hold a place in that round, and only their own reports, questions and fees. They see no results.
-- An **editor** writes, posts, closes and deletes recipes, and nobody else can. They see drafts, and every claim, report and fee. They can invite testers and disable them.
+- A **tester** sets their own kitchen, and nobody else can. They see the posted recipes, and the kinds of kitchen that hold their places, but not whose those are. They see a round's method just while they hold a place in that round, and only their own reports, questions and fees. They see no results, and no failures, even their own.
+- An **editor** writes, posts, closes and deletes recipes, and nobody else can. They see drafts, and every claim, report, failure and fee. They can invite testers and disable them.
 - An **admin** is an editor who also gives out roles.
 
 ## Other rules
@@ -67,6 +68,7 @@ None.
 - An editor's preview of the places shows them as they'd be on an open recipe.
 - Only a tester who has described their kitchen has the board's filters. Anyone else gets every open recipe, even from a filtered link.
 - An editor who has sent a report back may still accept it as it stands, or ask another question in place of the first. Freeing its place deletes it.
+- A failure goes by what the report said when its place was freed. It has no name or words, is owed nothing, and isn't in the results. Editors see a round's failures above its testers, oldest first, and whoever frees such a place is first told that it's remembered.
 - During the seven days after a question the place isn't marked overdue, and its tester may still give it back. Afterward they can answer until they're released. The days keep running while the tester is disabled. A place with no report can be released at once.
 - The tester's recipe page and the editor's card say when those days end, in the reader's time zone. The question's mail and a refused release say it in UTC.
 - Someone who gave a place back or was released may claim again. A disabled tester keeps their places until an editor releases them, and is still owed their fees.

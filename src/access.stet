@@ -7,7 +7,7 @@ import server/private_rows { Private }
 import ../share/kitchen { Kitchen }
 import ./place_proofs
 import ./recipe { Claim, Lines, Round, RoundKey, has_passed, today }
-import ./report { Review }
+import ./report { Failure, Review }
 import ./roles { is_editor }
 import ./rounds { title_of }
 import ./state { ClaimKey, database, Payment, Rounds, State, place_in, round_of }
@@ -229,6 +229,11 @@ pub fn report_part<T: Copy + Owned>(user: User, part: Private<T>?) -> T? {
   stored = try part
   reader = private_rows.read_as(if is_editor(user.role) { stored.owner } else { user.id })
   copy try stored.read(reader)
+}
+
+// Editors are shown all of a round's failures, and testers none, not even their own.
+pub fn failures(db: State, user: User, key: RoundKey) -> List<Failure> {
+  if is_editor(user.role) { db.failures.get(key) else [] } else { [] }
 }
 
 pub fn reports_in(db: State, user: User, review: Review) -> List<ClaimKey> {

@@ -7,8 +7,10 @@ import ./claims { Assignment, assignment }
 import ./moves { Move }
 import ./recipe { Round, RoundKey, Usd, has_passed }
 import ./recipes { Listing }
+import ./report { Failure }
 import ./rounds { title_of }
 import ./state { State, place_in }
+import ./roles
 
 // `cooks` has the kinds of kitchen that hold places, and not whose they are. `fee` is what this
 // user would be paid, which stays as it was once they've claimed. `due` is when they would report
@@ -23,7 +25,7 @@ pub data Posting {
   due: time.Date,
 }
 
-pub data RoundPage { posting: Posting, method: Text?, own: Assignment? }
+pub data RoundPage { posting: Posting, method: Text?, own: Assignment?, failures: List<Failure> }
 
 // For an editor, `earlier` has every other round, newest first. For a tester it has the one that
 // they're reading, unless that's the latest. `moves` has one for each of their places that can
@@ -66,6 +68,11 @@ export query recipe_page(user: User, db: State, now: Now, id: Text, asked: Int?)
       and every page in result.earlier { has_right_method(db, user, id, page) }
   }
 
+  claim if succeeds {
+    has_right_failures(db, user, id, result.latest)
+      and every page in result.earlier { has_right_failures(db, user, id, page) }
+  }
+
   // The page has a button for each of these.
   claim if succeeds {
     every move in result.moves { moves.is_allowed(db, user, now, move) }
@@ -101,9 +108,18 @@ spec fn has_right_method(db: State, user: User, id: Text, page: RoundPage) -> Bo
   access.is_right_method(db, user, (id, page.posting.listing.round), page.method)
 }
 
+spec fn has_right_failures(db: State, user: User, id: Text, page: RoundPage) -> Bool {
+  if roles.is_editor(user.role) and db.failures.row((id, page.posting.listing.round)) is some(all) {
+    page.failures == all
+  } else {
+    page.failures.is_empty()
+  }
+}
+
 fn round_page(db: State, user: User, now: Moment, round: (RoundKey, Round)) -> RoundPage {
   proved require identical(db.rounds.row(round.0), some(round.1))
   claim has_right_method(db, user, round.0.0, result)
+  claim has_right_failures(db, user, round.0.0, result)
 
   (key, saved) = round
   RoundPage {
@@ -115,5 +131,6 @@ fn round_page(db: State, user: User, now: Moment, round: (RoundKey, Round)) -> R
     } else {
       none
     },
+    failures: access.failures(db, user, key),
   }
 }

@@ -9,7 +9,7 @@ import ./access { HeldPlace, Standing }
 import ./account
 import ./recipe { Claim, Round, Usd, has_passed }
 import ./recipes { Listing, check_latest }
-import ./report { Findings, Review, in_utc }
+import ./report { Failure, Findings, Review, in_utc }
 import ./rounds { has_rounds, name_of_round }
 import ./state { ClaimKey, State, place_in, round_of }
 import ./tester_mail
@@ -185,6 +185,11 @@ export mutation free_place(
   }
 
   (tester_id, round) = (freed.tester_id, round_of(freed.key()))
+  if freed.findings?.outcome is some(outcome) and outcome != :worked {
+    failure = Failure { outcome, kitchen: freed.kitchen }
+    db.failures.put(round, (db.failures.get(round) else []) + [failure])
+  }
+
   db.reports.remove(freed.key())
   db.rounds.put(round, access.visible_round(db.rounds, user, round).without_claim(tester_id))
   if tester_id != user.id {

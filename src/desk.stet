@@ -35,7 +35,7 @@ pub Overview is fields.Fields
 spec fn worked_in_every_kitchen(db: State, key: RoundKey) -> Bool {
   db.rounds.row(key) is some(saved)
     and saved.claims.size > 0
-    and (db.failures.row(key) is none or db.failures.row(key)?.size == 0)
+    and db.failures.row(key) is none
     and (every tester_id, _ in saved.claims {
       db.reports.row(place_in(key, tester_id)) is some(sent)
         and sent.review == :accepted
@@ -105,7 +105,7 @@ fn progress_of(db: State, user: User, now: Moment, key: RoundKey, saved: Round) 
   outcomes =
     saved.claims.keys().map(tester_id => accepted_outcome(db, user, place_in(key, tester_id)))
   if outcomes.any(it => it is none) { return :testing }
-  if outcomes.all(it => it == :worked) { :passed } else { :needs_work }
+  if outcomes.all(it => it == :worked) and not db.failures.has(key) { :passed } else { :needs_work }
 }
 
 fn accepted_outcome(db: State, user: User, key: ClaimKey) -> Outcome? {

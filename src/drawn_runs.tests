@@ -48,7 +48,7 @@ test "the server agrees with a plain model through a long run" (seed: Int) with 
 test "a few runs reach every kind of step, every refusal and every standing" {
   var outcomes = Set<(Kind, Bool)>(), standings = Set<Standing>(), releases = Set<Bool>()
   var has_kept_date = false, on_earlier_rounds = Set<Kind>(), progress = Set<Progress>()
-  var moves_keep_fee = Set<Bool>()
+  var moves_keep_fee = Set<Bool>(), has_failure = false
   for seed in 0..8 {
     var model = first_model()
     for step in draw_run(seed) {
@@ -73,6 +73,7 @@ test "a few runs reach every kind of step, every refusal and every standing" {
 
       if model.allows(step) { model.apply(step) }
       progress.add(model.progress(model.latest(step.dish)))
+      if model.dishes[step.dish].failures.size > 0 { has_failure = true }
       if model.places.any(
         it => model.due(it.tester, it.dish) != model.dishes[it.dish].written.brief.due
       ) {
@@ -81,7 +82,7 @@ test "a few runs reach every kind of step, every refusal and every standing" {
     }
   }
 
-  expect has_kept_date and moves_keep_fee.size == 2
+  expect has_kept_date and has_failure and moves_keep_fee.size == 2
   expect [Kind.report, :ask, :accept, :free_place, :pay_one].all(it => on_earlier_rounds.has(it))
   expect Progress.all.filter(it => not progress.has(it)) == []
   expect releases.size == 2  // both before and after the time to answer has ended
@@ -363,6 +364,8 @@ fn Running.check_round(self, model: Model, person: Person, dish: Int, page: Roun
   expect page.posting.fee == (own?.fee else written.brief.fee)
   expect page.posting.due == model.due(person, dish)
   expect page.own.map(held => @as_place(held)) == own
+  expect page.failures.map(it => (it.outcome, it.kitchen))
+    == model.dishes[dish].failures.filter(_ => model.editors.has(person))
   is_entitled = model.editors.has(person) or own is not none
   expect page.method == (if is_entitled { some(Text(written.method)) } else { none })
 }

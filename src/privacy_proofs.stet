@@ -6,7 +6,7 @@ import server/private_rows { Private }
 import ./board
 import ./claims
 import ./recipe { Lines, RoundKey }
-import ./report { Report }
+import ./report { Failure, Report }
 import ./roles { Role }
 import ./state { ClaimKey, Payment, State }
 
@@ -15,6 +15,7 @@ pub type Secret =
   | report(ClaimKey, Report)
   | payment(ClaimKey, Payment)
   | method(RoundKey, Private<Lines>)
+  | failures(RoundKey, List<Failure>)
 
 // Saves the secret, unless it's this tester's own, or the method of a round that has their place.
 fn change(edit db: State, user: User, secret: Secret) {
@@ -24,6 +25,7 @@ fn change(edit db: State, user: User, secret: Secret) {
     :method(key, other) => if db.rounds.get(key)?.claims.has(user.id) != true {
       db.methods.put(key, other)
     }
+    :failures(key, other) => db.failures.put(key, other)
   }
 }
 

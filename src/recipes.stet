@@ -46,18 +46,28 @@ spec fn changes_one_round(before: State, after: State, key: RoundKey, status: St
   status_of(after, key) == status
     and after.rounds.differs_only_at(before.rounds, key)
     and after.methods.differs_only_at(before.methods, key)
-    and identical(after, State { ..before, rounds: after.rounds, methods: after.methods })
+    and after.failures.differs_only_at(before.failures, key)
+    and changes_only_recipes(before, after)
+}
+
+spec fn changes_only_recipes(before: State, after: State) -> Bool {
+  identical(
+    after,
+    State { ..before, rounds: after.rounds, methods: after.methods, failures: after.failures },
+  )
 }
 
 spec fn changes_one_status(before: State, after: State, key: RoundKey, status: Status) -> Bool {
   changes_one_round(before, after, key, status)
     and after.rounds.row(key)?.brief == before.rounds.row(key)?.brief
     and identical(after.methods, before.methods)
+    and identical(after.failures, before.failures)
 }
 
 spec fn is_untouched(before: State, after: State, key: RoundKey) -> Bool {
   identical(after.rounds.row(key), before.rounds.row(key))
     and identical(after.methods.row(key), before.methods.row(key))
+    and identical(after.failures.row(key), before.failures.row(key))
 }
 
 export query manuscript(user: User, db: State, id: Text, round: Int) -> Manuscript {
@@ -123,6 +133,7 @@ export mutation revise(
   if written.brief.due != saved.brief.due { check_due(written.brief.due, now) }
 
   db.rounds.put(key, Round { ..saved, brief: written.brief })
+  if not written.cooks_the_same(current) { db.failures.remove(key) }
   if written.method != current.method { db.methods.put(key, Private(id, written.method)) }
   written
 }
@@ -212,7 +223,7 @@ export mutation delete(user: User, edit db: State, seen: Seen<Listing>) {
     }
   }
 
-  claim identical(db, State { ..old db, rounds: db.rounds, methods: db.methods })
+  claim changes_only_recipes(old db, db)
 
   _ = decided_on(db, user, seen)
   if db.rounds.all().under(seen.value.id).values().any(saved => saved.claims.size > 0) {
@@ -223,6 +234,7 @@ export mutation delete(user: User, edit db: State, seen: Seen<Listing>) {
 
   _ = db.rounds.remove_range(:under(seen.value.id))
   _ = db.methods.remove_range(:under(seen.value.id))
+  _ = db.failures.remove_range(:under(seen.value.id))
 }
 
 fn next_round(key: RoundKey) -> RoundKey {

@@ -1,4 +1,5 @@
 // A tester's report as it's saved.
+import json { Json }
 import zone
 import server/private_rows { Private }
 import ../share/kitchen { Kitchen }
@@ -13,6 +14,8 @@ pub data Findings { outcome: Outcome, minutes: Minutes, notes: Notes }
 
 // All that's kept of a report whose place was freed, if its outcome wasn't `worked`.
 pub data Failure { outcome: Outcome, kitchen: Kitchen }
+
+pub Failure is Json  // Editors are shown all of it.
 
 pub type Review = waiting | sent_back | accepted
 

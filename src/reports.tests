@@ -224,6 +224,7 @@ test "whoever frees a place is first told what will come of it" with scenarios, 
 
     expect warning.contains("won't be paid")
     if stored_rows("reports").size < reports_before { expect warning.contains("deleted") }
+    expect warning.contains(`still see that it said "Needed changes"`) == has_report
     if is_own {
       expect warning.contains("may take it") == (ann.post_call(claiming(id)).status() == 200)
     }

@@ -15,7 +15,8 @@ import ./payments { Debt, OwedFee, first_debt }
 import ./people { id_of, invited }
 import ./recipe { Lines }
 import ./recipes { Listing, Manuscript, posted, sample, starting, test_again }
-import ./reports { report_on, reported, seen_now }
+import ./report { Outcome }
+import ./reports { ask, report_on, reported, seen_now }
 
 with scenarios
 
@@ -232,4 +233,27 @@ test "a tester can't tell whether another is owed a fee" {
     _ = worlds.secretly(owner: ann, outsiders: [bo], () => editor.post_call(accepting))
     try_guesses([bo], Assignment { ..seen.value, stage: :accepted })
   })
+}
+
+test "a tester can't tell what a freed place's report said" {
+  set_time_limit(5m)
+  two_worlds.run(play, worlds => {
+    (ann, bo, id) = (tester("ann", :gas), outsider_on(:induction), posted("Soup"))
+    for client in [copy ann, copy bo] { client.send(claiming(id)) }
+    (unreported, editor) = (held_by(ann, id), signed_in("admin"))
+    _ = worlds.secretly_either(
+      owner: editor,
+      outsiders: [bo],
+      () => report_and_leave(ann, id, :failed),
+      () => report_and_leave(ann, id, :worked),
+    )
+
+    try_guesses([bo], unreported)
+  })
+}
+
+fn report_and_leave(client: TestClient, id: Str, outcome: Outcome) -> Reply {
+  report_on(client, id, outcome: outcome)
+  ask(client, id, "Which pan?")
+  client.post_call(Server.claims.free_place(seen_now(client, id)))
 }

@@ -55,7 +55,7 @@ pub type State {
   pub reports: store.Table<ClaimKey, Report, store.InMemory, ReportIndexes> = store.Table(),
   pub payments: store.Table<ClaimKey, Payment> = store.Table(),
 
-  // Oldest first. They aren't in the round's row, since testers' queries read that.
+  // Oldest first, for each round that has any. They aren't in its row, which testers' queries read.
   pub failures: store.Table<RoundKey, List<Failure>> = store.Table(),
 }
 

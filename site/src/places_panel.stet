@@ -10,6 +10,7 @@ import ../../src/board { Posting }
 import ../../src/claims { Assignment }
 import ./formats { dollars }
 import ./place_strip { PlaceStrip }
+import ./report_parts { what_is_remembered }
 
 pub view PlacesPanel(posting: Posting, own: Assignment?) {
   live brief = posting.listing.brief
@@ -100,7 +101,7 @@ view ClaimButton(posting: Posting) {
 fn cost_of_giving_back(held: Assignment, is_open: Bool) -> Text {
   report = if held.findings is none { "" } else { " Your report will be deleted." }
   place = if is_open { "someone else may take it" } else { "you can't claim it again" }
-  "You won't be paid for this place, and {place}.{report}"
+  "You won't be paid for this place, and {place}.{report}{what_is_remembered(held)}"
 }
 
 view OwnPlace(held: Assignment, is_open: Bool) {

@@ -10,12 +10,14 @@ import ../../src/board { RecipePage, RoundPage }
 import ../../src/claims { Card }
 import ../../src/moves { Move }
 import ../../src/recipes { Listing }
+import ../../src/report { Failure }
 import ./layout { Shell }
 import ./move_parts { MoveButton, MoveConfirmation }
 import ./own_report { OwnReport }
 import ./places_panel { PlacesPanel }
 import ./recipe_actions { RecipeActions }
 import ./recipe_parts { Facts }
+import ./report_parts { outcome_label, outcome_tone }
 import ./results_table { ResultsTable }
 import ./review_card { ReviewCard }
 
@@ -119,6 +121,7 @@ view EditorsRound(page: RoundPage, testers: [Card], has_rounds: Bool) {
     <RoundBody page={page}>
       <Testers
         testers={testers.filter(card => card.held.round == @number)}
+        failures={page.failures}
         is_latest={page.posting.listing.status != :superseded}
       />
     </RoundBody>
@@ -163,12 +166,17 @@ view RoundBody(page: RoundPage, moves: [Move] = [], on.move: Move, children: vie
   </div>
 }
 
-view Testers(testers: [Card], is_latest: Bool) {
+view Testers(testers: [Card], failures: [Failure], is_latest: Bool) {
   <div class="stack">
     <h2>"Testers"</h2>
+    for i, failure in failures key i {
+      <p class="alert failure {outcome_tone(failure.outcome)}">
+        "A report from {failure.kitchen.stove.cook} ({failure.kitchen.experience.name}) said \"{outcome_label(failure.outcome)}\", and its place was then freed."
+      </p>
+    }
     if testers.is_empty() {
       <p class="muted">
-        if is_latest {
+        if is_latest and failures.is_empty() {
           "Nobody has claimed a place yet."
         } else {
           "Nobody has a place in this round."

@@ -17,6 +17,14 @@ pub table outcome_tone(outcome: Outcome) -> Literal {
   :failed         => "danger"
 }
 
+// The sentence to add to a warning that this place's report will be deleted, if any.
+pub fn what_is_remembered(held: Assignment) -> Text {
+  match held.findings?.outcome {
+    none | some(:worked) => ""
+    some(outcome) => " Editors will still see that it said \"{outcome_label(outcome)}\"."
+  }
+}
+
 // Leads to the round that a claim is in. A tester's page shows just that one, and an editor's has
 // them all.
 pub view RoundLink(card: Card) {

@@ -8,7 +8,7 @@ import ../../src/reports
 import ./formats { dollars }
 import ./kitchen_icons { StoveDisc }
 import ./layout { TextBox }
-import ./report_parts { Question, ReportText, StageBadge }
+import ./report_parts { Question, ReportText, StageBadge, what_is_remembered }
 
 // `children` go at the top of the card.
 pub view ReviewCard(held: Assignment, may_review: Bool, children: view()) {
@@ -40,7 +40,7 @@ view ReviewButtons(held: Assignment, may_review: Bool) {
   fn release() {
     is_sure = await dialog.confirm(
       "Release {held.tester_name}'s place?",
-      detail: "They won't be paid, and any report that they sent is deleted.",
+      detail: "They won't be paid, and any report that they sent is deleted.{what_is_remembered(held)}",
       accept: "Release it",
       is_destructive: true,
     )
