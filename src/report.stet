@@ -19,15 +19,18 @@ pub Failure is Json  // Editors are shown all of it.
 
 pub type Review = waiting | sent_back | accepted
 
-// The tester owns both private parts. `question` is the last that an editor asked, and stays after
-// the report is sent again, so that the answer can be read beside it. So does `asked_at`, which is
-// none for a question from before those times were saved.
+pub data Exchange { question: Notes, answer: Notes }
+
+// The tester owns every private part. `question` moves to the end of `answered` when they answer
+// it, unless an earlier build took the report's own words as the answer. `asked_at` is the latest
+// question's time, and is none for one from before those times were saved.
 pub data Report {
   review: Review,
   sent_at: Moment,
   findings: Private<Findings>,
   question: Private<Notes>?,
   asked_at: Moment?,
+  answered: List<Private<Exchange>> = [],
 }
 
 pub const time_to_answer = 168h

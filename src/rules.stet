@@ -1,7 +1,7 @@
 // The tests that `State.rules` makes of every change. Each looks only at the rows that changed.
 import server/private_rows { Private }
 import ./recipe { Claim, Round, RoundKey, has_passed }
-import ./report { Failure, Report }
+import ./report { Exchange, Failure, Report }
 import ./state { ClaimKey, State, place_in, round_of }
 
 pub fn recipes_read_the_same(before: State, after: State) -> Bool {
@@ -184,22 +184,48 @@ fn is_sending(was: Report?, now: Report?) -> Bool {
 }
 
 pub fn reviews_are_independent(before: State, after: State, user_id: Str, is_editor: Bool) -> Bool {
-  after.reports.all_changes(before.reports, (key, was, now) => {
+  after.reports.all_changes(before.reports, (key, _, now) => {
     saved = now else return true
-    (is_editor and key.0 != user_id)
-      or (saved.review == :waiting and saved.question == was?.question)
+    (is_editor and key.0 != user_id) or (saved.review == :waiting and saved.question is none)
   })
 }
 
 pub fn questions_come_with_sending_back(before: State, after: State) -> Bool {
   after.reports.all_changes(before.reports, (_, was, now) => {
     saved = now else return true
-    if saved.review == :sent_back {
-      saved.question is not none
-    } else {
-      saved.question == was?.question
+    match saved.review {
+      :sent_back => saved.question is not none
+      :waiting => saved.question is none
+      :accepted => saved.question == was?.question
     }
   })
+}
+
+pub fn answers_stay_with_their_questions(before: State, after: State) -> Bool {
+  after.reports.all_changes(before.reports, (key, was, now) => {
+    saved = now else return true
+    earlier = was else return saved.answered.is_empty()
+    match (earlier.review, saved.review) {
+      (:sent_back, :waiting) => added_exchange(key, earlier, saved) is not none
+
+      // An earlier build took the report's own words as the answer.
+      (:waiting, :sent_back) if earlier.question is not none =>
+        added_exchange(key, earlier, saved) is some(added)
+          and added.answer == opened(key, some(earlier.findings))?.notes
+      else => saved.answered == earlier.answered
+    }
+  })
+}
+
+// It's none unless `saved` has all of `earlier`'s, and then one for `earlier`'s question.
+fn added_exchange(key: ClaimKey, earlier: Report, saved: Report) -> Exchange? {
+  count = earlier.answered.size
+  if saved.answered.size != count + 1 or not begins_with(saved.answered, earlier.answered) {
+    return none
+  }
+
+  added = try opened(key, some(saved.answered[count]))
+  if added.question == opened(key, earlier.question) { added } else { none }
 }
 
 pub fn questions_are_dated(before: State, after: State, at: Moment) -> Bool {
@@ -237,8 +263,14 @@ pub fn testers_own_their_reports(before: State, after: State) -> Bool {
   after.reports.all_changes(before.reports, (key, was, now) => {
     saved = now else return true
     (saved.findings.owner == key.0 or saved.findings == was?.findings)
-      and (saved.question?.owner == key.0 or saved.question == was?.question)
+      and (saved.question is none or saved.question?.owner == key.0 or saved.question == was?.question)
+      and (owns_answers(key, now) or not owns_answers(key, was))
   })
+}
+
+fn owns_answers(key: ClaimKey, sent: Report?) -> Bool {
+  saved = sent else return true
+  saved.answered.all(it => it.owner == key.0)
 }
 
 pub fn reports_have_claims(before: State, after: State) -> Bool {

@@ -87,7 +87,9 @@ pub spec fn State.is_valid(self) -> Bool {
     })
     and (every key: ClaimKey {
       if @reports.row(key) is some(saved) {
-        saved.findings.owner == key.0 and (saved.question is none or saved.question?.owner == key.0)
+        saved.findings.owner == key.0
+          and (saved.question is none or saved.question?.owner == key.0)
+          and saved.answered.all(it => it.owner == key.0)
       }
     })
 }
@@ -193,10 +195,16 @@ pub State is saved_state.Stored {
     proved require kept_reviews
 
     kept_questions = tx.keeps_rule(
-      "a report is sent back with a question, and nothing else changes that question",
+      "a report is sent back with a question, and only its answer takes that away",
       rules.questions_come_with_sending_back(before, after),
     )
     proved require kept_questions
+
+    kept_answers = tx.keeps_rule(
+      "each answer is saved with its question, and they stay in order until the place is freed",
+      rules.answers_stay_with_their_questions(before, after),
+    )
+    proved require kept_answers
 
     kept_times = tx.keeps_rule(
       "a question is saved with the time that it was asked, which nothing else changes",
@@ -257,7 +265,7 @@ pub State is saved_state.Stored {
     proved require kept_reporters
 
     kept_owners = checks.keeps_rule(
-      "a report and the question about it belong to its tester",
+      "a report, its questions and its answers belong to its tester",
       rules.testers_own_their_reports(before, after),
     )
     proved require kept_owners

@@ -4,7 +4,7 @@ import time
 import ../share/kitchen { Stove }
 import ./recipe { Brief, Claim, Status }
 import ./recipes { march, sample }
-import ./report { Findings, Notes, Outcome, Review }
+import ./report { Exchange, Findings, Notes, Outcome, Review }
 
 const editor = Role.editor.rank()
 const gas = Kitchen { stove: :gas, experience: :expert }
@@ -318,6 +318,19 @@ fn questioned(review: Review, minutes: Int = 60, question: Notes = "Which pan?")
   }
 }
 
+fn exchange(question: Notes, answer: Notes, owner: Str = "ann") -> Private<Exchange> {
+  Private(owner, Exchange { question, answer })
+}
+
+// The same, once she has answered.
+fn answered(minutes: Int = 60) -> Report {
+  Report {
+    ..questioned(:waiting, minutes),
+    question: none,
+    answered: [exchange("Which pan?", "A thin one.")],
+  }
+}
+
 fn with_report(saved: Report?) -> State {
   var current = sample_state()
   if saved is some(row) { current.reports.put(anns, row) }
@@ -338,7 +351,8 @@ fn may_free_with_report(user_id: Str, role: Int, was: Report, after: Duration = 
 }
 
 test "only its tester writes a report" {
-  expect may_change_report("ann", 0, each(none, anns_report(:sent_back)), anns_report(:waiting, 5))
+  expect may_change_report("ann", 0, none, anns_report(:waiting, 5))
+  expect may_change_report("ann", 0, questioned(:sent_back), answered(5))
   expect not may_change_report(
     "bo",
     editor,
@@ -348,9 +362,9 @@ test "only its tester writes a report" {
 }
 
 test "only its tester puts a report back in the queue, even with the same words" {
-  (asked, answered) = (questioned(:sent_back), questioned(:waiting, each(60, 5)))
-  expect may_change_report("ann", each(0, editor), asked, answered)
-  expect not may_change_report("bo", each(0, editor), asked, answered)
+  (asked, resent) = (questioned(:sent_back), answered(each(60, 5)))
+  expect may_change_report("ann", each(0, editor), asked, resent)
+  expect not may_change_report("bo", each(0, editor), asked, resent)
 }
 
 test "a report is only sent again after it's been sent back" {
@@ -366,12 +380,19 @@ test "only an editor reviews a report, and never their own" {
   expect not may_change_report("ann", each(0, editor), sent, reviewed)
 }
 
-test "a report is sent back with a question, and nothing else changes that question" {
+test "a report is sent back with a question, and only its answer takes that away" {
   wordless = Report { ..questioned(:sent_back), question: none }
   expect not may_change_report("bo", editor, anns_report(:waiting), wordless)
 
+  replaced = questioned(:sent_back, question: "Why?")
+  expect may_change_report("bo", editor, questioned(:sent_back), replaced)
+  expect not may_change_report("ann", 0, replaced, Report {
+    ..answered(),
+    question: replaced.question,
+    answered: [exchange("Why?", "So.")],
+  })
+
   asked = questioned(each(:waiting, :sent_back))
-  expect may_change_report("bo", editor, asked, questioned(:sent_back, question: "Why?"))
   expect may_change_report("bo", editor, asked, questioned(:accepted))
   altered = each(
     Report { ..questioned(:accepted), question: none },
@@ -380,15 +401,47 @@ test "a report is sent back with a question, and nothing else changes that quest
   expect not may_change_report("bo", editor, asked, altered)
 }
 
+test "each answer is saved with its question, and they stay in order until the place is freed" {
+  (salt, pan) = (exchange("Salt?", "Yes."), exchange("Which pan?", "A thin one."))
+  asked = Report { ..questioned(:sent_back), answered: [salt] }
+  left: List<Private<Exchange>> = each(
+    [salt, pan],
+    [salt],
+    [],
+    [pan],
+    [pan, salt],
+    [salt, pan, pan],
+    [exchange("Salt?", "No."), pan],
+    [salt, exchange("Which pot?", "A thin one.")],
+    [salt, exchange("Which pan?", "A thin one.", owner: "bo")],
+  )
+  expect may_change_report("ann", 0, asked, Report { ..answered(), answered: left })
+    == (left == [salt, pan])
+  for reviewed in [questioned(:accepted), questioned(:sent_back, question: "Why?")] {
+    expect may_change_report("bo", editor, asked, Report { ..reviewed, answered: left })
+      == (left == [salt])
+  }
+
+  expect may_change_report("ann", 0, none, Report { ..anns_report(:waiting), answered: left })
+    == left.is_empty()
+}
+
+test "a question that was answered in the report's own words is kept with those" {
+  kept = exchange("Which pan?", "Good.")
+  left: List<Private<Exchange>> = each([kept], [], [exchange("Which pan?", "Bad.")])
+  again = Report { ..questioned(:sent_back, question: "Why?"), answered: left }
+  expect may_change_report("bo", editor, questioned(:waiting), again) == (left == [kept])
+}
+
 test "a question is saved with the time that it was asked, which nothing else changes" {
   asked_at: Moment? = each(none, some(Moment.epoch() - 1ms), some(Moment.epoch() + 1ms))
-  (user_id, role, review) =
-    each(("bo", editor, Review.sent_back), ("bo", editor, Review.accepted), ("ann", 0, :waiting))
-  expect may_change_report(user_id, role, questioned(:sent_back), questioned(review))
-  expect not may_change_report(user_id, role, questioned(:sent_back), Report {
-    ..questioned(review),
-    asked_at,
-  })
+  (user_id, role, next) = each(
+    ("bo", editor, questioned(:sent_back)),
+    ("bo", editor, questioned(:accepted)),
+    ("ann", 0, answered()),
+  )
+  expect may_change_report(user_id, role, questioned(:sent_back), next)
+  expect not may_change_report(user_id, role, questioned(:sent_back), Report { ..next, asked_at })
 }
 
 test "for seven days from the latest question, only its tester removes a report" {
@@ -410,7 +463,7 @@ test "a report is only removed when its place is freed" {
   expect may_free_with_report(user_id, role, asked) == (user_id != "bo")
 }
 
-test "a report and the question about it belong to its tester" {
+test "a report, its questions and its answers belong to its tester" {
   sent = anns_report(:waiting)
   findings = Private("bo", Findings { outcome: :worked, minutes: 60, notes: "Good." })
   expect not may_change_report("ann", 0, none, Report { ..sent, findings })
@@ -512,13 +565,18 @@ test "a start takes just those rows that have their places, methods and owners" 
   }
 
   // Each of these is the part's owner, or is empty if there's no such part.
-  (method, words, question) =
-    (each("", "risotto", "pie"), each("", "ann", "bo"), each("", "ann", "bo"))
+  (method, words, question, answer) = (
+    each("", "risotto", "pie"),
+    each("", "ann", "bo"),
+    each("", "ann", "bo"),
+    each("", "ann", "bo"),
+  )
   if method != "" { saved.methods.put(("risotto", 1), method_of(method)) }
   if words != "" {
     var sent = anns_report(:waiting)
     sent.findings = Private(words, Findings { outcome: :worked, minutes: 60, notes: "Good." })
     if question != "" { sent.question = Private(question, "Which pan?") }
+    if answer != "" { sent.answered = [exchange("Salt?", "Yes.", owner: answer)] }
     saved.reports.put(anns, sent)
   }
 
@@ -528,8 +586,8 @@ test "a start takes just those rows that have their places, methods and owners" 
     and rules.rounds_have_their_methods(State {}, saved)
     and rules.rounds_are_in_sequence(State {}, saved)
   is_method_right = method == (if has_recipe { "risotto" } else { "" })
-  is_report_right =
-    words == "" or (has_recipe and holder == "ann" and words == "ann" and question != "bo")
+  is_report_right = words == ""
+    or (has_recipe and holder == "ann" and words == "ann" and question != "bo" and answer != "bo")
   expect starts == (is_method_right and is_report_right)
 }
 
