@@ -176,8 +176,8 @@ form.roomy { max-width: none; gap: 1.75rem }
 .findings { --gap: .25rem 1rem; max-width: none }
 .review h2 > a { color: inherit; text-decoration: none }
 .review h2 > a:hover { text-decoration: underline }
-.notes, .question { white-space: pre-line }
-.question { padding: .25rem .75rem; border-inline-start: 3px solid var(--warning) }
+.notes, .question, .answer { white-space: pre-line }
+.exchange { display: grid; gap: .25rem; padding: .25rem .75rem; border-inline-start: 3px solid var(--warning) }
 .reviews { display: grid; grid-template-columns: repeat(auto-fill, minmax(min(28rem, 100%), 1fr)); gap: 1rem; align-items: start }
 .payee { display: flex; flex-direction: column }
 .payee > button { margin-block-start: auto }

@@ -7,7 +7,7 @@ import server/private_rows { Private }
 import ../share/kitchen { Kitchen }
 import ./place_proofs
 import ./recipe { Claim, Lines, Round, RoundKey, has_passed, today }
-import ./report { Failure, Review }
+import ./report { Exchange, Failure, Report, Review }
 import ./roles { is_editor }
 import ./rounds { title_of }
 import ./state { ClaimKey, database, Payment, Rounds, State, place_in, round_of }
@@ -229,6 +229,18 @@ pub fn report_part<T: Copy + Owned>(user: User, part: Private<T>?) -> T? {
   stored = try part
   reader = private_rows.read_as(if is_editor(user.role) { stored.owner } else { user.id })
   copy try stored.read(reader)
+}
+
+// A report's answered questions, oldest first.
+pub fn exchanges(user: User, sent: Report?) -> List<Exchange> {
+  claim if sent is some(saved)
+      and saved.answered.all(it => is_editor(user.role) or it.owner == user.id) {
+    result.size == saved.answered.size
+      and every i in 0..result.size { inside(some(saved.answered[i])) == result[i] }
+  }
+
+  saved = sent else return []
+  saved.answered.filter_map(it => report_part(user, some(it)))
 }
 
 // Editors are shown all of a round's failures, and testers none, not even their own.

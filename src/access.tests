@@ -5,14 +5,14 @@ import server/two_worlds
 import ../share/kitchen { Stove }
 import ../share/places { Needs }
 import ./account { joined, signed_in }
-import ./claims { claiming, made_up }
+import ./claims { claiming, held_by, made_up }
 import ./kitchens { tester }
 import ./main { play }
 import ./moves { moving }
 import ./people { invited }
 import ./recipes { posted, rewrite, test_again }
 import ./report { Findings }
-import ./reports { reported, seen_now }
+import ./reports { answering, ask, reported, seen_now }
 import ./secrets { try_guesses }
 
 // This fails if a user can see or change what's another's, or use what's only for editors. It finds
@@ -26,8 +26,8 @@ test "each route keeps users apart" with scenarios {
     :shared_input("/_calls/board/recipe_page", "id"),
     :shared_input("/_calls/claims/on_recipe", "id"),
     :shared_input("/_calls/claims/take_place", "id"),
-    :shared_table("recipes"),      // `State.rules` keeps apart the claims in a recipe's row.
-    :untested("/_calls/moves/*"),  // The next test has it.
+    :shared_table("recipes"),  // `State.rules` keeps apart the claims in a recipe's row.
+    :untested("/_calls/moves/* /_calls/reports/answer"),  // The next tests have them.
   ])
 }
 
@@ -46,6 +46,23 @@ fn set_up_mover(name: Str) -> Customer {
   test_again(id)
   user.send(moving(user, id))
   Customer { people: [user], staff: [admin] }
+}
+
+// An answer has to follow a question, which the first test also has to have last.
+test "an answer keeps users apart" with scenarios {
+  set_time_limit(5m)
+  access_test.run(play, set_up_answerer, [
+    :untested("/* except /_calls/reports/answer /_calls/claims/mine"),
+    :shared_table("recipes"),
+  ])
+}
+
+fn set_up_answerer(name: Str) -> Customer {
+  user = tester(name, :gas)
+  id = reported(user, "Stew")
+  ask(user, id, "Which pot, {name}?")
+  _ = user.send(answering(held_by(user, id), "{name}'s thin one."))
+  Customer { people: [user], staff: [signed_in("admin")] }
 }
 
 // The test above lets a `:shared` route send anything. This one plays a scene twice, changing only
@@ -105,7 +122,7 @@ fn set_up_users(name: Str) -> Customer {
       "/_calls/desk/*",
       "/_calls/kitchens/pool",
       "/_calls/payments/*",
-      "/_calls/reports/* except /_calls/reports/send",
+      "/_calls/reports/* except /_calls/reports/send /_calls/reports/answer",
     ],
     refused: [(signed_out, "/_calls/account/my_name"), (clerk, only_for_admins)],
     leavers: [(leaver, admin.new_call(Server.people.set_disabled(leaver_id, true)))],

@@ -1,10 +1,12 @@
 // A tester's answers to an editor's questions.
+import calls { Edit }
 import test_tabs { BrowserTab, css }
-import server/scenarios { TestClient }
+import server/scenarios { TestClient, becomes_true, kill, start, stored_rows, wait }
 import ./account { signed_in }
+import ./claims { claiming, held_by }
 import ./main { play }
 import ./moves { claimed_soup }
-import ./reports { ask, report_on }
+import ./reports { answering, ask, report_on, seen_now }
 
 with scenarios, test_tabs
 
@@ -16,16 +18,106 @@ fn asked_about_salt() -> (TestClient, Text) {
   (cy, id)
 }
 
-test "an answer leaves the report's words as they were" {
+pub fn answer_on(tab: BrowserTab, words: Str) {
+  tab.type("Your answer", words)
+  tab.click("Send my answer")
+}
+
+// Each report's words, and then its questions and answers.
+pub fn conversation(tab: BrowserTab) -> List<Text> { tab.texts(css(".notes, .exchange p")) }
+
+const salt = "The editor asked: Did you use salt?"
+
+test "an answer leaves the report's words as they were, and each stays with its question" {
+  play(() => {
+    ((cy, id), editor) = (asked_about_salt(), signed_in("admin"))
+    hers = cy.open_tab("/recipes/{id}")
+    expect hers.value("Your answer") == ""
+    answer_on(hers, "Yes, I did.")
+    ask(cy, id, "Which pan?")
+    expect becomes_true(15s, () => hers.is_visible("The editor asked: Which pan?"))
+    expect hers.value("Your answer") == ""
+    expect conversation(hers) == [salt, "Answer: Yes, I did.", "The editor asked: Which pan?"]
+    hers.type("Minutes it took you", "45")
+    answer_on(hers, "A thin one.")
+
+    whole: List<Text> = [
+      "It curdled at step 2.",
+      salt,
+      "Answer: Yes, I did.",
+      "The editor asked: Which pan?",
+      "Answer: A thin one.",
+    ]
+    expect conversation(hers) == whole and conversation(editor.open_tab("/reports")) == whole
+    if each(false, true) {
+      editor.send(Server.reports.accept(seen_now(cy, id)))
+      kill()
+      start([])
+    }
+
+    for client in [cy, editor] {
+      tab = client.open_tab("/recipes/{id}")
+      expect conversation(tab) == whole and tab.is_visible("Took 45 min (30 min under)")
+    }
+  })
+}
+
+test "an answer has to have from 1 to 4,000 characters" {
   play(() => {
     (cy, id) = asked_about_salt()
     tab = cy.open_tab("/recipes/{id}")
-    tab.type(
-      if tab.is_visible("Your answer") { "Your answer" } else { "What happened?" },
-      "Yes, I did.",
-    )
-    tab.click(css("form button"))
-    card = signed_in("admin").open_tab("/reports").texts(css(".review")).join("")
-    expect card.contains("Yes, I did.") and card.contains("It curdled at step 2.")
+    answer_on(tab, each("", " ", "é".repeat(4_001)))
+    expect tab.count(css(".field-error")) == 1
+    expect cy.send(answering(held_by(cy, id), none)) fails e
+      and e.message == "Answer the question first."
+    expect held_by(cy, id).stage is :sent_back
+
+    answer_on(tab, "é".repeat(4_000))
+    expect held_by(cy, id).stage is :in_review
+  })
+}
+
+test "only an answer brings a report back, and only while a question is waiting" {
+  play(() => {
+    (cy, id) = asked_about_salt()
+    held = held_by(cy, id)
+    expect cy.send(Server.reports.send(id, 1, Edit.of(held.findings, held.findings))) fails e
+      and e.message == "You've already sent your report."
+
+    _ = cy.send(answering(held, "Yes, I did."))
+    expect cy.send(answering(held, "No.")) fails e
+      and e.message == "No question is waiting for your answer."
+  })
+}
+
+test "an answer is saved once whatever the network does, and the next question's box is empty" {
+  play(() => {
+    (cy, id) = asked_about_salt()
+    tab = cy.open_tab("/recipes/{id}")
+    tab.set_network(each(:ok, :lost_reply(1), :repeat(5s)))
+    answer_on(tab, "Yes, I did.")
+    ask(cy, id, "Did you use salt?")
+    wait(45s)
+    if each(false, true) { tab.reload() }
+    expect conversation(tab) == [salt, "Answer: Yes, I did.", salt]
+      and tab.value("Your answer") == ""
+  })
+}
+
+test "a decision from before an answer is refused, and freeing the place deletes the answers" {
+  play(() => {
+    ((cy, id), editor) = (asked_about_salt(), signed_in("admin"))
+    _ = cy.send(answering(held_by(cy, id), "Yes, I did."))
+    stale = seen_now(cy, id)
+    ask(cy, id, "Sure?")
+    _ = cy.send(answering(held_by(cy, id), "No."))
+    expect editor.send(Server.reports.accept(stale)) fails e and e.code == "changed_elsewhere"
+
+    ask(cy, id, "Which pan?")
+    cy.send(Server.claims.free_place(seen_now(cy, id)))
+    expect stored_rows("reports").is_empty()
+    cy.send(claiming(id))
+    report_on(cy, id, "It was fine.")
+    expect conversation(cy.open_tab("/recipes/{id}")) == ["It was fine."]
   })
 }

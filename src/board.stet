@@ -7,7 +7,7 @@ import ./claims { Assignment, assignment }
 import ./moves { Move }
 import ./recipe { Round, RoundKey, Usd, has_passed }
 import ./recipes { Listing }
-import ./report { Failure }
+import ./report { Exchange, Failure }
 import ./rounds { title_of }
 import ./state { State, place_in }
 import ./roles
@@ -25,7 +25,14 @@ pub data Posting {
   due: time.Date,
 }
 
-pub data RoundPage { posting: Posting, method: Text?, own: Assignment?, failures: List<Failure> }
+// `answered` goes with `own`.
+pub data RoundPage {
+  posting: Posting,
+  method: Text?,
+  own: Assignment?,
+  answered: List<Exchange>,
+  failures: List<Failure>,
+}
 
 // For an editor, `earlier` has every other round, newest first. For a tester it has the one that
 // they're reading, unless that's the latest. `moves` has one for each of their places that can
@@ -131,6 +138,7 @@ fn round_page(db: State, user: User, now: Moment, round: (RoundKey, Round)) -> R
     } else {
       none
     },
+    answered: access.exchanges(user, db.reports.get(place_in(key, user.id))),
     failures: access.failures(db, user, key),
   }
 }

@@ -9,7 +9,7 @@ import ./access { HeldPlace, Standing }
 import ./account
 import ./recipe { Claim, Round, Usd, has_passed }
 import ./recipes { Listing, check_latest }
-import ./report { Failure, Findings, Review, in_utc }
+import ./report { Exchange, Failure, Findings, Review, in_utc }
 import ./rounds { has_rounds, name_of_round }
 import ./state { ClaimKey, State, place_in, round_of }
 import ./tester_mail
@@ -105,14 +105,16 @@ pub fn assignment_at(db: State, user: User, now: Moment, key: ClaimKey) -> Assig
 }
 
 // An assignment, and whether this user gets the buttons for reviewing it. `has_rounds` isn't in the
-// assignment, so that starting a round doesn't stop a decision about that.
-pub data Card { held: Assignment, may_review: Bool, has_rounds: Bool }
+// assignment, so that starting a round doesn't stop a decision about that. Nor is `answered`, which
+// could outgrow the request that carries a decision. A new answer changes `sent_at` anyway.
+pub data Card { held: Assignment, answered: List<Exchange>, may_review: Bool, has_rounds: Bool }
 
 pub fn card(db: State, user: User, now: Moment, place: HeldPlace) -> Card {
   proved require place.is_in(db.rounds)
 
   Card {
     held: assignment(db, user, now, place),
+    answered: access.exchanges(user, db.reports.get(place.key)),
     may_review: access.may_review(user, place.key.0),
     has_rounds: has_rounds(db, place.key.1),
   }
@@ -185,16 +187,21 @@ export mutation free_place(
   }
 
   (tester_id, round) = (freed.tester_id, round_of(freed.key()))
-  if freed.findings?.outcome is some(outcome) and outcome != :worked {
-    failure = Failure { outcome, kitchen: freed.kitchen }
-    db.failures.put(round, (db.failures.get(round) else []) + [failure])
-  }
-
+  remember_failure(edit db, freed)
   db.reports.remove(freed.key())
   db.rounds.put(round, access.visible_round(db.rounds, user, round).without_claim(tester_id))
   if tester_id != user.id {
     tester_mail.tell_of_release(edit tx, freed.key(), name_of_round(db, round))
   }
+}
+
+fn remember_failure(edit db: State, freed: Assignment) {
+  if freed.stage is :cooking { return }
+  outcome = freed.findings?.outcome else panic("whoever may free a place can read its report")
+  if outcome is :worked { return }
+
+  (round, failure) = (round_of(freed.key()), Failure { outcome, kitchen: freed.kitchen })
+  db.failures.put(round, (db.failures.get(round) else []) + [failure])
 }
 
 fn refusal(standing: Standing, saved: Round) -> Text? {

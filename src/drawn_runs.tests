@@ -19,8 +19,8 @@ import ./payments { Debt, OwedFee }
 import ./people { id_of, invited }
 import ./recipe { Usd }
 import ./recipes { Listing, Manuscript, march, posted, sample }
-import ./report { Findings, Outcome }
-import ./reports
+import ./report { Exchange, Findings, Outcome }
+import ./reports { answering }
 
 const steps_in_a_run = 150
 const testers: List<Person> = [:ann, :bo, :cy, :di]
@@ -48,8 +48,8 @@ test "the server agrees with a plain model through a long run" (seed: Int) with 
 test "a few runs reach every kind of step, every refusal and every standing" {
   var outcomes = Set<(Kind, Bool)>(), standings = Set<Standing>(), releases = Set<Bool>()
   var has_kept_date = false, on_earlier_rounds = Set<Kind>(), progress = Set<Progress>()
-  var moves_keep_fee = Set<Bool>(), has_failure = false
-  for seed in 0..8 {
+  var moves_keep_fee = Set<Bool>(), has_failure = false, most_answers = 0
+  for seed in 0..24 {
     var model = first_model()
     for step in draw_run(seed) {
       outcomes.add((step.kind, model.allows(step)))
@@ -74,6 +74,7 @@ test "a few runs reach every kind of step, every refusal and every standing" {
       if model.allows(step) { model.apply(step) }
       progress.add(model.progress(model.latest(step.dish)))
       if model.dishes[step.dish].failures.size > 0 { has_failure = true }
+      for place in model.places { most_answers = max(most_answers, place.answered.size) }
       if model.places.any(
         it => model.due(it.tester, it.dish) != model.dishes[it.dish].written.brief.due
       ) {
@@ -82,8 +83,10 @@ test "a few runs reach every kind of step, every refusal and every standing" {
     }
   }
 
-  expect has_kept_date and has_failure and moves_keep_fee.size == 2
-  expect [Kind.report, :ask, :accept, :free_place, :pay_one].all(it => on_earlier_rounds.has(it))
+  expect has_kept_date and has_failure and most_answers > 1 and moves_keep_fee.size == 2
+  expect [Kind.report, :answer, :ask, :accept, :free_place, :pay_one].all(
+    it => on_earlier_rounds.has(it)
+  )
   expect Progress.all.filter(it => not progress.has(it)) == []
   expect releases.size == 2  // both before and after the time to answer has ended
   expect Kind.all.filter(kind => not outcomes.has((kind, true))) == []
@@ -113,7 +116,7 @@ fn draw_run(seed: Int) -> List<Step> {
 table usual_stage(kind: Kind) -> Stage {
   :report or :move_place or :start_round => :cooking
   :ask or :accept                        => :in_review
-  :free_place                            => :sent_back
+  :free_place or :answer                 => :sent_back
   else                                   => :accepted
 }
 
@@ -125,11 +128,17 @@ fn draw_step(edit rng: random.Rng, model: Model, number: Int) -> Step {
 
   // A move is only worth drawing while an earlier round has a place to cook.
   is_behind = model.places.any(it => it.stage == :cooking and model.latest(it.dish) != it.dish)
-  kinds =
-    Kind.all.filter(it => (it != :most_of_week or is_asking) and (it != :move_place or is_behind))
+  kinds = Kind.all.filter(it => match it {
+    :most_of_week => is_asking
+    :move_place => is_behind
+    :answer => model.places.any(place => place.stage == :sent_back)
+    else => true
+  })
+
   kind = pick(edit rng, kinds.flat_map(it => List.filled(it.weight, it)))
   var tester = pick(edit rng, testers), dish = rng.below(model.dishes.size)
-  if kind is :free_place | :move_place | :start_round | :report | :ask | :accept | :pay | :pay_one
+  if kind is :free_place | :move_place | :start_round | :report | :answer | :ask | :accept | :pay
+        | :pay_one
       and not model.places.is_empty()
       and rng.below(8) > 0 {
     ready = model.places.filter(it => {
@@ -144,7 +153,7 @@ fn draw_step(edit rng: random.Rng, model: Model, number: Int) -> Step {
     dish = model.latest(dish)
   }
 
-  who: Person = if kind != :report and rng.below(4) == 0 {
+  who: Person = if kind != :report and kind != :answer and rng.below(4) == 0 {
     pick(edit rng, Person.all)
   } else if kind.is_for_editors or (kind == :free_place and rng.below(2) == 0) {
     :admin
@@ -159,7 +168,17 @@ fn draw_step(edit rng: random.Rng, model: Model, number: Int) -> Step {
 
   written = draw_manuscript(edit rng, model, number, model.dishes[dish].written)
   outcome = pick(edit rng, [Outcome.worked, :worked, :needed_changes, :failed])
-  Step { kind, who, dish, tester, kitchen, written, words: "Words {number}", outcome }
+  Step {
+    kind,
+    who,
+    dish,
+    tester,
+    kitchen,
+    written,
+    words: "Words {number}",
+    answer: "Answer {number}",
+    outcome,
+  }
 }
 
 // Its text is often `current`'s, since an edit can't change that once it's claimed.
@@ -183,7 +202,7 @@ fn draw_manuscript(
   }
 
   written.brief.minutes = if rng.below(8) == 0 { 1 + number } else { current.brief.minutes }
-  written.brief.fee = Usd.units(1_000 + number * 37 % 151)  // A later round may pay less.
+  written.brief.fee = Usd.units(3_925 + number * 37 % 151)  // This may be more or less than before.
   written.brief.due =
     march(1).plus_days(max(0, model.hour / 24 + rng.below(3) - 1)) else panic("a run is short")
   written
@@ -241,6 +260,10 @@ fn Running.take_step(edit self, model: Model, step: Step) {
           Edit.of(@assignment(step, dish.round).findings, some(findings)),
         )
       )
+    }
+    :answer => {
+      findings = Findings { outcome: step.outcome, minutes: 60, notes: step.words }
+      _ = client.send(answering(@assignment(step, dish.round), step.answer, findings))
     }
     :draft | :publish => {
       @recipe_ids.push(client.send(Server.recipes.add(step.written, step.kind == :draft)))
@@ -340,7 +363,7 @@ fn Running.check_recipe(self, model: Model, person: Person, dish: Int) {
 
   shown = client.send(Server.claims.on_recipe(id))
   for card in shown {
-    (held, place) = (card.held, @as_place(card.held))
+    (held, place) = (card.held, @as_place(card.held, card.answered))
     expect card.may_review == (is_editor and place.tester != person)
     expect card.has_rounds == (model.rounds(dish).size > 1)
     expect held.title == model.dishes[latest].written.brief.title
@@ -349,7 +372,7 @@ fn Running.check_recipe(self, model: Model, person: Person, dish: Int) {
       == (model.due(place.tester, place.dish), model.is_overdue(place))
   }
 
-  expect in_order(shown.map(card => @as_place(card.held)))
+  expect in_order(shown.map(card => @as_place(card.held, card.answered)))
     == in_order(model.recipe_places(dish).filter(it => is_editor or it.tester == person))
 }
 
@@ -363,7 +386,7 @@ fn Running.check_round(self, model: Model, person: Person, dish: Int, page: Roun
     == model.cooks(dish).sorted_by(it => (Int(it.stove), Int(it.experience)))
   expect page.posting.fee == (own?.fee else written.brief.fee)
   expect page.posting.due == model.due(person, dish)
-  expect page.own.map(held => @as_place(held)) == own
+  expect page.own.map(held => @as_place(held, page.answered)) == own
   expect page.failures.map(it => (it.outcome, it.kitchen))
     == model.dishes[dish].failures.filter(_ => model.editors.has(person))
   is_entitled = model.editors.has(person) or own is not none
@@ -376,8 +399,9 @@ fn Running.check_lists(self, model: Model, person: Person) {
     model.dishes.filter(it => it.status == :open and not model.is_past_due(it.written.brief))
   expect client.send(Server.board.postings()).map(posting => posting.listing.brief)
     == on_board.sorted_by(it => (it.written.brief.due, it.recipe)).map(it => it.written.brief)
-  expect in_order(places_of(client).map(held => @as_place(held)))
-    == in_order(model.places.filter(place => place.tester == person))
+  expect in_order(
+    client.send(Server.claims.mine()).map(card => @as_place(card.held, card.answered))
+  ) == in_order(model.places.filter(place => place.tester == person))
   if not model.editors.has(person) { return }
 
   rows = client.send(Server.desk.overviews())
@@ -392,8 +416,9 @@ fn Running.check_lists(self, model: Model, person: Person) {
     expect row.fees == places.sum(place => place.fee)
   }
 
-  expect in_order(client.send(Server.reports.unread()).map(card => @as_place(card.held)))
-    == in_order(model.places.filter(place => place.stage == :in_review))
+  expect in_order(
+    client.send(Server.reports.unread()).map(card => @as_place(card.held, card.answered))
+  ) == in_order(model.places.filter(place => place.stage == :in_review))
   owed = client.send(Server.payments.owed())
   expect owed.flat_map(payee => payee.debt.fees.map(fee => "{payee.name} {fee.amount}")).sorted()
     == fees_at(model, :accepted)
@@ -401,7 +426,7 @@ fn Running.check_lists(self, model: Model, person: Person) {
     == fees_at(model, :paid)
 }
 
-fn Running.as_place(self, held: Assignment) -> Place {
+fn Running.as_place(self, held: Assignment, answered: [Exchange]) -> Place {
   dishes =
     List.filled_by(@recipe_ids.size, at => at).filter(at => @recipe_ids[at] == held.recipe_id)
   Place {
@@ -413,6 +438,7 @@ fn Running.as_place(self, held: Assignment) -> Place {
     notes: held.findings?.notes,
     outcome: held.findings?.outcome,
     question: held.question,
+    answered: answered.map(it => (Text(it.question), Text(it.answer))),
     hours_to_answer: held.kept_until.map(end => (end.ms() - checkpoint().at).ceil_div(3_600_000))
       else 0,
   }

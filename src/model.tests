@@ -19,14 +19,15 @@ pub table Kind | weight: Int | is_for_editors: Bool {
   free_place   | 4           | false
   move_place   | 12          | false
   report       | 7           | false
+  answer       | 6           | false
   draft        | 1           | true
   publish      | 1           | true
   revise       | 4           | true
-  start_round  | 4           | true
+  start_round  | 6           | true
   post         | 3           | true
   close        | 1           | true
   delete       | 1           | true
-  ask          | 4           | true
+  ask          | 6           | true
   accept       | 5           | true
   pay          | 2           | true
   pay_one      | 2           | true
@@ -45,6 +46,7 @@ pub data Step {
   kitchen: Kitchen,
   written: Manuscript,
   words: Notes,
+  answer: Notes,
   outcome: Outcome,
 }
 
@@ -67,6 +69,7 @@ pub data Place {
   notes: Text? = none,
   outcome: Outcome? = none,
   question: Text? = none,
+  answered: List<(Text, Text)> = [],
   hours_to_answer: Int = 0,
 }
 
@@ -204,7 +207,8 @@ pub fn Model.allows(self, step: Step) -> Bool {
     :free_place => (is_own or (is_editor and place?.hours_to_answer == 0))
       and stage is some(:cooking | :sent_back)
     :move_place => is_own and @after_move(step.who, step.dish) is not none
-    :report => is_own and stage is some(:cooking | :sent_back)
+    :report => is_own and stage == :cooking
+    :answer => is_own and stage == :sent_back
     :draft | :publish => can_complete(brief.needs, []) and not @is_past_due(brief)
     :revise => dish.status is not none
       and can_complete(brief.needs, @cooks(step.dish))
@@ -244,7 +248,7 @@ pub fn Model.apply(edit self, step: Step) {
       @claimed_under[(step.who, place.dish)] = due
       @places.push(place)
     }
-    :report | :ask | :accept | :pay | :pay_one => for edit place in @places {
+    :report | :answer | :ask | :accept | :pay | :pay_one => for edit place in @places {
       if place.tester == step.tester { place.advance(step) }
     }
     :draft => @dishes.push(Dish { recipe: @dishes.size, written: step.written, status: :draft })
@@ -282,8 +286,11 @@ fn Model.pass(edit self, hours: Int) {
 
 fn Place.advance(edit self, step: Step) {
   match (step.kind, @dish == step.dish) {
-    (:report, true) =>
+    (:report, true) => (@stage, @notes, @outcome) = (:in_review, step.words, step.outcome)
+    (:answer, true) => {
+      @answered.push((@question.take() else panic("it was sent back"), step.answer))
       (@stage, @notes, @outcome, @hours_to_answer) = (:in_review, step.words, step.outcome, 0)
+    }
     (:ask, true) => (@stage, @question, @hours_to_answer) = (:sent_back, step.words, 168)
     (:accept, true) => (@stage, @hours_to_answer) = (:accepted, 0)
     (:pay_one, true) => @stage = :paid

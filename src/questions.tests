@@ -90,7 +90,8 @@ test "both pages say when the days end, and afterward the tester can still answe
     )
     expect theirs.is_visible("Overdue") and hers.texts(css(".alert.warning")) == [asked]
     expect editor.send(Server.desk.overviews())[0].overdue == 1
-    hers.click("Send my report")
+    hers.type("Your answer", "A thin one.")
+    hers.click("Send my answer")
     expect held_by(ann, id).stage is :in_review
   })
 }

@@ -51,10 +51,12 @@ spec fn changes_one_round(before: State, after: State, key: RoundKey, status: St
 }
 
 spec fn changes_only_recipes(before: State, after: State) -> Bool {
-  identical(
-    after,
-    State { ..before, rounds: after.rounds, methods: after.methods, failures: after.failures },
-  )
+  identical(after, State {
+    ..before,
+    rounds: after.rounds,
+    methods: after.methods,
+    failures: after.failures,
+  })
 }
 
 spec fn changes_one_status(before: State, after: State, key: RoundKey, status: Status) -> Bool {

@@ -1,11 +1,11 @@
-// A tester sends a report, and an editor accepts it or sends it back with a question.
+// A tester sends a report, and an editor accepts it or sends it back with a question to answer.
 import calls { Edit, Seen }
 import server/backend { Now, Tx, User }
 import server/private_rows { Private }
 import ./access
 import ./claims { Assignment, Card, assignment_at, card }
 import ./edits { asks_for }
-import ./report { Findings, Notes, Report, Review }
+import ./report { Exchange, Findings, Notes, Report, Review }
 import ./rounds { name_of_round }
 import ./state { ClaimKey, State, round_of }
 import ./tester_mail
@@ -40,19 +40,66 @@ export mutation send(
 
   key = (user.id, id, round)
   held = assignment_at(db, user, now, key)
-  if not held.stage.is_testers_turn() { fail calls.invalid("You've already sent your report.") }
+  if db.reports.has(key) { fail calls.invalid("You've already sent your report.") }
   findings = change.over(held.findings) else fail calls.invalid("Fill in your report first.")
 
-  earlier = db.reports.get(key)
   db.reports.put(key, Report {
     review: :waiting,
     sent_at: now,
     findings: Private(user.id, findings),
-    question: earlier?.question,
-    asked_at: earlier?.asked_at,
+    question: none,
+    asked_at: none,
   })
 
   findings
+}
+
+// What a tester fills in when they're asked a question. They may correct the `findings`, and the
+// `words` start empty.
+pub data Answer { findings: Findings?, words: Notes? = none }
+
+export mutation answer(
+  user: User,
+  edit db: State,
+  now: Now,
+  id: Text,
+  round: Int,
+  change: Edit<Answer>,
+) -> Answer {
+  claim if succeeds {
+    changes_one_report(old db, db, (user.id, id, round), :waiting)
+      and db.reports.row((user.id, id, round)) is some(saved)
+      and access.inside(some(saved.findings)) == result.findings
+      and saved.answered.size > 0
+      and access.inside(some(saved.answered[saved.answered.size - 1]))?.answer == result.words
+      and asks_for(change, result)
+  }
+
+  key = (user.id, id, round)
+  held = assignment_at(db, user, now, key)
+  if held.stage != :sent_back {
+    fail calls.invalid("No question is waiting for your answer.")
+  }
+
+  given = change.over(Answer { findings: held.findings })
+  findings = given.findings else fail calls.invalid("Fill in your report first.")
+  words = given.words else fail calls.invalid("Answer the question first.", field: "words")
+
+  saved = db.reports.get(key) else panic("it was sent back")
+  db.reports.put(key, Report {
+    ..with_answer(user, key, saved, words),
+    review: :waiting,
+    sent_at: now,
+    findings: Private(user.id, findings),
+  })
+
+  given
+}
+
+fn with_answer(user: User, key: ClaimKey, saved: Report, words: Notes) -> Report {
+  question = access.report_part(user, saved.question) else panic("only a question is answered")
+  exchange = Private(key.0, Exchange { question, answer: words })
+  Report { ..saved, question: none, answered: saved.answered + [exchange] }
 }
 
 export mutation accept(user: User, edit db: State, now: Now, seen: Seen<Assignment>) {
@@ -75,7 +122,16 @@ export mutation send_back(
       and access.inside(db.reports.row(seen.value.key())?.question) == question
   }
 
-  (key, saved) = under_review(db, user, now, seen)
+  (key, found) = under_review(db, user, now, seen)
+
+  // An earlier build took the report's own words as the answer, and they may now be corrected.
+  saved = if found.review is :waiting and found.question is not none {
+    findings = access.report_part(user, some(found.findings)) else panic("an editor reads them all")
+    with_answer(user, key, found, findings.notes)
+  } else {
+    found
+  }
+
   asked = Private(seen.value.tester_id, question)
   db.reports.put(key, Report { ..saved, review: :sent_back, question: asked, asked_at: now })
   tester_mail.tell_of_question(edit tx, key, name_of_round(db, round_of(key)))

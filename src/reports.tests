@@ -1,3 +1,4 @@
+import calls { ExportCall }
 import test_tabs { css }
 import server/scenarios { TestClient, becomes_true, move_clock, stored_rows, wait }
 import ./account { signed_in }
@@ -8,6 +9,7 @@ import ./people
 import ./recipes { posted, seen_as }
 import ./report { Outcome }
 
+// If their report was sent back, this corrects it and answers the question.
 pub fn report_on(
   client: TestClient,
   id: Str,
@@ -18,7 +20,24 @@ pub fn report_on(
 ) {
   findings = Findings { outcome, minutes, notes }
   held = held_by(client, id, round)
-  _ = client.send(Server.reports.send(id, held.round, Edit.of(held.findings, some(findings))))
+  if held.stage is :sent_back {
+    _ = client.send(answering(held, "Yes.", findings))
+  } else {
+    _ = client.send(Server.reports.send(id, held.round, Edit.of(held.findings, some(findings))))
+  }
+}
+
+pub fn answering(
+  held: Assignment,
+  words: Notes?,
+  corrected: Findings? = none,
+) -> ExportCall<Answer> {
+  given = Answer { findings: if corrected is none { held.findings } else { corrected }, words }
+  Server.reports.answer(
+    held.recipe_id,
+    held.round,
+    Edit.of(Answer { findings: held.findings }, given),
+  )
 }
 
 // Has the tester claim a new recipe and report on it, and returns its id.
@@ -135,8 +154,9 @@ test "a tester sends a report, and answers the editor's question" with scenarios
     signed_in("admin").send(Server.reports.send_back(seen_now(ann, id), "Which pan?"))
     expect becomes_true(15s, () => tab.is_visible("The editor asked: Which pan?"))
     expect tab.value("What happened?") == "It stuck."
+    tab.type("Your answer", "A steel one.")
     tab.type("What happened?", "It stuck to my steel pan.")
-    tab.click("Send my report")
+    tab.click("Send my answer")
     expect tab.texts(css(".stage, .notes")) == ["With the editor", "It stuck to my steel pan."]
   })
 }

@@ -202,30 +202,30 @@ pub fn questions_come_with_sending_back(before: State, after: State) -> Bool {
 }
 
 pub fn answers_stay_with_their_questions(before: State, after: State) -> Bool {
-  after.reports.all_changes(before.reports, (key, was, now) => {
+  after.reports.all_changes(before.reports, (_, was, now) => {
     saved = now else return true
     earlier = was else return saved.answered.is_empty()
     match (earlier.review, saved.review) {
-      (:sent_back, :waiting) => added_exchange(key, earlier, saved) is not none
+      (:sent_back, :waiting) => added_exchange(earlier, saved) is not none
 
       // An earlier build took the report's own words as the answer.
-      (:waiting, :sent_back) if earlier.question is not none =>
-        added_exchange(key, earlier, saved) is some(added)
-          and added.answer == opened(key, some(earlier.findings))?.notes
+      (:waiting, :sent_back) if earlier.question is not none => added_exchange(earlier, saved)
+          is some(added)
+        and added.answer == opened(some(earlier.findings))?.notes
       else => saved.answered == earlier.answered
     }
   })
 }
 
 // It's none unless `saved` has all of `earlier`'s, and then one for `earlier`'s question.
-fn added_exchange(key: ClaimKey, earlier: Report, saved: Report) -> Exchange? {
+fn added_exchange(earlier: Report, saved: Report) -> Exchange? {
   count = earlier.answered.size
   if saved.answered.size != count + 1 or not begins_with(saved.answered, earlier.answered) {
     return none
   }
 
-  added = try opened(key, some(saved.answered[count]))
-  if added.question == opened(key, earlier.question) { added } else { none }
+  added = try opened(some(saved.answered[count]))
+  if added.question == opened(earlier.question) { added } else { none }
 }
 
 pub fn questions_are_dated(before: State, after: State, at: Moment) -> Bool {
@@ -263,7 +263,9 @@ pub fn testers_own_their_reports(before: State, after: State) -> Bool {
   after.reports.all_changes(before.reports, (key, was, now) => {
     saved = now else return true
     (saved.findings.owner == key.0 or saved.findings == was?.findings)
-      and (saved.question is none or saved.question?.owner == key.0 or saved.question == was?.question)
+      and (saved.question is none
+        or saved.question?.owner == key.0
+        or saved.question == was?.question)
       and (owns_answers(key, now) or not owns_answers(key, was))
   })
 }
@@ -286,10 +288,10 @@ pub fn reports_have_claims(before: State, after: State) -> Bool {
     })
 }
 
-// What a private part of the report at `key` holds.
-fn opened<T: Copy + Owned>(key: ClaimKey, part: Private<T>?) -> T? {
+// What a private part of a report holds, whoever owns it.
+fn opened<T: Copy + Owned>(part: Private<T>?) -> T? {
   stored = try part
-  copy try stored.read(private_rows.read_as(key.0))
+  copy try stored.read(private_rows.read_as(stored.owner))
 }
 
 // ## Failures
@@ -298,7 +300,7 @@ pub fn freed_failures_are_remembered(before: State, after: State) -> Bool {
   after.reports.all_changes(before.reports, (key, was, now) => {
     round = round_of(key)
     held = claim_in(before.rounds.get(round), key.0) else return true
-    findings = opened(key, was?.findings) else return true
+    findings = opened(was?.findings) else return true
     failure = Failure { outcome: findings.outcome, kitchen: held.kitchen }
     now is not none
       or findings.outcome == :worked

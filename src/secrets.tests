@@ -16,7 +16,7 @@ import ./people { id_of, invited }
 import ./recipe { Lines }
 import ./recipes { Listing, Manuscript, posted, sample, starting, test_again }
 import ./report { Outcome }
-import ./reports { ask, report_on, reported, seen_now }
+import ./reports { answering, ask, report_on, reported, seen_now }
 
 with scenarios
 
@@ -53,6 +53,7 @@ pub fn try_guesses(
     _ = outsider.post_call(Server.recipes.revise(id, round, Edit.of(written, sample("Stew"))))
     _ = outsider.post_call(Server.recipes.start_round(id, round, Edit.of(written, sample("Stew"))))
     _ = outsider.post_call(Server.reports.send(id, round, Edit.of(held.findings, none)))
+    _ = outsider.post_call(answering(held, "Yes."))
     for call in [
       Server.recipes.post(listing),
       Server.recipes.close(listing),
@@ -186,13 +187,21 @@ test "a tester can't tell who holds a place" {
   })
 }
 
+// Gives an outsider a place, and shows two_worlds how a report and an answer are sent.
+fn answer_once(outsider: TestClient, id: Str) {
+  outsider.send(claiming(id))
+  report_on(outsider, id)
+  ask(outsider, id, "Which pot?")
+  _ = outsider.send(answering(held_by(outsider, id), "A deep one."))
+}
+
 test "a tester can't tell that another on their recipe has reported, or been paid" {
   set_time_limit(5m)
   two_worlds.run(play, worlds => {
     (ann, bo, editor) = (tester("ann", :gas), outsider_on(:induction), signed_in("admin"))
     id = posted("Soup")
     ann.send(claiming(id))
-    bo.send(claiming(id))
+    answer_once(bo, id)
     unreported = held_by(ann, id)
     _ = worlds.secretly(owner: ann, outsiders: [bo], () => {
       report_on(ann, id)
@@ -224,6 +233,26 @@ test "a tester can't tell what an editor asked another on their recipe" {
   })
 }
 
+test "a tester can't tell what another on their recipe answered" {
+  set_time_limit(5m)
+  two_worlds.run(play, worlds => {
+    (ann, bo) = (tester("ann", :gas), outsider_on(:induction))
+    id = reported(ann, "Soup")
+    bo.send(claiming(id))
+    report_on(bo, id)
+    for client in [copy ann, copy bo] { ask(client, id, "Which pan?") }
+    held = held_by(ann, id)
+    _ = worlds.secretly_either(
+      owner: ann,
+      outsiders: [bo],
+      () => ann.post_call(answering(held, "A thin one.")),
+      () => ann.post_call(answering(held, "A wok.")),
+    )
+
+    try_guesses([bo], held)
+  })
+}
+
 test "a tester can't tell whether another is owed a fee" {
   set_time_limit(5m)
   two_worlds.run(play, worlds => {
@@ -239,7 +268,8 @@ test "a tester can't tell what a freed place's report said" {
   set_time_limit(5m)
   two_worlds.run(play, worlds => {
     (ann, bo, id) = (tester("ann", :gas), outsider_on(:induction), posted("Soup"))
-    for client in [copy ann, copy bo] { client.send(claiming(id)) }
+    ann.send(claiming(id))
+    answer_once(bo, id)
     (unreported, editor) = (held_by(ann, id), signed_in("admin"))
     _ = worlds.secretly_either(
       owner: editor,

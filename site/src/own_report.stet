@@ -3,16 +3,25 @@ import drafts
 import editing { Draft }
 import widgets/toasts
 import ../../src/claims { Assignment }
-import ../../src/report { Outcome }
-import ../../src/reports
+import ../../src/report { Exchange, Findings, Outcome }
+import ../../src/reports { Answer }
 import ./layout { Field, TextBox }
-import ./report_parts { Question, ReportText, StageBadge, outcome_label }
+import ./report_parts { Questions, ReportText, StageBadge, outcome_label }
 
-pub view OwnReport(held: Assignment) {
+pub view OwnReport(held: Assignment, answered: [Exchange]) {
   <div id="report-{held.round}" class="card stack">
     <div class="row"><h2>"Your report"</h2><StageBadge held={held}/></div>
-    <Question held={held}/>
-    if held.stage.is_testers_turn() { <ReportForm held={held}/> } else { <ReportText held={held}/> }
+    match held.stage {
+      :cooking => <ReportForm held={held}/>
+      :sent_back => {
+        <Questions held={held} answered={answered}/>
+        <AnswerForm held={held}/>
+      }
+      :in_review | :accepted | :paid => {
+        <ReportText held={held}/>
+        <Questions held={held} answered={answered}/>
+      }
+    }
   </div>
 }
 
@@ -27,24 +36,7 @@ view ReportForm(held: Assignment) {
       toasts.show("Thank you. Your report is with the editor.", kind: :success)
     }
   >
-    <fieldset>
-      <legend>"How did it turn out?"</legend>
-      <div class="tiles">
-        for outcome in Outcome.all {
-          <label class="tile">
-            <input type="radio" value={outcome.name} checked={edit @draft.outcome}/>
-            {outcome_label(outcome)}
-          </label>
-        }
-      </div>
-    </fieldset>
-    <Field label="Minutes it took you" type="number" value={edit @draft.minutes} required/>
-    <TextBox
-      label="What happened?"
-      placeholder="What was unclear, what you changed, and how your stove behaved"
-      value={edit @draft.notes}
-      required
-    />
+    <FindingsFields findings={edit @draft}/>
     // Round 1's has the name that drafts had before there were rounds.
     <drafts.Autosave
       name={if held.round == 1 { "report" } else { "report on round {held.round}" }}
@@ -54,4 +46,48 @@ view ReportForm(held: Assignment) {
       <small>"You can't change it afterward, unless the editor asks a question."</small>
     </div>
   </form>
+}
+
+view AnswerForm(held: Assignment) {
+  var draft = Draft.of(Answer { findings: held.findings })
+
+  <form
+    edits={edit @draft}
+    key={held.recipe_id}
+    on.submit={
+      await Server.reports.answer(held.recipe_id, held.round, form)
+      form.reset()  // The next question may have come already.
+      toasts.show("Thank you. Your answer is with the editor.", kind: :success)
+    }
+  >
+    <TextBox label="Your answer" value={edit @draft.words} required/>
+    <h3>"Correct your report, if you need to"</h3>
+    <FindingsFields findings={edit @draft.findings}/>
+    <drafts.Autosave name="answer on round {held.round}"/>
+    <div class="row">
+      <button class="primary">"Send my answer"</button>
+      <small>"You can't change it afterward."</small>
+    </div>
+  </form>
+}
+
+view FindingsFields(edit findings: Draft<Findings?>) {
+  <fieldset>
+    <legend>"How did it turn out?"</legend>
+    <div class="tiles">
+      for outcome in Outcome.all {
+        <label class="tile">
+          <input type="radio" value={outcome.name} checked={edit @findings.outcome}/>
+          {outcome_label(outcome)}
+        </label>
+      }
+    </div>
+  </fieldset>
+  <Field label="Minutes it took you" type="number" value={edit @findings.minutes} required/>
+  <TextBox
+    label="What happened?"
+    placeholder="What was unclear, what you changed, and how your stove behaved"
+    value={edit @findings.notes}
+    required
+  />
 }

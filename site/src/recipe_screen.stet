@@ -161,7 +161,9 @@ view RoundBody(page: RoundPage, moves: [Move] = [], on.move: Move, children: vie
       }
       children()
       <RecipeSheet ingredients={@brief.ingredients} method={page.method}/>
-      if page.own is some(held) { <OwnReport held={held} key={held.round}/> }
+      if page.own is some(held) {
+        <OwnReport held={held} answered={page.answered} key={held.round}/>
+      }
     </div>
   </div>
 }
@@ -184,7 +186,7 @@ view Testers(testers: [Card], failures: [Failure], is_latest: Bool) {
       </p>
     }
     for card in testers key card.held.tester_id {
-      <ReviewCard held={card.held} may_review={card.may_review}>
+      <ReviewCard card={card}>
         if card.has_rounds { <p class="book">"Round {card.held.round}"</p> }
       </ReviewCard>
     }

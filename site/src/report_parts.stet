@@ -2,7 +2,7 @@
 import widgets/relative_time { RelativeTime }
 import ../../share/round_name { round_name }
 import ../../src/claims { Assignment, Card }
-import ../../src/report { Outcome }
+import ../../src/report { Exchange, Outcome }
 import ./formats { cooking_time }
 
 pub table outcome_label(outcome: Outcome) -> Str {
@@ -68,8 +68,22 @@ fn overrun(minutes: Int) -> Text {
   " ({cooking_time(minutes.abs())} {if minutes > 0 { "over" } else { "under" }})"
 }
 
-pub view Question(held: Assignment) {
-  if held.question is some(question) {
-    <p class="question"><strong>"The editor asked: "</strong>{question}</p>
+pub view Questions(held: Assignment, answered: [Exchange]) {
+  for i, exchange in answered key i {
+    <div class="exchange">
+      <Question words={exchange.question}/>
+      <p class="answer"><strong>"Answer: "</strong>{exchange.answer}</p>
+    </div>
   }
+  if held.question is some(question) {
+    <div class="exchange">
+      <Question words={question}/>
+      // Only an earlier build took a report back with no answer of its own.
+      if held.stage is :in_review { <p class="muted">"The report above was sent in answer."</p> }
+    </div>
+  }
+}
+
+view Question(words: Str) {
+  <p class="question"><strong>"The editor asked: "</strong>{words}</p>
 }

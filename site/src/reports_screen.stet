@@ -18,7 +18,7 @@ view ReportsScreen() at "/reports" in Shell {
   }
   <div class="reviews">
     for card in @unread key "{card.held.tester_id} {card.held.recipe_id} {card.held.round}" {
-      <ReviewCard held={card.held} may_review={card.may_review}>
+      <ReviewCard card={card}>
         <h2><RoundLink card={card}/></h2>
       </ReviewCard>
     }

@@ -3,15 +3,17 @@ import calls
 import locale
 import widgets/dialog
 import widgets/relative_time { RelativeTime }
-import ../../src/claims { Assignment }
+import ../../src/claims { Assignment, Card }
 import ../../src/reports
 import ./formats { dollars }
 import ./kitchen_icons { StoveDisc }
 import ./layout { TextBox }
-import ./report_parts { Question, ReportText, StageBadge, what_is_remembered }
+import ./report_parts { Questions, ReportText, StageBadge, what_is_remembered }
 
 // `children` go at the top of the card.
-pub view ReviewCard(held: Assignment, may_review: Bool, children: view()) {
+pub view ReviewCard(card: Card, children: view()) {
+  Card { held, answered, may_review, .. } = card
+
   <div class="card stack review">
     children()
     <div class="row">
@@ -25,8 +27,8 @@ pub view ReviewCard(held: Assignment, may_review: Bool, children: view()) {
       </div>
       <div class="row end"><StageBadge held={held} may_review={may_review}/></div>
     </div>
-    <Question held={held}/>
     <ReportText held={held}/>
+    <Questions held={held} answered={answered}/>
     if held.stage is :cooking | :sent_back | :in_review {
       <ReviewButtons held={held} may_review={may_review}/>
     }

@@ -1,0 +1,2 @@
+
+4170717252 18663 30 2 5639
