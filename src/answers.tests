@@ -121,3 +121,33 @@ test "a decision from before an answer is refused, and freeing the place deletes
     expect conversation(cy.open_tab("/recipes/{id}")) == ["It was fine."]
   })
 }
+
+// ## A question that's replaced
+
+const step_2 = "The editor asked: Did you skip step 2?"
+
+test "an answer to a question that has been replaced is refused, and she can then send another" {
+  play(() => {
+    ((cy, id), moment) = (asked_about_salt(), each("on its way", "at once", "a minute later"))
+    tab = cy.open_tab("/recipes/{id}")
+    tab.type("Your answer", "Yes, I did.")
+    if moment == "on its way" {
+      tab.set_network(:late_request(2s))
+      tab.click("Send my answer")
+    }
+
+    ask(cy, id, "Did you skip step 2?")
+    if moment == "a minute later" { wait(1m) }
+    if moment == "on its way" { wait(5s) } else { tab.click("Send my answer") }
+    expect held_by(cy, id).stage == :sent_back
+    expect tab.texts(css(".form-error")) == [
+      "Your answer wasn't sent, since the editor has replaced the question. The new one is: Did you skip step 2?",
+    ]
+    expect conversation(tab) == [step_2] and tab.value("Your answer") == "Yes, I did."
+
+    tab.set_network(:ok)
+    answer_on(tab, "No.")
+    expect conversation(signed_in("admin").open_tab("/reports"))
+      == ["It curdled at step 2.", step_2, "Answer: No."]
+  })
+}
