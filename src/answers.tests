@@ -6,6 +6,7 @@ import ./account { signed_in }
 import ./claims { claiming, held_by }
 import ./main { play }
 import ./moves { claimed_soup }
+import ./report { Notes }
 import ./reports { answering, ask, report_on, seen_now }
 
 with scenarios, test_tabs
@@ -149,5 +150,59 @@ test "an answer to a question that has been replaced is refused, and she can the
     answer_on(tab, "No.")
     expect conversation(signed_in("admin").open_tab("/reports"))
       == ["It curdled at step 2.", step_2, "Answer: No."]
+  })
+}
+
+type Event = types | clears | replaced | hears | reloads | comes_back | sends
+type Events = List<Event> where it.size <= 12
+
+// An answer is written for the question that was showing when it was begun, until a refusal gives
+// her another.
+test "whatever happens as she writes, an answer is taken just if its question is still waiting" (
+  events: Events,
+) {
+  set_time_limit(5m)
+  play(() => {
+    (cy, id) = asked_about_salt()
+    tab = cy.open_tab("/recipes/{id}")
+    var waiting = Text("Did you use salt?"), written_for: Text? = none
+    for number, event in [Event.types] + events + [:types, :sends, :sends] {
+      match event {
+        :types => {
+          if written_for is none {
+            written_for = conversation(tab)[0].replace("The editor asked: ", "")
+          }
+
+          tab.type("Your answer", "Answer {number}.")
+        }
+        :clears => {
+          tab.type("Your answer", "")
+          written_for = none
+        }
+        :replaced => {
+          waiting = "Is it \{question\} {number}?"
+          ask(cy, id, Notes.of(waiting) else panic("it's short"))
+        }
+        :hears => wait(20s)
+        :reloads => tab.reload()
+        :comes_back => for label in ["Board", "Soup"] { tab.click(label) }
+        :sends => {
+          tab.click("Send my answer")
+          answered = cy.send(Server.claims.mine())[0].answered
+          if written_for == waiting {
+            expect answered.map(it => Text(it.question)) == [waiting]
+            return
+          }
+
+          expect answered == []
+          if written_for is not none {
+            expect tab.has_text(css(".form-error"), waiting)
+            written_for = waiting
+          }
+        }
+      }
+    }
+
+    panic("her last try should have been taken")
   })
 }

@@ -167,6 +167,14 @@ fn draw_step(edit rng: random.Rng, model: Model, number: Int) -> Step {
   }
 
   written = draw_manuscript(edit rng, model, number, model.dishes[dish].written)
+
+  // Most answers are for the question that's waiting, and some are for another or for none.
+  written_for: Text? = match number % 8 {
+    0 => none
+    1 => "An earlier question"
+    else => model.find_place(tester, dish).map(at => copy model.places[at])?.question
+  }
+
   outcome = pick(edit rng, [Outcome.worked, :worked, :needed_changes, :failed])
   Step {
     kind,
@@ -177,6 +185,7 @@ fn draw_step(edit rng: random.Rng, model: Model, number: Int) -> Step {
     written,
     words: "Words {number}",
     answer: "Answer {number}",
+    written_for,
     outcome,
   }
 }
@@ -263,7 +272,8 @@ fn Running.take_step(edit self, model: Model, step: Step) {
     }
     :answer => {
       findings = Findings { outcome: step.outcome, minutes: 60, notes: step.words }
-      _ = client.send(answering(@assignment(step, dish.round), step.answer, findings))
+      held = Assignment { ..@assignment(step, dish.round), question: step.written_for }
+      _ = client.send(answering(held, step.answer, findings))
     }
     :draft | :publish => {
       @recipe_ids.push(client.send(Server.recipes.add(step.written, step.kind == :draft)))

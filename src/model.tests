@@ -47,6 +47,7 @@ pub data Step {
   written: Manuscript,
   words: Notes,
   answer: Notes,
+  written_for: Text?,
   outcome: Outcome,
 }
 
@@ -208,7 +209,7 @@ pub fn Model.allows(self, step: Step) -> Bool {
       and stage is some(:cooking | :sent_back)
     :move_place => is_own and @after_move(step.who, step.dish) is not none
     :report => is_own and stage == :cooking
-    :answer => is_own and stage == :sent_back
+    :answer => is_own and stage == :sent_back and step.written_for == place?.question
     :draft | :publish => can_complete(brief.needs, []) and not @is_past_due(brief)
     :revise => dish.status is not none
       and can_complete(brief.needs, @cooks(step.dish))

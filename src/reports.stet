@@ -54,9 +54,9 @@ export mutation send(
   findings
 }
 
-// What a tester fills in when they're asked a question. They may correct the `findings`, and the
-// `words` start empty.
-pub data Answer { findings: Findings?, words: Notes? = none }
+// What a tester fills in when they're asked a question. They may correct the `findings`. The `words`
+// start empty, and so does `question`, which is the one that those were written for.
+pub data Answer { findings: Findings?, question: Text? = none, words: Notes? = none }
 
 export mutation answer(
   user: User,
@@ -71,7 +71,9 @@ export mutation answer(
       and db.reports.row((user.id, id, round)) is some(saved)
       and access.inside(some(saved.findings)) == result.findings
       and saved.answered.size > 0
-      and access.inside(some(saved.answered[saved.answered.size - 1]))?.answer == result.words
+      and access.inside(some(saved.answered[saved.answered.size - 1])) is some(added)
+      and added.question == result.question
+      and added.answer == result.words
       and asks_for(change, result)
   }
 
