@@ -34,6 +34,7 @@ None.
 - Only the tester who holds a place writes its report. It can't be changed once it's sent, unless an editor sends it back with a question. An accepted report never changes.
 - A report that was sent back only returns with an answer, which has a box of its own, is required, and has up to 4,000 characters. The tester may correct the report as they answer.
 - Every answered question stays with its answer, oldest first, until the place is freed. No later question or answer changes or removes it.
+- An answer is only ever shown with the question that it was written for. If that has been replaced, the answer is refused with the new question, and the tester keeps their typing and can send again.
 - A report is only deleted when its place is freed.
 - Freeing a place never hides a failure. If its report said anything but "Worked as written", its round remembers that outcome and the place's kitchen, and is Needs work wherever it would have been Passed. It only forgets them when its ingredients, method or stated time are edited, or its recipe is deleted. A new round starts clean.
 - No editor can take away a tester's place or report within seven days (168 hours) of the latest question to them about it. A question that was saved without its time, by an earlier build, gives no such days.
@@ -70,6 +71,7 @@ None.
 - An editor's preview of the places shows them as they'd be on an open recipe.
 - Only a tester who has described their kitchen has the board's filters. Anyone else gets every open recipe, even from a filtered link.
 - An editor who has sent a report back may still accept it as it stands, or ask another question in place of one that's unanswered, which then goes. Freeing its place deletes it, with its questions and answers.
+- An answer is written for the question that was showing when the tester began typing in its empty box, even after a reload, until a refusal gives them another. Asking again in the very same words doesn't replace a question, though it starts the seven days afresh.
 - A report that an earlier build took as the answer to a question is still shown with that question. If another is asked, the report's words at that moment are kept as the first one's answer.
 - A failure goes by what the report said when its place was freed. It has no name or words, is owed nothing, and isn't in the results. Editors see a round's failures above its testers, oldest first, and whoever frees such a place is first told that it's remembered.
 - During the seven days after a question the place isn't marked overdue, and its tester may still give it back. Afterward they can answer until they're released. The days keep running while the tester is disabled. A place with no report can be released at once.

@@ -141,7 +141,7 @@ test "an answer to a question that has been replaced is refused, and she can the
     if moment == "a minute later" { wait(1m) }
     if moment == "on its way" { wait(5s) } else { tab.click("Send my answer") }
     expect held_by(cy, id).stage == :sent_back
-    expect tab.texts(css(".form-error")) == [
+    expect tab.texts(css(".field-error")) == [
       "Your answer wasn't sent, since the editor has replaced the question. The new one is: Did you skip step 2?",
     ]
     expect conversation(tab) == [step_2] and tab.value("Your answer") == "Yes, I did."
@@ -196,13 +196,43 @@ test "whatever happens as she writes, an answer is taken just if its question is
 
           expect answered == []
           if written_for is not none {
-            expect tab.has_text(css(".form-error"), waiting)
+            expect tab.has_text(css(".field-error"), waiting)
             written_for = waiting
+            wait(2s)  // A quicker press is taken for a double click.
           }
         }
       }
     }
 
     panic("her last try should have been taken")
+  })
+}
+
+test "the second press of a double click doesn't send an answer that the first had refused" {
+  play(() => {
+    (cy, id) = asked_about_salt()
+    tab = cy.open_tab("/recipes/{id}")
+    tab.type("Your answer", "Yes, I did.")
+    ask(cy, id, "Did you skip step 2?")
+    wait(20s)
+    tab.double_click("Send my answer")
+    wait(5s)
+    expect held_by(cy, id).stage == :sent_back
+  })
+}
+
+test "she can answer a new question after one refusal, however long or oddly spaced it is" {
+  play(() => {
+    (cy, id) = asked_about_salt()
+    tab = cy.open_tab("/recipes/{id}")
+    tab.type("Your answer", "Yes, I did.")
+    question = each(Text(" Which\r\n\n  <pan>?\t\n"), "🍳".repeat(4_000))
+    ask(cy, id, Notes.of(question) else panic("it fits"))
+    wait(each(0s, 1m))
+    tab.click("Send my answer")
+    if each(false, true) { tab.reload() }
+    answer_on(tab, "No.")
+    expect cy.send(Server.claims.mine())[0].answered.map(it => "{it.question}{it.answer}")
+      == ["{question}No."]
   })
 }

@@ -12,8 +12,8 @@ import ./main { play }
 import ./moves { in_round_2, moving, retested_soup, terms_of, unmoved }
 import ./recipe { Usd }
 import ./recipes { Manuscript, posted, sample, seen_as, starting }
-import ./report { Findings }
-import ./reports { reported, seen_now }
+import ./report { Exchange, Findings }
+import ./reports { answering, ask, reported, seen_now }
 import ./board
 import ./payments { Debt, earned, first_debt }
 import ./people { invited }
@@ -241,6 +241,42 @@ test "one editor asks another question as a second releases the place" {
 
     left = if has_first_won(replies, "given back or released", "until 15 March") { 1 } else { 0 }
     expect stoves_on(id).size == left
+  })
+}
+
+test "an answer races the replacing of its question" {
+  play(() => {
+    (ann, editor) = (tester("ann", :gas), signed_in("admin"))
+    id = reported(ann, "Pie")
+    ask(ann, id, "Which pan?")
+    (sending, replacing) =
+      (answering(held_by(ann, id), "A wok."), Server.reports.send_back(seen_now(ann, id), "Salt?"))
+    replies = race(() => ann.post_call(sending), () => editor.post_call(replacing))
+
+    card = editor.send(Server.claims.on_recipe(id))[0]
+    if has_first_won(replies, "The new one is: Salt?", "changed_elsewhere") {
+      expect card.answered == [Exchange { question: "Which pan?", answer: "A wok." }]
+        and card.held.question is none
+    } else {
+      expect card.answered == [] and card.held.question == "Salt?"
+    }
+  })
+}
+
+test "an answer that corrects a failure races the release of its place" {
+  play(() => {
+    (ann, editor) = (tester("ann", :gas), signed_in("admin"))
+    id = reported(ann, "Pie")
+    ask(ann, id, "Sure?")
+    move_clock(168h)
+    worked = Findings { outcome: :worked, minutes: 60, notes: "It was fine." }
+    (sending, releasing) =
+      (answering(held_by(ann, id), "No.", worked), Server.claims.free_place(seen_now(ann, id)))
+    replies = race(() => ann.post_call(sending), () => editor.post_call(releasing))
+
+    has_answered = has_first_won(replies, "given back or released", "changed_elsewhere")
+    failures = editor.send(Server.board.recipe_page(id, none)).latest.failures
+    expect (stoves_on(id).size, failures.size) == (if has_answered { (1, 0) } else { (0, 1) })
   })
 }
 

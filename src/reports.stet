@@ -2,6 +2,7 @@
 import calls { Edit, Seen }
 import server/backend { Now, Tx, User }
 import server/private_rows { Private }
+import ../share/replaced_question
 import ./access
 import ./claims { Assignment, Card, assignment_at, card }
 import ./edits { asks_for }
@@ -54,8 +55,8 @@ export mutation send(
   findings
 }
 
-// What a tester fills in when they're asked a question. They may correct the `findings`. The `words`
-// start empty, and so does `question`, which is the one that those were written for.
+// What a tester fills in when they're asked a question. They may correct the `findings`. The
+// `words` start empty, and so does `question`, which is the one that those were written for.
 pub data Answer { findings: Findings?, question: Text? = none, words: Notes? = none }
 
 export mutation answer(
@@ -83,9 +84,13 @@ export mutation answer(
     fail calls.invalid("No question is waiting for your answer.")
   }
 
+  question = held.question else panic("a report is sent back with a question")
   given = change.over(Answer { findings: held.findings })
   findings = given.findings else fail calls.invalid("Fill in your report first.")
   words = given.words else fail calls.invalid("Answer the question first.", field: "words")
+  if given.question != question {
+    fail calls.invalid(replaced_question.refusal(question), field: "words")
+  }
 
   saved = db.reports.get(key) else panic("it was sent back")
   db.reports.put(key, Report {

@@ -32,7 +32,12 @@ pub fn answering(
   words: Notes?,
   corrected: Findings? = none,
 ) -> ExportCall<Answer> {
-  given = Answer { findings: if corrected is none { held.findings } else { corrected }, question: held.question, words }
+  given = Answer {
+    findings: if corrected is none { held.findings } else { corrected },
+    question: held.question,
+    words,
+  }
+
   Server.reports.answer(
     held.recipe_id,
     held.round,

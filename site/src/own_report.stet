@@ -2,6 +2,7 @@
 import drafts
 import editing { Draft }
 import widgets/toasts
+import ../../share/replaced_question
 import ../../src/claims { Assignment }
 import ../../src/report { Exchange, Findings, Outcome }
 import ../../src/reports { Answer }
@@ -48,19 +49,41 @@ view ReportForm(held: Assignment) {
   </form>
 }
 
+// An answer is for the question that was showing when it was begun, until a refusal has shown the
+// tester another. That's kept in the draft, so that it comes back with their typing after a reload.
 view AnswerForm(held: Assignment) {
   var draft = Draft.of(Answer { findings: held.findings })
+
+  fn note_question(typed: Str) {
+    if typed.is_blank() {
+      @draft.question.set(none)
+    } else if @draft.question.value() is none {
+      @draft.question.set(held.question)
+    }
+  }
 
   <form
     edits={edit @draft}
     key={held.recipe_id}
     on.submit={
-      await Server.reports.answer(held.recipe_id, held.round, form)
+      await Server.reports.answer(held.recipe_id, held.round, form) catch error {
+        if replaced_question.named_in(error.message) is some(question) {
+          @draft.question.set(question)
+        }
+
+        fail error
+      }
+
       form.reset()  // The next question may have come already.
       toasts.show("Thank you. Your answer is with the editor.", kind: :success)
     }
   >
-    <TextBox label="Your answer" value={edit @draft.words} required/>
+    <TextBox
+      label="Your answer"
+      value={edit @draft.words}
+      on.input={note_question(value)}
+      required
+    />
     <h3>"Correct your report, if you need to"</h3>
     <FindingsFields findings={edit @draft.findings}/>
     <drafts.Autosave name="answer on round {held.round}"/>
