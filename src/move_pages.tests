@@ -161,3 +161,28 @@ test "each earlier place's button moves that place" {
     expect buttons(tab) == []
   })
 }
+
+// ## Claiming in place of moving
+
+test "claiming asks first where she could move, and she can then decline, or have both places" {
+  play(() => {
+    (cy, id) = retested_soup(8, 15)
+    tab = cy.open_tab("/recipes/{id}?round=2")
+    tab.click("Claim a place")
+    expect terms_of(cy) == [unmoved]
+    expect tab.texts(css("dialog :is(h2, p)")) == [
+      "Claim a second place?",
+      "This is a second place, which pays $8 and is due by Jun 15, 2027. You'll still have round 1 to cook, and you then can't move it here.",
+    ]
+    tab.click("Don't claim it")
+    expect terms_of(cy) == [unmoved]
+
+    if each(true, false) {
+      for label in [button, "Move my place"] { tab.click(label) }
+      expect terms_of(cy) == ["round 2, coil, 10.00, 2027-06-20"]
+    } else {
+      for label in ["Claim a place", "Claim it"] { tab.click(label) }
+      expect terms_of(cy) == [unmoved, "round 2, coil, 8.00, 2027-06-15"] and buttons(tab) == []
+    }
+  })
+}
