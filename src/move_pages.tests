@@ -1,14 +1,15 @@
 // The button that moves a place, and its confirmation.
 import test_tabs { BrowserTab, css }
-import server/scenarios { becomes_true, wait }
+import server/scenarios { TestClient, becomes_true, wait }
+import ../share/places { Needs }
 import ./account { signed_in }
 import ./board { drawn_places }
 import ./claims { claiming }
 import ./kitchens { set_kitchen, tester }
 import ./main { play }
-import ./moves { retested_soup, terms_of, unmoved }
+import ./moves { any_three, moves_for, retested_soup, terms_of, unmoved }
 import ./recipes { rewrite, seen_as, starting }
-import ./reports { conclude, report_on, seen_now }
+import ./reports { ask, conclude, report_on, seen_now }
 import ./results { results }
 
 with scenarios, test_tabs
@@ -184,5 +185,52 @@ test "claiming asks first where she could move, and she can then decline, or hav
       for label in ["Claim a place", "Claim it"] { tab.click(label) }
       expect terms_of(cy) == [unmoved, "round 2, coil, 8.00, 2027-06-15"] and buttons(tab) == []
     }
+  })
+}
+
+type Situation = cooking | two_places | reported | questioned | old_stove_barred | no_place
+
+// Returns Cy and the soup's id. Whatever her situation, she could claim its latest round.
+fn able_to_claim(situation: Situation) -> (TestClient, Text) {
+  only_gas = Needs { places: 1, stoves: [:gas], wants_beginner: false }
+  (cy, id) = retested_soup(8, 15, if situation is :old_stove_barred { only_gas } else { any_three })
+  match situation {
+    :cooking => {}
+    :two_places => {
+      cy.send(claiming(id))
+      _ = signed_in("admin").send(starting(id, _ => {}))
+    }
+    :reported | :questioned => report_on(cy, id)
+    :old_stove_barred => set_kitchen(cy, :gas, :confident)
+    :no_place => cy.send(Server.claims.free_place(seen_now(cy, id)))
+  }
+
+  if situation is :questioned { ask(cy, id, "Which pan?") }
+  (cy, id)
+}
+
+test "wherever a move is offered, it's bolder than a claim, and no one press takes it away" {
+  set_time_limit(5m)
+  play(() => {
+    (cy, id) = able_to_claim(Situation.all[each(0..Situation.all.size)])
+    (offered, places) = (moves_for(cy, id), terms_of(cy))
+    tab = cy.open_tab("/recipes/{id}?round={each(1, 2, 3)}")
+    expect tab.count(css(".newer-round button:not(.primary)")) == 0
+    for notice in tab.texts(css(".newer-round")) {
+      has_button = notice.contains("Move my place")
+      expect notice.contains("You can stay") == has_button
+      expect not (has_button and notice.contains("should still cook"))
+    }
+
+    labels = tab.texts(css("main button:not(.newer-round *)"))
+    label = labels[each(0..labels.size)]
+    if label == "Claim a place" {
+      expect tab.is_visible(css(".primary", text: label)) == offered.is_empty()
+    }
+
+    tab.click(label)
+    expect moves_for(cy, id) == offered
+    is_claimed = label == "Claim a place" and offered.is_empty()
+    expect terms_of(cy).size == places.size + (if is_claimed { 1 } else { 0 })
   })
 }
