@@ -55,6 +55,7 @@ None.
 - A round can be started when the latest is closed or past due, with anything or nothing changed. It has a new recipe's checks, and nobody is mailed. A new title or book is then every round's.
 - An earlier round's reports are sent, reviewed and paid as usual, and each one's time is compared with its own round's. A place that's freed there isn't offered again.
 - The button that moves a place is beside both notices of a newer round, which are on the tester's own round and on the latest. The confirmation gives the new fee and date, and says that the old method will be lost, and to stay if it's already been cooked.
+- Where a move is offered, it's the bolder button, and the notice offers the choice of staying or moving. "Claim a place" then asks first, giving the second place's fee and date, and saying that the first is still to cook and can't then move. Any other claim is one press.
 - A moved place is an ordinary one, claimed at the time of the move. Nobody is mailed, and it can't move back, but it can move on to a still newer round. A tester who is overdue may move, and one who has several earlier places chooses which.
 - A tester's recipe page shows one round at a time. Unless the link names one, that's the newest in which they have a place, or else the latest. They can only open an earlier round while they have a place in it.
 - Once a recipe has several rounds, each card, fee and mail that names it names the round too, even a mail that was queued before that.

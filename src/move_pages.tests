@@ -223,6 +223,7 @@ test "wherever a move is offered, it's bolder than a claim, and no one press tak
     }
 
     labels = tab.texts(css("main button:not(.newer-round *)"))
+    if labels.is_empty() { return }  // Her report is with the editor.
     label = labels[each(0..labels.size)]
     if label == "Claim a place" {
       expect tab.is_visible(css(".primary", text: label)) == offered.is_empty()
@@ -232,5 +233,32 @@ test "wherever a move is offered, it's bolder than a claim, and no one press tak
     expect moves_for(cy, id) == offered
     is_claimed = label == "Claim a place" and offered.is_empty()
     expect terms_of(cy).size == places.size + (if is_claimed { 1 } else { 0 })
+  })
+}
+
+test "a second place is only claimed on the terms that she was asked about" {
+  play(() => {
+    ((cy, id), editor) = (retested_soup(8, 15), signed_in("admin"))
+    tester("di", :gas).send(claiming(id))
+    tab = cy.open_tab("/recipes/{id}?round=2")
+    tab.click("Claim a place")
+    if each(true, false) {
+      rewrite(editor, id, brief => { brief.fee = 5 })
+    } else {
+      _ = editor.send(starting(id, _ => {}))
+    }
+
+    wait(each(0s, 20s))
+    tab.click("Claim it")
+    expect terms_of(cy) == [unmoved] and tab.texts(css("#notices")).join("") != ""
+  })
+}
+
+test "a tester who could move either of two places is told that she'll have both to cook" {
+  play(() => {
+    (cy, id) = able_to_claim(:two_places)
+    tab = cy.open_tab("/recipes/{id}?round=3")
+    tab.click("Claim a place")
+    expect tab.has_text(css("dialog"), "You'll still have round 1 and round 2 to cook")
   })
 }

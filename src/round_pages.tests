@@ -14,6 +14,8 @@ with scenarios, test_tabs
 
 const still_cook = "There's a newer round of this recipe, but you should still cook the text that you claimed, which is below."
 
+const stay_or_move = "Round 2 is a newer round of this recipe. You can stay in round 1 and cook the text that you claimed, or move your place."
+
 fn sheet(tab: BrowserTab) -> Text {
   tab.texts(css("h1, .facts span, .fee, .ingredients li, .method li")).join(" | ")
 }
@@ -52,16 +54,17 @@ test "a tester's page stays on the text that they claimed, and they report on th
       (written.brief.title, written.brief.minutes, written.brief.fee) = ("Stew", 20, 15)
     }))
 
-    expect becomes_true(15s, () => tab.is_visible(still_cook))
+    expect becomes_true(15s, () => tab.is_visible(stay_or_move))
     expect sheet(tab)
       == "Stew (round 1) | 1 hr 15 min | Report by Mar 15, 2027 | $40 | Rice | Stock | Toast the rice. | Add the stock."
     expect tab.value("What happened?") == "It stuck."
 
     tab.click("Round 2")
     expect sheet(tab) == "Stew (round 2) | 20 min | Report by Mar 15, 2027 | $15 | Barley"
-    expect tab.has_text(css(".alert"), "For your place in round 1, you should still cook")
+    expect tab.is_visible(stay_or_move)
     expect not tab.received_text().contains("Bake it.")
-    tab.click("Claim a place")
+    for label in ["Claim a place", "Claim it"] { tab.click(label) }
+    expect tab.has_text(css(".newer-round"), "For your place in round 1, you should still cook")
     expect tab.texts(css(".method li")) == ["Bake it."] and tab.value("What happened?") == ""
 
     tab.click("Round 1")
@@ -81,7 +84,7 @@ test "the board leads to the latest round, and a tester's own list to the one th
     test_again(id)
     tab = cy.open_tab("/")
     tab.click("Soup (round 2)")
-    tab.click("Claim a place")
+    for label in ["Claim a place", "Claim it"] { tab.click(label) }
     tab.visit("/my-tests")
     tab.click("Soup (round 1)")
     expect tab.is_visible(still_cook)

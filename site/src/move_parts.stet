@@ -1,15 +1,23 @@
-// The button that moves a tester's place to the latest round, and its confirmation.
+// The notice that offers to move a tester's place to the latest round, and its confirmation.
 import calls { Seen }
 import locale
 import widgets/dialog
 import ../../src/moves { Move }
 import ./formats { dollars }
 
-// Draws nothing unless one of `moves` is for the place in round `from`.
-pub view MoveButton(moves: [Move], from: Int, on.choose: Move) {
-  move = moves.first_where(it => it.from == from) else return
-
-  <button on.click={on.choose(move)}>"Move my place to round {move.to}"</button>
+// Offers the choice of staying or moving, if one of `moves` is for the place in round `from`.
+// Otherwise it says `children`.
+pub view NewerRound(moves: [Move], from: Int, on.choose: Move, children: view()) {
+  <p class="alert warning newer-round">
+    if moves.first_where(it => it.from == from) is some(move) {
+      <span>
+        "Round {move.to} is a newer round of this recipe. You can stay in round {from} and cook the text that you claimed, or move your place."
+      </span>
+      <button class="primary" on.click={on.choose(move)}>"Move my place to round {move.to}"</button>
+    } else {
+      <span>children()</span>
+    }
+  </p>
 }
 
 pub view MoveConfirmation(move: Move, on.confirm: Seen<Move>, on.close) {

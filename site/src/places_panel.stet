@@ -1,6 +1,7 @@
 // A recipe's fee, requirements and places, and the button that claims one.
 import calls
 import icons { Icon }
+import locale
 import widgets/dialog
 import widgets/toasts
 import ../../share/explanation { explain_places }
@@ -8,11 +9,12 @@ import ../../share/kitchen { Kitchen, Stove }
 import ../../share/places { Needs }
 import ../../src/board { Posting }
 import ../../src/claims { Assignment }
+import ../../src/moves { Move }
 import ./formats { dollars }
 import ./place_strip { PlaceStrip }
 import ./report_parts { what_is_remembered }
 
-pub view PlacesPanel(posting: Posting, own: Assignment?) {
+pub view PlacesPanel(posting: Posting, own: Assignment?, moves: [Move]) {
   live brief = posting.listing.brief
 
   <aside class="card stack">
@@ -28,7 +30,7 @@ pub view PlacesPanel(posting: Posting, own: Assignment?) {
     if own is some(held) {
       <OwnPlace held={held} is_open={posting.is_open} key={held.round}/>
     } else {
-      <ClaimButton posting={posting}/>
+      <ClaimButton posting={posting} moves={moves}/>
     }
   </aside>
 }
@@ -71,18 +73,38 @@ view Requirement(label: Str, is_met: Bool, is_open: Bool) {
   </li>
 }
 
-view ClaimButton(posting: Posting) {
+fn cost_of_claiming(posting: Posting, moves: [Move]) -> Text {
+  terms = "which pays {dollars(posting.fee)} and is due by {locale.date(posting.due)}"
+  rounds = moves.reversed().map(move => "round {move.from}").join(" and ")
+  if moves.size == 1 {
+    "This is a second place, {terms}. You'll still have {rounds} to cook, and you then can't move it here."
+  } else {
+    "This is another place, {terms}. You'll still have {rounds} to cook, and you then can't move them here."
+  }
+}
+
+// A claim takes away the `moves` that the tester is offered, so it asks first if there are any.
+view ClaimButton(posting: Posting, moves: [Move]) {
   live decision = calls.deciding_on(posting.listing)
+
+  fn take_place() {
+    if not moves.is_empty() {
+      is_sure = await dialog.confirm(
+        if moves.size == 1 { "Claim a second place?" } else { "Claim another place?" },
+        detail: cost_of_claiming(posting, moves),
+        accept: "Claim it",
+        decline: "Don't claim it",
+      )
+      if not is_sure { return }
+    }
+
+    await Server.claims.take_place(@decision.seen)
+    toasts.show("The place is yours. Happy cooking!", kind: :success)
+  }
 
   match posting.standing {
     :needed | :welcome => {
-      <button
-        class="primary"
-        on.click={
-          await Server.claims.take_place(@decision.seen)
-          toasts.show("The place is yours. Happy cooking!", kind: :success)
-        }
-      >
+      <button class.primary={moves.is_empty()} on.click={await take_place()}>
         "Claim a place"
       </button>
     }

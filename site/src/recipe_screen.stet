@@ -12,7 +12,7 @@ import ../../src/moves { Move }
 import ../../src/recipes { Listing }
 import ../../src/report { Failure }
 import ./layout { Shell }
-import ./move_parts { MoveButton, MoveConfirmation }
+import ./move_parts { MoveConfirmation, NewerRound }
 import ./own_report { OwnReport }
 import ./places_panel { PlacesPanel }
 import ./recipe_actions { RecipeActions }
@@ -102,12 +102,9 @@ view OtherRounds(latest: Listing, own: [Card], shown: Int, moves: [Move], on.mov
     }
   </div>
   for held in @earlier if shown == latest.round and held.stage.is_testers_turn() key held.round {
-    <p class="alert warning newer-round">
-      <span>
-        "This is a newer round. For your place in round {held.round}, you should still cook the text that you claimed."
-      </span>
-      <MoveButton moves={moves} from={held.round} on.choose={on.move(value)}/>
-    </p>
+    <NewerRound moves={moves} from={held.round} on.choose={on.move(value)}>
+      "This is a newer round. For your place in round {held.round}, you should still cook the text that you claimed."
+    </NewerRound>
   }
 }
 
@@ -133,19 +130,16 @@ view RoundBody(page: RoundPage, moves: [Move] = [], on.move: Move, children: vie
   live brief = page.posting.listing.brief
 
   if page.posting.listing.status is :superseded and page.own is some(held) {
-    <p class="alert warning newer-round">
-      <span>
-        if held.stage.is_testers_turn() {
-          "There's a newer round of this recipe, but you should still cook the text that you claimed, which is below."
-        } else {
-          "There's a newer round of this recipe. Your report is on the text that you claimed, which is below."
-        }
-      </span>
-      <MoveButton moves={moves} from={held.round} on.choose={on.move(value)}/>
-    </p>
+    <NewerRound moves={moves} from={held.round} on.choose={on.move(value)}>
+      if held.stage.is_testers_turn() {
+        "There's a newer round of this recipe, but you should still cook the text that you claimed, which is below."
+      } else {
+        "There's a newer round of this recipe. Your report is on the text that you claimed, which is below."
+      }
+    </NewerRound>
   }
   <div class="with-aside">
-    <PlacesPanel posting={page.posting} own={page.own}/>
+    <PlacesPanel posting={page.posting} own={page.own} moves={moves}/>
     <div class="stack">
       if not @brief.summary.is_blank() { <p class="headnote">{@brief.summary}</p> }
       if page.own?.stage == :sent_back {
