@@ -163,6 +163,22 @@ test "each earlier place's button moves that place" {
   })
 }
 
+test "after a move, her page stays on that round when another starts" {
+  play(() => {
+    (cy, id) = retested_soup()
+    tab = cy.open_tab("/my-tests")
+    for label in ["Soup (round 1)", button, "Move my place"] { tab.click(label) }
+    tab.type("What happened?", "Half way")
+    _ = signed_in("admin").send(starting(id, written => { written.brief.ingredients = "Barley" }))
+    wait(20s)
+    if each(false, true) { tab.reload() }
+    expect tab.texts(css("h1, .ingredients li, .method li"))
+      == ["Soup (round 2)", "Rice", "Stock", "Bake it."]
+    expect tab.value("What happened?") == "Half way"
+    expect tab.has_text(css(".newer-round"), "Round 3 is a newer round of this recipe.")
+  })
+}
+
 // ## Claiming in place of moving
 
 test "claiming asks first where she could move, and she can then decline, or have both places" {
