@@ -80,6 +80,17 @@ export query recipe_page(user: User, db: State, now: Now, id: Text, asked: Int?)
       and every page in result.earlier { has_right_failures(db, user, id, page) }
   }
 
+  // A tester is shown a round that has their place, if the one that they asked for or a later one
+  // does. So no new round takes over the page that they're cooking from.
+  claim if succeeds and not roles.is_editor(user.role) {
+    every number: Int {
+      if number >= (asked else 1) and has_place(db, user, (id, number)) {
+        shown = result.earlier.first() else result.latest
+        shown.own is not none and (asked != number or shown.posting.listing.round == number)
+      }
+    }
+  }
+
   // The page has a button for each of these.
   claim if succeeds {
     every move in result.moves { moves.is_allowed(db, user, now, move) }
@@ -109,6 +120,10 @@ fn testers_round(rounds: [(RoundKey, Round)], user: User, asked: Int?) -> Int? {
   } else {
     asked == key.1
   })
+}
+
+spec fn has_place(db: State, user: User, key: RoundKey) -> Bool {
+  db.rounds.row(key) is some(saved) and saved.status != :draft and saved.claims.has(user.id)
 }
 
 spec fn has_right_method(db: State, user: User, id: Text, page: RoundPage) -> Bool {

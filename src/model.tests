@@ -118,6 +118,12 @@ pub fn Model.rounds(self, dish: Int) -> List<Int> {
 
 pub fn Model.latest(self, dish: Int) -> Int { @rounds(dish)[0] }
 
+// The round that a tester is shown when their address names this one.
+pub fn Model.shown(self, who: Person, dish: Int) -> Int {
+  if @find_place(who, dish) is not none { return dish }
+  @rounds(dish).first_where(at => at > dish and @find_place(who, at) is not none) else @latest(dish)
+}
+
 // The places in all the rounds of this one's recipe.
 pub fn Model.recipe_places(self, dish: Int) -> List<Place> {
   @places.filter(place => @dishes[place.dish].recipe == @dishes[dish].recipe)

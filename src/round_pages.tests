@@ -1,7 +1,8 @@
 // What a recipe's page shows once it has several rounds.
 import test_tabs { BrowserTab, css }
-import server/scenarios { becomes_true, wait }
+import server/scenarios { TestClient, becomes_true, wait }
 import ./account { signed_in }
+import ./board
 import ./claims { claiming, held_by, places_of }
 import ./kitchens { tester }
 import ./main { play }
@@ -74,6 +75,30 @@ test "a tester's page stays on the text that they claimed, and they report on th
     tab.click("Send my report")
     expect tab.is_visible("Took 1 hr (15 min under)") and not tab.is_visible(still_cook)
     expect places_of(cy).map(held => held.stage) == [:in_review, :cooking]
+  })
+}
+
+// The round that a tester's page shows at this address, and whether they have a place in it.
+fn shown_at(client: TestClient, id: Str, asked: Int?) -> (Int, Bool) {
+  recipe = client.send(Server.board.recipe_page(id, asked))
+  page = recipe.earlier.first() else recipe.latest
+  (page.posting.listing.round, page.own is not none)
+}
+
+test "whatever its address, a new round never takes over a page that shows a tester's place" {
+  play(() => {
+    (id, ann, cy) = (posted("Soup"), tester("ann", :gas), tester("cy", :induction))
+    var addresses: List<Int?> = [none]
+    for round in 1..=3 {
+      addresses.push(round)
+      ann.send(claiming(id))
+      if each(false, true) { cy.send(claiming(id)) }
+      before = addresses.map(asked => shown_at(cy, id, asked))
+      test_again(id)
+      for i, asked in addresses {
+        expect shown_at(cy, id, asked) == (if before[i].1 { before[i] } else { (round + 1, false) })
+      }
+    }
   })
 }
 
