@@ -57,7 +57,7 @@ None.
 - The button that moves a place is beside both notices of a newer round, which are on the tester's own round and on the latest. The confirmation gives the new fee and date, and says that the old method will be lost, and to stay if it's already been cooked.
 - Where a move is offered, it's the bolder button, and the notice offers the choice of staying or moving. "Claim a place" then asks first, giving the second place's fee and date, and saying that the first is still to cook and can't then move. Any other claim is one press.
 - A moved place is an ordinary one, claimed at the time of the move. Nobody is mailed, and it can't move back, but it can move on to a still newer round. A tester who is overdue may move, and one who has several earlier places chooses which.
-- A tester's recipe page shows one round at a time. Unless the link names one, that's the newest in which they have a place, or else the latest. They can only open an earlier round while they have a place in it.
+- A tester's recipe page shows one round at a time. That's the one that the link names, if they have a place there. Otherwise it's the newest in which they have one, leaving out any before the link's, or else the latest. So a new round never takes over a page that shows their place, even after a move.
 - Once a recipe has several rounds, each card, fee and mail that names it names the round too, even a mail that was queued before that.
 - Deleting a recipe deletes all its rounds.
 - The desk's status, places, accepted count and date are the latest round's, and its fees and overdue reports count every round. A round that has stopped taking testers, has its kitchens and has all its reports accepted is Passed or Needs work.

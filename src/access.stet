@@ -48,6 +48,10 @@ pub fn open_rounds(db: State, now: Moment) -> List<(RoundKey, Round)> {
   db.rounds.all_by(it => it.open_until).from(today(now)).map(row => (row.key(), row.value()))
 }
 
+pub spec fn has_place(rounds: Rounds, user: User, key: RoundKey) -> Bool {
+  rounds.row(key) is some(saved) and saved.status != :draft and saved.claims.has(user.id)
+}
+
 // The newest comes first. A tester gets the latest, and each earlier one that has their place.
 pub fn visible_rounds(rounds: Rounds, user: User, id: Str) -> List<(RoundKey, Round)> {
   claim if succeeds {
@@ -58,6 +62,14 @@ pub fn visible_rounds(rounds: Rounds, user: User, id: Str) -> List<(RoundKey, Ro
 
   claim every number: Int {
     if rounds.row((id, number))?.status is some(:open | :closed) { succeeds }
+  }
+
+  claim if succeeds {
+    every number: Int {
+      if has_place(rounds, user, (id, number)) {
+        any it in result { it.0.1 == number }
+      }
+    }
   }
 
   found = rounds.all().under(id).reversed().to_list().filter(((_, saved)) => {

@@ -84,7 +84,7 @@ export query recipe_page(user: User, db: State, now: Now, id: Text, asked: Int?)
   // does. So no new round takes over the page that they're cooking from.
   claim if succeeds and not roles.is_editor(user.role) {
     every number: Int {
-      if number >= (asked else 1) and has_place(db, user, (id, number)) {
+      if number >= (asked else 1) and access.has_place(db.rounds, user, (id, number)) {
         shown = result.earlier.first() else result.latest
         shown.own is not none and (asked != number or shown.posting.listing.round == number)
       }
@@ -113,17 +113,20 @@ export query recipe_page(user: User, db: State, now: Now, id: Text, asked: Int?)
   RecipePage { latest, earlier, moves: moves.offers(db, user, now, rounds) }
 }
 
-// Unless they ask for another, a tester stays on their own round when a newer one starts.
+// A tester stays on their own round when a newer one starts. Their address may still name one that
+// they've left, as it does after a move.
 fn testers_round(rounds: [(RoundKey, Round)], user: User, asked: Int?) -> Int? {
-  rounds.find_where(((key, saved)) => if asked is none {
-    saved.claims.has(user.id)
-  } else {
-    asked == key.1
-  })
-}
+  claim every it in rounds {
+    if it.0.1 >= (asked else 1) and it.1.claims.has(user.id) {
+      result is some(at)
+        and rounds[at].1.claims.has(user.id)
+        and (asked != it.0.1 or rounds[at].0.1 == asked)
+    }
+  }
 
-spec fn has_place(db: State, user: User, key: RoundKey) -> Bool {
-  db.rounds.row(key) is some(saved) and saved.status != :draft and saved.claims.has(user.id)
+  named = rounds.find_where(((key, saved)) => saved.claims.has(user.id) and key.1 == asked)
+  if named is not none { return named }
+  rounds.find_where(((key, saved)) => saved.claims.has(user.id) and key.1 > (asked else 0))
 }
 
 spec fn has_right_method(db: State, user: User, id: Text, page: RoundPage) -> Bool {
@@ -142,6 +145,8 @@ fn round_page(db: State, user: User, now: Moment, round: (RoundKey, Round)) -> R
   proved require identical(db.rounds.row(round.0), some(round.1))
   claim has_right_method(db, user, round.0.0, result)
   claim has_right_failures(db, user, round.0.0, result)
+  claim result.posting.listing.round == round.0.1
+  claim (result.own is not none) == round.1.claims.has(user.id)
 
   (key, saved) = round
   RoundPage {

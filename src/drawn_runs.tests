@@ -360,8 +360,7 @@ fn Running.check_recipe(self, model: Model, person: Person, dish: Int) {
 
   recipe = client.send(Server.board.recipe_page(id, model.dishes[dish].round))
   latest = model.latest(dish)
-  earlier = model.rounds(dish)[1..]
-    .filter(at => is_editor or at == model.shown(person, dish))
+  earlier = model.rounds(dish)[1..].filter(at => is_editor or at == model.shown(person, dish))
   @check_round(model, person, latest, recipe.latest)
   expect recipe.earlier.size == earlier.size
   for i, at in earlier { @check_round(model, person, at, recipe.earlier[i]) }
