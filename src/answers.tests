@@ -1,9 +1,9 @@
 // A tester's answers to an editor's questions.
-import calls { Edit }
+import calls { Edit, Seen }
 import test_tabs { BrowserTab, css }
 import server/scenarios { TestClient, becomes_true, kill, start, stored_rows, wait }
 import ./account { signed_in }
-import ./claims { claiming, held_by }
+import ./claims { Assignment, claiming, held_by }
 import ./main { play }
 import ./moves { claimed_soup }
 import ./report { Notes }
@@ -120,6 +120,24 @@ test "a decision from before an answer is refused, and freeing the place deletes
     cy.send(claiming(id))
     report_on(cy, id, "It was fine.")
     expect conversation(cy.open_tab("/recipes/{id}")) == ["It was fine."]
+  })
+}
+
+test "a report can be accepted after more questions and answers than one request could hold" {
+  set_time_limit(5m)
+  play(() => {
+    ((cy, id), editor) = (claimed_soup(), signed_in("admin"))
+    longest = Notes.of("🍳".repeat(4_000)) else panic("it fits")
+    report_on(cy, id, longest)
+    var held = held_by(cy, id)
+    for _ in 0..64 {
+      editor.send(Server.reports.send_back(Seen.of(held), longest))
+      _ = cy.send(answering(Assignment { ..held, stage: :sent_back, question: longest }, longest))
+      held = held_by(cy, id)
+    }
+
+    editor.send(Server.reports.accept(Seen.of(held)))
+    expect cy.send(Server.claims.mine())[0].answered.size == 64
   })
 }
 

@@ -209,9 +209,10 @@ pub fn answers_stay_with_their_questions(before: State, after: State) -> Bool {
       (:sent_back, :waiting) => added_exchange(earlier, saved) is not none
 
       // An earlier build took the report's own words as the answer.
-      (:waiting, :sent_back) if earlier.question is not none => added_exchange(earlier, saved)
-          is some(added)
-        and added.answer == opened(some(earlier.findings))?.notes
+      (:waiting, :sent_back) if earlier.question is not none => {
+        added = added_exchange(earlier, saved) else return false
+        added.answer == opened(some(earlier.findings))?.notes
+      }
       else => saved.answered == earlier.answered
     }
   })
