@@ -1,5 +1,7 @@
 # Reviews
 
+Both bugs below have since been fixed, as have points 6, 10 and 11, and the hidden failure in 2. README.md gives the rest as limits.
+
 ## 2027-01-08, at 708a79f
 One small bug was found. None was found in places, moves, fees or who sees what.
 
