@@ -218,8 +218,7 @@ test "a tester can't tell what an editor asked another on their recipe" {
   two_worlds.run(play, worlds => {
     (ann, bo, editor) = (tester("ann", :gas), outsider_on(:induction), signed_in("admin"))
     id = reported(ann, "Soup")
-    bo.send(claiming(id))
-    report_on(bo, id)
+    answer_once(bo, id)
     editor.send(Server.reports.send_back(seen_now(bo, id), "Which pot?"))
     seen = seen_now(ann, id)
     _ = worlds.secretly_either(
