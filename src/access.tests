@@ -4,16 +4,16 @@ import server/scenarios { anonymous }
 import server/two_worlds
 import ../share/kitchen { Stove }
 import ../share/places { Needs }
-import ./account { joined, signed_in }
-import ./claims { claiming, held_by, made_up }
-import ./kitchens { tester }
+import ./helpers/accounts { invited, joined, signed_in, tester }
+import ./helpers/guesses { try_guesses }
+import ./helpers/samples { made_up }
+import ./helpers/shown { held_by, seen_now }
+import ./helpers/steps { answering, ask, claiming, moving, posted, rewrite, test_again }
+import ./helpers/stories { reported }
 import ./main { play }
-import ./moves { moving }
-import ./people { invited }
-import ./recipes { posted, rewrite, test_again }
+import ./people
 import ./report { Findings }
-import ./reports { answering, ask, reported, seen_now }
-import ./secrets { try_guesses }
+import ./reports
 
 // This fails if a user can see or change what's another's, or use what's only for editors. It finds
 // each export by itself. What the app is meant to share is listed here.

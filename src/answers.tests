@@ -2,12 +2,14 @@
 import calls { Edit, Seen }
 import test_tabs { BrowserTab, css }
 import server/scenarios { TestClient, becomes_true, kill, start, stored_rows, wait }
-import ./account { signed_in }
-import ./claims { Assignment, claiming, held_by }
+import ./claims { Assignment }
+import ./helpers/accounts { signed_in }
+import ./helpers/shown { conversation, held_by, seen_now }
+import ./helpers/steps { answer_on, answering, ask, claiming, report_on }
+import ./helpers/stories { claimed_soup }
 import ./main { play }
-import ./moves { claimed_soup }
 import ./report { Notes }
-import ./reports { answering, ask, report_on, seen_now }
+import ./reports
 
 with scenarios, test_tabs
 
@@ -18,14 +20,6 @@ fn asked_about_salt() -> (TestClient, Text) {
   ask(cy, id, "Did you use salt?")
   (cy, id)
 }
-
-pub fn answer_on(tab: BrowserTab, words: Str) {
-  tab.type("Your answer", words)
-  tab.click("Send my answer")
-}
-
-// Each report's words, and then its questions and answers.
-pub fn conversation(tab: BrowserTab) -> List<Text> { tab.texts(css(".notes, .exchange p")) }
 
 const salt = "The editor asked: Did you use salt?"
 

@@ -1,19 +1,12 @@
 import test_tabs { BrowserTab, css }
 import server/scenarios { becomes_true, move_clock, wait }
 import ../share/places { Needs }
-import ./account { joined, signed_in }
-import ./claims { claiming }
-import ./kitchens { set_kitchen, tester }
+import ./helpers/accounts { joined, set_kitchen, signed_in, tester }
+import ./helpers/samples { march, sample, usual_needs }
+import ./helpers/shown { drawn_places, seen_as }
+import ./helpers/steps { claiming, posted, rewrite }
 import ./main { play }
-import ./recipes { march, posted, rewrite, sample, seen_as, usual_needs }
-
-// What each place that's drawn says about itself, in order.
-pub fn drawn_places(tab: BrowserTab) -> List<Text> {
-  List.filled_by(
-    tab.count(css(".place")),
-    i => tab.name_of(css(".places li:nth-child({i + 1}) .place")),
-  )
-}
+import ./recipes
 
 test "a card's places and explanation follow other people's claims" with scenarios, test_tabs {
   play(() => {

@@ -2,50 +2,12 @@ import calls { ExportCall }
 import tasks
 import server/scenarios { TestClient, anonymous, kill, start, wait }
 import ../share/places { Needs }
-import ./account { joined, signed_in }
-import ./kitchens { set_kitchen, tester }
+import ./helpers/accounts { joined, set_kitchen, signed_in, tester }
+import ./helpers/samples { sample, usual_needs }
+import ./helpers/shown { held_by, seen_as }
+import ./helpers/steps { claiming, posted, rewrite }
 import ./main { play }
-import ./recipes { posted, rewrite, sample, seen_as, usual_needs }
-
-// The call that a page which is up to date would make.
-pub fn claiming(id: Str) -> ExportCall<()> {
-  Server.claims.take_place(seen_as(signed_in("admin"), id, :open))
-}
-
-pub fn places_of(client: TestClient) -> List<Assignment> {
-  client.send(Server.claims.mine()).map(card => card.held)
-}
-
-// The claim that this tester has in that round of the recipe, or else their newest on it.
-pub fn held_by(client: TestClient, id: Str, round: Int? = none) -> Assignment {
-  all = places_of(client).filter(held => held.recipe_id == id)
-  found = all.last_where(held => round is none or round == held.round)
-  copy (found else panic("they have no such claim"))
-}
-
-// What a browser could send about a place that it was never shown.
-pub fn made_up(recipe_id: Str, tester_id: Str) -> Assignment {
-  brief = sample("Risotto").brief
-  Assignment {
-    recipe_id,
-    round: 1,
-    title: brief.title,
-    due: brief.due,
-    round_due: brief.due,
-    stated_minutes: brief.minutes,
-    tester_id,
-    tester_name: "",
-    kitchen: Kitchen { stove: :gas, experience: :confident },
-    fee: brief.fee,
-    claimed_at: Moment.epoch(),
-    stage: :cooking,
-    is_overdue: false,
-    sent_at: none,
-    findings: none,
-    question: none,
-    kept_until: none,
-  }
-}
+import ./recipes
 
 test "the last places are refused to kitchens that they aren't waiting for" with scenarios {
   play(() => {

@@ -1,12 +1,14 @@
 import test_tabs { css }
 import server/scenarios { wait }
-import ./account { signed_in }
-import ./claims { claiming }
-import ./kitchens { tester }
+import ./helpers/accounts { signed_in, tester }
+import ./helpers/samples { march, sample }
+import ./helpers/shown { first_debt, seen_as, seen_now }
+import ./helpers/steps { claiming, conclude, posted, report_on, rewrite }
+import ./helpers/stories { earned }
 import ./main { play }
-import ./payments { earned, first_debt }
-import ./recipes { march, posted, rewrite, sample, seen_as }
-import ./reports { conclude, report_on, seen_now }
+import ./payments
+import ./recipes
+import ./reports
 
 test "the desk shows how far each recipe has got, and adds them up" with scenarios, test_tabs {
   play(() => {

@@ -7,20 +7,22 @@ import ../share/kitchen { Experience, Kitchen, Stove }
 import ../share/places { Needs }
 import ../share/stage { Stage }
 import ./access { Standing }
-import ./account { signed_in }
 import ./board { RoundPage }
-import ./claims { Assignment, made_up, places_of }
+import ./claims { Assignment }
 import ./desk { Progress }
-import ./kitchens { set_kitchen }
+import ./helpers/accounts { id_of, invited, set_kitchen, signed_in }
+import ./helpers/samples { made_up, march, sample }
+import ./helpers/shown { places_of }
+import ./helpers/steps { answering, posted }
 import ./main { play }
 import ./model { Dish, Kind, Model, Person, Place, Step }
 import ./moves { Move }
 import ./payments { Debt, OwedFee }
-import ./people { id_of, invited }
+import ./people
 import ./recipe { Usd }
-import ./recipes { Listing, Manuscript, march, posted, sample }
+import ./recipes { Listing, Manuscript }
 import ./report { Exchange, Findings, Outcome }
-import ./reports { answering }
+import ./reports
 
 const steps_in_a_run = 150
 const testers: List<Person> = [:ann, :bo, :cy, :di]

@@ -1,13 +1,13 @@
 // The date by which a tester has to report, when an editor changes the recipe's.
 import test_tabs { css }
 import server/scenarios { TestClient }
-import ./account { signed_in }
-import ./claims { claiming, held_by }
+import ./claims
 import ./desk
-import ./kitchens { tester }
+import ./helpers/accounts { signed_in, tester }
+import ./helpers/samples { june }
+import ./helpers/shown { held_by, seen_now }
+import ./helpers/steps { claiming, posted_until, rewrite }
 import ./main { play, set_clock }
-import ./recipes { june, posted_until, rewrite }
-import ./reports { seen_now }
 
 with scenarios
 

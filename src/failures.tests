@@ -2,18 +2,17 @@
 import calls { Edit }
 import test_tabs { css }
 import server/scenarios { TestClient, kill, move_clock, start, stored_rows }
-import ./account { signed_in }
-import ./claims { claiming }
-import ./desk { Progress }
-import ./kitchens { set_kitchen, tester }
-import ./main { play }
-import ./moves { claimed_soup }
-import ./recipes { seen_as, test_again }
-import ./report { Outcome }
-import ./reports { ask, conclude, report_on, seen_now }
-import ./results { results }
-import ./payments
 import ./board
+import ./claims
+import ./desk { Progress }
+import ./helpers/accounts { set_kitchen, signed_in, tester }
+import ./helpers/shown { results, seen_as, seen_now }
+import ./helpers/steps { ask, claiming, conclude, report_on, test_again }
+import ./helpers/stories { claimed_soup }
+import ./main { play }
+import ./payments
+import ./recipes
+import ./report { Outcome }
 
 with scenarios, test_tabs
 

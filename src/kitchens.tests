@@ -1,20 +1,8 @@
 import test_tabs { css, open_tab }
 import server/scenarios { TestClient }
 import ../share/kitchen { Experience, Stove }
-import ./account { join_by_form, joined }
+import ./helpers/accounts { join_by_form, tester }
 import ./main { play }
-
-// Returns someone who has joined and described their kitchen.
-pub fn tester(name: Str, stove: Stove, experience: Experience = :confident) -> TestClient {
-  client = joined(name)
-  set_kitchen(client, stove, experience)
-  client
-}
-
-pub fn set_kitchen(client: TestClient, stove: Stove, experience: Experience) {
-  saved = client.send(Server.kitchens.mine())
-  _ = client.send(Server.kitchens.describe(Edit.of(saved, some(Kitchen { stove, experience }))))
-}
 
 test "a tester joins and describes their kitchen, and has to give both answers"
     with scenarios, test_tabs {

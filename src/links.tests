@@ -1,10 +1,9 @@
 // Getting from one screen to another.
 import test_tabs { BrowserTab, css }
 import server/scenarios { anonymous }
-import ./account { joined, signed_in }
-import ./kitchens { tester }
+import ./helpers/accounts { joined, signed_in, tester }
+import ./helpers/stories { reported }
 import ./main { play }
-import ./reports { reported }
 
 with scenarios, test_tabs
 

@@ -2,7 +2,7 @@
 import test_tabs { open_tab }
 import time
 import server/scenarios
-import ./account { joined }  // so that stet eval has it
+import ./helpers/accounts { joined }  // so that stet eval has it
 
 // Starts the server and runs a scene. Put any settings that the server needs here, as in "LIMIT=5".
 pub fn play(files: [(Str, [u8])] = [], scene: fn()) {

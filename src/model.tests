@@ -6,8 +6,9 @@ import ../share/places { Needs }
 import ../share/stage { Stage }
 import ./access { Standing }
 import ./desk { Progress }
+import ./helpers/samples { march }
 import ./recipe { Brief, Status, Usd }
-import ./recipes { Manuscript, march }
+import ./recipes { Manuscript }
 import ./report { Notes, Outcome }
 
 pub type Person = ann | bo | cy | di | admin

@@ -2,15 +2,15 @@
 import test_tabs { BrowserTab, css }
 import server/scenarios { TestClient, becomes_true, wait }
 import ../share/places { Needs }
-import ./account { signed_in }
-import ./board { drawn_places }
-import ./claims { claiming }
-import ./kitchens { set_kitchen, tester }
+import ./claims
+import ./helpers/accounts { set_kitchen, signed_in, tester }
+import ./helpers/samples { any_three }
+import ./helpers/shown { drawn_places, moves_for, results, seen_as, seen_now, terms_of }
+import ./helpers/steps { ask, claiming, conclude, report_on, rewrite, starting }
+import ./helpers/stories { retested_soup, unmoved }
 import ./main { play }
-import ./moves { any_three, moves_for, retested_soup, terms_of, unmoved }
-import ./recipes { rewrite, seen_as, starting }
-import ./reports { ask, conclude, report_on, seen_now }
-import ./results { results }
+import ./recipes
+import ./reports
 
 with scenarios, test_tabs
 

@@ -2,62 +2,23 @@
 import calls { ExportCall }
 import server/scenarios { TestClient, checkpoint, kill, start }
 import ../share/places { Needs }
-import ./account { signed_in }
 import ./board
-import ./claims { claiming, held_by, places_of }
+import ./claims
 import ./desk
-import ./kitchens { set_kitchen, tester }
+import ./helpers/accounts { id_of, set_kitchen, signed_in, tester }
+import ./helpers/samples { first_method, june }
+import ./helpers/shown {
+  first_debt, held_by, mails_to, methods_for, moves_for, seen_as, seen_now, terms_of,
+}
+import ./helpers/steps { claiming, conclude, moving, report_on, rewrite, starting }
+import ./helpers/stories { in_round_2, retested_soup, unmoved }
 import ./main { play, set_clock }
-import ./payments { first_debt }
-import ./people { id_of }
-import ./recipes { june, rewrite, sample, seen_as, starting }
-import ./reports { conclude, report_on, seen_now }
-import ./rounds { first_method, methods_for }
-import ./tester_mail { mails_to }
+import ./payments
+import ./people
+import ./recipes
+import ./reports
 
 with scenarios
-
-pub const any_three = Needs { places: 3, stoves: [], wants_beginner: false }
-
-// It's 6 June. Cy, who cooks on a coil, has a place in round 1 of the soup, at $10 and for 20 June.
-// Returns her and its id.
-pub fn claimed_soup() -> (TestClient, Text) {
-  set_clock("06-06T09:00:00")
-  var soup = sample("Soup", any_three)
-  (soup.brief.fee, soup.brief.due) = (10, june(20))
-  (editor, cy) = (signed_in("admin"), tester("cy", :coil))
-  id = editor.send(Server.recipes.add(soup, false))
-  cy.send(claiming(id))
-  (cy, id)
-}
-
-// The same, once round 2 has started with a new method and these terms.
-pub fn retested_soup(fee: Fee = 15, day: Int = 30, needs: Needs = any_three) -> (TestClient, Text) {
-  (cy, id) = claimed_soup()
-  _ = signed_in("admin").send(starting(id, written => {
-    written.method = "Bake it."
-    (written.brief.fee, written.brief.due, written.brief.needs) = (fee, june(day), needs)
-  }))
-
-  (cy, id)
-}
-
-pub fn moves_for(client: TestClient, id: Str) -> List<Move> {
-  client.send(Server.board.recipe_page(id, none)).moves
-}
-
-// The call for the one move that this tester is offered.
-pub fn moving(client: TestClient, id: Str) -> ExportCall<()> {
-  [move] = moves_for(client, id) else panic("they should be offered one move")
-  Server.moves.move_place(Seen.of(move))
-}
-
-pub fn terms_of(client: TestClient) -> List<Text> {
-  places_of(client).map(it => "round {it.round}, {it.kitchen.stove.name}, {it.fee}, {it.due}")
-}
-
-pub const unmoved = "round 1, coil, 10.00, 2027-06-20"
-pub const in_round_2 = "round 2, coil, 15.00, 2027-06-30"
 
 // Makes a call that has to be refused and to change nothing, and returns the reason.
 fn why_not(client: TestClient, id: Str, call: ExportCall<()>) -> Text {

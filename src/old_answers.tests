@@ -4,8 +4,9 @@
 // - Di's was sent again after "Which pan?".
 import test_tabs { BrowserTab, css }
 import server/scenarios
-import ./account { signed_in }
-import ./answers { answer_on, conversation }
+import ./helpers/accounts { signed_in }
+import ./helpers/shown { conversation }
+import ./helpers/steps { answer_on }
 import ./main { play }
 
 with scenarios, test_tabs

@@ -4,14 +4,15 @@ import test_tabs { css }
 import server/scenarios { becomes_true }
 import server/scenarios { move_clock }
 import ../share/stage { Stage }
-import ./account { signed_in }
-import ./claims { claiming, held_by }
-import ./kitchens { tester }
+import ./claims
+import ./helpers/accounts { id_of, signed_in, tester }
+import ./helpers/shown { first_debt, held_by, seen_now }
+import ./helpers/steps { claiming, posted, report_on }
+import ./helpers/stories { earned, reported }
 import ./main { play }
-import ./payments { Debt, OwedFee, earned, first_debt }
-import ./people { id_of }
-import ./recipes { posted }
-import ./reports { report_on, reported, seen_now }
+import ./payments { Debt, OwedFee }
+import ./people
+import ./reports
 
 with scenarios, test_tabs
 

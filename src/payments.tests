@@ -3,41 +3,19 @@ import tasks
 import test_tabs { css }
 import server/scenarios { TestClient, checkpoint, wait }
 import ../share/stage { Stage }
-import ./account { signed_in }
-import ./claims { claiming, held_by }
-import ./kitchens { tester }
+import ./helpers/accounts { id_of, invited, signed_in, tester }
+import ./helpers/samples { march }
+import ./helpers/shown { first_debt, held_by, mails_to, seen_now }
+import ./helpers/steps { claiming, posted, posted_until, report_on }
+import ./helpers/stories { earned, reported, reported_for }
 import ./main { play }
-import ./people { id_of, invited }
+import ./people
 import ./recipe { Fee }
-import ./recipes { march, posted, posted_until, rewrite }
-import ./reports { report_on, reported, seen_now }
-import ./tester_mail { mails_to }
-
-// Takes the tester through a new recipe as far as their report, and returns its id. The recipe's
-// fee is then changed, so that any figure which goes by that will be wrong.
-fn reported_for(client: TestClient, title: Str, fee: Fee) -> Text {
-  (id, editor) = (posted(title), signed_in("admin"))
-  rewrite(editor, id, brief => { brief.fee = fee })
-  client.send(claiming(id))
-  report_on(client, id)
-  rewrite(editor, id, brief => { brief.fee = 999 })
-  id
-}
-
-// The same, as far as its acceptance.
-pub fn earned(client: TestClient, title: Str, fee: Fee) -> Text {
-  id = reported_for(client, title, fee)
-  signed_in("admin").send(Server.reports.accept(seen_now(client, id)))
-  id
-}
+import ./reports
 
 // The call that records these fees of Ann's.
 fn recording(editor: TestClient, fees: [OwedFee]) -> ExportCall<()> {
   Server.payments.settle(Seen.of(Debt { tester_id: id_of(editor, "ann"), fees }))
-}
-
-pub fn first_debt() -> Seen<Debt> {
-  Seen.of(signed_in("admin").send(Server.payments.owed())[0].debt)
 }
 
 test "an editor sees what each tester is owed, and records one as paid" with scenarios, test_tabs {

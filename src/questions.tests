@@ -2,13 +2,14 @@
 import sim
 import test_tabs { css }
 import server/scenarios { TestClient, becomes_true, kill, start, stored_rows }
-import ./account { signed_in }
-import ./claims { claiming, held_by }
-import ./kitchens { tester }
-import ./main { play, set_clock }
-import ./recipes { june, posted_until }
-import ./reports { report_on, seen_now }
+import ./claims
 import ./desk
+import ./helpers/accounts { signed_in, tester }
+import ./helpers/samples { june }
+import ./helpers/shown { held_by, seen_now }
+import ./helpers/steps { claiming, posted_until, report_on }
+import ./main { play, set_clock }
+import ./reports
 
 with scenarios
 

@@ -5,20 +5,22 @@ import tasks
 import server/scenarios { Reply, checkpoint, kill, move_clock, start }
 import ../share/kitchen { Kitchen, Stove }
 import ../share/places { Needs }
-import ./account { signed_in }
-import ./claims { claiming, held_by, places_of }
-import ./kitchens { tester }
-import ./main { play }
-import ./moves { in_round_2, moving, retested_soup, terms_of, unmoved }
-import ./recipe { Usd }
-import ./recipes { Manuscript, posted, sample, seen_as, starting }
-import ./report { Exchange, Findings }
-import ./reports { answering, ask, reported, seen_now }
 import ./board
-import ./payments { Debt, earned, first_debt }
-import ./people { invited }
-import ./rounds { methods_for, superseded }
-import ./tester_mail { mails_to }
+import ./claims
+import ./helpers/accounts { invited, signed_in, tester }
+import ./helpers/samples { sample, superseded }
+import ./helpers/shown {
+  first_debt, held_by, mails_to, methods_for, places_of, seen_as, seen_now, terms_of,
+}
+import ./helpers/steps { answering, ask, claiming, moving, posted, starting }
+import ./helpers/stories { earned, in_round_2, reported, retested_soup, unmoved }
+import ./kitchens
+import ./main { play }
+import ./payments { Debt }
+import ./recipe { Usd }
+import ./recipes { Manuscript }
+import ./report { Exchange, Findings }
+import ./reports
 
 with scenarios
 

@@ -1,77 +1,14 @@
 import calls { ExportCall }
 import test_tabs { BrowserTab, css }
 import server/scenarios { TestClient, wait }
-import ./account { joined, signed_in }
 import ./board
-import ./claims { claiming, held_by }
-import ./kitchens { set_kitchen, tester }
+import ./claims
+import ./helpers/accounts { invited, joined, set_kitchen, signed_in, tester }
+import ./helpers/samples { march, sample, usual_needs }
+import ./helpers/shown { held_by, seen_as }
+import ./helpers/steps { claiming, posted, rewrite }
 import ./main { play, set_clock }
-import ./people { invited }
-
-// Three places, of which a gas cook, an induction cook and a beginner need two.
-pub const usual_needs = Needs { places: 3, stoves: [:gas, :induction], wants_beginner: true }
-
-// A scene starts on March 1.
-pub fn march(day: Int) -> time.Date { time.Date.of(2027, 3, day) else panic("March has 31 days") }
-
-pub fn june(day: Int) -> time.Date { time.Date.of(2027, 6, day) else panic("June has 30 days") }
-
-pub fn sample(title: Str, needs: Needs = usual_needs) -> Manuscript {
-  brief = Brief {
-    title,
-    book: "Weeknights",
-    summary: "Tell us whether it catches.",
-    minutes: 75,
-    ingredients: "Rice\n\nStock",
-    fee: 40,
-    due: march(15),
-    needs,
-  }
-
-  Manuscript { brief, method: "Toast the rice.\nAdd the stock." }
-}
-
-// Has the admin post a recipe, and returns its id.
-pub fn posted(title: Str, needs: Needs = usual_needs) -> Text {
-  signed_in("admin").send(Server.recipes.add(sample(title, needs), false))
-}
-
-pub fn posted_until(due: time.Date, title: Str = "Risotto") -> Text {
-  var written = sample(title)
-  written.brief.due = due
-  signed_in("admin").send(Server.recipes.add(written, false))
-}
-
-fn latest_listing(editor: TestClient, id: Str) -> Listing {
-  editor.send(Server.board.recipe_page(id, none)).latest.posting.listing
-}
-
-pub fn rewrite(editor: TestClient, id: Str, make_edit: fn(edit Brief)) {
-  round = latest_listing(editor, id).round
-  saved = editor.send(Server.recipes.manuscript(id, round))
-  var written = copy saved
-  make_edit(edit written.brief)
-  _ = editor.send(Server.recipes.revise(id, round, Edit.of(saved, written)))
-}
-
-// The call that starts the next round, with this edit of the latest one's manuscript.
-pub fn starting(id: Str, make_edit: fn(edit Manuscript)) -> ExportCall<Manuscript> {
-  editor = signed_in("admin")
-  round = latest_listing(editor, id).round
-  saved = editor.send(Server.recipes.manuscript(id, round))
-  var written = copy saved
-  make_edit(edit written)
-  Server.recipes.start_round(id, round, Edit.of(saved, written))
-}
-
-// Has the admin start a round that only differs in its method.
-pub fn test_again(id: Str, method: Lines = "Bake it.") {
-  _ = signed_in("admin").send(starting(id, written => { written.method = method }))
-}
-
-pub fn seen_as(editor: TestClient, id: Str, status: Status) -> Seen<Listing> {
-  Seen.of(Listing { ..latest_listing(editor, id), status })
-}
+import ./people
 
 test "a recipe needs a place for each stove type, but none extra for the beginner" with scenarios {
   play(() => {

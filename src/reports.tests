@@ -1,72 +1,14 @@
 import calls { ExportCall }
 import test_tabs { css }
 import server/scenarios { TestClient, becomes_true, move_clock, stored_rows, wait }
-import ./account { signed_in }
-import ./claims { claiming, held_by }
-import ./kitchens { tester }
+import ./claims
+import ./helpers/accounts { signed_in, tester }
+import ./helpers/shown { held_by, seen_as, seen_now }
+import ./helpers/steps { claiming, posted, report_on }
+import ./helpers/stories { reported }
 import ./main { play }
 import ./people
-import ./recipes { posted, seen_as }
-import ./report { Outcome }
-
-// If their report was sent back, this corrects it and answers the question.
-pub fn report_on(
-  client: TestClient,
-  id: Str,
-  notes: Notes = "It caught.",
-  minutes: Int = 90,
-  outcome: Outcome = :needed_changes,
-  round: Int? = none,
-) {
-  findings = Findings { outcome, minutes, notes }
-  held = held_by(client, id, round)
-  if held.stage is :sent_back {
-    _ = client.send(answering(held, "Yes.", findings))
-  } else {
-    _ = client.send(Server.reports.send(id, held.round, Edit.of(held.findings, some(findings))))
-  }
-}
-
-pub fn answering(
-  held: Assignment,
-  words: Notes?,
-  corrected: Findings? = none,
-) -> ExportCall<Answer> {
-  given = Answer {
-    findings: if corrected is none { held.findings } else { corrected },
-    question: held.question,
-    words,
-  }
-
-  Server.reports.answer(
-    held.recipe_id,
-    held.round,
-    Edit.of(Answer { findings: held.findings }, given),
-  )
-}
-
-// Has the tester claim a new recipe and report on it, and returns its id.
-pub fn reported(client: TestClient, title: Str) -> Text {
-  id = posted(title)
-  client.send(claiming(id))
-  report_on(client, id)
-  id
-}
-
-pub fn seen_now(client: TestClient, id: Str, round: Int? = none) -> Seen<Assignment> {
-  Seen.of(held_by(client, id, round))
-}
-
-// Has the admin send the tester's report back.
-pub fn ask(client: TestClient, id: Str, question: Notes) {
-  signed_in("admin").send(Server.reports.send_back(seen_now(client, id), question))
-}
-
-// Has the tester report on their place, and the admin accept that.
-pub fn conclude(client: TestClient, id: Str, outcome: Outcome, minutes: Int = 90) {
-  report_on(client, id, minutes: minutes, outcome: outcome)
-  signed_in("admin").send(Server.reports.accept(seen_now(client, id)))
-}
+import ./recipes
 
 test "a report can only be changed when it's sent back, and is accepted as it was last read"
     with scenarios {

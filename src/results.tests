@@ -3,25 +3,15 @@ import test_tabs { css }
 import server/scenarios
 import ../share/kitchen { Stove }
 import ../share/places { Needs }
-import ./account { signed_in }
-import ./claims { claiming }
-import ./kitchens { set_kitchen, tester }
+import ./helpers/accounts { set_kitchen, signed_in, tester }
+import ./helpers/shown { first_debt, results, seen_now }
+import ./helpers/steps { claiming, conclude, posted, report_on, starting }
+import ./helpers/stories { failed_risotto, rewrite_risotto }
 import ./main { play }
-import ./payments { first_debt }
-import ./recipes { posted, starting }
-import ./reports { conclude, report_on, seen_now }
-import ./rounds { failed_risotto, rewrite_risotto }
+import ./payments
+import ./reports
 
 with scenarios, test_tabs
-
-// The heading, and then a line for each round.
-pub fn results(id: Str) -> List<Text> {
-  tab = signed_in("admin").open_tab("/recipes/{id}")
-  width = tab.count(css(".results thead th"))
-  cells = tab.texts(css(".results :is(th, td)"))
-  tab.close()
-  cells.chunks(width).map(row => row.join(" | "))
-}
 
 test "each round has its own results, and a required kitchen with none is not tried" {
   play(() => {

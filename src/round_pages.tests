@@ -1,15 +1,16 @@
 // What a recipe's page shows once it has several rounds.
 import test_tabs { BrowserTab, css }
 import server/scenarios { TestClient, becomes_true, wait }
-import ./account { signed_in }
 import ./board
-import ./claims { claiming, held_by, places_of }
-import ./kitchens { tester }
-import ./main { play }
-import ./people { id_of }
-import ./recipes { posted, rewrite, sample, starting, test_again }
-import ./rounds { failed_risotto, methods_for, rewrite_risotto, superseded }
 import ./desk
+import ./helpers/accounts { id_of, signed_in, tester }
+import ./helpers/samples { sample, superseded }
+import ./helpers/shown { held_by, methods_for, places_of }
+import ./helpers/steps { claiming, posted, rewrite, starting, test_again }
+import ./helpers/stories { failed_risotto, rewrite_risotto }
+import ./main { play }
+import ./people
+import ./recipes
 
 with scenarios, test_tabs
 

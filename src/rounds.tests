@@ -4,56 +4,22 @@ import sim
 import test_tabs { css }
 import server/scenarios { TestClient, checkpoint, kill, start, stored_rows }
 import ../share/places { Needs }
-import ./account { signed_in }
-import ./board { drawn_places }
-import ./claims { claiming, held_by, places_of }
+import ./board
+import ./claims
 import ./desk
-import ./kitchens { tester }
+import ./helpers/accounts { signed_in, tester }
+import ./helpers/samples { first_method, june, march, sample, superseded }
+import ./helpers/shown {
+  drawn_places, first_debt, held_by, mails_to, methods_for, places_of, seen_as, seen_now,
+}
+import ./helpers/steps { claiming, conclude, posted, report_on, rewrite, starting, test_again }
+import ./helpers/stories { failed_risotto, rewrite_risotto }
 import ./main { play, set_clock }
-import ./payments { Debt, first_debt }
-import ./recipes { june, march, posted, rewrite, sample, seen_as, starting, test_again }
-import ./reports { conclude, report_on, seen_now }
-import ./tester_mail { mails_to }
+import ./payments { Debt }
+import ./recipes
+import ./reports
 
 with scenarios
-
-pub const first_method = "Toast the rice.\nAdd the stock."
-
-pub const superseded =
-  "A newer round has already started, so round 1 takes no more claims or changes."
-
-// Ann's report says that the risotto worked, and Bo's that it didn't. Returns them and its id.
-pub fn failed_risotto() -> (TestClient, TestClient, Text) {
-  var written =
-    sample("Risotto", Needs { places: 2, stoves: [:gas, :induction], wants_beginner: false })
-  written.brief.minutes = 60
-  id = signed_in("admin").send(Server.recipes.add(written, false))
-  (ann, bo) = (tester("ann", :gas), tester("bo", :induction))
-  for client in [copy ann, copy bo] { client.send(claiming(id)) }
-  conclude(ann, id, :worked, minutes: 60)
-  conclude(bo, id, :failed, minutes: 75)
-  (ann, bo, id)
-}
-
-pub fn rewrite_risotto(id: Str) {
-  _ = signed_in("admin").send(starting(id, written => {
-    (written.method, written.brief.minutes, written.brief.fee) = ("Bake it.", 75, 50)
-  }))
-}
-
-// Each round that they can open, with its method if they're given that.
-pub fn methods_for(client: TestClient, id: Str) -> List<Text> {
-  var found = List<Text>()
-  for asked in [none, some(3), some(2), some(1)] {
-    page = client.send(Server.board.recipe_page(id, asked))
-    for it in [copy page.latest] + page.earlier {
-      line = "{it.posting.listing.round}: {it.method else "-"}"
-      if not found.has(line) { found.push(line) }
-    }
-  }
-
-  found
-}
 
 fn desk_row() -> Text {
   [row] = signed_in("admin").send(Server.desk.overviews()) else panic("there's one recipe")

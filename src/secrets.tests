@@ -6,17 +6,19 @@ import server/scenarios { Reply, TestClient, anonymous }
 import server/two_worlds
 import ../share/kitchen { Stove }
 import ../share/places { Needs }
-import ./account { signed_in }
-import ./claims { Assignment, claiming, held_by, made_up }
-import ./kitchens { set_kitchen, tester }
+import ./claims { Assignment }
+import ./helpers/accounts { id_of, invited, set_kitchen, signed_in, tester }
+import ./helpers/guesses { try_guesses }
+import ./helpers/samples { made_up, sample }
+import ./helpers/shown { first_debt, held_by, seen_now }
+import ./helpers/steps { answering, ask, claiming, moving, posted, report_on, starting, test_again }
+import ./helpers/stories { reported }
 import ./main { play }
-import ./moves { Move, moving }
-import ./payments { Debt, OwedFee, first_debt }
-import ./people { id_of, invited }
+import ./payments { Debt, OwedFee }
 import ./recipe { Lines }
-import ./recipes { Listing, Manuscript, posted, sample, starting, test_again }
+import ./recipes { Listing, Manuscript }
 import ./report { Outcome }
-import ./reports { answering, ask, report_on, reported, seen_now }
+import ./reports
 
 with scenarios
 
@@ -25,49 +27,6 @@ fn outsider_on(stove: Stove) -> TestClient {
   (bo, _) = invited("bo")
   set_kitchen(bo, stove, :confident)
   bo
-}
-
-// two_worlds can't make up a call whose arguments have to agree with one another. So each scene
-// ends with these, about a place and a manuscript that are right in just one of its worlds. A
-// refusal that compared them with what's saved would then confirm the guess.
-pub fn try_guesses(
-  outsiders: [TestClient],
-  held: Assignment,
-  written: Manuscript = sample("Soup"),
-) {
-  (id, round, seen) = (held.recipe_id, held.round, Seen.of(held))
-  listing = Seen.of(Listing { id, round, brief: written.brief, status: :draft })
-  fee = OwedFee { recipe_id: id, round, title: held.title, amount: held.fee }
-  move = Move {
-    tester_id: held.tester_id,
-    recipe_id: id,
-    from: round,
-    to: round + 1,
-    fee: written.brief.fee,
-    due: written.brief.due,
-    ingredients: written.brief.ingredients,
-    minutes: written.brief.minutes,
-  }
-
-  for outsider in outsiders {
-    _ = outsider.post_call(Server.recipes.revise(id, round, Edit.of(written, sample("Stew"))))
-    _ = outsider.post_call(Server.recipes.start_round(id, round, Edit.of(written, sample("Stew"))))
-    _ = outsider.post_call(Server.reports.send(id, round, Edit.of(held.findings, none)))
-    _ = outsider.post_call(answering(held, "Yes."))
-    for call in [
-      Server.recipes.post(listing),
-      Server.recipes.close(listing),
-      Server.recipes.delete(listing),
-      Server.claims.take_place(listing),
-      Server.claims.free_place(seen),
-      Server.moves.move_place(Seen.of(move)),
-      Server.reports.accept(seen),
-      Server.reports.send_back(seen, "Is it?"),
-      Server.payments.settle(Seen.of(Debt { tester_id: held.tester_id, fees: [fee] })),
-    ] {
-      expect 400 <= outsider.post_call(call).status() < 500
-    }
-  }
 }
 
 test "a tester can't tell that there's a draft" {

@@ -2,8 +2,8 @@
 // would notice if a rule were weakened or removed.
 import time
 import ../share/kitchen { Stove }
+import ./helpers/samples { march, sample }
 import ./recipe { Brief, Claim, Status }
-import ./recipes { march, sample }
 import ./report { Exchange, Findings, Notes, Outcome, Review }
 
 const editor = Role.editor.rank()

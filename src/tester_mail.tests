@@ -2,21 +2,15 @@ import server/scenarios {
   Checkpoint, TestClient, checkpoint, kill, last_as_reply, move_clock, set_peer, start, wait,
 }
 import ../share/stage { Stage }
-import ./account { signed_in }
-import ./claims { claiming, held_by }
-import ./kitchens { tester }
+import ./claims
+import ./helpers/accounts { signed_in, tester }
+import ./helpers/shown { first_debt, held_by, mails_to, methods_for, seen_as, seen_now }
+import ./helpers/steps { claiming, posted, report_on, test_again }
+import ./helpers/stories { earned, reported }
 import ./main { play, set_clock }
-import ./payments { earned, first_debt }
-import ./recipes { posted, seen_as, test_again }
-import ./rounds { methods_for }
-import ./reports { report_on, reported, seen_now }
-
-// Waits for what's queued to go, and returns the first line of each mail that they've been sent.
-pub fn mails_to(name: Str, since: Checkpoint) -> List<Text> {
-  wait(1m)
-  sent = since.outgoing_calls("MAIL {name}@example.com")
-  sent.map(mail => Text(last_as_reply([mail]).body.lines()[0]))
-}
+import ./payments
+import ./recipes
+import ./reports
 
 // The first line of the one mail that Ann gets because of `act`, or none if she gets none.
 fn mail_after(act: fn()) -> Text? {

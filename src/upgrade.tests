@@ -6,16 +6,16 @@
 //   still queued.
 // - Bun is a draft.
 import server/scenarios { checkpoint, kill, start, wait }
-import ./account { signed_in }
 import ./board
 import ./claims
 import ./desk
+import ./helpers/accounts { signed_in }
+import ./helpers/samples { first_method, sample }
+import ./helpers/shown { mails_to, methods_for, moves_for }
+import ./helpers/steps { moving, starting }
 import ./main { play }
-import ./moves { moves_for, moving }
 import ./payments
-import ./recipes { sample, starting }
-import ./rounds { first_method, methods_for }
-import ./tester_mail { mails_to }
+import ./recipes
 
 with scenarios
 

@@ -1,0 +1,89 @@
+// Reads what people are shown. None of these changes what's saved.
+import calls { Seen }
+import test_tabs { BrowserTab, css }
+import server/scenarios { Checkpoint, TestClient, last_as_reply, wait }
+import ../board
+import ../claims { Assignment }
+import ../moves { Move }
+import ../payments { Debt }
+import ../recipe { Status }
+import ../recipes { Listing }
+import ./accounts { signed_in }
+
+pub fn latest_listing(editor: TestClient, id: Str) -> Listing {
+  editor.send(Server.board.recipe_page(id, none)).latest.posting.listing
+}
+
+pub fn seen_as(editor: TestClient, id: Str, status: Status) -> Seen<Listing> {
+  Seen.of(Listing { ..latest_listing(editor, id), status })
+}
+
+// Each round that they can open, with its method if they're given that.
+pub fn methods_for(client: TestClient, id: Str) -> List<Text> {
+  var found = List<Text>()
+  for asked in [none, some(3), some(2), some(1)] {
+    page = client.send(Server.board.recipe_page(id, asked))
+    for it in [copy page.latest] + page.earlier {
+      line = "{it.posting.listing.round}: {it.method else "-"}"
+      if not found.has(line) { found.push(line) }
+    }
+  }
+
+  found
+}
+
+pub fn places_of(client: TestClient) -> List<Assignment> {
+  client.send(Server.claims.mine()).map(card => card.held)
+}
+
+// The claim that this tester has in that round of the recipe, or else their newest on it.
+pub fn held_by(client: TestClient, id: Str, round: Int? = none) -> Assignment {
+  all = places_of(client).filter(held => held.recipe_id == id)
+  found = all.last_where(held => round is none or round == held.round)
+  copy (found else panic("they have no such claim"))
+}
+
+pub fn seen_now(client: TestClient, id: Str, round: Int? = none) -> Seen<Assignment> {
+  Seen.of(held_by(client, id, round))
+}
+
+pub fn terms_of(client: TestClient) -> List<Text> {
+  places_of(client).map(it => "round {it.round}, {it.kitchen.stove.name}, {it.fee}, {it.due}")
+}
+
+pub fn moves_for(client: TestClient, id: Str) -> List<Move> {
+  client.send(Server.board.recipe_page(id, none)).moves
+}
+
+pub fn first_debt() -> Seen<Debt> {
+  Seen.of(signed_in("admin").send(Server.payments.owed())[0].debt)
+}
+
+// Waits for what's queued to go, and returns the first line of each mail that they've been sent.
+pub fn mails_to(name: Str, since: Checkpoint) -> List<Text> {
+  wait(1m)
+  sent = since.outgoing_calls("MAIL {name}@example.com")
+  sent.map(mail => Text(last_as_reply([mail]).body.lines()[0]))
+}
+
+// ## Through the page
+
+// What each place that's drawn says about itself, in order.
+pub fn drawn_places(tab: BrowserTab) -> List<Text> {
+  List.filled_by(
+    tab.count(css(".place")),
+    i => tab.name_of(css(".places li:nth-child({i + 1}) .place")),
+  )
+}
+
+// Each report's words, and then its questions and answers.
+pub fn conversation(tab: BrowserTab) -> List<Text> { tab.texts(css(".notes, .exchange p")) }
+
+// The heading, and then a line for each round.
+pub fn results(id: Str) -> List<Text> {
+  tab = signed_in("admin").open_tab("/recipes/{id}")
+  width = tab.count(css(".results thead th"))
+  cells = tab.texts(css(".results :is(th, td)"))
+  tab.close()
+  cells.chunks(width).map(row => row.join(" | "))
+}
