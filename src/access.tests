@@ -7,8 +7,8 @@ import ../share/places { Needs }
 import ./helpers/accounts { invited, joined, signed_in, tester }
 import ./helpers/guesses { try_guesses }
 import ./helpers/samples { made_up }
-import ./helpers/shown { held_by, seen_now }
-import ./helpers/steps { answering, ask, claiming, moving, posted, rewrite, test_again }
+import ./helpers/shown { seen_now }
+import ./helpers/steps { answer_question, ask, claiming, moving, posted, rewrite, test_again }
 import ./helpers/stories { reported }
 import ./main { play }
 import ./people
@@ -61,7 +61,7 @@ fn set_up_answerer(name: Str) -> Customer {
   user = tester(name, :gas)
   id = reported(user, "Stew")
   ask(user, id, "Which pot, {name}?")
-  _ = user.send(answering(held_by(user, id), "{name}'s thin one."))
+  answer_question(user, id, "{name}'s thin one.")
   Customer { people: [user], staff: [signed_in("admin")] }
 }
 

@@ -1,13 +1,15 @@
 // A tester's answers to an editor's questions.
 import calls { Edit, Seen }
-import test_tabs { BrowserTab, css }
-import server/scenarios { TestClient, becomes_true, kill, start, stored_rows, wait }
+import test_tabs { css }
+import server/scenarios { TestClient, becomes_true, stored_rows, wait }
 import ./claims { Assignment }
 import ./helpers/accounts { signed_in }
 import ./helpers/shown { conversation, held_by, seen_now }
-import ./helpers/steps { answer_on, answering, ask, claiming, report_on }
+import ./helpers/steps {
+  accept, answer_on, answer_question, answering, ask, claiming, give_back, report_on,
+}
 import ./helpers/stories { claimed_soup }
-import ./main { play }
+import ./main { play, restart }
 import ./report { Notes }
 import ./reports
 
@@ -45,9 +47,8 @@ test "an answer leaves the report's words as they were, and each stays with its 
     ]
     expect conversation(hers) == whole and conversation(editor.open_tab("/reports")) == whole
     if each(false, true) {
-      editor.send(Server.reports.accept(seen_now(cy, id)))
-      kill()
-      start([])
+      accept(cy, id)
+      restart()
     }
 
     for client in [cy, editor] {
@@ -102,14 +103,14 @@ test "an answer is saved once whatever the network does, and the next question's
 test "a decision from before an answer is refused, and freeing the place deletes the answers" {
   play(() => {
     ((cy, id), editor) = (asked_about_salt(), signed_in("admin"))
-    _ = cy.send(answering(held_by(cy, id), "Yes, I did."))
+    answer_question(cy, id, "Yes, I did.")
     stale = seen_now(cy, id)
     ask(cy, id, "Sure?")
-    _ = cy.send(answering(held_by(cy, id), "No."))
+    answer_question(cy, id, "No.")
     expect editor.send(Server.reports.accept(stale)) fails e and e.code == "changed_elsewhere"
 
     ask(cy, id, "Which pan?")
-    cy.send(Server.claims.free_place(seen_now(cy, id)))
+    give_back(cy, id)
     expect stored_rows("reports").is_empty()
     cy.send(claiming(id))
     report_on(cy, id, "It was fine.")

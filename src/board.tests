@@ -1,10 +1,10 @@
-import test_tabs { BrowserTab, css }
+import test_tabs { css }
 import server/scenarios { becomes_true, move_clock, wait }
 import ../share/places { Needs }
 import ./helpers/accounts { joined, set_kitchen, signed_in, tester }
 import ./helpers/samples { march, sample, usual_needs }
-import ./helpers/shown { drawn_places, seen_as }
-import ./helpers/steps { claiming, posted, rewrite }
+import ./helpers/shown { drawn_places }
+import ./helpers/steps { claiming, close, posted, rewrite }
 import ./main { play }
 import ./recipes
 
@@ -55,7 +55,7 @@ test "the board has just the open recipes, with the soonest due first" with scen
     }
 
     _ = editor.send(Server.recipes.add(sample("Draft"), true))
-    editor.send(Server.recipes.close(seen_as(editor, posted("Closed"), :open)))
+    close(posted("Closed"))
     wait(48h)  // It's still March 2 in the last time zone.
     expect signed_in("ann").open_tab("/").texts(css("h2")) == ["Sooner", "Later", "Latest"]
   })
@@ -190,12 +190,12 @@ test "a tester is shown the fee and the kitchen that they claimed with" with sce
 test "a recipe that has stopped taking testers says so, even to one who has a place"
     with scenarios, test_tabs {
   play(() => {
-    (id, ann, editor) = (posted("Risotto"), tester("ann", :gas), signed_in("admin"))
+    (id, ann) = (posted("Risotto"), tester("ann", :gas))
     ann.send(claiming(id))
     wait(24h * 16)
     tab = ann.open_tab("/recipes/{id}")
     expect tab.is_visible("This recipe's due date has passed, so it isn't taking new testers.")
-    editor.send(Server.recipes.close(seen_as(editor, id, :open)))
+    close(id)
     tab.reload()
     expect tab.is_visible("This recipe isn't taking new testers.")
       and tab.is_visible("Send my report")
@@ -204,9 +204,9 @@ test "a recipe that has stopped taking testers says so, even to one who has a pl
 
 test "a closed recipe's places aren't drawn as open to anyone" with scenarios, test_tabs {
   play(() => {
-    (id, editor) = (posted("Risotto"), signed_in("admin"))
+    id = posted("Risotto")
     tester("ann", :gas, :beginner).send(claiming(id))
-    editor.send(Server.recipes.close(seen_as(editor, id, :open)))
+    close(id)
     tab = tester("bo", :induction).open_tab("/recipes/{id}")
     expect drawn_places(tab)
       == ["Taken by a gas cook who is a beginner", "Empty", "Missing an induction cook"]
@@ -221,9 +221,7 @@ test "each screen invites cooks to a recipe exactly when it would take them"
   play(() => {
     (editor, phase) = (signed_in("admin"), each(Phase.draft, :open, :closed, :past_due))
     id = editor.send(Server.recipes.add(sample("Risotto"), phase == :draft))
-    if phase == :closed {
-      editor.send(Server.recipes.close(seen_as(editor, id, :open)))
-    }
+    if phase == :closed { close(id) }
 
     if phase == :past_due { move_clock(24h * 16) }
     takes_cooks = tester("ann", :gas).post_call(claiming(id)).status() == 200

@@ -1,12 +1,11 @@
-import calls { ExportCall }
 import tasks
-import server/scenarios { TestClient, anonymous, kill, start, wait }
+import server/scenarios { anonymous, wait }
 import ../share/places { Needs }
 import ./helpers/accounts { joined, set_kitchen, signed_in, tester }
 import ./helpers/samples { sample, usual_needs }
 import ./helpers/shown { held_by, seen_as }
-import ./helpers/steps { claiming, posted, rewrite }
-import ./main { play }
+import ./helpers/steps { claiming, close, freeing, posted, rewrite }
+import ./main { play, restart }
 import ./recipes
 
 test "the last places are refused to kitchens that they aren't waiting for" with scenarios {
@@ -70,7 +69,7 @@ test "a place that's given back is held for that kind of kitchen again" with sce
     id = posted("Risotto", Needs { places: 1, stoves: [:gas], wants_beginner: false })
     (ann, bo) = (tester("ann", :gas), tester("bo", :wood))
     ann.send(claiming(id))
-    giving_back = Server.claims.free_place(Seen.of(held_by(ann, id)))
+    giving_back = freeing(ann, id)
     expect bo.send(giving_back) fails e and e.kind is :not_found
     ann.send(giving_back)
     expect bo.send(claiming(id)) fails e
@@ -104,7 +103,7 @@ test "a claim is refused if the recipe has changed or closed since it was read" 
     stale = claiming(id)
     rewrite(editor, id, brief => { brief.fee = 5 })
     expect ann.send(stale) fails e and e.code == "changed_elsewhere"
-    editor.send(Server.recipes.close(seen_as(editor, id, :open)))
+    close(id)
     expect ann.send(stale) fails e and e.message == "This recipe isn't taking testers any more."
   })
 }
@@ -138,8 +137,7 @@ test "a claim is saved once, through crashes, lost replies and a restart" with s
     same_request = ann.with_header("idempotency-key", "first-claim")
     _ = simulate(() => same_request.post_call(call))
     same_request.send(call)
-    kill()
-    start([])
+    restart()
     expect ann.send(Server.claims.mine()).size == 1
     expect tester("bo", :wood).send(call) fails e and e.message.starts_with("The last 2 places")
   })

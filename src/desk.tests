@@ -2,13 +2,12 @@ import test_tabs { css }
 import server/scenarios { wait }
 import ./helpers/accounts { signed_in, tester }
 import ./helpers/samples { march, sample }
-import ./helpers/shown { first_debt, seen_as, seen_now }
-import ./helpers/steps { claiming, conclude, posted, report_on, rewrite }
+import ./helpers/steps {
+  accept, claiming, close, conclude, pay_first_debt, posted, report_on, rewrite,
+}
 import ./helpers/stories { earned }
 import ./main { play }
-import ./payments
 import ./recipes
-import ./reports
 
 test "the desk shows how far each recipe has got, and adds them up" with scenarios, test_tabs {
   play(() => {
@@ -21,7 +20,7 @@ test "the desk shows how far each recipe has got, and adds them up" with scenari
     ann.send(claiming(pie))
     report_on(ann, pie)
     rewrite(editor, earned(ann, "Soup", 12.50), brief => { brief.needs = one_gas_cook })
-    editor.send(Server.payments.settle(first_debt()))
+    pay_first_debt()
     stew = posted("Stew")
     rewrite(editor, stew, brief => { brief.due = march(1) })
     ann.send(claiming(stew))
@@ -45,7 +44,7 @@ test "a recipe that closes with no testers isn't called tested" with scenarios {
   play(() => {
     editor = signed_in("admin")
     id = posted("Toast", Needs { places: 1, stoves: [], wants_beginner: false })
-    editor.send(Server.recipes.close(seen_as(editor, id, :open)))
+    close(id)
     expect editor.send(Server.desk.overviews())[0].progress is :stalled
   })
 }
@@ -62,7 +61,7 @@ test "a recipe is Passed just if all its reports are accepted, and say that it w
     report_on(bo, id, outcome: second)
     expect editor.send(Server.desk.overviews())[0].progress is :testing
 
-    editor.send(Server.reports.accept(seen_now(bo, id)))
+    accept(bo, id)
     expect editor.send(Server.desk.overviews())[0].progress
       == (if first == :worked and second == :worked { :passed } else { :needs_work })
 
@@ -70,7 +69,7 @@ test "a recipe is Passed just if all its reports are accepted, and say that it w
       brief.needs = Needs { places: 3, stoves: [:gas], wants_beginner: true }
     })
 
-    editor.send(Server.recipes.close(seen_as(editor, id, :open)))
+    close(id)
     expect editor.send(Server.desk.overviews())[0].progress is :stalled
   })
 }

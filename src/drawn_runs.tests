@@ -2,7 +2,7 @@
 // steps are refused, and on what people are then shown.
 import calls { Edit, Seen }
 import random
-import server/scenarios { TestClient, checkpoint, kill, move_clock, start }
+import server/scenarios { TestClient, checkpoint, move_clock }
 import ../share/kitchen { Experience, Kitchen, Stove }
 import ../share/places { Needs }
 import ../share/stage { Stage }
@@ -14,7 +14,7 @@ import ./helpers/accounts { id_of, invited, set_kitchen, signed_in }
 import ./helpers/samples { made_up, march, sample }
 import ./helpers/shown { places_of }
 import ./helpers/steps { answering, posted }
-import ./main { play }
+import ./main { play, restart }
 import ./model { Dish, Kind, Model, Person, Place, Step }
 import ./moves { Move }
 import ./payments { Debt, OwedFee }
@@ -313,10 +313,7 @@ fn Running.take_step(edit self, model: Model, step: Step) {
       move_clock(156h)
       @clients = Person.all.map(person => signed_in(person.name))  // A run can outlast a session.
     }
-    :restart => {
-      kill()
-      start([])
-    }
+    :restart => restart()
   }
 }
 

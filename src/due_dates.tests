@@ -1,12 +1,11 @@
 // The date by which a tester has to report, when an editor changes the recipe's.
 import test_tabs { css }
 import server/scenarios { TestClient }
-import ./claims
 import ./desk
 import ./helpers/accounts { signed_in, tester }
 import ./helpers/samples { june }
-import ./helpers/shown { held_by, seen_now }
-import ./helpers/steps { claiming, posted_until, rewrite }
+import ./helpers/shown { held_by }
+import ./helpers/steps { claiming, give_back, posted_until, rewrite }
 import ./main { play, set_clock }
 
 with scenarios
@@ -76,7 +75,7 @@ test "a later date holds for everyone until it's changed again, and a new claim 
     move_date(id, 18)
     expect (held_by(ann, id).due, held_by(bo, id).due) == (june(20), june(18))
 
-    ann.send(Server.claims.free_place(seen_now(ann, id)))
+    give_back(ann, id)
     ann.send(claiming(id))
     expect held_by(ann, id).due == june(18)
   })

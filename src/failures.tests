@@ -1,15 +1,14 @@
 // What a round remembers of the reports whose places were freed.
 import calls { Edit }
 import test_tabs { css }
-import server/scenarios { TestClient, kill, move_clock, start, stored_rows }
+import server/scenarios { TestClient, move_clock, stored_rows }
 import ./board
-import ./claims
 import ./desk { Progress }
 import ./helpers/accounts { set_kitchen, signed_in, tester }
-import ./helpers/shown { results, seen_as, seen_now }
-import ./helpers/steps { ask, claiming, conclude, report_on, test_again }
+import ./helpers/shown { results, seen_as }
+import ./helpers/steps { ask, claiming, close, conclude, freeing, report_on, test_again }
 import ./helpers/stories { claimed_soup }
-import ./main { play }
+import ./main { play, restart }
 import ./payments
 import ./recipes
 import ./report { Outcome }
@@ -25,7 +24,7 @@ fn leave(cy: TestClient, id: Str, outcome: Outcome? = :failed, is_released: Bool
 
   if is_released { move_clock(168h) }
   freer = if is_released { signed_in("admin") } else { copy cy }
-  freer.send(Server.claims.free_place(seen_now(cy, id)))
+  freer.send(freeing(cy, id))
 }
 
 fn pass(di: TestClient, id: Str) {
@@ -35,7 +34,7 @@ fn pass(di: TestClient, id: Str) {
 
 fn progress_once_closed(id: Str) -> Progress {
   editor = signed_in("admin")
-  editor.send(Server.recipes.close(seen_as(editor, id, :open)))
+  close(id)
   editor.send(Server.desk.overviews())[0].progress
 }
 
@@ -51,10 +50,7 @@ test "a round isn't Passed if a freed place's report said that it failed or need
     outcome: Outcome? = each(some(Outcome.failed), some(:needed_changes), some(:worked), none)
     pass(di, id)
     leave(cy, id, outcome, is_released: each(false, true))
-    if each(false, true) {
-      kill()
-      start([])
-    }
+    if each(false, true) { restart() }
 
     expect editor.send(Server.desk.overviews()).map(row => (row.progress, row.accepted, row.fees))
       == [(:recruiting, 1, 10)]
@@ -72,10 +68,7 @@ test "editors see each failure with the kitchen that was claimed, and nobody see
     leave(cy, id, is_released: each(false, true))
     cy.send(claiming(id))
     leave(cy, id, :needed_changes)
-    if each(false, true) {
-      kill()
-      start([])
-    }
+    if each(false, true) { restart() }
 
     expect failures_shown(editor, id) == [
       cys_failure,

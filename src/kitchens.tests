@@ -1,6 +1,5 @@
 import test_tabs { css, open_tab }
-import server/scenarios { TestClient }
-import ../share/kitchen { Experience, Stove }
+import server/scenarios
 import ./helpers/accounts { join_by_form, tester }
 import ./main { play }
 

@@ -17,10 +17,24 @@ pub fn play(files: [(Str, [u8])] = [], scene: fn()) {
   scenarios.run(main, settings: settings, files: files, scene)
 }
 
+// The same, on the files that an earlier build saved. `saved` is an embedded folder of them.
+pub fn play_on_old_data(saved: [(Str, [u8])], scene: fn()) {
+  paths = saved.map(((name, _)) => Text("data/{name}"))
+  var files = List<(Str, [u8])>()
+  for i, file in saved { files.push((paths[i], file.1)) }
+  play(files: files, scene)
+}
+
 // Jumps to a time in 2027, such as "06-05T09:00:00" in UTC.
 pub fn set_clock(to: Str) {
   at = time.parse("2027-{to}Z") else panic("that isn't a time")
   scenarios.move_clock(Duration.from_ms(at.ms() - scenarios.checkpoint().at))
+}
+
+// Kills the server, and starts it again on what it had saved.
+pub fn restart() {
+  scenarios.kill()
+  scenarios.start([])
 }
 
 test "the server starts with no settings and no data" with scenarios, test_tabs {

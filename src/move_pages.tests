@@ -2,15 +2,14 @@
 import test_tabs { BrowserTab, css }
 import server/scenarios { TestClient, becomes_true, wait }
 import ../share/places { Needs }
-import ./claims
 import ./helpers/accounts { set_kitchen, signed_in, tester }
 import ./helpers/samples { any_three }
-import ./helpers/shown { drawn_places, moves_for, results, seen_as, seen_now, terms_of }
-import ./helpers/steps { ask, claiming, conclude, report_on, rewrite, starting }
+import ./helpers/shown { drawn_places, moves_for, results, terms_of }
+import ./helpers/steps {
+  accept, ask, claiming, close, conclude, give_back, release, reopen, report_on, rewrite, starting,
+}
 import ./helpers/stories { retested_soup, unmoved }
 import ./main { play }
-import ./recipes
-import ./reports
 
 with scenarios, test_tabs
 
@@ -88,23 +87,17 @@ test "a moved place is drawn and counted with the kitchen that it was claimed wi
 
 test "there's no button once she has reported, or while the round is closed" {
   play(() => {
-    ((cy, id), editor) = (retested_soup(), signed_in("admin"))
+    (cy, id) = retested_soup()
     tab = cy.open_tab("/recipes/{id}?round={each(1, 2)}")
     for step in ["close", "reopen", "report", "ask", "accept"] {
-      if step == "close" {
-        editor.send(Server.recipes.close(seen_as(editor, id, :open)))
-      }
+      if step == "close" { close(id) }
 
-      if step == "reopen" {
-        editor.send(Server.recipes.post(seen_as(editor, id, :closed)))
-      }
+      if step == "reopen" { reopen(id) }
 
       if step == "report" { report_on(cy, id) }
-      if step == "ask" {
-        editor.send(Server.reports.send_back(seen_now(cy, id), "Which pot?"))
-      }
+      if step == "ask" { ask(cy, id, "Which pot?") }
 
-      if step == "accept" { editor.send(Server.reports.accept(seen_now(cy, id))) }
+      if step == "accept" { accept(cy, id) }
       tab.reload()
       expect buttons(tab).size == (if step == "reopen" { 1 } else { 0 })
     }
@@ -137,8 +130,8 @@ test "she's told why a confirmation is refused, even if its button has changed o
     reason = each("has been changed", "isn't taking testers", "given back or released")
     match reason {
       "has been changed" => rewrite(editor, id, brief => { brief.fee = 12 })
-      "isn't taking testers" => editor.send(Server.recipes.close(seen_as(editor, id, :open)))
-      else => editor.send(Server.claims.free_place(seen_now(cy, id)))
+      "isn't taking testers" => close(id)
+      else => release(cy, id)
     }
 
     wait(20s)
@@ -218,7 +211,7 @@ fn able_to_claim(situation: Situation) -> (TestClient, Text) {
     }
     :reported | :questioned => report_on(cy, id)
     :old_stove_barred => set_kitchen(cy, :gas, :confident)
-    :no_place => cy.send(Server.claims.free_place(seen_now(cy, id)))
+    :no_place => give_back(cy, id)
   }
 
   if situation is :questioned { ask(cy, id, "Which pan?") }

@@ -1,22 +1,19 @@
 // Moving a place to the latest round. src/move_pages.tests has the button and its confirmation.
 import calls { ExportCall }
-import server/scenarios { TestClient, checkpoint, kill, start }
+import server/scenarios { TestClient, checkpoint }
 import ../share/places { Needs }
 import ./board
 import ./claims
 import ./desk
-import ./helpers/accounts { id_of, set_kitchen, signed_in, tester }
+import ./helpers/accounts { make_editor, set_kitchen, signed_in, tester }
 import ./helpers/samples { first_method, june }
-import ./helpers/shown {
-  first_debt, held_by, mails_to, methods_for, moves_for, seen_as, seen_now, terms_of,
+import ./helpers/shown { first_debt, held_by, mails_to, methods_for, moves_for, terms_of }
+import ./helpers/steps {
+  accept, ask, claiming, close, conclude, moving, pay_first_debt, reopen, report_on, rewrite,
+  starting,
 }
-import ./helpers/steps { claiming, conclude, moving, report_on, rewrite, starting }
 import ./helpers/stories { in_round_2, retested_soup, unmoved }
-import ./main { play, set_clock }
-import ./payments
-import ./people
-import ./recipes
-import ./reports
+import ./main { play, restart, set_clock }
 
 with scenarios
 
@@ -39,10 +36,7 @@ test "a move gives a higher fee, a later date and the new method, and mails nobo
     ((cy, id), since) = (retested_soup(), checkpoint())
     expect desk_row().fees == 10
     cy.send(moving(cy, id))
-    if each(false, true) {
-      kill()
-      start([])
-    }
+    if each(false, true) { restart() }
 
     expect terms_of(cy) == [in_round_2]
     expect methods_for(cy, id) == ["2: Bake it."] and moves_for(cy, id) == []
@@ -97,16 +91,14 @@ test "a tester who is overdue may move, until the latest round is past due" {
 
 test "a place doesn't move once its report is sent, whatever becomes of that" {
   play(() => {
-    ((cy, id), editor) = (retested_soup(), signed_in("admin"))
+    (cy, id) = retested_soup()
     call = moving(cy, id)
     report_on(cy, id)
     for step in ["wait", "ask", "accept", "pay"] {
-      if step == "ask" {
-        editor.send(Server.reports.send_back(seen_now(cy, id), "Which pot?"))
-      }
+      if step == "ask" { ask(cy, id, "Which pot?") }
 
-      if step == "accept" { editor.send(Server.reports.accept(seen_now(cy, id))) }
-      if step == "pay" { editor.send(Server.payments.settle(first_debt())) }
+      if step == "accept" { accept(cy, id) }
+      if step == "pay" { pay_first_debt() }
       expect moves_for(cy, id) == []
       expect why_not(cy, id, call) == "You've sent this place's report, so it can't move."
     }
@@ -122,7 +114,7 @@ test "only the tester moves their place, and not once they're an editor" {
       expect why_not(other, id, call) == "Only its own tester can move a place."
     }
 
-    editor.send(Server.people.set_role(id_of(editor, "cy"), :editor))
+    make_editor("cy")
     expect moves_for(cy, id) == [] and why_not(cy, id, call) == "Editors can't take testing places."
   })
 }
@@ -131,12 +123,12 @@ test "a move is refused while the round is closed, or once another has followed 
   play(() => {
     ((cy, id), editor) = (retested_soup(), signed_in("admin"))
     call = moving(cy, id)
-    editor.send(Server.recipes.close(seen_as(editor, id, :open)))
+    close(id)
     expect moves_for(cy, id) == []
     expect why_not(cy, id, call) == "Round 2 isn't taking testers any more."
     expect terms_of(cy) == [unmoved] and methods_for(cy, id) == ["2: -", "1: {first_method}"]
 
-    editor.send(Server.recipes.post(seen_as(editor, id, :closed)))
+    reopen(id)
     tester("di", :gas).send(claiming(id))  // A round only follows one that has a claim.
     _ = editor.send(starting(id, _ => {}))
     expect why_not(cy, id, call) == "Round 2 isn't the latest round any more."
@@ -231,8 +223,7 @@ test "a move is saved whole and once, through crashes and lost replies" {
     (cy, id) = retested_soup()
     (call, same_request) = (moving(cy, id), cy.with_header("idempotency-key", "first-move"))
     reply = simulate(() => same_request.post_call(call))
-    kill()
-    start([])
+    restart()
     expect terms_of(cy) == [in_round_2] or (terms_of(cy) == [unmoved] and reply.end != :status(200))
     same_request.send(call)
     expect terms_of(cy) == [in_round_2]

@@ -7,22 +7,11 @@ import server/scenarios
 import ./helpers/accounts { signed_in }
 import ./helpers/shown { conversation }
 import ./helpers/steps { answer_on }
-import ./main { play }
+import ./main { play_on_old_data }
 
 with scenarios, test_tabs
 
-const spare_journal: [u8] = embed "before_answers/state.0"
-const journal: [u8] = embed "before_answers/state.1"
-const journal_end: [u8] = embed "before_answers/state.end"
-
-fn play_on_old_data(scene: fn()) {
-  files: [(Str, [u8])] = [
-    ("data/state.0", spare_journal),
-    ("data/state.1", journal),
-    ("data/state.end", journal_end),
-  ]
-  play(files: files, scene)
-}
+const before_answers = embed "before_answers/"
 
 fn soup_for(name: Str) -> BrowserTab {
   tab = signed_in(name).open_tab("/")
@@ -34,7 +23,7 @@ const cys: List<Text> = ["It curdled at step 2.", "The editor asked: Did you use
 const dis: List<Text> = ["Too thin, in a wide pan.", "The editor asked: Which pan?"]
 
 test "a saved question is answered in the new box, and one that was answered is accepted" {
-  play_on_old_data(() => {
+  play_on_old_data(before_answers, () => {
     expect conversation(soup_for("admin")) == cys + dis + ["The report above was sent in answer."]
     hers = soup_for("cy")
     expect [hers.value("What happened?")] + conversation(hers) == cys
@@ -49,7 +38,7 @@ test "a saved question is answered in the new box, and one that was answered is 
 }
 
 test "a report that was sent as an answer stays with its question when there's another" {
-  play_on_old_data(() => {
+  play_on_old_data(before_answers, () => {
     theirs = signed_in("admin").open_tab("/reports")
     theirs.click("Ask a question")
     theirs.type("Your question", "How wide?")

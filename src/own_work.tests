@@ -5,13 +5,12 @@ import server/scenarios { becomes_true }
 import server/scenarios { move_clock }
 import ../share/stage { Stage }
 import ./claims
-import ./helpers/accounts { id_of, signed_in, tester }
-import ./helpers/shown { first_debt, held_by, seen_now }
-import ./helpers/steps { claiming, posted, report_on }
+import ./helpers/accounts { make_editor, signed_in, tester }
+import ./helpers/shown { held_by, seen_now }
+import ./helpers/steps { accept, ask, claiming, pay_first_debt, posted, report_on }
 import ./helpers/stories { earned, reported }
 import ./main { play }
 import ./payments { Debt, OwedFee }
-import ./people
 import ./reports
 
 with scenarios, test_tabs
@@ -20,7 +19,7 @@ test "a tester who becomes an editor sees their report and fee, and another edit
   play(() => {
     (ann, editor) = (tester("ann", :gas), signed_in("admin"))
     (soup, tart) = (earned(ann, "Soup", 10), reported(ann, "Tart"))
-    editor.send(Server.people.set_role(id_of(editor, "ann"), :editor))
+    make_editor("ann")
 
     hers = ann.open_tab("/reports")
     expect hers.texts(css(".review button")) == []
@@ -46,13 +45,13 @@ test "a waiting report is To read for an editor who may review it, and not for i
   play(() => {
     (ann, editor) = (tester("ann", :gas), signed_in("admin"))
     id = reported(ann, "Tart")
-    editor.send(Server.people.set_role(id_of(editor, "ann"), :editor))
+    make_editor("ann")
     for address in ["/reports", "/recipes/{id}"] {
       expect editor.open_tab(address).texts(css(".review .stage")) == ["To read"]
       expect ann.open_tab(address).texts(css(".review .stage")) == ["With the editor"]
     }
 
-    editor.send(Server.reports.accept(seen_now(ann, id)))
+    accept(ann, id)
     expect editor.open_tab("/recipes/{id}").texts(css(".stage")) == ["Accepted"]
   })
 }
@@ -65,13 +64,13 @@ test "on each screen and at each stage, an editor has a button just if the serve
     ann.send(claiming(id))
     if stage != :cooking { report_on(ann, id) }
     if stage == :sent_back {
-      admin.send(Server.reports.send_back(seen_now(ann, id), "Which pan?"))
+      ask(ann, id, "Which pan?")
       move_clock(each(0h, 168h))
     }
 
-    if stage is :accepted | :paid { admin.send(Server.reports.accept(seen_now(ann, id))) }
-    if stage == :paid { admin.send(Server.payments.settle(first_debt())) }
-    admin.send(Server.people.set_role(id_of(admin, "ann"), :editor))
+    if stage is :accepted | :paid { accept(ann, id) }
+    if stage == :paid { pay_first_debt() }
+    make_editor("ann")
 
     seen = seen_now(ann, id)
     debt = Debt {

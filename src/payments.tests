@@ -5,13 +5,13 @@ import server/scenarios { TestClient, checkpoint, wait }
 import ../share/stage { Stage }
 import ./helpers/accounts { id_of, invited, signed_in, tester }
 import ./helpers/samples { march }
-import ./helpers/shown { first_debt, held_by, mails_to, seen_now }
-import ./helpers/steps { claiming, posted, posted_until, report_on }
+import ./helpers/shown { first_debt, held_by, mails_to }
+import ./helpers/steps {
+  accept, accepting, ask, claiming, pay_first_debt, posted, posted_until, report_on,
+}
 import ./helpers/stories { earned, reported, reported_for }
 import ./main { play }
 import ./people
-import ./recipe { Fee }
-import ./reports
 
 // The call that records these fees of Ann's.
 fn recording(editor: TestClient, fees: [OwedFee]) -> ExportCall<()> {
@@ -85,7 +85,7 @@ test "a confirmation records the fees that it covered, though another has been a
     (soup, tart) = (earned(ann, "Soup", 10), reported(ann, "Tart"))
     (tab, since) = (signed_in("admin").open_tab("/payments"), checkpoint())
     tab.click("Mark $10 as paid")
-    eve.send(Server.reports.accept(seen_now(ann, tart)))
+    eve.send(accepting(ann, tart))
     wait(each(0s, 20s))  // The page may or may not have heard.
     tab.click("Yes, it's paid")
 
@@ -159,7 +159,7 @@ test "any choice of fees is recorded just if each is owed, and the mail gives th
       id = reported_for(ann, title, amount)
       fees.push(OwedFee { recipe_id: id, round: 1, title, amount })
       stages.push(stage)
-      if stage != :in_review { editor.send(Server.reports.accept(seen_now(ann, id))) }
+      if stage != :in_review { accept(ann, id) }
       if stage == :paid { editor.send(recording(editor, [fees[at]])) }
       if each(true, false) { chosen.push(at) }
     }
@@ -210,12 +210,12 @@ test "a tester sees their own tests, and what each stage adds up to" with scenar
     tab.close()
 
     _ = earned(ann, "Soup", 12.50)
-    signed_in("admin").send(Server.payments.settle(first_debt()))
+    pay_first_debt()
     _ = (earned(ann, "Stew", 30), earned(tester("bo", :gas), "Pie", 100), reported(ann, "Rice"))
     (cake, bread) = (posted("Cake"), posted_until(march(4), "Bread"))
     for id in [cake, copy bread] { ann.send(claiming(id)) }
     report_on(ann, bread)
-    signed_in("admin").send(Server.reports.send_back(seen_now(ann, bread), "Which flour?"))
+    ask(ann, bread, "Which flour?")
 
     later = ann.open_tab("/my-tests")
     expect later.texts(css(".stats dd")) == ["$120", "$30", "$12.50"]

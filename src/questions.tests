@@ -1,15 +1,16 @@
 // The seven days that a tester has to answer a question.
 import sim
 import test_tabs { css }
-import server/scenarios { TestClient, becomes_true, kill, start, stored_rows }
+import server/scenarios { TestClient, becomes_true, stored_rows }
 import ./claims
 import ./desk
 import ./helpers/accounts { signed_in, tester }
 import ./helpers/samples { june }
 import ./helpers/shown { held_by, seen_now }
-import ./helpers/steps { claiming, posted_until, report_on }
-import ./main { play, set_clock }
-import ./reports
+import ./helpers/steps {
+  accept, answer_question, ask, asking, claiming, give_back, posted_until, release, report_on,
+}
+import ./main { play, restart, set_clock }
 
 with scenarios
 
@@ -20,29 +21,25 @@ fn asked_on_june_5() -> (TestClient, TestClient, Text) {
   (ann, editor, id) = (tester("ann", :gas), signed_in("admin"), posted_until(june(2)))
   ann.send(claiming(id))
   report_on(ann, id)
-  asking = Server.reports.send_back(seen_now(ann, id), "Which pan?")
+  call = asking(ann, id, "Which pan?")
   set_clock("06-05T09:00:00")
-  editor.send(asking)
+  editor.send(call)
   (ann, editor, id)
 }
 
 test "for seven days from a question, a place isn't released or overdue, even after a restart" {
   sim.set_max_delay(0ms)  // so that the question is asked on the stroke of 09:00
   play(() => {
-    (ann, editor, id) = asked_on_june_5()
-    if each(false, true) {
-      kill()
-      start([])
-    }
+    (ann, _, id) = asked_on_june_5()
+    if each(false, true) { restart() }
 
     set_clock("06-12T08:59:59")
-    expect editor.send(Server.claims.free_place(seen_now(ann, id))) fails e
-      and e.message.contains("12 June 2027 at 09:00 UTC")
+    expect release(ann, id) fails e and e.message.contains("12 June 2027 at 09:00 UTC")
     expect not held_by(ann, id).is_overdue
 
     set_clock("06-12T09:00:00")
     expect held_by(ann, id).is_overdue
-    editor.send(Server.claims.free_place(seen_now(ann, id)))
+    release(ann, id)
     expect ann.send(Server.claims.mine()).is_empty() and stored_rows("reports").is_empty()
   })
 }
@@ -52,8 +49,8 @@ test "a second question starts the days again, and doesn't stop a giving back or
     (ann, editor, id) = asked_on_june_5()
     stale = seen_now(ann, id)
     set_clock("06-10T09:00:00")
-    if each(false, true) { report_on(ann, id, "A thin one.") }
-    editor.send(Server.reports.send_back(seen_now(ann, id), "Which pan?"))
+    if each(false, true) { answer_question(ann, id, "A thin one.") }
+    ask(ann, id, "Which pan?")
 
     set_clock("06-13T09:00:00")
     for seen in [stale, seen_now(ann, id)] {
@@ -63,10 +60,10 @@ test "a second question starts the days again, and doesn't stop a giving back or
     }
 
     if each(false, true) {
-      ann.send(Server.claims.free_place(seen_now(ann, id)))
+      give_back(ann, id)
       expect ann.send(Server.claims.mine()).is_empty()
     } else {
-      editor.send(Server.reports.accept(seen_now(ann, id)))
+      accept(ann, id)
       expect held_by(ann, id).stage is :accepted and held_by(ann, id).kept_until is none
     }
   })

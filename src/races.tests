@@ -2,20 +2,20 @@
 // replies and what's saved have to be those of one call made after the other.
 import calls { Edit, Seen }
 import tasks
-import server/scenarios { Reply, checkpoint, kill, move_clock, start }
+import server/scenarios { Reply, checkpoint, move_clock }
 import ../share/kitchen { Kitchen, Stove }
 import ../share/places { Needs }
 import ./board
 import ./claims
 import ./helpers/accounts { invited, signed_in, tester }
 import ./helpers/samples { sample, superseded }
-import ./helpers/shown {
-  first_debt, held_by, mails_to, methods_for, places_of, seen_as, seen_now, terms_of,
+import ./helpers/shown { first_debt, held_by, mails_to, methods_for, places_of, seen_as, terms_of }
+import ./helpers/steps {
+  accepting, answering, ask, asking, claiming, closing, freeing, moving, posted, starting,
 }
-import ./helpers/steps { answering, ask, claiming, moving, posted, starting }
 import ./helpers/stories { earned, in_round_2, reported, retested_soup, unmoved }
 import ./kitchens
-import ./main { play }
+import ./main { play, restart }
 import ./payments { Debt }
 import ./recipe { Usd }
 import ./recipes { Manuscript }
@@ -93,11 +93,11 @@ test "a claim that races a cut in the fee, or a closing, is kept at the old fee 
     var cheaper = sample("Pie")
     cheaper.brief.fee = 5
     cutting = Server.recipes.revise(id, 1, Edit.of(sample("Pie"), cheaper))
-    (call, closing) = (claiming(id), Server.recipes.close(seen_as(editor, id, :open)))
+    (call, closure) = (claiming(id), closing(id))
     is_closing = each(false, true)
     (claimed, changed) = race(
       () => ann.post_call(call),
-      () => if is_closing { editor.post_call(closing) } else { editor.post_call(cutting) },
+      () => if is_closing { editor.post_call(closure) } else { editor.post_call(cutting) },
     )
 
     listing = ann.send(Server.board.recipe_page(id, none)).latest.posting.listing
@@ -145,7 +145,7 @@ test "a claim races the only gas cook giving their place back, which is then hel
     (id, ann, bo) = (posted("Pie", with_gas), tester("ann", :wood), tester("bo", :gas))
     call = claiming(id)
     bo.send(call)
-    giving_back = Server.claims.free_place(seen_now(bo, id))
+    giving_back = freeing(bo, id)
     (claimed, freed) = race(() => ann.post_call(call), () => bo.post_call(giving_back))
 
     expect claimed.status() == 200 and freed.status() == 200 and stoves_on(id) == [:wood]
@@ -159,7 +159,7 @@ test "a claim races the giving back of the only place that it could have" {
     (id, ann, bo) = (posted("Pie", with_gas), tester("ann", :wood), tester("bo", :coil))
     call = claiming(id)
     bo.send(call)
-    giving_back = Server.claims.free_place(seen_now(bo, id))
+    giving_back = freeing(bo, id)
     (claimed, freed) = race(() => ann.post_call(call), () => bo.post_call(giving_back))
 
     expect freed.status() == 200
@@ -204,10 +204,9 @@ test "a tester gives a place back as the editor accepts its report" {
   play(() => {
     (ann, editor) = (tester("ann", :gas), signed_in("admin"))
     id = reported(ann, "Pie")
-    editor.send(Server.reports.send_back(seen_now(ann, id), "Which pan?"))
-    seen = seen_now(ann, id)
-    (accepting, giving_back) = (Server.reports.accept(seen), Server.claims.free_place(seen))
-    replies = race(() => editor.post_call(accepting), () => ann.post_call(giving_back))
+    ask(ann, id, "Which pan?")
+    (acceptance, giving_back) = (accepting(ann, id), freeing(ann, id))
+    replies = race(() => editor.post_call(acceptance), () => ann.post_call(giving_back))
 
     left = if has_first_won(replies, "has been given back", "changed_elsewhere") { 1 } else { 0 }
     expect stoves_on(id).size == left and editor.send(Server.payments.owed()).size == left
@@ -234,12 +233,10 @@ test "one editor asks another question as a second releases the place" {
   play(() => {
     (ann, editor, (eve, _)) = (tester("ann", :gas), signed_in("admin"), invited("eve", :editor))
     id = reported(ann, "Pie")
-    editor.send(Server.reports.send_back(seen_now(ann, id), "Which pan?"))
+    ask(ann, id, "Which pan?")
     move_clock(168h)
-    seen = seen_now(ann, id)
-    (asking, releasing) =
-      (Server.reports.send_back(seen, "Which pan?"), Server.claims.free_place(seen))
-    replies = race(() => editor.post_call(asking), () => eve.post_call(releasing))
+    (question, releasing) = (asking(ann, id, "Which pan?"), freeing(ann, id))
+    replies = race(() => editor.post_call(question), () => eve.post_call(releasing))
 
     left = if has_first_won(replies, "given back or released", "until 15 March") { 1 } else { 0 }
     expect stoves_on(id).size == left
@@ -251,8 +248,7 @@ test "an answer races the replacing of its question" {
     (ann, editor) = (tester("ann", :gas), signed_in("admin"))
     id = reported(ann, "Pie")
     ask(ann, id, "Which pan?")
-    (sending, replacing) =
-      (answering(held_by(ann, id), "A wok."), Server.reports.send_back(seen_now(ann, id), "Salt?"))
+    (sending, replacing) = (answering(held_by(ann, id), "A wok."), asking(ann, id, "Salt?"))
     replies = race(() => ann.post_call(sending), () => editor.post_call(replacing))
 
     card = editor.send(Server.claims.on_recipe(id))[0]
@@ -272,8 +268,7 @@ test "an answer that corrects a failure races the release of its place" {
     ask(ann, id, "Sure?")
     move_clock(168h)
     worked = Findings { outcome: :worked, minutes: 60, notes: "It was fine." }
-    (sending, releasing) =
-      (answering(held_by(ann, id), "No.", worked), Server.claims.free_place(seen_now(ann, id)))
+    (sending, releasing) = (answering(held_by(ann, id), "No.", worked), freeing(ann, id))
     replies = race(() => ann.post_call(sending), () => editor.post_call(releasing))
 
     has_answered = has_first_won(replies, "given back or released", "changed_elsewhere")
@@ -316,7 +311,7 @@ test "the only tester gives their place back as a round starts" {
   play(() => {
     (id, ann, editor) = (posted("Pie"), tester("ann", :gas), signed_in("admin"))
     ann.send(claiming(id))
-    (giving_back, again) = (Server.claims.free_place(seen_now(ann, id)), starting(id, _ => {}))
+    (giving_back, again) = (freeing(ann, id), starting(id, _ => {}))
     (freed, started) = race(() => ann.post_call(giving_back), () => editor.post_call(again))
 
     expect freed.status() == 200 and stoves_on(id) == []
@@ -329,9 +324,9 @@ test "an acceptance or a payment that races the start of a round goes through" {
   play(() => {
     (ann, editor, (eve, _)) = (tester("ann", :gas), signed_in("admin"), invited("eve", :editor))
     (id, is_paying) = (reported(ann, "Pie"), each(false, true))
-    accepting = Server.reports.accept(seen_now(ann, id))
-    if is_paying { editor.send(accepting) }
-    call = if is_paying { Server.payments.settle(first_debt()) } else { accepting }
+    acceptance = accepting(ann, id)
+    if is_paying { editor.send(acceptance) }
+    call = if is_paying { Server.payments.settle(first_debt()) } else { acceptance }
     again = starting(id, written => { written.brief.fee = 50 })
     (dealt_with, started) = race(() => editor.post_call(call), () => eve.post_call(again))
 
@@ -346,14 +341,13 @@ test "an acceptance or a payment that races the start of a round goes through" {
 test "a move races the release of its place, and a restart changes neither outcome" {
   play(() => {
     ((cy, id), editor, since) = (retested_soup(), signed_in("admin"), checkpoint())
-    (call, releasing) = (moving(cy, id), Server.claims.free_place(seen_now(cy, id)))
+    (call, releasing) = (moving(cy, id), freeing(cy, id))
     replies = race(() => cy.post_call(call), () => editor.post_call(releasing))
 
     has_moved = has_first_won(replies, "given back or released", "moved to a newer round")
     left: List<Text> = if has_moved { [in_round_2] } else { [] }
     expect terms_of(cy) == left and mails_to("cy", since).size == 1 - left.size
-    kill()
-    start([])
+    restart()
     expect terms_of(cy) == left and mails_to("cy", since).size == 1 - left.size
   })
 }
@@ -423,12 +417,12 @@ test "a move that races a closing, a cut in the fee or a new round is as confirm
     cheaper.brief.fee = 12
     cutting = Server.recipes.revise(id, 2, Edit.of(saved, cheaper))
     (call, again) = (moving(cy, id), starting(id, _ => {}))
-    closing = Server.recipes.close(seen_as(editor, id, :open))
+    closure = closing(id)
     refusal = each("isn't taking testers", "has been changed", "isn't the latest")
     (move, change) = race(
       () => cy.post_call(call),
       () => match refusal {
-        "isn't taking testers" => editor.post_call(closing)
+        "isn't taking testers" => editor.post_call(closure)
         "has been changed" => editor.post_call(cutting)
         else => editor.post_call(again)
       },

@@ -1,12 +1,10 @@
-import calls { ExportCall }
 import test_tabs { BrowserTab, css }
-import server/scenarios { TestClient, wait }
+import server/scenarios { wait }
 import ./board
-import ./claims
 import ./helpers/accounts { invited, joined, set_kitchen, signed_in, tester }
 import ./helpers/samples { march, sample, usual_needs }
-import ./helpers/shown { held_by, seen_as }
-import ./helpers/steps { claiming, posted, rewrite }
+import ./helpers/shown { seen_as }
+import ./helpers/steps { claiming, close, give_back, posted, rewrite }
 import ./main { play, set_clock }
 import ./people
 
@@ -97,7 +95,7 @@ test "while anyone has a place, an edit of the ingredients, method or time is re
 
     _ = editor.send(Server.recipes.revise(id, 1, Edit.of(sample("Risotto"), cheaper)))
     expect editor.send(Server.recipes.manuscript(id, 1)) == cheaper
-    ann.send(Server.claims.free_place(Seen.of(held_by(ann, id))))
+    give_back(ann, id)
     _ = editor.send(Server.recipes.revise(id, 1, Edit.of(cheaper, rewritten)))
     expect editor.send(Server.recipes.manuscript(id, 1)) == rewritten
   })
@@ -192,9 +190,7 @@ test "a past-due recipe needs a later date before Post or Reopen is offered"
       each((true, "Post to the board", "posted"), (false, "Reopen", "reopened"))
     editor = signed_in("admin")
     id = editor.send(Server.recipes.add(sample("Risotto"), is_draft))
-    if not is_draft {
-      editor.send(Server.recipes.close(seen_as(editor, id, :open)))
-    }
+    if not is_draft { close(id) }
 
     set_clock("03-16T11:59:00")
     (tab, hint) = (editor.open_tab("/recipes/{id}"), "It needs a later date before it's {verb}.")

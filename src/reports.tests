@@ -1,14 +1,13 @@
-import calls { ExportCall }
 import test_tabs { css }
-import server/scenarios { TestClient, becomes_true, move_clock, stored_rows, wait }
-import ./claims
+import server/scenarios { becomes_true, move_clock, stored_rows, wait }
 import ./helpers/accounts { signed_in, tester }
-import ./helpers/shown { held_by, seen_as, seen_now }
-import ./helpers/steps { claiming, posted, report_on }
+import ./helpers/shown { held_by, seen_now }
+import ./helpers/steps {
+  accept, answer_question, ask, claiming, close, freeing, posted, release, report_on,
+}
 import ./helpers/stories { reported }
 import ./main { play }
 import ./people
-import ./recipes
 
 test "a report can only be changed when it's sent back, and is accepted as it was last read"
     with scenarios {
@@ -20,14 +19,14 @@ test "a report can only be changed when it's sent back, and is accepted as it wa
     first_version = seen_now(ann, id)
     editor.send(Server.reports.send_back(first_version, "Which pan?"))
     expect editor.send(Server.reports.unread()).is_empty()
-    report_on(ann, id, "A thin one.")
+    corrected = Findings { outcome: :needed_changes, minutes: 90, notes: "It caught in my pan." }
+    answer_question(ann, id, "A thin one.", corrected)
     expect editor.send(Server.reports.accept(first_version)) fails e
       and e.code == "changed_elsewhere"
 
-    editor.send(Server.reports.accept(seen_now(ann, id)))
+    accept(ann, id)
     expect held_by(ann, id).stage is :accepted
-    expect editor.send(Server.reports.send_back(seen_now(ann, id), "Sure?")) fails e
-      and e.message == "That report has already been accepted."
+    expect ask(ann, id, "Sure?") fails e and e.message == "That report has already been accepted."
   })
 }
 
@@ -35,9 +34,9 @@ test "a place isn't freed while its report is waiting, or once that's accepted" 
   play(() => {
     (ann, editor) = (tester("ann", :gas), signed_in("admin"))
     id = reported(ann, "Risotto")
-    if each(false, true) { editor.send(Server.reports.accept(seen_now(ann, id))) }
+    if each(false, true) { accept(ann, id) }
     for client in [copy ann, editor] {
-      expect client.send(Server.claims.free_place(seen_now(ann, id))) fails e
+      expect client.send(freeing(ann, id)) fails e
         and e.message == "This place's report is in, so it can't be freed."
     }
   })
@@ -45,15 +44,14 @@ test "a place isn't freed while its report is waiting, or once that's accepted" 
 
 test "freeing a place whose report was sent back removes the report too" with scenarios {
   play(() => {
-    (ann, editor) = (tester("ann", :gas), signed_in("admin"))
+    ann = tester("ann", :gas)
     id = reported(ann, "Risotto")
-    editor.send(Server.reports.send_back(seen_now(ann, id), "Did you cook it?"))
+    ask(ann, id, "Did you cook it?")
     move_clock(168h)
-    editor.send(Server.claims.free_place(seen_now(ann, id)))
+    release(ann, id)
     ann.send(claiming(id))
     expect held_by(ann, id).stage is :cooking and held_by(ann, id).question is none
-    expect editor.send(Server.reports.accept(seen_now(ann, id))) fails e
-      and e.message == "They haven't sent a report yet."
+    expect accept(ann, id) fails e and e.message == "They haven't sent a report yet."
   })
 }
 
@@ -98,7 +96,7 @@ test "a tester sends a report, and answers the editor's question" with scenarios
       == ["With the editor", "Didn't work", "Took 1 hr (15 min under)", "It stuck."]
     expect not tab.is_visible("Give my place back")
 
-    signed_in("admin").send(Server.reports.send_back(seen_now(ann, id), "Which pan?"))
+    ask(ann, id, "Which pan?")
     expect becomes_true(15s, () => tab.is_visible("The editor asked: Which pan?"))
     expect tab.value("What happened?") == "It stuck."
     tab.type("Your answer", "A steel one.")
@@ -162,7 +160,7 @@ test "a tester is warned that giving their place back deletes their report"
   play(() => {
     ann = tester("ann", :gas)
     id = reported(ann, "Risotto")
-    signed_in("admin").send(Server.reports.send_back(seen_now(ann, id), "Which pan?"))
+    ask(ann, id, "Which pan?")
     tab = ann.open_tab("/recipes/{id}")
     tab.click("Give my place back")
     expect tab.has_text(css("dialog"), "Your report will be deleted.")
@@ -176,13 +174,11 @@ test "whoever frees a place is first told what will come of it" with scenarios, 
     ann.send(claiming(id))
     if has_report {
       report_on(ann, id)
-      editor.send(Server.reports.send_back(seen_now(ann, id), "Which pan?"))
+      ask(ann, id, "Which pan?")
       if not is_own { move_clock(168h) }
     }
 
-    if is_closed {
-      editor.send(Server.recipes.close(seen_as(editor, id, :open)))
-    }
+    if is_closed { close(id) }
 
     tab = (if is_own { ann } else { editor }).open_tab("/recipes/{id}")
     tab.click(if is_own { "Give my place back" } else { "Release the place" })

@@ -4,12 +4,10 @@ import server/scenarios
 import ../share/kitchen { Stove }
 import ../share/places { Needs }
 import ./helpers/accounts { set_kitchen, signed_in, tester }
-import ./helpers/shown { first_debt, results, seen_now }
-import ./helpers/steps { claiming, conclude, posted, report_on, starting }
+import ./helpers/shown { results }
+import ./helpers/steps { ask, claiming, conclude, pay_first_debt, posted, report_on, starting }
 import ./helpers/stories { failed_risotto, rewrite_risotto }
 import ./main { play }
-import ./payments
-import ./reports
 
 with scenarios, test_tabs
 
@@ -47,10 +45,10 @@ test "just accepted reports count, under the kitchen that each was claimed with"
     set_kitchen(ann, :ceramic, :expert)
     conclude(ann, id, :needed_changes)
     editor = signed_in("admin")
-    editor.send(Server.payments.settle(first_debt()))
+    pay_first_debt()
     for client in [bo, cy] { conclude(client, id, :worked) }
     for client in [copy di, copy ed] { report_on(client, id) }
-    editor.send(Server.reports.send_back(seen_now(ed, id), "Which pan?"))
+    ask(ed, id, "Which pan?")
 
     _ = editor.send(starting(id, written => {
       written.brief.needs = Needs { places: 1, stoves: [:induction], wants_beginner: false }

@@ -3,13 +3,12 @@ import test_tabs { BrowserTab, css }
 import server/scenarios { TestClient, becomes_true, wait }
 import ./board
 import ./desk
-import ./helpers/accounts { id_of, signed_in, tester }
+import ./helpers/accounts { make_editor, signed_in, tester }
 import ./helpers/samples { sample, superseded }
 import ./helpers/shown { held_by, methods_for, places_of }
 import ./helpers/steps { claiming, posted, rewrite, starting, test_again }
 import ./helpers/stories { failed_risotto, rewrite_risotto }
 import ./main { play }
-import ./people
 import ./recipes
 
 with scenarios, test_tabs
@@ -150,10 +149,10 @@ test "a claim on the round that a tester was reading never lands in the next" {
 
 test "a tester who becomes an editor can still report on an earlier round" {
   play(() => {
-    (id, cy, editor) = (posted("Soup"), tester("cy", :gas), signed_in("admin"))
+    (id, cy) = (posted("Soup"), tester("cy", :gas))
     cy.send(claiming(id))
     test_again(id)
-    editor.send(Server.people.set_role(id_of(editor, "cy"), :editor))
+    make_editor("cy")
     tab = cy.open_tab("/recipes/{id}")
     expect tab.has_text(css("#round-1"), still_cook)
     tab.click("Didn't work")

@@ -2,7 +2,7 @@
 import calls { Edit, Seen }
 import sim
 import test_tabs { css }
-import server/scenarios { TestClient, checkpoint, kill, start, stored_rows }
+import server/scenarios { checkpoint, stored_rows }
 import ../share/places { Needs }
 import ./board
 import ./claims
@@ -10,14 +10,16 @@ import ./desk
 import ./helpers/accounts { signed_in, tester }
 import ./helpers/samples { first_method, june, march, sample, superseded }
 import ./helpers/shown {
-  drawn_places, first_debt, held_by, mails_to, methods_for, places_of, seen_as, seen_now,
+  drawn_places, first_debt, held_by, mails_to, methods_for, places_of, seen_as,
 }
-import ./helpers/steps { claiming, conclude, posted, report_on, rewrite, starting, test_again }
+import ./helpers/steps {
+  asking, claiming, close, conclude, give_back, pay_first_debt, posted, release, report_on, rewrite,
+  starting, test_again,
+}
 import ./helpers/stories { failed_risotto, rewrite_risotto }
-import ./main { play, set_clock }
+import ./main { play, restart, set_clock }
 import ./payments { Debt }
 import ./recipes
-import ./reports
 
 with scenarios
 
@@ -68,9 +70,9 @@ test "earlier testers keep their place, text, fee, date and seven days" {
     old_claim = claiming(id)
     for client in [copy cy, copy di] { client.send(old_claim) }
     report_on(di, id)
-    asking = Server.reports.send_back(seen_now(di, id), "Which pot?")
+    question = asking(di, id, "Which pot?")
     set_clock("06-05T09:00:00")
-    editor.send(asking)
+    editor.send(question)
 
     set_clock("06-06T09:00:00")
     _ = editor.send(starting(id, written => {
@@ -78,17 +80,13 @@ test "earlier testers keep their place, text, fee, date and seven days" {
     }))
 
     eve.send(claiming(id))
-    if each(false, true) {
-      kill()
-      start([])
-    }
+    if each(false, true) { restart() }
 
     set_clock("06-12T08:59:59")
-    expect editor.send(Server.claims.free_place(seen_now(di, id))) fails e
-      and e.message.contains("12 June 2027 at 09:00 UTC")
+    expect release(di, id) fails e and e.message.contains("12 June 2027 at 09:00 UTC")
     set_clock("06-12T09:00:00")
     board_before = eve.send(Server.board.postings())
-    editor.send(Server.claims.free_place(seen_now(di, id)))
+    release(di, id)
     expect eve.send(Server.board.postings()) == board_before
     for client in [copy di, copy eve] {
       expect client.send(old_claim) fails e and e.message == superseded
@@ -103,7 +101,7 @@ test "earlier testers keep their place, text, fee, date and seven days" {
 
     conclude(cy, id, :worked)
     expect desk_row() == "recruiting, 0 of 1, 25.00, 0 overdue"
-    editor.send(Server.payments.settle(first_debt()))
+    pay_first_debt()
     expect editor.send(Server.payments.paid()).map(fee => "{fee.tester} {fee.amount}")
       == ["cy 10.00"]
   })
@@ -136,9 +134,7 @@ test "a round can follow one that's closed or past due, but needs a date that's 
   play(() => {
     (id, ann, editor) = (posted("Risotto"), tester("ann", :gas), signed_in("admin"))
     ann.send(claiming(id))
-    if each(false, true) {
-      editor.send(Server.recipes.close(seen_as(editor, id, :open)))
-    }
+    if each(false, true) { close(id) }
 
     set_clock("03-20T09:00:00")
     expect test_again(id) fails e and e.message == "That date has already passed."
@@ -183,7 +179,7 @@ test "a recipe is only deleted once no round has a claim, and then all its round
     deleting = Server.recipes.delete(seen_as(editor, id, :open))
     expect editor.send(deleting) fails e and e.message.contains("Close it instead")
 
-    ann.send(Server.claims.free_place(seen_now(ann, id)))
+    give_back(ann, id)
     editor.send(deleting)
     expect editor.send(Server.desk.overviews()).map(row => row.title) == ["Soup"]
     expect stored_rows("methods").size == 1
@@ -193,7 +189,7 @@ test "a recipe is only deleted once no round has a claim, and then all its round
 test "a new title is every round's" {
   play(() => {
     ((ann, _, id), editor) = (failed_risotto(), signed_in("admin"))
-    editor.send(Server.payments.settle(first_debt()))
+    pay_first_debt()
     _ = editor.send(starting(id, written => { written.brief.title = "Baked rice" }))
     expect held_by(ann, id).title == "Baked rice"
     rewrite(editor, id, brief => { brief.title = "Oven rice" })

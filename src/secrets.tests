@@ -11,12 +11,15 @@ import ./helpers/accounts { id_of, invited, set_kitchen, signed_in, tester }
 import ./helpers/guesses { try_guesses }
 import ./helpers/samples { made_up, sample }
 import ./helpers/shown { first_debt, held_by, seen_now }
-import ./helpers/steps { answering, ask, claiming, moving, posted, report_on, starting, test_again }
+import ./helpers/steps {
+  accept, answer_question, answering, ask, claiming, freeing, moving, posted, report_on, starting,
+  test_again,
+}
 import ./helpers/stories { reported }
 import ./main { play }
-import ./payments { Debt, OwedFee }
+import ./payments
 import ./recipe { Lines }
-import ./recipes { Listing, Manuscript }
+import ./recipes { Manuscript }
 import ./report { Outcome }
 import ./reports
 
@@ -151,7 +154,7 @@ fn answer_once(outsider: TestClient, id: Str) {
   outsider.send(claiming(id))
   report_on(outsider, id)
   ask(outsider, id, "Which pot?")
-  _ = outsider.send(answering(held_by(outsider, id), "A deep one."))
+  answer_question(outsider, id, "A deep one.")
 }
 
 test "a tester can't tell that another on their recipe has reported, or been paid" {
@@ -164,7 +167,7 @@ test "a tester can't tell that another on their recipe has reported, or been pai
     unreported = held_by(ann, id)
     _ = worlds.secretly(owner: ann, outsiders: [bo], () => {
       report_on(ann, id)
-      editor.send(Server.reports.accept(seen_now(ann, id)))
+      accept(ann, id)
       editor.post_call(Server.payments.settle(first_debt()))
     })
 
@@ -178,7 +181,7 @@ test "a tester can't tell what an editor asked another on their recipe" {
     (ann, bo, editor) = (tester("ann", :gas), outsider_on(:induction), signed_in("admin"))
     id = reported(ann, "Soup")
     answer_once(bo, id)
-    editor.send(Server.reports.send_back(seen_now(bo, id), "Which pot?"))
+    ask(bo, id, "Which pot?")
     seen = seen_now(ann, id)
     _ = worlds.secretly_either(
       owner: ann,
@@ -216,8 +219,8 @@ test "a tester can't tell whether another is owed a fee" {
   two_worlds.run(play, worlds => {
     (ann, bo, editor) = (tester("ann", :gas), outsider_on(:induction), signed_in("admin"))
     seen = seen_now(ann, reported(ann, "Soup"))
-    accepting = Server.reports.accept(seen)
-    _ = worlds.secretly(owner: ann, outsiders: [bo], () => editor.post_call(accepting))
+    call = Server.reports.accept(seen)
+    _ = worlds.secretly(owner: ann, outsiders: [bo], () => editor.post_call(call))
     try_guesses([bo], Assignment { ..seen.value, stage: :accepted })
   })
 }
@@ -243,5 +246,5 @@ test "a tester can't tell what a freed place's report said" {
 fn report_and_leave(client: TestClient, id: Str, outcome: Outcome) -> Reply {
   report_on(client, id, outcome: outcome)
   ask(client, id, "Which pan?")
-  client.post_call(Server.claims.free_place(seen_now(client, id)))
+  client.post_call(freeing(client, id))
 }

@@ -1,21 +1,20 @@
-import server/scenarios {
-  Checkpoint, TestClient, checkpoint, kill, last_as_reply, move_clock, set_peer, start, wait,
-}
+import server/scenarios { Checkpoint, TestClient, checkpoint, move_clock, set_peer, wait }
 import ../share/stage { Stage }
 import ./claims
 import ./helpers/accounts { signed_in, tester }
-import ./helpers/shown { first_debt, held_by, mails_to, methods_for, seen_as, seen_now }
-import ./helpers/steps { claiming, posted, report_on, test_again }
+import ./helpers/shown { held_by, mails_to, methods_for, seen_as }
+import ./helpers/steps {
+  accept, answer_question, ask, claiming, freeing, give_back, pay_first_debt, posted, release,
+  report_on, test_again,
+}
 import ./helpers/stories { earned, reported }
-import ./main { play, set_clock }
-import ./payments
+import ./main { play, restart, set_clock }
 import ./recipes
-import ./reports
 
-// The first line of the one mail that Ann gets because of `act`, or none if she gets none.
-fn mail_after(act: fn()) -> Text? {
+// The first line of the one mail that Ann gets because of `scene`, or none if she gets none.
+fn mail_after(scene: fn()) -> Text? {
   since = checkpoint()
-  act()
+  scene()
   sent = mails_to("ann", since)
   if sent.is_empty() { return none }
   expect sent.size == 1
@@ -24,27 +23,27 @@ fn mail_after(act: fn()) -> Text? {
 
 test "a tester is mailed about a question, a release and a payment" with scenarios {
   play(() => {
-    (ann, editor) = (tester("ann", :gas), signed_in("admin"))
+    ann = tester("ann", :gas)
     id = reported(ann, "Pie")
-    expect mail_after(() => editor.send(Server.reports.send_back(seen_now(ann, id), "Why?")))
+    expect mail_after(() => ask(ann, id, "Why?"))
       == "The editor has a question about your report on Pie. Your place is kept for your answer until 8 March 2027 at 09:00 UTC."
     move_clock(168h)
-    expect mail_after(() => editor.send(Server.claims.free_place(seen_now(ann, id)))) == released
+    expect mail_after(() => release(ann, id)) == released
 
     ann.send(claiming(id))
-    expect mail_after(() => ann.send(Server.claims.free_place(seen_now(ann, id)))) is none
+    expect mail_after(() => give_back(ann, id)) is none
 
     _ = (earned(ann, "Soup", 12.50), earned(ann, "Stew", 30))
-    expect mail_after(() => editor.send(Server.payments.settle(first_debt())))
+    expect mail_after(() => pay_first_debt())
       == "We've paid you $42.50 for testing our recipes. Thank you."
   })
 }
 
-// The relay is down during `act`. Returns the point at which it came back, once every mail has been
-// tried again.
-fn with_mail_held_up(act: fn()) -> Checkpoint {
+// The relay is down during `scene`. Returns the point at which it came back, once every mail has
+// been tried again.
+fn with_mail_held_up(scene: fn()) -> Checkpoint {
   set_peer("smtp", :down, optional: true)
-  act()
+  scene()
   set_peer("smtp", :ok, optional: true)
   since = checkpoint()
   wait(11m)
@@ -57,21 +56,16 @@ test "a mail that was held up is dropped if its tester has since claimed again o
     with scenarios {
   play(() => {
     (ann, bo, cy) = (tester("ann", :gas), tester("bo", :induction), tester("cy", :gas))
-    (editor, pie, soup) = (signed_in("admin"), posted("Pie"), reported(cy, "Soup"))
+    (pie, soup) = (posted("Pie"), reported(cy, "Soup"))
     for client in [copy ann, copy bo] { client.send(claiming(pie)) }
     bo.send(claiming(soup))  // A place on another recipe makes no difference.
     since = with_mail_held_up(() => {
-      for client in [copy ann, copy bo] {
-        editor.send(Server.claims.free_place(seen_now(client, pie)))
-      }
+      for client in [copy ann, copy bo] { release(client, pie) }
 
       ann.send(claiming(pie))
-      editor.send(Server.reports.send_back(seen_now(cy, soup), "Which pan?"))
-      report_on(cy, soup, "A thin one.")
-      if each(false, true) {
-        kill()
-        start([])
-      }
+      ask(cy, soup, "Which pan?")
+      answer_question(cy, soup, "A thin one.")
+      if each(false, true) { restart() }
     })
 
     expect mails_to("bo", since) == [released]
@@ -85,8 +79,7 @@ test "a release from round 1 goes and names it, though its tester has a place in
     (ann, bo, editor, id) =
       (tester("ann", :gas), tester("bo", :induction), signed_in("admin"), posted("Pie"))
     for client in [copy ann, bo] { client.send(claiming(id)) }
-    (releasing, is_released_first) =
-      (Server.claims.free_place(seen_now(ann, id)), each(false, true))
+    (releasing, is_released_first) = (freeing(ann, id), each(false, true))
     since = with_mail_held_up(() => {
       if is_released_first { editor.send(releasing) }
       test_again(id)
@@ -101,19 +94,17 @@ test "a release from round 1 goes and names it, though its tester has a place in
 
 test "a held-up mail is dropped or sent by what has happened in its own round" with scenarios {
   play(() => {
-    (ann, editor, answered) = (tester("ann", :gas), signed_in("admin"), each(1, 2))
+    (ann, answered) = (tester("ann", :gas), each(1, 2))
     id = reported(ann, "Pie")
     test_again(id)
     since = with_mail_held_up(() => {
       ann.send(claiming(id))
-      editor.send(Server.claims.free_place(seen_now(ann, id)))
+      release(ann, id)
       ann.send(claiming(id))
       report_on(ann, id)
-      for round in [1, 2] {
-        editor.send(Server.reports.send_back(seen_now(ann, id, round), "Which pan?"))
-      }
+      for round in [1, 2] { ask(ann, id, "Which pan?", round) }
 
-      report_on(ann, id, round: answered)
+      answer_question(ann, id, "A thin one.", round: answered)
     })
 
     expect mails_to("ann", since).map(mail => Text(mail.cut('.').0))
@@ -127,7 +118,7 @@ test "a release still names its round if the recipe is deleted before it goes" w
     ann.send(claiming(id))
     test_again(id)
     since = with_mail_held_up(() => {
-      editor.send(Server.claims.free_place(seen_now(ann, id)))
+      release(ann, id)
       editor.send(Server.recipes.delete(seen_as(editor, id, :open)))
     })
 
@@ -135,29 +126,30 @@ test "a release still names its round if the recipe is deleted before it goes" w
   })
 }
 
-type Move = take_place | report | give_back | release | ask | accept | pay
+type Action = take_place | report | answer | give_back | release | ask | accept | pay
 
 // The stage is none while the tester has no place.
-fn moves_at(stage: Stage?) -> List<Move> {
+fn actions_at(stage: Stage?) -> List<Action> {
   match stage {
     none => [:take_place]
     some(:cooking) => [:report, :give_back, :release]
     some(:in_review) => [:ask, :accept]
-    some(:sent_back) => [:report, :give_back, :ask, :accept]
+    some(:sent_back) => [:answer, :give_back, :ask, :accept]
     some(:accepted) => [:pay]
     some(:paid) => []
   }
 }
 
-fn make_move(move: Move, ann: TestClient, editor: TestClient, id: Str) {
-  match move {
+fn act(action: Action, ann: TestClient, id: Str) {
+  match action {
     :take_place => ann.send(claiming(id))
     :report => report_on(ann, id)
-    :give_back => ann.send(Server.claims.free_place(seen_now(ann, id)))
-    :release => editor.send(Server.claims.free_place(seen_now(ann, id)))
-    :ask => editor.send(Server.reports.send_back(seen_now(ann, id), "Which pan?"))
-    :accept => editor.send(Server.reports.accept(seen_now(ann, id)))
-    :pay => editor.send(Server.payments.settle(first_debt()))
+    :answer => answer_question(ann, id, "A thin one.")
+    :give_back => give_back(ann, id)
+    :release => release(ann, id)
+    :ask => ask(ann, id, "Which pan?")
+    :accept => accept(ann, id)
+    :pay => pay_first_debt()
   }
 }
 
@@ -169,28 +161,28 @@ test "whatever happens to a place while mail is held up, the mail that then come
     with scenarios {
   set_time_limit(5m)
   play(() => {
-    (ann, editor, id) = (tester("ann", :gas), signed_in("admin"), posted("Pie"))
-    var made = List<Move>()
+    (ann, id) = (tester("ann", :gas), posted("Pie"))
+    var made = List<Action>()
     since = with_mail_held_up(() => {
       for hour in 10..17 {
-        moves = moves_at(stage_of_claim(ann))
-        if moves.is_empty() { break }
+        actions = actions_at(stage_of_claim(ann))
+        if actions.is_empty() { break }
         set_clock("03-01T{hour}:00:00")
-        made.push(moves[each(0..moves.size)])
-        make_move(made[made.size - 1], ann, editor, id)
+        made.push(actions[each(0..actions.size)])
+        act(made[made.size - 1], ann, id)
       }
     })
 
     (mails, stage) = (mails_to("ann", since), stage_of_claim(ann))
-    expect mails.count(mail => mail.contains("paid you")) == made.count(move => move == :pay)
+    expect mails.count(mail => mail.contains("paid you")) == made.count(action => action == :pay)
 
     questions = mails.filter(mail => mail.contains("has a question"))
     expect questions.size == (if stage == :sent_back { 1 } else { 0 })
-    expect questions.all(mail => mail.ends_with("8 March 2027 at 16:00 UTC."))  // the last move's
+    expect questions.all(mail => mail.ends_with("8 March 2027 at 16:00 UTC."))  // the last action's
 
     // An earlier release's mail may have been dropped while she had a place again.
     releases = mails.count(mail => mail == released)
-    most = if stage is none { made.count(move => move == :release) } else { 0 }
+    most = if stage is none { made.count(action => action == :release) } else { 0 }
     expect (if made.last() == :release { 1 } else { 0 }) <= releases <= most
   })
 }

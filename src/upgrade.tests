@@ -5,7 +5,7 @@
 // - Soup: Ann hasn't reported. Cy was asked a question and Di was released, and both mails are
 //   still queued.
 // - Bun is a draft.
-import server/scenarios { checkpoint, kill, start, wait }
+import server/scenarios { checkpoint, wait }
 import ./board
 import ./claims
 import ./desk
@@ -13,24 +13,13 @@ import ./helpers/accounts { signed_in }
 import ./helpers/samples { first_method, sample }
 import ./helpers/shown { mails_to, methods_for, moves_for }
 import ./helpers/steps { moving, starting }
-import ./main { play }
+import ./main { play_on_old_data, restart }
 import ./payments
 import ./recipes
 
 with scenarios
 
-const journal: [u8] = embed "before_rounds/state.0"
-const spare_journal: [u8] = embed "before_rounds/state.1"
-const journal_end: [u8] = embed "before_rounds/state.end"
-
-fn play_on_old_data(scene: fn()) {
-  files: [(Str, [u8])] = [
-    ("data/state.0", journal),
-    ("data/state.1", spare_journal),
-    ("data/state.end", journal_end),
-  ]
-  play(files: files, scene)
-}
+const before_rounds = embed "before_rounds/"
 
 fn places_on(id: Str) -> List<Text> {
   signed_in("admin").send(Server.claims.on_recipe(id)).map(card => {
@@ -46,7 +35,7 @@ const old_risotto: List<Text> = [
 ]
 
 test "each saved recipe becomes round 1, with its claims, reports, questions, fees and mail" {
-  play_on_old_data(() => {
+  play_on_old_data(before_rounds, () => {
     (since, editor) = (checkpoint(), signed_in("admin"))
     rows = editor.send(Server.desk.overviews())
     expect rows.map(row => "{row.title} {row.progress.name}")
@@ -69,7 +58,7 @@ test "each saved recipe becomes round 1, with its claims, reports, questions, fe
 }
 
 test "a saved recipe gets a second round, and both last through a restart" {
-  play_on_old_data(() => {
+  play_on_old_data(before_rounds, () => {
     editor = signed_in("admin")
     id = copy editor.send(Server.desk.overviews())[0].id
 
@@ -77,8 +66,7 @@ test "a saved recipe gets a second round, and both last through a restart" {
     afresh = editor.with_header("idempotency-key", "second-round")
     _ = afresh.send(starting(id, written => { written.method = "Bake it." }))
     before = editor.send(Server.board.recipe_page(id, none))
-    kill()
-    start([])
+    restart()
     expect editor.send(Server.board.recipe_page(id, none)) == before
       and places_on(id) == old_risotto
     expect methods_for(editor, id) == ["2: Bake it.", "1: {first_method}"]
@@ -86,7 +74,7 @@ test "a saved recipe gets a second round, and both last through a restart" {
 }
 
 test "a place from before there were rounds can move, unless its report was sent" {
-  play_on_old_data(() => {
+  play_on_old_data(before_rounds, () => {
     (editor, ann) = (signed_in("admin"), signed_in("ann"))
     id = copy editor.send(Server.desk.overviews())[1].id
     cheaper = starting(id, written => { written.brief.fee = 5 })

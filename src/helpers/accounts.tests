@@ -53,6 +53,11 @@ pub fn id_of(staff: TestClient, name: Str) -> Text {
   copy (everyone.first_where(it => it.email == "{name}@example.com") else panic("not listed")).id
 }
 
+pub fn make_editor(name: Str) {
+  admin = signed_in("admin")
+  admin.send(Server.people.set_role(id_of(admin, name), :editor))
+}
+
 // Returns someone who has joined and described their kitchen.
 pub fn tester(name: Str, stove: Stove, experience: Experience = :confident) -> TestClient {
   client = joined(name)

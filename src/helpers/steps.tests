@@ -1,5 +1,6 @@
 // What people do. A name that ends in -ing gives the call that an up-to-date page would make, for a
-// test to send later, as someone else, or in a race. The others take the step.
+// test to send later, as someone else, or in a race. The others take the step, and the admin takes
+// an editor's. `client` is always the tester whose place it is.
 import calls { Edit, ExportCall, Seen }
 import test_tabs { BrowserTab }
 import time
@@ -7,13 +8,14 @@ import server/scenarios { TestClient }
 import ../../share/places { Needs }
 import ../claims { Assignment }
 import ../moves
+import ../payments
 import ../recipe { Brief, Lines }
 import ../recipes { Manuscript }
 import ../report { Findings, Notes, Outcome }
 import ../reports { Answer }
 import ./accounts { signed_in }
 import ./samples { sample, usual_needs }
-import ./shown { held_by, latest_listing, moves_for, seen_as, seen_now }
+import ./shown { first_debt, held_by, latest_listing, moves_for, seen_as, seen_now }
 
 // ## Recipes
 
@@ -51,6 +53,17 @@ pub fn test_again(id: Str, method: Lines = "Bake it.") {
   _ = signed_in("admin").send(starting(id, written => { written.method = method }))
 }
 
+pub fn closing(id: Str) -> ExportCall<()> {
+  Server.recipes.close(seen_as(signed_in("admin"), id, :open))
+}
+
+pub fn close(id: Str) { signed_in("admin").send(closing(id)) }
+
+pub fn reopen(id: Str) {
+  editor = signed_in("admin")
+  editor.send(Server.recipes.post(seen_as(editor, id, :closed)))
+}
+
 // ## Places
 
 pub fn claiming(id: Str) -> ExportCall<()> {
@@ -63,29 +76,34 @@ pub fn moving(client: TestClient, id: Str) -> ExportCall<()> {
   Server.moves.move_place(Seen.of(move))
 }
 
-// ## Reports
+pub fn freeing(client: TestClient, id: Str) -> ExportCall<()> {
+  Server.claims.free_place(seen_now(client, id))
+}
 
-// If their report was sent back, this corrects it and answers the question.
+pub fn give_back(client: TestClient, id: Str) { client.send(freeing(client, id)) }
+
+pub fn release(client: TestClient, id: Str) { signed_in("admin").send(freeing(client, id)) }
+
+// ## Reports and fees
+
+// This is refused if they've sent a report already, even one that's waiting for their answer.
 pub fn report_on(
   client: TestClient,
   id: Str,
   notes: Notes = "It caught.",
   minutes: Int = 90,
   outcome: Outcome = :needed_changes,
-  round: Int? = none,
 ) {
-  findings = Findings { outcome, minutes, notes }
-  held = held_by(client, id, round)
-  if held.stage is :sent_back {
-    _ = client.send(answering(held, "Yes.", findings))
-  } else {
-    _ = client.send(Server.reports.send(id, held.round, Edit.of(held.findings, some(findings))))
-  }
+  (held, findings) = (held_by(client, id), Findings { outcome, minutes, notes })
+  _ = client.send(Server.reports.send(id, held.round, Edit.of(held.findings, some(findings))))
 }
 
-// Has the admin send the tester's report back.
-pub fn ask(client: TestClient, id: Str, question: Notes) {
-  signed_in("admin").send(Server.reports.send_back(seen_now(client, id), question))
+pub fn asking(client: TestClient, id: Str, question: Notes, round: Int? = none) -> ExportCall<()> {
+  Server.reports.send_back(seen_now(client, id, round), question)
+}
+
+pub fn ask(client: TestClient, id: Str, question: Notes, round: Int? = none) {
+  signed_in("admin").send(asking(client, id, question, round))
 }
 
 pub fn answering(
@@ -106,13 +124,34 @@ pub fn answering(
   )
 }
 
+// The report stays as it was, unless it's `corrected`.
+pub fn answer_question(
+  client: TestClient,
+  id: Str,
+  words: Notes,
+  corrected: Findings? = none,
+  round: Int? = none,
+) {
+  _ = client.send(answering(held_by(client, id, round), words, corrected))
+}
+
 pub fn answer_on(tab: BrowserTab, words: Str) {
   tab.type("Your answer", words)
   tab.click("Send my answer")
 }
 
+pub fn accepting(client: TestClient, id: Str) -> ExportCall<()> {
+  Server.reports.accept(seen_now(client, id))
+}
+
+pub fn accept(client: TestClient, id: Str) { signed_in("admin").send(accepting(client, id)) }
+
 // Has the tester report on their place, and the admin accept that.
 pub fn conclude(client: TestClient, id: Str, outcome: Outcome, minutes: Int = 90) {
   report_on(client, id, minutes: minutes, outcome: outcome)
-  signed_in("admin").send(Server.reports.accept(seen_now(client, id)))
+  accept(client, id)
+}
+
+pub fn pay_first_debt() {
+  signed_in("admin").send(Server.payments.settle(first_debt()))
 }

@@ -4,11 +4,9 @@ import ../../share/places { Needs }
 import ../main { set_clock }
 import ../recipe { Fee }
 import ../recipes
-import ../reports
 import ./accounts { signed_in, tester }
 import ./samples { any_three, june, sample }
-import ./shown { seen_now }
-import ./steps { claiming, conclude, posted, report_on, rewrite, starting }
+import ./steps { accept, claiming, conclude, posted, report_on, rewrite, starting }
 
 // Has the tester claim a new recipe and report on it, and returns its id.
 pub fn reported(client: TestClient, title: Str) -> Text {
@@ -32,7 +30,7 @@ pub fn reported_for(client: TestClient, title: Str, fee: Fee) -> Text {
 // The same, as far as its acceptance.
 pub fn earned(client: TestClient, title: Str, fee: Fee) -> Text {
   id = reported_for(client, title, fee)
-  signed_in("admin").send(Server.reports.accept(seen_now(client, id)))
+  accept(client, id)
   id
 }
 
