@@ -58,6 +58,23 @@ test "an answer leaves the report's words as they were, and each stays with its 
   })
 }
 
+test "a question that's waiting when its report is accepted is shown with no answer" {
+  play(() => {
+    (cy, id) = claimed_soup()
+    report_on(cy, id, "It curdled.")
+    ask(cy, id, "Did you use salt?")
+    answer_question(cy, id, "Yes.")
+    ask(cy, id, "Which pan?")
+    accept(cy, id)
+    for client in [cy, signed_in("admin")] {
+      tab = client.open_tab("/recipes/{id}")
+      expect tab.texts(css(".stage")) == ["Accepted"] and tab.count(css("textarea")) == 0
+      expect conversation(tab)
+        == ["It curdled.", salt, "Answer: Yes.", "The editor asked: Which pan?"]
+    }
+  })
+}
+
 test "an answer has to have from 1 to 4,000 characters" {
   play(() => {
     (cy, id) = asked_about_salt()

@@ -6,12 +6,15 @@ import ./board
 import ./desk { Progress }
 import ./helpers/accounts { set_kitchen, signed_in, tester }
 import ./helpers/shown { results, seen_as }
-import ./helpers/steps { ask, claiming, close, conclude, freeing, report_on, test_again }
+import ./helpers/steps {
+  answer_question, ask, claiming, close, conclude, freeing, give_back, report_on, rewrite,
+  test_again,
+}
 import ./helpers/stories { claimed_soup }
 import ./main { play, restart }
 import ./payments
 import ./recipes
-import ./report { Outcome }
+import ./report { Findings, Outcome }
 
 with scenarios, test_tabs
 
@@ -79,6 +82,26 @@ test "editors see each failure with the kitchen that was claimed, and nobody see
     for client in [cy, di] {
       expect client.send(Server.board.recipe_page(id, none)).latest.failures == []
     }
+  })
+}
+
+test "a failure goes by the report as it was corrected, and outlasts a new title" {
+  play(() => {
+    ((cy, id), editor) = (claimed_soup(), signed_in("admin"))
+    (first, corrected) = each((Outcome.failed, Outcome.worked), (:worked, :failed))
+    report_on(cy, id, outcome: first)
+    ask(cy, id, "Sure?")
+    answer_question(cy, id, "No.", Findings { outcome: corrected, minutes: 90, notes: "I erred." })
+    ask(cy, id, "Which pan?")
+    give_back(cy, id)
+    if each(false, true) {
+      rewrite(editor, id, brief => { brief.title = "Broth" })
+    }
+
+    pass(tester("di", :gas), id)
+    has_failed = corrected == :failed
+    expect progress_once_closed(id) == (if has_failed { :needs_work } else { :passed })
+    expect failures_shown(editor, id) == (if has_failed { [cys_failure] } else { [] })
   })
 }
 

@@ -2,7 +2,7 @@
 import test_tabs { BrowserTab, css }
 import server/scenarios { TestClient, becomes_true, wait }
 import ../share/places { Needs }
-import ./helpers/accounts { set_kitchen, signed_in, tester }
+import ./helpers/accounts { make_editor, set_kitchen, signed_in, tester }
 import ./helpers/samples { any_three }
 import ./helpers/shown { drawn_places, moves_for, results, terms_of }
 import ./helpers/steps {
@@ -127,11 +127,13 @@ test "she's told why a confirmation is refused, even if its button has changed o
     ((cy, id), editor) = (retested_soup(), signed_in("admin"))
     tab = cy.open_tab("/recipes/{id}")
     tab.click(button)
-    reason = each("has been changed", "isn't taking testers", "given back or released")
+    reason =
+      each("has been changed", "isn't taking testers", "given back or released", "Editors can't")
     match reason {
       "has been changed" => rewrite(editor, id, brief => { brief.fee = 12 })
       "isn't taking testers" => close(id)
-      else => release(cy, id)
+      "given back or released" => release(cy, id)
+      else => make_editor("cy")
     }
 
     wait(20s)

@@ -6,8 +6,10 @@ import ./desk
 import ./helpers/accounts { make_editor, signed_in, tester }
 import ./helpers/samples { sample, superseded }
 import ./helpers/shown { held_by, methods_for, places_of }
-import ./helpers/steps { claiming, posted, rewrite, starting, test_again }
-import ./helpers/stories { failed_risotto, rewrite_risotto }
+import ./helpers/steps {
+  answer_on, answer_question, ask, claiming, posted, report_on, rewrite, starting, test_again,
+}
+import ./helpers/stories { claimed_soup, failed_risotto, rewrite_risotto }
 import ./main { play }
 import ./recipes
 
@@ -15,11 +17,16 @@ with scenarios, test_tabs
 
 const still_cook = "There's a newer round of this recipe, but you should still cook the text that you claimed, which is below."
 
+const report_is_below = "There's a newer round of this recipe. Your report is on the text that you claimed, which is below."
+
 const stay_or_move = "Round 2 is a newer round of this recipe. You can stay in round 1 and cook the text that you claimed, or move your place."
 
 fn sheet(tab: BrowserTab) -> Text {
   tab.texts(css("h1, .facts span, .fee, .ingredients li, .method li")).join(" | ")
 }
+
+// The words of each notice of a newer round, and then its button if it has one.
+fn notices(tab: BrowserTab) -> List<Text> { tab.texts(css(".newer-round > *")) }
 
 test "an editor's page has every round, newest first, with its own text and reports" {
   play(() => {
@@ -102,6 +109,31 @@ test "whatever its address, a new round never takes over a page that shows a tes
   })
 }
 
+test "each address shows a tester one round, with one notice of the newer" {
+  play(() => {
+    (cy, id) = claimed_soup()
+    report_on(cy, id)
+    test_again(id)
+    cy.send(claiming(id))
+    test_again(id)
+
+    offer: List<Text> = [
+      "Round 3 is a newer round of this recipe. You can stay in round 2 and cook the text that you claimed, or move your place.",
+      "Move my place to round 3",
+    ]
+    tab = cy.open_tab("/")
+    for (query, round) in [
+      ("", 2), ("?round=0", 2), ("?round=2", 2), ("?round=3", 3), ("?round=9", 3),
+    ] {
+      tab.visit("/recipes/{id}{query}")
+      expect tab.texts(css("h1")) == ["Soup (round {round})"] and notices(tab) == offer
+    }
+
+    tab.visit("/recipes/{id}?round=1")
+    expect tab.texts(css("h1")) == ["Soup (round 1)"] and notices(tab) == [report_is_below]
+  })
+}
+
 test "the board leads to the latest round, and a tester's own list to the one that they claimed" {
   play(() => {
     (id, cy) = (posted("Soup"), tester("cy", :gas))
@@ -160,6 +192,32 @@ test "a tester who becomes an editor can still report on an earlier round" {
     tab.type("What happened?", "It stuck.")
     tab.click("Send my report")
     expect held_by(cy, id, 1).stage is :in_review
+  })
+}
+
+test "a tester who becomes an editor answers on an editor's page, where both her cards show it" {
+  play(() => {
+    (cy, id) = claimed_soup()
+    report_on(cy, id, "It curdled.")
+    ask(cy, id, "Did you use salt?")
+    answer_question(cy, id, "Yes.")
+    ask(cy, id, "Which pan?")
+    test_again(id)
+    make_editor("cy")
+
+    tab = cy.open_tab("/recipes/{id}")
+    expect tab.texts(css(".round-heading h2")) == ["Round 2", "Round 1"]
+    expect notices(tab) == [still_cook]
+    expect tab.has_text(css(".review"), "Another editor deals with your own report.")
+    answer_on(tab, "A wok.")
+    for card in [".review", "#report-1"] {
+      expect tab.texts(css("{card} :is(.stage, .exchange p)")) == [
+        "With the editor", "The editor asked: Did you use salt?", "Answer: Yes.",
+        "The editor asked: Which pan?", "Answer: A wok.",
+      ]
+    }
+
+    expect notices(tab) == [report_is_below]
   })
 }
 

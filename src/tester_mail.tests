@@ -5,9 +5,9 @@ import ./helpers/accounts { signed_in, tester }
 import ./helpers/shown { held_by, mails_to, methods_for, seen_as }
 import ./helpers/steps {
   accept, answer_question, ask, claiming, freeing, give_back, pay_first_debt, posted, release,
-  report_on, test_again,
+  report_on, rewrite, starting, test_again,
 }
-import ./helpers/stories { earned, reported }
+import ./helpers/stories { claimed_soup, earned, reported }
 import ./main { play, restart, set_clock }
 import ./recipes
 
@@ -109,6 +109,27 @@ test "a held-up mail is dropped or sent by what has happened in its own round" w
 
     expect mails_to("ann", since).map(mail => Text(mail.cut('.').0))
       == ["The editor has a question about your report on Pie (round {3 - answered})"]
+  })
+}
+
+test "a mail keeps the title that it was queued with, unless its recipe has got another round"
+    with scenarios {
+  play(() => {
+    ((cy, id), editor, is_new_round) = (claimed_soup(), signed_in("admin"), each(false, true))
+    report_on(cy, id)
+    since = with_mail_held_up(() => {
+      ask(cy, id, "Which pan?")
+      if is_new_round {
+        _ = editor.send(starting(id, written => { written.brief.title = "Broth" }))
+      } else {
+        rewrite(editor, id, brief => { brief.title = "Broth" })
+      }
+    })
+
+    name = if is_new_round { "Broth (round 1)" } else { "Soup" }
+    expect mails_to("cy", since) == [
+      "The editor has a question about your report on {name}. Your place is kept for your answer until 13 June 2027 at 09:00 UTC.",
+    ]
   })
 }
 
