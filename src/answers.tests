@@ -5,9 +5,7 @@ import server/scenarios { TestClient, becomes_true, stored_rows, wait }
 import ./claims { Assignment }
 import ./helpers/accounts { signed_in }
 import ./helpers/shown { conversation, held_by, seen_now }
-import ./helpers/steps {
-  accept, answer_on, answer_question, answering, ask, claiming, give_back, report_on,
-}
+import ./helpers/steps { accept, answer_on, answer_question, answering, ask, claiming, give_back, report_on }
 import ./helpers/stories { claimed_soup }
 import ./main { play, restart }
 import ./report { Notes }

@@ -15,7 +15,7 @@ import ./helpers/samples { made_up, march, sample }
 import ./helpers/shown { places_of }
 import ./helpers/steps { answering, posted }
 import ./main { play, restart }
-import ./model { Dish, Kind, Model, Person, Place, Step }
+import ./model { Kind, Model, Person, Place, Round, RoundIndex, Step }
 import ./moves { Move }
 import ./payments { Debt, OwedFee }
 import ./people
@@ -35,13 +35,13 @@ test "the server agrees with a plain model through a long run" (seed: Int) with 
       is_allowed = model.allows(step)
       expect (step, server.is_accepted(model, step)) == (step, is_allowed)
       if is_allowed { model.apply(step) }
-      for person in [step.who, step.tester] { server.check_recipe(model, person, step.dish) }
+      for person in [step.who, step.tester] { server.check_recipe(model, person, step.round) }
       server.check_lists(model, step.who)
     }
 
     for person in Person.all {
       server.check_lists(model, person)
-      for dish in 0..model.dishes.size { server.check_recipe(model, person, dish) }
+      for round in 0..model.rounds.size { server.check_recipe(model, person, round) }
     }
   })
 }
@@ -55,30 +55,30 @@ test "a few runs reach every kind of step, every refusal and every standing" {
     var model = first_model()
     for step in draw_run(seed) {
       outcomes.add((step.kind, model.allows(step)))
-      if step.kind is :take_place { standings.add(model.standing(step.who, step.dish)) }
+      if step.kind is :take_place { standings.add(model.standing(step.who, step.round)) }
       if step.kind is :free_place
           and step.who == :admin
-          and model.find_place(step.tester, step.dish) is some(at)
+          and model.find_place(step.tester, step.round) is some(at)
           and model.places[at].stage is :sent_back {
         releases.add(model.allows(step))
       }
 
-      if model.allows(step) and model.latest(step.dish) != step.dish {
+      if model.allows(step) and model.latest(step.round) != step.round {
         on_earlier_rounds.add(step.kind)
       }
 
       if step.kind is :move_place
           and model.allows(step)
-          and model.after_move(step.who, step.dish) is some((place, _)) {
-        moves_keep_fee.add(place.fee != model.dishes[place.dish].written.brief.fee)
+          and model.after_move(step.who, step.round) is some((place, _)) {
+        moves_keep_fee.add(place.fee != model.rounds[place.round].written.brief.fee)
       }
 
       if model.allows(step) { model.apply(step) }
-      progress.add(model.progress(model.latest(step.dish)))
-      if model.dishes[step.dish].failures.size > 0 { has_failure = true }
+      progress.add(model.progress(model.latest(step.round)))
+      if model.rounds[step.round].failures.size > 0 { has_failure = true }
       for place in model.places { most_answers = max(most_answers, place.answered.size) }
       if model.places.any(
-        it => model.due(it.tester, it.dish) != model.dishes[it.dish].written.brief.due
+        it => model.due(it.tester, it.round) != model.rounds[it.round].written.brief.due
       ) {
         has_kept_date = true
       }
@@ -100,7 +100,7 @@ test "a few runs reach every kind of step, every refusal and every standing" {
 // ## Drawing the steps
 
 fn first_model() -> Model {
-  Model { dishes: [Dish { recipe: 0, written: sample("Risotto"), status: :open }] }
+  Model { rounds: [Round { recipe: 0, written: sample("Risotto"), status: :open }] }
 }
 
 fn draw_run(seed: Int) -> List<Step> {
@@ -129,7 +129,7 @@ fn draw_step(edit rng: random.Rng, model: Model, number: Int) -> Step {
   is_asking = model.places.any(place => place.hours_to_answer > 0)
 
   // A move is only worth drawing while an earlier round has a place to cook.
-  is_behind = model.places.any(it => it.stage == :cooking and model.latest(it.dish) != it.dish)
+  is_behind = model.places.any(it => it.stage == :cooking and model.latest(it.round) != it.round)
   kinds = Kind.all.filter(it => match it {
     :most_of_week => is_asking
     :move_place => is_behind
@@ -138,21 +138,21 @@ fn draw_step(edit rng: random.Rng, model: Model, number: Int) -> Step {
   })
 
   kind = pick(edit rng, kinds.flat_map(it => List.filled(it.weight, it)))
-  var tester = pick(edit rng, testers), dish = rng.below(model.dishes.size)
+  var tester = pick(edit rng, testers), round = rng.below(model.rounds.size)
   if kind is :free_place | :move_place | :start_round | :report | :answer | :ask | :accept | :pay
         | :pay_one
       and not model.places.is_empty()
       and rng.below(8) > 0 {
     ready = model.places.filter(it => {
-      it.stage == usual_stage(kind) and (kind != :move_place or model.latest(it.dish) != it.dish)
+      it.stage == usual_stage(kind) and (kind != :move_place or model.latest(it.round) != it.round)
     })
 
     place = pick(edit rng, if ready.is_empty() or rng.below(3) == 0 { model.places } else { ready })
-    (tester, dish) = (place.tester, place.dish)
+    (tester, round) = (place.tester, place.round)
   }
 
   if kind is :take_place | :revise | :start_round | :post | :close | :delete and rng.below(6) > 0 {
-    dish = model.latest(dish)
+    round = model.latest(round)
   }
 
   who: Person = if kind != :report and kind != :answer and rng.below(4) == 0 {
@@ -168,20 +168,20 @@ fn draw_step(edit rng: random.Rng, model: Model, number: Int) -> Step {
     experience: pick(edit rng, Experience.all),
   }
 
-  written = draw_manuscript(edit rng, model, number, model.dishes[dish].written)
+  written = draw_manuscript(edit rng, model, number, model.rounds[round].written)
 
   // Most answers are for the question that's waiting, and some are for another or for none.
   written_for: Text? = match number % 8 {
     0 => none
     1 => "An earlier question"
-    else => model.find_place(tester, dish).map(at => copy model.places[at])?.question
+    else => model.find_place(tester, round).map(at => copy model.places[at])?.question
   }
 
   outcome = pick(edit rng, [Outcome.worked, :worked, :needed_changes, :failed])
   Step {
     kind,
     who,
-    dish,
+    round,
     tester,
     kitchen,
     written,
@@ -204,7 +204,7 @@ fn draw_manuscript(
 
   // Otherwise few rounds would get all their reports.
   one_cook = Needs { places: 1, stoves: [], wants_beginner: false }
-  var written = sample("Dish {number}", if rng.below(3) == 0 { one_cook } else { needs })
+  var written = sample("Title {number}", if rng.below(3) == 0 { one_cook } else { needs })
   written.method = if rng.below(3) == 0 { "Method {number}" } else { current.method }
   written.brief.ingredients = if rng.below(8) == 0 {
     "Food {number}"
@@ -225,7 +225,7 @@ fn pick<T: Copy + Owned>(edit rng: random.Rng, choices: [T]) -> T {
 
 // ## Taking them on the server
 
-// The first two are by Person, and the last is by dish.
+// The first two are by Person, and the last is by RoundIndex.
 data Running { clients: List<TestClient>, user_ids: List<Text>, recipe_ids: List<Text> }
 
 fn Running.set_up() -> Running {
@@ -248,43 +248,43 @@ fn Running.is_accepted(edit self, model: Model, step: Step) -> Bool {
 }
 
 fn Running.take_step(edit self, model: Model, step: Step) {
-  (client, id) = (copy @clients[Int(step.who)], copy @recipe_ids[step.dish])
-  (dish, tester_id) = (model.dishes[step.dish], copy @user_ids[Int(step.tester)])
+  (client, id) = (copy @clients[Int(step.who)], copy @recipe_ids[step.round])
+  (round, tester_id) = (model.rounds[step.round], copy @user_ids[Int(step.tester)])
   listing = Seen.of(Listing {
     id,
-    round: dish.round,
-    brief: dish.written.brief,
-    status: dish.status else :open,
+    round: round.number,
+    brief: round.written.brief,
+    status: round.status else :open,
   })
 
   match step.kind {
     :describe => set_kitchen(client, step.kitchen.stove, step.kitchen.experience)
     :take_place => client.send(Server.claims.take_place(listing))
-    :free_place => client.send(Server.claims.free_place(Seen.of(@assignment(step, dish.round))))
+    :free_place => client.send(Server.claims.free_place(Seen.of(@assignment(step, round.number))))
     :move_place => client.send(Server.moves.move_place(Seen.of(@move(model, step))))
     :report => {
       findings = Findings { outcome: step.outcome, minutes: 60, notes: step.words }
       _ = client.send(
         Server.reports.send(
           id,
-          dish.round,
-          Edit.of(@assignment(step, dish.round).findings, some(findings)),
+          round.number,
+          Edit.of(@assignment(step, round.number).findings, some(findings)),
         )
       )
     }
     :answer => {
       findings = Findings { outcome: step.outcome, minutes: 60, notes: step.words }
-      held = Assignment { ..@assignment(step, dish.round), question: step.written_for }
+      held = Assignment { ..@assignment(step, round.number), question: step.written_for }
       _ = client.send(answering(held, step.answer, findings))
     }
     :draft | :publish => {
       @recipe_ids.push(client.send(Server.recipes.add(step.written, step.kind == :draft)))
     }
     :revise =>
-      _ = client.send(Server.recipes.revise(id, dish.round, Edit.of(dish.written, step.written)))
+      _ = client.send(Server.recipes.revise(id, round.number, Edit.of(round.written, step.written)))
     :start_round => {
       _ = client.send(
-        Server.recipes.start_round(id, dish.round, Edit.of(dish.written, step.written))
+        Server.recipes.start_round(id, round.number, Edit.of(round.written, step.written))
       )
       @recipe_ids.push(id)
     }
@@ -292,12 +292,12 @@ fn Running.take_step(edit self, model: Model, step: Step) {
     :close => client.send(Server.recipes.close(listing))
     :delete => client.send(Server.recipes.delete(listing))
     :ask =>
-      client.send(Server.reports.send_back(Seen.of(@assignment(step, dish.round)), step.words))
-    :accept => client.send(Server.reports.accept(Seen.of(@assignment(step, dish.round))))
+      client.send(Server.reports.send_back(Seen.of(@assignment(step, round.number)), step.words))
+    :accept => client.send(Server.reports.accept(Seen.of(@assignment(step, round.number))))
     :pay => client.send(Server.payments.settle(Seen.of(@debt(tester_id))))
     :pay_one => {
-      held = @assignment(step, dish.round)
-      fee = OwedFee { recipe_id: id, round: dish.round, title: held.title, amount: held.fee }
+      held = @assignment(step, round.number)
+      fee = OwedFee { recipe_id: id, round: round.number, title: held.title, amount: held.fee }
       client.send(Server.payments.settle(Seen.of(Debt { tester_id, fees: [fee] })))
     }
     :swap_role => {
@@ -318,23 +318,23 @@ fn Running.take_step(edit self, model: Model, step: Step) {
 }
 
 // This makes one up if the tester has no such place, as anyone's browser could.
-fn Running.assignment(self, step: Step, round: Int) -> Assignment {
-  (recipe_id, tester_id) = (@recipe_ids[step.dish], @user_ids[Int(step.tester)])
+fn Running.assignment(self, step: Step, number: Int) -> Assignment {
+  (recipe_id, tester_id) = (@recipe_ids[step.round], @user_ids[Int(step.tester)])
   own = places_of(@clients[Int(step.tester)])
-  own.first_where(held => held.recipe_id == recipe_id and held.round == round)
-    else Assignment { ..made_up(recipe_id, tester_id), round }
+  own.first_where(held => held.recipe_id == recipe_id and held.round == number)
+    else Assignment { ..made_up(recipe_id, tester_id), round: number }
 }
 
 // This asks for the right terms, whether or not the move is offered.
 fn Running.move(self, model: Model, step: Step) -> Move {
   (held, latest) =
-    (@assignment(step, model.dishes[step.dish].round), model.dishes[model.latest(step.dish)])
+    (@assignment(step, model.rounds[step.round].number), model.rounds[model.latest(step.round)])
   brief = latest.written.brief
   Move {
     tester_id: held.tester_id,
     recipe_id: held.recipe_id,
     from: held.round,
-    to: latest.round,
+    to: latest.number,
     fee: max(held.fee, brief.fee),
     due: max(held.due, brief.due),
     ingredients: brief.ingredients,
@@ -349,54 +349,55 @@ fn Running.debt(self, tester_id: Str) -> Debt {
 
 // ## Comparing what people are shown
 
-fn Running.check_recipe(self, model: Model, person: Person, dish: Int) {
-  (client, id, is_editor) = (@clients[Int(person)], @recipe_ids[dish], model.editors.has(person))
-  status = model.dishes[dish].status
+fn Running.check_recipe(self, model: Model, person: Person, round: RoundIndex) {
+  (client, id, is_editor) = (@clients[Int(person)], @recipe_ids[round], model.editors.has(person))
+  status = model.rounds[round].status
   if status is none or (status == :draft and not is_editor) {
     expect client.send(Server.board.recipe_page(id, none)) fails e and e.kind is :not_found
     return
   }
 
-  recipe = client.send(Server.board.recipe_page(id, model.dishes[dish].round))
-  latest = model.latest(dish)
-  earlier = model.rounds(dish)[1..].filter(at => is_editor or at == model.shown(person, dish))
+  recipe = client.send(Server.board.recipe_page(id, model.rounds[round].number))
+  latest = model.latest(round)
+  earlier =
+    model.recipe_rounds(round)[1..].filter(at => is_editor or at == model.shown(person, round))
   @check_round(model, person, latest, recipe.latest)
   expect recipe.earlier.size == earlier.size
   for i, at in earlier { @check_round(model, person, at, recipe.earlier[i]) }
   expect recipe.moves.map(it => (it.from, it.to, Usd(it.fee), it.due))
-    == model.rounds(dish).filter_map(at => {
+    == model.recipe_rounds(round).filter_map(at => {
       (place, due) = try model.after_move(person, at)
-      (model.dishes[at].round, model.dishes[place.dish].round, place.fee, due)
+      (model.rounds[at].number, model.rounds[place.round].number, place.fee, due)
     })
 
   shown = client.send(Server.claims.on_recipe(id))
   for card in shown {
     (held, place) = (card.held, @as_place(card.held, card.answered))
     expect card.may_review == (is_editor and place.tester != person)
-    expect card.has_rounds == (model.rounds(dish).size > 1)
-    expect held.title == model.dishes[latest].written.brief.title
-    expect held.stated_minutes == model.dishes[place.dish].written.brief.minutes
+    expect card.has_rounds == (model.recipe_rounds(round).size > 1)
+    expect held.title == model.rounds[latest].written.brief.title
+    expect held.stated_minutes == model.rounds[place.round].written.brief.minutes
     expect (held.due, held.is_overdue)
-      == (model.due(place.tester, place.dish), model.is_overdue(place))
+      == (model.due(place.tester, place.round), model.is_overdue(place))
   }
 
   expect in_order(shown.map(card => @as_place(card.held, card.answered)))
-    == in_order(model.recipe_places(dish).filter(it => is_editor or it.tester == person))
+    == in_order(model.recipe_places(round).filter(it => is_editor or it.tester == person))
 }
 
-fn Running.check_round(self, model: Model, person: Person, dish: Int, page: RoundPage) {
-  Dish { round, written, status, .. } = model.dishes[dish]
-  own = model.find_place(person, dish).map(at => copy model.places[at])
+fn Running.check_round(self, model: Model, person: Person, round: RoundIndex, page: RoundPage) {
+  Round { number, written, status, .. } = model.rounds[round]
+  own = model.find_place(person, round).map(at => copy model.places[at])
   expect page.posting.listing.brief == written.brief and page.posting.listing.status == status
-  expect page.posting.listing.round == round
-  expect page.posting.standing == model.standing(person, dish)
+  expect page.posting.listing.round == number
+  expect page.posting.standing == model.standing(person, round)
   expect page.posting.cooks
-    == model.cooks(dish).sorted_by(it => (Int(it.stove), Int(it.experience)))
+    == model.cooks(round).sorted_by(it => (Int(it.stove), Int(it.experience)))
   expect page.posting.fee == (own?.fee else written.brief.fee)
-  expect page.posting.due == model.due(person, dish)
+  expect page.posting.due == model.due(person, round)
   expect page.own.map(held => @as_place(held, page.answered)) == own
   expect page.failures.map(it => (it.outcome, it.kitchen))
-    == model.dishes[dish].failures.filter(_ => model.editors.has(person))
+    == model.rounds[round].failures.filter(_ => model.editors.has(person))
   is_entitled = model.editors.has(person) or own is not none
   expect page.method == (if is_entitled { some(Text(written.method)) } else { none })
 }
@@ -404,7 +405,7 @@ fn Running.check_round(self, model: Model, person: Person, dish: Int, page: Roun
 fn Running.check_lists(self, model: Model, person: Person) {
   client = @clients[Int(person)]
   on_board =
-    model.dishes.filter(it => it.status == :open and not model.is_past_due(it.written.brief))
+    model.rounds.filter(it => it.status == :open and not model.is_past_due(it.written.brief))
   expect client.send(Server.board.postings()).map(posting => posting.listing.brief)
     == on_board.sorted_by(it => (it.written.brief.due, it.recipe)).map(it => it.written.brief)
   expect in_order(
@@ -413,13 +414,13 @@ fn Running.check_lists(self, model: Model, person: Person) {
   if not model.editors.has(person) { return }
 
   rows = client.send(Server.desk.overviews())
-  expect rows.size == model.dishes.count(it => it.round == 1 and it.status is not none)
+  expect rows.size == model.rounds.count(it => it.number == 1 and it.status is not none)
   for row in rows {
-    dish = @recipe_ids.find_last_where(id => id == row.id) else panic("there are no other recipes")
-    places = model.recipe_places(dish)
-    expect (row.progress, row.due) == (model.progress(dish), model.dishes[dish].written.brief.due)
-    expect row.cooks.size == model.cooks(dish).size
-    expect row.accepted == places.count(it => it.dish == dish and it.stage is :accepted | :paid)
+    round = @recipe_ids.find_last_where(id => id == row.id) else panic("there are no other recipes")
+    places = model.recipe_places(round)
+    expect (row.progress, row.due) == (model.progress(round), model.rounds[round].written.brief.due)
+    expect row.cooks.size == model.cooks(round).size
+    expect row.accepted == places.count(it => it.round == round and it.stage is :accepted | :paid)
     expect row.overdue == places.count(place => model.is_overdue(place))
     expect row.fees == places.sum(place => place.fee)
   }
@@ -435,11 +436,11 @@ fn Running.check_lists(self, model: Model, person: Person) {
 }
 
 fn Running.as_place(self, held: Assignment, answered: [Exchange]) -> Place {
-  dishes =
+  rounds =
     List.filled_by(@recipe_ids.size, at => at).filter(at => @recipe_ids[at] == held.recipe_id)
   Place {
     tester: Person.all[@user_ids.find(held.tester_id) else panic("nobody else has joined")],
-    dish: dishes[held.round - 1],
+    round: rounds[held.round - 1],
     kitchen: held.kitchen,
     fee: held.fee,
     stage: held.stage,
@@ -452,7 +453,7 @@ fn Running.as_place(self, held: Assignment, answered: [Exchange]) -> Place {
   }
 }
 
-fn in_order(places: [Place]) -> List<Place> { places.sorted_by(it => (it.dish, Int(it.tester))) }
+fn in_order(places: [Place]) -> List<Place> { places.sorted_by(it => (it.round, Int(it.tester))) }
 
 fn fees_at(model: Model, stage: Stage) -> List<Text> {
   model.places.filter(it => it.stage == stage).map(it => "{it.tester.name} {it.fee}").sorted()

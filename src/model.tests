@@ -11,6 +11,9 @@ import ./recipe { Brief, Status, Usd }
 import ./recipes { Manuscript }
 import ./report { Notes, Outcome }
 
+// A position in the model's `rounds`, which has those of every recipe.
+pub type RoundIndex = Int
+
 pub type Person = ann | bo | cy | di | admin
 
 // `weight` is how often each is drawn.
@@ -38,11 +41,11 @@ pub table Kind | weight: Int | is_for_editors: Bool {
   restart      | 1           | false
 }
 
-// Each kind uses just the fields that it needs. `dish` is a position in the model's dishes.
+// Each kind uses just the fields that it needs.
 pub data Step {
   kind: Kind,
   who: Person,
-  dish: Int,
+  round: RoundIndex,
   tester: Person,
   kitchen: Kitchen,
   written: Manuscript,
@@ -52,11 +55,11 @@ pub data Step {
   outcome: Outcome,
 }
 
-// One round. `recipe` is the position of its recipe's first, and `status` is none once it's
-// deleted. `failures` has what its freed places' reports said against it, and from which kitchens.
-pub data Dish {
-  recipe: Int,
-  round: Int = 1,
+// `recipe` is its recipe's first round, and `status` is none once it's deleted. `failures` has what
+// its freed places' reports said against it, and from which kitchens.
+pub data Round {
+  recipe: RoundIndex,
+  number: Int = 1,
   written: Manuscript,
   status: Status?,
   failures: List<(Outcome, Kitchen)> = [],
@@ -64,7 +67,7 @@ pub data Dish {
 
 pub data Place {
   tester: Person,
-  dish: Int,
+  round: RoundIndex,
   kitchen: Kitchen,
   fee: Usd,
   stage: Stage = :cooking,
@@ -80,9 +83,9 @@ pub data Model {
   hour: Int = 9,
   editors: Set<Person> = Set.of([Person.admin]),
   kitchens: Map<Person, Kitchen> = Map(),
-  dishes: List<Dish> = [],
+  rounds: List<Round> = [],
   places: List<Place> = [],
-  claimed_under: Map<(Person, Int), time.Date> = Map(),  // by tester and dish
+  claimed_under: Map<(Person, RoundIndex), time.Date> = Map(),  // by tester and round
 }
 
 // Where the app counts, this tries every way to fill the places. A beginner is never less use than
@@ -107,32 +110,32 @@ fn text_of(written: Manuscript) -> Text {
   "{written.brief.ingredients}|{written.method}|{written.brief.minutes}"
 }
 
-pub fn Model.cooks(self, dish: Int) -> List<Kitchen> {
-  @places.filter(place => place.dish == dish).map(place => place.kitchen)
+pub fn Model.cooks(self, round: RoundIndex) -> List<Kitchen> {
+  @places.filter(place => place.round == round).map(place => place.kitchen)
 }
 
-// The positions of all the rounds of this one's recipe, newest first.
-pub fn Model.rounds(self, dish: Int) -> List<Int> {
-  all = List.filled_by(@dishes.size, at => at)
-  all.filter(at => @dishes[at].recipe == @dishes[dish].recipe).reversed()
+// All the rounds of this one's recipe, newest first.
+pub fn Model.recipe_rounds(self, round: RoundIndex) -> List<RoundIndex> {
+  all = List.filled_by(@rounds.size, at => at)
+  all.filter(at => @rounds[at].recipe == @rounds[round].recipe).reversed()
 }
 
-pub fn Model.latest(self, dish: Int) -> Int { @rounds(dish)[0] }
+pub fn Model.latest(self, round: RoundIndex) -> RoundIndex { @recipe_rounds(round)[0] }
 
 // The round that a tester is shown when their address names this one.
-pub fn Model.shown(self, who: Person, dish: Int) -> Int {
-  if @find_place(who, dish) is not none { return dish }
-  @rounds(dish).first_where(at => at > dish and @find_place(who, at) is not none) else @latest(dish)
+pub fn Model.shown(self, who: Person, round: RoundIndex) -> RoundIndex {
+  if @find_place(who, round) is not none { return round }
+  @recipe_rounds(round).first_where(at => at > round and @find_place(who, at) is not none) else @latest(round)
 }
 
 // The places in all the rounds of this one's recipe.
-pub fn Model.recipe_places(self, dish: Int) -> List<Place> {
-  @places.filter(place => @dishes[place.dish].recipe == @dishes[dish].recipe)
+pub fn Model.recipe_places(self, round: RoundIndex) -> List<Place> {
+  @places.filter(place => @rounds[place.round].recipe == @rounds[round].recipe)
 }
 
-pub fn Model.progress(self, dish: Int) -> Progress {
-  (brief, status, cooks) = (@dishes[dish].written.brief, @dishes[dish].status, @cooks(dish))
-  places = @places.filter(place => place.dish == dish)
+pub fn Model.progress(self, round: RoundIndex) -> Progress {
+  (brief, status, cooks) = (@rounds[round].written.brief, @rounds[round].status, @cooks(round))
+  places = @places.filter(place => place.round == round)
   if status == :draft { return :draft }
   if status == :open and not @is_past_due(brief) and cooks.size < brief.needs.places {
     return :recruiting
@@ -140,12 +143,12 @@ pub fn Model.progress(self, dish: Int) -> Progress {
 
   if cooks.size == 0 or unmet(brief.needs, cooks) > 0 { return :stalled }
   if places.any(place => place.stage is :cooking | :sent_back | :in_review) { return :testing }
-  if @dishes[dish].failures.size > 0 { return :needs_work }
+  if @rounds[round].failures.size > 0 { return :needs_work }
   if places.any(place => place.outcome != :worked) { :needs_work } else { :passed }
 }
 
-pub fn Model.find_place(self, tester: Person, dish: Int) -> Int? {
-  @places.find_where(place => place.tester == tester and place.dish == dish)
+pub fn Model.find_place(self, tester: Person, round: RoundIndex) -> Int? {
+  @places.find_where(place => place.tester == tester and place.round == round)
 }
 
 fn Model.has_ended(self, day: time.Date) -> Bool {
@@ -155,23 +158,23 @@ fn Model.has_ended(self, day: time.Date) -> Bool {
 pub fn Model.is_past_due(self, brief: Brief) -> Bool { @has_ended(brief.due) }
 
 // The date by which this person is told to report.
-pub fn Model.due(self, who: Person, dish: Int) -> time.Date {
-  posted = @dishes[dish].written.brief.due
-  if @find_place(who, dish) is none { return posted }
-  claimed = @claimed_under.get((who, dish)) else panic("every place was claimed")
+pub fn Model.due(self, who: Person, round: RoundIndex) -> time.Date {
+  posted = @rounds[round].written.brief.due
+  if @find_place(who, round) is none { return posted }
+  claimed = @claimed_under.get((who, round)) else panic("every place was claimed")
   if claimed > posted { claimed } else { posted }
 }
 
 pub fn Model.is_overdue(self, place: Place) -> Bool {
   place.stage is :cooking | :sent_back
     and place.hours_to_answer == 0
-    and @has_ended(@due(place.tester, place.dish))
+    and @has_ended(@due(place.tester, place.round))
 }
 
-pub fn Model.standing(self, who: Person, dish: Int) -> Standing {
-  (brief, cooks) = (@dishes[dish].written.brief, @cooks(dish))
-  if @find_place(who, dish) is not none { return :claimed }
-  if @dishes[dish].status != :open { return :closed }
+pub fn Model.standing(self, who: Person, round: RoundIndex) -> Standing {
+  (brief, cooks) = (@rounds[round].written.brief, @cooks(round))
+  if @find_place(who, round) is not none { return :claimed }
+  if @rounds[round].status != :open { return :closed }
   if @is_past_due(brief) { return :past_due }
   if cooks.size == brief.needs.places { return :full }
   if @editors.has(who) { return :editor }
@@ -181,52 +184,52 @@ pub fn Model.standing(self, who: Person, dish: Int) -> Standing {
   if unmet(brief.needs, joined) < unmet(brief.needs, cooks) { :needed } else { :welcome }
 }
 
-// The place that this person would have if they moved the one in `dish`, with its date, or none if
+// The place that this person would have if they moved the one in `round`, with its date, or none if
 // they can't.
-pub fn Model.after_move(self, who: Person, dish: Int) -> (Place, time.Date)? {
-  (place, latest) = (@places[try @find_place(who, dish)], @latest(dish))
-  brief = @dishes[latest].written.brief
+pub fn Model.after_move(self, who: Person, round: RoundIndex) -> (Place, time.Date)? {
+  (place, latest) = (@places[try @find_place(who, round)], @latest(round))
+  brief = @rounds[latest].written.brief
   if @editors.has(who) or place.stage != :cooking or @find_place(who, latest) is not none {
     return none
   }
 
-  if @dishes[latest].status != :open or @is_past_due(brief) { return none }
+  if @rounds[latest].status != :open or @is_past_due(brief) { return none }
   if not can_complete(brief.needs, @cooks(latest) + [place.kitchen]) { return none }
   fee: Usd = if place.fee > brief.fee { place.fee } else { brief.fee }
-  due = if @due(who, dish) > brief.due { @due(who, dish) } else { brief.due }
-  (Place { tester: who, dish: latest, kitchen: place.kitchen, fee }, due)
+  due = if @due(who, round) > brief.due { @due(who, round) } else { brief.due }
+  (Place { tester: who, round: latest, kitchen: place.kitchen, fee }, due)
 }
 
 pub fn Model.allows(self, step: Step) -> Bool {
   is_editor = @editors.has(step.who)
   if step.kind.is_for_editors and not is_editor { return false }
 
-  (dish, brief, is_own) = (@dishes[step.dish], step.written.brief, step.who == step.tester)
-  place = @find_place(step.tester, step.dish).map(at => copy @places[at])
+  (round, brief, is_own) = (@rounds[step.round], step.written.brief, step.who == step.tester)
+  place = @find_place(step.tester, step.round).map(at => copy @places[at])
   stage = place?.stage
   if step.kind is :take_place | :revise | :start_round | :post | :close | :delete
-      and @latest(step.dish) != step.dish {
+      and @latest(step.round) != step.round {
     return false
   }
 
   match step.kind {
     :describe | :half_a_day | :most_of_week | :restart => true
-    :take_place => @standing(step.who, step.dish) is :needed | :welcome
+    :take_place => @standing(step.who, step.round) is :needed | :welcome
     :free_place => (is_own or (is_editor and place?.hours_to_answer == 0))
       and stage is some(:cooking | :sent_back)
-    :move_place => is_own and @after_move(step.who, step.dish) is not none
+    :move_place => is_own and @after_move(step.who, step.round) is not none
     :report => is_own and stage == :cooking
     :answer => is_own and stage == :sent_back and step.written_for == place?.question
     :draft | :publish => can_complete(brief.needs, []) and not @is_past_due(brief)
-    :revise => dish.status is not none
-      and can_complete(brief.needs, @cooks(step.dish))
-      and (@cooks(step.dish).is_empty() or text_of(step.written) == text_of(dish.written))
-      and (brief.due == dish.written.brief.due or not @is_past_due(brief))
+    :revise => round.status is not none
+      and can_complete(brief.needs, @cooks(step.round))
+      and (@cooks(step.round).is_empty() or text_of(step.written) == text_of(round.written))
+      and (brief.due == round.written.brief.due or not @is_past_due(brief))
     :start_round =>
-      not @cooks(step.dish).is_empty() and can_complete(brief.needs, []) and not @is_past_due(brief)
-    :post => dish.status is not none and not @is_past_due(dish.written.brief)
-    :close => dish.status is some(:open | :closed)
-    :delete => dish.status is not none and @recipe_places(step.dish).is_empty()
+      not @cooks(step.round).is_empty() and can_complete(brief.needs, []) and not @is_past_due(brief)
+    :post => round.status is not none and not @is_past_due(round.written.brief)
+    :close => round.status is some(:open | :closed)
+    :delete => round.status is not none and @recipe_places(step.round).is_empty()
     :ask | :accept => not is_own and stage is some(:in_review | :sent_back)
     :pay => not is_own and @places.any(it => it.tester == step.tester and it.stage == :accepted)
     :pay_one => not is_own and stage == :accepted
@@ -240,40 +243,40 @@ pub fn Model.apply(edit self, step: Step) {
     :describe => @kitchens[step.who] = step.kitchen
     :take_place => {
       kitchen = @kitchens.get(step.who) else panic("only a tester with a kitchen may claim")
-      fee = @dishes[step.dish].written.brief.fee
-      @claimed_under[(step.who, step.dish)] = @dishes[step.dish].written.brief.due
-      @places.push(Place { tester: step.who, dish: step.dish, kitchen, fee })
+      fee = @rounds[step.round].written.brief.fee
+      @claimed_under[(step.who, step.round)] = @rounds[step.round].written.brief.due
+      @places.push(Place { tester: step.who, round: step.round, kitchen, fee })
     }
     :free_place => {
-      freed = @places.remove(@find_place(step.tester, step.dish) else panic("the place is held"))
+      freed = @places.remove(@find_place(step.tester, step.round) else panic("the place is held"))
       if freed.outcome is some(outcome) and outcome != :worked {
-        @dishes[step.dish].failures.push((outcome, freed.kitchen))
+        @rounds[step.round].failures.push((outcome, freed.kitchen))
       }
     }
     :move_place => {
-      (place, due) = @after_move(step.who, step.dish) else panic("the move is allowed")
-      @places.retain(it => it.tester != step.who or it.dish != step.dish)
-      @claimed_under[(step.who, place.dish)] = due
+      (place, due) = @after_move(step.who, step.round) else panic("the move is allowed")
+      @places.retain(it => it.tester != step.who or it.round != step.round)
+      @claimed_under[(step.who, place.round)] = due
       @places.push(place)
     }
     :report | :answer | :ask | :accept | :pay | :pay_one => for edit place in @places {
       if place.tester == step.tester { place.advance(step) }
     }
-    :draft => @dishes.push(Dish { recipe: @dishes.size, written: step.written, status: :draft })
-    :publish => @dishes.push(Dish { recipe: @dishes.size, written: step.written, status: :open })
+    :draft => @rounds.push(Round { recipe: @rounds.size, written: step.written, status: :draft })
+    :publish => @rounds.push(Round { recipe: @rounds.size, written: step.written, status: :open })
     :revise => {
-      edit dish = @dishes[step.dish]
-      if text_of(step.written) != text_of(dish.written) { dish.failures = [] }
-      dish.written = step.written
+      edit round = @rounds[step.round]
+      if text_of(step.written) != text_of(round.written) { round.failures = [] }
+      round.written = step.written
     }
     :start_round => {
-      (recipe, round) = (@dishes[step.dish].recipe, @dishes[step.dish].round + 1)
-      @dishes[step.dish].status = :superseded
-      @dishes.push(Dish { recipe, round, written: step.written, status: :open })
+      (recipe, number) = (@rounds[step.round].recipe, @rounds[step.round].number + 1)
+      @rounds[step.round].status = :superseded
+      @rounds.push(Round { recipe, number, written: step.written, status: :open })
     }
-    :post => @dishes[step.dish].status = :open
-    :close => @dishes[step.dish].status = :closed
-    :delete => for at in @rounds(step.dish) { @dishes[at].status = none }
+    :post => @rounds[step.round].status = :open
+    :close => @rounds[step.round].status = :closed
+    :delete => for at in @recipe_rounds(step.round) { @rounds[at].status = none }
     :swap_role => if @editors.has(step.tester) {
       _ = @editors.swap_remove(step.tester)
     } else {
@@ -293,7 +296,7 @@ fn Model.pass(edit self, hours: Int) {
 }
 
 fn Place.advance(edit self, step: Step) {
-  match (step.kind, @dish == step.dish) {
+  match (step.kind, @round == step.round) {
     (:report, true) => (@stage, @notes, @outcome) = (:in_review, step.words, step.outcome)
     (:answer, true) => {
       @answered.push((@question.take() else panic("it was sent back"), step.answer))

@@ -8,10 +8,7 @@ import ./desk
 import ./helpers/accounts { make_editor, set_kitchen, signed_in, tester }
 import ./helpers/samples { first_method, june }
 import ./helpers/shown { first_debt, held_by, mails_to, methods_for, moves_for, terms_of }
-import ./helpers/steps {
-  accept, ask, claiming, close, conclude, moving, pay_first_debt, reopen, report_on, rewrite,
-  starting,
-}
+import ./helpers/steps { accept, ask, claiming, close, conclude, moving, pay_first_debt, reopen, report_on, rewrite, starting }
 import ./helpers/stories { in_round_2, retested_soup, unmoved }
 import ./main { play, restart, set_clock }
 

@@ -6,9 +6,7 @@ import ../share/stage { Stage }
 import ./helpers/accounts { id_of, invited, signed_in, tester }
 import ./helpers/samples { march }
 import ./helpers/shown { first_debt, held_by, mails_to }
-import ./helpers/steps {
-  accept, accepting, ask, claiming, pay_first_debt, posted, posted_until, report_on,
-}
+import ./helpers/steps { accept, accepting, ask, claiming, pay_first_debt, posted, posted_until, report_on }
 import ./helpers/stories { earned, reported, reported_for }
 import ./main { play }
 import ./people

@@ -7,9 +7,7 @@ import ./desk
 import ./helpers/accounts { signed_in, tester }
 import ./helpers/samples { june }
 import ./helpers/shown { held_by, seen_now }
-import ./helpers/steps {
-  accept, answer_question, ask, asking, claiming, give_back, posted_until, release, report_on,
-}
+import ./helpers/steps { accept, answer_question, ask, asking, claiming, give_back, posted_until, release, report_on }
 import ./main { play, restart, set_clock }
 
 with scenarios

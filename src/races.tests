@@ -10,9 +10,7 @@ import ./claims
 import ./helpers/accounts { invited, signed_in, tester }
 import ./helpers/samples { sample, superseded }
 import ./helpers/shown { first_debt, held_by, mails_to, methods_for, places_of, seen_as, terms_of }
-import ./helpers/steps {
-  accepting, answering, ask, asking, claiming, closing, freeing, moving, posted, starting,
-}
+import ./helpers/steps { accepting, answering, ask, asking, claiming, closing, freeing, moving, posted, starting }
 import ./helpers/stories { earned, in_round_2, reported, retested_soup, unmoved }
 import ./kitchens
 import ./main { play, restart }

@@ -2,9 +2,7 @@ import test_tabs { css }
 import server/scenarios { becomes_true, move_clock, stored_rows, wait }
 import ./helpers/accounts { signed_in, tester }
 import ./helpers/shown { held_by, seen_now }
-import ./helpers/steps {
-  accept, answer_question, ask, claiming, close, freeing, posted, release, report_on,
-}
+import ./helpers/steps { accept, answer_question, ask, claiming, close, freeing, posted, release, report_on }
 import ./helpers/stories { reported }
 import ./main { play }
 import ./people

@@ -6,9 +6,7 @@ import ./desk
 import ./helpers/accounts { make_editor, signed_in, tester }
 import ./helpers/samples { sample, superseded }
 import ./helpers/shown { held_by, methods_for, places_of }
-import ./helpers/steps {
-  answer_on, answer_question, ask, claiming, posted, report_on, rewrite, starting, test_again,
-}
+import ./helpers/steps { answer_on, answer_question, ask, claiming, posted, report_on, rewrite, starting, test_again }
 import ./helpers/stories { claimed_soup, failed_risotto, rewrite_risotto }
 import ./main { play }
 import ./recipes

@@ -9,13 +9,8 @@ import ./claims
 import ./desk
 import ./helpers/accounts { signed_in, tester }
 import ./helpers/samples { first_method, june, march, sample, superseded }
-import ./helpers/shown {
-  drawn_places, first_debt, held_by, mails_to, methods_for, places_of, seen_as,
-}
-import ./helpers/steps {
-  asking, claiming, close, conclude, give_back, pay_first_debt, posted, release, report_on, rewrite,
-  starting, test_again,
-}
+import ./helpers/shown { drawn_places, first_debt, held_by, mails_to, methods_for, places_of, seen_as }
+import ./helpers/steps { asking, claiming, close, conclude, give_back, pay_first_debt, posted, release, report_on, rewrite, starting, test_again }
 import ./helpers/stories { failed_risotto, rewrite_risotto }
 import ./main { play, restart, set_clock }
 import ./payments { Debt }

@@ -11,10 +11,7 @@ import ./helpers/accounts { id_of, invited, set_kitchen, signed_in, tester }
 import ./helpers/guesses { try_guesses }
 import ./helpers/samples { made_up, sample }
 import ./helpers/shown { first_debt, held_by, seen_now }
-import ./helpers/steps {
-  accept, answer_question, answering, ask, claiming, freeing, moving, posted, report_on, starting,
-  test_again,
-}
+import ./helpers/steps { accept, answer_question, answering, ask, claiming, freeing, moving, posted, report_on, starting, test_again }
 import ./helpers/stories { reported }
 import ./main { play }
 import ./payments

@@ -3,10 +3,7 @@ import ../share/stage { Stage }
 import ./claims
 import ./helpers/accounts { signed_in, tester }
 import ./helpers/shown { held_by, mails_to, methods_for, seen_as }
-import ./helpers/steps {
-  accept, answer_question, ask, claiming, freeing, give_back, pay_first_debt, posted, release,
-  report_on, rewrite, starting, test_again,
-}
+import ./helpers/steps { accept, answer_question, ask, claiming, freeing, give_back, pay_first_debt, posted, release, report_on, rewrite, starting, test_again }
 import ./helpers/stories { claimed_soup, earned, reported }
 import ./main { play, restart, set_clock }
 import ./recipes
