@@ -26,6 +26,10 @@ import ./reports
 
 const steps_in_a_run = 150
 const testers: List<Person> = [:ann, :bo, :cy, :di]
+const stoves_in_use: List<Stove> = [:gas, :induction, :coil]  // so few that kitchens often match
+
+// Drawn fees are up to 149 cents more, so they fall on both sides of the first recipe's $40.
+const lowest_fee: Usd = 39.25
 
 test "the server agrees with a plain model through a long run" (seed: Int) with scenarios {
   set_time_limit(5m)
@@ -51,7 +55,7 @@ test "a few runs reach every kind of step, every refusal and every standing" {
   var outcomes = Set<(Kind, Bool)>(), standings = Set<Standing>(), releases = Set<Bool>()
   var has_kept_date = false, on_earlier_rounds = Set<Kind>(), progress = Set<Progress>()
   var moves_keep_fee = Set<Bool>(), has_failure = false, most_answers = 0
-  for seed in 0..24 {
+  for seed in 0..8 {
     var model = first_model()
     for step in draw_run(seed) {
       outcomes.add((step.kind, model.allows(step)))
@@ -103,11 +107,12 @@ fn first_model() -> Model {
   Model { rounds: [Round { recipe: 0, written: sample("Risotto"), status: :open }] }
 }
 
+// A run begins with three of the four testers describing their kitchens.
 fn draw_run(seed: Int) -> List<Step> {
   var rng = random.new(seed), model = first_model(), steps = List<Step>()
-  for number in 0..steps_in_a_run {
-    var step = draw_step(edit rng, model, number)
-    if number < 3 { (step.kind, step.who) = (:describe, testers[number]) }
+  for at in 0..steps_in_a_run {
+    var step = draw_step(edit rng, model, "of step {at}")
+    if at < 3 { (step.kind, step.who) = (:describe, testers[at]) }
     if model.allows(step) { model.apply(step) }
     steps.push(step)
   }
@@ -115,80 +120,87 @@ fn draw_run(seed: Int) -> List<Step> {
   steps
 }
 
-table usual_stage(kind: Kind) -> Stage {
-  :report or :move_place or :start_round => :cooking
-  :ask or :accept                        => :in_review
-  :free_place or :answer                 => :sent_back
-  else                                   => :accepted
+// Whether this kind of step is a likely next one for the place.
+fn is_ready(model: Model, place: Place, kind: Kind) -> Bool {
+  is_in_latest = model.latest(place.round) == place.round
+  match kind {
+    :report => place.stage == :cooking
+    :start_round => place.stage == :cooking and is_in_latest
+    :move_place => place.stage == :cooking and not is_in_latest
+    :ask | :accept => place.stage == :in_review
+    :free_place | :answer => place.stage == :sent_back
+    :pay | :pay_one => place.stage == :accepted
+    :most_of_week => place.hours_to_answer > 0
+    :half_a_day => 0 < place.hours_to_answer <= 12
+    else => false
+  }
 }
 
-// Most steps are by someone who might take them, and about a place that's held, so that runs get
-// far.
-fn draw_step(edit rng: random.Rng, model: Model, number: Int) -> Step {
-  // A week puts every recipe past due, so one only passes while somebody has time to answer.
-  is_asking = model.places.any(place => place.hours_to_answer > 0)
+fn draw_kind(edit rng: random.Rng, model: Model) -> Kind {
+  pick(edit rng, Kind.all.flat_map(kind => {
+    has_ready_place = model.places.any(place => is_ready(model, place, kind))
+    List.filled(if has_ready_place { kind.weight + kind.boost } else { kind.weight }, kind)
+  }))
+}
 
-  // A move is only worth drawing while an earlier round has a place to cook.
-  is_behind = model.places.any(it => it.stage == :cooking and model.latest(it.round) != it.round)
-  kinds = Kind.all.filter(it => match it {
-    :most_of_week => is_asking
-    :move_place => is_behind
-    :answer => model.places.any(place => place.stage == :sent_back)
-    else => true
-  })
-
-  kind = pick(edit rng, kinds.flat_map(it => List.filled(it.weight, it)))
+// Gives the tester and the round that a step is about. Most steps about a place get one that's
+// ready for them, and most about a round get one that could take them, so that runs get far.
+fn draw_target(edit rng: random.Rng, model: Model, kind: Kind) -> (Person, RoundIndex) {
   var tester = pick(edit rng, testers), round = rng.below(model.rounds.size)
   if kind is :free_place | :move_place | :start_round | :report | :answer | :ask | :accept | :pay
         | :pay_one
       and not model.places.is_empty()
-      and rng.below(8) > 0 {
-    ready = model.places.filter(it => {
-      it.stage == usual_stage(kind) and (kind != :move_place or model.latest(it.round) != it.round)
-    })
-
-    place = pick(edit rng, if ready.is_empty() or rng.below(3) == 0 { model.places } else { ready })
+      and not one_in(edit rng, 8) {
+    ready = model.places.filter(place => is_ready(model, place, kind))
+    place =
+      pick(edit rng, if ready.is_empty() or one_in(edit rng, 4) { model.places } else { ready })
     (tester, round) = (place.tester, place.round)
   }
 
-  if kind is :take_place | :revise | :start_round | :post | :close | :delete and rng.below(6) > 0 {
+  open = List.filled_by(model.rounds.size, at => at).filter(at => {
+    model.rounds[at].status == :open and not model.is_past_due(model.rounds[at].written.brief)
+  })
+
+  if kind is :take_place and not open.is_empty() and not one_in(edit rng, 3) {
+    round = pick(edit rng, open)
+  }
+
+  if kind is :take_place | :revise | :start_round | :post | :close | :delete
+      and not one_in(edit rng, 6) {
     round = model.latest(round)
   }
 
-  who: Person = if kind != :report and kind != :answer and rng.below(4) == 0 {
-    pick(edit rng, Person.all)
-  } else if kind.is_for_editors or (kind == :free_place and rng.below(2) == 0) {
-    :admin
-  } else {
-    tester
-  }
+  (tester, round)
+}
 
-  kitchen = Kitchen {
-    stove: pick(edit rng, Stove.all[..3]),
-    experience: pick(edit rng, Experience.all),
-  }
+// Most steps are by someone who might take them. A report or an answer is always for the sender's
+// own place.
+fn draw_actor(edit rng: random.Rng, kind: Kind, tester: Person) -> Person {
+  if kind is :report | :answer { return tester }
+  if one_in(edit rng, 4) { return pick(edit rng, Person.all) }
+  if kind.is_for_editors or (kind is :free_place and one_in(edit rng, 2)) { :admin } else { tester }
+}
 
-  written = draw_manuscript(edit rng, model, number, model.rounds[round].written)
-
-  // Most answers are for the question that's waiting, and some are for another or for none.
-  written_for: Text? = match number % 8 {
-    0 => none
-    1 => "An earlier question"
-    else => model.find_place(tester, round).map(at => copy model.places[at])?.question
-  }
-
-  outcome = pick(edit rng, [Outcome.worked, :worked, :needed_changes, :failed])
+// `label` goes in each text that the step writes, so that no other step's is the same.
+fn draw_step(edit rng: random.Rng, model: Model, label: Str) -> Step {
+  kind = draw_kind(edit rng, model)
+  (tester, round) = draw_target(edit rng, model, kind)
+  waiting = model.find_place(tester, round).map(at => copy model.places[at])?.question
+  wrong: List<Text?> = [none, "An earlier question"]
   Step {
     kind,
-    who,
+    who: draw_actor(edit rng, kind, tester),
     round,
     tester,
-    kitchen,
-    written,
-    words: "Words {number}",
-    answer: "Answer {number}",
-    written_for,
-    outcome,
+    kitchen: Kitchen {
+      stove: pick(edit rng, stoves_in_use),
+      experience: pick(edit rng, Experience.all),
+    },
+    written: draw_manuscript(edit rng, model, label, model.rounds[round].written),
+    words: "Words {label}",
+    answer: "Answer {label}",
+    written_for: if one_in(edit rng, 4) { pick(edit rng, wrong) } else { waiting },
+    outcome: pick(edit rng, [Outcome.worked, :worked, :needed_changes, :failed]),
   }
 }
 
@@ -196,28 +208,33 @@ fn draw_step(edit rng: random.Rng, model: Model, number: Int) -> Step {
 fn draw_manuscript(
   edit rng: random.Rng,
   model: Model,
-  number: Int,
+  label: Str,
   current: Manuscript,
 ) -> Manuscript {
-  stoves = List.filled_by(rng.below(4), _ => pick(edit rng, Stove.all[..3]))
-  needs = Needs { places: 1 + rng.below(4), stoves, wants_beginner: rng.below(2) == 0 }
+  var written = copy current
+  written.brief.title = "Title {label}"
+  if one_in(edit rng, 3) { written.method = "Method {label}" }
+  if one_in(edit rng, 8) { written.brief.ingredients = "Food {label}" }
+  if one_in(edit rng, 8) { written.brief.minutes += 5 }
 
-  // Otherwise few rounds would get all their reports.
-  one_cook = Needs { places: 1, stoves: [], wants_beginner: false }
-  var written = sample("Title {number}", if rng.below(3) == 0 { one_cook } else { needs })
-  written.method = if rng.below(3) == 0 { "Method {number}" } else { current.method }
-  written.brief.ingredients = if rng.below(8) == 0 {
-    "Food {number}"
-  } else {
-    current.brief.ingredients
-  }
-
-  written.brief.minutes = if rng.below(8) == 0 { 1 + number } else { current.brief.minutes }
-  written.brief.fee = Usd.units(3_925 + number * 37 % 151)  // This may be more or less than before.
-  written.brief.due =
-    march(1).plus_days(max(0, model.hour / 24 + rng.below(3) - 1)) else panic("a run is short")
+  written.brief.needs = draw_needs(edit rng)
+  written.brief.fee = lowest_fee + Usd.units(rng.below(150))
+  (today, days_ahead) = (model.hour / 24, pick(edit rng, [-1, 0, 1, 8]))
+  written.brief.due = march(1).plus_days(max(0, today + days_ahead)) else panic("a run is short")
   written
 }
+
+fn draw_needs(edit rng: random.Rng) -> Needs {
+  // Otherwise few rounds would get all their reports.
+  if one_in(edit rng, 3) {
+    return Needs { places: 1, stoves: [], wants_beginner: false }
+  }
+
+  stoves = List.filled_by(rng.below(4), _ => pick(edit rng, stoves_in_use))
+  Needs { places: pick(edit rng, [1, 2, 3, 4]), stoves, wants_beginner: one_in(edit rng, 2) }
+}
+
+fn one_in(edit rng: random.Rng, chances: Int) -> Bool { rng.below(chances) == 0 }
 
 fn pick<T: Copy + Owned>(edit rng: random.Rng, choices: [T]) -> T {
   choices[rng.below(choices.size)]

@@ -16,29 +16,30 @@ pub type RoundIndex = Int
 
 pub type Person = ann | bo | cy | di | admin
 
-// `weight` is how often each is drawn.
-pub table Kind | weight: Int | is_for_editors: Bool {
-  describe     | 3           | false
-  take_place   | 12          | false
-  free_place   | 4           | false
-  move_place   | 12          | false
-  report       | 7           | false
-  answer       | 6           | false
-  draft        | 1           | true
-  publish      | 1           | true
-  revise       | 4           | true
-  start_round  | 6           | true
-  post         | 3           | true
-  close        | 1           | true
-  delete       | 1           | true
-  ask          | 6           | true
-  accept       | 5           | true
-  pay          | 2           | true
-  pay_one      | 2           | true
-  swap_role    | 1           | true
-  half_a_day   | 2           | false
-  most_of_week | 5           | false
-  restart      | 1           | false
+// `weight` is how often each is drawn, and `boost` is added while some place is ready for it. A
+// week puts most rounds past due, so it's only drawn while somebody has time to answer.
+pub table Kind | weight: Int | boost: Int | is_for_editors: Bool {
+  describe     | 3           | 0          | false
+  take_place   | 18          | 0          | false
+  free_place   | 2           | 10         | false
+  move_place   | 1           | 30         | false
+  report       | 3           | 8          | false
+  answer       | 1           | 13         | false
+  draft        | 1           | 0          | true
+  publish      | 1           | 0          | true
+  revise       | 5           | 0          | true
+  start_round  | 2           | 12         | true
+  post         | 3           | 0          | true
+  close        | 1           | 0          | true
+  delete       | 2           | 0          | true
+  ask          | 2           | 15         | true
+  accept       | 2           | 11         | true
+  pay          | 1           | 2          | true
+  pay_one      | 1           | 3          | true
+  swap_role    | 1           | 0          | true
+  half_a_day   | 1           | 30         | false
+  most_of_week | 0           | 10         | false
+  restart      | 1           | 0          | false
 }
 
 // Each kind uses just the fields that it needs.
