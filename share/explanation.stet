@@ -4,15 +4,15 @@ import ./kitchen { Kitchen }
 import ./places { Needs }
 
 pub fn explain_places(needs: Needs, cooks: [Kitchen]) -> Text {
-  held = needs.shortfall(cooks)
-  free = needs.places_left(cooks) - held
-  open = "{free} {places_are(free)} open to anyone."
+  held_count = needs.shortfall(cooks)
+  open_count = needs.places_left(cooks) - held_count
+  open = "{open_count} {places_are(open_count)} open to anyone."
   wanted = missing_cooks(needs, cooks)
-    else return if free == 0 { "Every place is taken." } else { open }
+    else return if open_count == 0 { "Every place is taken." } else { open }
 
-  last = if held == 1 { "The last" } else { "The last {held}" }
-  waiting = "{last} {places_are(held)} waiting for {wanted}."
-  if free == 0 { waiting } else { "{open} {waiting}" }
+  last = if held_count == 1 { "The last" } else { "The last {held_count}" }
+  waiting = "{last} {places_are(held_count)} waiting for {wanted}."
+  if open_count == 0 { waiting } else { "{open} {waiting}" }
 }
 
 // Gives a phrase such as "a gas cook who is a beginner", or none if nobody is missing.

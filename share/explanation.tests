@@ -28,8 +28,8 @@ test "three missing stoves are listed with a comma" {
 // ## Every explanation, as a tester would read it
 
 data Reading {
-  open: Int = 0,
-  held: Int = 0,
+  open_count: Int = 0,
+  held_count: Int = 0,
   stoves: List<Stove> = [],
   wants_beginner: Bool = false,
 }
@@ -53,14 +53,14 @@ fn read_explanation(words: Str) -> Reading? {
   var reading = Reading {}
   for sentence in (try words.strip_suffix(".")).split_text(". ") {
     if sentence.strip_suffix(" open to anyone") is some(subject) {
-      reading.open = if subject == "1 place is" { 1 } else { try read_plural(subject) }
+      reading.open_count = if subject == "1 place is" { 1 } else { try read_plural(subject) }
       continue
     }
 
     (subject, some(wanted)) =
       (try sentence.strip_prefix("The last ")).cut_text(" waiting for ") else return none
-    reading.held = if subject == "place is" { 1 } else { try read_plural(subject) }
-    (reading.stoves, reading.wants_beginner) = try read_wanted(wanted, reading.held)
+    reading.held_count = if subject == "place is" { 1 } else { try read_plural(subject) }
+    (reading.stoves, reading.wants_beginner) = try read_wanted(wanted, reading.held_count)
   }
 
   reading
@@ -72,10 +72,10 @@ fn read_plural(subject: Str) -> Int? {
 }
 
 // Gives the stoves that are named, and whether a beginner is.
-fn read_wanted(words: Str, held: Int) -> (List<Stove>, Bool)? {
+fn read_wanted(words: Str, held_count: Int) -> (List<Stove>, Bool)? {
   if words == "a beginner" { return ([], true) }
 
-  of_beginner = if held == 1 { " who is a beginner" } else { ", one of them a beginner" }
+  of_beginner = if held_count == 1 { " who is a beginner" } else { ", one of them a beginner" }
   names = (words.strip_suffix(of_beginner) else words).replace(" and ", ", ")
   var stoves = List<Stove>()
   for name in names.split_text(", ") { stoves.push(try stove_called(name)) }
@@ -83,9 +83,9 @@ fn read_wanted(words: Str, held: Int) -> (List<Stove>, Bool)? {
 }
 
 fn Reading.invites(self, kitchen: Kitchen) -> Bool {
-  if @open > 0 { return true }
-  if @held == 1 and @wants_beginner and kitchen.experience != :beginner { return false }
-  @held > 0 and (@stoves.is_empty() or @stoves.has(kitchen.stove))
+  if @open_count > 0 { return true }
+  if @held_count == 1 and @wants_beginner and kitchen.experience != :beginner { return false }
+  @held_count > 0 and (@stoves.is_empty() or @stoves.has(kitchen.stove))
 }
 
 fn expect_true_explanation(needs: Needs, cooks: [Kitchen]) {
@@ -97,8 +97,8 @@ fn expect_true_explanation(needs: Needs, cooks: [Kitchen]) {
   expect reading.stoves
     == Stove.all.filter(stove => needs.stoves.has(stove) and not tried.has(stove))
   expect reading.wants_beginner == (needs.wants_beginner and not has_beginner)
-  expect reading.held == max(reading.stoves.size, if reading.wants_beginner { 1 } else { 0 })
-  expect reading.open + reading.held == needs.places - cooks.size
+  expect reading.held_count == max(reading.stoves.size, if reading.wants_beginner { 1 } else { 0 })
+  expect reading.open_count + reading.held_count == needs.places - cooks.size
   for stove in Stove.all {
     for experience in Experience.all {
       kitchen = Kitchen { stove, experience }

@@ -1,5 +1,5 @@
 // The rule that saves a recipe's last places for the kitchens that it hasn't been tried in. `cooks`
-// is always the kitchens that hold places so far.
+// is always the kitchens that have places so far.
 import ./kitchen { Kitchen, Stove }
 
 pub type PlaceCount = Int where 1 <= it <= 24, "Offer from 1 to 24 places."

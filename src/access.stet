@@ -162,16 +162,22 @@ pub fn standing(db: State, user: User, saved: Round, now: Moment) -> Standing {
   if needs.is_helped_by(cooks, kitchen) { :needed } else { :welcome }
 }
 
-// A claim, with what it needs from its round and its recipe.
-pub data HeldPlace { key: ClaimKey, held: Claim, title: Text, round_due: time.Date, minutes: Int }
-
-pub fn HeldPlace.new(key: ClaimKey, held: Claim, title: Str, saved: Round) -> HeldPlace {
-  HeldPlace { key, held, title, round_due: saved.brief.due, minutes: saved.brief.minutes }
+// A place that a tester has. That's their claim, with what it needs from its round and its recipe.
+pub data TakenPlace {
+  key: ClaimKey,
+  claimed: Claim,
+  title: Text,
+  round_due: time.Date,
+  minutes: Int,
 }
 
-pub spec fn HeldPlace.is_in(self, rounds: Rounds) -> Bool {
+pub fn TakenPlace.new(key: ClaimKey, claimed: Claim, title: Str, saved: Round) -> TakenPlace {
+  TakenPlace { key, claimed, title, round_due: saved.brief.due, minutes: saved.brief.minutes }
+}
+
+pub spec fn TakenPlace.is_in(self, rounds: Rounds) -> Bool {
   rounds.row(round_of(@key)) is some(saved)
-    and saved.claims.get(@key.0) == @held
+    and saved.claims.get(@key.0) == @claimed
     and (saved.brief.due, saved.brief.minutes) == (@round_due, @minutes)
 }
 
@@ -179,19 +185,19 @@ fn may_see_claim(user: User, tester_id: Str) -> Bool {
   tester_id == user.id or is_editor(user.role)
 }
 
-pub fn place_at(rounds: Rounds, user: User, key: ClaimKey) -> HeldPlace {
+pub fn place_at(rounds: Rounds, user: User, key: ClaimKey) -> TakenPlace {
   claim if succeeds { result.key == key and result.is_in(rounds) }
 
   saved = visible_round(rounds, user, round_of(key))
-  if may_see_claim(user, key.0) and saved.claims.get(key.0) is some(held) {
-    return HeldPlace(key, held, title_of(rounds, key.1), saved)
+  if may_see_claim(user, key.0) and saved.claims.get(key.0) is some(claimed) {
+    return TakenPlace(key, claimed, title_of(rounds, key.1), saved)
   }
 
   or_moved = if saved.status is :superseded { ", or has moved to a newer round" } else { "" }
   fail calls.not_found("That place has been given back or released{or_moved}.")
 }
 
-pub fn own_places(rounds: Rounds, user: User) -> List<HeldPlace> {
+pub fn own_places(rounds: Rounds, user: User) -> List<TakenPlace> {
   claim if succeeds {
     every place in result { place.key.0 == user.id and place.is_in(rounds) }
   }
@@ -201,7 +207,7 @@ pub fn own_places(rounds: Rounds, user: User) -> List<HeldPlace> {
 }
 
 // The places in all of a recipe's rounds, in the order that they were claimed.
-pub fn visible_places(rounds: Rounds, user: User, id: Str) -> List<HeldPlace> {
+pub fn visible_places(rounds: Rounds, user: User, id: Str) -> List<TakenPlace> {
   claim if succeeds {
     every place in result {
       place.is_in(rounds) and (place.key.0 == user.id or is_editor(user.role))
@@ -213,11 +219,11 @@ pub fn visible_places(rounds: Rounds, user: User, id: Str) -> List<HeldPlace> {
   found
     .flat_map(((round, saved)) => {
       saved.claims.map(
-        (tester_id, held) => HeldPlace(place_in(round, tester_id), held, title, saved)
+        (tester_id, claimed) => TakenPlace(place_in(round, tester_id), claimed, title, saved)
       )
     })
     .filter(place => may_see_claim(user, place.key.0))
-    .sorted_by(place => place.held.claimed_at)
+    .sorted_by(place => place.claimed.claimed_at)
 }
 
 // A move takes a new place, which an editor can't do, even one who was a tester.

@@ -4,8 +4,10 @@ import test_tabs { css }
 import server/scenarios { TestClient, becomes_true, stored_rows, wait }
 import ./claims { Assignment }
 import ./helpers/accounts { signed_in }
-import ./helpers/shown { conversation, held_by, seen_now }
-import ./helpers/steps { accept, answer_on, answer_question, answering, ask, claiming, give_back, report_on }
+import ./helpers/shown { conversation, place_of, seen_now }
+import ./helpers/steps {
+  accept, answer_on, answer_question, answering, ask, claiming, give_back, report_on,
+}
 import ./helpers/stories { claimed_soup }
 import ./main { play, restart }
 import ./report { Notes }
@@ -79,24 +81,25 @@ test "an answer has to have from 1 to 4,000 characters" {
     tab = cy.open_tab("/recipes/{id}")
     answer_on(tab, each("", " ", "é".repeat(4_001)))
     expect tab.count(css(".field-error")) == 1
-    expect cy.send(answering(held_by(cy, id), none)) fails e
+    expect cy.send(answering(place_of(cy, id), none)) fails e
       and e.message == "Answer the question first."
-    expect held_by(cy, id).stage is :sent_back
+    expect place_of(cy, id).stage is :sent_back
 
     answer_on(tab, "é".repeat(4_000))
-    expect held_by(cy, id).stage is :in_review
+    expect place_of(cy, id).stage is :in_review
   })
 }
 
 test "only an answer brings a report back, and only while a question is waiting" {
   play(() => {
     (cy, id) = asked_about_salt()
-    held = held_by(cy, id)
-    expect cy.send(Server.reports.send(id, 1, Edit.of(held.findings, held.findings))) fails e
-      and e.message == "You've already sent your report."
+    assignment = place_of(cy, id)
+    expect cy.send(
+      Server.reports.send(id, 1, Edit.of(assignment.findings, assignment.findings))
+    ) fails e and e.message == "You've already sent your report."
 
-    _ = cy.send(answering(held, "Yes, I did."))
-    expect cy.send(answering(held, "No.")) fails e
+    _ = cy.send(answering(assignment, "Yes, I did."))
+    expect cy.send(answering(assignment, "No.")) fails e
       and e.message == "No question is waiting for your answer."
   })
 }
@@ -139,14 +142,16 @@ test "a report can be accepted after more questions and answers than one request
     ((cy, id), editor) = (claimed_soup(), signed_in("admin"))
     longest = Notes.of("🍳".repeat(4_000)) else panic("it fits")
     report_on(cy, id, longest)
-    var held = held_by(cy, id)
+    var assignment = place_of(cy, id)
     for _ in 0..64 {
-      editor.send(Server.reports.send_back(Seen.of(held), longest))
-      _ = cy.send(answering(Assignment { ..held, stage: :sent_back, question: longest }, longest))
-      held = held_by(cy, id)
+      editor.send(Server.reports.send_back(Seen.of(assignment), longest))
+      _ = cy.send(
+        answering(Assignment { ..assignment, stage: :sent_back, question: longest }, longest)
+      )
+      assignment = place_of(cy, id)
     }
 
-    editor.send(Server.reports.accept(Seen.of(held)))
+    editor.send(Server.reports.accept(Seen.of(assignment)))
     expect cy.send(Server.claims.mine())[0].answered.size == 64
   })
 }
@@ -168,7 +173,7 @@ test "an answer to a question that has been replaced is refused, and she can the
     ask(cy, id, "Did you skip step 2?")
     if moment == "a minute later" { wait(1m) }
     if moment == "on its way" { wait(5s) } else { tab.click("Send my answer") }
-    expect held_by(cy, id).stage == :sent_back
+    expect place_of(cy, id).stage == :sent_back
     expect tab.texts(css(".field-error")) == [
       "Your answer wasn't sent, since the editor has replaced the question. The new one is: Did you skip step 2?",
     ]
@@ -245,7 +250,7 @@ test "the second press of a double click doesn't send an answer that the first h
     wait(20s)
     tab.double_click("Send my answer")
     wait(5s)
-    expect held_by(cy, id).stage == :sent_back
+    expect place_of(cy, id).stage == :sent_back
   })
 }
 

@@ -2,8 +2,8 @@
 import time
 import server/backend { Now, User }
 import ../share/kitchen { Kitchen }
-import ./access { HeldPlace, Standing }
-import ./claims { Assignment, assignment }
+import ./access { TakenPlace, Standing }
+import ./claims { Assignment, assignment_of }
 import ./moves { Move }
 import ./recipe { Round, RoundKey, Usd, has_passed }
 import ./recipes { Listing }
@@ -12,7 +12,7 @@ import ./rounds { title_of }
 import ./state { State, place_in }
 import ./roles
 
-// `cooks` has the kinds of kitchen that hold places, and not whose they are. `fee` is what this
+// `cooks` has the kinds of kitchen that have places, and not whose they are. `fee` is what this
 // user would be paid, which stays as it was once they've claimed. `due` is when they would report
 // by.
 pub data Posting {
@@ -57,8 +57,8 @@ fn posting(db: State, user: User, key: RoundKey, saved: Round, now: Moment) -> P
     cooks: saved.sorted_cooks(),
     standing: access.standing(db, user, saved, now),
     fee: saved.claims.get(user.id)?.fee else saved.brief.fee,
-    due: if saved.claims.get(user.id) is some(held) {
-      held.report_by(saved.brief.due)
+    due: if saved.claims.get(user.id) is some(claimed) {
+      claimed.report_by(saved.brief.due)
     } else {
       saved.brief.due
     },
@@ -152,9 +152,9 @@ fn round_page(db: State, user: User, now: Moment, round: (RoundKey, Round)) -> R
   RoundPage {
     posting: posting(db, user, key, saved, now),
     method: access.method(db, user, key),
-    own: if saved.claims.get(user.id) is some(held) {
-      place = HeldPlace(place_in(key, user.id), held, title_of(db.rounds, key.0), saved)
-      assignment(db, user, now, place)
+    own: if saved.claims.get(user.id) is some(claimed) {
+      place = TakenPlace(place_in(key, user.id), claimed, title_of(db.rounds, key.0), saved)
+      assignment_of(db, user, now, place)
     } else {
       none
     },

@@ -5,13 +5,13 @@ import server/backend { Now, Tx, User }
 import ../share/explanation { explain_places }
 import ../share/kitchen { Kitchen }
 import ../share/stage { Stage }
-import ./access { HeldPlace, Standing }
+import ./access { TakenPlace, Standing }
 import ./account
 import ./recipe { Claim, Round, Usd, has_passed }
 import ./recipes { Listing, check_latest }
 import ./report { Exchange, Failure, Findings, Review, in_utc }
 import ./rounds { has_rounds, name_of_round }
-import ./state { ClaimKey, State, place_in, round_of }
+import ./state { ClaimKey, State, round_of }
 import ./tester_mail
 
 // A claim, as it's shown to its tester and to editors. `due` is the tester's own date. It has
@@ -45,7 +45,7 @@ table stage_of(review: Review?) -> Stage {
   some(:accepted)  => :accepted
 }
 
-pub fn assignment(db: State, user: User, now: Moment, place: HeldPlace) -> Assignment {
+pub fn assignment_of(db: State, user: User, now: Moment, place: TakenPlace) -> Assignment {
   proved require place.is_in(db.rounds)
 
   spec posted = db.rounds.row(round_of(place.key))
@@ -74,10 +74,10 @@ pub fn assignment(db: State, user: User, now: Moment, place: HeldPlace) -> Assig
   // Nobody is overdue before the date that they claimed under has passed.
   claim if result.is_overdue and claimed_under is some(day) { has_passed(day, now) }
 
-  ((tester_id, recipe_id, round), held) = (place.key, place.held)
+  ((tester_id, recipe_id, round), claimed) = (place.key, place.claimed)
   sent = db.reports.get(place.key)
   stage: Stage = if db.payments.has(place.key) { :paid } else { stage_of(sent?.review) }
-  due = held.report_by(place.round_due)
+  due = claimed.report_by(place.round_due)
   kept_until = if sent is some(saved) { saved.kept_until(now) } else { none }
   Assignment {
     recipe_id,
@@ -88,9 +88,9 @@ pub fn assignment(db: State, user: User, now: Moment, place: HeldPlace) -> Assig
     stated_minutes: place.minutes,
     tester_id,
     tester_name: account.name_of(db, tester_id),
-    kitchen: held.kitchen,
-    fee: held.fee,
-    claimed_at: held.claimed_at,
+    kitchen: claimed.kitchen,
+    fee: claimed.fee,
+    claimed_at: claimed.claimed_at,
     stage,
     is_overdue: stage.is_testers_turn() and kept_until is none and has_passed(due, now),
     sent_at: sent?.sent_at,
@@ -101,19 +101,24 @@ pub fn assignment(db: State, user: User, now: Moment, place: HeldPlace) -> Assig
 }
 
 pub fn assignment_at(db: State, user: User, now: Moment, key: ClaimKey) -> Assignment {
-  assignment(db, user, now, access.place_at(db.rounds, user, key))
+  assignment_of(db, user, now, access.place_at(db.rounds, user, key))
 }
 
 // An assignment, and whether this user gets the buttons for reviewing it. `has_rounds` isn't in the
 // assignment, so that starting a round doesn't stop a decision about that. Nor is `answered`, which
 // could outgrow the request that carries a decision. A new answer changes `sent_at` anyway.
-pub data Card { held: Assignment, answered: List<Exchange>, may_review: Bool, has_rounds: Bool }
+pub data Card {
+  assignment: Assignment,
+  answered: List<Exchange>,
+  may_review: Bool,
+  has_rounds: Bool,
+}
 
-pub fn card(db: State, user: User, now: Moment, place: HeldPlace) -> Card {
+pub fn card(db: State, user: User, now: Moment, place: TakenPlace) -> Card {
   proved require place.is_in(db.rounds)
 
   Card {
-    held: assignment(db, user, now, place),
+    assignment: assignment_of(db, user, now, place),
     answered: access.exchanges(user, db.reports.get(place.key)),
     may_review: access.may_review(user, place.key.0),
     has_rounds: has_rounds(db, place.key.1),
@@ -128,7 +133,7 @@ export query on_recipe(user: User, db: State, now: Now, id: Text) -> List<Card> 
   access.visible_places(db.rounds, user, id).map(place => card(db, user, now, place))
 }
 
-spec fn is_held(db: State, key: ClaimKey) -> Bool {
+spec fn is_taken(db: State, key: ClaimKey) -> Bool {
   db.rounds.row(round_of(key)) is some(saved) and saved.claims.has(key.0)
 }
 
@@ -141,7 +146,7 @@ export mutation take_place(user: User, edit db: State, now: Now, seen: Seen<List
       and access.may_claim(old db, user, posted, now))
   claim if succeeds {
     every key: ClaimKey {
-      is_held(db, key) == (is_held(old db, key) or key == (user.id, asked.id, asked.round))
+      is_taken(db, key) == (is_taken(old db, key) or key == (user.id, asked.id, asked.round))
     }
   }
 
@@ -169,7 +174,7 @@ export mutation free_place(
   // The rules let an editor free anyone's place, so this says that it's the one that was asked for.
   claim if succeeds {
     every key: ClaimKey {
-      is_held(db, key) == (is_held(old db, key) and key != seen.value.key())
+      is_taken(db, key) == (is_taken(old db, key) and key != seen.value.key())
     }
   }
 

@@ -3,7 +3,7 @@ import server/scenarios { anonymous, wait }
 import ../share/places { Needs }
 import ./helpers/accounts { joined, set_kitchen, signed_in, tester }
 import ./helpers/samples { sample, usual_needs }
-import ./helpers/shown { held_by, seen_as }
+import ./helpers/shown { place_of, seen_as }
 import ./helpers/steps { claiming, close, freeing, posted, rewrite }
 import ./main { play, restart }
 import ./recipes
@@ -56,8 +56,9 @@ test "later edits to a profile or a fee don't alter a claim" with scenarios {
     set_kitchen(ann, :induction, :expert)
     rewrite(signed_in("admin"), id, brief => { brief.fee = 25 })
 
-    held = held_by(ann, id)
-    expect held.kitchen == Kitchen { stove: :gas, experience: :beginner } and held.fee == 40
+    assignment = place_of(ann, id)
+    expect assignment.kitchen == Kitchen { stove: :gas, experience: :beginner }
+      and assignment.fee == 40
     expect tester("bo", :gas, :beginner).send(claiming(id)) fails e
       and e.message == "The last place is waiting for an induction cook."
     expect ann.send(claiming(id)) fails e and e.message.starts_with("You already have a place")

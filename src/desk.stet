@@ -5,7 +5,7 @@ import server/backend { Now, User }
 import ../share/kitchen { Kitchen }
 import ../share/places { Needs }
 import ./access
-import ./claims { assignment }
+import ./claims { assignment_of }
 import ./recipe { Round, RoundKey, Usd }
 import ./report { Outcome }
 import ./state { ClaimKey, State, place_in }
@@ -42,10 +42,10 @@ spec fn worked_in_every_kitchen(db: State, key: RoundKey) -> Bool {
         and access.inside(some(sent.findings))?.outcome == :worked
     })
     and (every stove in saved.brief.needs.stoves {
-      any _, held in saved.claims { held.kitchen.stove == stove }
+      any _, claimed in saved.claims { claimed.kitchen.stove == stove }
     })
     and (if saved.brief.needs.wants_beginner {
-      any _, held in saved.claims { held.kitchen.experience == :beginner }
+      any _, claimed in saved.claims { claimed.kitchen.experience == :beginner }
     })
 }
 
@@ -75,8 +75,8 @@ fn overview(db: State, user: User, now: Moment, key: RoundKey, saved: Round) -> 
   }
 
   testers =
-    access.visible_places(db.rounds, user, key.0).map(place => assignment(db, user, now, place))
-  accepted = testers.count(held => held.round == key.1 and held.stage is :accepted | :paid)
+    access.visible_places(db.rounds, user, key.0).map(place => assignment_of(db, user, now, place))
+  accepted = testers.count(it => it.round == key.1 and it.stage is :accepted | :paid)
   Overview {
     id: key.0,
     round: key.1,
@@ -87,8 +87,8 @@ fn overview(db: State, user: User, now: Moment, key: RoundKey, saved: Round) -> 
     needs: saved.brief.needs,
     cooks: saved.sorted_cooks(),
     accepted,
-    overdue: testers.count(held => held.is_overdue),
-    fees: testers.sum(held => held.fee),
+    overdue: testers.count(it => it.is_overdue),
+    fees: testers.sum(it => it.fee),
   }
 }
 

@@ -2,7 +2,9 @@ import test_tabs { css }
 import server/scenarios { wait }
 import ./helpers/accounts { signed_in, tester }
 import ./helpers/samples { march, sample }
-import ./helpers/steps { accept, claiming, close, conclude, pay_first_debt, posted, report_on, rewrite }
+import ./helpers/steps {
+  accept, claiming, close, conclude, pay_first_debt, posted, report_on, rewrite,
+}
 import ./helpers/stories { earned }
 import ./main { play }
 import ./recipes

@@ -291,8 +291,8 @@ fn Running.take_step(edit self, model: Model, step: Step) {
     }
     :answer => {
       findings = Findings { outcome: step.outcome, minutes: 60, notes: step.words }
-      held = Assignment { ..@assignment(step, round.number), question: step.written_for }
-      _ = client.send(answering(held, step.answer, findings))
+      assignment = Assignment { ..@assignment(step, round.number), question: step.written_for }
+      _ = client.send(answering(assignment, step.answer, findings))
     }
     :draft | :publish => {
       @recipe_ids.push(client.send(Server.recipes.add(step.written, step.kind == :draft)))
@@ -313,8 +313,14 @@ fn Running.take_step(edit self, model: Model, step: Step) {
     :accept => client.send(Server.reports.accept(Seen.of(@assignment(step, round.number))))
     :pay => client.send(Server.payments.settle(Seen.of(@debt(tester_id))))
     :pay_one => {
-      held = @assignment(step, round.number)
-      fee = OwedFee { recipe_id: id, round: round.number, title: held.title, amount: held.fee }
+      assignment = @assignment(step, round.number)
+      fee = OwedFee {
+        recipe_id: id,
+        round: round.number,
+        title: assignment.title,
+        amount: assignment.fee,
+      }
+
       client.send(Server.payments.settle(Seen.of(Debt { tester_id, fees: [fee] })))
     }
     :swap_role => {
@@ -338,22 +344,22 @@ fn Running.take_step(edit self, model: Model, step: Step) {
 fn Running.assignment(self, step: Step, number: Int) -> Assignment {
   (recipe_id, tester_id) = (@recipe_ids[step.round], @user_ids[Int(step.tester)])
   own = places_of(@clients[Int(step.tester)])
-  own.first_where(held => held.recipe_id == recipe_id and held.round == number)
+  own.first_where(assignment => assignment.recipe_id == recipe_id and assignment.round == number)
     else Assignment { ..made_up(recipe_id, tester_id), round: number }
 }
 
 // This asks for the right terms, whether or not the move is offered.
 fn Running.move(self, model: Model, step: Step) -> Move {
-  (held, latest) =
+  (assignment, latest) =
     (@assignment(step, model.rounds[step.round].number), model.rounds[model.latest(step.round)])
   brief = latest.written.brief
   Move {
-    tester_id: held.tester_id,
-    recipe_id: held.recipe_id,
-    from: held.round,
+    tester_id: assignment.tester_id,
+    recipe_id: assignment.recipe_id,
+    from: assignment.round,
     to: latest.number,
-    fee: max(held.fee, brief.fee),
-    due: max(held.due, brief.due),
+    fee: max(assignment.fee, brief.fee),
+    due: max(assignment.due, brief.due),
     ingredients: brief.ingredients,
     minutes: brief.minutes,
   }
@@ -389,16 +395,16 @@ fn Running.check_recipe(self, model: Model, person: Person, round: RoundIndex) {
 
   shown = client.send(Server.claims.on_recipe(id))
   for card in shown {
-    (held, place) = (card.held, @as_place(card.held, card.answered))
+    (assignment, place) = (card.assignment, @as_place(card.assignment, card.answered))
     expect card.may_review == (is_editor and place.tester != person)
     expect card.has_rounds == (model.recipe_rounds(round).size > 1)
-    expect held.title == model.rounds[latest].written.brief.title
-    expect held.stated_minutes == model.rounds[place.round].written.brief.minutes
-    expect (held.due, held.is_overdue)
+    expect assignment.title == model.rounds[latest].written.brief.title
+    expect assignment.stated_minutes == model.rounds[place.round].written.brief.minutes
+    expect (assignment.due, assignment.is_overdue)
       == (model.due(place.tester, place.round), model.is_overdue(place))
   }
 
-  expect in_order(shown.map(card => @as_place(card.held, card.answered)))
+  expect in_order(shown.map(card => @as_place(card.assignment, card.answered)))
     == in_order(model.recipe_places(round).filter(it => is_editor or it.tester == person))
 }
 
@@ -412,7 +418,7 @@ fn Running.check_round(self, model: Model, person: Person, round: RoundIndex, pa
     == model.cooks(round).sorted_by(it => (Int(it.stove), Int(it.experience)))
   expect page.posting.fee == (own?.fee else written.brief.fee)
   expect page.posting.due == model.due(person, round)
-  expect page.own.map(held => @as_place(held, page.answered)) == own
+  expect page.own.map(assignment => @as_place(assignment, page.answered)) == own
   expect page.failures.map(it => (it.outcome, it.kitchen))
     == model.rounds[round].failures.filter(_ => model.editors.has(person))
   is_entitled = model.editors.has(person) or own is not none
@@ -426,7 +432,7 @@ fn Running.check_lists(self, model: Model, person: Person) {
   expect client.send(Server.board.postings()).map(posting => posting.listing.brief)
     == on_board.sorted_by(it => (it.written.brief.due, it.recipe)).map(it => it.written.brief)
   expect in_order(
-    client.send(Server.claims.mine()).map(card => @as_place(card.held, card.answered))
+    client.send(Server.claims.mine()).map(card => @as_place(card.assignment, card.answered))
   ) == in_order(model.places.filter(place => place.tester == person))
   if not model.editors.has(person) { return }
 
@@ -443,7 +449,7 @@ fn Running.check_lists(self, model: Model, person: Person) {
   }
 
   expect in_order(
-    client.send(Server.reports.unread()).map(card => @as_place(card.held, card.answered))
+    client.send(Server.reports.unread()).map(card => @as_place(card.assignment, card.answered))
   ) == in_order(model.places.filter(place => place.stage == :in_review))
   owed = client.send(Server.payments.owed())
   expect owed.flat_map(payee => payee.debt.fees.map(fee => "{payee.name} {fee.amount}")).sorted()
@@ -452,21 +458,22 @@ fn Running.check_lists(self, model: Model, person: Person) {
     == fees_at(model, :paid)
 }
 
-fn Running.as_place(self, held: Assignment, answered: [Exchange]) -> Place {
+fn Running.as_place(self, assignment: Assignment, answered: [Exchange]) -> Place {
   rounds =
-    List.filled_by(@recipe_ids.size, at => at).filter(at => @recipe_ids[at] == held.recipe_id)
+    List.filled_by(@recipe_ids.size, at => at).filter(at => @recipe_ids[at] == assignment.recipe_id)
   Place {
-    tester: Person.all[@user_ids.find(held.tester_id) else panic("nobody else has joined")],
-    round: rounds[held.round - 1],
-    kitchen: held.kitchen,
-    fee: held.fee,
-    stage: held.stage,
-    notes: held.findings?.notes,
-    outcome: held.findings?.outcome,
-    question: held.question,
+    tester: Person.all[@user_ids.find(assignment.tester_id) else panic("nobody else has joined")],
+    round: rounds[assignment.round - 1],
+    kitchen: assignment.kitchen,
+    fee: assignment.fee,
+    stage: assignment.stage,
+    notes: assignment.findings?.notes,
+    outcome: assignment.findings?.outcome,
+    question: assignment.question,
     answered: answered.map(it => (Text(it.question), Text(it.answer))),
-    hours_to_answer: held.kept_until.map(end => (end.ms() - checkpoint().at).ceil_div(3_600_000))
-      else 0,
+    hours_to_answer: assignment.kept_until.map(
+      end => (end.ms() - checkpoint().at).ceil_div(3_600_000)
+    ) else 0,
   }
 }
 

@@ -4,7 +4,7 @@ import server/scenarios { TestClient }
 import ./desk
 import ./helpers/accounts { signed_in, tester }
 import ./helpers/samples { june }
-import ./helpers/shown { held_by }
+import ./helpers/shown { place_of }
 import ./helpers/steps { claiming, give_back, posted_until, rewrite }
 import ./main { play, set_clock }
 
@@ -31,13 +31,13 @@ test "an earlier date stops claims sooner, but a tester keeps the one that they 
     set_clock("06-15T09:00:00")
     expect tester("cy", :gas, :beginner).send(claiming(id)) fails e
       and e.message == "This recipe's due date has passed."
-    expect held_by(bo, id).is_overdue and not held_by(ann, id).is_overdue
+    expect place_of(bo, id).is_overdue and not place_of(ann, id).is_overdue
     expect signed_in("admin").send(Server.desk.overviews())[0].overdue == 1
 
     set_clock("06-21T11:59:59")
-    expect not held_by(ann, id).is_overdue
+    expect not place_of(ann, id).is_overdue
     set_clock("06-21T12:00:00")
-    expect held_by(ann, id).is_overdue
+    expect place_of(ann, id).is_overdue
   })
 }
 
@@ -68,15 +68,15 @@ test "a later date holds for everyone until it's changed again, and a new claim 
     (ann, bo, id) = claimed_around_an_edit()
     set_clock("06-15T09:00:00")
     move_date(id, 25)
-    for held in [held_by(ann, id), held_by(bo, id)] {
-      expect held.due == june(25) and not held.is_overdue
+    for assignment in [place_of(ann, id), place_of(bo, id)] {
+      expect assignment.due == june(25) and not assignment.is_overdue
     }
 
     move_date(id, 18)
-    expect (held_by(ann, id).due, held_by(bo, id).due) == (june(20), june(18))
+    expect (place_of(ann, id).due, place_of(bo, id).due) == (june(20), june(18))
 
     give_back(ann, id)
     ann.send(claiming(id))
-    expect held_by(ann, id).due == june(18)
+    expect place_of(ann, id).due == june(18)
   })
 }

@@ -6,7 +6,10 @@ import ./board
 import ./desk { Progress }
 import ./helpers/accounts { set_kitchen, signed_in, tester }
 import ./helpers/shown { results, seen_as }
-import ./helpers/steps { answer_question, ask, claiming, close, conclude, freeing, give_back, report_on, rewrite, test_again }
+import ./helpers/steps {
+  answer_question, ask, claiming, close, conclude, freeing, give_back, report_on, rewrite,
+  test_again,
+}
 import ./helpers/stories { claimed_soup }
 import ./main { play, restart }
 import ./payments

@@ -126,7 +126,8 @@ pub fn Model.latest(self, round: RoundIndex) -> RoundIndex { @recipe_rounds(roun
 // The round that a tester is shown when their address names this one.
 pub fn Model.shown(self, who: Person, round: RoundIndex) -> RoundIndex {
   if @find_place(who, round) is not none { return round }
-  @recipe_rounds(round).first_where(at => at > round and @find_place(who, at) is not none) else @latest(round)
+  @recipe_rounds(round).first_where(at => at > round and @find_place(who, at) is not none)
+    else @latest(round)
 }
 
 // The places in all the rounds of this one's recipe.
@@ -226,8 +227,9 @@ pub fn Model.allows(self, step: Step) -> Bool {
       and can_complete(brief.needs, @cooks(step.round))
       and (@cooks(step.round).is_empty() or text_of(step.written) == text_of(round.written))
       and (brief.due == round.written.brief.due or not @is_past_due(brief))
-    :start_round =>
-      not @cooks(step.round).is_empty() and can_complete(brief.needs, []) and not @is_past_due(brief)
+    :start_round => not @cooks(step.round).is_empty()
+      and can_complete(brief.needs, [])
+      and not @is_past_due(brief)
     :post => round.status is not none and not @is_past_due(round.written.brief)
     :close => round.status is some(:open | :closed)
     :delete => round.status is not none and @recipe_places(step.round).is_empty()
@@ -249,7 +251,8 @@ pub fn Model.apply(edit self, step: Step) {
       @places.push(Place { tester: step.who, round: step.round, kitchen, fee })
     }
     :free_place => {
-      freed = @places.remove(@find_place(step.tester, step.round) else panic("the place is held"))
+      freed =
+        @places.remove(@find_place(step.tester, step.round) else panic("they have that place"))
       if freed.outcome is some(outcome) and outcome != :worked {
         @rounds[step.round].failures.push((outcome, freed.kitchen))
       }

@@ -5,7 +5,9 @@ import ../share/places { Needs }
 import ./helpers/accounts { make_editor, set_kitchen, signed_in, tester }
 import ./helpers/samples { any_three }
 import ./helpers/shown { drawn_places, moves_for, results, terms_of }
-import ./helpers/steps { accept, ask, claiming, close, conclude, give_back, release, reopen, report_on, rewrite, starting }
+import ./helpers/steps {
+  accept, ask, claiming, close, conclude, give_back, release, reopen, report_on, rewrite, starting,
+}
 import ./helpers/stories { retested_soup, unmoved }
 import ./main { play }
 

@@ -3,7 +3,7 @@ import calls { Seen }
 import time
 import server/backend { Now, User }
 import ../share/explanation { explain_places }
-import ./access { HeldPlace }
+import ./access { TakenPlace }
 import ./recipe { Claim, Fee, Round, RoundKey, has_passed }
 import ./roles { is_editor }
 import ./state { ClaimKey, State, place_in, round_of }
@@ -21,15 +21,15 @@ pub data Move {
   minutes: Int,
 }
 
-fn Move.new(place: HeldPlace, to: Int, latest: Round) -> Move {
+fn Move.new(place: TakenPlace, to: Int, latest: Round) -> Move {
   (tester_id, recipe_id, from) = place.key
   Move {
     tester_id,
     recipe_id,
     from,
     to,
-    fee: max(place.held.fee, latest.brief.fee),
-    due: max(place.held.report_by(place.round_due), latest.brief.due),
+    fee: max(place.claimed.fee, latest.brief.fee),
+    due: max(place.claimed.report_by(place.round_due), latest.brief.due),
     ingredients: latest.brief.ingredients,
     minutes: latest.brief.minutes,
   }
@@ -47,14 +47,15 @@ pub spec fn is_allowed(db: State, user: User, now: Moment, move: Move) -> Bool {
     and db.reports.row((user.id, move.recipe_id, move.from)) is none
     and db.rounds.row((move.recipe_id, move.from)) is some(earlier)
     and earlier.status != :draft
-    and earlier.claims.get(user.id) is some(held)
+    and earlier.claims.get(user.id) is some(claimed)
     and db.rounds.row((move.recipe_id, move.to)) is some(latest)
     and latest.status == :open
     and not has_passed(latest.brief.due, now)
     and not latest.claims.has(user.id)
-    and latest.brief.needs.admits(latest.cooks(), held.kitchen)
-    and move.fee == max(held.fee, latest.brief.fee)
-    and move.due == max(max(held.due else earlier.brief.due, earlier.brief.due), latest.brief.due)
+    and latest.brief.needs.admits(latest.cooks(), claimed.kitchen)
+    and move.fee == max(claimed.fee, latest.brief.fee)
+    and move.due
+      == max(max(claimed.due else earlier.brief.due, earlier.brief.due), latest.brief.due)
     and (move.ingredients, move.minutes) == (latest.brief.ingredients, latest.brief.minutes)
 }
 
@@ -88,7 +89,7 @@ fn offer(
 ) -> Move? {
   (key, saved) = round
   place =
-    HeldPlace(place_in(key, user.id), try saved.claims.get(user.id), latest.brief.title, saved)
+    TakenPlace(place_in(key, user.id), try saved.claims.get(user.id), latest.brief.title, saved)
   if refusal(db, now, place, to, latest) is none { Move(place, to, latest) } else { none }
 }
 
@@ -113,11 +114,11 @@ export mutation move_place(user: User, edit db: State, now: Now, seen: Seen<Move
 
   // They lose no money and no time, whatever date the new round is later given.
   claim if succeeds {
-    claim_at(old db, was) is some(held)
+    claim_at(old db, was) is some(claimed)
       and (old db).rounds.row(round_of(was)) is some(earlier)
       and claim_at(db, next) is some(made)
-      and made.fee >= held.fee
-      and every day: time.Date { made.report_by(day) >= held.report_by(earlier.brief.due) }
+      and made.fee >= claimed.fee
+      and every day: time.Date { made.report_by(day) >= claimed.report_by(earlier.brief.due) }
   }
 
   asked = seen.value
@@ -133,13 +134,13 @@ export mutation move_place(user: User, edit db: State, now: Now, seen: Seen<Move
   )
 
   left = round_of(place.key)
-  made = Claim { kitchen: place.held.kitchen, fee: move.fee, claimed_at: now, due: move.due }
+  made = Claim { kitchen: place.claimed.kitchen, fee: move.fee, claimed_at: now, due: move.due }
   db.rounds.put(left, access.visible_round(db.rounds, user, left).without_claim(user.id))
   db.rounds.put(move.new_round(), latest.with_claim(user.id, made))
 }
 
-fn refusal(db: State, now: Moment, place: HeldPlace, to: Int, latest: Round) -> Text? {
-  ((tester_id, _, from), kitchen) = (place.key, place.held.kitchen)
+fn refusal(db: State, now: Moment, place: TakenPlace, to: Int, latest: Round) -> Text? {
+  ((tester_id, _, from), kitchen) = (place.key, place.claimed.kitchen)
   (needs, cooks) = (latest.brief.needs, latest.cooks())
   if to <= from { return "A place can only move to a newer round." }
   if db.reports.has(place.key) { return "You've sent this place's report, so it can't move." }

@@ -7,8 +7,11 @@ import ./claims
 import ./desk
 import ./helpers/accounts { make_editor, set_kitchen, signed_in, tester }
 import ./helpers/samples { first_method, june }
-import ./helpers/shown { first_debt, held_by, mails_to, methods_for, moves_for, terms_of }
-import ./helpers/steps { accept, ask, claiming, close, conclude, moving, pay_first_debt, reopen, report_on, rewrite, starting }
+import ./helpers/shown { first_debt, mails_to, methods_for, moves_for, place_of, terms_of }
+import ./helpers/steps {
+  accept, ask, claiming, close, conclude, moving, pay_first_debt, reopen, report_on, rewrite,
+  starting,
+}
 import ./helpers/stories { in_round_2, retested_soup, unmoved }
 import ./main { play, restart, set_clock }
 
@@ -53,7 +56,7 @@ test "a move keeps a fee and a date that are better than the new round's" {
     expect terms_of(di) == ["round 2, gas, 8.00, 2027-06-15"]
 
     set_clock("06-16T12:00:00")
-    expect held_by(di, id).is_overdue and not held_by(cy, id).is_overdue
+    expect place_of(di, id).is_overdue and not place_of(cy, id).is_overdue
     conclude(cy, id, :worked)
     expect first_debt().value.fees.map(fee => "{fee.round} {fee.amount}") == ["2 10.00"]
   })
@@ -76,12 +79,12 @@ test "a tester who is overdue may move, until the latest round is past due" {
     (cy, id) = retested_soup(15, 22)
     (call, is_late) = (moving(cy, id), each(false, true))
     set_clock(if is_late { "06-23T12:00:00" } else { "06-23T11:59:00" })
-    expect held_by(cy, id).is_overdue and moves_for(cy, id).is_empty() == is_late
+    expect place_of(cy, id).is_overdue and moves_for(cy, id).is_empty() == is_late
     if is_late {
       expect why_not(cy, id, call) == "Round 2's due date has passed."
     } else {
       cy.send(call)
-      expect not held_by(cy, id).is_overdue
+      expect not place_of(cy, id).is_overdue
     }
   })
 }
@@ -153,7 +156,7 @@ test "a move is refused if an edit changes what was confirmed, and not for any o
       cy.send(moving(cy, id))
     }
 
-    expect held_by(cy, id).round == 2
+    expect place_of(cy, id).round == 2
   })
 }
 

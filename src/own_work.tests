@@ -6,7 +6,7 @@ import server/scenarios { move_clock }
 import ../share/stage { Stage }
 import ./claims
 import ./helpers/accounts { make_editor, signed_in, tester }
-import ./helpers/shown { held_by, seen_now }
+import ./helpers/shown { place_of, seen_now }
 import ./helpers/steps { accept, ask, claiming, pay_first_debt, posted, report_on }
 import ./helpers/stories { earned, reported }
 import ./main { play }
@@ -37,7 +37,7 @@ test "a tester who becomes an editor sees their report and fee, and another edit
     expect (hers.count(css(".payee button")), theirs.count(css(".payee button"))) == (0, 3)
     theirs.click("Mark $50 as paid")
     theirs.click("Yes, it's paid")
-    expect held_by(ann, soup).stage is :paid and held_by(ann, tart).stage is :paid
+    expect place_of(ann, soup).stage is :paid and place_of(ann, tart).stage is :paid
   })
 }
 

@@ -108,8 +108,8 @@ export mutation settle(user: User, edit db: State, edit tx: Tx, now: Now, seen: 
 
 fn record(edit db: State, user: User, now: Moment, key: ClaimKey) {
   if not is_owed(db, key) { panic("only a fee that's owed is recorded") }
-  held = access.place_at(db.rounds, user, key).held
-  payment = Payment { amount: held.fee, paid_at: now, editor_id: user.id }
+  claimed = access.place_at(db.rounds, user, key).claimed
+  payment = Payment { amount: claimed.fee, paid_at: now, editor_id: user.id }
   db.payments.insert(key, payment)
 }
 
@@ -157,7 +157,7 @@ fn owed_by_tester(db: State, user: User) -> Map<Text, List<OwedFee>> {
     if not is_owed(db, key) { continue }
     (tester_id, recipe_id, round) = key
     place = access.place_at(db.rounds, user, key)
-    fee = OwedFee { recipe_id, round, title: place.title, amount: place.held.fee }
+    fee = OwedFee { recipe_id, round, title: place.title, amount: place.claimed.fee }
     by_tester.get_or_insert(tester_id, []).push(fee)
   }
 

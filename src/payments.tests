@@ -5,8 +5,10 @@ import server/scenarios { TestClient, checkpoint, wait }
 import ../share/stage { Stage }
 import ./helpers/accounts { id_of, invited, signed_in, tester }
 import ./helpers/samples { march }
-import ./helpers/shown { first_debt, held_by, mails_to }
-import ./helpers/steps { accept, accepting, ask, claiming, pay_first_debt, posted, posted_until, report_on }
+import ./helpers/shown { first_debt, mails_to, place_of }
+import ./helpers/steps {
+  accept, accepting, ask, claiming, pay_first_debt, posted, posted_until, report_on,
+}
 import ./helpers/stories { earned, reported, reported_for }
 import ./main { play }
 import ./people
@@ -51,7 +53,7 @@ test "of two editors who record a payment together, one is told that it's done" 
     })
 
     expect editors[0].send(Server.payments.paid()).sum(fee => fee.amount) == 40
-    expect held_by(ann, soup).stage is :paid
+    expect place_of(ann, soup).stage is :paid
   })
 }
 
@@ -62,7 +64,7 @@ test "a fee that the editor hasn't seen isn't marked as paid" with scenarios {
     stale = Server.payments.settle(first_debt())
     stew = earned(ann, "Stew", 30)
     signed_in("admin").send(stale)
-    expect held_by(ann, soup).stage is :paid and held_by(ann, stew).stage is :accepted
+    expect place_of(ann, soup).stage is :paid and place_of(ann, stew).stage is :accepted
   })
 }
 
@@ -87,7 +89,7 @@ test "a confirmation records the fees that it covered, though another has been a
     wait(each(0s, 20s))  // The page may or may not have heard.
     tab.click("Yes, it's paid")
 
-    expect held_by(ann, soup).stage is :paid and held_by(ann, tart).stage is :accepted
+    expect place_of(ann, soup).stage is :paid and place_of(ann, tart).stage is :accepted
     expect tab.texts(css(".stats dd")) == ["$40", "1", "$10"]
     expect mails_to("ann", since) == ["We've paid you $10.00 for testing our recipes. Thank you."]
   })
@@ -173,7 +175,7 @@ test "any choice of fees is recorded just if each is owed, and the mail gives th
       for at in chosen { stages[at] = :paid }
     }
 
-    expect fees.map(fee => held_by(ann, fee.recipe_id).stage) == stages
+    expect fees.map(fee => place_of(ann, fee.recipe_id).stage) == stages
     thanks =
       "We've paid you ${confirmed.sum(fee => fee.amount)} for testing our recipes. Thank you."
     expect mails_to("ann", since) == (if is_owed { [thanks] } else { [] })

@@ -48,7 +48,7 @@ pub proof fn the_fees_buy_every_kitchen(saved: Round) {
   spec needs = saved.brief.needs
   claim saved.claims.size <= needs.places
   claim if saved.claims.size == needs.places {
-    is_complete(needs, saved.claims.values().map(held => held.kitchen))
+    is_complete(needs, saved.claims.values().map(claimed => claimed.kitchen))
   }
 }
 

@@ -6,8 +6,10 @@ import ./claims
 import ./desk
 import ./helpers/accounts { signed_in, tester }
 import ./helpers/samples { june }
-import ./helpers/shown { held_by, seen_now }
-import ./helpers/steps { accept, answer_question, ask, asking, claiming, give_back, posted_until, release, report_on }
+import ./helpers/shown { place_of, seen_now }
+import ./helpers/steps {
+  accept, answer_question, ask, asking, claiming, give_back, posted_until, release, report_on,
+}
 import ./main { play, restart, set_clock }
 
 with scenarios
@@ -33,10 +35,10 @@ test "for seven days from a question, a place isn't released or overdue, even af
 
     set_clock("06-12T08:59:59")
     expect release(ann, id) fails e and e.message.contains("12 June 2027 at 09:00 UTC")
-    expect not held_by(ann, id).is_overdue
+    expect not place_of(ann, id).is_overdue
 
     set_clock("06-12T09:00:00")
-    expect held_by(ann, id).is_overdue
+    expect place_of(ann, id).is_overdue
     release(ann, id)
     expect ann.send(Server.claims.mine()).is_empty() and stored_rows("reports").is_empty()
   })
@@ -62,7 +64,7 @@ test "a second question starts the days again, and doesn't stop a giving back or
       expect ann.send(Server.claims.mine()).is_empty()
     } else {
       accept(ann, id)
-      expect held_by(ann, id).stage is :accepted and held_by(ann, id).kept_until is none
+      expect place_of(ann, id).stage is :accepted and place_of(ann, id).kept_until is none
     }
   })
 }
@@ -88,6 +90,6 @@ test "both pages say when the days end, and afterward the tester can still answe
     expect editor.send(Server.desk.overviews())[0].overdue == 1
     hers.type("Your answer", "A thin one.")
     hers.click("Send my answer")
-    expect held_by(ann, id).stage is :in_review
+    expect place_of(ann, id).stage is :in_review
   })
 }

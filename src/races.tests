@@ -9,8 +9,10 @@ import ./board
 import ./claims
 import ./helpers/accounts { invited, signed_in, tester }
 import ./helpers/samples { sample, superseded }
-import ./helpers/shown { first_debt, held_by, mails_to, methods_for, places_of, seen_as, terms_of }
-import ./helpers/steps { accepting, answering, ask, asking, claiming, closing, freeing, moving, posted, starting }
+import ./helpers/shown { first_debt, mails_to, methods_for, place_of, places_of, seen_as, terms_of }
+import ./helpers/steps {
+  accepting, answering, ask, asking, claiming, closing, freeing, moving, posted, starting,
+}
 import ./helpers/stories { earned, in_round_2, reported, retested_soup, unmoved }
 import ./kitchens
 import ./main { play, restart }
@@ -52,7 +54,7 @@ fn has_first_won(replies: (Reply, Reply), first_refusal: Str, second_refusal: St
 }
 
 fn stoves_on(id: Str) -> List<Stove> {
-  signed_in("admin").send(Server.claims.on_recipe(id)).map(card => card.held.kitchen.stove)
+  signed_in("admin").send(Server.claims.on_recipe(id)).map(card => card.assignment.kitchen.stove)
 }
 
 test "a claim races an edit that takes away the last spare place" {
@@ -102,7 +104,7 @@ test "a claim that races a cut in the fee, or a closing, is kept at the old fee 
     expect changed.status() == 200
     expect if is_closing { listing.status == :closed } else { listing.brief.fee == 5 }
     if claimed.status() == 200 {
-      expect held_by(ann, id).fee == 40
+      expect place_of(ann, id).fee == 40
     } else {
       expect claimed.contains(
         if is_closing { "taking testers any more" } else { "changed_elsewhere" }
@@ -246,15 +248,15 @@ test "an answer races the replacing of its question" {
     (ann, editor) = (tester("ann", :gas), signed_in("admin"))
     id = reported(ann, "Pie")
     ask(ann, id, "Which pan?")
-    (sending, replacing) = (answering(held_by(ann, id), "A wok."), asking(ann, id, "Salt?"))
+    (sending, replacing) = (answering(place_of(ann, id), "A wok."), asking(ann, id, "Salt?"))
     replies = race(() => ann.post_call(sending), () => editor.post_call(replacing))
 
     card = editor.send(Server.claims.on_recipe(id))[0]
     if has_first_won(replies, "The new one is: Salt?", "changed_elsewhere") {
       expect card.answered == [Exchange { question: "Which pan?", answer: "A wok." }]
-        and card.held.question is none
+        and card.assignment.question is none
     } else {
-      expect card.answered == [] and card.held.question == "Salt?"
+      expect card.answered == [] and card.assignment.question == "Salt?"
     }
   })
 }
@@ -266,7 +268,7 @@ test "an answer that corrects a failure races the release of its place" {
     ask(ann, id, "Sure?")
     move_clock(168h)
     worked = Findings { outcome: :worked, minutes: 60, notes: "It was fine." }
-    (sending, releasing) = (answering(held_by(ann, id), "No.", worked), freeing(ann, id))
+    (sending, releasing) = (answering(place_of(ann, id), "No.", worked), freeing(ann, id))
     replies = race(() => ann.post_call(sending), () => editor.post_call(releasing))
 
     has_answered = has_first_won(replies, "given back or released", "changed_elsewhere")
@@ -298,7 +300,7 @@ test "a claim that races the start of a round ends in round 1 or is refused" {
     expect started.status() == 200
     expect editor.send(Server.board.recipe_page(id, none)).latest.posting.cooks == []
     if claimed.status() == 200 {
-      expect held_by(bo, id).round == 1
+      expect place_of(bo, id).round == 1
     } else {
       expect claimed.contains(superseded) and stoves_on(id) == [:gas]
     }
@@ -329,8 +331,8 @@ test "an acceptance or a payment that races the start of a round goes through" {
     (dealt_with, started) = race(() => editor.post_call(call), () => eve.post_call(again))
 
     expect dealt_with.status() == 200 and started.status() == 200
-    held = held_by(ann, id)
-    expect held.fee == 40 and held.stage == (if is_paying { :paid } else { :accepted })
+    assignment = place_of(ann, id)
+    expect assignment.fee == 40 and assignment.stage == (if is_paying { :paid } else { :accepted })
   })
 }
 
@@ -361,9 +363,9 @@ test "a move races a claim or another move for the last place that isn't held" {
     replies = race(() => cy.post_call(call), () => di.post_call(rival))
 
     if has_first_won(replies, "waiting for a gas cook", "waiting for a gas cook") {
-      expect held_by(cy, id).round == 3 and places_of(di) == before
+      expect place_of(cy, id).round == 3 and places_of(di) == before
     } else {
-      expect terms_of(cy) == [unmoved] and held_by(di, id).round == 3
+      expect terms_of(cy) == [unmoved] and place_of(di, id).round == 3
     }
   })
 }

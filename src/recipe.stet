@@ -51,7 +51,7 @@ pub data Round { brief: Brief, status: Status, claims: Map<Text, Claim> = Map() 
   where brief.needs.can_be_met(kitchens_of(claims))
 
 fn kitchens_of(claims: Map<Text, Claim>) -> List<Kitchen> {
-  claims.values().map(held => held.kitchen)
+  claims.values().map(claimed => claimed.kitchen)
 }
 
 pub fn Round.is_open(self, now: Moment) -> Bool {

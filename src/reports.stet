@@ -16,7 +16,7 @@ export query unread(user: User, db: State, now: Now) -> List<Card> {
   keys = access.reports_in(db, user, :waiting)
   keys
     .map(key => card(db, user, now, access.place_at(db.rounds, user, key)))
-    .sorted_by(it => it.held.sent_at else it.held.claimed_at)
+    .sorted_by(it => it.assignment.sent_at else it.assignment.claimed_at)
 }
 
 spec fn changes_one_report(before: State, after: State, key: ClaimKey, review: Review) -> Bool {
@@ -40,9 +40,9 @@ export mutation send(
   }
 
   key = (user.id, id, round)
-  held = assignment_at(db, user, now, key)
+  assignment = assignment_at(db, user, now, key)
   if db.reports.has(key) { fail calls.invalid("You've already sent your report.") }
-  findings = change.over(held.findings) else fail calls.invalid("Fill in your report first.")
+  findings = change.over(assignment.findings) else fail calls.invalid("Fill in your report first.")
 
   db.reports.put(key, Report {
     review: :waiting,
@@ -79,13 +79,13 @@ export mutation answer(
   }
 
   key = (user.id, id, round)
-  held = assignment_at(db, user, now, key)
-  if held.stage != :sent_back {
+  assignment = assignment_at(db, user, now, key)
+  if assignment.stage != :sent_back {
     fail calls.invalid("No question is waiting for your answer.")
   }
 
-  question = held.question else panic("a report is sent back with a question")
-  given = change.over(Answer { findings: held.findings })
+  question = assignment.question else panic("a report is sent back with a question")
+  given = change.over(Answer { findings: assignment.findings })
   findings = given.findings else fail calls.invalid("Fill in your report first.")
   words = given.words else fail calls.invalid("Answer the question first.", field: "words")
   if given.question != question {

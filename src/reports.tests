@@ -1,8 +1,10 @@
 import test_tabs { css }
 import server/scenarios { becomes_true, move_clock, stored_rows, wait }
 import ./helpers/accounts { signed_in, tester }
-import ./helpers/shown { held_by, seen_now }
-import ./helpers/steps { accept, answer_question, ask, claiming, close, freeing, posted, release, report_on }
+import ./helpers/shown { place_of, seen_now }
+import ./helpers/steps {
+  accept, answer_question, ask, claiming, close, freeing, posted, release, report_on,
+}
 import ./helpers/stories { reported }
 import ./main { play }
 import ./people
@@ -23,7 +25,7 @@ test "a report can only be changed when it's sent back, and is accepted as it wa
       and e.code == "changed_elsewhere"
 
     accept(ann, id)
-    expect held_by(ann, id).stage is :accepted
+    expect place_of(ann, id).stage is :accepted
     expect ask(ann, id, "Sure?") fails e and e.message == "That report has already been accepted."
   })
 }
@@ -48,7 +50,7 @@ test "freeing a place whose report was sent back removes the report too" with sc
     move_clock(168h)
     release(ann, id)
     ann.send(claiming(id))
-    expect held_by(ann, id).stage is :cooking and held_by(ann, id).question is none
+    expect place_of(ann, id).stage is :cooking and place_of(ann, id).question is none
     expect accept(ann, id) fails e and e.message == "They haven't sent a report yet."
   })
 }
@@ -59,7 +61,7 @@ test "a late report is taken, but not one from someone without a place" with sce
     ann.send(claiming(id))
     wait(24h * 20)
     report_on(ann, id)
-    copied = Edit.of(none, held_by(ann, id).findings)
+    copied = Edit.of(none, place_of(ann, id).findings)
     expect tester("bo", :gas).send(Server.reports.send(id, 1, copied)) fails e
       and e.kind is :not_found
   })
@@ -109,11 +111,11 @@ test "a claim is overdue once its date has passed, until it's reported on"
   play(() => {
     (id, ann) = (posted("Risotto"), tester("ann", :gas))
     ann.send(claiming(id))
-    expect not held_by(ann, id).is_overdue
+    expect not place_of(ann, id).is_overdue
     wait(24h * 16)
     expect ann.open_tab("/recipes/{id}").is_visible("Overdue")
     report_on(ann, id)
-    expect not held_by(ann, id).is_overdue
+    expect not place_of(ann, id).is_overdue
   })
 }
 
@@ -134,7 +136,7 @@ test "an editor works through the reports, oldest first" with scenarios, test_ta
     tab.type("Your question", "Which pan?")
     tab.click("Send it back")
     expect tab.is_visible("No reports are waiting.") and tab.count(css("nav .badge")) == 0
-    expect held_by(bo, soup).stage is :accepted and held_by(ann, risotto).question == "Which pan?"
+    expect place_of(bo, soup).stage is :accepted and place_of(ann, risotto).question == "Which pan?"
   })
 }
 

@@ -5,8 +5,10 @@ import ./board
 import ./desk
 import ./helpers/accounts { make_editor, signed_in, tester }
 import ./helpers/samples { sample, superseded }
-import ./helpers/shown { held_by, methods_for, places_of }
-import ./helpers/steps { answer_on, answer_question, ask, claiming, posted, report_on, rewrite, starting, test_again }
+import ./helpers/shown { methods_for, place_of, places_of }
+import ./helpers/steps {
+  answer_on, answer_question, ask, claiming, posted, report_on, rewrite, starting, test_again,
+}
 import ./helpers/stories { claimed_soup, failed_risotto, rewrite_risotto }
 import ./main { play }
 import ./recipes
@@ -79,7 +81,7 @@ test "a tester's page stays on the text that they claimed, and they report on th
     tab.type("Minutes it took you", "60")
     tab.click("Send my report")
     expect tab.is_visible("Took 1 hr (15 min under)") and not tab.is_visible(still_cook)
-    expect places_of(cy).map(held => held.stage) == [:in_review, :cooking]
+    expect places_of(cy).map(assignment => assignment.stage) == [:in_review, :cooking]
   })
 }
 
@@ -148,7 +150,7 @@ test "the board leads to the latest round, and a tester's own list to the one th
     expect tab.has_text(css("dialog"), "you can't claim it again")
     tab.click("Give it back")
     expect tab.texts(css("h1, .method li")) == ["Soup (round 2)", "Bake it."]
-    expect not tab.is_visible("Round 1") and held_by(cy, id).round == 2
+    expect not tab.is_visible("Round 1") and place_of(cy, id).round == 2
   })
 }
 
@@ -173,7 +175,7 @@ test "a claim on the round that a tester was reading never lands in the next" {
     if not has_heard { tab.click("Claim a place") }
     expect places_of(bo).is_empty()
     tab.click("Claim a place")
-    expect held_by(bo, id).round == 2
+    expect place_of(bo, id).round == 2
   })
 }
 
@@ -189,7 +191,7 @@ test "a tester who becomes an editor can still report on an earlier round" {
     tab.type("Minutes it took you", "60")
     tab.type("What happened?", "It stuck.")
     tab.click("Send my report")
-    expect held_by(cy, id, 1).stage is :in_review
+    expect place_of(cy, id, 1).stage is :in_review
   })
 }
 

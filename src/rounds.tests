@@ -9,8 +9,13 @@ import ./claims
 import ./desk
 import ./helpers/accounts { signed_in, tester }
 import ./helpers/samples { first_method, june, march, sample, superseded }
-import ./helpers/shown { drawn_places, first_debt, held_by, mails_to, methods_for, places_of, seen_as }
-import ./helpers/steps { asking, claiming, close, conclude, give_back, pay_first_debt, posted, release, report_on, rewrite, starting, test_again }
+import ./helpers/shown {
+  drawn_places, first_debt, mails_to, methods_for, place_of, places_of, seen_as,
+}
+import ./helpers/steps {
+  asking, claiming, close, conclude, give_back, pay_first_debt, posted, release, report_on, rewrite,
+  starting, test_again,
+}
 import ./helpers/stories { failed_risotto, rewrite_risotto }
 import ./main { play, restart, set_clock }
 import ./payments { Debt }
@@ -35,7 +40,7 @@ test "a recipe that needs work is tested again from scratch, and passes" {
     expect cy.send(Server.board.postings()).map(it => (it.listing.round, it.cooks.size)) == [(2, 0)]
     expect cy.send(claiming(id)) fails e
       and e.message == "The last 2 places are waiting for a gas cook and an induction cook."
-    expect held_by(bo, id).stated_minutes == 60
+    expect place_of(bo, id).stated_minutes == 60
     expect methods_for(bo, id) == ["2: -", "1: {first_method}"]
 
     for client in [copy ann, copy bo] {
@@ -135,7 +140,7 @@ test "a round can follow one that's closed or past due, but needs a date that's 
     expect test_again(id) fails e and e.message == "That date has already passed."
     _ = editor.send(starting(id, written => { written.brief.due = march(30) }))
     ann.send(claiming(id))
-    expect places_of(ann).map(held => held.due) == [march(15), march(30)]
+    expect places_of(ann).map(assignment => assignment.due) == [march(15), march(30)]
   })
 }
 
@@ -186,9 +191,10 @@ test "a new title is every round's" {
     ((ann, _, id), editor) = (failed_risotto(), signed_in("admin"))
     pay_first_debt()
     _ = editor.send(starting(id, written => { written.brief.title = "Baked rice" }))
-    expect held_by(ann, id).title == "Baked rice"
+    expect place_of(ann, id).title == "Baked rice"
     rewrite(editor, id, brief => { brief.title = "Oven rice" })
-    expect held_by(ann, id).title == "Oven rice" and first_debt().value.fees[0].title == "Oven rice"
+    expect place_of(ann, id).title == "Oven rice"
+      and first_debt().value.fees[0].title == "Oven rice"
     expect editor.send(Server.payments.paid())[0].title == "Oven rice (round 1)"
   })
 }

@@ -75,50 +75,56 @@ pub fn new_claims_are_genuine(
   after.rounds.all_changes(before.rounds, (key, was, now) => {
     saved = now else return true
     is_open = saved.status == :open and not has_passed(saved.brief.due, at)
-    saved.claims.all((tester_id, held) => {
+    saved.claims.all((tester_id, claimed) => {
       claim_in(was, tester_id) is not none
         or (tester_id == user_id
           and not is_editor
           and is_open
-          and (is_as_posted(before, tester_id, saved, held)
-            or is_moved(before, after, place_in(key, tester_id), saved, held)))
+          and (is_as_posted(before, tester_id, saved, claimed)
+            or is_moved(before, after, place_in(key, tester_id), saved, claimed)))
     })
   })
 }
 
-fn is_as_posted(before: State, tester_id: Str, saved: Round, held: Claim) -> Bool {
-  before.profiles.get(tester_id)?.kitchen == held.kitchen
-    and held.fee == saved.brief.fee
-    and held.due == saved.brief.due
+fn is_as_posted(before: State, tester_id: Str, saved: Round, claimed: Claim) -> Bool {
+  before.profiles.get(tester_id)?.kitchen == claimed.kitchen
+    and claimed.fee == saved.brief.fee
+    and claimed.due == saved.brief.due
 }
 
-fn is_moved(before: State, after: State, key: ClaimKey, saved: Round, held: Claim) -> Bool {
+fn is_moved(before: State, after: State, key: ClaimKey, saved: Round, claimed: Claim) -> Bool {
   claim result == any from: Int {
-    from < key.2 and is_moved_from(before, after, (key.0, key.1, from), saved, held)
+    from < key.2 and is_moved_from(before, after, (key.0, key.1, from), saved, claimed)
   }
 
   (tester_id, id, number) = key
   before.rounds.all().under(id).keys().any(round => {
-    round.1 < number and is_moved_from(before, after, place_in(round, tester_id), saved, held)
+    round.1 < number and is_moved_from(before, after, place_in(round, tester_id), saved, claimed)
   })
 }
 
-// Whether the change frees that place, which has no report, and `held` has its kitchen, and the
+// Whether the change frees that place, which has no report, and `claimed` has its kitchen, and the
 // better fee and date of that place and of the new round.
-fn is_moved_from(before: State, after: State, place: ClaimKey, saved: Round, held: Claim) -> Bool {
+fn is_moved_from(
+  before: State,
+  after: State,
+  place: ClaimKey,
+  saved: Round,
+  claimed: Claim,
+) -> Bool {
   earlier = before.rounds.get(round_of(place)) else return false
   left = earlier.claims.get(place.0) else return false
   claim_in(after.rounds.get(round_of(place)), place.0) is none
     and not before.reports.has(place)
-    and held.kitchen == left.kitchen
-    and held.fee == max(left.fee, saved.brief.fee)
-    and held.due == max(max(left.due else earlier.brief.due, earlier.brief.due), saved.brief.due)
+    and claimed.kitchen == left.kitchen
+    and claimed.fee == max(left.fee, saved.brief.fee)
+    and claimed.due == max(max(left.due else earlier.brief.due, earlier.brief.due), saved.brief.due)
 }
 
 pub fn claims_are_unaltered(before: State, after: State) -> Bool {
   after.rounds.all_changes(before.rounds, (_, was, now) => {
     earlier = was else return true
-    earlier.claims.all((tester_id, held) => (claim_in(now, tester_id) else held) == held)
+    earlier.claims.all((tester_id, claimed) => (claim_in(now, tester_id) else claimed) == claimed)
   })
 }
 
@@ -300,9 +306,9 @@ fn opened<T: Copy + Owned>(part: Private<T>?) -> T? {
 pub fn freed_failures_are_remembered(before: State, after: State) -> Bool {
   after.reports.all_changes(before.reports, (key, was, now) => {
     round = round_of(key)
-    held = claim_in(before.rounds.get(round), key.0) else return true
+    claimed = claim_in(before.rounds.get(round), key.0) else return true
     findings = opened(was?.findings) else return true
-    failure = Failure { outcome: findings.outcome, kitchen: held.kitchen }
+    failure = Failure { outcome: findings.outcome, kitchen: claimed.kitchen }
     now is not none
       or findings.outcome == :worked
       or failures_in(after, round).count(it => it == failure)

@@ -10,8 +10,11 @@ import ./claims { Assignment }
 import ./helpers/accounts { id_of, invited, set_kitchen, signed_in, tester }
 import ./helpers/guesses { try_guesses }
 import ./helpers/samples { made_up, sample }
-import ./helpers/shown { first_debt, held_by, seen_now }
-import ./helpers/steps { accept, answer_question, answering, ask, claiming, freeing, moving, posted, report_on, starting, test_again }
+import ./helpers/shown { first_debt, place_of, seen_now }
+import ./helpers/steps {
+  accept, answer_question, answering, ask, claiming, freeing, moving, posted, report_on, starting,
+  test_again,
+}
 import ./helpers/stories { reported }
 import ./main { play }
 import ./payments
@@ -77,7 +80,7 @@ test "a place in round 1 tells a tester nothing of round 2's method" {
       () => editor.post_call(starting(id, written => { written = for_gas("Bake it.") })),
     )
 
-    try_guesses([bo, anonymous()], Assignment { ..held_by(bo, id), round: 2 }, for_gas("Boil it."))
+    try_guesses([bo, anonymous()], Assignment { ..place_of(bo, id), round: 2 }, for_gas("Boil it."))
   })
 }
 
@@ -103,7 +106,7 @@ test "a place in round 2 tells a tester nothing of round 1's method" {
     test_again(id)
     bo.send(claiming(id))
     guess = Manuscript { ..sample("Soup"), method: "Boil it." }
-    try_guesses([bo, anonymous()], Assignment { ..held_by(bo, id), round: 1 }, guess)
+    try_guesses([bo, anonymous()], Assignment { ..place_of(bo, id), round: 1 }, guess)
   })
 }
 
@@ -114,18 +117,18 @@ test "a tester can't tell whether another has moved their place or claimed afres
     id = posted("Soup")
     for client in [copy ann, copy bo] { client.send(claiming(id)) }
     _ = editor.send(starting(id, written => { written.brief.fee = 5 }))
-    (held, move, claim_afresh) = (held_by(ann, id), moving(ann, id), claiming(id))
+    (assignment, move, claim_afresh) = (place_of(ann, id), moving(ann, id), claiming(id))
     _ = worlds.secretly_either(
       owner: ann,
       outsiders: [bo],
       () => ann.post_call(move),
       () => {
-        ann.send(Server.claims.free_place(Seen.of(held)))
+        ann.send(Server.claims.free_place(Seen.of(assignment)))
         ann.post_call(claim_afresh)
       },
     )
 
-    try_guesses([bo], held)
+    try_guesses([bo], assignment)
   })
 }
 
@@ -161,7 +164,7 @@ test "a tester can't tell that another on their recipe has reported, or been pai
     id = posted("Soup")
     ann.send(claiming(id))
     answer_once(bo, id)
-    unreported = held_by(ann, id)
+    unreported = place_of(ann, id)
     _ = worlds.secretly(owner: ann, outsiders: [bo], () => {
       report_on(ann, id)
       accept(ann, id)
@@ -199,15 +202,15 @@ test "a tester can't tell what another on their recipe answered" {
     bo.send(claiming(id))
     report_on(bo, id)
     for client in [copy ann, copy bo] { ask(client, id, "Which pan?") }
-    held = held_by(ann, id)
+    assignment = place_of(ann, id)
     _ = worlds.secretly_either(
       owner: ann,
       outsiders: [bo],
-      () => ann.post_call(answering(held, "A thin one.")),
-      () => ann.post_call(answering(held, "A wok.")),
+      () => ann.post_call(answering(assignment, "A thin one.")),
+      () => ann.post_call(answering(assignment, "A wok.")),
     )
 
-    try_guesses([bo], held)
+    try_guesses([bo], assignment)
   })
 }
 
@@ -228,7 +231,7 @@ test "a tester can't tell what a freed place's report said" {
     (ann, bo, id) = (tester("ann", :gas), outsider_on(:induction), posted("Soup"))
     ann.send(claiming(id))
     answer_once(bo, id)
-    (unreported, editor) = (held_by(ann, id), signed_in("admin"))
+    (unreported, editor) = (place_of(ann, id), signed_in("admin"))
     _ = worlds.secretly_either(
       owner: editor,
       outsiders: [bo],

@@ -23,10 +23,10 @@ fn sample_state() -> State {
 
 fn method_of(id: Str, text: Lines = "Stir.") -> Private<Lines> { Private(id, text) }
 
-fn force_claim(edit current: State, tester_id: Str, held: Claim, recipe_id: Str = "risotto") {
+fn force_claim(edit current: State, tester_id: Str, claimed: Claim, recipe_id: Str = "risotto") {
   saved = current.rounds.get((recipe_id, 1)) else panic("it's in the sample")
   var claims = copy saved.claims
-  claims[tester_id] = held
+  claims[tester_id] = claimed
   current.rounds.put((recipe_id, 1), Round { ..saved, claims })
 }
 
@@ -558,10 +558,10 @@ test "a fee is recorded once, and for good" {
 // The proofs assume `State.is_valid` of whatever passes this check, which isn't itself proved.
 test "a start takes just those rows that have their places, methods and owners" {
   var saved = State {}
-  (has_recipe, holder) = (each(false, true), each("ann", "bo"))
+  (has_recipe, claimant) = (each(false, true), each("ann", "bo"))
   if has_recipe {
     saved.rounds.put(("risotto", 1), Round { brief: sample("Risotto").brief, status: :open })
-    force_claim(edit saved, holder, gas_claim)
+    force_claim(edit saved, claimant, gas_claim)
   }
 
   // Each of these is the part's owner, or is empty if there's no such part.
@@ -587,7 +587,7 @@ test "a start takes just those rows that have their places, methods and owners" 
     and rules.rounds_are_in_sequence(State {}, saved)
   is_method_right = method == (if has_recipe { "risotto" } else { "" })
   is_report_right = words == ""
-    or (has_recipe and holder == "ann" and words == "ann" and question != "bo" and answer != "bo")
+    or (has_recipe and claimant == "ann" and words == "ann" and question != "bo" and answer != "bo")
   expect starts == (is_method_right and is_report_right)
 }
 

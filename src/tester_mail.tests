@@ -2,8 +2,11 @@ import server/scenarios { Checkpoint, TestClient, checkpoint, move_clock, set_pe
 import ../share/stage { Stage }
 import ./claims
 import ./helpers/accounts { signed_in, tester }
-import ./helpers/shown { held_by, mails_to, methods_for, seen_as }
-import ./helpers/steps { accept, answer_question, ask, claiming, freeing, give_back, pay_first_debt, posted, release, report_on, rewrite, starting, test_again }
+import ./helpers/shown { mails_to, methods_for, place_of, seen_as }
+import ./helpers/steps {
+  accept, answer_question, ask, claiming, freeing, give_back, pay_first_debt, posted, release,
+  report_on, rewrite, starting, test_again,
+}
 import ./helpers/stories { claimed_soup, earned, reported }
 import ./main { play, restart, set_clock }
 import ./recipes
@@ -38,7 +41,7 @@ test "a tester is mailed about a question, a release and a payment" with scenari
 
 // The relay is down during `scene`. Returns the point at which it came back, once every mail has
 // been tried again.
-fn with_mail_held_up(scene: fn()) -> Checkpoint {
+fn with_relay_down(scene: fn()) -> Checkpoint {
   set_peer("smtp", :down, optional: true)
   scene()
   set_peer("smtp", :ok, optional: true)
@@ -56,7 +59,7 @@ test "a mail that was held up is dropped if its tester has since claimed again o
     (pie, soup) = (posted("Pie"), reported(cy, "Soup"))
     for client in [copy ann, copy bo] { client.send(claiming(pie)) }
     bo.send(claiming(soup))  // A place on another recipe makes no difference.
-    since = with_mail_held_up(() => {
+    since = with_relay_down(() => {
       for client in [copy ann, copy bo] { release(client, pie) }
 
       ann.send(claiming(pie))
@@ -77,7 +80,7 @@ test "a release from round 1 goes and names it, though its tester has a place in
       (tester("ann", :gas), tester("bo", :induction), signed_in("admin"), posted("Pie"))
     for client in [copy ann, bo] { client.send(claiming(id)) }
     (releasing, is_released_first) = (freeing(ann, id), each(false, true))
-    since = with_mail_held_up(() => {
+    since = with_relay_down(() => {
       if is_released_first { editor.send(releasing) }
       test_again(id)
       ann.send(claiming(id))
@@ -85,7 +88,7 @@ test "a release from round 1 goes and names it, though its tester has a place in
     })
 
     expect mails_to("ann", since) == [released.replace("Pie", "Pie (round 1)")]
-    expect methods_for(ann, id) == ["2: Bake it."] and held_by(ann, id).round == 2
+    expect methods_for(ann, id) == ["2: Bake it."] and place_of(ann, id).round == 2
   })
 }
 
@@ -94,7 +97,7 @@ test "a held-up mail is dropped or sent by what has happened in its own round" w
     (ann, answered) = (tester("ann", :gas), each(1, 2))
     id = reported(ann, "Pie")
     test_again(id)
-    since = with_mail_held_up(() => {
+    since = with_relay_down(() => {
       ann.send(claiming(id))
       release(ann, id)
       ann.send(claiming(id))
@@ -114,7 +117,7 @@ test "a mail keeps the title that it was queued with, unless its recipe has got 
   play(() => {
     ((cy, id), editor, is_new_round) = (claimed_soup(), signed_in("admin"), each(false, true))
     report_on(cy, id)
-    since = with_mail_held_up(() => {
+    since = with_relay_down(() => {
       ask(cy, id, "Which pan?")
       if is_new_round {
         _ = editor.send(starting(id, written => { written.brief.title = "Broth" }))
@@ -135,7 +138,7 @@ test "a release still names its round if the recipe is deleted before it goes" w
     (ann, editor, id) = (tester("ann", :gas), signed_in("admin"), posted("Pie"))
     ann.send(claiming(id))
     test_again(id)
-    since = with_mail_held_up(() => {
+    since = with_relay_down(() => {
       release(ann, id)
       editor.send(Server.recipes.delete(seen_as(editor, id, :open)))
     })
@@ -172,7 +175,7 @@ fn act(action: Action, ann: TestClient, id: Str) {
 }
 
 fn stage_of_claim(client: TestClient) -> Stage? {
-  client.send(Server.claims.mine()).first()?.held.stage
+  client.send(Server.claims.mine()).first()?.assignment.stage
 }
 
 test "whatever happens to a place while mail is held up, the mail that then comes is true"
@@ -181,7 +184,7 @@ test "whatever happens to a place while mail is held up, the mail that then come
   play(() => {
     (ann, id) = (tester("ann", :gas), posted("Pie"))
     var made = List<Action>()
-    since = with_mail_held_up(() => {
+    since = with_relay_down(() => {
       for hour in 10..17 {
         actions = actions_at(stage_of_claim(ann))
         if actions.is_empty() { break }

@@ -23,9 +23,9 @@ const before_rounds = embed "before_rounds/"
 
 fn places_on(id: Str) -> List<Text> {
   signed_in("admin").send(Server.claims.on_recipe(id)).map(card => {
-    held = card.held
-    words = "{held.findings?.notes else "-"} {held.question else "-"}"
-    "{held.tester_name} {held.round} {held.kitchen.stove.name} {held.fee} {held.stage.name} {words}"
+    assignment = card.assignment
+    words = "{assignment.findings?.notes else "-"} {assignment.question else "-"}"
+    "{assignment.tester_name} {assignment.round} {assignment.kitchen.stove.name} {assignment.fee} {assignment.stage.name} {words}"
   })
 }
 

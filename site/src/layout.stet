@@ -59,7 +59,7 @@ pub view Shell(children: view()) in Layout {
 
 view TesterLinks() {
   live mine = Server.claims.mine()
-  live to_do = @mine?.count(card => card.held.stage.is_testers_turn()) else 0
+  live to_do = @mine?.count(card => card.assignment.stage.is_testers_turn()) else 0
 
   <NavLink to="/my-tests" icon={icons.clipboard_list} count={@to_do}>"My tests"</NavLink>
   <NavLink to="/kitchen" icon={icons.chef_hat}>"My kitchen"</NavLink>

@@ -9,14 +9,17 @@ import ./layout { Shell, Stat }
 import ./report_parts { RoundLink, StageBadge }
 
 fn fees_at(claimed: [Card], stages: [Stage]) -> Text {
-  dollars(claimed.filter(card => stages.has(card.held.stage)).sum(card => card.held.fee))
+  dollars(
+    claimed.filter(card => stages.has(card.assignment.stage)).sum(card => card.assignment.fee)
+  )
 }
 
 view MyTestsScreen() at "/my-tests" in Shell {
   live mine = await Server.claims.mine()
-  live to_do =
-    @mine.filter(card => card.held.stage.is_testers_turn()).sorted_by(card => card.held.due)
-  live sent = @mine.filter(card => not card.held.stage.is_testers_turn()).reversed()
+  live to_do = @mine
+    .filter(card => card.assignment.stage.is_testers_turn())
+    .sorted_by(card => card.assignment.due)
+  live sent = @mine.filter(card => not card.assignment.stage.is_testers_turn()).reversed()
 
   <title>"My tests"</title>
   <h1>"My tests"</h1>
@@ -44,18 +47,18 @@ view MyTestsScreen() at "/my-tests" in Shell {
 view TestList(tests: [Card]) {
   <div class="card">
     <ul class="list">
-      for card in tests key "{card.held.recipe_id} {card.held.round}" {
-        held = card.held
+      for card in tests key "{card.assignment.recipe_id} {card.assignment.round}" {
+        assignment = card.assignment
         <li>
-          <StoveDisc stove={held.kitchen.stove}/>
+          <StoveDisc stove={assignment.kitchen.stove}/>
           <div>
             <h3><RoundLink card={card}/></h3>
             <small>
-              {dollars(held.fee)}
-              if held.stage.is_testers_turn() { " · Report by {locale.date(held.due)}" }
+              {dollars(assignment.fee)}
+              if assignment.stage.is_testers_turn() { " · Report by {locale.date(assignment.due)}" }
             </small>
           </div>
-          <StageBadge held={held}/>
+          <StageBadge assignment={assignment}/>
         </li>
       }
     </ul>

@@ -9,38 +9,38 @@ import ../../src/reports { Answer }
 import ./layout { Field, TextBox }
 import ./report_parts { Questions, ReportText, StageBadge, outcome_label }
 
-pub view OwnReport(held: Assignment, answered: [Exchange]) {
-  <div id="report-{held.round}" class="card stack">
-    <div class="row"><h2>"Your report"</h2><StageBadge held={held}/></div>
-    match held.stage {
-      :cooking => <ReportForm held={held}/>
+pub view OwnReport(assignment: Assignment, answered: [Exchange]) {
+  <div id="report-{assignment.round}" class="card stack">
+    <div class="row"><h2>"Your report"</h2><StageBadge assignment={assignment}/></div>
+    match assignment.stage {
+      :cooking => <ReportForm assignment={assignment}/>
       :sent_back => {
-        <Questions held={held} answered={answered}/>
-        <AnswerForm held={held}/>
+        <Questions assignment={assignment} answered={answered}/>
+        <AnswerForm assignment={assignment}/>
       }
       :in_review | :accepted | :paid => {
-        <ReportText held={held}/>
-        <Questions held={held} answered={answered}/>
+        <ReportText assignment={assignment}/>
+        <Questions assignment={assignment} answered={answered}/>
       }
     }
   </div>
 }
 
-view ReportForm(held: Assignment) {
-  var draft = Draft.of(held.findings)
+view ReportForm(assignment: Assignment) {
+  var draft = Draft.of(assignment.findings)
 
   <form
     edits={edit @draft}
-    key={held.recipe_id}
+    key={assignment.recipe_id}
     on.submit={
-      await Server.reports.send(held.recipe_id, held.round, form)
+      await Server.reports.send(assignment.recipe_id, assignment.round, form)
       toasts.show("Thank you. Your report is with the editor.", kind: :success)
     }
   >
     <FindingsFields findings={edit @draft}/>
     // Round 1's has the name that drafts had before there were rounds.
     <drafts.Autosave
-      name={if held.round == 1 { "report" } else { "report on round {held.round}" }}
+      name={if assignment.round == 1 { "report" } else { "report on round {assignment.round}" }}
     />
     <div class="row">
       <button class="primary">"Send my report"</button>
@@ -51,22 +51,22 @@ view ReportForm(held: Assignment) {
 
 // An answer is for the question that was showing when it was begun, until a refusal has shown the
 // tester another. That's kept in the draft, so that it comes back with their typing after a reload.
-view AnswerForm(held: Assignment) {
-  var draft = Draft.of(Answer { findings: held.findings })
+view AnswerForm(assignment: Assignment) {
+  var draft = Draft.of(Answer { findings: assignment.findings })
 
   fn note_question(typed: Str) {
     if typed.is_blank() {
       @draft.question.set(none)
     } else if @draft.question.value() is none {
-      @draft.question.set(held.question)
+      @draft.question.set(assignment.question)
     }
   }
 
   <form
     edits={edit @draft}
-    key={held.recipe_id}
+    key={assignment.recipe_id}
     on.submit={
-      await Server.reports.answer(held.recipe_id, held.round, form) catch error {
+      await Server.reports.answer(assignment.recipe_id, assignment.round, form) catch error {
         if replaced_question.named_in(error.message) is some(question) {
           @draft.question.set(question)
         }
@@ -86,7 +86,7 @@ view AnswerForm(held: Assignment) {
     />
     <h3>"Correct your report, if you need to"</h3>
     <FindingsFields findings={edit @draft.findings}/>
-    <drafts.Autosave name="answer on round {held.round}"/>
+    <drafts.Autosave name="answer on round {assignment.round}"/>
     <div class="row">
       <button class="primary">"Send my answer"</button>
       <small>"You can't change it afterward."</small>

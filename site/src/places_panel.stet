@@ -27,8 +27,8 @@ pub view PlacesPanel(posting: Posting, own: Assignment?, moves: [Move]) {
     <PlaceStrip needs={@brief.needs} cooks={posting.cooks} is_open={posting.is_open}/>
     <p class="explanation">{outlook(posting)}</p>
     <Requirements needs={@brief.needs} cooks={posting.cooks} is_open={posting.is_open}/>
-    if own is some(held) {
-      <OwnPlace held={held} is_open={posting.is_open} key={held.round}/>
+    if own is some(assignment) {
+      <OwnPlace assignment={assignment} is_open={posting.is_open} key={assignment.round}/>
     } else {
       <ClaimButton posting={posting} moves={moves}/>
     }
@@ -120,19 +120,19 @@ view ClaimButton(posting: Posting, moves: [Move]) {
   }
 }
 
-fn cost_of_giving_back(held: Assignment, is_open: Bool) -> Text {
-  report = if held.findings is none { "" } else { " Your report will be deleted." }
+fn cost_of_giving_back(assignment: Assignment, is_open: Bool) -> Text {
+  report = if assignment.findings is none { "" } else { " Your report will be deleted." }
   place = if is_open { "someone else may take it" } else { "you can't claim it again" }
-  "You won't be paid for this place, and {place}.{report}{what_is_remembered(held)}"
+  "You won't be paid for this place, and {place}.{report}{what_is_remembered(assignment)}"
 }
 
-view OwnPlace(held: Assignment, is_open: Bool) {
-  live decision = calls.deciding_on(held)
+view OwnPlace(assignment: Assignment, is_open: Bool) {
+  live decision = calls.deciding_on(assignment)
 
   fn give_back() {
     if await dialog.confirm(
       "Give your place back?",
-      detail: cost_of_giving_back(held, is_open),
+      detail: cost_of_giving_back(assignment, is_open),
       accept: "Give it back",
       decline: "Keep it",
     ) {
@@ -141,9 +141,9 @@ view OwnPlace(held: Assignment, is_open: Bool) {
   }
 
   <p class="alert success">
-    "You have a place as {held.kitchen.stove.cook} ({held.kitchen.experience.name})."
+    "You have a place as {assignment.kitchen.stove.cook} ({assignment.kitchen.experience.name})."
   </p>
-  if held.stage.is_testers_turn() {
+  if assignment.stage.is_testers_turn() {
     <button on.click={await give_back()}>"Give my place back"</button>
   }
 }

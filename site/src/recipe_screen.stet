@@ -86,11 +86,14 @@ view RecipeScreen(id: Text, round: Int? = none) at "/recipes/{id}" in Shell {
 
 // Links to the latest round and to each earlier one of a tester's `own`, if they have any.
 view OtherRounds(latest: Listing, own: [Card], shown: Int, moves: [Move], on.move: Move) {
-  live earlier = own.map(card => card.held).filter(held => held.round < latest.round).reversed()
+  live earlier = own
+    .map(card => card.assignment)
+    .filter(assignment => assignment.round < latest.round)
+    .reversed()
 
   if @earlier.is_empty() { return }
   <div class="row" role="group" aria-label="Rounds">
-    for number in [latest.round] + @earlier.map(held => held.round) {
+    for number in [latest.round] + @earlier.map(assignment => assignment.round) {
       <a
         class="button"
         class.primary={number == shown}
@@ -101,9 +104,11 @@ view OtherRounds(latest: Listing, own: [Card], shown: Int, moves: [Move], on.mov
       </a>
     }
   </div>
-  for held in @earlier if shown == latest.round and held.stage.is_testers_turn() key held.round {
-    <NewerRound moves={moves} from={held.round} on.choose={on.move(value)}>
-      "This is a newer round. For your place in round {held.round}, you should still cook the text that you claimed."
+  for assignment in @earlier
+      if shown == latest.round and assignment.stage.is_testers_turn()
+      key assignment.round {
+    <NewerRound moves={moves} from={assignment.round} on.choose={on.move(value)}>
+      "This is a newer round. For your place in round {assignment.round}, you should still cook the text that you claimed."
     </NewerRound>
   }
 }
@@ -117,7 +122,7 @@ view EditorsRound(page: RoundPage, testers: [Card], has_rounds: Bool) {
     }
     <RoundBody page={page}>
       <Testers
-        testers={testers.filter(card => card.held.round == @number)}
+        testers={testers.filter(card => card.assignment.round == @number)}
         failures={page.failures}
         is_latest={page.posting.listing.status != :superseded}
       />
@@ -129,9 +134,9 @@ view EditorsRound(page: RoundPage, testers: [Card], has_rounds: Bool) {
 view RoundBody(page: RoundPage, moves: [Move] = [], on.move: Move, children: view()) {
   live brief = page.posting.listing.brief
 
-  if page.posting.listing.status is :superseded and page.own is some(held) {
-    <NewerRound moves={moves} from={held.round} on.choose={on.move(value)}>
-      if held.stage.is_testers_turn() {
+  if page.posting.listing.status is :superseded and page.own is some(assignment) {
+    <NewerRound moves={moves} from={assignment.round} on.choose={on.move(value)}>
+      if assignment.stage.is_testers_turn() {
         "There's a newer round of this recipe, but you should still cook the text that you claimed, which is below."
       } else {
         "There's a newer round of this recipe. Your report is on the text that you claimed, which is below."
@@ -155,8 +160,8 @@ view RoundBody(page: RoundPage, moves: [Move] = [], on.move: Move, children: vie
       }
       children()
       <RecipeSheet ingredients={@brief.ingredients} method={page.method}/>
-      if page.own is some(held) {
-        <OwnReport held={held} answered={page.answered} key={held.round}/>
+      if page.own is some(assignment) {
+        <OwnReport assignment={assignment} answered={page.answered} key={assignment.round}/>
       }
     </div>
   </div>
@@ -179,9 +184,9 @@ view Testers(testers: [Card], failures: [Failure], is_latest: Bool) {
         }
       </p>
     }
-    for card in testers key card.held.tester_id {
+    for card in testers key card.assignment.tester_id {
       <ReviewCard card={card}>
-        if card.has_rounds { <p class="book">"Round {card.held.round}"</p> }
+        if card.has_rounds { <p class="book">"Round {card.assignment.round}"</p> }
       </ReviewCard>
     }
   </div>

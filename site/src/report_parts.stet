@@ -18,8 +18,8 @@ pub table outcome_tone(outcome: Outcome) -> Literal {
 }
 
 // The sentence to add to a warning that this place's report will be deleted, if any.
-pub fn what_is_remembered(held: Assignment) -> Text {
-  match held.findings?.outcome {
+pub fn what_is_remembered(assignment: Assignment) -> Text {
+  match assignment.findings?.outcome {
     none | some(:worked) => ""
     some(outcome) => " Editors will still see that it said \"{outcome_label(outcome)}\"."
   }
@@ -28,7 +28,7 @@ pub fn what_is_remembered(held: Assignment) -> Text {
 // Leads to the round that a claim is in. A tester's page shows just that one, and an editor's has
 // them all.
 pub view RoundLink(card: Card) {
-  Assignment { recipe_id: id, round, title, .. } = card.held
+  Assignment { recipe_id: id, round, title, .. } = card.assignment
 
   <a
     href={
@@ -39,24 +39,28 @@ pub view RoundLink(card: Card) {
   </a>
 }
 
-pub view StageBadge(held: Assignment, may_review: Bool = false) {
-  <span class="badge stage {held.stage.tone}">
-    if may_review and held.stage is :in_review { "To read" } else { "{held.stage.label}" }
+pub view StageBadge(assignment: Assignment, may_review: Bool = false) {
+  <span class="badge stage {assignment.stage.tone}">
+    if may_review and assignment.stage is :in_review {
+      "To read"
+    } else {
+      "{assignment.stage.label}"
+    }
   </span>
-  if held.is_overdue { <span class="badge danger">"Overdue"</span> }
+  if assignment.is_overdue { <span class="badge danger">"Overdue"</span> }
 }
 
-pub view ReportText(held: Assignment) {
-  findings = held.findings else return
+pub view ReportText(assignment: Assignment) {
+  findings = assignment.findings else return
 
   <p class="row findings">
     <strong class="status {outcome_tone(findings.outcome)}">
       {outcome_label(findings.outcome)}
     </strong>
     <span>
-      "Took {cooking_time(findings.minutes)}{overrun(findings.minutes - held.stated_minutes)}"
+      "Took {cooking_time(findings.minutes)}{overrun(findings.minutes - assignment.stated_minutes)}"
     </span>
-    if held.sent_at is some(at) {
+    if assignment.sent_at is some(at) {
       <small class="end">"Sent " <RelativeTime at={at} is_past={true}/></small>
     }
   </p>
@@ -68,18 +72,20 @@ fn overrun(minutes: Int) -> Text {
   " ({cooking_time(minutes.abs())} {if minutes > 0 { "over" } else { "under" }})"
 }
 
-pub view Questions(held: Assignment, answered: [Exchange]) {
+pub view Questions(assignment: Assignment, answered: [Exchange]) {
   for i, exchange in answered key i {
     <div class="exchange">
       <Question words={exchange.question}/>
       <p class="answer"><strong>"Answer: "</strong>{exchange.answer}</p>
     </div>
   }
-  if held.question is some(question) {
+  if assignment.question is some(question) {
     <div class="exchange">
       <Question words={question}/>
       // Only an earlier build took a report back with no answer of its own.
-      if held.stage is :in_review { <p class="muted">"The report above was sent in answer."</p> }
+      if assignment.stage is :in_review {
+        <p class="muted">"The report above was sent in answer."</p>
+      }
     </div>
   }
 }

@@ -17,7 +17,8 @@ view ReportsScreen() at "/reports" in Shell {
     <p class="empty"><Icon name={icons.inbox}/>"No reports are waiting."</p>
   }
   <div class="reviews">
-    for card in @unread key "{card.held.tester_id} {card.held.recipe_id} {card.held.round}" {
+    for card in @unread
+        key "{card.assignment.tester_id} {card.assignment.recipe_id} {card.assignment.round}" {
       <ReviewCard card={card}>
         <h2><RoundLink card={card}/></h2>
       </ReviewCard>

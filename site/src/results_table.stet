@@ -18,8 +18,10 @@ RoundResults is fields.Fields
 fn results_of(listing: Listing, testers: [Card]) -> RoundResults {
   needs = listing.brief.needs
   accepted = testers
-    .map(card => card.held)
-    .filter(held => held.round == listing.round and held.stage is :accepted | :paid)
+    .map(card => card.assignment)
+    .filter(
+      assignment => assignment.round == listing.round and assignment.stage is :accepted | :paid
+    )
   stoves = Stove.all.map(stove => Tally {
     kind: stove.name,
     is_required: needs.stoves.has(stove),
@@ -32,7 +34,9 @@ fn results_of(listing: Listing, testers: [Card]) -> RoundResults {
 }
 
 fn outcomes_from(accepted: [Assignment], is_kind: fn(Kitchen) -> Bool) -> List<Outcome> {
-  accepted.filter(held => is_kind(held.kitchen)).filter_map(held => held.findings?.outcome)
+  accepted
+    .filter(assignment => is_kind(assignment.kitchen))
+    .filter_map(assignment => assignment.findings?.outcome)
 }
 
 fn is_required_or_used(rows: [RoundResults], stove: Stove) -> Bool {

@@ -12,37 +12,37 @@ import ./report_parts { Questions, ReportText, StageBadge, what_is_remembered }
 
 // `children` go at the top of the card.
 pub view ReviewCard(card: Card, children: view()) {
-  Card { held, answered, may_review, .. } = card
+  Card { assignment, answered, may_review, .. } = card
 
   <div class="card stack review">
     children()
     <div class="row">
-      <StoveDisc stove={held.kitchen.stove}/>
+      <StoveDisc stove={assignment.kitchen.stove}/>
       <div>
-        <h3>{held.tester_name}</h3>
+        <h3>{assignment.tester_name}</h3>
         <small class="terms">
-          "{held.kitchen.stove.label} · {held.kitchen.experience.label} · {dollars(held.fee)}"
-          if held.due != held.round_due { " · Report by {locale.date(held.due)}" }
+          "{assignment.kitchen.stove.label} · {assignment.kitchen.experience.label} · {dollars(assignment.fee)}"
+          if assignment.due != assignment.round_due { " · Report by {locale.date(assignment.due)}" }
         </small>
       </div>
-      <div class="row end"><StageBadge held={held} may_review={may_review}/></div>
+      <div class="row end"><StageBadge assignment={assignment} may_review={may_review}/></div>
     </div>
-    <ReportText held={held}/>
-    <Questions held={held} answered={answered}/>
-    if held.stage is :cooking | :sent_back | :in_review {
-      <ReviewButtons held={held} may_review={may_review}/>
+    <ReportText assignment={assignment}/>
+    <Questions assignment={assignment} answered={answered}/>
+    if assignment.stage is :cooking | :sent_back | :in_review {
+      <ReviewButtons assignment={assignment} may_review={may_review}/>
     }
   </div>
 }
 
-view ReviewButtons(held: Assignment, may_review: Bool) {
-  live decision = calls.deciding_on(held)
+view ReviewButtons(assignment: Assignment, may_review: Bool) {
+  live decision = calls.deciding_on(assignment)
   var is_asking = false
 
   fn release() {
     is_sure = await dialog.confirm(
-      "Release {held.tester_name}'s place?",
-      detail: "They won't be paid, and any report that they sent is deleted.{what_is_remembered(held)}",
+      "Release {assignment.tester_name}'s place?",
+      detail: "They won't be paid, and any report that they sent is deleted.{what_is_remembered(assignment)}",
       accept: "Release it",
       is_destructive: true,
     )
@@ -64,22 +64,22 @@ view ReviewButtons(held: Assignment, may_review: Bool) {
     </form>
   } else {
     <div class="row">
-      if held.stage is :cooking {
-        <small>"Claimed " <RelativeTime at={held.claimed_at} is_past={true}/></small>
+      if assignment.stage is :cooking {
+        <small>"Claimed " <RelativeTime at={assignment.claimed_at} is_past={true}/></small>
       } else if not may_review {
         <p class="muted">"Another editor deals with your own report."</p>
       } else {
         <button
-          class.primary={held.stage is :in_review}
+          class.primary={assignment.stage is :in_review}
           on.click={await Server.reports.accept(@decision.seen)}
         >
-          "Accept for {dollars(held.fee)}"
+          "Accept for {dollars(assignment.fee)}"
         </button>
         <button on.click={@is_asking = true}>"Ask a question"</button>
       }
-      if held.kept_until is some(end) {
+      if assignment.kept_until is some(end) {
         <small class="end">"They have until {locale.date_time(end)} to answer."</small>
-      } else if held.stage.is_testers_turn() {
+      } else if assignment.stage.is_testers_turn() {
         <button class="end" on.click={await release()}>"Release the place"</button>
       }
     </div>

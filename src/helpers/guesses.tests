@@ -14,14 +14,14 @@ import ./steps { answering }
 // refusal that compared them with what's saved would then confirm the guess.
 pub fn try_guesses(
   outsiders: [TestClient],
-  held: Assignment,
+  assignment: Assignment,
   written: Manuscript = sample("Soup"),
 ) {
-  (id, round, seen) = (held.recipe_id, held.round, Seen.of(held))
+  (id, round, seen) = (assignment.recipe_id, assignment.round, Seen.of(assignment))
   listing = Seen.of(Listing { id, round, brief: written.brief, status: :draft })
-  fee = OwedFee { recipe_id: id, round, title: held.title, amount: held.fee }
+  fee = OwedFee { recipe_id: id, round, title: assignment.title, amount: assignment.fee }
   move = Move {
-    tester_id: held.tester_id,
+    tester_id: assignment.tester_id,
     recipe_id: id,
     from: round,
     to: round + 1,
@@ -34,8 +34,8 @@ pub fn try_guesses(
   for outsider in outsiders {
     _ = outsider.post_call(Server.recipes.revise(id, round, Edit.of(written, sample("Stew"))))
     _ = outsider.post_call(Server.recipes.start_round(id, round, Edit.of(written, sample("Stew"))))
-    _ = outsider.post_call(Server.reports.send(id, round, Edit.of(held.findings, none)))
-    _ = outsider.post_call(answering(held, "Yes."))
+    _ = outsider.post_call(Server.reports.send(id, round, Edit.of(assignment.findings, none)))
+    _ = outsider.post_call(answering(assignment, "Yes."))
     for call in [
       Server.recipes.post(listing),
       Server.recipes.close(listing),
@@ -45,7 +45,7 @@ pub fn try_guesses(
       Server.moves.move_place(Seen.of(move)),
       Server.reports.accept(seen),
       Server.reports.send_back(seen, "Is it?"),
-      Server.payments.settle(Seen.of(Debt { tester_id: held.tester_id, fees: [fee] })),
+      Server.payments.settle(Seen.of(Debt { tester_id: assignment.tester_id, fees: [fee] })),
     ] {
       expect 400 <= outsider.post_call(call).status() < 500
     }

@@ -33,18 +33,18 @@ pub fn methods_for(client: TestClient, id: Str) -> List<Text> {
 }
 
 pub fn places_of(client: TestClient) -> List<Assignment> {
-  client.send(Server.claims.mine()).map(card => card.held)
+  client.send(Server.claims.mine()).map(card => card.assignment)
 }
 
 // The claim that this tester has in that round of the recipe, or else their newest on it.
-pub fn held_by(client: TestClient, id: Str, round: Int? = none) -> Assignment {
-  all = places_of(client).filter(held => held.recipe_id == id)
-  found = all.last_where(held => round is none or round == held.round)
+pub fn place_of(client: TestClient, id: Str, round: Int? = none) -> Assignment {
+  all = places_of(client).filter(assignment => assignment.recipe_id == id)
+  found = all.last_where(assignment => round is none or round == assignment.round)
   copy (found else panic("they have no such claim"))
 }
 
 pub fn seen_now(client: TestClient, id: Str, round: Int? = none) -> Seen<Assignment> {
-  Seen.of(held_by(client, id, round))
+  Seen.of(place_of(client, id, round))
 }
 
 pub fn terms_of(client: TestClient) -> List<Text> {

@@ -15,7 +15,7 @@ import ../report { Findings, Notes, Outcome }
 import ../reports { Answer }
 import ./accounts { signed_in }
 import ./samples { sample, usual_needs }
-import ./shown { first_debt, held_by, latest_listing, moves_for, seen_as, seen_now }
+import ./shown { first_debt, latest_listing, moves_for, place_of, seen_as, seen_now }
 
 // ## Recipes
 
@@ -94,8 +94,10 @@ pub fn report_on(
   minutes: Int = 90,
   outcome: Outcome = :needed_changes,
 ) {
-  (held, findings) = (held_by(client, id), Findings { outcome, minutes, notes })
-  _ = client.send(Server.reports.send(id, held.round, Edit.of(held.findings, some(findings))))
+  (assignment, findings) = (place_of(client, id), Findings { outcome, minutes, notes })
+  _ = client.send(
+    Server.reports.send(id, assignment.round, Edit.of(assignment.findings, some(findings)))
+  )
 }
 
 pub fn asking(client: TestClient, id: Str, question: Notes, round: Int? = none) -> ExportCall<()> {
@@ -107,20 +109,20 @@ pub fn ask(client: TestClient, id: Str, question: Notes, round: Int? = none) {
 }
 
 pub fn answering(
-  held: Assignment,
+  assignment: Assignment,
   words: Notes?,
   corrected: Findings? = none,
 ) -> ExportCall<Answer> {
   given = Answer {
-    findings: if corrected is none { held.findings } else { corrected },
-    question: held.question,
+    findings: if corrected is none { assignment.findings } else { corrected },
+    question: assignment.question,
     words,
   }
 
   Server.reports.answer(
-    held.recipe_id,
-    held.round,
-    Edit.of(Answer { findings: held.findings }, given),
+    assignment.recipe_id,
+    assignment.round,
+    Edit.of(Answer { findings: assignment.findings }, given),
   )
 }
 
@@ -132,7 +134,7 @@ pub fn answer_question(
   corrected: Findings? = none,
   round: Int? = none,
 ) {
-  _ = client.send(answering(held_by(client, id, round), words, corrected))
+  _ = client.send(answering(place_of(client, id, round), words, corrected))
 }
 
 pub fn answer_on(tab: BrowserTab, words: Str) {
