@@ -1,4 +1,4 @@
-// The places that the page draws for a recipe: the taken ones, then those that anyone may have, and
+// The places that the page draws for a round: the taken ones, then those that anyone may have, and
 // last those that are held.
 import ./kitchen { Kitchen, Stove }
 import ./places { Needs }
@@ -21,7 +21,7 @@ pub fn held_places(needs: Needs, cooks: [Kitchen]) -> List<Place> {
   stoves.map(stove => Place { use: :held, stove, is_beginner })
 }
 
-// `is_open` is whether its recipe is taking testers.
+// `is_open` is whether its round is taking testers.
 pub fn Place.label(self, is_open: Bool) -> Text {
   cook: Text = match (@stove, @is_beginner) {
     (some(stove), true) => "{stove.cook} who is a beginner"

@@ -1,4 +1,4 @@
-// Says whom a recipe's places are waiting for. The page shows these words, and the server refuses a
+// Says whom a round's places are waiting for. The page shows these words, and the server refuses a
 // claim with the same ones.
 import ./kitchen { Kitchen }
 import ./places { Needs }
@@ -27,7 +27,7 @@ pub fn missing_cooks(needs: Needs, cooks: [Kitchen]) -> Text? {
   }
 }
 
-// Tells an editor why a recipe can't have these needs, or gives none if it can.
+// Tells an editor why a round can't have these needs, or gives none if it can.
 pub fn explain_too_few(needs: Needs, cooks: [Kitchen]) -> Text? {
   if needs.can_be_met(cooks) { return none }
   least = cooks.size + needs.shortfall(cooks)

@@ -6,7 +6,7 @@ const wood = Kitchen { stove: :wood, experience: :expert }
 const induction = Kitchen { stove: :induction, experience: :expert }
 const coil_beginner = Kitchen { stove: :coil, experience: :beginner }
 
-test "the explanation follows a recipe as it fills" {
+test "the explanation follows a round as it fills" {
   needs = Needs { places: 4, stoves: [:induction, :gas], wants_beginner: true }
   both = "The last 2 places are waiting for a gas cook and an induction cook"
   expect explain_places(needs, []) == "2 places are open to anyone. {both}, one of them a beginner."
@@ -118,11 +118,11 @@ test "whatever is missing, the words name just that, and invite just those who a
   }
 
   expect_true_explanation(Needs { places: 1, stoves: [:gas], wants_beginner: false }, [gas])
-  expect PlaceCount.of(25) is none  // Otherwise the loop above would leave some recipes out.
+  expect PlaceCount.of(25) is none  // Otherwise the loop above would leave some rounds out.
 }
 
-test "the words stay true as a recipe fills" (needs: Needs, arrivals: List<Kitchen>) {
-  if not needs.can_be_met([]) { return }  // An editor can't save such a recipe.
+test "the words stay true as a round fills" (needs: Needs, arrivals: List<Kitchen>) {
+  if not needs.can_be_met([]) { return }  // An editor can't save such a round.
 
   var cooks = List<Kitchen>()
   for kitchen in arrivals {

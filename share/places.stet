@@ -1,11 +1,11 @@
-// The rule that saves a recipe's last places for the kitchens that it hasn't been tried in. `cooks`
+// The rule that saves a round's last places for the kitchens that it hasn't been tried in. `cooks`
 // is always the kitchens that have places so far.
 import ./kitchen { Kitchen, Stove }
 
 pub type PlaceCount = Int where 1 <= it <= 24, "Offer from 1 to 24 places."
 pub type Stoves = List<Stove> where it.size <= Stove.all.size
 
-// How many places a recipe has, and who has to be among its cooks.
+// How many places a round has, and who has to be among its cooks.
 pub data Needs { places: PlaceCount, stoves: Stoves, wants_beginner: Bool }
 
 pub fn Needs.missing_stoves(self, cooks: [Kitchen]) -> List<Stove> {

@@ -5,11 +5,11 @@ import time
 import server/backend { User }
 import server/private_rows { Private }
 import ../share/kitchen { Kitchen }
+import ./naming { title_of }
 import ./place_proofs
-import ./recipe { Claim, Lines, Round, RoundKey, has_passed, today }
 import ./report { Exchange, Failure, Report, Review }
 import ./roles { is_editor }
-import ./rounds { title_of }
+import ./round { Claim, Lines, Round, RoundKey, has_passed, today }
 import ./state { ClaimKey, database, Payment, Rounds, State, place_in, round_of }
 
 pub fn check_editor(user: User) {

@@ -26,7 +26,7 @@ test "each route keeps users apart" with scenarios {
     :shared_input("/_calls/board/recipe_page", "id"),
     :shared_input("/_calls/claims/on_recipe", "id"),
     :shared_input("/_calls/claims/take_place", "id"),
-    :shared_table("recipes"),  // `State.rules` keeps apart the claims in a recipe's row.
+    :shared_table("recipes"),  // `State.rules` keeps apart the claims in a round's row.
     :untested("/_calls/moves/* /_calls/reports/answer"),  // The next tests have them.
   ])
 }

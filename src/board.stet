@@ -5,12 +5,12 @@ import ../share/kitchen { Kitchen }
 import ./access { TakenPlace, Standing }
 import ./claims { Assignment, assignment_of }
 import ./moves { Move }
-import ./recipe { Round, RoundKey, Usd, has_passed }
+import ./naming { title_of }
 import ./recipes { Listing }
 import ./report { Exchange, Failure }
-import ./rounds { title_of }
-import ./state { State, place_in }
 import ./roles
+import ./round { Round, RoundKey, Usd, has_passed }
+import ./state { State, place_in }
 
 // `cooks` has the kinds of kitchen that have places, and not whose they are. `fee` is what this
 // user would be paid, which stays as it was once they've claimed. `due` is when they would report

@@ -7,10 +7,10 @@ import ../share/kitchen { Kitchen }
 import ../share/stage { Stage }
 import ./access { TakenPlace, Standing }
 import ./account
-import ./recipe { Claim, Round, Usd, has_passed }
+import ./naming { has_rounds, name_of_round }
 import ./recipes { Listing, check_latest }
 import ./report { Exchange, Failure, Findings, Review, in_utc }
-import ./rounds { has_rounds, name_of_round }
+import ./round { Claim, Round, Usd, has_passed }
 import ./state { ClaimKey, State, round_of }
 import ./tester_mail
 

@@ -6,8 +6,8 @@ import ../share/kitchen { Kitchen }
 import ../share/places { Needs }
 import ./access
 import ./claims { assignment_of }
-import ./recipe { Round, RoundKey, Usd }
 import ./report { Outcome }
+import ./round { Round, RoundKey, Usd }
 import ./state { ClaimKey, State, place_in }
 
 // A recipe has `stalled` if it has stopped taking testers without the kitchens that it asked for.

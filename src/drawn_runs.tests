@@ -19,10 +19,10 @@ import ./model { Kind, Model, Person, Place, Round, RoundIndex, Step }
 import ./moves { Move }
 import ./payments { Debt, OwedFee }
 import ./people
-import ./recipe { Usd }
 import ./recipes { Listing, Manuscript }
 import ./report { Exchange, Findings, Outcome }
 import ./reports
+import ./round { Usd }
 
 const steps_in_a_run = 150
 const testers: List<Person> = [:ann, :bo, :cy, :di]

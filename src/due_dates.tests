@@ -1,4 +1,4 @@
-// The date by which a tester has to report, when an editor changes the recipe's.
+// The date by which a tester has to report, when an editor changes the round's.
 import test_tabs { css }
 import server/scenarios { TestClient }
 import ./desk

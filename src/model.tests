@@ -7,9 +7,9 @@ import ../share/stage { Stage }
 import ./access { Standing }
 import ./desk { Progress }
 import ./helpers/samples { march }
-import ./recipe { Brief, Status, Usd }
 import ./recipes { Manuscript }
 import ./report { Notes, Outcome }
+import ./round { Brief, Status, Usd }
 
 // A position in the model's `rounds`, which has those of every recipe.
 pub type RoundIndex = Int

@@ -4,8 +4,8 @@ import time
 import server/backend { Now, User }
 import ../share/explanation { explain_places }
 import ./access { TakenPlace }
-import ./recipe { Claim, Fee, Round, RoundKey, has_passed }
 import ./roles { is_editor }
+import ./round { Claim, Fee, Round, RoundKey, has_passed }
 import ./state { ClaimKey, State, place_in, round_of }
 
 // What a tester confirms. `from` and `to` are rounds, and the rest is what they would get. It

@@ -6,8 +6,8 @@ import server/members { Members }
 import ../share/round_name { round_name }
 import ./access
 import ./account { name_of }
-import ./recipe { RoundKey, Usd }
-import ./rounds { has_rounds, name_of_round }
+import ./naming { has_rounds, name_of_round }
+import ./round { RoundKey, Usd }
 import ./state { ClaimKey, database, Payment, State, place_in, round_of }
 import ./tester_mail
 

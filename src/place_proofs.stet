@@ -1,10 +1,10 @@
 // Proves that the counting in share/places.stet means what the brief asks for. A claim is accepted
-// if some later cooks could still complete the recipe, and is refused if none could.
+// if some later cooks could still complete the round, and is refused if none could.
 import ../share/drawing { Place, held_places, lay_out }
 import ../share/explanation { explain_places }
 import ../share/kitchen { Kitchen, Stove }
 import ../share/places { Needs }
-import ./recipe { Round }
+import ./round { Round }
 
 // What the editor wants in the end, said without any of the rule's own functions.
 spec fn is_complete(needs: Needs, cooks: [Kitchen]) -> Bool {
@@ -17,11 +17,11 @@ spec fn is_complete(needs: Needs, cooks: [Kitchen]) -> Bool {
     })
 }
 
-pub proof fn a_full_recipe_is_complete(needs: Needs, cooks: [Kitchen]) {
+pub proof fn a_full_round_is_complete(needs: Needs, cooks: [Kitchen]) {
   claim if needs.can_be_met(cooks) and cooks.size >= needs.places { is_complete(needs, cooks) }
 }
 
-// In whatever order the cooks of a complete recipe arrive, each of them is let in.
+// In whatever order the cooks of a complete round arrive, each of them is let in.
 pub proof fn nobody_is_refused_needlessly(needs: Needs, cooks: [Kitchen], at: Size) {
   require at < cooks.size and is_complete(needs, cooks)
   claim needs.admits(cooks[..at], cooks[at])
@@ -30,7 +30,7 @@ pub proof fn nobody_is_refused_needlessly(needs: Needs, cooks: [Kitchen], at: Si
 }
 
 // While there's a place left, some kind of kitchen may take it.
-pub proof fn a_recipe_is_never_stuck(needs: Needs, cooks: [Kitchen]) {
+pub proof fn a_round_is_never_stuck(needs: Needs, cooks: [Kitchen]) {
   require needs.can_be_met(cooks) and cooks.size < needs.places
   claim any stove: Stove {
     needs.admits(cooks, Kitchen { stove, experience: :beginner })
@@ -121,7 +121,7 @@ pub proof fn the_drawing_shows_who_is_let_in(needs: Needs, cooks: [Kitchen], new
 }
 
 // There are few enough ways to choose these three that share/explanation.tests reads the words for
-// each, and so for every recipe.
+// each, and so for every round.
 pub proof fn the_words_depend_only_on_whats_left(
   needs: Needs,
   cooks: [Kitchen],

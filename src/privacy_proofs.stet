@@ -5,9 +5,9 @@ import server/backend { Now, User }
 import server/private_rows { Private }
 import ./board
 import ./claims
-import ./recipe { Lines, RoundKey }
 import ./report { Failure, Report }
 import ./roles { Role }
+import ./round { Lines, RoundKey }
 import ./state { ClaimKey, Payment, State }
 
 // A report includes the editor's question. There may or may not have been such a row before.

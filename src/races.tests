@@ -17,10 +17,10 @@ import ./helpers/stories { earned, in_round_2, reported, retested_soup, unmoved 
 import ./kitchens
 import ./main { play, restart }
 import ./payments { Debt }
-import ./recipe { Usd }
 import ./recipes { Manuscript }
 import ./report { Exchange, Findings }
 import ./reports
+import ./round { Usd }
 
 with scenarios
 
@@ -173,9 +173,9 @@ test "a claim races the giving back of the only place that it could have" {
 
 test "a claim that races its tester's profile edit has the kitchen that was let in" {
   play(() => {
-    (was, now) = each((Stove.gas, Stove.wood), (:wood, :gas))
-    (id, ann) = (posted("Pie", Needs { ..with_gas, places: 1 }), tester("ann", was))
-    moved = some(Kitchen { stove: now, experience: :expert })
+    (old_stove, new_stove) = each((Stove.gas, Stove.wood), (:wood, :gas))
+    (id, ann) = (posted("Pie", Needs { ..with_gas, places: 1 }), tester("ann", old_stove))
+    moved = some(Kitchen { stove: new_stove, experience: :expert })
     editing = Server.kitchens.describe(Edit.of(ann.send(Server.kitchens.mine()), moved))
     call = claiming(id)
     (claimed, edited) = race(() => ann.post_call(call), () => ann.post_call(editing))

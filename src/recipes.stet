@@ -8,8 +8,8 @@ import ../share/kitchen { Kitchen }
 import ../share/places { Needs }
 import ./access
 import ./edits { asks_for }
-import ./recipe { Brief, Lines, Round, RoundKey, Status, has_passed }
 import ./roles
+import ./round { Brief, Lines, Round, RoundKey, Status, has_passed }
 import ./state { State }
 
 // This proves that an edit which would break the `where` on a Round is refused before it gets

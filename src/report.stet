@@ -3,7 +3,7 @@ import json { Json }
 import zone
 import server/private_rows { Private }
 import ../share/kitchen { Kitchen }
-import ./recipe { Minutes }
+import ./round { Minutes }
 
 pub type Outcome = worked | needed_changes | failed
 

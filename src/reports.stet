@@ -6,8 +6,8 @@ import ../share/replaced_question
 import ./access
 import ./claims { Assignment, Card, assignment_at, card }
 import ./edits { asks_for }
+import ./naming { name_of_round }
 import ./report { Exchange, Findings, Notes, Report, Review }
-import ./rounds { name_of_round }
 import ./state { ClaimKey, State, round_of }
 import ./tester_mail
 

@@ -1,25 +1,26 @@
 // The tests that `State.rules` makes of every change. Each looks only at the rows that changed.
+// `old_row` is none for a row that's added, and `new_row` for one that's removed.
 import server/private_rows { Private }
-import ./recipe { Claim, Round, RoundKey, has_passed }
 import ./report { Exchange, Failure, Report }
+import ./round { Claim, Round, RoundKey, has_passed }
 import ./state { ClaimKey, State, place_in, round_of }
 
-pub fn recipes_read_the_same(before: State, after: State) -> Bool {
+pub fn rounds_read_the_same(before: State, after: State) -> Bool {
   after.methods.all_changes(before.methods, (_, _, _) => false)
-    and after.rounds.all_changes(before.rounds, (_, was, now) => {
-      was?.brief == now?.brief and was?.status == now?.status
+    and after.rounds.all_changes(before.rounds, (_, old_row, new_row) => {
+      old_row?.brief == new_row?.brief and old_row?.status == new_row?.status
     })
 }
 
-pub fn posted_recipes_stay_posted(before: State, after: State) -> Bool {
-  after.rounds.all_changes(before.rounds, (_, was, now) => {
-    now?.status != :draft or was is none or was?.status == :draft
+pub fn posted_rounds_stay_posted(before: State, after: State) -> Bool {
+  after.rounds.all_changes(before.rounds, (_, old_row, new_row) => {
+    new_row?.status != :draft or old_row is none or old_row?.status == :draft
   })
 }
 
 pub fn rounds_have_their_methods(before: State, after: State) -> Bool {
-  after.rounds.all_changes(before.rounds, (key, was, now) => {
-    (was is none) == (now is none) or method_matches_round(after, key)
+  after.rounds.all_changes(before.rounds, (key, old_row, new_row) => {
+    (old_row is none) == (new_row is none) or method_matches_round(after, key)
   }) and after.methods.all_changes(before.methods, (key, _, _) => method_matches_round(after, key))
 }
 
@@ -42,24 +43,28 @@ fn leads_on(db: State, id: Str, number: Int) -> Bool {
 }
 
 pub fn new_rounds_follow_a_claim(before: State, after: State) -> Bool {
-  after.rounds.all_changes(before.rounds, (key, was, now) => {
+  after.rounds.all_changes(before.rounds, (key, old_row, new_row) => {
     (id, number) = key
-    was is not none
+    old_row is not none
       or number <= 1
-      or (now?.status == :open
-        and not has_claims(now)
+      or (new_row?.status == :open
+        and not has_claims(new_row)
         and has_claims(before.rounds.get((id, number - 1))))
   })
 }
 
 // This covers the change that supersedes a round too.
 pub fn earlier_rounds_are_kept(before: State, after: State) -> Bool {
-  after.rounds.all_changes(before.rounds, (_, was, now) => {
-    saved = now else return true
-    if saved.status == :superseded { was?.brief == saved.brief } else { was?.status != :superseded }
+  after.rounds.all_changes(before.rounds, (_, old_row, new_row) => {
+    saved = new_row else return true
+    if saved.status == :superseded {
+      old_row?.brief == saved.brief
+    } else {
+      old_row?.status != :superseded
+    }
   })
-    and after.methods.all_changes(before.methods, (key, was, now) => {
-      was == now or after.rounds.get(key)?.status != :superseded
+    and after.methods.all_changes(before.methods, (key, old_row, new_row) => {
+      old_row == new_row or after.rounds.get(key)?.status != :superseded
     })
 }
 
@@ -70,13 +75,13 @@ pub fn new_claims_are_genuine(
   after: State,
   user_id: Str,
   is_editor: Bool,
-  at: Moment,
+  now: Moment,
 ) -> Bool {
-  after.rounds.all_changes(before.rounds, (key, was, now) => {
-    saved = now else return true
-    is_open = saved.status == :open and not has_passed(saved.brief.due, at)
+  after.rounds.all_changes(before.rounds, (key, old_row, new_row) => {
+    saved = new_row else return true
+    is_open = saved.status == :open and not has_passed(saved.brief.due, now)
     saved.claims.all((tester_id, claimed) => {
-      claim_in(was, tester_id) is not none
+      claim_in(old_row, tester_id) is not none
         or (tester_id == user_id
           and not is_editor
           and is_open
@@ -122,25 +127,28 @@ fn is_moved_from(
 }
 
 pub fn claims_are_unaltered(before: State, after: State) -> Bool {
-  after.rounds.all_changes(before.rounds, (_, was, now) => {
-    earlier = was else return true
-    earlier.claims.all((tester_id, claimed) => (claim_in(now, tester_id) else claimed) == claimed)
+  after.rounds.all_changes(before.rounds, (_, old_row, new_row) => {
+    earlier = old_row else return true
+    earlier.claims.all(
+      (tester_id, claimed) => (claim_in(new_row, tester_id) else claimed) == claimed
+    )
   })
 }
 
 pub fn others_keep_their_places(before: State, after: State, user_id: Str) -> Bool {
-  after.rounds.all_changes(before.rounds, (_, was, now) => {
-    earlier = was else return true
+  after.rounds.all_changes(before.rounds, (_, old_row, new_row) => {
+    earlier = old_row else return true
     earlier.claims.all(
-      (tester_id, _) => tester_id == user_id or claim_in(now, tester_id) is not none
+      (tester_id, _) => tester_id == user_id or claim_in(new_row, tester_id) is not none
     )
   })
 }
 
 // A place is only freed by a change that leaves the rest of its round alone.
-pub fn changed_recipes_keep_their_cooks(before: State, after: State) -> Bool {
-  after.rounds.all_changes(before.rounds, (_, was, now) => {
-    (was?.brief == now?.brief and was?.status == now?.status) or keeps_cooks(was, now)
+pub fn changed_rounds_keep_their_cooks(before: State, after: State) -> Bool {
+  after.rounds.all_changes(before.rounds, (_, old_row, new_row) => {
+    (old_row?.brief == new_row?.brief and old_row?.status == new_row?.status)
+      or keeps_cooks(old_row, new_row)
   })
     and after.methods.all_changes(before.methods, (key, _, _) => {
       keeps_cooks(before.rounds.get(key), after.rounds.get(key))
@@ -148,21 +156,21 @@ pub fn changed_recipes_keep_their_cooks(before: State, after: State) -> Bool {
 }
 
 pub fn claimed_text_stays_put(before: State, after: State) -> Bool {
-  after.rounds.all_changes(before.rounds, (_, was, now) => {
-    not has_claims(now)
-      or (was?.brief.ingredients == now?.brief.ingredients
-        and was?.brief.minutes == now?.brief.minutes)
+  after.rounds.all_changes(before.rounds, (_, old_row, new_row) => {
+    not has_claims(new_row)
+      or (old_row?.brief.ingredients == new_row?.brief.ingredients
+        and old_row?.brief.minutes == new_row?.brief.minutes)
   })
-    and after.methods.all_changes(before.methods, (key, was, now) => {
-      was == now or not has_claims(after.rounds.get(key))
+    and after.methods.all_changes(before.methods, (key, old_row, new_row) => {
+      old_row == new_row or not has_claims(after.rounds.get(key))
     })
 }
 
 fn has_claims(saved: Round?) -> Bool { saved is some(row) and row.claims.size > 0 }
 
-fn keeps_cooks(was: Round?, now: Round?) -> Bool {
-  earlier = was else return true
-  earlier.claims.all((tester_id, _) => claim_in(now, tester_id) is not none)
+fn keeps_cooks(old_row: Round?, new_row: Round?) -> Bool {
+  earlier = old_row else return true
+  earlier.claims.all((tester_id, _) => claim_in(new_row, tester_id) is not none)
 }
 
 fn claim_in(saved: Round?, tester_id: Str) -> Claim? { copy try (try saved).claims.get(tester_id) }
@@ -170,47 +178,47 @@ fn claim_in(saved: Round?, tester_id: Str) -> Claim? { copy try (try saved).clai
 // ## Reports
 
 pub fn writes_only_own_reports(before: State, after: State, user_id: Str) -> Bool {
-  after.reports.all_changes(before.reports, (key, was, now) => {
-    key.0 == user_id or not is_sending(was, now)
+  after.reports.all_changes(before.reports, (key, old_row, new_row) => {
+    key.0 == user_id or not is_sending(old_row, new_row)
   })
 }
 
 pub fn reports_are_sent_in_turn(before: State, after: State) -> Bool {
-  after.reports.all_changes(before.reports, (_, was, now) => {
-    was is none or was?.review == :sent_back or not is_sending(was, now)
+  after.reports.all_changes(before.reports, (_, old_row, new_row) => {
+    old_row is none or old_row?.review == :sent_back or not is_sending(old_row, new_row)
   })
 }
 
 // Whether the change does any part of what sending a report does.
-fn is_sending(was: Report?, now: Report?) -> Bool {
-  saved = now else return false
-  was?.findings != saved.findings
-    or was?.sent_at != saved.sent_at
-    or (saved.review == :waiting and was?.review != :waiting)
+fn is_sending(old_row: Report?, new_row: Report?) -> Bool {
+  saved = new_row else return false
+  old_row?.findings != saved.findings
+    or old_row?.sent_at != saved.sent_at
+    or (saved.review == :waiting and old_row?.review != :waiting)
 }
 
 pub fn reviews_are_independent(before: State, after: State, user_id: Str, is_editor: Bool) -> Bool {
-  after.reports.all_changes(before.reports, (key, _, now) => {
-    saved = now else return true
+  after.reports.all_changes(before.reports, (key, _, new_row) => {
+    saved = new_row else return true
     (is_editor and key.0 != user_id) or (saved.review == :waiting and saved.question is none)
   })
 }
 
 pub fn questions_come_with_sending_back(before: State, after: State) -> Bool {
-  after.reports.all_changes(before.reports, (_, was, now) => {
-    saved = now else return true
+  after.reports.all_changes(before.reports, (_, old_row, new_row) => {
+    saved = new_row else return true
     match saved.review {
       :sent_back => saved.question is not none
       :waiting => saved.question is none
-      :accepted => saved.question == was?.question
+      :accepted => saved.question == old_row?.question
     }
   })
 }
 
 pub fn answers_stay_with_their_questions(before: State, after: State) -> Bool {
-  after.reports.all_changes(before.reports, (_, was, now) => {
-    saved = now else return true
-    earlier = was else return saved.answered.is_empty()
+  after.reports.all_changes(before.reports, (_, old_row, new_row) => {
+    saved = new_row else return true
+    earlier = old_row else return saved.answered.is_empty()
     match (earlier.review, saved.review) {
       (:sent_back, :waiting) => added_exchange(earlier, saved) is not none
 
@@ -235,45 +243,49 @@ fn added_exchange(earlier: Report, saved: Report) -> Exchange? {
   if added.question == opened(earlier.question) { added } else { none }
 }
 
-pub fn questions_are_dated(before: State, after: State, at: Moment) -> Bool {
-  after.reports.all_changes(before.reports, (_, was, now) => {
-    saved = now else return true
-    if saved.review == :sent_back { saved.asked_at == at } else { saved.asked_at == was?.asked_at }
+pub fn questions_are_dated(before: State, after: State, now: Moment) -> Bool {
+  after.reports.all_changes(before.reports, (_, old_row, new_row) => {
+    saved = new_row else return true
+    if saved.review == :sent_back {
+      saved.asked_at == now
+    } else {
+      saved.asked_at == old_row?.asked_at
+    }
   })
 }
 
 // A place can't go without its report, so this keeps both.
-pub fn testers_have_time_to_answer(before: State, after: State, user_id: Str, at: Moment) -> Bool {
-  after.reports.all_changes(before.reports, (key, was, now) => {
-    asked_at = was?.asked_at else return true
-    now is not none or key.0 == user_id or at >= asked_at + 168h
+pub fn testers_have_time_to_answer(before: State, after: State, user_id: Str, now: Moment) -> Bool {
+  after.reports.all_changes(before.reports, (key, old_row, new_row) => {
+    asked_at = old_row?.asked_at else return true
+    new_row is not none or key.0 == user_id or now >= asked_at + 168h
   })
 }
 
 pub fn reports_are_kept(before: State, after: State) -> Bool {
-  after.reports.all_changes(before.reports, (_, was, now) => match was?.review {
+  after.reports.all_changes(before.reports, (_, old_row, new_row) => match old_row?.review {
     some(:accepted) => false
-    some(:waiting) => now is not none
+    some(:waiting) => new_row is not none
     some(:sent_back) | none => true
   })
 }
 
 pub fn reports_only_go_with_their_places(before: State, after: State) -> Bool {
-  after.reports.all_changes(before.reports, (key, _, now) => {
+  after.reports.all_changes(before.reports, (key, _, new_row) => {
     (tester_id, round) = (key.0, round_of(key))
-    now is not none or claim_in(after.rounds.get(round), tester_id) is none
+    new_row is not none or claim_in(after.rounds.get(round), tester_id) is none
   })
 }
 
 // The owner decides which tester can read each part.
 pub fn testers_own_their_reports(before: State, after: State) -> Bool {
-  after.reports.all_changes(before.reports, (key, was, now) => {
-    saved = now else return true
-    (saved.findings.owner == key.0 or saved.findings == was?.findings)
+  after.reports.all_changes(before.reports, (key, old_row, new_row) => {
+    saved = new_row else return true
+    (saved.findings.owner == key.0 or saved.findings == old_row?.findings)
       and (saved.question is none
         or saved.question?.owner == key.0
-        or saved.question == was?.question)
-      and (owns_answers(key, now) or not owns_answers(key, was))
+        or saved.question == old_row?.question)
+      and (owns_answers(key, new_row) or not owns_answers(key, old_row))
   })
 }
 
@@ -283,14 +295,15 @@ fn owns_answers(key: ClaimKey, sent: Report?) -> Bool {
 }
 
 pub fn reports_have_claims(before: State, after: State) -> Bool {
-  after.reports.all_changes(before.reports, (key, _, now) => {
+  after.reports.all_changes(before.reports, (key, _, new_row) => {
     (tester_id, round) = (key.0, round_of(key))
-    now is none or claim_in(after.rounds.get(round), tester_id) is not none
+    new_row is none or claim_in(after.rounds.get(round), tester_id) is not none
   })
-    and after.rounds.all_changes(before.rounds, (round, was, now) => {
-      earlier = was else return true
+    and after.rounds.all_changes(before.rounds, (round, old_row, new_row) => {
+      earlier = old_row else return true
       earlier.claims.all((tester_id, _) => {
-        claim_in(now, tester_id) is not none or not after.reports.has(place_in(round, tester_id))
+        claim_in(new_row, tester_id) is not none
+          or not after.reports.has(place_in(round, tester_id))
       })
     })
 }
@@ -304,12 +317,12 @@ fn opened<T: Copy + Owned>(part: Private<T>?) -> T? {
 // ## Failures
 
 pub fn freed_failures_are_remembered(before: State, after: State) -> Bool {
-  after.reports.all_changes(before.reports, (key, was, now) => {
+  after.reports.all_changes(before.reports, (key, old_row, new_row) => {
     round = round_of(key)
     claimed = claim_in(before.rounds.get(round), key.0) else return true
-    findings = opened(was?.findings) else return true
+    findings = opened(old_row?.findings) else return true
     failure = Failure { outcome: findings.outcome, kitchen: claimed.kitchen }
-    now is not none
+    new_row is not none
       or findings.outcome == :worked
       or failures_in(after, round).count(it => it == failure)
         > failures_in(before, round).count(it => it == failure)
@@ -318,21 +331,21 @@ pub fn freed_failures_are_remembered(before: State, after: State) -> Bool {
 
 pub fn failures_last_as_long_as_their_text(before: State, after: State) -> Bool {
   after.failures.all_changes(before.failures, (key, _, _) => follows_text(before, after, key))
-    and after.rounds.all_changes(before.rounds, (key, was, _) => {
-      was is none or follows_text(before, after, key)
+    and after.rounds.all_changes(before.rounds, (key, old_row, _) => {
+      old_row is none or follows_text(before, after, key)
     })
-    and after.methods.all_changes(before.methods, (key, was, _) => {
-      was is none or follows_text(before, after, key)
+    and after.methods.all_changes(before.methods, (key, old_row, _) => {
+      old_row is none or follows_text(before, after, key)
     })
 }
 
 // A round that's deleted has lost its text too.
 fn follows_text(before: State, after: State, key: RoundKey) -> Bool {
-  (was, now) = (before.rounds.get(key), after.rounds.get(key))
+  (old_row, new_row) = (before.rounds.get(key), after.rounds.get(key))
   (earlier, later) = (failures_in(before, key), failures_in(after, key))
-  is_same_text = now is not none
-    and was?.brief.ingredients == now?.brief.ingredients
-    and was?.brief.minutes == now?.brief.minutes
+  is_same_text = new_row is not none
+    and old_row?.brief.ingredients == new_row?.brief.ingredients
+    and old_row?.brief.minutes == new_row?.brief.minutes
     and before.methods.get(key) == after.methods.get(key)
   if is_same_text { begins_with(later, earlier) } else { later.is_empty() }
 }
@@ -346,8 +359,8 @@ fn begins_with<T: Equal>(list: [T], start: [T]) -> Bool {
 // ## Payments
 
 pub fn payments_are_earned(before: State, after: State, user_id: Str, is_editor: Bool) -> Bool {
-  after.payments.all_changes(before.payments, (key, _, now) => {
-    payment = now else return true
+  after.payments.all_changes(before.payments, (key, _, new_row) => {
+    payment = new_row else return true
     (tester_id, round) = (key.0, round_of(key))
     is_editor
       and tester_id != user_id

@@ -18,10 +18,10 @@ import ./helpers/steps {
 import ./helpers/stories { reported }
 import ./main { play }
 import ./payments
-import ./recipe { Lines }
 import ./recipes { Manuscript }
 import ./report { Outcome }
 import ./reports
+import ./round { Lines }
 
 with scenarios
 

@@ -6,9 +6,9 @@ import server/private_rows { Private }
 import server/saved_state
 import server/store
 import ../share/kitchen { Kitchen }
-import ./recipe { Fee, Lines, Round, RoundKey }
 import ./report { Failure, Report }
 import ./roles { Role }
+import ./round { Fee, Lines, Round, RoundKey }
 import ./rules
 
 // A form shows the message that follows each `where`.
@@ -126,13 +126,13 @@ pub State is saved_state.Stored {
     kept_kitchens = tx.keeps_rule("nobody describes someone else's kitchen", own_kitchen)
     proved require kept_kitchens
 
-    same_recipes = rules.recipes_read_the_same(before, after)
+    same_recipes = rules.rounds_read_the_same(before, after)
     kept_recipes = tx.keeps_rule("only an editor changes a recipe", is_editor or same_recipes)
     proved require kept_recipes
 
     kept_posted = tx.keeps_rule(
       "a posted recipe never becomes a draft",
-      rules.posted_recipes_stay_posted(before, after),
+      rules.posted_rounds_stay_posted(before, after),
     )
     proved require kept_posted
 
@@ -166,7 +166,7 @@ pub State is saved_state.Stored {
 
     kept_cooks = tx.keeps_rule(
       "editing, closing, reopening or deleting a recipe never costs a tester their place",
-      rules.changed_recipes_keep_their_cooks(before, after),
+      rules.changed_rounds_keep_their_cooks(before, after),
     )
     proved require kept_cooks
 

@@ -3,8 +3,8 @@
 import time
 import ../share/kitchen { Stove }
 import ./helpers/samples { march, sample }
-import ./recipe { Brief, Claim, Status }
 import ./report { Exchange, Findings, Notes, Outcome, Review }
+import ./round { Brief, Claim, Status }
 
 const editor = Role.editor.rank()
 const gas = Kitchen { stove: :gas, experience: :expert }
@@ -126,14 +126,14 @@ test "only its tester or an editor frees a place" {
 }
 
 test "editing, closing, reopening or deleting a recipe never costs a tester their place" {
-  (was, now) = each((Status.open, Status.open), (:open, :closed), (:closed, :open))
+  (from, to) = each((Status.open, Status.open), (:open, :closed), (:closed, :open))
   var before = sample_state()
-  _ = before.rounds.update(("risotto", 1), saved => { saved.status = was })
+  _ = before.rounds.update(("risotto", 1), saved => { saved.status = from })
 
   keeps_ann = each(false, true)
-  brief = sample(if was == now { "Pea risotto" } else { "Risotto" }).brief
+  brief = sample(if from == to { "Pea risotto" } else { "Risotto" }).brief
   expect keeps_ann == is_allowed("bo", editor, before: before, current => {
-    current.rounds.put(("risotto", 1), Round { brief, status: now })
+    current.rounds.put(("risotto", 1), Round { brief, status: to })
     if keeps_ann { force_claim(edit current, "ann", gas_claim) }
   })
 }
@@ -337,9 +337,9 @@ fn with_report(saved: Report?) -> State {
   current
 }
 
-fn may_change_report(user_id: Str, role: Int, was: Report?, now: Report?) -> Bool {
-  is_allowed(user_id, role, before: with_report(was), current => {
-    if now is some(row) { current.reports.put(anns, row) } else { current.reports.remove(anns) }
+fn may_change_report(user_id: Str, role: Int, old_row: Report?, new_row: Report?) -> Bool {
+  is_allowed(user_id, role, before: with_report(old_row), current => {
+    if new_row is some(row) { current.reports.put(anns, row) } else { current.reports.remove(anns) }
   })
 }
 
@@ -604,7 +604,7 @@ test "a start takes just those rounds that count from 1, with all but the last s
   expect rules.rounds_are_in_sequence(State {}, saved) == ["", "1", "1>2", "1>2>3"].has(found)
 }
 
-test "a claim with no date follows its recipe's, and a question with no time gives no days" {
+test "a claim with no date follows its round's, and a question with no time gives no days" {
   undated = Claim { ..gas_claim, due: none }
   brief = Brief { ..sample("Risotto").brief, due: march(each(10, 20)) }
   expect undated.report_by(brief.due) == brief.due

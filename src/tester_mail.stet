@@ -7,9 +7,9 @@ import server/backend { Tx }
 import server/jobs
 import server/mail
 import ./mail_settings { Mailer }
-import ./recipe { Usd }
+import ./naming { has_rounds, name_of_round }
 import ./report { in_utc, time_to_answer }
-import ./rounds { has_rounds, name_of_round }
+import ./round { Usd }
 import ./state { ClaimKey, database, State }
 
 // What may have been overtaken by the time that a mail goes.

@@ -1,6 +1,6 @@
 // How amounts and times are written.
 import locale
-import ../../src/recipe { Usd }
+import ../../src/round { Usd }
 
 pub fn dollars(amount: Usd) -> Text {
   locale.money(amount, "USD", decimals: if amount.units % 100 == 0 { 0 } else { 2 })

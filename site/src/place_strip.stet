@@ -1,4 +1,4 @@
-// Draws a recipe's places as a row of burners.
+// Draws a round's places as a row of burners.
 import icons { Icon }
 import ../../share/drawing { Place, lay_out }
 import ../../share/kitchen { Kitchen }

@@ -1,4 +1,4 @@
-// A recipe's fee, requirements and places, and the button that claims one.
+// A round's fee, requirements and places, and the button that claims one.
 import calls
 import icons { Icon }
 import locale

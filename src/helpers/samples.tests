@@ -3,8 +3,8 @@ import time
 import ../../share/kitchen { Kitchen }
 import ../../share/places { Needs }
 import ../claims { Assignment }
-import ../recipe { Brief }
 import ../recipes { Manuscript }
+import ../round { Brief }
 
 // A scene starts on March 1.
 pub fn march(day: Int) -> time.Date { time.Date.of(2027, 3, day) else panic("March has 31 days") }

@@ -6,8 +6,8 @@ import ../board
 import ../claims { Assignment }
 import ../moves { Move }
 import ../payments { Debt }
-import ../recipe { Status }
 import ../recipes { Listing }
+import ../round { Status }
 import ./accounts { signed_in }
 
 pub fn latest_listing(editor: TestClient, id: Str) -> Listing {

@@ -9,10 +9,10 @@ import ../../share/places { Needs }
 import ../claims { Assignment }
 import ../moves
 import ../payments
-import ../recipe { Brief, Lines }
 import ../recipes { Manuscript }
 import ../report { Findings, Notes, Outcome }
 import ../reports { Answer }
+import ../round { Brief, Lines }
 import ./accounts { signed_in }
 import ./samples { sample, usual_needs }
 import ./shown { first_debt, latest_listing, moves_for, place_of, seen_as, seen_now }

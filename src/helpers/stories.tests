@@ -2,8 +2,8 @@
 import server/scenarios { TestClient }
 import ../../share/places { Needs }
 import ../main { set_clock }
-import ../recipe { Fee }
 import ../recipes
+import ../round { Fee }
 import ./accounts { signed_in, tester }
 import ./samples { any_three, june, sample }
 import ./steps { accept, claiming, conclude, posted, report_on, rewrite, starting }

@@ -1,4 +1,5 @@
-// A recipe is saved as its rounds. A form shows the message that follows each `where`.
+// One round of a recipe, as it's saved. A recipe has no row but its rounds'. A form shows the
+// message that follows each `where`.
 import time
 import ../share/kitchen { Kitchen }
 import ../share/places { Needs }

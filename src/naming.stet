@@ -1,6 +1,6 @@
-// What belongs to a whole recipe, and not to one of its rounds.
+// What a recipe and its rounds are called.
 import ../share/round_name { round_name }
-import ./recipe { RoundKey }
+import ./round { RoundKey }
 import ./state { Rounds, State }
 
 // An earlier round's row still has the title from before the next one started.
