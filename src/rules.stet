@@ -1,9 +1,12 @@
-// The tests that `State.rules` makes of every change. Each looks only at the rows that changed.
-// `old_row` is none for a row that's added, and `new_row` for one that's removed.
+// The tests that `State.rules` and `State.invariants` make of every change, in the groups that
+// src/state.stet has. Each looks only at the rows that changed. `old_row` is none for a row
+// that's added, and `new_row` for one that's removed.
 import server/private_rows { Private }
 import ./report { Exchange, Failure, Report }
 import ./round { Claim, Round, RoundKey, has_passed }
 import ./state { ClaimKey, State, place_in, round_of }
+
+// ## Rounds
 
 pub fn rounds_read_the_same(before: State, after: State) -> Bool {
   after.methods.all_changes(before.methods, (_, _, _) => false)
@@ -16,30 +19,6 @@ pub fn posted_rounds_stay_posted(before: State, after: State) -> Bool {
   after.rounds.all_changes(before.rounds, (_, old_row, new_row) => {
     new_row?.status != :draft or old_row is none or old_row?.status == :draft
   })
-}
-
-pub fn rounds_have_their_methods(before: State, after: State) -> Bool {
-  after.rounds.all_changes(before.rounds, (key, old_row, new_row) => {
-    (old_row is none) == (new_row is none) or method_matches_round(after, key)
-  }) and after.methods.all_changes(before.methods, (key, _, _) => method_matches_round(after, key))
-}
-
-fn method_matches_round(db: State, key: RoundKey) -> Bool {
-  if db.rounds.has(key) { db.methods.get(key)?.owner == key.0 } else { not db.methods.has(key) }
-}
-
-// ## Rounds
-
-pub fn rounds_are_in_sequence(before: State, after: State) -> Bool {
-  after.rounds.all_changes(before.rounds, (key, _, _) => {
-    (id, number) = key
-    number >= 1 and (number == 1 or leads_on(after, id, number - 1)) and leads_on(after, id, number)
-  })
-}
-
-// Whether the next round exists just if this one is superseded.
-fn leads_on(db: State, id: Str, number: Int) -> Bool {
-  db.rounds.has((id, number + 1)) == (db.rounds.get((id, number))?.status == :superseded)
 }
 
 pub fn new_rounds_follow_a_claim(before: State, after: State) -> Bool {
@@ -68,7 +47,7 @@ pub fn earlier_rounds_are_kept(before: State, after: State) -> Bool {
     })
 }
 
-// ## Claims
+// ## Places
 
 pub fn new_claims_are_genuine(
   before: State,
@@ -166,14 +145,10 @@ pub fn claimed_text_stays_put(before: State, after: State) -> Bool {
     })
 }
 
-fn has_claims(saved: Round?) -> Bool { saved is some(row) and row.claims.size > 0 }
-
 fn keeps_cooks(old_row: Round?, new_row: Round?) -> Bool {
   earlier = old_row else return true
   earlier.claims.all((tester_id, _) => claim_in(new_row, tester_id) is not none)
 }
-
-fn claim_in(saved: Round?, tester_id: Str) -> Claim? { copy try (try saved).claims.get(tester_id) }
 
 // ## Reports
 
@@ -203,6 +178,23 @@ pub fn reviews_are_independent(before: State, after: State, user_id: Str, is_edi
     (is_editor and key.0 != user_id) or (saved.review == :waiting and saved.question is none)
   })
 }
+
+pub fn reports_are_kept(before: State, after: State) -> Bool {
+  after.reports.all_changes(before.reports, (_, old_row, new_row) => match old_row?.review {
+    some(:accepted) => false
+    some(:waiting) => new_row is not none
+    some(:sent_back) | none => true
+  })
+}
+
+pub fn reports_only_go_with_their_places(before: State, after: State) -> Bool {
+  after.reports.all_changes(before.reports, (key, _, new_row) => {
+    (tester_id, round) = (key.0, round_of(key))
+    new_row is not none or claim_in(after.rounds.get(round), tester_id) is none
+  })
+}
+
+// ## Questions
 
 pub fn questions_come_with_sending_back(before: State, after: State) -> Bool {
   after.reports.all_changes(before.reports, (_, old_row, new_row) => {
@@ -262,58 +254,6 @@ pub fn testers_have_time_to_answer(before: State, after: State, user_id: Str, no
   })
 }
 
-pub fn reports_are_kept(before: State, after: State) -> Bool {
-  after.reports.all_changes(before.reports, (_, old_row, new_row) => match old_row?.review {
-    some(:accepted) => false
-    some(:waiting) => new_row is not none
-    some(:sent_back) | none => true
-  })
-}
-
-pub fn reports_only_go_with_their_places(before: State, after: State) -> Bool {
-  after.reports.all_changes(before.reports, (key, _, new_row) => {
-    (tester_id, round) = (key.0, round_of(key))
-    new_row is not none or claim_in(after.rounds.get(round), tester_id) is none
-  })
-}
-
-// The owner decides which tester can read each part.
-pub fn testers_own_their_reports(before: State, after: State) -> Bool {
-  after.reports.all_changes(before.reports, (key, old_row, new_row) => {
-    saved = new_row else return true
-    (saved.findings.owner == key.0 or saved.findings == old_row?.findings)
-      and (saved.question is none
-        or saved.question?.owner == key.0
-        or saved.question == old_row?.question)
-      and (owns_answers(key, new_row) or not owns_answers(key, old_row))
-  })
-}
-
-fn owns_answers(key: ClaimKey, sent: Report?) -> Bool {
-  saved = sent else return true
-  saved.answered.all(it => it.owner == key.0)
-}
-
-pub fn reports_have_claims(before: State, after: State) -> Bool {
-  after.reports.all_changes(before.reports, (key, _, new_row) => {
-    (tester_id, round) = (key.0, round_of(key))
-    new_row is none or claim_in(after.rounds.get(round), tester_id) is not none
-  })
-    and after.rounds.all_changes(before.rounds, (round, old_row, new_row) => {
-      earlier = old_row else return true
-      earlier.claims.all((tester_id, _) => {
-        claim_in(new_row, tester_id) is not none
-          or not after.reports.has(place_in(round, tester_id))
-      })
-    })
-}
-
-// What a private part of a report holds, whoever owns it.
-fn opened<T: Copy + Owned>(part: Private<T>?) -> T? {
-  stored = try part
-  copy try stored.read(private_rows.read_as(stored.owner))
-}
-
 // ## Failures
 
 pub fn freed_failures_are_remembered(before: State, after: State) -> Bool {
@@ -352,10 +292,6 @@ fn follows_text(before: State, after: State, key: RoundKey) -> Bool {
 
 fn failures_in(db: State, key: RoundKey) -> List<Failure> { db.failures.get(key) else [] }
 
-fn begins_with<T: Equal>(list: [T], start: [T]) -> Bool {
-  start.size <= list.size and list[..start.size] == start
-}
-
 // ## Payments
 
 pub fn payments_are_earned(before: State, after: State, user_id: Str, is_editor: Bool) -> Bool {
@@ -367,4 +303,80 @@ pub fn payments_are_earned(before: State, after: State, user_id: Str, is_editor:
       and after.reports.get(key)?.review == :accepted
       and claim_in(after.rounds.get(round), tester_id)?.fee == payment.amount
   })
+}
+
+// ## Invariants
+
+pub fn reports_have_claims(before: State, after: State) -> Bool {
+  after.reports.all_changes(before.reports, (key, _, new_row) => {
+    (tester_id, round) = (key.0, round_of(key))
+    new_row is none or claim_in(after.rounds.get(round), tester_id) is not none
+  })
+    and after.rounds.all_changes(before.rounds, (round, old_row, new_row) => {
+      earlier = old_row else return true
+      earlier.claims.all((tester_id, _) => {
+        claim_in(new_row, tester_id) is not none
+          or not after.reports.has(place_in(round, tester_id))
+      })
+    })
+}
+
+// The owner decides which tester can read each part.
+//
+// Each part is also let through if it was wrong already. That's only for the proof, which starts
+// from any rows at all, and so can't know that a part which a change carries over was right. No
+// saved part is ever wrong: a change can't make one, and at a start there's no old row, so each has
+// to be right.
+pub fn testers_own_their_reports(before: State, after: State) -> Bool {
+  after.reports.all_changes(before.reports, (key, old_row, new_row) => {
+    saved = new_row else return true
+    (saved.findings.owner == key.0 or saved.findings == old_row?.findings)
+      and (saved.question is none
+        or saved.question?.owner == key.0
+        or saved.question == old_row?.question)
+      and (owns_answers(key, new_row) or not owns_answers(key, old_row))
+  })
+}
+
+fn owns_answers(key: ClaimKey, sent: Report?) -> Bool {
+  saved = sent else return true
+  saved.answered.all(it => it.owner == key.0)
+}
+
+pub fn rounds_have_their_methods(before: State, after: State) -> Bool {
+  after.rounds.all_changes(before.rounds, (key, old_row, new_row) => {
+    (old_row is none) == (new_row is none) or method_matches_round(after, key)
+  }) and after.methods.all_changes(before.methods, (key, _, _) => method_matches_round(after, key))
+}
+
+fn method_matches_round(db: State, key: RoundKey) -> Bool {
+  if db.rounds.has(key) { db.methods.get(key)?.owner == key.0 } else { not db.methods.has(key) }
+}
+
+pub fn rounds_are_in_sequence(before: State, after: State) -> Bool {
+  after.rounds.all_changes(before.rounds, (key, _, _) => {
+    (id, number) = key
+    number >= 1 and (number == 1 or leads_on(after, id, number - 1)) and leads_on(after, id, number)
+  })
+}
+
+// Whether the next round exists just if this one is superseded.
+fn leads_on(db: State, id: Str, number: Int) -> Bool {
+  db.rounds.has((id, number + 1)) == (db.rounds.get((id, number))?.status == :superseded)
+}
+
+// ## What several groups use
+
+fn has_claims(saved: Round?) -> Bool { saved is some(row) and row.claims.size > 0 }
+
+fn claim_in(saved: Round?, tester_id: Str) -> Claim? { copy try (try saved).claims.get(tester_id) }
+
+// What a private part of a report holds, whoever owns it.
+fn opened<T: Copy + Owned>(part: Private<T>?) -> T? {
+  stored = try part
+  copy try stored.read(private_rows.read_as(stored.owner))
+}
+
+fn begins_with<T: Equal>(list: [T], start: [T]) -> Bool {
+  start.size <= list.size and list[..start.size] == start
 }
