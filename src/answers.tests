@@ -4,6 +4,7 @@ import test_tabs { css }
 import server/scenarios { TestClient, becomes_true, stored_rows, wait }
 import ./claims { Assignment }
 import ./helpers/accounts { signed_in }
+import ./helpers/samples { unanswered }
 import ./helpers/shown { conversation, place_of, seen_now }
 import ./helpers/steps {
   accept, answer_on, answer_question, answering, ask, claiming, give_back, report_on,
@@ -146,7 +147,10 @@ test "a report can be accepted after more questions and answers than one request
     for _ in 0..64 {
       editor.send(Server.reports.send_back(Seen.of(assignment), longest))
       _ = cy.send(
-        answering(Assignment { ..assignment, stage: :sent_back, question: longest }, longest)
+        answering(
+          Assignment { ..assignment, stage: :sent_back, question: unanswered(longest) },
+          longest,
+        )
       )
       assignment = place_of(cy, id)
     }

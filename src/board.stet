@@ -3,11 +3,11 @@ import time
 import server/backend { Now, User }
 import ../share/kitchen { Kitchen }
 import ./access { TakenPlace, Standing }
-import ./claims { Assignment, assignment_of }
+import ./claims { Card, card }
 import ./moves { Move }
 import ./naming { title_of }
 import ./recipes { Listing }
-import ./report { Exchange, Failure }
+import ./report { Failure }
 import ./roles
 import ./round { Round, RoundKey, Usd, has_passed }
 import ./state { State, place_in }
@@ -25,14 +25,8 @@ pub data Posting {
   due: time.Date,
 }
 
-// `answered` goes with `own`.
-pub data RoundPage {
-  posting: Posting,
-  method: Text?,
-  own: Assignment?,
-  answered: List<Exchange>,
-  failures: List<Failure>,
-}
+// `own` is this user's place in the round, if they have one.
+pub data RoundPage { posting: Posting, method: Text?, own: Card?, failures: List<Failure> }
 
 // For an editor, `earlier` has every other round, newest first. For a tester it has the one that
 // they're reading, unless that's the latest. `moves` has one for each of their places that can
@@ -154,11 +148,10 @@ fn round_page(db: State, user: User, now: Moment, round: (RoundKey, Round)) -> R
     method: access.method(db, user, key),
     own: if saved.claims.get(user.id) is some(claimed) {
       place = TakenPlace(place_in(key, user.id), claimed, title_of(db.rounds, key.0), saved)
-      assignment_of(db, user, now, place)
+      card(db, user, now, place)
     } else {
       none
     },
-    answered: access.exchanges(user, db.reports.get(place_in(key, user.id))),
     failures: access.failures(db, user, key),
   }
 }

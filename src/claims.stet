@@ -9,10 +9,13 @@ import ./access { TakenPlace, Standing }
 import ./account
 import ./naming { has_rounds, name_of_round }
 import ./recipes { Listing, check_latest }
-import ./report { Exchange, Failure, Findings, Review, in_utc }
+import ./report { Exchange, Failure, Findings, QuestionState, Report, Review, in_utc }
 import ./round { Claim, Round, Usd, has_passed }
 import ./state { ClaimKey, State, round_of }
 import ./tester_mail
+
+// A report's latest question, if it isn't among those that have been answered.
+pub data Question { words: Text, state: QuestionState }
 
 // A claim, as it's shown to its tester and to editors. `due` is the tester's own date. It has
 // `kept_until` while they still have time to answer a question.
@@ -32,7 +35,7 @@ pub data Assignment {
   is_overdue: Bool,
   sent_at: Moment?,
   findings: Findings?,
-  question: Text?,
+  question: Question?,
   kept_until: Moment?,
 }
 
@@ -43,6 +46,14 @@ table stage_of(review: Review?) -> Stage {
   some(:waiting)   => :in_review
   some(:sent_back) => :sent_back
   some(:accepted)  => :accepted
+}
+
+fn question_of(user: User, sent: Report?) -> Question? {
+  saved = try sent
+  Question {
+    words: try access.report_part(user, saved.question),
+    state: try saved.question_state(),
+  }
 }
 
 pub fn assignment_of(db: State, user: User, now: Moment, place: TakenPlace) -> Assignment {
@@ -95,7 +106,7 @@ pub fn assignment_of(db: State, user: User, now: Moment, place: TakenPlace) -> A
     is_overdue: stage.is_testers_turn() and kept_until is none and has_passed(due, now),
     sent_at: sent?.sent_at,
     findings: access.report_part(user, sent?.findings),
-    question: access.report_part(user, sent?.question),
+    question: question_of(user, sent),
     kept_until,
   }
 }

@@ -8,10 +8,10 @@ import ../share/places { Needs }
 import ../share/stage { Stage }
 import ./access { Standing }
 import ./board { RoundPage }
-import ./claims { Assignment }
+import ./claims { Assignment, Card }
 import ./desk { Progress }
 import ./helpers/accounts { id_of, invited, set_kitchen, signed_in }
-import ./helpers/samples { made_up, march, sample }
+import ./helpers/samples { made_up, march, sample, unanswered }
 import ./helpers/shown { places_of }
 import ./helpers/steps { answering, posted }
 import ./main { play, restart }
@@ -20,7 +20,7 @@ import ./moves { Move }
 import ./payments { Debt, OwedFee }
 import ./people
 import ./recipes { Listing, Manuscript }
-import ./report { Exchange, Findings, Outcome }
+import ./report { Findings, Outcome }
 import ./reports
 import ./round { Usd }
 
@@ -291,7 +291,11 @@ fn Running.take_step(edit self, model: Model, step: Step) {
     }
     :answer => {
       findings = Findings { outcome: step.outcome, minutes: 60, notes: step.words }
-      assignment = Assignment { ..@assignment(step, round.number), question: step.written_for }
+      assignment = Assignment {
+        ..@assignment(step, round.number),
+        question: step.written_for.map(words => unanswered(words)),
+      }
+
       _ = client.send(answering(assignment, step.answer, findings))
     }
     :draft | :publish => {
@@ -395,16 +399,21 @@ fn Running.check_recipe(self, model: Model, person: Person, round: RoundIndex) {
 
   shown = client.send(Server.claims.on_recipe(id))
   for card in shown {
-    (assignment, place) = (card.assignment, @as_place(card.assignment, card.answered))
+    (assignment, place) = (card.assignment, @as_place(card))
     expect card.may_review == (is_editor and place.tester != person)
     expect card.has_rounds == (model.recipe_rounds(round).size > 1)
+    if assignment.question is some(question) {
+      expect question.state
+        == (if place.stage == :sent_back { :awaits_answer } else { :report_accepted })
+    }
+
     expect assignment.title == model.rounds[latest].written.brief.title
     expect assignment.stated_minutes == model.rounds[place.round].written.brief.minutes
     expect (assignment.due, assignment.is_overdue)
       == (model.due(place.tester, place.round), model.is_overdue(place))
   }
 
-  expect in_order(shown.map(card => @as_place(card.assignment, card.answered)))
+  expect in_order(shown.map(card => @as_place(card)))
     == in_order(model.recipe_places(round).filter(it => is_editor or it.tester == person))
 }
 
@@ -418,7 +427,7 @@ fn Running.check_round(self, model: Model, person: Person, round: RoundIndex, pa
     == model.cooks(round).sorted_by(it => (Int(it.stove), Int(it.experience)))
   expect page.posting.fee == (own?.fee else written.brief.fee)
   expect page.posting.due == model.due(person, round)
-  expect page.own.map(assignment => @as_place(assignment, page.answered)) == own
+  expect page.own.map(card => @as_place(card)) == own
   expect page.failures.map(it => (it.outcome, it.kitchen))
     == model.rounds[round].failures.filter(_ => model.editors.has(person))
   is_entitled = model.editors.has(person) or own is not none
@@ -431,9 +440,8 @@ fn Running.check_lists(self, model: Model, person: Person) {
     model.rounds.filter(it => it.status == :open and not model.is_past_due(it.written.brief))
   expect client.send(Server.board.postings()).map(posting => posting.listing.brief)
     == on_board.sorted_by(it => (it.written.brief.due, it.recipe)).map(it => it.written.brief)
-  expect in_order(
-    client.send(Server.claims.mine()).map(card => @as_place(card.assignment, card.answered))
-  ) == in_order(model.places.filter(place => place.tester == person))
+  expect in_order(client.send(Server.claims.mine()).map(card => @as_place(card)))
+    == in_order(model.places.filter(place => place.tester == person))
   if not model.editors.has(person) { return }
 
   rows = client.send(Server.desk.overviews())
@@ -448,9 +456,8 @@ fn Running.check_lists(self, model: Model, person: Person) {
     expect row.fees == places.sum(place => place.fee)
   }
 
-  expect in_order(
-    client.send(Server.reports.unread()).map(card => @as_place(card.assignment, card.answered))
-  ) == in_order(model.places.filter(place => place.stage == :in_review))
+  expect in_order(client.send(Server.reports.unread()).map(card => @as_place(card)))
+    == in_order(model.places.filter(place => place.stage == :in_review))
   owed = client.send(Server.payments.owed())
   expect owed.flat_map(payee => payee.debt.fees.map(fee => "{payee.name} {fee.amount}")).sorted()
     == fees_at(model, :accepted)
@@ -458,7 +465,8 @@ fn Running.check_lists(self, model: Model, person: Person) {
     == fees_at(model, :paid)
 }
 
-fn Running.as_place(self, assignment: Assignment, answered: [Exchange]) -> Place {
+fn Running.as_place(self, card: Card) -> Place {
+  Card { assignment, answered, .. } = card
   rounds =
     List.filled_by(@recipe_ids.size, at => at).filter(at => @recipe_ids[at] == assignment.recipe_id)
   Place {
@@ -469,7 +477,7 @@ fn Running.as_place(self, assignment: Assignment, answered: [Exchange]) -> Place
     stage: assignment.stage,
     notes: assignment.findings?.notes,
     outcome: assignment.findings?.outcome,
-    question: assignment.question,
+    question: assignment.question?.words,
     answered: answered.map(it => (Text(it.question), Text(it.answer))),
     hours_to_answer: assignment.kept_until.map(
       end => (end.ms() - checkpoint().at).ceil_div(3_600_000)

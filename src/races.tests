@@ -8,7 +8,7 @@ import ../share/places { Needs }
 import ./board
 import ./claims
 import ./helpers/accounts { invited, signed_in, tester }
-import ./helpers/samples { sample, superseded }
+import ./helpers/samples { sample, superseded, unanswered }
 import ./helpers/shown { first_debt, mails_to, methods_for, place_of, places_of, seen_as, terms_of }
 import ./helpers/steps {
   accepting, answering, ask, asking, claiming, closing, freeing, moving, posted, starting,
@@ -256,7 +256,7 @@ test "an answer races the replacing of its question" {
       expect card.answered == [Exchange { question: "Which pan?", answer: "A wok." }]
         and card.assignment.question is none
     } else {
-      expect card.answered == [] and card.assignment.question == "Salt?"
+      expect card.answered == [] and card.assignment.question == unanswered("Salt?")
     }
   })
 }

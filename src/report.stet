@@ -22,8 +22,8 @@ pub type Review = waiting | sent_back | accepted
 pub data Exchange { question: Notes, answer: Notes }
 
 // The tester owns every private part. `question` moves to the end of `answered` when they answer
-// it, unless an earlier build took the report's own words as the answer. `asked_at` is the latest
-// question's time, and is none for one from before those times were saved.
+// it, and until then `question_state` says how it stands. `asked_at` is the latest question's time,
+// and is none for one from before those times were saved.
 pub data Report {
   review: Review,
   sent_at: Moment,
@@ -31,6 +31,21 @@ pub data Report {
   question: Private<Notes>?,
   asked_at: Moment?,
   answered: List<Private<Exchange>> = [],
+}
+
+// Why a question has no answer of its own.
+pub type QuestionState =
+  | awaits_answer
+  | report_accepted
+  | answered_by_report  // An earlier build had no box for an answer, so the report was sent again.
+
+pub fn Report.question_state(self) -> QuestionState? {
+  if @question is none { return none }
+  match @review {
+    :sent_back => :awaits_answer
+    :accepted => :report_accepted
+    :waiting => :answered_by_report
+  }
 }
 
 pub const time_to_answer = 168h

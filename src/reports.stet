@@ -84,7 +84,7 @@ export mutation answer(
     fail calls.invalid("No question is waiting for your answer.")
   }
 
-  question = assignment.question else panic("a report is sent back with a question")
+  question = assignment.question?.words else panic("a report is sent back with a question")
   given = change.over(Answer { findings: assignment.findings })
   findings = given.findings else fail calls.invalid("Fill in your report first.")
   words = given.words else fail calls.invalid("Answer the question first.", field: "words")
@@ -130,18 +130,18 @@ export mutation send_back(
   }
 
   (key, found) = under_review(db, user, now, seen)
-
-  // An earlier build took the report's own words as the answer, and they may now be corrected.
-  saved = if found.review is :waiting and found.question is not none {
-    findings = access.report_part(user, some(found.findings)) else panic("an editor reads them all")
-    with_answer(user, key, found, findings.notes)
-  } else {
-    found
-  }
-
+  saved = ready_for_question(user, key, found)
   asked = Private(seen.value.tester_id, question)
   db.reports.put(key, Report { ..saved, review: :sent_back, question: asked, asked_at: now })
   tester_mail.tell_of_question(edit tx, key, name_of_round(db, round_of(key)))
+}
+
+// A new question takes the place of the last. If the report's own words were the answer to that,
+// they're first saved as one, since the tester may now correct them.
+fn ready_for_question(user: User, key: ClaimKey, saved: Report) -> Report {
+  if saved.question_state() != :answered_by_report { return saved }
+  findings = access.report_part(user, some(saved.findings)) else panic("an editor reads them all")
+  with_answer(user, key, saved, findings.notes)
 }
 
 fn under_review(db: State, user: User, now: Moment, seen: Seen<Assignment>) -> (ClaimKey, Report) {

@@ -1,6 +1,7 @@
 import test_tabs { css }
 import server/scenarios { becomes_true, move_clock, stored_rows, wait }
 import ./helpers/accounts { signed_in, tester }
+import ./helpers/samples { unanswered }
 import ./helpers/shown { place_of, seen_now }
 import ./helpers/steps {
   accept, answer_question, ask, claiming, close, freeing, posted, release, report_on,
@@ -136,7 +137,8 @@ test "an editor works through the reports, oldest first" with scenarios, test_ta
     tab.type("Your question", "Which pan?")
     tab.click("Send it back")
     expect tab.is_visible("No reports are waiting.") and tab.count(css("nav .badge")) == 0
-    expect place_of(bo, soup).stage is :accepted and place_of(ann, risotto).question == "Which pan?"
+    expect place_of(bo, soup).stage is :accepted
+      and place_of(ann, risotto).question == unanswered("Which pan?")
   })
 }
 

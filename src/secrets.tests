@@ -9,7 +9,7 @@ import ../share/places { Needs }
 import ./claims { Assignment }
 import ./helpers/accounts { id_of, invited, set_kitchen, signed_in, tester }
 import ./helpers/guesses { try_guesses }
-import ./helpers/samples { made_up, sample }
+import ./helpers/samples { made_up, sample, unanswered }
 import ./helpers/shown { first_debt, place_of, seen_now }
 import ./helpers/steps {
   accept, answer_question, answering, ask, claiming, freeing, moving, posted, report_on, starting,
@@ -190,7 +190,11 @@ test "a tester can't tell what an editor asked another on their recipe" {
       () => editor.post_call(Server.reports.send_back(seen, "Did you really cook it?")),
     )
 
-    try_guesses([bo], Assignment { ..seen.value, stage: :sent_back, question: "Which pan?" })
+    try_guesses([bo], Assignment {
+      ..seen.value,
+      stage: :sent_back,
+      question: unanswered("Which pan?"),
+    })
   })
 }
 

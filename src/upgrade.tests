@@ -24,7 +24,7 @@ const before_rounds = embed "before_rounds/"
 fn places_on(id: Str) -> List<Text> {
   signed_in("admin").send(Server.claims.on_recipe(id)).map(card => {
     assignment = card.assignment
-    words = "{assignment.findings?.notes else "-"} {assignment.question else "-"}"
+    words = "{assignment.findings?.notes else "-"} {assignment.question?.words else "-"}"
     "{assignment.tester_name} {assignment.round} {assignment.kitchen.stove.name} {assignment.fee} {assignment.stage.name} {words}"
   })
 }
@@ -48,7 +48,7 @@ test "each saved recipe becomes round 1, with its claims, reports, questions, fe
     expect editor.send(Server.payments.paid()).map(fee => fee.tester) == ["ann"]
 
     page = signed_in("cy").send(Server.board.recipe_page(rows[1].id, none)).latest
-    expect page.method == sample("Soup").method and page.own?.kept_until is not none
+    expect page.method == sample("Soup").method and page.own?.assignment.kept_until is not none
     wait(11m)
     expect mails_to("cy", since).map(mail => mail.starts_with("The editor has a question"))
       == [true]

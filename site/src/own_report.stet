@@ -3,24 +3,26 @@ import drafts
 import editing { Draft }
 import widgets/toasts
 import ../../share/replaced_question
-import ../../src/claims { Assignment }
-import ../../src/report { Exchange, Findings, Outcome }
+import ../../src/claims { Assignment, Card }
+import ../../src/report { Findings, Outcome }
 import ../../src/reports { Answer }
 import ./layout { Field, TextBox }
 import ./report_parts { Questions, ReportText, StageBadge, outcome_label }
 
-pub view OwnReport(assignment: Assignment, answered: [Exchange]) {
+pub view OwnReport(card: Card) {
+  assignment = card.assignment
+
   <div id="report-{assignment.round}" class="card stack">
     <div class="row"><h2>"Your report"</h2><StageBadge assignment={assignment}/></div>
     match assignment.stage {
       :cooking => <ReportForm assignment={assignment}/>
       :sent_back => {
-        <Questions assignment={assignment} answered={answered}/>
+        <Questions card={card}/>
         <AnswerForm assignment={assignment}/>
       }
       :in_review | :accepted | :paid => {
         <ReportText assignment={assignment}/>
-        <Questions assignment={assignment} answered={answered}/>
+        <Questions card={card}/>
       }
     }
   </div>
@@ -58,7 +60,7 @@ view AnswerForm(assignment: Assignment) {
     if typed.is_blank() {
       @draft.question.set(none)
     } else if @draft.question.value() is none {
-      @draft.question.set(assignment.question)
+      @draft.question.set(assignment.question?.words)
     }
   }
 

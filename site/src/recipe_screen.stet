@@ -133,8 +133,9 @@ view EditorsRound(page: RoundPage, testers: [Card], has_rounds: Bool) {
 // `children` go above the recipe's text.
 view RoundBody(page: RoundPage, moves: [Move] = [], on.move: Move, children: view()) {
   live brief = page.posting.listing.brief
+  live own = page.own?.assignment
 
-  if page.posting.listing.status is :superseded and page.own is some(assignment) {
+  if page.posting.listing.status is :superseded and @own is some(assignment) {
     <NewerRound moves={moves} from={assignment.round} on.choose={on.move(value)}>
       if assignment.stage.is_testers_turn() {
         "There's a newer round of this recipe, but you should still cook the text that you claimed, which is below."
@@ -144,15 +145,15 @@ view RoundBody(page: RoundPage, moves: [Move] = [], on.move: Move, children: vie
     </NewerRound>
   }
   <div class="with-aside">
-    <PlacesPanel posting={page.posting} own={page.own} moves={moves}/>
+    <PlacesPanel posting={page.posting} own={@own} moves={moves}/>
     <div class="stack">
       if not @brief.summary.is_blank() { <p class="headnote">{@brief.summary}</p> }
-      if page.own?.stage == :sent_back {
+      if @own?.stage == :sent_back {
         <p class="alert warning">
           <span>
             "The editor has a question about "
             <a href="#report-{number_of(page)}">"your report"</a> "."
-            if page.own?.kept_until is some(end) {
+            if @own?.kept_until is some(end) {
               " Your place is kept for your answer until {locale.date_time(end)}."
             }
           </span>
@@ -160,9 +161,7 @@ view RoundBody(page: RoundPage, moves: [Move] = [], on.move: Move, children: vie
       }
       children()
       <RecipeSheet ingredients={@brief.ingredients} method={page.method}/>
-      if page.own is some(assignment) {
-        <OwnReport assignment={assignment} answered={page.answered} key={assignment.round}/>
-      }
+      if page.own is some(card) { <OwnReport card={card} key={card.assignment.round}/> }
     </div>
   </div>
 }

@@ -2,7 +2,7 @@
 import widgets/relative_time { RelativeTime }
 import ../../share/round_name { round_name }
 import ../../src/claims { Assignment, Card }
-import ../../src/report { Exchange, Outcome }
+import ../../src/report { Outcome }
 import ./formats { cooking_time }
 
 pub table outcome_label(outcome: Outcome) -> Str {
@@ -72,24 +72,23 @@ fn overrun(minutes: Int) -> Text {
   " ({cooking_time(minutes.abs())} {if minutes > 0 { "over" } else { "under" }})"
 }
 
-pub view Questions(assignment: Assignment, answered: [Exchange]) {
-  for i, exchange in answered key i {
+pub view Questions(card: Card) {
+  for i, exchange in card.answered key i {
     <div class="exchange">
-      <Question words={exchange.question}/>
+      <Asked words={exchange.question}/>
       <p class="answer"><strong>"Answer: "</strong>{exchange.answer}</p>
     </div>
   }
-  if assignment.question is some(question) {
+  if card.assignment.question is some(question) {
     <div class="exchange">
-      <Question words={question}/>
-      // Only an earlier build took a report back with no answer of its own.
-      if assignment.stage is :in_review {
+      <Asked words={question.words}/>
+      if question.state is :answered_by_report {
         <p class="muted">"The report above was sent in answer."</p>
       }
     </div>
   }
 }
 
-view Question(words: Str) {
+view Asked(words: Str) {
   <p class="question"><strong>"The editor asked: "</strong>{words}</p>
 }

@@ -12,7 +12,7 @@ import ./report_parts { Questions, ReportText, StageBadge, what_is_remembered }
 
 // `children` go at the top of the card.
 pub view ReviewCard(card: Card, children: view()) {
-  Card { assignment, answered, may_review, .. } = card
+  Card { assignment, may_review, .. } = card
 
   <div class="card stack review">
     children()
@@ -28,7 +28,7 @@ pub view ReviewCard(card: Card, children: view()) {
       <div class="row end"><StageBadge assignment={assignment} may_review={may_review}/></div>
     </div>
     <ReportText assignment={assignment}/>
-    <Questions assignment={assignment} answered={answered}/>
+    <Questions card={card}/>
     if assignment.stage is :cooking | :sent_back | :in_review {
       <ReviewButtons assignment={assignment} may_review={may_review}/>
     }

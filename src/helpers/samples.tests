@@ -2,7 +2,7 @@
 import time
 import ../../share/kitchen { Kitchen }
 import ../../share/places { Needs }
-import ../claims { Assignment }
+import ../claims { Assignment, Question }
 import ../recipes { Manuscript }
 import ../round { Brief }
 
@@ -56,6 +56,8 @@ pub fn made_up(recipe_id: Str, tester_id: Str) -> Assignment {
     kept_until: none,
   }
 }
+
+pub fn unanswered(words: Str) -> Question { Question { words, state: :awaits_answer } }
 
 pub const superseded =
   "A newer round has already started, so round 1 takes no more claims or changes."

@@ -115,7 +115,7 @@ pub fn answering(
 ) -> ExportCall<Answer> {
   given = Answer {
     findings: if corrected is none { assignment.findings } else { corrected },
-    question: assignment.question,
+    question: assignment.question?.words,
     words,
   }
 
