@@ -5,7 +5,8 @@ import time
 import server/backend { User }
 import server/private_rows { Private }
 import ../share/kitchen { Kitchen }
-import ./naming { title_of }
+import ../share/round_name { RoundName }
+import ./naming { name_of_round }
 import ./place_proofs
 import ./report { Exchange, Failure, Report, Review }
 import ./roles { is_editor }
@@ -166,13 +167,13 @@ pub fn standing(db: State, user: User, saved: Round, now: Moment) -> Standing {
 pub data TakenPlace {
   key: ClaimKey,
   claimed: Claim,
-  title: Text,
+  name: RoundName,
   round_due: time.Date,
   minutes: Int,
 }
 
-pub fn TakenPlace.new(key: ClaimKey, claimed: Claim, title: Str, saved: Round) -> TakenPlace {
-  TakenPlace { key, claimed, title, round_due: saved.brief.due, minutes: saved.brief.minutes }
+pub fn TakenPlace.new(key: ClaimKey, claimed: Claim, name: RoundName, saved: Round) -> TakenPlace {
+  TakenPlace { key, claimed, name, round_due: saved.brief.due, minutes: saved.brief.minutes }
 }
 
 pub spec fn TakenPlace.is_in(self, rounds: Rounds) -> Bool {
@@ -190,7 +191,7 @@ pub fn place_at(rounds: Rounds, user: User, key: ClaimKey) -> TakenPlace {
 
   saved = visible_round(rounds, user, round_of(key))
   if may_see_claim(user, key.0) and saved.claims.get(key.0) is some(claimed) {
-    return TakenPlace(key, claimed, title_of(rounds, key.1), saved)
+    return TakenPlace(key, claimed, name_of_round(rounds, round_of(key)), saved)
   }
 
   or_moved = if saved.status is :superseded { ", or has moved to a newer round" } else { "" }
@@ -215,11 +216,12 @@ pub fn visible_places(rounds: Rounds, user: User, id: Str) -> List<TakenPlace> {
   }
 
   found = visible_rounds(rounds, user, id)
-  title = title_of(rounds, id)
+  latest = name_of_round(rounds, found[0].0)
   found
     .flat_map(((round, saved)) => {
+      name = RoundName { ..latest, round: round.1 }
       saved.claims.map(
-        (tester_id, claimed) => TakenPlace(place_in(round, tester_id), claimed, title, saved)
+        (tester_id, claimed) => TakenPlace(place_in(round, tester_id), claimed, name, saved)
       )
     })
     .filter(place => may_see_claim(user, place.key.0))

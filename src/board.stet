@@ -5,7 +5,7 @@ import ../share/kitchen { Kitchen }
 import ./access { TakenPlace, Standing }
 import ./claims { Card, card }
 import ./moves { Move }
-import ./naming { title_of }
+import ./naming { name_of_round }
 import ./recipes { Listing }
 import ./report { Failure }
 import ./roles
@@ -147,7 +147,7 @@ fn round_page(db: State, user: User, now: Moment, round: (RoundKey, Round)) -> R
     posting: posting(db, user, key, saved, now),
     method: access.method(db, user, key),
     own: if saved.claims.get(user.id) is some(claimed) {
-      place = TakenPlace(place_in(key, user.id), claimed, title_of(db.rounds, key.0), saved)
+      place = TakenPlace(place_in(key, user.id), claimed, name_of_round(db.rounds, key), saved)
       card(db, user, now, place)
     } else {
       none

@@ -4,10 +4,11 @@ import time
 import server/backend { Now, Tx, User }
 import ../share/explanation { explain_places }
 import ../share/kitchen { Kitchen }
+import ../share/round_name { RoundName }
 import ../share/stage { Stage }
 import ./access { TakenPlace, Standing }
 import ./account
-import ./naming { has_rounds, name_of_round }
+import ./naming { name_of_round }
 import ./recipes { Listing, check_latest }
 import ./report { Exchange, Failure, Findings, QuestionState, Report, Review, in_utc }
 import ./round { Claim, Round, Usd, has_passed }
@@ -93,7 +94,7 @@ pub fn assignment_of(db: State, user: User, now: Moment, place: TakenPlace) -> A
   Assignment {
     recipe_id,
     round,
-    title: place.title,
+    title: place.name.title,
     due,
     round_due: place.round_due,
     stated_minutes: place.minutes,
@@ -115,14 +116,14 @@ pub fn assignment_at(db: State, user: User, now: Moment, key: ClaimKey) -> Assig
   assignment_of(db, user, now, access.place_at(db.rounds, user, key))
 }
 
-// An assignment, and whether this user gets the buttons for reviewing it. `has_rounds` isn't in the
+// An assignment, and whether this user gets the buttons for reviewing it. `name` isn't in the
 // assignment, so that starting a round doesn't stop a decision about that. Nor is `answered`, which
 // could outgrow the request that carries a decision. A new answer changes `sent_at` anyway.
 pub data Card {
   assignment: Assignment,
   answered: List<Exchange>,
   may_review: Bool,
-  has_rounds: Bool,
+  name: RoundName,
 }
 
 pub fn card(db: State, user: User, now: Moment, place: TakenPlace) -> Card {
@@ -132,7 +133,7 @@ pub fn card(db: State, user: User, now: Moment, place: TakenPlace) -> Card {
     assignment: assignment_of(db, user, now, place),
     answered: access.exchanges(user, db.reports.get(place.key)),
     may_review: access.may_review(user, place.key.0),
-    has_rounds: has_rounds(db, place.key.1),
+    name: place.name,
   }
 }
 
@@ -207,7 +208,7 @@ export mutation free_place(
   db.reports.remove(freed.key())
   db.rounds.put(round, access.visible_round(db.rounds, user, round).without_claim(tester_id))
   if tester_id != user.id {
-    tester_mail.tell_of_release(edit tx, freed.key(), name_of_round(db, round))
+    tester_mail.tell_of_release(edit tx, freed.key(), name_of_round(db.rounds, round).text())
   }
 }
 

@@ -12,7 +12,7 @@ import ./claims { Assignment, Card }
 import ./desk { Progress }
 import ./helpers/accounts { id_of, invited, set_kitchen, signed_in }
 import ./helpers/samples { made_up, march, sample, unanswered }
-import ./helpers/shown { places_of }
+import ./helpers/shown { debts, places_of }
 import ./helpers/steps { answering, posted }
 import ./main { play, restart }
 import ./model { Kind, Model, Person, Place, Round, RoundIndex, Step }
@@ -370,8 +370,8 @@ fn Running.move(self, model: Model, step: Step) -> Move {
 }
 
 fn Running.debt(self, tester_id: Str) -> Debt {
-  debts = @clients[Int(Person.admin)].send(Server.payments.owed()).map(payee => payee.debt)
-  debts.first_where(debt => debt.tester_id == tester_id) else Debt { tester_id, fees: [] }
+  debts(@clients[Int(Person.admin)]).first_where(debt => debt.tester_id == tester_id)
+    else Debt { tester_id, fees: [] }
 }
 
 // ## Comparing what people are shown
@@ -401,12 +401,13 @@ fn Running.check_recipe(self, model: Model, person: Person, round: RoundIndex) {
   for card in shown {
     (assignment, place) = (card.assignment, @as_place(card))
     expect card.may_review == (is_editor and place.tester != person)
-    expect card.has_rounds == (model.recipe_rounds(round).size > 1)
+    expect card.name.has_rounds() == (model.recipe_rounds(round).size > 1)
     if assignment.question is some(question) {
       expect question.state
         == (if place.stage == :sent_back { :awaits_answer } else { :report_accepted })
     }
 
+    expect (card.name.title, card.name.round) == (assignment.title, assignment.round)
     expect assignment.title == model.rounds[latest].written.brief.title
     expect assignment.stated_minutes == model.rounds[place.round].written.brief.minutes
     expect (assignment.due, assignment.is_overdue)
@@ -459,7 +460,7 @@ fn Running.check_lists(self, model: Model, person: Person) {
   expect in_order(client.send(Server.reports.unread()).map(card => @as_place(card)))
     == in_order(model.places.filter(place => place.stage == :in_review))
   owed = client.send(Server.payments.owed())
-  expect owed.flat_map(payee => payee.debt.fees.map(fee => "{payee.name} {fee.amount}")).sorted()
+  expect owed.flat_map(payee => payee.owed.map(it => "{payee.name} {it.fee.amount}")).sorted()
     == fees_at(model, :accepted)
   expect client.send(Server.payments.paid()).map(fee => "{fee.tester} {fee.amount}").sorted()
     == fees_at(model, :paid)

@@ -3,6 +3,7 @@ import calls { Seen }
 import time
 import server/backend { Now, User }
 import ../share/explanation { explain_places }
+import ../share/round_name { RoundName }
 import ./access { TakenPlace }
 import ./roles { is_editor }
 import ./round { Claim, Fee, Round, RoundKey, has_passed }
@@ -88,8 +89,8 @@ fn offer(
   latest: Round,
 ) -> Move? {
   (key, saved) = round
-  place =
-    TakenPlace(place_in(key, user.id), try saved.claims.get(user.id), latest.brief.title, saved)
+  name = RoundName { title: latest.brief.title, round: key.1, latest: to }
+  place = TakenPlace(place_in(key, user.id), try saved.claims.get(user.id), name, saved)
   if refusal(db, now, place, to, latest) is none { Move(place, to, latest) } else { none }
 }
 

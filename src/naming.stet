@@ -1,17 +1,17 @@
-// What a recipe and its rounds are called.
-import ../share/round_name { round_name }
+// What a recipe's rounds are called, as they're saved now.
+import ../share/round_name { RoundName }
 import ./round { RoundKey }
-import ./state { Rounds, State }
+import ./state { Rounds }
 
-// An earlier round's row still has the title from before the next one started.
-pub fn title_of(rounds: Rounds, recipe_id: Str) -> Text {
-  latest = (recipe_id, rounds.count_under(recipe_id))
-  rounds.read(latest, saved => copy saved.brief.title)
-    else panic("only a recipe that exists is named")
+// This is none if the recipe has been deleted. Its title is its latest round's, since an earlier
+// round's row still has the one from before the next started.
+pub fn find_name(rounds: Rounds, key: RoundKey) -> RoundName? {
+  (recipe_id, round) = key
+  latest = rounds.count_under(recipe_id)
+  title = try rounds.read((recipe_id, latest), saved => copy saved.brief.title)
+  RoundName { title, round, latest }
 }
 
-pub fn has_rounds(db: State, recipe_id: Str) -> Bool { db.rounds.has((recipe_id, 2)) }
-
-pub fn name_of_round(db: State, key: RoundKey) -> Text {
-  round_name(title_of(db.rounds, key.0), key.1, has_rounds(db, key.0))
+pub fn name_of_round(rounds: Rounds, key: RoundKey) -> RoundName {
+  find_name(rounds, key) else panic("only a recipe that exists is named")
 }

@@ -3,10 +3,10 @@ import calls { Seen }
 import fields
 import server/backend { Now, Tx, User }
 import server/members { Members }
-import ../share/round_name { round_name }
+import ../share/round_name { RoundName }
 import ./access
 import ./account { name_of }
-import ./naming { has_rounds, name_of_round }
+import ./naming { name_of_round }
 import ./round { RoundKey, Usd }
 import ./state { ClaimKey, database, Payment, State, place_in, round_of }
 import ./tester_mail
@@ -18,9 +18,10 @@ fn OwedFee.key(self) -> RoundKey { (@recipe_id, @round) }
 // Some or all of what one tester is owed.
 pub data Debt { tester_id: Text, fees: List<OwedFee> }
 
-// `retested` has the ids of their fees' recipes that have several rounds. It isn't in the debt, so
-// that starting a round doesn't stop a payment from being recorded.
-pub data Payee { name: Text, email: Text, debt: Debt, may_record: Bool, retested: List<Text> }
+// The name isn't in the fee, so that starting a round doesn't stop a payment from being recorded.
+pub data NamedFee { name: RoundName, fee: OwedFee }
+
+pub data Payee { tester_id: Text, name: Text, email: Text, owed: List<NamedFee>, may_record: Bool }
 
 pub data PaidFee { id: Text, paid_at: Moment, tester: Text, title: Text, amount: Usd, editor: Text }
 
@@ -31,7 +32,7 @@ export query owed(user: User) -> List<Payee> { payees(database.state(), database
 fn payees(db: State, accounts: Members, user: User) -> List<Payee> {
   claim if succeeds {
     every payee in result {
-      every fee in payee.debt.fees { is_debt(db, payee.debt.tester_id, fee) }
+      every it in payee.owed { is_debt(db, payee.tester_id, it.fee) }
     }
   }
 
@@ -39,7 +40,7 @@ fn payees(db: State, accounts: Members, user: User) -> List<Payee> {
     every key: ClaimKey {
       if db.reports.row(key)?.review == :accepted and db.payments.row(key) is none {
         any payee in result {
-          payee.debt.tester_id == key.0 and payee.debt.fees.any(fee => fee.key() == round_of(key))
+          payee.tester_id == key.0 and payee.owed.any(it => it.fee.key() == round_of(key))
         }
       }
     }
@@ -48,14 +49,8 @@ fn payees(db: State, accounts: Members, user: User) -> List<Payee> {
   owed_by_tester(db, user).map((tester_id, fees) => {
     email = accounts.get(tester_id)?.name else panic("a tester's account is never removed")
     may_record = access.may_review(user, tester_id)
-    retested = fees.map(fee => fee.recipe_id).filter(id => has_rounds(db, id))
-    Payee {
-      name: name_of(db, tester_id),
-      email,
-      debt: Debt { tester_id, fees },
-      may_record,
-      retested,
-    }
+    named = fees.map(fee => NamedFee { name: name_of_round(db.rounds, fee.key()), fee })
+    Payee { tester_id, name: name_of(db, tester_id), email, owed: named, may_record }
   })
 }
 
@@ -64,7 +59,7 @@ export query paid(user: User, db: State) -> List<PaidFee> {
     id: "{tester_id} {recipe_id} {round}",
     paid_at: payment.paid_at,
     tester: name_of(db, tester_id),
-    title: name_of_round(db, (recipe_id, round)),
+    title: name_of_round(db.rounds, (recipe_id, round)).text(),
     amount: payment.amount,
     editor: name_of(db, payment.editor_id),
   })
@@ -91,9 +86,10 @@ export mutation settle(user: User, edit db: State, edit tx: Tx, now: Now, seen: 
   access.check_reviewer(user, tester_id)
   if confirmed.is_empty() { fail calls.invalid("Choose a fee to record.") }
   if confirmed.first_where(fee => db.payments.has(place_in(fee.key(), tester_id))) is some(repeat) {
-    name = round_name(repeat.title, repeat.round, has_rounds(db, repeat.recipe_id))
+    // It has the title that the editor confirmed, which may have changed since.
+    name = RoundName { ..name_of_round(db.rounds, repeat.key()), title: repeat.title }
     fail calls.invalid(
-      "Nothing was recorded, since the fee for {name} has already been marked as paid."
+      "Nothing was recorded, since the fee for {name.text()} has already been marked as paid."
     )
   }
 
@@ -157,7 +153,7 @@ fn owed_by_tester(db: State, user: User) -> Map<Text, List<OwedFee>> {
     if not is_owed(db, key) { continue }
     (tester_id, recipe_id, round) = key
     place = access.place_at(db.rounds, user, key)
-    fee = OwedFee { recipe_id, round, title: place.title, amount: place.claimed.fee }
+    fee = OwedFee { recipe_id, round, title: place.name.title, amount: place.claimed.fee }
     by_tester.get_or_insert(tester_id, []).push(fee)
   }
 

@@ -133,7 +133,7 @@ export mutation send_back(
   saved = ready_for_question(user, key, found)
   asked = Private(seen.value.tester_id, question)
   db.reports.put(key, Report { ..saved, review: :sent_back, question: asked, asked_at: now })
-  tester_mail.tell_of_question(edit tx, key, name_of_round(db, round_of(key)))
+  tester_mail.tell_of_question(edit tx, key, name_of_round(db.rounds, round_of(key)).text())
 }
 
 // A new question takes the place of the last. If the report's own words were the answer to that,

@@ -10,7 +10,7 @@ import ./desk
 import ./helpers/accounts { signed_in, tester }
 import ./helpers/samples { first_method, june, march, sample, superseded }
 import ./helpers/shown {
-  drawn_places, first_debt, mails_to, methods_for, place_of, places_of, seen_as,
+  debts, drawn_places, first_debt, mails_to, methods_for, place_of, places_of, seen_as,
 }
 import ./helpers/steps {
   asking, claiming, close, conclude, give_back, pay_first_debt, posted, release, report_on, rewrite,
@@ -51,10 +51,10 @@ test "a recipe that needs work is tested again from scratch, and passes" {
     expect methods_for(bo, id) == ["2: Bake it.", "1: {first_method}"]
     expect desk_row() == "passed, 2 of 2, 180.00, 0 overdue"
 
-    owed = editor.send(Server.payments.owed())[1].debt
+    owed = debts(editor)[1]
     expect owed.fees.map(fee => "{fee.round} {fee.amount}") == ["1 40.00", "2 50.00"]
     editor.send(Server.payments.settle(Seen.of(Debt { ..owed, fees: owed.fees[..1] })))
-    expect editor.send(Server.payments.owed())[1].debt.fees == owed.fees[1..]
+    expect debts(editor)[1].fees == owed.fees[1..]
   })
 }
 
@@ -221,7 +221,7 @@ test "once a recipe has two rounds, each card and fee names its own" with test_t
     theirs.click("Payments")
     expect theirs.texts(css(".payee li > :not(button)"))
       == [first, "$40", first, "$40", second, "$50"]
-    paying_all = Server.payments.settle(Seen.of(editor.send(Server.payments.owed())[1].debt))
+    paying_all = Server.payments.settle(Seen.of(debts(editor)[1]))
     theirs.click("Mark as paid: bo's $40 for {first}")
     expect theirs.has_text(css("dialog"), "That's for {first}.")
     theirs.click("Yes, it's paid")

@@ -7,7 +7,7 @@ import server/backend { Tx }
 import server/jobs
 import server/mail
 import ./mail_settings { Mailer }
-import ./naming { has_rounds, name_of_round }
+import ./naming { find_name }
 import ./report { in_utc, time_to_answer }
 import ./round { Usd }
 import ./state { ClaimKey, database, State }
@@ -62,9 +62,11 @@ fn release_text(name: Str) -> Text {
 // Its recipe may have got a second round since it was queued, and the tester a place in that.
 fn Letter.text_now(self, db: State) -> Text {
   match @about {
-    some(:question(id, asked_at)) if has_rounds(db, id) =>
-      question_text(name_of_round(db, (id, @round)), asked_at)
-    some(:release(id)) if has_rounds(db, id) => release_text(name_of_round(db, (id, @round)))
+    some(:question(id, asked_at))
+      if find_name(db.rounds, (id, @round)) is some(name) and name.has_rounds() =>
+        question_text(name.text(), asked_at)
+    some(:release(id)) if find_name(db.rounds, (id, @round)) is some(name) and name.has_rounds() =>
+      release_text(name.text())
     else => @text
   }
 }

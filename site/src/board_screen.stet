@@ -2,7 +2,6 @@
 import icons { Icon }
 import text_search
 import ../../share/explanation { explain_places }
-import ../../share/round_name { round_name }
 import ../../src/access { Standing }
 import ../../src/account
 import ../../src/board { Posting }
@@ -10,7 +9,7 @@ import ../../src/kitchens
 import ./formats { dollars }
 import ./layout { Shell }
 import ./place_strip { PlaceStrip }
-import ./recipe_parts { Facts, StandingBadge }
+import ./recipe_parts { Facts, StandingBadge, name_of_latest }
 
 table Filter | label: Str {
   everything | "All"
@@ -85,7 +84,7 @@ view BoardScreen(edit search: Text = "", edit show: Filter = :everything) at "/"
 
 view RecipeCard(posting: Posting) {
   live id = posting.listing.id
-  live round = posting.listing.round
+  live name = name_of_latest(posting)
   live brief = posting.listing.brief
 
   <article class="card recipe-card" class.needed={posting.standing is :needed}>
@@ -93,8 +92,16 @@ view RecipeCard(posting: Posting) {
       <div>
         <p class="book">{@brief.book}</p>
         <h2>
-          <a href={if @round > 1 { "/recipes/{@id}?round={@round}" } else { "/recipes/{@id}" }}>
-            {round_name(@brief.title, @round, @round > 1)}
+          <a
+            href={
+              if @name.has_rounds() {
+                "/recipes/{@id}?round={@name.round}"
+              } else {
+                "/recipes/{@id}"
+              }
+            }
+          >
+            {@name.text()}
           </a>
         </h2>
       </div>

@@ -2,7 +2,7 @@
 import icons { Icon }
 import locale
 import extra/data_table { DataTable, FilterOption, column }
-import ../../share/round_name { round_name }
+import ../../share/round_name { RoundName }
 import ../../src/desk { Overview, Progress }
 import ./formats { dollars }
 import ./layout { Shell, Stat }
@@ -60,7 +60,9 @@ view RecipeTable(rows: List<Overview>) {
   <DataTable table={@table} label="Recipes" empty="There are no recipes yet.">
     view cell(row, field) {
       match field {
-        "title" => <a href="/recipes/{row.id}">{round_name(row.title, row.round, row.round > 1)}</a>
+        "title" => <a href="/recipes/{row.id}">
+          {RoundName.of_latest(row.title, row.round).text()}
+        </a>
         "progress" => <span class="badge {progress_tone(row.progress)}">
           {progress_label(row.progress)}
         </span>

@@ -4,19 +4,16 @@ import calls { Seen }
 import locale
 import extra/data_table { column }
 import widgets/dialog
-import ../../share/round_name { round_name }
-import ../../src/payments { Debt, OwedFee, PaidFee, Payee }
+import ../../src/payments { Debt, NamedFee, PaidFee, Payee }
 import ./formats { dollars }
 import ./layout { Shell, Stat }
 
-fn fee_name(payee: Payee, fee: OwedFee) -> Text {
-  round_name(fee.title, fee.round, payee.retested.has(fee.recipe_id))
-}
+fn total_of(owed: [NamedFee]) -> Text { dollars(owed.sum(it => it.fee.amount)) }
 
 view PaymentsScreen() at "/payments" in Shell {
   live payees = await Server.payments.owed()
   live paid = await Server.payments.paid()
-  live owed = @payees.flat_map(payee => payee.debt.fees)
+  live owed = @payees.flat_map(payee => payee.owed)
 
   // A copy of the fees that are being asked about, since their card may change or go meanwhile.
   var confirming: Payee? = none
@@ -32,7 +29,7 @@ view PaymentsScreen() at "/payments" in Shell {
     <p>"Pay each tester in your usual way, and then record it here."</p>
   </hgroup>
   <dl class="stats">
-    <Stat label="Owed">{dollars(@owed.sum(fee => fee.amount))}</Stat>
+    <Stat label="Owed">{total_of(@owed)}</Stat>
     <Stat label="Testers waiting">"{@payees.size}"</Stat>
     <Stat label="Paid so far">{dollars(@paid.sum(fee => fee.amount))}</Stat>
   </dl>
@@ -41,8 +38,8 @@ view PaymentsScreen() at "/payments" in Shell {
     <p class="empty">"Nobody is owed anything."</p>
   } else {
     <div class="board">
-      for payee in @payees key payee.debt.tester_id {
-        <PayeeCard payee={payee} on.choose={@confirming = Payee { ..payee, debt: value }}/>
+      for payee in @payees key payee.tester_id {
+        <PayeeCard payee={payee} on.choose={@confirming = Payee { ..payee, owed: value }}/>
       }
     </div>
   }
@@ -53,9 +50,10 @@ view PaymentsScreen() at "/payments" in Shell {
 }
 
 view Confirmation(payee: Payee, on.confirm: Seen<Debt>, on.close) {
-  live decision = calls.deciding_on(payee.debt)
-  live question = "Have you paid {payee.name} {dollars(payee.debt.fees.sum(fee => fee.amount))}?"
-  live titles = locale.list(payee.debt.fees.map(fee => fee_name(payee, fee)))
+  live debt = Debt { tester_id: payee.tester_id, fees: payee.owed.map(it => it.fee) }
+  live decision = calls.deciding_on(@debt)
+  live question = "Have you paid {payee.name} {total_of(payee.owed)}?"
+  live titles = locale.list(payee.owed.map(it => it.name.text()))
 
   <dialog.AlertDialog aria-label={@question} on.close={on.close()}>
     <h2>{@question}</h2>
@@ -67,8 +65,8 @@ view Confirmation(payee: Payee, on.confirm: Seen<Debt>, on.close) {
   </dialog.AlertDialog>
 }
 
-view PayeeCard(payee: Payee, on.choose: Debt) {
-  live total = dollars(payee.debt.fees.sum(fee => fee.amount))
+view PayeeCard(payee: Payee, on.choose: List<NamedFee>) {
+  live total = total_of(payee.owed)
 
   <div class="card stack payee">
     <div class="row">
@@ -76,15 +74,16 @@ view PayeeCard(payee: Payee, on.choose: Debt) {
       <div><h3>{payee.name}</h3><small>{payee.email}</small></div>
     </div>
     <ul class="list">
-      for fee in payee.debt.fees key "{fee.recipe_id} {fee.round}" {
+      for named in payee.owed key "{named.fee.recipe_id} {named.fee.round}" {
+        (name, amount) = (named.name.text(), dollars(named.fee.amount))
         <li>
-          <div>{fee_name(payee, fee)}</div>
-          <span>{dollars(fee.amount)}</span>
-          if payee.may_record and payee.debt.fees.size > 1 {
+          <div>{name}</div>
+          <span>{amount}</span>
+          if payee.may_record and payee.owed.size > 1 {
             <button
               class="small"
-              aria-label="Mark as paid: {payee.name}'s {dollars(fee.amount)} for {fee_name(payee, fee)}"
-              on.click={on.choose(Debt { ..payee.debt, fees: [fee] })}
+              aria-label="Mark as paid: {payee.name}'s {amount} for {name}"
+              on.click={on.choose([named])}
             >
               "Mark as paid"
             </button>
@@ -93,7 +92,7 @@ view PayeeCard(payee: Payee, on.choose: Debt) {
       }
     </ul>
     if payee.may_record {
-      <button on.click={on.choose(payee.debt)}>"Mark {@total} as paid"</button>
+      <button on.click={on.choose(payee.owed)}>"Mark {@total} as paid"</button>
     } else {
       <p class="muted">"Another editor deals with your own fees."</p>
     }

@@ -1,9 +1,15 @@
 // Small parts that the board and a recipe's own screen share.
 import icons { Icon }
 import locale
+import ../../share/round_name { RoundName }
 import ../../src/access { Standing }
 import ../../src/board { Posting }
 import ./formats { cooking_time }
+
+// `latest` has to be its recipe's latest round, as every posting on the board is.
+pub fn name_of_latest(latest: Posting) -> RoundName {
+  RoundName.of_latest(latest.listing.brief.title, latest.listing.round)
+}
 
 pub view Facts(posting: Posting) {
   <p class="facts">

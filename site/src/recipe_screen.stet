@@ -4,7 +4,7 @@ import calls { Seen }
 import icons { Icon }
 import locale
 import widgets/toasts
-import ../../share/round_name { round_name }
+import ../../share/round_name { RoundName }
 import ../../src/account
 import ../../src/board { RecipePage, RoundPage }
 import ../../src/claims { Card }
@@ -16,7 +16,7 @@ import ./move_parts { MoveConfirmation, NewerRound }
 import ./own_report { OwnReport }
 import ./places_panel { PlacesPanel }
 import ./recipe_actions { RecipeActions }
-import ./recipe_parts { Facts }
+import ./recipe_parts { Facts, name_of_latest }
 import ./report_parts { outcome_label, outcome_tone }
 import ./results_table { ResultsTable }
 import ./review_card { ReviewCard }
@@ -30,8 +30,8 @@ view RecipeScreen(id: Text, round: Int? = none) at "/recipes/{id}" in Shell {
   live testers = await Server.claims.on_recipe(id)
   live is_editor = await Server.account.is_editor()
   live brief = @recipe.latest.posting.listing.brief
-  live has_rounds = number_of(@recipe.latest) > 1
   live shown = if @is_editor { @recipe.latest } else { @recipe.earlier.first() else @recipe.latest }
+  live name = RoundName { ..name_of_latest(@recipe.latest.posting), round: number_of(@shown) }
 
   // A copy of the move that's being asked about, since its offer may change or go meanwhile. The
   // server then says why it's refused.
@@ -47,7 +47,9 @@ view RecipeScreen(id: Text, round: Int? = none) at "/recipes/{id}" in Shell {
   <header>
     <div class="stack recipe-heading">
       <p class="book">{@brief.book}</p>
-      <h1>{round_name(@brief.title, number_of(@shown), @has_rounds and not @is_editor)}</h1>
+      <h1>
+        {if @is_editor { @name.title } else { @name.text() }}
+      </h1>
       <Facts posting={@shown.posting}/>
     </div>
     if @is_editor { <RecipeActions recipe={@recipe}/> }
@@ -60,7 +62,7 @@ view RecipeScreen(id: Text, round: Int? = none) at "/recipes/{id}" in Shell {
       />
     }
     for page in all_rounds(@recipe) key number_of(page) {
-      <EditorsRound page={page} testers={@testers} has_rounds={@has_rounds}/>
+      <EditorsRound page={page} testers={@testers} has_rounds={@name.has_rounds()}/>
     }
   } else {
     <OtherRounds
@@ -185,7 +187,7 @@ view Testers(testers: [Card], failures: [Failure], is_latest: Bool) {
     }
     for card in testers key card.assignment.tester_id {
       <ReviewCard card={card}>
-        if card.has_rounds { <p class="book">"Round {card.assignment.round}"</p> }
+        if card.name.has_rounds() { <p class="book">"Round {card.assignment.round}"</p> }
       </ReviewCard>
     }
   </div>

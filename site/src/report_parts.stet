@@ -1,6 +1,5 @@
 // How a report is shown, to its tester and to editors.
 import widgets/relative_time { RelativeTime }
-import ../../share/round_name { round_name }
 import ../../src/claims { Assignment, Card }
 import ../../src/report { Outcome }
 import ./formats { cooking_time }
@@ -28,14 +27,18 @@ pub fn what_is_remembered(assignment: Assignment) -> Text {
 // Leads to the round that a claim is in. A tester's page shows just that one, and an editor's has
 // them all.
 pub view RoundLink(card: Card) {
-  Assignment { recipe_id: id, round, title, .. } = card.assignment
+  Assignment { recipe_id: id, round, .. } = card.assignment
 
   <a
     href={
-      if card.has_rounds { "/recipes/{id}?round={round}#round-{round}" } else { "/recipes/{id}" }
+      if card.name.has_rounds() {
+        "/recipes/{id}?round={round}#round-{round}"
+      } else {
+        "/recipes/{id}"
+      }
     }
   >
-    {round_name(title, round, card.has_rounds)}
+    {card.name.text()}
   </a>
 }
 

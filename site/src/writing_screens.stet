@@ -7,6 +7,7 @@ import ../../src/kitchens
 import ../../src/recipes { Manuscript }
 import ./layout { Shell }
 import ./recipe_form { RecipeFields }
+import ./recipe_parts { name_of_latest }
 
 view NewRecipeScreen() at "/desk/new" in Shell {
   live pool = await Server.kitchens.pool()
@@ -39,7 +40,12 @@ view EditRecipeScreen(id: Text, round: Int = 1) at "/recipes/{id}/edit" in Shell
   live pool = await Server.kitchens.pool()
   live latest = @page.latest.posting
   live cooks = if @latest.listing.round == round { @latest.cooks } else { [] }
-  live heading = if @latest.listing.round > 1 { "Edit round {round}" } else { "Edit a recipe" }
+  live heading = if name_of_latest(@latest).has_rounds() {
+    "Edit round {round}"
+  } else {
+    "Edit a recipe"
+  }
+
   var draft = Draft.of(@saved)
 
   <title>{@heading}</title>

@@ -55,9 +55,13 @@ pub fn moves_for(client: TestClient, id: Str) -> List<Move> {
   client.send(Server.board.recipe_page(id, none)).moves
 }
 
-pub fn first_debt() -> Seen<Debt> {
-  Seen.of(signed_in("admin").send(Server.payments.owed())[0].debt)
+// All that each tester is owed, as an editor would confirm it.
+pub fn debts(editor: TestClient) -> List<Debt> {
+  editor.send(Server.payments.owed())
+    .map(payee => Debt { tester_id: payee.tester_id, fees: payee.owed.map(it => it.fee) })
 }
+
+pub fn first_debt() -> Seen<Debt> { Seen.of(debts(signed_in("admin"))[0]) }
 
 // Waits for what's queued to go, and returns the first line of each mail that they've been sent.
 pub fn mails_to(name: Str, since: Checkpoint) -> List<Text> {
