@@ -8,7 +8,6 @@ import ../share/round_name { RoundName }
 import ../share/stage { Stage }
 import ./access { TakenPlace, Standing }
 import ./account
-import ./naming { name_of_round }
 import ./recipes { Listing, check_latest }
 import ./report { Exchange, Failure, Findings, QuestionState, Report, Review, in_utc }
 import ./round { Claim, Round, Usd, has_passed }
@@ -207,9 +206,7 @@ export mutation free_place(
   remember_failure(edit db, freed)
   db.reports.remove(freed.key())
   db.rounds.put(round, access.visible_round(db.rounds, user, round).without_claim(tester_id))
-  if tester_id != user.id {
-    tester_mail.tell_of_release(edit tx, freed.key(), name_of_round(db.rounds, round).text())
-  }
+  if tester_id != user.id { tester_mail.tell_of_release(db, edit tx, freed.key()) }
 }
 
 fn remember_failure(edit db: State, freed: Assignment) {

@@ -6,9 +6,8 @@ import ../share/replaced_question
 import ./access
 import ./claims { Assignment, Card, assignment_at, card }
 import ./edits { asks_for }
-import ./naming { name_of_round }
 import ./report { Exchange, Findings, Notes, Report, Review }
-import ./state { ClaimKey, State, round_of }
+import ./state { ClaimKey, State }
 import ./tester_mail
 
 // Those that have waited longest come first.
@@ -133,7 +132,7 @@ export mutation send_back(
   saved = ready_for_question(user, key, found)
   asked = Private(seen.value.tester_id, question)
   db.reports.put(key, Report { ..saved, review: :sent_back, question: asked, asked_at: now })
-  tester_mail.tell_of_question(edit tx, key, name_of_round(db.rounds, round_of(key)).text())
+  tester_mail.tell_of_question(db, edit tx, key)
 }
 
 // A new question takes the place of the last. If the report's own words were the answer to that,

@@ -11,6 +11,11 @@ import ./helpers/stories { claimed_soup, earned, reported }
 import ./main { play, restart, set_clock }
 import ./recipes
 
+test "a mail that the earliest builds queued has no occasion, and goes as it was written" {
+  letter = json.decode<Letter>(`{"tester_id":"ann","subject":"Released","text":"Don't cook Pie."}`)
+  expect letter.text_to_send(State {}) == "Don't cook Pie."
+}
+
 // The first line of the one mail that Ann gets because of `scene`, or none if she gets none.
 fn mail_after(scene: fn()) -> Text? {
   since = checkpoint()
