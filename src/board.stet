@@ -28,10 +28,14 @@ pub data Posting {
 // `own` is this user's place in the round, if they have one.
 pub data RoundPage { posting: Posting, method: Text?, own: Card?, failures: List<Failure> }
 
-// For an editor, `earlier` has every other round, newest first. For a tester it has the one that
-// they're reading, unless that's the latest. `moves` has one for each of their places that can
-// move.
-pub data RecipePage { latest: RoundPage, earlier: List<RoundPage>, moves: List<Move> }
+// An editor gets every round, newest first. A tester gets one, so that they don't cook the wrong
+// text, and a move for each of their places that can move.
+pub type Content =
+  | for_editor(rounds: List<RoundPage>)
+  | for_tester(shown: RoundPage, moves: List<Move>)
+
+// `latest` has the recipe's title and book, whichever round is being read.
+pub data RecipePage { latest: Posting, content: Content }
 
 fn posting(db: State, user: User, key: RoundKey, saved: Round, now: Moment) -> Posting {
   // The page draws and explains the places from these two.
@@ -65,29 +69,32 @@ export query postings(user: User, db: State, now: Now) -> List<Posting> {
 
 export query recipe_page(user: User, db: State, now: Now, id: Text, asked: Int?) -> RecipePage {
   claim if succeeds {
-    has_right_method(db, user, id, result.latest)
-      and every page in result.earlier { has_right_method(db, user, id, page) }
+    (result.content is :for_editor(_)) == roles.is_editor(user.role)
   }
 
-  claim if succeeds {
-    has_right_failures(db, user, id, result.latest)
-      and every page in result.earlier { has_right_failures(db, user, id, page) }
+  claim if succeeds and result.content is :for_editor(pages) {
+    every page in pages {
+      has_right_method(db, user, id, page) and has_right_failures(db, user, id, page)
+    }
+  }
+
+  claim if succeeds and result.content is :for_tester(shown, _) {
+    has_right_method(db, user, id, shown) and has_right_failures(db, user, id, shown)
   }
 
   // A tester is shown a round that has their place, if the one that they asked for or a later one
   // does. So no new round takes over the page that they're cooking from.
-  claim if succeeds and not roles.is_editor(user.role) {
+  claim if succeeds and result.content is :for_tester(shown, _) {
     every number: Int {
       if number >= (asked else 1) and access.has_place(db.rounds, user, (id, number)) {
-        shown = result.earlier.first() else result.latest
         shown.own is not none and (asked != number or shown.posting.listing.round == number)
       }
     }
   }
 
   // The page has a button for each of these.
-  claim if succeeds {
-    every move in result.moves { moves.is_allowed(db, user, now, move) }
+  claim if succeeds and result.content is :for_tester(_, offered) {
+    every move in offered { moves.is_allowed(db, user, now, move) }
   }
 
   claim every number: Int {
@@ -95,16 +102,15 @@ export query recipe_page(user: User, db: State, now: Now, id: Text, asked: Int?)
   }
 
   rounds = access.visible_rounds(db.rounds, user, id)
-  earlier: List<RoundPage> = if access.compares_rounds(user) {
-    rounds[1..].map(round => round_page(db, user, now, round))
-  } else if testers_round(rounds, user, asked) is some(at) and at > 0 {
-    [round_page(db, user, now, rounds[at])]
+  content: Content = if access.compares_rounds(user) {
+    :for_editor(rounds.map(round => round_page(db, user, now, round)))
   } else {
-    []
+    at = testers_round(rounds, user, asked) else 0
+    :for_tester(round_page(db, user, now, rounds[at]), moves.offers(db, user, now, rounds))
   }
 
-  latest = round_page(db, user, now, rounds[0])
-  RecipePage { latest, earlier, moves: moves.offers(db, user, now, rounds) }
+  (key, latest) = rounds[0]
+  RecipePage { latest: posting(db, user, key, latest, now), content }
 }
 
 // A tester stays on their own round when a newer one starts. Their address may still name one that

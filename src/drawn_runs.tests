@@ -7,7 +7,7 @@ import ../share/kitchen { Experience, Kitchen, Stove }
 import ../share/places { Needs }
 import ../share/stage { Stage }
 import ./access { Standing }
-import ./board { RoundPage }
+import ./board { Posting, RoundPage }
 import ./claims { Assignment, Card }
 import ./desk { Progress }
 import ./helpers/accounts { id_of, invited, set_kitchen, signed_in }
@@ -386,16 +386,22 @@ fn Running.check_recipe(self, model: Model, person: Person, round: RoundIndex) {
 
   recipe = client.send(Server.board.recipe_page(id, model.rounds[round].number))
   latest = model.latest(round)
-  earlier =
-    model.recipe_rounds(round)[1..].filter(at => is_editor or at == model.shown(person, round))
-  @check_round(model, person, latest, recipe.latest)
-  expect recipe.earlier.size == earlier.size
-  for i, at in earlier { @check_round(model, person, at, recipe.earlier[i]) }
-  expect recipe.moves.map(it => (it.from, it.to, Usd(it.fee), it.due))
-    == model.recipe_rounds(round).filter_map(at => {
-      (place, due) = try model.after_move(person, at)
-      (model.rounds[at].number, model.rounds[place.round].number, place.fee, due)
-    })
+  check_posting(model, person, latest, recipe.latest)
+  expect (recipe.content is :for_editor(_)) == is_editor
+  match recipe.content {
+    :for_editor(pages) => {
+      expect pages.size == model.recipe_rounds(round).size
+      for i, at in model.recipe_rounds(round) { @check_round(model, person, at, pages[i]) }
+    }
+    :for_tester(page, offered) => {
+      @check_round(model, person, model.shown(person, round), page)
+      expect offered.map(it => (it.from, it.to, Usd(it.fee), it.due))
+        == model.recipe_rounds(round).filter_map(at => {
+          (place, due) = try model.after_move(person, at)
+          (model.rounds[at].number, model.rounds[place.round].number, place.fee, due)
+        })
+    }
+  }
 
   shown = client.send(Server.claims.on_recipe(id))
   for card in shown {
@@ -418,16 +424,21 @@ fn Running.check_recipe(self, model: Model, person: Person, round: RoundIndex) {
     == in_order(model.recipe_places(round).filter(it => is_editor or it.tester == person))
 }
 
-fn Running.check_round(self, model: Model, person: Person, round: RoundIndex, page: RoundPage) {
+fn check_posting(model: Model, person: Person, round: RoundIndex, posting: Posting) {
   Round { number, written, status, .. } = model.rounds[round]
   own = model.find_place(person, round).map(at => copy model.places[at])
-  expect page.posting.listing.brief == written.brief and page.posting.listing.status == status
-  expect page.posting.listing.round == number
-  expect page.posting.standing == model.standing(person, round)
-  expect page.posting.cooks
-    == model.cooks(round).sorted_by(it => (Int(it.stove), Int(it.experience)))
-  expect page.posting.fee == (own?.fee else written.brief.fee)
-  expect page.posting.due == model.due(person, round)
+  expect posting.listing.brief == written.brief and posting.listing.status == status
+  expect posting.listing.round == number
+  expect posting.standing == model.standing(person, round)
+  expect posting.cooks == model.cooks(round).sorted_by(it => (Int(it.stove), Int(it.experience)))
+  expect posting.fee == (own?.fee else written.brief.fee)
+  expect posting.due == model.due(person, round)
+}
+
+fn Running.check_round(self, model: Model, person: Person, round: RoundIndex, page: RoundPage) {
+  check_posting(model, person, round, page.posting)
+  written = model.rounds[round].written
+  own = model.find_place(person, round).map(at => copy model.places[at])
   expect page.own.map(card => @as_place(card)) == own
   expect page.failures.map(it => (it.outcome, it.kitchen))
     == model.rounds[round].failures.filter(_ => model.editors.has(person))

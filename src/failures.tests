@@ -2,10 +2,9 @@
 import calls { Edit }
 import test_tabs { css }
 import server/scenarios { TestClient, move_clock, stored_rows }
-import ./board
 import ./desk { Progress }
 import ./helpers/accounts { set_kitchen, signed_in, tester }
-import ./helpers/shown { results, seen_as }
+import ./helpers/shown { results, rounds_shown, seen_as }
 import ./helpers/steps {
   answer_question, ask, claiming, close, conclude, freeing, give_back, report_on, rewrite,
   test_again,
@@ -79,9 +78,7 @@ test "editors see each failure with the kitchen that was claimed, and nobody see
     ]
     expect results(id) == ["Round | Gas | Beginners", "Round 1 | 1 × Worked as written | –"]
     expect not editor.open_tab("/recipes/{id}").received_text().contains("curdled")
-    for client in [cy, di] {
-      expect client.send(Server.board.recipe_page(id, none)).latest.failures == []
-    }
+    for client in [cy, di] { expect rounds_shown(client, id)[0].failures == [] }
   })
 }
 

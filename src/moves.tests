@@ -2,12 +2,13 @@
 import calls { ExportCall }
 import server/scenarios { TestClient, checkpoint }
 import ../share/places { Needs }
-import ./board
 import ./claims
 import ./desk
 import ./helpers/accounts { make_editor, set_kitchen, signed_in, tester }
 import ./helpers/samples { first_method, june }
-import ./helpers/shown { first_debt, mails_to, methods_for, moves_for, place_of, terms_of }
+import ./helpers/shown {
+  first_debt, mails_to, methods_for, moves_for, place_of, rounds_shown, terms_of,
+}
 import ./helpers/steps {
   accept, ask, claiming, close, conclude, moving, pay_first_debt, reopen, report_on, rewrite,
   starting,
@@ -40,8 +41,7 @@ test "a move gives a higher fee, a later date and the new method, and mails nobo
 
     expect terms_of(cy) == [in_round_2]
     expect methods_for(cy, id) == ["2: Bake it."] and moves_for(cy, id) == []
-    page = signed_in("admin").send(Server.board.recipe_page(id, none))
-    expect page.latest.posting.cooks.size == 1 and page.earlier[0].posting.cooks == []
+    expect rounds_shown(signed_in("admin"), id).map(page => page.posting.cooks.size) == [1, 0]
     expect desk_row().fees == 15
     expect mails_to("cy", since) == [] and mails_to("admin", since) == []
   })

@@ -9,7 +9,9 @@ import ./board
 import ./claims
 import ./helpers/accounts { invited, signed_in, tester }
 import ./helpers/samples { sample, superseded, unanswered }
-import ./helpers/shown { first_debt, mails_to, methods_for, place_of, places_of, seen_as, terms_of }
+import ./helpers/shown {
+  first_debt, mails_to, methods_for, place_of, places_of, rounds_shown, seen_as, terms_of,
+}
 import ./helpers/steps {
   accepting, answering, ask, asking, claiming, closing, freeing, moving, posted, starting,
 }
@@ -100,7 +102,7 @@ test "a claim that races a cut in the fee, or a closing, is kept at the old fee 
       () => if is_closing { editor.post_call(closure) } else { editor.post_call(cutting) },
     )
 
-    listing = ann.send(Server.board.recipe_page(id, none)).latest.posting.listing
+    listing = ann.send(Server.board.recipe_page(id, none)).latest.listing
     expect changed.status() == 200
     expect if is_closing { listing.status == :closed } else { listing.brief.fee == 5 }
     if claimed.status() == 200 {
@@ -123,7 +125,7 @@ test "a claim that races a new method keeps the old one, or is made on the new o
 
     expect claimed.status() == 200
     expect edited.status() == 200 or edited.contains("Start a new round")
-    expect ann.send(Server.board.recipe_page(id, none)).latest.method
+    expect rounds_shown(ann, id)[0].method
       == (if edited.status() == 200 { baked.method } else { sample("Pie").method })
   })
 }
@@ -272,7 +274,7 @@ test "an answer that corrects a failure races the release of its place" {
     replies = race(() => ann.post_call(sending), () => editor.post_call(releasing))
 
     has_answered = has_first_won(replies, "given back or released", "changed_elsewhere")
-    failures = editor.send(Server.board.recipe_page(id, none)).latest.failures
+    failures = rounds_shown(editor, id)[0].failures
     expect (stoves_on(id).size, failures.size) == (if has_answered { (1, 0) } else { (0, 1) })
   })
 }
@@ -298,7 +300,7 @@ test "a claim that races the start of a round ends in round 1 or is refused" {
     (claimed, started) = race(() => bo.post_call(call), () => editor.post_call(again))
 
     expect started.status() == 200
-    expect editor.send(Server.board.recipe_page(id, none)).latest.posting.cooks == []
+    expect editor.send(Server.board.recipe_page(id, none)).latest.cooks == []
     if claimed.status() == 200 {
       expect place_of(bo, id).round == 1
     } else {

@@ -1,11 +1,10 @@
 // What a recipe's page shows once it has several rounds.
 import test_tabs { BrowserTab, css }
 import server/scenarios { TestClient, becomes_true, wait }
-import ./board
 import ./desk
 import ./helpers/accounts { make_editor, signed_in, tester }
 import ./helpers/samples { sample, superseded }
-import ./helpers/shown { methods_for, place_of, places_of }
+import ./helpers/shown { methods_for, place_of, places_of, rounds_shown }
 import ./helpers/steps {
   answer_on, answer_question, ask, claiming, posted, report_on, rewrite, starting, test_again,
 }
@@ -87,8 +86,7 @@ test "a tester's page stays on the text that they claimed, and they report on th
 
 // The round that a tester's page shows at this address, and whether they have a place in it.
 fn shown_at(client: TestClient, id: Str, asked: Int?) -> (Int, Bool) {
-  recipe = client.send(Server.board.recipe_page(id, asked))
-  page = recipe.earlier.first() else recipe.latest
+  [page] = rounds_shown(client, id, asked) else panic("a tester is shown one round")
   (page.posting.listing.round, page.own is not none)
 }
 

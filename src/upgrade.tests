@@ -11,7 +11,7 @@ import ./claims
 import ./desk
 import ./helpers/accounts { signed_in }
 import ./helpers/samples { first_method, sample }
-import ./helpers/shown { mails_to, methods_for, moves_for }
+import ./helpers/shown { mails_to, methods_for, moves_for, rounds_shown }
 import ./helpers/steps { moving, starting }
 import ./main { play_on_old_data, restart }
 import ./payments
@@ -47,7 +47,7 @@ test "each saved recipe becomes round 1, with its claims, reports, questions, fe
     expect editor.send(Server.payments.owed()).map(payee => payee.name) == ["bo"]
     expect editor.send(Server.payments.paid()).map(fee => fee.tester) == ["ann"]
 
-    page = signed_in("cy").send(Server.board.recipe_page(rows[1].id, none)).latest
+    page = rounds_shown(signed_in("cy"), rows[1].id)[0]
     expect page.method == sample("Soup").method and page.own?.assignment.kept_until is not none
     wait(11m)
     expect mails_to("cy", since).map(mail => mail.starts_with("The editor has a question"))

@@ -3,12 +3,12 @@ import calls
 import icons { Icon }
 import router
 import widgets/dialog
-import ../../src/board { RecipePage }
+import ../../src/board { Posting }
 import ../../src/recipes
 
-pub view RecipeActions(recipe: RecipePage) {
-  live posting = recipe.latest.posting
-  live listing = @posting.listing
+// `posting` is its latest round, and `has_claims` is whether anyone has a place in any round.
+pub view RecipeActions(posting: Posting, has_claims: Bool) {
+  live listing = posting.listing
   live decision = calls.deciding_on(@listing)
 
   fn delete() {
@@ -27,14 +27,14 @@ pub view RecipeActions(recipe: RecipePage) {
     <a class="button" href="/recipes/{@listing.id}/edit?round={@listing.round}">
       <Icon name={icons.pencil}/>"Edit"
     </a>
-    if not @posting.cooks.is_empty() {
+    if not posting.cooks.is_empty() {
       <a class="button" href="/recipes/{@listing.id}/new-round?after={@listing.round}">
         <Icon name={icons.repeat}/>"Start a new round"
       </a>
     }
     if @listing.status is :open {
       <button on.click={await Server.recipes.close(@decision.seen)}>"Close to new testers"</button>
-    } else if @posting.is_past_due {
+    } else if posting.is_past_due {
       <span class="muted">
         "It needs a later date before it's {if @listing.status is :draft { "posted" } else { "reopened" }}."
       </span>
@@ -43,7 +43,7 @@ pub view RecipeActions(recipe: RecipePage) {
         if @listing.status is :draft { "Post to the board" } else { "Reopen" }
       </button>
     }
-    if @posting.cooks.is_empty() and recipe.earlier.all(it => it.posting.cooks.is_empty()) {
+    if not has_claims {
       <button class="ghost" on.click={await delete()}>"Delete"</button>
     }
   </div>

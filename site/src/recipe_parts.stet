@@ -1,4 +1,4 @@
-// Small parts that the board and a recipe's own screen share.
+// Small parts that the screens about recipes share.
 import icons { Icon }
 import locale
 import ../../share/round_name { RoundName }
@@ -9,6 +9,15 @@ import ./formats { cooking_time }
 // `latest` has to be its recipe's latest round, as every posting on the board is.
 pub fn name_of_latest(latest: Posting) -> RoundName {
   RoundName.of_latest(latest.listing.brief.title, latest.listing.round)
+}
+
+// `posting` is the round whose time and date go under the title.
+pub view RecipeHeading(book: Str, title: Str, posting: Posting) {
+  <div class="stack recipe-heading">
+    <p class="book">{book}</p>
+    <h1>{title}</h1>
+    <Facts posting={posting}/>
+  </div>
 }
 
 pub view Facts(posting: Posting) {

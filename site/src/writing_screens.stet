@@ -38,7 +38,7 @@ view EditRecipeScreen(id: Text, round: Int = 1) at "/recipes/{id}/edit" in Shell
   live saved = await Server.recipes.manuscript(id, round)
   live page = await Server.board.recipe_page(id, none)
   live pool = await Server.kitchens.pool()
-  live latest = @page.latest.posting
+  live latest = @page.latest
   live cooks = if @latest.listing.round == round { @latest.cooks } else { [] }
   live heading = if name_of_latest(@latest).has_rounds() {
     "Edit round {round}"
@@ -88,7 +88,7 @@ view NewRoundScreen(id: Text, after: Int = 1) at "/recipes/{id}/new-round" in Sh
 
   <title>"Start a new round"</title>
   <h1>"Start a new round"</h1>
-  <Outdated latest={@page.latest.posting} round={after}/>
+  <Outdated latest={@page.latest} round={after}/>
   <form
     class="roomy"
     edits={edit @draft}

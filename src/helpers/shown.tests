@@ -2,7 +2,7 @@
 import calls { Seen }
 import test_tabs { BrowserTab, css }
 import server/scenarios { Checkpoint, TestClient, last_as_reply, wait }
-import ../board
+import ../board { RoundPage }
 import ../claims { Assignment }
 import ../moves { Move }
 import ../payments { Debt }
@@ -11,25 +11,39 @@ import ../round { Status }
 import ./accounts { signed_in }
 
 pub fn latest_listing(editor: TestClient, id: Str) -> Listing {
-  editor.send(Server.board.recipe_page(id, none)).latest.posting.listing
+  editor.send(Server.board.recipe_page(id, none)).latest.listing
 }
 
 pub fn seen_as(editor: TestClient, id: Str, status: Status) -> Seen<Listing> {
   Seen.of(Listing { ..latest_listing(editor, id), status })
 }
 
+// The rounds that a recipe's page has for them, newest first. A tester's has one.
+pub fn rounds_shown(client: TestClient, id: Str, asked: Int? = none) -> List<RoundPage> {
+  match client.send(Server.board.recipe_page(id, asked)).content {
+    :for_editor(rounds) => rounds
+    :for_tester(shown, _) => [shown]
+  }
+}
+
 // Each round that they can open, with its method if they're given that.
 pub fn methods_for(client: TestClient, id: Str) -> List<Text> {
   var found = List<Text>()
-  for asked in [none, some(3), some(2), some(1)] {
-    page = client.send(Server.board.recipe_page(id, asked))
-    for it in [copy page.latest] + page.earlier {
-      line = "{it.posting.listing.round}: {it.method else "-"}"
+  for asked in [some(3), some(2), some(1), none] {
+    for page in rounds_shown(client, id, asked) {
+      line = "{page.posting.listing.round}: {page.method else "-"}"
       if not found.has(line) { found.push(line) }
     }
   }
 
   found
+}
+
+pub fn moves_for(client: TestClient, id: Str) -> List<Move> {
+  match client.send(Server.board.recipe_page(id, none)).content {
+    :for_editor(_) => []
+    :for_tester(_, moves) => moves
+  }
 }
 
 pub fn places_of(client: TestClient) -> List<Assignment> {
@@ -49,10 +63,6 @@ pub fn seen_now(client: TestClient, id: Str, round: Int? = none) -> Seen<Assignm
 
 pub fn terms_of(client: TestClient) -> List<Text> {
   places_of(client).map(it => "round {it.round}, {it.kitchen.stove.name}, {it.fee}, {it.due}")
-}
-
-pub fn moves_for(client: TestClient, id: Str) -> List<Move> {
-  client.send(Server.board.recipe_page(id, none)).moves
 }
 
 // All that each tester is owed, as an editor would confirm it.
