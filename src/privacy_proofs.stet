@@ -64,6 +64,20 @@ pub fn a_recipes_page_keeps_secrets(
   before = answer(() => board.recipe_page(user, db, now, id, round))
   change(edit db, user, secret)
   after = answer(() => board.recipe_page(user, db, now, id, round))
+
+  // The page is too much to compare at once, so these take all but the round that's shown.
+  prove (before is :refused(_)) == (after is :refused(_))
+  prove if before is :replied(first) and after is :replied(second) {
+    identical(first.latest, second.latest)
+  }
+
+  prove if before is :replied(first)
+      and after is :replied(second)
+      and first.content is :for_tester(_, first_moves)
+      and second.content is :for_tester(_, second_moves) {
+    identical(first_moves, second_moves)
+  }
+
   proof_only(identical(before, after))
 }
 
