@@ -90,6 +90,7 @@ form.roomy { max-width: none; gap: 1.75rem }
 
 .tile > input { position: absolute; inset-block-start: 1rem; inset-inline-end: .75rem }
 .tile > .disc { margin-block-end: .375rem }
+.tile > .beside-button { margin-inline-end: 1.25rem }
 .tile:hover { border-color: var(--primary) }
 .tile:has(:checked) { border-color: var(--primary); box-shadow: 0 0 0 1px var(--primary) }
 .tiles.compact { --tile-width: 6.25rem }

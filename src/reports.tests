@@ -6,7 +6,7 @@ import ./helpers/shown { place_of, seen_now }
 import ./helpers/steps {
   accept, answer_question, ask, claiming, close, freeing, posted, release, report_on,
 }
-import ./helpers/stories { reported }
+import ./helpers/stories { claimed_soup, reported }
 import ./main { play }
 import ./people
 
@@ -104,6 +104,27 @@ test "a tester sends a report, and answers the editor's question" with scenarios
     tab.type("What happened?", "It stuck to my steel pan.")
     tab.click("Send my answer")
     expect tab.texts(css(".stage, .notes")) == ["With the editor", "It stuck to my steel pan."]
+  })
+}
+
+test "no radio button covers an outcome's words, in a report's form or an answer's"
+    with scenarios, test_tabs {
+  set_time_limit(2m)
+  play(() => {
+    (cy, id) = claimed_soup()
+    if each(false, true) {
+      report_on(cy, id)
+      ask(cy, id, "Which pan?")
+    }
+
+    tab = cy.open_tab("/recipes/{id}")
+    for width in [320, 390, 600, 1280] {
+      tab.resize(width, 800)
+      (words, buttons) =
+        (tab.bounding_boxes(css(".tile > span")), tab.bounding_boxes(css(".tile > input")))
+      expect words.size == 3 and buttons.size == 3
+      for i, it in words { expect it.x + it.width < buttons[i].x }
+    }
   })
 }
 

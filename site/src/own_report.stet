@@ -103,7 +103,7 @@ view FindingsFields(edit findings: Draft<Findings?>) {
       for outcome in Outcome.all {
         <label class="tile">
           <input type="radio" value={outcome.name} checked={edit @findings.outcome}/>
-          {outcome_label(outcome)}
+          <span class="beside-button">{outcome_label(outcome)}</span>
         </label>
       }
     </div>
