@@ -49,8 +49,7 @@ fn payees(db: State, accounts: Members, user: User) -> List<Payee> {
   owed_by_tester(db, user).map((tester_id, fees) => {
     email = accounts.get(tester_id)?.name else panic("a tester's account is never removed")
     may_record = access.may_review(user, tester_id)
-    named = fees.map(fee => NamedFee { name: name_of_round(db.rounds, fee.key()), fee })
-    Payee { tester_id, name: name_of(db, tester_id), email, owed: named, may_record }
+    Payee { tester_id, name: name_of(db, tester_id), email, owed: fees, may_record }
   })
 }
 
@@ -95,7 +94,7 @@ export mutation settle(user: User, edit db: State, edit tx: Tx, now: Now, seen: 
 
   rounds = Set.of(confirmed.map(fee => fee.key()))
   owed_fees = owed_by_tester(db, user).get(tester_id) else []
-  fees = owed_fees.filter(fee => rounds.has(fee.key()))
+  fees = owed_fees.map(it => it.fee).filter(fee => rounds.has(fee.key()))
   seen.check_unchanged(Debt { tester_id, fees })
 
   for fee in fees { record(edit db, user, now, place_in(fee.key(), tester_id)) }
@@ -120,13 +119,13 @@ spec fn is_debt(db: State, tester_id: Text, fee: OwedFee) -> Bool {
     and saved.claims.get(tester_id)?.fee == fee.amount
 }
 
-spec fn lists_only_debts(db: State, by_tester: Map<Text, List<OwedFee>>) -> Bool {
+spec fn lists_only_debts(db: State, by_tester: Map<Text, List<NamedFee>>) -> Bool {
   every tester_id, fees in by_tester {
-    every fee in fees { is_debt(db, tester_id, fee) }
+    every it in fees { is_debt(db, tester_id, it.fee) }
   }
 }
 
-spec fn lists_every_debt(db: State, by_tester: Map<Text, List<OwedFee>>) -> Bool {
+spec fn lists_every_debt(db: State, by_tester: Map<Text, List<NamedFee>>) -> Bool {
   every key: ClaimKey {
     if db.reports.row(key)?.review == :accepted and db.payments.row(key) is none {
       is_listed(by_tester, key)
@@ -134,16 +133,16 @@ spec fn lists_every_debt(db: State, by_tester: Map<Text, List<OwedFee>>) -> Bool
   }
 }
 
-spec fn is_listed(by_tester: Map<Text, List<OwedFee>>, key: ClaimKey) -> Bool {
-  by_tester.get(key.0) is some(fees) and fees.any(fee => fee.key() == round_of(key))
+spec fn is_listed(by_tester: Map<Text, List<NamedFee>>, key: ClaimKey) -> Bool {
+  by_tester.get(key.0) is some(fees) and fees.any(it => it.fee.key() == round_of(key))
 }
 
-fn owed_by_tester(db: State, user: User) -> Map<Text, List<OwedFee>> {
+fn owed_by_tester(db: State, user: User) -> Map<Text, List<NamedFee>> {
   // An editor pays by this list before anything is recorded, so no rule could undo a mistake in it.
   claim if succeeds { lists_only_debts(db, result) }
   claim if succeeds { lists_every_debt(db, result) }
 
-  var by_tester = Map<Text, List<OwedFee>>()
+  var by_tester = Map<Text, List<NamedFee>>()
   accepted = access.reports_in(db, user, :accepted)
   for done, key in accepted {
     invariant every i in 0..done {
@@ -154,7 +153,7 @@ fn owed_by_tester(db: State, user: User) -> Map<Text, List<OwedFee>> {
     (tester_id, recipe_id, round) = key
     place = access.place_at(db.rounds, user, key)
     fee = OwedFee { recipe_id, round, title: place.name.title, amount: place.claimed.fee }
-    by_tester.get_or_insert(tester_id, []).push(fee)
+    by_tester.get_or_insert(tester_id, []).push(NamedFee { name: place.name, fee })
   }
 
   by_tester
